@@ -1,0 +1,15 @@
+// Values that the tests of the rules share.
+import time { Date }
+import ./help { Help, Kind, NicknameId }
+import ./terms { Targets, Terms }
+
+pub fn date(text: Str) -> Date { Date.parse(text) else panic("that isn't a date") }
+
+// A grant for the whole of 2026, which covers any help anywhere.
+pub fn year_grant(name: Str, targets: Targets = Targets {}) -> Terms {
+  Terms { name, start: date("2026-01-01"), end: date("2026-12-31"), targets }
+}
+
+pub fn help_on(day: Str, nickname: NicknameId, kind: Kind = :parcel, area: Str = "Quay") -> Help {
+  Help { day: date(day), nickname, kind, area }
+}

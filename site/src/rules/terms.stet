@@ -1,0 +1,87 @@
+// What a funder has agreed to: the dates, the areas, the kinds of help and the targets.
+import json { Json }
+import time { Date }
+import ./help { Help, Kind, Name }
+
+pub const max_target = 1_000_000
+
+// A target of 0 means that nothing was promised.
+pub type Target = Int where 0 <= it <= max_target
+
+pub table Measure | label: Str       | noun: Str       | plural: Str {
+  households      | "Households"     | "household"     | "households"
+  new_households  | "New households" | "new household" | "new households"
+  visits          | "Visits"         | "visit"         | "visits"
+  parcels         | "Food parcels"   | "food parcel"   | "food parcels"
+}
+
+pub data Targets is Json {
+  households: Target = 0,
+  new_households: Target = 0,
+  visits: Target = 0,
+  parcels: Target = 0,
+}
+
+pub fn Targets.of(self, measure: Measure) -> Target {
+  match measure {
+    :households => @households
+    :new_households => @new_households
+    :visits => @visits
+    :parcels => @parcels
+  }
+}
+
+pub table Schedule | label: Str           | months: Int? {
+  monthly          | "Every month"        | 1
+  quarterly        | "Every three months" | 3
+  half_yearly      | "Every six months"   | 6
+  yearly           | "Every year"         | 12
+  at_end           | "Only at the end"    | none
+}
+
+// Both dates are part of the grant. A grant that lists no areas covers all of them.
+pub data Terms is Json {
+  name: Name,
+  start: Date,
+  end: Date,
+  areas: List<Text> = [],
+  kinds: List<Kind> = [:visit, :parcel],
+  targets: Targets = Targets {},
+  schedule: Schedule = :quarterly,
+} where start <= end
+
+// This is what "eligible" means, wherever the log says it.
+pub fn Terms.covers(self, help: Help) -> Bool {
+  @start <= help.day <= @end
+    and (@areas.is_empty() or @areas.has(help.area))
+    and @kinds.has(help.kind)
+}
+
+// Why a grant can't take an entry.
+pub type Obstacle = too_early | too_late | wrong_area | wrong_kind | closed
+
+pub fn Terms.obstacle(self, help: Help) -> Obstacle? {
+  // A reason is given exactly when the help is ineligible.
+  claim (result is none) == @covers(help)
+
+  if help.day < @start { return :too_early }
+  if help.day > @end { return :too_late }
+  if not @areas.is_empty() and not @areas.has(help.area) { return :wrong_area }
+  if not @kinds.has(help.kind) { return :wrong_kind }
+  none
+}
+
+// The last day of the first reporting period that ends after `reported`. Periods are counted from
+// the grant's start, so one early or late report doesn't move the rest.
+pub fn Terms.period_end_after(self, reported: Date?) -> Date {
+  claim result <= @end
+
+  months = @schedule.months else return @end
+  var periods = 1
+  loop {
+    last_day = @start.plus_months(months * periods)?.plus_days(-1) else return @end
+    if last_day >= @end { return @end }
+    if reported is none or reported is some(day) and day < last_day { return last_day }
+    periods += 1
+  }
+}
