@@ -1,6 +1,7 @@
 // Values that the tests of the rules share.
 import time { Date }
-import ./help { Help, Kind, NicknameId }
+import ./book { Book }
+import ./help { EntryId, Help, Kind, Name, NicknameId }
 import ./terms { Targets, Terms }
 
 pub fn date(text: Str) -> Date { Date.parse(text) else panic("that isn't a date") }
@@ -12,4 +13,16 @@ pub fn year_grant(name: Str, targets: Targets = Targets {}) -> Terms {
 
 pub fn help_on(day: Str, nickname: NicknameId, kind: Kind = :parcel, area: Str = "Quay") -> Help {
   Help { day: date(day), nickname, kind, area }
+}
+
+// Logs help on the day that it was given.
+pub fn give(
+  edit book: Book,
+  day: Str,
+  name: Name,
+  kind: Kind = :parcel,
+  area: Str = "Quay",
+) -> EntryId {
+  help = help_on(day, book.nickname_for(name), kind, area)
+  book.log(help, help.day) catch _ { panic("the help was refused") }
 }

@@ -1,0 +1,48 @@
+// The charity's book: its grants, its households and every act of help. Other modules can read it
+// but can only change it through its methods, and each of those has to keep the claims below.
+import json { Json }
+import time { Date }
+import ./help { EntryId, GrantId, Help, Name, NicknameId, name_key }
+import ./terms { Obstacle, Terms }
+
+part book/grants, book/entries, book/households
+
+pub data Grant is Json { terms: Terms }
+
+// Who decides where an entry counts.
+pub type Hold is Json = free | by_hand
+
+// An entry has room for only one grant, so it can't be claimed under two.
+pub data Entry is Json { help: Help, grant: GrantId? = none, hold: Hold = :free }
+
+pub data Nickname is Json { name: Name }
+
+pub type Book {
+  pub readonly grants: Map<GrantId, Grant>,
+  pub readonly nicknames: Map<NicknameId, Nickname>,
+  pub readonly entries: Map<EntryId, Entry>,
+  next_id: Int,
+}
+  // No act of help is claimed under a grant for which it's ineligible.
+  claim every _, entry in @entries { is_rightly_claimed(entry, @grants) }
+  claim every _, entry in @entries { @nicknames.has(entry.help.nickname) }
+  // Nothing that's added can take the place of something that's there.
+  claim every id, _ in @grants { Int(id) < @next_id }
+  claim every id, _ in @nicknames { Int(id) < @next_id }
+  claim every id, _ in @entries { Int(id) < @next_id }
+
+// Reading a book tests the claims too, so a damaged or edited file can't bring in a broken one.
+pub Book is Json
+
+// Why the book turned a change down. It's then left as it was.
+pub type Refusal = gone | ineligible | in_the_future
+
+pub fn Book.new() -> Book {
+  Book { grants: Map(), nicknames: Map(), entries: Map(), next_id: 1 }
+}
+
+fn is_rightly_claimed(entry: Entry, grants: Map<GrantId, Grant>) -> Bool {
+  id = entry.grant else return true
+  grant = grants.get(id) else return false
+  grant.terms.covers(entry.help)
+}

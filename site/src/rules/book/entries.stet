@@ -1,0 +1,65 @@
+// Logging help, correcting it and claiming it under a grant.
+part of book
+
+fn Entry.release(edit self) {
+  @grant = none
+  @hold = :free
+}
+
+// A new entry is under no grant until it's assigned to one.
+pub fn Book.log(edit self, help: Help, today: Date) -> EntryId {
+  claim succeeds == (help.day <= today and @nicknames.has(help.nickname))
+  claim if fails { identical(self, old self) } else { @entries.get(result) == Entry { help } }
+  claim every id, entry in old @entries { @entries.get(id) == entry }
+
+  @check_help(help, today)
+  id = EntryId(@next_id)
+  @next_id += 1
+  @entries[id] = Entry { help }
+  id
+}
+
+// The entry keeps its grant if that still covers it.
+pub fn Book.correct(edit self, id: EntryId, help: Help, today: Date) {
+  claim if fails { identical(self, old self) } else { @entries.get(id)?.help == help }
+
+  var entry = @changeable_entry(id)
+  @check_help(help, today)
+  entry.help = help
+  if not @is_allowed(help, entry.grant) { entry.release() }
+  @entries[id] = entry
+}
+
+pub fn Book.remove_entry(edit self, id: EntryId) {
+  claim if fails { identical(self, old self) } else { not @entries.has(id) }
+  claim every other, entry in old @entries { other == id or @entries.get(other) == entry }
+
+  _ = @changeable_entry(id)
+  @entries.swap_remove(id)
+}
+
+// Puts an entry under a grant, or under none, until it's handed back.
+pub fn Book.pin(edit self, id: EntryId, grant: GrantId?) {
+  claim if fails { identical(self, old self) } else { @entries[id].grant == grant }
+
+  entry = @changeable_entry(id)
+  if not @is_allowed(entry.help, grant) { fail Refusal.ineligible }
+  @entries[id] = Entry { help: entry.help, grant, hold: :by_hand }
+}
+
+pub fn Book.unpin(edit self, id: EntryId) {
+  entry = @changeable_entry(id)
+  @entries[id] = Entry { ..entry, hold: :free }
+}
+
+fn Book.changeable_entry(self, id: EntryId) -> Entry { @entries.get(id) else fail Refusal.gone }
+
+fn Book.check_help(self, help: Help, today: Date) {
+  if help.day > today { fail Refusal.in_the_future }
+  if not @nicknames.has(help.nickname) { fail Refusal.gone }
+}
+
+fn Book.is_allowed(self, help: Help, grant: GrantId?) -> Bool {
+  id = grant else return true
+  @grants.get(id) is some(found) and found.can_take(help)
+}

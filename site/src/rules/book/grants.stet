@@ -1,0 +1,41 @@
+// Adding, changing and removing grants.
+part of book
+
+pub fn Grant.obstacle(self, help: Help) -> Obstacle? { @terms.obstacle(help) }
+
+pub fn Grant.can_take(self, help: Help) -> Bool { @obstacle(help) is none }
+
+pub fn Book.add_grant(edit self, terms: Terms) -> GrantId {
+  claim not (old @grants).has(result) and @grants.get(result) == Grant { terms }
+
+  id = GrantId(@next_id)
+  @next_id += 1
+  @grants[id] = Grant { terms }
+  id
+}
+
+// Entries that the new terms don't cover are let go, so that another grant can have them.
+pub fn Book.revise_grant(edit self, id: GrantId, terms: Terms) {
+  claim if fails { identical(self, old self) } else { @grants.get(id)?.terms == terms }
+
+  revised = Grant { ..(@grants.get(id) else fail Refusal.gone), terms }
+  for _, edit entry in @entries {
+    if entry.grant == id and not revised.can_take(entry.help) { entry.release() }
+  }
+
+  @grants[id] = revised
+}
+
+pub fn Book.remove_grant(edit self, id: GrantId) {
+  claim if fails { identical(self, old self) } else { not @grants.has(id) }
+
+  // The help that it paid for stays in the log.
+  claim every entry_id, entry in old @entries { @entries.get(entry_id)?.help == entry.help }
+
+  if not @grants.has(id) { fail Refusal.gone }
+  for _, edit entry in @entries {
+    if entry.grant == id { entry.release() }
+  }
+
+  @grants.swap_remove(id)
+}
