@@ -3,9 +3,10 @@
 import json { Json }
 import time { Date }
 import ./help { EntryId, GrantId, Help, Name, NicknameId, name_key }
+import ./figures { Figures }
 import ./terms { Obstacle, Terms }
 
-part book/grants, book/entries, book/households
+part book/grants, book/entries, book/households, book/counting
 
 pub data Grant is Json { terms: Terms }
 
@@ -15,7 +16,9 @@ pub type Hold is Json = free | by_hand
 // An entry has room for only one grant, so it can't be claimed under two.
 pub data Entry is Json { help: Help, grant: GrantId? = none, hold: Hold = :free }
 
-pub data Nickname is Json { name: Name }
+// A household is known by the id of its main nickname. Merging two only changes where their
+// nicknames point, so it touches no entry and can always be taken back.
+pub data Nickname is Json { name: Name, household: NicknameId, was_helped_before_log: Bool = false }
 
 pub type Book {
   pub readonly grants: Map<GrantId, Grant>,
@@ -26,6 +29,9 @@ pub type Book {
   // No act of help is claimed under a grant for which it's ineligible.
   claim every _, entry in @entries { is_rightly_claimed(entry, @grants) }
   claim every _, entry in @entries { @nicknames.has(entry.help.nickname) }
+  claim every _, nickname in @nicknames {
+    @nicknames.get(nickname.household)?.household == nickname.household
+  }
   // Nothing that's added can take the place of something that's there.
   claim every id, _ in @grants { Int(id) < @next_id }
   claim every id, _ in @nicknames { Int(id) < @next_id }
@@ -35,7 +41,7 @@ pub type Book {
 pub Book is Json
 
 // Why the book turned a change down. It's then left as it was.
-pub type Refusal = gone | ineligible | in_the_future
+pub type Refusal = gone | ineligible | in_the_future | name_taken
 
 pub fn Book.new() -> Book {
   Book { grants: Map(), nicknames: Map(), entries: Map(), next_id: 1 }

@@ -1,4 +1,4 @@
-import ./fixtures { date, give, help_on, year_grant }
+import ./fixtures { date, give, give_under, help_on, year_grant }
 
 test "help can't be logged for a day that hasn't come" {
   var book = Book()
@@ -55,4 +55,66 @@ test "a saved book that claims ineligible help isn't loaded" {
   saved = json.encode(book)
   expect json.try_decode<Book>(saved) == book
   expect json.try_decode<Book>(saved.replace("2026-03-01", "2025-03-01")) is none
+}
+
+const year_end = date("2026-12-31")
+
+test "a household counts once, however often it's helped" {
+  var book = Book()
+  grant = book.add_grant(year_grant("Fund"))
+  give_under(edit book, grant, "2026-03-01", "Blue door")
+  give_under(edit book, grant, "2026-03-08", "Blue door")
+  give_under(edit book, grant, "2026-03-09", "Blue door", :visit)
+  give_under(edit book, grant, "2026-04-01", "Red door")
+  _ = give(edit book, "2026-04-01", "Not claimed")
+  expect book.figures(grant, year_end)
+    == Figures { households: 2, new_households: 2, visits: 1, parcels: 3 }
+  expect book.figures(grant, date("2026-03-08"))
+    == Figures { households: 1, new_households: 1, parcels: 2 }
+}
+
+test "a household is returning if it was helped before the grant began" {
+  var book = Book()
+  grant = book.add_grant(year_grant("Fund"))
+  _ = give(edit book, "2025-12-31", "Last year")
+  for name in ["Last year", "Old friend", "First day"] {
+    give_under(edit book, grant, "2026-01-01", name)
+  }
+
+  book.set_helped_before_log(book.nickname_for("Old friend"), true)
+  expect book.figures(grant, year_end) == Figures { households: 3, new_households: 1, parcels: 3 }
+}
+
+test "merged nicknames count as one household, with the history of both, until they're separated" {
+  var book = Book()
+  grant = book.add_grant(year_grant("Fund"))
+  _ = give(edit book, "2025-06-01", "Mrs B")
+  give_under(edit book, grant, "2026-03-01", "Blue door")
+  give_under(edit book, grant, "2026-03-02", "Blue dor")
+  (mrs_b, door, dor) =
+    (book.nickname_for("Mrs B"), book.nickname_for("Blue door"), book.nickname_for("Blue dor"))
+
+  book.merge(dor, door)
+  expect book.figures(grant, year_end) == Figures { households: 1, new_households: 1, parcels: 2 }
+  book.merge(door, mrs_b)
+  expect book.figures(grant, year_end) == Figures { households: 1, new_households: 0, parcels: 2 }
+  book.separate(dor)
+  expect book.figures(grant, year_end) == Figures { households: 2, new_households: 1, parcels: 2 }
+}
+
+test "a nickname can't be renamed to another's" {
+  var book = Book()
+  blue = book.nickname_for("Blue door")
+  _ = book.nickname_for("Red door")
+  expect book.rename(blue, "red door") fails :name_taken
+  book.rename(blue, "BLUE door")
+}
+
+test "a household is forgotten only when none of its nicknames has an entry" {
+  var book = Book()
+  _ = give(edit book, "2026-03-01", "Blue dor")
+  book.merge(book.nickname_for("Blue dor"), book.nickname_for("Blue door"))
+  _ = book.nickname_for("Mistake")
+  book.forget_unused_households()
+  expect book.nicknames.map((_, nickname) => nickname.name) == ["Blue dor", "Blue door"]
 }

@@ -1,7 +1,7 @@
 // Values that the tests of the rules share.
 import time { Date }
 import ./book { Book }
-import ./help { EntryId, Help, Kind, Name, NicknameId }
+import ./help { EntryId, GrantId, Help, Kind, Name, NicknameId }
 import ./terms { Targets, Terms }
 
 pub fn date(text: Str) -> Date { Date.parse(text) else panic("that isn't a date") }
@@ -25,4 +25,9 @@ pub fn give(
 ) -> EntryId {
   help = help_on(day, book.nickname_for(name), kind, area)
   book.log(help, help.day) catch _ { panic("the help was refused") }
+}
+
+// Logs help and pins it to a grant.
+pub fn give_under(edit book: Book, grant: GrantId, day: Str, name: Name, kind: Kind = :parcel) {
+  book.pin(give(edit book, day, name, kind), grant) catch _ { panic("the grant refused it") }
 }

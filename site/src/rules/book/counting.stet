@@ -1,0 +1,75 @@
+// Counting households and acts of help for a grant.
+part of book
+
+pub fn Book.households_in(self, entries: [Entry]) -> Set<NicknameId> {
+  claim every household: NicknameId {
+    result.has(household) == entries.any(entry => @household_of(entry.help.nickname) == household)
+  }
+
+  var households = Set<NicknameId>()
+  for entry in entries { households.add(@household_of(entry.help.nickname)) }
+  households
+}
+
+// A household is returning if the charity had helped it, under any nickname and under any grant or
+// none, before the given day. Otherwise it's new.
+spec fn Book.is_returning(self, household: NicknameId, start: Date) -> Bool {
+  (any _, nickname in @nicknames {
+    nickname.household == household and nickname.was_helped_before_log
+  })
+    or (any _, entry in @entries {
+      @household_of(entry.help.nickname) == household and entry.help.day < start
+    })
+}
+
+pub fn Book.returning_households(self, start: Date) -> Set<NicknameId> {
+  claim every household: NicknameId { result.has(household) == @is_returning(household, start) }
+
+  var households = Set<NicknameId>()
+  for _, nickname in @nicknames {
+    if nickname.was_helped_before_log { households.add(nickname.household) }
+  }
+
+  for _, entry in @entries {
+    if entry.help.day < start { households.add(@household_of(entry.help.nickname)) }
+  }
+
+  households
+}
+
+// Adds up some entries, for a grant that began on `start`.
+pub fn Book.tally(self, entries: [Entry], start: Date) -> Figures {
+  // Going through the households one at a time, each adds 1 if any of these entries is under any of
+  // its nicknames. So it counts once, however many entries and nicknames it has.
+  claim result.households == @nicknames.keys().count(id => @is_reached(id, entries))
+  claim result.new_households
+    == @nicknames.keys().count(id => @is_reached(id, entries) and not @is_returning(id, start))
+  claim result.visits == entries.count(entry => entry.help.kind == :visit)
+  claim result.parcels == entries.count(entry => entry.help.kind == :parcel)
+
+  reached = @households_in(entries)
+  returning = @returning_households(start)
+  ids = @nicknames.keys()
+  Figures {
+    households: ids.count(id => reached.has(id)),
+    new_households: ids.count(id => reached.has(id) and not returning.has(id)),
+    visits: entries.count(entry => entry.help.kind == :visit),
+    parcels: entries.count(entry => entry.help.kind == :parcel),
+  }
+}
+
+spec fn Book.is_reached(self, household: NicknameId, entries: [Entry]) -> Bool {
+  any entry in entries { @household_of(entry.help.nickname) == household }
+}
+
+// The entries that are claimed under a grant, up to and including a day.
+pub fn Book.claimed(self, grant: GrantId, through: Date) -> List<Entry> {
+  @entries.values().filter(entry => entry.grant == grant and entry.help.day <= through)
+}
+
+// What a grant has achieved by the end of a day.
+pub fn Book.figures(self, grant: GrantId, through: Date) -> Figures {
+  require @grants.has(grant)
+
+  @tally(@claimed(grant, through), @grants[grant].terms.start)
+}
