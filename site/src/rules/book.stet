@@ -4,14 +4,15 @@ import json { Json }
 import time { Date }
 import ./help { EntryId, GrantId, Help, Name, NicknameId, name_key }
 import ./figures { Figures }
+import ./report { Report }
 import ./terms { Obstacle, Terms }
 
-part book/grants, book/entries, book/households, book/counting
+part book/grants, book/entries, book/households, book/counting, book/reports
 
-pub data Grant is Json { terms: Terms }
+pub data Grant is Json { terms: Terms, reports: List<Report> = [] }
 
-// Who decides where an entry counts.
-pub type Hold is Json = free | by_hand
+// What keeps an entry where it is. A grant's reports are numbered from 1.
+pub type Hold is Json = free | by_hand | reported(number: Int)
 
 // An entry has room for only one grant, so it can't be claimed under two.
 pub data Entry is Json { help: Help, grant: GrantId? = none, hold: Hold = :free }
@@ -28,6 +29,8 @@ pub type Book {
 }
   // No act of help is claimed under a grant for which it's ineligible.
   claim every _, entry in @entries { is_rightly_claimed(entry, @grants) }
+  // Entries in a report already sent are never reassigned.
+  claim every method { keeps_what_was_sent(old self, self) }
   claim every _, entry in @entries { @nicknames.has(entry.help.nickname) }
   claim every _, nickname in @nicknames {
     @nicknames.get(nickname.household)?.household == nickname.household
@@ -41,14 +44,22 @@ pub type Book {
 pub Book is Json
 
 // Why the book turned a change down. It's then left as it was.
-pub type Refusal = gone | ineligible | in_the_future | name_taken
+pub type Refusal =
+  | gone
+  | ineligible
+  | in_the_future
+  | name_taken
+  | already_reported
+  | outside_period
+  | out_of_date
 
 pub fn Book.new() -> Book {
   Book { grants: Map(), nicknames: Map(), entries: Map(), next_id: 1 }
 }
 
 fn is_rightly_claimed(entry: Entry, grants: Map<GrantId, Grant>) -> Bool {
-  id = entry.grant else return true
+  id = entry.grant else return not entry.is_reported()
   grant = grants.get(id) else return false
+  if entry.hold is :reported(number) and not (1 <= number <= grant.reports.size) { return false }
   grant.terms.covers(entry.help)
 }

@@ -2,6 +2,7 @@
 import time { Date }
 import ./book { Book }
 import ./help { EntryId, GrantId, Help, Kind, Name, NicknameId }
+import ./report { Report }
 import ./terms { Targets, Terms }
 
 pub fn date(text: Str) -> Date { Date.parse(text) else panic("that isn't a date") }
@@ -30,4 +31,11 @@ pub fn give(
 // Logs help and pins it to a grant.
 pub fn give_under(edit book: Book, grant: GrantId, day: Str, name: Name, kind: Kind = :parcel) {
   book.pin(give(edit book, day, name, kind), grant) catch _ { panic("the grant refused it") }
+}
+
+// Sends the report that runs through a day, on that day.
+pub fn send(edit book: Book, grant: GrantId, through: Str) -> Report {
+  draft = book.draft_report(grant, date(through), date(through)) catch _ { panic("no draft") }
+  book.send_report(grant, draft) catch _ { panic("the report was refused") }
+  draft
 }

@@ -52,7 +52,11 @@ pub fn Book.unpin(edit self, id: EntryId) {
   @entries[id] = Entry { ..entry, hold: :free }
 }
 
-fn Book.changeable_entry(self, id: EntryId) -> Entry { @entries.get(id) else fail Refusal.gone }
+fn Book.changeable_entry(self, id: EntryId) -> Entry {
+  entry = @entries.get(id) else fail Refusal.gone
+  if entry.is_reported() { fail Refusal.already_reported }
+  entry
+}
 
 fn Book.check_help(self, help: Help, today: Date) {
   if help.day > today { fail Refusal.in_the_future }

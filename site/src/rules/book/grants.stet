@@ -1,7 +1,10 @@
 // Adding, changing and removing grants.
 part of book
 
-pub fn Grant.obstacle(self, help: Help) -> Obstacle? { @terms.obstacle(help) }
+pub fn Grant.obstacle(self, help: Help) -> Obstacle? {
+  if @terms.obstacle(help) is some(obstacle) { return obstacle }
+  if @is_closed() { :closed } else { none }
+}
 
 pub fn Grant.can_take(self, help: Help) -> Bool { @obstacle(help) is none }
 
@@ -14,13 +17,21 @@ pub fn Book.add_grant(edit self, terms: Terms) -> GrantId {
   id
 }
 
-// Entries that the new terms don't cover are let go, so that another grant can have them.
+// Entries that the new terms don't cover are let go, so that another grant can have them. A
+// reported entry can't be let go, so terms that leave one out are refused.
 pub fn Book.revise_grant(edit self, id: GrantId, terms: Terms) {
   claim if fails { identical(self, old self) } else { @grants.get(id)?.terms == terms }
 
-  revised = Grant { ..(@grants.get(id) else fail Refusal.gone), terms }
+  revised = Grant { ..copy (@grants.get(id) else fail Refusal.gone), terms }
+  if revised.reported_through() is some(day) and day > terms.end { fail Refusal.already_reported }
+  if @entries.any((_, it) => it.grant == id and it.is_reported() and not terms.covers(it.help)) {
+    fail Refusal.already_reported
+  }
+
   for _, edit entry in @entries {
-    if entry.grant == id and not revised.can_take(entry.help) { entry.release() }
+    if entry.grant == id and not entry.is_reported() and not revised.can_take(entry.help) {
+      entry.release()
+    }
   }
 
   @grants[id] = revised
@@ -32,7 +43,8 @@ pub fn Book.remove_grant(edit self, id: GrantId) {
   // The help that it paid for stays in the log.
   claim every entry_id, entry in old @entries { @entries.get(entry_id)?.help == entry.help }
 
-  if not @grants.has(id) { fail Refusal.gone }
+  grant = @grants.get(id) else fail Refusal.gone
+  if not grant.reports.is_empty() { fail Refusal.already_reported }
   for _, edit entry in @entries {
     if entry.grant == id { entry.release() }
   }

@@ -1,0 +1,101 @@
+// Drafting a report, and sending it, which locks its entries for good.
+part of book
+
+pub fn Entry.is_reported(self) -> Bool { @hold is :reported(_) }
+
+pub fn Grant.reported_through(self) -> Date? { @reports.last()?.through }
+
+// Once its final report has gone, a grant has no way to report more help, so it takes none.
+pub fn Grant.is_closed(self) -> Bool { @reported_through() is some(day) and day >= @terms.end }
+
+// The first day that no report has covered.
+pub fn Grant.unreported_from(self) -> Date {
+  day = @reported_through()?.plus_days(1) else return @terms.start
+  if day > @terms.start { day } else { @terms.start }
+}
+
+// The last day that the next report should cover. It's none if the grant is closed.
+pub fn Grant.next_period_end(self) -> Date? {
+  if @is_closed() { none } else { @terms.period_end_after(@reported_through()) }
+}
+
+// The entries in a grant's sent reports, counted as the households are known today.
+pub fn Book.recount(self, id: GrantId) -> Figures {
+  require @grants.has(id)
+
+  terms = @grants[id].terms
+  @tally(@claimed(id, terms.end).filter(entry => entry.is_reported()), terms.start)
+}
+
+pub fn Book.draft_report(self, id: GrantId, through: Date, today: Date) -> Report {
+  claim if succeeds {
+    @grants.has(id) and result.through == through and result.to_date == @figures(id, through)
+  }
+
+  grant = @grants.get(id) else fail Refusal.gone
+  if through > today { fail Refusal.in_the_future }
+  from = grant.unreported_from()
+  if grant.is_closed() or through < from or through > grant.terms.end {
+    fail Refusal.outside_period
+  }
+
+  Report {
+    terms: grant.terms,
+    from,
+    through,
+    sent_on: today,
+    reported_before: grant.reports.last()?.to_date else Figures {},
+    recounted: @recount(id),
+    to_date: @figures(id, through),
+    late_entries: @claimed(id, through).count(it => not it.is_reported() and it.help.day < from),
+  }
+}
+
+// Takes the draft that was on the screen, and refuses it if the book no longer gives those figures.
+pub fn Book.send_report(edit self, id: GrantId, draft: Report) {
+  claim if fails { identical(self, old self) }
+  claim if succeeds {
+    @grants[id].reports == old @grants[id].reports + [draft]
+      and draft.to_date == old @figures(id, draft.through)
+  }
+
+  // Every entry that the report counted is locked where it was, and no other entry is touched.
+  claim if succeeds {
+    every entry_id, was in old @entries {
+      if was.grant == id and was.help.day <= draft.through {
+        @entries[entry_id].is_reported() and @entries[entry_id].grant == id
+      } else {
+        @entries[entry_id] == was
+      }
+    }
+  }
+
+  if @draft_report(id, draft.through, draft.sent_on) != draft { fail Refusal.out_of_date }
+  number = @grants[id].reports.size + 1
+  for _, edit entry in @entries {
+    if entry.grant == id and entry.help.day <= draft.through and not entry.is_reported() {
+      entry.hold = :reported(number)
+    }
+  }
+
+  @grants[id].reports.push(draft)
+}
+
+// Whether `now` still has all that had been sent in `was`: each report word for word, and each
+// reported entry unchanged, under the same grant and in the same report.
+pub fn keeps_what_was_sent(was: Book, now: Book) -> Bool {
+  (every id, entry in was.entries { not entry.is_reported() or now.entries.get(id) == entry })
+    and (every id, grant in was.grants {
+      grant.reports.is_empty()
+        or now.grants.get(id) is some(kept) and kept.reports.starts_with(grant.reports)
+    })
+}
+
+// Goes back to an earlier version of the book, for Undo, or to one from a backup.
+pub fn Book.replace_with(edit self, other: Book) {
+  claim succeeds == keeps_what_was_sent(old self, other)
+  claim identical(self, if succeeds { other } else { old self })
+
+  if not keeps_what_was_sent(self, other) { fail Refusal.already_reported }
+  self = other
+}
