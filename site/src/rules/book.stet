@@ -14,8 +14,16 @@ pub data Grant is Json { terms: Terms, reports: List<Report> = [] }
 // What keeps an entry where it is. A grant's reports are numbered from 1.
 pub type Hold is Json = free | by_hand | reported(number: Int)
 
+// The last time that sharing out took an entry from one grant and gave it to another.
+pub data Shift is Json { from: GrantId, day: Date }
+
 // An entry has room for only one grant, so it can't be claimed under two.
-pub data Entry is Json { help: Help, grant: GrantId? = none, hold: Hold = :free }
+pub data Entry is Json {
+  help: Help,
+  grant: GrantId? = none,
+  hold: Hold = :free,
+  shift: Shift? = none,
+}
 
 // A household is known by the id of its main nickname. Merging two only changes where their
 // nicknames point, so it touches no entry and can always be taken back.
@@ -50,6 +58,7 @@ pub type Refusal =
   | in_the_future
   | name_taken
   | already_reported
+  | pinned
   | outside_period
   | out_of_date
 

@@ -25,7 +25,7 @@ pub table Status | label: Str | needs_attention: Bool {
   missed         | "Missed"   | true
 }
 
-pub data Pace { key measure: Measure, target: Target, count: Int, span: Span }
+pub data Pace { key measure: Measure, target: Target, count: Size, span: Span }
 
 // How many should have been done by now. Nobody can give part of a parcel, so it's rounded down.
 pub fn Pace.due(self) -> Int { @target * @span.gone / @span.total }

@@ -4,6 +4,7 @@ part of book
 fn Entry.release(edit self) {
   @grant = none
   @hold = :free
+  @shift = none
 }
 
 // A new entry is under no grant until it's assigned to one.
@@ -36,6 +37,26 @@ pub fn Book.remove_entry(edit self, id: EntryId) {
 
   _ = @changeable_entry(id)
   @entries.swap_remove(id)
+}
+
+// Puts an entry under a grant, if it's free to move.
+pub fn Book.assign(edit self, id: EntryId, grant: GrantId, today: Date) {
+  claim if fails { identical(self, old self) }
+  claim if succeeds {
+    old @entries[id].hold == :free
+      and @entries[id] == Entry { ..old @entries[id], grant, shift: @entries[id].shift }
+  }
+
+  claim every other, entry in old @entries { other == id or @entries.get(other) == entry }
+
+  entry = @changeable_entry(id)
+  if entry.hold != :free { fail Refusal.pinned }
+  if not @is_allowed(entry.help, grant) { fail Refusal.ineligible }
+  @entries[id] = Entry {
+    ..entry,
+    grant,
+    shift: entry.grant.map(from => Shift { from, day: today }),
+  }
 }
 
 // Puts an entry under a grant, or under none, until it's handed back.

@@ -1,0 +1,119 @@
+// Shares the unreported entries among the grants. The plan that's made here is only a proposal:
+// each part of it goes through `Book.assign`, which keeps the book's rules.
+import time { Date }
+import ./account { Account, Act, Standing }
+import ./book { Book }
+import ./help { EntryId, Kind }
+import ./need { Need }
+
+// An entry that's free to move. `choices` and `at` are positions in the plan's accounts.
+data Piece { entry: EntryId, act: Act, choices: List<Size>, at: Size }
+
+data Move { piece: Size, to: Size }
+
+type Plan { accounts: List<Account>, pieces: List<Piece> = [] }
+
+// Gives a grant to each entry that can have one, and shifts entries to where they're needed.
+// Returns how many went from one grant to another.
+pub fn share_out(edit book: Book, today: Date) -> ignorable Int {
+  // It changes nothing about what help was given, and leaves pinned and reported entries alone.
+  claim only_shares(old book, book)
+
+  var plan = Plan.of(book, today)
+  plan.improve()
+  var shifted = 0
+  for piece in plan.pieces {
+    invariant only_shares(old book, book)
+
+    (was, now) = (book.entries[piece.entry].grant, plan.accounts[piece.at].grant)
+    if was == now { continue }
+    book.assign(piece.entry, now, today) catch _ { panic("the plan broke one of the book's rules") }
+    if was is not none { shifted += 1 }
+  }
+
+  shifted
+}
+
+spec fn only_shares(was: Book, now: Book) -> Bool {
+  every id, entry in was.entries {
+    now.entries.get(id) is some(after)
+      and after.help == entry.help
+      and after.hold == entry.hold
+      and (entry.hold == :free or after == entry)
+  }
+}
+
+// Starts from where the entries are, and gives each one that has no grant the neediest that it can.
+fn Plan.of(book: Book, today: Date) -> Plan {
+  // Where nothing else decides, an entry goes to the grant that ends first.
+  grants = book.grants.keys().sorted_by(id => book.grants[id].terms.end)
+  var plan = Plan { accounts: grants.map(id => Account.empty(book, id, today)) }
+  var unplaced = List<Piece>()
+  for id, entry in book.entries {
+    act = Act { household: book.household_of(entry.help.nickname), kind: entry.help.kind }
+    at = grants.find_where(grant => entry.grant == grant)
+    if at is some(account) { plan.accounts[account].add(act) }
+    if entry.hold != :free { continue }
+
+    var choices = List<Size>()
+    for account, grant in grants {
+      if book.grants[grant].can_take(entry.help) { choices.push(account) }
+    }
+
+    first_choice = choices.first() else continue
+    piece = Piece { entry: id, act, choices, at: at else first_choice }
+    if at is none { unplaced.push(piece) } else { plan.pieces.push(piece) }
+  }
+
+  // Entries that have only one choice go first, so that the others can fill in around them.
+  for piece in unplaced.sorted_by(piece => piece.choices.size) { plan.place(piece) }
+  plan
+}
+
+fn Plan.place(edit self, take piece: Piece) {
+  for choice in piece.choices {
+    if @accounts[choice].gain(piece.act) > @accounts[piece.at].gain(piece.act) { piece.at = choice }
+  }
+
+  @accounts[piece.at].add(piece.act)
+  @pieces.push(piece)
+}
+
+// Each round leaves less need than there was, so this ends.
+fn Plan.improve(edit self) {
+  while @best_move(@distinct_moves()) is some(move) { _ = @make(move) }
+}
+
+// Most moves have the same effect as many others, so this lists only one of each sort. It takes the
+// latest entry, so that older ones stay put.
+fn Plan.distinct_moves(self) -> List<Move> {
+  var moves = Map<(Size, Size, Kind, Standing, Standing), Move>()
+  for index, piece in @pieces {
+    for to in piece.choices {
+      if to == piece.at { continue }
+      leaving = @accounts[piece.at].standing(piece.act, counted: 1)
+      arriving = @accounts[to].standing(piece.act, counted: 0)
+      moves[(piece.at, to, piece.act.kind, leaving, arriving)] = Move { piece: index, to }
+    }
+  }
+
+  moves.values()
+}
+
+fn Plan.best_move(self, moves: [Move]) -> Move? {
+  moves.filter(move => @benefit(move).is_worth_a_shift()).max_by(move => @benefit(move))
+}
+
+fn Plan.benefit(self, move: Move) -> Need {
+  piece = @pieces[move.piece]
+  @accounts[move.to].gain(piece.act).minus(@accounts[piece.at].loss(piece.act))
+}
+
+// Returns the move that would take this one back.
+fn Plan.make(edit self, move: Move) -> Move {
+  (act, from) = (@pieces[move.piece].act, @pieces[move.piece].at)
+  @accounts[from].remove(act)
+  @accounts[move.to].add(act)
+  @pieces[move.piece].at = move.to
+  Move { ..move, to: from }
+}

@@ -1,0 +1,86 @@
+import ./fixtures { date, give, give_under, send, year_grant }
+import ./help { GrantId }
+import ./terms { Targets, Terms }
+
+// Half of 2026 has gone, so half of each target is due.
+const midyear = date("2026-07-03")
+
+fn parcels(book: Book, grant: GrantId) -> Int { book.figures(grant, midyear).parcels }
+
+fn give_parcels(edit book: Book, count: Int, area: Str = "Quay") {
+  for _ in 0..count { _ = give(edit book, "2026-03-01", "Blue door", area: area) }
+}
+
+test "an entry goes to a grant that covers it, or else to none" {
+  var book = Book()
+  mill = book.add_grant(Terms { ..year_grant("Mill"), areas: ["Mill"] })
+  inside = give(edit book, "2026-03-01", "Blue door", area: "Mill")
+  outside = give(edit book, "2026-03-01", "Red door", area: "Quay")
+  expect share_out(edit book, midyear) == 0
+  expect book.entries[inside].grant == mill and book.entries[outside].grant is none
+}
+
+test "a grant that's behind takes what another can spare, and no more than it needs" {
+  var book = Book()
+  first = book.add_grant(year_grant("First", Targets { parcels: 20 }))
+  give_parcels(edit book, 16)
+  share_out(edit book, midyear)
+  second = book.add_grant(year_grant("Second", Targets { parcels: 8 }))
+  expect share_out(edit book, midyear) == 4
+  expect (parcels(book, first), parcels(book, second)) == (12, 4)
+  expect book.entries.count((_, entry) => entry.shift?.from == first) == 4
+}
+
+test "when there isn't enough, the shortfall is shared in proportion" {
+  var book = Book()
+  large = book.add_grant(year_grant("Large", Targets { parcels: 60 }))
+  small = book.add_grant(year_grant("Small", Targets { parcels: 20 }))
+  give_parcels(edit book, 20)
+  share_out(edit book, midyear)
+  expect (parcels(book, large), parcels(book, small)) == (15, 5)
+}
+
+test "a grant that's about to end comes before one that has time" {
+  var book = Book()
+  later = book.add_grant(year_grant("Later", Targets { parcels: 40 }))
+  soon =
+    book.add_grant(Terms { ..year_grant("Soon", Targets { parcels: 8 }), end: date("2026-07-03") })
+  give_parcels(edit book, 10)
+  share_out(edit book, date("2026-07-04"))
+  expect (parcels(book, later), parcels(book, soon)) == (2, 8)
+}
+
+test "a new household's first entry goes to the grant that wants new households" {
+  var book = Book()
+  food = book.add_grant(year_grant("Food", Targets { parcels: 2 }))
+  reach = book.add_grant(year_grant("Reach", Targets { new_households: 10 }))
+  _ = give(edit book, "2025-06-01", "Old friend")
+  returning = give(edit book, "2026-03-01", "Old friend")
+  first = give(edit book, "2026-03-01", "Newcomer")
+  second = give(edit book, "2026-03-08", "Newcomer")
+  share_out(edit book, midyear)
+  expect [returning, first, second].map(id => book.entries[id].grant) == [food, reach, food]
+}
+
+test "entries beyond a target move to one that isn't met, though it's on pace" {
+  var book = Book()
+  first = book.add_grant(year_grant("First", Targets { parcels: 4 }))
+  give_parcels(edit book, 10)
+  share_out(edit book, midyear)
+  second = book.add_grant(year_grant("Second", Targets { parcels: 8 }))
+  share_out(edit book, midyear)
+  expect (parcels(book, first), parcels(book, second)) == (4, 6)
+}
+
+test "pinned and reported entries stay, however badly they're needed" {
+  var book = Book()
+  first = book.add_grant(year_grant("First"))
+  give_parcels(edit book, 3)
+  share_out(edit book, midyear)
+  _ = send(edit book, first, "2026-03-31")
+  give_under(edit book, first, "2026-04-01", "Blue door")
+  book.pin(give(edit book, "2026-04-01", "Blue door"), none)
+  second = book.add_grant(year_grant("Second", Targets { parcels: 100 }))
+  expect share_out(edit book, midyear) == 0
+  expect (parcels(book, first), parcels(book, second)) == (4, 0)
+}
