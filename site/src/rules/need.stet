@@ -14,7 +14,7 @@ pub data Need {
 pub Need is Ordered
 
 // Pressure is how fast the rest has to be done, in thousandths of the rate that was first planned.
-// It rises as a deadline nears, and it doesn't favour a large target over a small one.
+// It rises as a deadline nears, and it doesn't favor a large target over a small one.
 pub fn Need.of(pace: Pace) -> Need {
   // A target that has been met needs nothing, and only one that's behind is urgent.
   claim (result == Need {}) == (pace.count >= pace.target)

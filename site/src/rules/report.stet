@@ -4,7 +4,7 @@ import time { Date }
 import ./figures { Figures }
 import ./terms { Measure, Terms }
 
-// A report has its own copy of the terms and the figures, so it reads the same for ever.
+// A report has its own copy of the terms and the figures, so it reads the same forever.
 pub data Report is Json {
   terms: Terms,
   from: Date,

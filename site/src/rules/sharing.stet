@@ -81,7 +81,31 @@ fn Plan.place(edit self, take piece: Piece) {
 
 // Each round leaves less need than there was, so this ends.
 fn Plan.improve(edit self) {
-  while @best_move(@distinct_moves()) is some(move) { _ = @make(move) }
+  loop {
+    moves = @distinct_moves()
+    if @best_move(moves) is some(move) {
+      _ = @make(move)
+    } else if not @make_helpful_pair(moves) {
+      return
+    }
+  }
+}
+
+// Two moves can help where neither would alone. Two grants may swap entries so that each reaches
+// another household, or one may pass an entry on and be repaid by a third.
+fn Plan.make_helpful_pair(edit self, moves: [Move]) -> Bool {
+  for first in moves {
+    benefit = @benefit(first)
+    back = @make(first)
+    second = moves.first_where(move => {
+      move.piece != first.piece and benefit.plus(@benefit(move)).is_worth_a_shift()
+    })
+
+    _ = @make(second else back)
+    if second is not none { return true }
+  }
+
+  false
 }
 
 // Most moves have the same effect as many others, so this lists only one of each sort. It takes the

@@ -84,3 +84,19 @@ test "pinned and reported entries stay, however badly they're needed" {
   expect share_out(edit book, midyear) == 0
   expect (parcels(book, first), parcels(book, second)) == (4, 0)
 }
+
+test "two grants swap entries if that lets each reach another household" {
+  var book = Book()
+  first = book.add_grant(year_grant("First", Targets { households: 2, parcels: 40 }))
+  second = book.add_grant(year_grant("Second", Targets { households: 2, parcels: 40 }))
+  for _ in 0..2 {
+    give_under(edit book, first, "2026-03-01", "Blue door")
+    give_under(edit book, second, "2026-03-01", "Red door")
+  }
+
+  for id in book.entries.keys() { book.unpin(id) }
+  expect share_out(edit book, midyear) == 2
+  for grant in [first, second] {
+    expect (book.figures(grant, midyear).households, parcels(book, grant)) == (2, 2)
+  }
+}

@@ -1,0 +1,158 @@
+// Runs a made-up history, and after each step checks the book against the brief in the plainest
+// way. Nothing here calls the book's own tests of eligibility or its counting.
+import time { Date }
+import ./book { Book, Entry }
+import ./figures { Figures }
+import ./fixtures { date }
+import ./help { EntryId, GrantId, Help, Kind }
+import ./sharing { share_out }
+import ./terms { Measure, Targets, Terms }
+
+type Person = ann | bo | cy | di
+type Area = quay | mill
+type Few = Int where 0 <= it <= 5
+
+data Deed { person: Person, kind: Kind, area: Area, days_ago: Few }
+data Deal { start: Few, length: Few, area: Area?, kind: Kind?, targets: [Few; 4] }
+
+type Step =
+  | give(Deed)
+  | correct(Few, Deed)
+  | remove(Few)
+  | pin(Few, Few)
+  | revise(Few, Deal)
+  | merge(Person, Person)
+  | separate(Person)
+  | report(Few)
+  | wait
+
+fn day(number: Int) -> Date {
+  date("2026-01-01").plus_days(number) else panic("no such day")
+}
+
+fn terms_of(deal: Deal) -> Terms {
+  [households, new_households, visits, parcels] = deal.targets
+  Terms {
+    name: "Fund",
+    start: day(deal.start),
+    end: day(deal.start + deal.length * 3),
+    areas: if deal.area is some(area) { [area.name] } else { [] },
+    kinds: if deal.kind is some(kind) { [kind] } else { [:visit, :parcel] },
+    targets: Targets { households, new_households, visits, parcels },
+  }
+}
+
+fn help_of(edit book: Book, deed: Deed, today: Int) -> Help {
+  nickname = book.nickname_for(deed.person.name)
+  Help { day: day(today - deed.days_ago), nickname, kind: deed.kind, area: deed.area.name }
+}
+
+fn take_step(edit book: Book, edit today: Int, step: Step) {
+  (entries, grants) = (book.entries.keys(), book.grants.keys())
+  match step {
+    :give(deed) => _ = book.log(help_of(edit book, deed, today), day(today))
+    :correct(n, deed) => {
+      book.correct(entries.get(n) else return, help_of(edit book, deed, today), day(today))
+    }
+    :remove(n) => book.remove_entry(entries.get(n) else return)
+    :pin(n, grant) => book.pin(entries.get(n) else return, grants.get(grant))
+    :revise(n, deal) => book.revise_grant(grants[n % 3], terms_of(deal))
+    :merge(a, b) => book.merge(book.nickname_for(a.name), book.nickname_for(b.name))
+    :separate(person) => book.separate(book.nickname_for(person.name))
+    :report(n) => {
+      through = [day(today), book.grants[grants[n % 3]].terms.end].min() else return
+      book.send_report(grants[n % 3], book.draft_report(grants[n % 3], through, day(today)))
+    }
+    :wait => today += 2
+  }
+}
+
+fn is_eligible(terms: Terms, help: Help) -> Bool {
+  if help.day < terms.start or help.day > terms.end { return false }
+  terms.kinds.has(help.kind) and (terms.areas.size == 0 or terms.areas.has(help.area))
+}
+
+fn plain_figures(book: Book, grant: GrantId) -> Figures {
+  entries = book.entries.values()
+  claimed = entries.filter(entry => entry.grant == grant)
+  var homes = claimed.map(entry => Int(book.nicknames[entry.help.nickname].household)).sorted()
+  homes.dedup()
+  earlier = entries.filter(entry => entry.help.day < book.grants[grant].terms.start)
+  earlier_homes = earlier.map(entry => Int(book.nicknames[entry.help.nickname].household))
+  Figures {
+    households: homes.size,
+    new_households: homes.count(home => not earlier_homes.has(home)),
+    visits: claimed.count(entry => entry.help.kind == :visit),
+    parcels: claimed.count(entry => entry.help.kind == :parcel),
+  }
+}
+
+fn is_open(book: Book, grant: GrantId) -> Bool {
+  book.grants[grant].reports.all(report => report.through < book.grants[grant].terms.end)
+}
+
+// How far each promise is from its target.
+fn gaps(book: Book) -> List<Int> {
+  book.grants.keys().flat_map(grant => {
+    figures = plain_figures(book, grant)
+    Measure.all.map(it => max(0, book.grants[grant].terms.targets.of(it) - figures.of(it)))
+  })
+}
+
+// No entry is left out, or left where a move would help some promise and harm none.
+fn expect_nothing_wasted(book: Book, id: EntryId, entry: Entry) {
+  for grant, it in book.grants {
+    if not is_open(book, grant) or not is_eligible(it.terms, entry.help) { continue }
+    expect entry.grant is not none
+    var moved = copy book
+    moved.pin(id, grant) catch _ { panic("an eligible grant refused the entry") }
+    (before, after) = (gaps(book), gaps(moved))
+    expect before == after or range_of(after).any(i => after[i] > before[i])
+  }
+}
+
+fn range_of(numbers: [Int]) -> List<Int> { List.filled_by(numbers.size, i => i) }
+
+// A funder who adds up the reports gets the latest total, and no act is in two of them.
+fn expect_reports_add_up(book: Book, id: GrantId) {
+  reports = book.grants[id].reports
+  for measure in Measure.all {
+    added = reports.sum(report => report.line(measure).correction + report.line(measure).added)
+    expect added == (reports.last()?.to_date.of(measure) else 0)
+  }
+
+  for index, report in reports {
+    locked = book.entries.count((_, it) => it.grant == id and it.hold == :reported(index + 1))
+    expect report.line(:visits).added + report.line(:parcels).added == locked
+  }
+}
+
+test "every history keeps the brief's rules" (
+  deals: [Deal; 3],
+  past: [Deed; 6],
+  steps: List<Step>,
+) {
+  set_time_limit(120s)
+  var book = Book(), today = 5
+  for deal in deals { _ = book.add_grant(terms_of(deal)) }
+  for deed in past { take_step(edit book, edit today, :give(deed)) }
+  for step in steps.first_items(25) {
+    sent = book.entries.filter((_, entry) => entry.hold is :reported(_))
+    take_step(edit book, edit today, step) catch _ {}
+    share_out(edit book, day(today))
+
+    for id, entry in sent { expect book.entries.get(id) == entry }
+    for id, entry in book.entries {
+      if entry.grant is some(grant) { expect is_eligible(book.grants[grant].terms, entry.help) }
+      if entry.hold == :free { expect_nothing_wasted(book, id, entry) }
+    }
+
+    for id, grant in book.grants {
+      expect book.figures(id, grant.terms.end) == plain_figures(book, id)
+      expect_reports_add_up(book, id)
+    }
+
+    // Sharing out again moves nothing, so entries don't wander between grants.
+    expect share_out(edit book, day(today)) == 0
+  }
+}
