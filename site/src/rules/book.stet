@@ -2,12 +2,12 @@
 // but can only change it through its methods, and each of those has to keep the claims below.
 import json { Json }
 import time { Date }
-import ./help { EntryId, GrantId, Help, Name, NicknameId, name_key }
+import ./help { EntryId, GrantId, Help, Name, NicknameId, name_key, tidy }
 import ./figures { Figures }
 import ./report { Report }
 import ./terms { Obstacle, Terms }
 
-part book/grants, book/entries, book/households, book/counting, book/reports
+part book/grants, book/entries, book/households, book/counting, book/reports, book/areas
 
 pub data Grant is Json { terms: Terms, reports: List<Report> = [] }
 

@@ -46,7 +46,7 @@ spec fn only_shares(was: Book, now: Book) -> Bool {
 // Starts from where the entries are, and gives each one that has no grant the neediest that it can.
 fn Plan.of(book: Book, today: Date) -> Plan {
   // Where nothing else decides, an entry goes to the grant that ends first.
-  grants = book.grants.keys().sorted_by(id => book.grants[id].terms.end)
+  grants = book.grants_by_deadline()
   var plan = Plan { accounts: grants.map(id => Account.empty(book, id, today)) }
   var unplaced = List<Piece>()
   for id, entry in book.entries {

@@ -51,3 +51,8 @@ pub fn Book.remove_grant(edit self, id: GrantId) {
 
   @grants.swap_remove(id)
 }
+
+// The grant that ends first comes first, and those that are closed come last.
+pub fn Book.grants_by_deadline(self) -> List<GrantId> {
+  @grants.keys().sorted_by(id => (@grants[id].is_closed(), @grants[id].terms.end, Int(id)))
+}

@@ -1,0 +1,50 @@
+// A small log for the page tests, whose figures can be worked out by hand. A test's clock starts on
+// March 1, 2027, when exactly half of each of these grants has gone.
+import json
+import test_tabs { BrowserTab, css, open_tab }
+import ./rules/book { Book }
+import ./rules/fixtures { date, give }
+import ./rules/sharing { share_out }
+import ./rules/terms { Targets, Terms }
+
+// Harbor Trust gets the three parcels of 2027, and County Fund gets the three visits.
+pub fn small_book() -> Book {
+  var book = Book()
+  _ = book.add_grant(Terms {
+    name: "Harbor Trust",
+    start: date("2027-01-01"),
+    end: date("2027-04-28"),
+    areas: ["Quay"],
+    kinds: [:parcel],
+    targets: Targets { households: 4, parcels: 8 },
+    schedule: :monthly,
+  })
+
+  _ = book.add_grant(Terms {
+    name: "County Fund",
+    start: date("2026-12-02"),
+    end: date("2027-05-28"),
+    targets: Targets { new_households: 2, visits: 10 },
+  })
+
+  _ = give(edit book, "2026-11-10", "Blue door")
+  _ = give(edit book, "2027-01-05", "Blue door")
+  _ = give(edit book, "2027-01-20", "Mrs B")
+  _ = give(edit book, "2027-02-02", "Blue door")
+  _ = give(edit book, "2027-02-10", "Twins", :visit, "Mill")
+  _ = give(edit book, "2027-02-20", "Twins", :visit, "Mill")
+  _ = give(edit book, "2027-02-25", "Blue door", :visit)
+  share_out(edit book, date("2027-03-01"))
+  book
+}
+
+pub fn open_with(book: Book, address: Str) -> BrowserTab {
+  tab = open_tab(address)
+  tab.store(:unsent, "help-log", "\{\"book\":{json.encode(book)}}")
+  tab.reload()
+  tab
+}
+
+pub fn open_small(address: Str) -> BrowserTab { open_with(small_book(), address) }
+
+pub fn problems(tab: BrowserTab) -> List<Text> { tab.texts(css(".problem")) }

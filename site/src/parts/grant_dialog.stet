@@ -1,0 +1,212 @@
+// The form for a grant's terms.
+import text_search
+import time { Date }
+import widgets/combobox { MultiSelect, Option }
+import widgets/dialog
+import ../rules/book { Book }
+import ../rules/help { GrantId, Kind, Name, name_key, tidy }
+import ../rules/terms { Measure, Schedule, Target, Targets, Terms, max_target }
+import ../store
+import ../words
+
+// The fields as they stand, which may not make valid terms yet.
+data Form {
+  name: Text = "",
+  start: Date?,
+  end: Date?,
+  areas: List<Option> = [],
+  has_visits: Bool = true,
+  has_parcels: Bool = true,
+  // These are in the order of `Measure.all`.
+  targets: List<Int?> = [none, none, none, none],
+  schedule: Schedule = :quarterly,
+}
+
+data Mistake { message: Text }
+
+fn Form.for_a_year(today: Date) -> Form {
+  start = today.with_day(1)
+  Form { start, end: start.plus_months(12)?.plus_days(-1) }
+}
+
+fn Form.of(terms: Terms) -> Form {
+  Form {
+    name: terms.name,
+    start: terms.start,
+    end: terms.end,
+    areas: terms.areas.map(area => Option { value: area, label: area }),
+    has_visits: terms.kinds.has(:visit),
+    has_parcels: terms.kinds.has(:parcel),
+    targets: Measure.all.map(it => if terms.targets.of(it) > 0 {
+      some(Int(terms.targets.of(it)))
+    } else {
+      none
+    }),
+    schedule: terms.schedule,
+  }
+}
+
+fn Form.terms(self, book: Book, id: GrantId?) -> Terms {
+  name = Name.of(tidy(@name)) else fail Mistake { message: "Give the grant a name." }
+  if book.grants.any((other, it) => id != other and name_key(it.terms.name) == name_key(name)) {
+    fail Mistake { message: "Another grant has that name. Try adding the year." }
+  }
+
+  (some(start), some(end)) = (@start, @end) else fail Mistake { message: "Give both dates." }
+  if end < start {
+    fail Mistake { message: "The grant can't end before it starts." }
+  }
+
+  kinds = Kind.all.filter(kind => if kind == :visit { @has_visits } else { @has_parcels })
+  if kinds.is_empty() {
+    fail Mistake { message: "Choose at least one kind of help." }
+  }
+
+  targets = Targets {
+    households: @target(:households),
+    new_households: @target(:new_households),
+    visits: @target(:visits),
+    parcels: @target(:parcels),
+  }
+
+  Terms { name, start, end, areas: @area_names(book), kinds, targets, schedule: @schedule }
+}
+
+// A grant can't have a target for help that it doesn't pay for.
+fn Form.can_promise(self, measure: Measure) -> Bool {
+  (measure != :visits or @has_visits) and (measure != :parcels or @has_parcels)
+}
+
+fn Form.target(self, measure: Measure) -> Target {
+  if not @can_promise(measure) { return 0 }
+  Target.of(@targets[Int(measure)] else 0)
+    else fail Mistake { message: "A target has to be from 0 to {max_target.with_commas()}." }
+}
+
+fn Form.area_names(self, book: Book) -> List<Text> {
+  var names = List<Text>()
+  for option in @areas {
+    name = book.area_named(option.value) else continue
+    if not names.any(other => name_key(other) == name_key(name)) { names.push(name) }
+  }
+
+  names
+}
+
+// With no id, this adds a grant.
+pub view GrantDialog(id: GrantId?, on.close) {
+  var fields = first_fields(id)
+  var area_search = ""
+  var problem: Text? = none
+  live title = if id is none { "Add a grant" } else { "Edit the grant" }
+  live known_areas = store.book.areas().filter(area => text_search.contains(area, @area_search))
+
+  fn save() {
+    terms = @fields.terms(store.book, id) catch mistake {
+      @problem = mistake.message
+      return
+    }
+
+    edited = id
+    made = store.change(book => {
+      if edited is some(known) {
+        book.revise_grant(known, terms)
+      } else {
+        _ = book.add_grant(terms)
+      }
+    }) catch refusal {
+      @problem = words.refusal(refusal)
+      return
+    }
+
+    store.announce("Saved {terms.name}.", made)
+    on.close()
+  }
+
+  fn remove(grant: GrantId) {
+    made = store.change(book => book.remove_grant(grant)) catch refusal {
+      @problem = words.refusal(refusal)
+      return
+    }
+
+    store.announce("Removed the grant. Its entries are still in the log.", made)
+    on.close()
+  }
+
+  <dialog.AlertDialog class="roomy" aria-label={@title} on.close={on.close()}>
+    <form on.submit={save()}>
+      <h2>{@title}</h2>
+      <label>"Funder or grant" <input value={edit @fields.name} autofocus/></label>
+      <div class="fields">
+        <label>"First day" <input type="date" value={edit @fields.start}/></label>
+        <label>"Last day" <input type="date" value={edit @fields.end}/></label>
+        <label>
+          "Reports"
+          <select value={edit @fields.schedule}>
+            for schedule in Schedule.all { <option value={schedule.name}>{schedule.label}</option> }
+          </select>
+        </label>
+      </div>
+      <div class="field">
+        <label for="areas">"Areas"</label>
+        <MultiSelect
+          id="areas"
+          allows_custom={true}
+          no_options=""
+          chosen={@fields.areas}
+          options={@known_areas.map(area => Option { value: area, label: area })}
+          on.search={@area_search = value}
+          on.change={@fields.areas = value}
+        />
+        <small class="muted">
+          "Press Enter after each one. Leave it empty if any area counts."
+        </small>
+      </div>
+      <fieldset>
+        <legend>"It pays for"</legend>
+        <div class="row">
+          <label><input type="checkbox" checked={edit @fields.has_visits}/>"Visits"</label>
+          <label><input type="checkbox" checked={edit @fields.has_parcels}/>"Food parcels"</label>
+        </div>
+      </fieldset>
+      <TargetFields fields={edit @fields}/>
+      if @problem is some(message) { <p class="problem" role="alert">{message}</p> }
+      <footer>
+        if id is some(grant) and store.book.grants.get(grant)?.reports.is_empty() == true {
+          <button type="button" class="ghost danger start" on.click={remove(grant)}>
+            "Remove"
+          </button>
+        }
+        <button type="button" on.click={on.close()}>"Cancel"</button>
+        <button class="primary">"Save grant"</button>
+      </footer>
+    </form>
+  </dialog.AlertDialog>
+}
+
+fn first_fields(id: GrantId?) -> Form {
+  if id is some(known) and store.book.grants.get(known) is some(grant) {
+    return Form.of(grant.terms)
+  }
+
+  Form.for_a_year(store.today)
+}
+
+view TargetFields(edit fields: Form) {
+  <fieldset>
+    <legend>"You promised, by the last day"</legend>
+    <div class="fields targets">
+      for measure in Measure.all if @fields.can_promise(measure) {
+        <label>
+          {measure.label}
+          <input
+            inputmode="numeric"
+            aria-label="{measure.label} promised"
+            placeholder="No target"
+            value={edit @fields.targets[Int(measure)]}
+          />
+        </label>
+      }
+    </div>
+  </fieldset>
+}

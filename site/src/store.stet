@@ -1,0 +1,75 @@
+// The page's state: the book as it's saved in this browser, and today's date. Every change goes
+// through `change`, which shares the entries out again afterward.
+import json { Json }
+import locale
+import storage
+import time { Date }
+import widgets/toasts
+import ./rules/book { Book, Refusal }
+import ./rules/sharing { share_out }
+
+data Saved is Json { book: Book }
+
+// A change that has been saved, with all that it takes to undo it.
+pub data Change { before: Book, after: Book, shifted: Int }
+
+// This area outlasts a browser that crashes.
+live slot = storage.slot("help-log", Saved { book: Book() }, area: :unsent, shows_notice: false)
+
+pub var today = local_today()
+
+pub live book = @slot.value.book
+pub live has_save_failed = @slot.has_failed
+
+fn local_today() -> Date { locale.local_date(Clock.now()) else time.date(Clock.now()) }
+
+// The page may be left open overnight, and what each promise needs changes with the date.
+task follow_the_date {
+  loop {
+    @today = local_today()
+    await sleep(1m)
+  }
+}
+
+task share_out_each_day {
+  restart on @today
+
+  var trial = copy @book
+  if share_out(edit trial, @today) > 0 {
+    _ = change(_ => {}) catch _ {}
+  }
+}
+
+pub fn change(make_change: pure fn(edit Book) fails Refusal) -> Change {
+  day = @today
+  @slot.change(saved => {
+    before = copy saved.book
+    make_change(edit saved.book)
+    saved.book.forget_unused_households()
+    shifted = share_out(edit saved.book, day)
+    Change { before, after: saved.book, shifted }
+  })
+}
+
+// Says what was done, and offers to undo it until the next change.
+pub action announce(done: Text, made: Change) {
+  restart if running
+
+  if await toasts.show_with_button("{done}{shift_note(made.shifted)}", "Undo", kind: :success) {
+    undo(made) catch _ {
+      toasts.show("The log has changed since, so that can't be undone.")
+    }
+  }
+}
+
+fn shift_note(shifted: Int) -> Text {
+  if shifted == 0 { return "" }
+  " {shifted.with_noun("unreported entry", "unreported entries")} shifted to another grant."
+}
+
+fn undo(made: Change) {
+  _ = change(book => {
+    if book != made.after { fail Refusal.out_of_date }
+    book.replace_with(made.before)
+  })
+}

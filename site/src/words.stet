@@ -1,0 +1,25 @@
+// Sentences that more than one screen uses.
+import locale
+import time { Date }
+import ./rules/book { Refusal }
+import ./rules/terms { Terms }
+
+pub table refusal(reason: Refusal) -> Str {
+  :gone             => "That has been removed, perhaps in another tab."
+  :ineligible       => "That grant can't take this entry."
+  :in_the_future    => "That day hasn't come yet."
+  :name_taken       => "That nickname is taken. If it's the same household, merge the two."
+  :already_reported => "That would change a report that has already been sent."
+  :pinned           => "That entry has been placed by hand."
+  :outside_period   => "That day is outside the grant's unreported period."
+  :out_of_date      => "The figures have just changed, so look them over again."
+}
+
+pub fn dates(from: Date, through: Date) -> Text { "{locale.date(from)} to {locale.date(through)}" }
+
+// Says what a grant covers, as in "Food parcels in Quay or Mill".
+pub fn coverage(terms: Terms) -> Text {
+  kinds = if terms.kinds is [only] { "{only.label}s" } else { "Visits and food parcels" }
+  areas = if terms.areas.is_empty() { "any area" } else { locale.list(terms.areas, :disjunction) }
+  "{kinds} in {areas}"
+}
