@@ -1,13 +1,17 @@
 // A grant's running totals while entries are shared out, and what one more or one fewer is worth.
 import time { Date }
 import ./book { Book }
-import ./help { GrantId, Kind, NicknameId }
+import ./help { GrantId, Help, Kind, NicknameId }
 import ./need { Need }
 import ./pace { Pace, Span }
 import ./terms { Measure }
 
 // What the measures see of an entry.
 pub data Act { household: NicknameId, kind: Kind }
+
+pub fn Act.of(book: Book, help: Help) -> Act {
+  Act { household: book.household_of(help.nickname), kind: help.kind }
+}
 
 pub type Account {
   pub readonly grant: GrantId,
@@ -31,6 +35,8 @@ pub fn Account.empty(book: Book, grant: GrantId, today: Date) -> Account {
     returning: book.returning_households(terms.start),
   }
 }
+
+pub fn Account.count(self, measure: Measure) -> Int { @paces[Int(measure)].count }
 
 // Whether an act is the only one for its household under a grant, and if so what that household is.
 pub type Standing = repeat | returning_household | new_household

@@ -50,7 +50,7 @@ fn Plan.of(book: Book, today: Date) -> Plan {
   var plan = Plan { accounts: grants.map(id => Account.empty(book, id, today)) }
   var unplaced = List<Piece>()
   for id, entry in book.entries {
-    act = Act { household: book.household_of(entry.help.nickname), kind: entry.help.kind }
+    act = Act.of(book, entry.help)
     at = grants.find_where(grant => entry.grant == grant)
     if at is some(account) { plan.accounts[account].add(act) }
     if entry.hold != :free { continue }

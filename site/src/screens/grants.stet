@@ -1,10 +1,16 @@
-// Each grant, with its terms.
+// Each grant, with its terms and a chart for each promise.
 import icons { Icon }
+import locale
 import ../app { Layout }
 import ../parts/grant_dialog { GrantDialog }
 import ../parts/grant_name { GrantName, color_of }
+import ../parts/pace_chart { PaceChart }
+import ../parts/pace_words { StatusBadge, advice, count_of_target, time_left }
 import ../rules/book { Grant }
 import ../rules/help { GrantId }
+import ../rules/pace { Pace, promises }
+import ../rules/progress { progress }
+import ../rules/terms { Targets, Terms }
 import ../store
 import ../words
 
@@ -15,7 +21,9 @@ view Grants() at "/grants" in Layout {
   <header>
     <hgroup>
       <h1>"Grants"</h1>
-      <p>"What you promised each funder, and how it's going."</p>
+      <p>
+        "The solid line is the help that counts so far. The dashed one is the pace you promised."
+      </p>
     </hgroup>
     <button class="primary" on.click={@is_adding = true}>
       <Icon name={icons.plus}/>"Add a grant"
@@ -40,13 +48,41 @@ view GrantCard(id: GrantId, grant: Grant) {
   <article class="card stack grant grant-{color_of(id)}">
     <header>
       <hgroup>
-        <h2><GrantName id={id}/></h2>
+        <h2><GrantName id={id}/><span class="badge">{time_left(terms, store.today)}</span></h2>
         <p class="terms">"{words.coverage(terms)}, {words.dates(terms.start, terms.end)}"</p>
       </hgroup>
       <button class="ghost" aria-label="Edit {terms.name}" on.click={@is_editing = true}>
         <Icon name={icons.pencil}/>"Edit"
       </button>
     </header>
+    <div class="promises">
+      for pace in promises(store.book, id, store.today) {
+        <Promise id={id} terms={terms} pace={pace}/>
+      }
+    </div>
+    if terms.targets == Targets {} {
+      <p class="muted">"This grant has no targets, so it takes only what no other grant needs."</p>
+    }
   </article>
   if @is_editing { <GrantDialog id={id} on.close={@is_editing = false}/> }
+}
+
+view Promise(id: GrantId, terms: Terms, pace: Pace) {
+  <div class="promise {pace.status().name}">
+    <header><h3>{pace.measure.label}</h3><StatusBadge pace={pace}/></header>
+    <p class="count">
+      "{count_of_target(pace)} "
+      <small class="muted">"{pace.due().with_commas()} due by now"</small>
+    </p>
+    <PaceChart
+      pace={pace}
+      steps={progress(store.book, id, pace.measure)}
+      label="{pace.measure.label} for {terms.name}, over time"
+    />
+    <p class="ends muted" aria-hidden="true">
+      <span>{locale.date(terms.start, :month_and_day)}</span>
+      <span>{locale.date(terms.end, :month_and_day)}</span>
+    </p>
+    <p class="advice">{advice(pace)}</p>
+  </div>
 }

@@ -15,7 +15,7 @@ test "a grant is added with its terms, and is still there after a reload" {
   tab.click("Visits")
   tab.click("Save grant")
   tab.reload()
-  expect tab.texts(css(".grant h2")) == ["Rotary Club"]
+  expect tab.texts(css(".grant .grant-name")) == ["Rotary Club"]
   expect tab.texts(css(".terms")) == ["Food parcels in Quay or Mill, Mar 1, 2027 to Feb 29, 2028"]
 }
 
@@ -39,7 +39,7 @@ test "each mistake in a grant's terms is explained" {
   tab.click("Save grant")
   expect problems(tab) == ["The grant can't end before it starts."]
   tab.click("Cancel")
-  expect tab.texts(css(".grant h2")) == ["Harbor Trust", "County Fund"]
+  expect tab.texts(css(".grant .grant-name")) == ["Harbor Trust", "County Fund"]
 }
 
 test "a grant's form opens with its terms, and a canceled edit is forgotten" {
@@ -56,7 +56,41 @@ test "removing a grant can be undone" {
   tab = open_small("/grants")
   tab.click("Edit Harbor Trust")
   tab.click("Remove")
-  expect tab.texts(css(".grant h2")) == ["County Fund"]
+  expect tab.texts(css(".grant .grant-name")) == ["County Fund"]
   tab.click("Undo")
-  expect tab.texts(css(".grant h2")) == ["Harbor Trust", "County Fund"]
+  expect tab.texts(css(".grant .grant-name")) == ["Harbor Trust", "County Fund"]
+}
+
+test "each promise shows its count, what's due and what it would take" {
+  tab = open_small("/grants")
+  expect tab.texts(css(".grant h2 .badge")) == ["59 days left", "89 days left"]
+  expect tab.texts(css(".promise h3")) == ["Households", "Food parcels", "New households", "Visits"]
+  expect tab.texts(css(".promise .badge")) == ["On pace", "1 behind", "On pace", "2 behind"]
+  expect tab.texts(css(".count"))
+    == ["2 of 4 2 due by now", "3 of 8 4 due by now", "1 of 2 1 due by now", "3 of 10 5 due by now"]
+  expect tab.texts(css(".advice"))[1] == "5 to go, which is 0.6 a week."
+}
+
+test "a chart steps up on the days of the grant's own entries" {
+  tab = open_small("/grants")
+  chart = "[aria-label='Food parcels for Harbor Trust, over time']"
+
+  // Days 5, 20 and 33 of 118 are 12, 50 and 83 along, and each of 8 parcels is 15 high.
+  expect tab.attribute(css("{chart} .done"), "d") == "M0 120H12V105H50V90H83V75H150"
+  expect tab.attribute(css("{chart} .gap"), "d") == "M150 75V60"
+  expect tab.attribute(css("{chart} .plan"), "d") == "M0 120L300 0"
+}
+
+test "a promise can be met, missed or nearly out of time" {
+  tab = open_small("/grants")
+  tab.click("Edit Harbor Trust")
+  tab.type("Last day", "2027-03-03")
+  tab.type("Households promised", "2")
+  tab.click("Save grant")
+  expect tab.texts(css(".advice"))[..2] == ["You've kept this promise.", "5 more in 3 days."]
+  tab.click("Edit Harbor Trust")
+  tab.type("Last day", "2027-02-28")
+  tab.click("Save grant")
+  expect tab.texts(css(".promise .badge"))[..2] == ["Met", "Missed by 5"]
+  expect tab.is_visible("Ended Feb 28, 2027")
 }
