@@ -5,6 +5,7 @@ import router
 import widgets/dialog
 import widgets/toasts
 import ./screens/grants
+import ./screens/today
 import ./store
 
 pub view Layout(children: view()) {
@@ -14,6 +15,9 @@ pub view Layout(children: view()) {
     <header>
       <a class="brand" href="/"><img src="/icon.svg" alt=""/>"Help Log"</a>
       <nav aria-label="Screens">
+        <a href="/" aria-current={if @section == "" { "page" }}>
+          <Icon name={icons.sun}/>"Today"
+        </a>
         <a href="/grants" aria-current={if @section == "grants" { "page" }}>
           <Icon name={icons.target}/>"Grants"
         </a>

@@ -48,3 +48,10 @@ pub fn open_with(book: Book, address: Str) -> BrowserTab {
 pub fn open_small(address: Str) -> BrowserTab { open_with(small_book(), address) }
 
 pub fn problems(tab: BrowserTab) -> List<Text> { tab.texts(css(".problem")) }
+
+// Logs a food parcel on the day's page. A household that the log knows needs no area.
+pub fn log_help(tab: BrowserTab, nickname: Str, area: Str? = none) {
+  tab.type("Household", nickname)
+  if area is some(name) { tab.type("Area", name) }
+  tab.click("Log it")
+}

@@ -6,6 +6,7 @@ import storage
 import time { Date }
 import widgets/toasts
 import ./rules/book { Book, Refusal }
+import ./rules/household { all_households }
 import ./rules/sharing { share_out }
 
 data Saved is Json { book: Book }
@@ -19,6 +20,7 @@ live slot = storage.slot("help-log", Saved { book: Book() }, area: :unsent, show
 pub var today = local_today()
 
 pub live book = @slot.value.book
+pub live households = all_households(@book)
 pub live has_save_failed = @slot.has_failed
 
 fn local_today() -> Date { locale.local_date(Clock.now()) else time.date(Clock.now()) }

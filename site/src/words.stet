@@ -4,6 +4,9 @@ import time { Date }
 import ./rules/book { Refusal }
 import ./rules/terms { Terms }
 
+// Something that's wrong in a form.
+pub data Mistake { message: Text }
+
 pub table refusal(reason: Refusal) -> Str {
   :gone             => "That has been removed, perhaps in another tab."
   :ineligible       => "That grant can't take this entry."

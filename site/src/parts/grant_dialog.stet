@@ -7,7 +7,7 @@ import ../rules/book { Book }
 import ../rules/help { GrantId, Kind, Name, name_key, tidy }
 import ../rules/terms { Measure, Schedule, Target, Targets, Terms, max_target }
 import ../store
-import ../words
+import ../words { Mistake }
 
 // The fields as they stand, which may not make valid terms yet.
 data Form {
@@ -21,8 +21,6 @@ data Form {
   targets: List<Int?> = [none, none, none, none],
   schedule: Schedule = :quarterly,
 }
-
-data Mistake { message: Text }
 
 fn Form.for_a_year(today: Date) -> Form {
   start = today.with_day(1)

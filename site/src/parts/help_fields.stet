@@ -1,0 +1,111 @@
+// The fields for an act of help, which are used both to log one and to correct one.
+import icons { Icon }
+import locale
+import text_search
+import time { Date }
+import widgets/combobox { Combobox }
+import ../rules/book { Book }
+import ../rules/help { Help, Kind, Name, tidy }
+import ../rules/household { Household }
+import ../store
+import ../words { Mistake }
+
+const max_suggestions = 8
+
+pub data HelpForm {
+  nickname: Text = "",
+  kind: Kind = :parcel,
+  // Until an area is typed, the household's usual one stands in.
+  typed_area: Text? = none,
+  day: Date?,
+  note: Text = "",
+}
+
+// A form that has been filled in properly.
+pub data Filled { nickname: Name, kind: Kind, area: Name, day: Date, note: Text }
+
+pub fn HelpForm.household(self) -> Household? {
+  store.households.get(store.book.household_of(try store.book.find_nickname(@nickname)))
+}
+
+fn HelpForm.area(self) -> Text { @typed_area else @household()?.area else "" }
+
+pub fn HelpForm.filled(self) -> Filled {
+  nickname = Name.of(tidy(@nickname))
+    else fail Mistake { message: "Give the household a nickname." }
+  area = store.book.area_named(@area())
+    else fail Mistake { message: "Say which area they live in." }
+  day = @day else fail Mistake { message: "Give the day of the help." }
+  if day > store.today { fail Mistake { message: words.refusal(:in_the_future) } }
+  Filled { nickname, kind: @kind, area, day, note: @note.trim() }
+}
+
+// Adds the nickname to the book if it's a new one.
+pub fn Filled.help(self, edit book: Book) -> Help {
+  Help { day: @day, nickname: book.nickname_for(@nickname), kind: @kind, area: @area, note: @note }
+}
+
+// Those who were helped lately come first.
+fn suggestions(typed: Str) -> List<Household> {
+  matches = store.households.values().filter(household => {
+    household.names().any(name => text_search.contains(name, typed.trim()))
+  })
+
+  matches.sorted_by(it => -it.last_helped.day_number()).first_items(max_suggestions).list()
+}
+
+pub view HelpFields(edit fields: HelpForm) {
+  live area = @fields.area()
+  live areas = store.book.areas().filter(it => text_search.contains(it, @fields.typed_area else ""))
+
+  <label>
+    "Household"
+    <Combobox
+      id="household"
+      placeholder="A nickname, such as Blue door"
+      no_options=""
+      text={@fields.nickname}
+      options={suggestions(@fields.nickname)}
+      on.input={@fields.nickname = value}
+      on.pick={@fields.nickname = value.name}
+    >
+      view row(household) {
+        <span>
+          "{household.names().join(" / ")} "
+          <small class="muted">
+            "{household.area}, {locale.date(household.last_helped, :month_and_day)}"
+          </small>
+        </span>
+      }
+    </Combobox>
+  </label>
+  <div class="kinds" role="group" aria-label="Kind of help">
+    for kind in Kind.all {
+      <button type="button" aria-pressed={@fields.kind == kind} on.click={@fields.kind = kind}>
+        <KindIcon kind={kind}/>{kind.label}
+      </button>
+    }
+  </div>
+  <div class="fields">
+    <label>
+      "Area"
+      <Combobox
+        no_options=""
+        text={@area}
+        options={@areas}
+        on.input={@fields.typed_area = value}
+        on.pick={@fields.typed_area = value}
+      >
+        view row(name) { {name} }
+      </Combobox>
+    </label>
+    <label>"Day" <input type="date" value={edit @fields.day}/></label>
+  </div>
+  <label>
+    "Note" <input placeholder="Optional, and never in a report" value={edit @fields.note}/>
+  </label>
+}
+
+pub view KindIcon(kind: Kind) {
+  <Icon name={if kind == :visit { icons.door_open } else { icons.shopping_basket }}/>
+}

@@ -1,0 +1,95 @@
+import test_tabs { css, role, wait }
+import ../kitchen { log_help, open_small, problems }
+
+with test_tabs
+
+test "the form says where an entry will count and why, and then it does" {
+  tab = open_small("/")
+  tab.type("Household", "Green gate")
+  tab.type("Area", "quay")
+  expect tab.texts(css(".verdicts li")) == [
+    "Harbor Trust Counts here, and adds a new household",
+    "County Fund Could count here instead",
+  ]
+  tab.click("Visit")
+  expect tab.texts(css(".verdicts li"))
+    == ["County Fund Counts here, and adds a new household", "Harbor Trust Doesn't pay for visits"]
+  tab.click("Log it")
+  expect tab.is_visible("Logged a visit for Green gate, toward County Fund.")
+  expect tab.value("Household") == "" and tab.value("Area") == "" and tab.is_focused("Household")
+  tab.click("Grants")
+  expect tab.texts(css(".count"))[2..] == ["2 of 2 1 due by now", "4 of 10 5 due by now"]
+}
+
+test "a known household brings its area, and isn't counted twice" {
+  tab = open_small("/")
+  tab.type("Household", "twi")
+  tab.click(css("[role=option]", showing: "Twins"))
+  expect tab.value("Household") == "Twins" and tab.value("Area") == "Mill"
+  expect tab.is_visible("You last helped Twins on Feb 20, 2027.")
+  expect tab.texts(css(".verdicts li")) == [
+    "County Fund Counts here, for a household already counted",
+    "Harbor Trust Doesn't cover Mill",
+  ]
+
+  // Their area isn't left behind for somebody else.
+  tab.type("Household", "Twins' neighbor")
+  expect tab.value("Area") == ""
+}
+
+test "a household from before the log began is returning, and the next one isn't" {
+  tab = open_small("/")
+  tab.type("Household", "Old friend")
+  tab.type("Area", "Mill")
+  tab.click("We helped them before this log began")
+  expect tab.texts(css(".counted")) == ["County Fund Counts here, and adds a returning household"]
+  tab.click("Log it")
+  tab.type("Household", "Somebody else")
+  expect not tab.is_checked("We helped them before this log began")
+  tab.click("Grants")
+  expect tab.texts(css(".count"))[2] == "1 of 2 1 due by now"
+}
+
+test "a half-filled form says what's missing" {
+  tab = open_small("/")
+  tab.click("Log it")
+  expect problems(tab) == ["Give the household a nickname."]
+  tab.type("Household", "Green gate")
+  tab.click("Log it")
+  expect problems(tab) == ["Say which area they live in."]
+  tab.type("Area", "Quay")
+  tab.type("Day", "2027-03-02")
+  tab.click("Log it for Mar 2")
+  expect problems(tab) == ["That day hasn't come yet."]
+  tab.type("Day", "2026-03-02")
+  tab.click("Log it for Mar 2")
+  expect tab.is_visible("Logged a food parcel for Green gate. No grant covers it.")
+  expect problems(tab).is_empty()
+}
+
+test "the same help twice in a day is questioned" {
+  tab = open_small("/")
+  log_help(tab, "Mrs B")
+  log_help(tab, "mrs b")
+  expect tab.has_text(role(:dialog), "This household already has one on Mar 1, 2027.")
+  tab.click("Cancel")
+  tab.click("Log it")
+  tab.click("Log another")
+  tab.click("Grants")
+  expect tab.texts(css(".count"))[1] == "5 of 8 4 due by now"
+}
+
+test "Undo takes back only the latest entry" {
+  tab = open_small("/")
+  log_help(tab, "Mrs B")
+  log_help(tab, "Blue door")
+  tab.click("Undo")
+  tab.click("Grants")
+  expect tab.texts(css(".count"))[1] == "4 of 8 4 due by now"
+}
+
+test "a page that's left open overnight logs for the new day" {
+  tab = open_small("/")
+  wait(16h)
+  expect tab.value("Day") == "2027-03-02"
+}

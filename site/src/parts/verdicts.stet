@@ -1,0 +1,58 @@
+// Says of each grant whether an entry counts toward it, and if not, why not.
+import icons { Icon }
+import locale
+import ../rules/book { Book }
+import ../rules/help { EntryId, GrantId }
+import ./grant_name { GrantName }
+
+pub data Verdict { key grant: GrantId, is_counted: Bool, reason: Text }
+
+// The grant that has the entry comes first.
+pub fn verdicts(book: Book, id: EntryId) -> List<Verdict> {
+  book.grants_by_deadline()
+    .map(grant => Verdict {
+      grant,
+      is_counted: book.entries[id].grant == grant,
+      reason: reason(book, id, grant),
+    })
+    .sorted_by(verdict => not verdict.is_counted)
+}
+
+fn reason(book: Book, id: EntryId, grant: GrantId) -> Text {
+  (entry, terms) = (book.entries[id], book.grants[grant].terms)
+  if entry.grant == grant { return "Counts here, {household_note(book, id, grant)}" }
+  obstacle = book.grants[grant].obstacle(entry.help) else return "Could count here instead"
+  match obstacle {
+    :too_early => "Starts on {locale.date(terms.start)}"
+    :too_late => "Ended on {locale.date(terms.end)}"
+    :wrong_area => "Doesn't cover {entry.help.area}"
+    :wrong_kind => "Doesn't pay for {entry.help.kind.plural}"
+    :closed => "Its final report has been sent"
+  }
+}
+
+// A household is counted for the first of its entries that the grant has.
+fn household_note(book: Book, id: EntryId, grant: GrantId) -> Str {
+  help = book.entries[id].help
+  household = book.household_of(help.nickname)
+  has_earlier = book.entries.any((other_id, other) => {
+    other.grant == grant
+      and book.household_of(other.help.nickname) == household
+      and (other.help.day, Int(other_id)) < (help.day, Int(id))
+  })
+
+  if has_earlier { return "for a household already counted" }
+  is_returning = book.returning_households(book.grants[grant].terms.start).has(household)
+  if is_returning { "and adds a returning household" } else { "and adds a new household" }
+}
+
+pub view Verdicts(verdicts: List<Verdict>) {
+  <ul class="verdicts">
+    for verdict in verdicts {
+      <li class.counted={verdict.is_counted}>
+        <Icon name={if verdict.is_counted { icons.circle_check } else { icons.minus }}/>
+        <div><GrantName id={verdict.grant}/> " " <small>{verdict.reason}</small></div>
+      </li>
+    }
+  </ul>
+}
