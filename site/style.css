@@ -32,6 +32,10 @@ h2 { font-size: 1.3rem }
   padding: 1.25rem;
 }
 
+/* Cards, dialogs and notices space their contents with gaps. */
+:where(.card, aside, form) :where(p, h2, h3, header) { margin-block: 0 }
+fieldset .row { --gap: 1.5rem }
+
 /* Each grant keeps one color on every screen. Green, amber and red are left for the pace. */
 .grant-0 { --grant: light-dark(#2d62b3, #86b2f5) }
 .grant-1 { --grant: light-dark(#8f3f97, #d79be0) }
@@ -56,11 +60,12 @@ h2 { font-size: 1.3rem }
 
 .fields {
   display: grid;
-  grid-template-columns: repeat(auto-fit, minmax(8.5rem, 1fr));
+  grid-template-columns: repeat(auto-fit, minmax(var(--field-width, 8.5rem), 1fr));
   gap: 0.9rem;
   align-items: start;
 }
 
+.targets { --field-width: 7.4rem }
 .field { display: grid; gap: 0.35rem }
 .problem { color: var(--behind); font-weight: 500 }
 dialog.roomy { width: min(36rem, 100vw - 2rem) }

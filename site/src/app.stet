@@ -29,11 +29,27 @@ pub view Layout(children: view()) {
           "This browser couldn't save your last change. Download a backup before you close the page."
         </p>
       }
+      if store.is_example { <ExampleBanner/> }
       children()
     </main>
   </div>
   <dialog.ConfirmDialog/>
   <toasts.ToastList/>
+}
+
+view ExampleBanner() {
+  fn leave() {
+    detail = "Anything that you've added to it goes too."
+    if await dialog.confirm("Clear the example?", detail: detail, accept: "Clear the example") {
+      store.close_example()
+      router.push("/")
+    }
+  }
+
+  <aside class="example">
+    <p><strong>"This is a made-up charity. "</strong>"Try anything you like."</p>
+    <button class="small" on.click={await leave()}>"Start my own log"</button>
+  </aside>
 }
 
 view NotFound(error: CallError) at else in Layout {

@@ -6,10 +6,11 @@ import storage
 import time { Date }
 import widgets/toasts
 import ./rules/book { Book, Refusal }
+import ./rules/example { example_book }
 import ./rules/household { all_households }
 import ./rules/sharing { share_out }
 
-data Saved is Json { book: Book }
+data Saved is Json { book: Book, is_example: Bool = false }
 
 // A change that has been saved, with all that it takes to undo it.
 pub data Change { before: Book, after: Book, shifted: Int }
@@ -21,6 +22,7 @@ pub var today = local_today()
 
 pub live book = @slot.value.book
 pub live households = all_households(@book)
+pub live is_example = @slot.value.is_example
 pub live has_save_failed = @slot.has_failed
 
 fn local_today() -> Date { locale.local_date(Clock.now()) else time.date(Clock.now()) }
@@ -74,4 +76,14 @@ fn undo(made: Change) {
     if book != made.after { fail Refusal.out_of_date }
     book.replace_with(made.before)
   })
+}
+
+// The example never takes the place of a real log, even one that another tab has just begun.
+pub fn open_example() {
+  example = Saved { book: example_book(@today), is_example: true }
+  @slot.change(saved => if saved.book.is_empty() { saved = example })
+}
+
+pub fn close_example() {
+  @slot.change(saved => if saved.is_example { saved = Saved { book: Book() } })
 }

@@ -66,6 +66,8 @@ pub fn Book.new() -> Book {
   Book { grants: Map(), nicknames: Map(), entries: Map(), next_id: 1 }
 }
 
+pub fn Book.is_empty(self) -> Bool { @grants.is_empty() and @entries.is_empty() }
+
 fn is_rightly_claimed(entry: Entry, grants: Map<GrantId, Grant>) -> Bool {
   id = entry.grant else return not entry.is_reported()
   grant = grants.get(id) else return false

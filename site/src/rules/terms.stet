@@ -31,12 +31,12 @@ pub fn Targets.of(self, measure: Measure) -> Target {
   }
 }
 
-pub table Schedule | label: Str           | months: Int? {
-  monthly          | "Every month"        | 1
-  quarterly        | "Every three months" | 3
-  half_yearly      | "Every six months"   | 6
-  yearly           | "Every year"         | 12
-  at_end           | "Only at the end"    | none
+pub table Schedule | label: Str     | months: Int? {
+  monthly          | "Monthly"      | 1
+  quarterly        | "Quarterly"    | 3
+  half_yearly      | "Twice a year" | 6
+  yearly           | "Yearly"       | 12
+  at_end           | "At the end"   | none
 }
 
 // Both dates are part of the grant. A grant that lists no areas covers all of them.

@@ -1,0 +1,24 @@
+import test_tabs { css, open_tab }
+
+with test_tabs
+
+test "a first grant leads to the day's page" {
+  tab = open_tab("/")
+  tab.click("Add my first grant")
+  tab.type("Funder or grant", "Rotary Club")
+  tab.click("Save grant")
+  expect tab.is_visible("Who did you help?") and not tab.is_visible("Start my own log")
+}
+
+test "the example says that it's one, and leaves nothing behind" {
+  tab = open_tab("/")
+  tab.click("Look around an example")
+  tab.reload()
+  tab.click("Grants")
+  expect tab.count(css(".grant")) == 3
+  tab.click("Start my own log")
+  tab.click("Clear the example")
+  expect tab.is_visible("Add my first grant")
+  tab.click("Grants")
+  expect tab.count(css(".grant")) == 0
+}
