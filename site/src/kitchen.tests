@@ -53,5 +53,5 @@ pub fn problems(tab: BrowserTab) -> List<Text> { tab.texts(css(".problem")) }
 pub fn log_help(tab: BrowserTab, nickname: Str, area: Str? = none) {
   tab.type("Household", nickname)
   if area is some(name) { tab.type("Area", name) }
-  tab.click("Log it")
+  tab.click(css(".log-form > button"))
 }

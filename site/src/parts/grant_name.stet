@@ -12,3 +12,7 @@ pub view GrantName(id: GrantId) {
 
   <span class="grant-name grant-{color_of(id)}">{grant.terms.name}</span>
 }
+
+pub view CountsToward(grant: GrantId?) {
+  if grant is some(id) { <GrantName id={id}/> } else { <span class="muted">"No grant"</span> }
+}

@@ -1,8 +1,11 @@
-// The day's page.
+// The day's page: log help, and see which promises need it.
 import locale
 import ../app { Layout }
 import ../parts/grant_dialog { GrantDialog }
+import ../parts/grant_name { CountsToward }
+import ../parts/help_fields { KindIcon }
 import ../parts/log_form { LogForm }
+import ../parts/pace_board { PaceBoard, headline }
 import ../parts/welcome { Welcome }
 import ../store
 
@@ -17,6 +20,33 @@ view Today() at "/" in Layout {
 }
 
 view Day() {
-  <h1>{locale.date(store.today, :full)}</h1>
-  <LogForm/>
+  <header>
+    <hgroup><p>{locale.date(store.today, :full)}</p><h1>{headline()}</h1></hgroup>
+  </header>
+  <div class="day">
+    <LogForm/>
+    <PaceBoard/>
+    if not store.book.entries.is_empty() { <Latest/> }
+  </div>
+}
+
+view Latest() {
+  live latest = store.book.entries_newest_first().first_items(4).list()
+
+  <div class="card stack latest">
+    <h2>"Latest"</h2>
+    <ul class="list">
+      for id in @latest key Int(id) {
+        entry = store.book.entries.get(id) else continue
+        <li>
+          <KindIcon kind={entry.help.kind}/>
+          <div>
+            "{store.book.household_name(entry.help.nickname)} "
+            <small>"{entry.help.kind.label}, {locale.date(entry.help.day, :month_and_day)}"</small>
+          </div>
+          <small><CountsToward grant={entry.grant}/></small>
+        </li>
+      }
+    </ul>
+  </div>
 }

@@ -88,3 +88,7 @@ fn Book.is_allowed(self, help: Help, grant: GrantId?) -> Bool {
   id = grant else return true
   @grants.get(id) is some(found) and found.can_take(help)
 }
+
+pub fn Book.entries_newest_first(self) -> List<EntryId> {
+  @entries.keys().sorted_by(id => (@entries[id].help.day, Int(id))).reversed()
+}

@@ -24,6 +24,8 @@ pub fn Book.household_of(self, id: NicknameId) -> NicknameId {
   @nicknames.get(id)?.household else id
 }
 
+pub fn Book.household_name(self, id: NicknameId) -> Text { @nicknames[@household_of(id)].name }
+
 pub fn Book.rename(edit self, id: NicknameId, name: Name) {
   nickname = @nicknames.get(id) else fail Refusal.gone
   if @find_nickname(name) is some(owner) and owner != id { fail Refusal.name_taken }
