@@ -5,6 +5,7 @@ import router
 import widgets/dialog
 import widgets/toasts
 import ./screens/grants
+import ./screens/log
 import ./screens/today
 import ./store
 
@@ -17,6 +18,9 @@ pub view Layout(children: view()) {
       <nav aria-label="Screens">
         <a href="/" aria-current={if @section == "" { "page" }}>
           <Icon name={icons.sun}/>"Today"
+        </a>
+        <a href="/log" aria-current={if @section == "log" { "page" }}>
+          <Icon name={icons.notebook_pen}/>"Log"
         </a>
         <a href="/grants" aria-current={if @section == "grants" { "page" }}>
           <Icon name={icons.target}/>"Grants"

@@ -9,6 +9,7 @@ import ./rules/book { Book, Refusal }
 import ./rules/example { example_book }
 import ./rules/household { all_households }
 import ./rules/sharing { share_out }
+import ./words
 
 data Saved is Json { book: Book, is_example: Bool = false }
 
@@ -53,6 +54,13 @@ pub fn change(make_change: pure fn(edit Book) fails Refusal) -> Change {
     shifted = share_out(edit saved.book, day)
     Change { before, after: saved.book, shifted }
   })
+}
+
+// Makes a change and announces it. If the book refuses, this returns why.
+pub fn attempt(done: Str, make_change: pure fn(edit Book) fails Refusal) -> Text? {
+  made = change(make_change) catch refusal { return words.refusal(refusal) }
+  announce(done, made)
+  none
 }
 
 // Says what was done, and offers to undo it until the next change.

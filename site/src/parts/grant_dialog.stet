@@ -106,29 +106,21 @@ pub view GrantDialog(id: GrantId?, on.close) {
     }
 
     edited = id
-    made = store.change(book => {
+    @problem = store.attempt("Saved {terms.name}.", book => {
       if edited is some(known) {
         book.revise_grant(known, terms)
       } else {
         _ = book.add_grant(terms)
       }
-    }) catch refusal {
-      @problem = words.refusal(refusal)
-      return
-    }
+    })
 
-    store.announce("Saved {terms.name}.", made)
-    on.close()
+    if @problem is none { on.close() }
   }
 
   fn remove(grant: GrantId) {
-    made = store.change(book => book.remove_grant(grant)) catch refusal {
-      @problem = words.refusal(refusal)
-      return
-    }
-
-    store.announce("Removed the grant. Its entries are still in the log.", made)
-    on.close()
+    done = "Removed the grant. Its entries are still in the log."
+    @problem = store.attempt(done, book => book.remove_grant(grant))
+    if @problem is none { on.close() }
   }
 
   <dialog.AlertDialog class="roomy" aria-label={@title} on.close={on.close()}>

@@ -54,14 +54,14 @@ fn suggestions(typed: Str) -> List<Household> {
   matches.sorted_by(it => -it.last_helped.day_number()).first_items(max_suggestions).list()
 }
 
-pub view HelpFields(edit fields: HelpForm) {
+pub view HelpFields(id: HtmlName, edit fields: HelpForm) {
   live area = @fields.area()
   live areas = store.book.areas().filter(it => text_search.contains(it, @fields.typed_area else ""))
 
   <label>
     "Household"
     <Combobox
-      id="household"
+      id={id}
       placeholder="A nickname, such as Blue door"
       no_options=""
       text={@fields.nickname}

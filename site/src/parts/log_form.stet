@@ -78,7 +78,7 @@ pub view LogForm() {
 
   <form class="card log-form" on.submit={await submit()}>
     <h2>"Who did you help?"</h2>
-    <HelpFields fields={edit @fields}/>
+    <HelpFields id="household" fields={edit @fields}/>
     if not @fields.nickname.is_blank() {
       <div class="preview">
         if @household is some(known) {

@@ -7,9 +7,12 @@ import ./grant_name { GrantName }
 
 pub data Verdict { key grant: GrantId, is_counted: Bool, reason: Text }
 
-// The grant that has the entry comes first.
+// The grant that has the entry comes first. Closed grants that never covered it are left out.
 pub fn verdicts(book: Book, id: EntryId) -> List<Verdict> {
   book.grants_by_deadline()
+    .filter(
+      it => not book.grants[it].is_closed() or book.grants[it].terms.covers(book.entries[id].help)
+    )
     .map(grant => Verdict {
       grant,
       is_counted: book.entries[id].grant == grant,

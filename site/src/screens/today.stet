@@ -1,12 +1,14 @@
 // The day's page: log help, and see which promises need it.
 import locale
 import ../app { Layout }
+import ../parts/entry_dialog { EntryDialog }
 import ../parts/grant_dialog { GrantDialog }
 import ../parts/grant_name { CountsToward }
 import ../parts/help_fields { KindIcon }
 import ../parts/log_form { LogForm }
 import ../parts/pace_board { PaceBoard, headline }
 import ../parts/welcome { Welcome }
+import ../rules/help { EntryId }
 import ../store
 
 view Today() at "/" in Layout {
@@ -31,6 +33,7 @@ view Day() {
 }
 
 view Latest() {
+  var opened: EntryId? = none
   live latest = store.book.entries_newest_first().first_items(4).list()
 
   <div class="card stack latest">
@@ -41,7 +44,10 @@ view Latest() {
         <li>
           <KindIcon kind={entry.help.kind}/>
           <div>
-            "{store.book.household_name(entry.help.nickname)} "
+            <button class="link" on.click={@opened = id}>
+              {store.book.household_name(entry.help.nickname)}
+            </button>
+            " "
             <small>"{entry.help.kind.label}, {locale.date(entry.help.day, :month_and_day)}"</small>
           </div>
           <small><CountsToward grant={entry.grant}/></small>
@@ -49,4 +55,7 @@ view Latest() {
       }
     </ul>
   </div>
+  if @opened is some(id) {
+    <EntryDialog key={Int(id)} id={id} on.close={@opened = none}/>
+  }
 }

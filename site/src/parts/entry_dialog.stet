@@ -1,0 +1,130 @@
+// One entry: why it counts where it does, and a form to correct it unless it has been reported.
+import locale
+import time { Date }
+import widgets/dialog
+import ../rules/book { Book, Entry }
+import ../rules/help { EntryId, GrantId }
+import ../rules/sharing { share_out }
+import ../store
+import ./help_fields { Filled, HelpFields, HelpForm }
+import ./verdicts { Verdict, Verdicts, verdicts }
+
+type Placing = automatic | by_hand(GrantId?)
+
+// The choices, with what the list calls each.
+fn placings(book: Book) -> List<(Placing, Text)> {
+  open = book.grants_by_deadline().filter(id => not book.grants[id].is_closed())
+  var choices: List<(Placing, Text)> = [(:automatic, "Wherever it's needed")]
+  for id in open {
+    choices.push((:by_hand(id), "Keep it with {book.grants[id].terms.name}"))
+  }
+
+  choices.push((:by_hand(none), "Keep it out of every grant"))
+  choices
+}
+
+fn Placing.code(self) -> Text {
+  match self {
+    :automatic => "automatic"
+    :by_hand(some(id)) => "{Int(id)}"
+    :by_hand(none) => "none"
+  }
+}
+
+fn correct(edit book: Book, id: EntryId, filled: Filled, placing: Placing, today: Date) {
+  book.correct(id, filled.help(edit book), today)
+  match placing {
+    :automatic => book.unpin(id)
+    :by_hand(grant) => book.pin(id, grant)
+  }
+}
+
+fn preview(id: EntryId, fields: HelpForm, placing: Placing) -> List<Verdict> {
+  var trial = copy store.book
+  correct(edit trial, id, fields.filled(), placing, store.today) catch _ { return [] }
+  share_out(edit trial, store.today)
+  verdicts(trial, id)
+}
+
+pub view EntryDialog(id: EntryId, on.close) {
+  entry = store.book.entries.get(id) else return
+
+  <dialog.AlertDialog class="roomy" aria-label="Entry" on.close={on.close()}>
+    if entry.hold is :reported(number) {
+      <Locked id={id} entry={entry} number={number} on.close={on.close()}/>
+    } else {
+      <Correction id={id} entry={entry} on.close={on.close()}/>
+    }
+  </dialog.AlertDialog>
+}
+
+view Locked(id: EntryId, entry: Entry, number: Int, on.close) {
+  help = entry.help
+
+  <form on.submit={on.close()}>
+    <h2>"{help.kind.label} for {store.book.household_name(help.nickname)}"</h2>
+    <p>"{locale.date(help.day, :full)}, in {help.area}"</p>
+    if not help.note.is_empty() { <p class="muted">{help.note}</p> }
+    <p class="alert">
+      "This is in report {number}, which has been sent, so it can't be changed or moved."
+    </p>
+    <Verdicts verdicts={verdicts(store.book, id).filter(it => it.is_counted)}/>
+    <footer><button>"Close"</button></footer>
+  </form>
+}
+
+view Correction(id: EntryId, entry: Entry, on.close) {
+  var fields = HelpForm {
+    nickname: store.book.nicknames[entry.help.nickname].name,
+    kind: entry.help.kind,
+    typed_area: entry.help.area,
+    day: entry.help.day,
+    note: entry.help.note,
+  }
+
+  var placing: Placing = if entry.hold == :by_hand { :by_hand(entry.grant) } else { :automatic }
+  var problem: Text? = none
+  live choices = placings(store.book)
+
+  fn choose(code: Str) {
+    @placing = (@choices.first_where(it => it.0.code() == code) else return).0
+  }
+
+  fn save() {
+    filled = @fields.filled() catch mistake {
+      @problem = mistake.message
+      return
+    }
+
+    (edited, chosen, today) = (id, @placing, store.today)
+    @problem =
+      store.attempt("Saved the entry.", book => correct(edit book, edited, filled, chosen, today))
+    if @problem is none { on.close() }
+  }
+
+  fn remove() {
+    removed = id
+    @problem = store.attempt("Deleted the entry.", book => book.remove_entry(removed))
+    if @problem is none { on.close() }
+  }
+
+  <form on.submit={save()}>
+    <h2>"Correct this entry"</h2>
+    <HelpFields id="entry-household" fields={edit @fields}/>
+    <label>
+      "Where it counts"
+      <select value={@placing.code()} on.change={choose(value)}>
+        for (choice, label) in @choices key choice.code() {
+          <option value={choice.code()}>{label}</option>
+        }
+      </select>
+    </label>
+    <Verdicts verdicts={preview(id, @fields, @placing)}/>
+    if @problem is some(message) { <p class="problem" role="alert">{message}</p> }
+    <footer>
+      <button type="button" class="ghost danger start" on.click={remove()}>"Delete"</button>
+      <button type="button" on.click={on.close()}>"Cancel"</button>
+      <button class="primary">"Save entry"</button>
+    </footer>
+  </form>
+}

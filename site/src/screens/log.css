@@ -1,0 +1,1 @@
+.state { display: inline-flex; align-items: center; gap: 0.35rem }

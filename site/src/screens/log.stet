@@ -1,0 +1,129 @@
+// Every entry, in a table to search and filter.
+import browser
+import csv
+import fields
+import icons { Icon }
+import locale
+import time { Date }
+import extra/data_table { DataTable, column }
+import ../app { Layout }
+import ../parts/entry_dialog { EntryDialog }
+import ../parts/grant_name { CountsToward }
+import ../rules/book { Book, Entry }
+import ../rules/help { EntryId }
+import ../store
+
+pub data Row {
+  id: Int,
+  day: Date,
+  household: Text,
+  // This differs from the household's name after a merge.
+  logged_as: Text,
+  kind: Text,
+  area: Text,
+  grant: Text,
+  state: Text,
+  note: Text,
+}
+
+pub Row is fields.Fields
+
+fn rows(book: Book) -> List<Row> {
+  book.entries_newest_first().map(id => {
+    entry = book.entries[id]
+    Row {
+      id: Int(id),
+      day: entry.help.day,
+      household: book.household_name(entry.help.nickname),
+      logged_as: book.nicknames[entry.help.nickname].name,
+      kind: entry.help.kind.label,
+      area: entry.help.area,
+      grant: if entry.grant is some(grant) { book.grants[grant].terms.name } else { "No grant" },
+      state: state_of(entry),
+      note: entry.help.note,
+    }
+  })
+}
+
+fn state_of(entry: Entry) -> Text {
+  match entry.hold {
+    :reported(number) => "In report {number}"
+    :by_hand => "Placed by hand"
+    :free => if entry.grant is none { "Not eligible" } else { "Unreported" }
+  }
+}
+
+fn spreadsheet(rows: [Row]) -> Text {
+  var out = csv.Writer.for_people(',')
+  out.write_row(["Day", "Household", "Help", "Area", "Counts toward", "State", "Note"])
+  for row in rows {
+    out.write_row(["{row.day}", row.household, row.kind, row.area, row.grant, row.state, row.note])
+  }
+
+  out.take_text()
+}
+
+view LogScreen() at "/log" in Layout {
+  var opened: EntryId? = none
+  live columns = [
+    column("day", "Day", searchable: false),
+    column("household", "Household", cell_class: "wrap", also_shows: ["logged_as", "note"]),
+    column("kind", "Help", filter: true),
+    column("area", "Area", filter: true),
+    column("grant", "Counts toward", filter: true),
+    column("state", "State", filter: true),
+  ]
+  live table = data_table.table(rows(store.book), row => "{row.id}", @columns)
+
+  <title>"Log · Help Log"</title>
+  <header>
+    <hgroup>
+      <h1>"The log"</h1>
+      <p>"Open an entry to see why it counts where it does, or to correct it."</p>
+    </hgroup>
+    <button on.click={Files.download(File([spreadsheet(@table.matching_rows())], "help-log.csv"))}>
+      <Icon name={icons.download}/>"Download these rows"
+    </button>
+  </header>
+  <div class="card">
+    <DataTable table={@table} label="Entries" empty="Nothing has been logged yet.">
+      view cell(row, field) {
+        match field {
+          "day" => "{locale.date(row.day)}"
+          "household" => <HouseholdCell row={row} on.open={@opened = EntryId(row.id)}/>
+          "grant" => <CountsToward grant={store.book.entries.get(EntryId(row.id))?.grant}/>
+          "state" => <StateCell row={row}/>
+          else => "{@table.cell_text(row, field)}"
+        }
+      }
+    </DataTable>
+  </div>
+  if @opened is some(id) {
+    <EntryDialog key={Int(id)} id={id} on.close={@opened = none}/>
+  }
+}
+
+view HouseholdCell(row: Row, on.open) {
+  <button
+    class="link row-link"
+    aria-label="{row.kind} for {row.household}, {locale.date(row.day)}"
+    on.click={on.open()}
+  >
+    {row.household}
+  </button>
+  if row.logged_as != row.household { <small class="muted">" as {row.logged_as}"</small> }
+  if not row.note.is_empty() { <small class="muted">" {row.note}"</small> }
+}
+
+view StateCell(row: Row) {
+  hold = store.book.entries.get(EntryId(row.id))?.hold else return
+
+  <span class="state muted">
+    match hold {
+      :reported(_) => <Icon name={icons.lock}/>
+      :by_hand => <Icon name={icons.pin}/>
+      :free => {}
+    }
+    {row.state}
+  </span>
+}

@@ -1,0 +1,88 @@
+import test_tabs { BrowserTab, css, open_tab, wait }
+import ../kitchen { open_small, open_with, problems, small_book }
+import ../rules/fixtures { send }
+
+with test_tabs
+
+const mrs_b = "Food parcel for Mrs B, Jan 20, 2027"
+
+fn row_of_mrs_b(tab: BrowserTab) -> List<Text> { tab.texts(css("tbody tr", showing: "Mrs B")) }
+
+test "the log lists every entry, the latest first, with where it counts" {
+  expect open_small("/log").texts(css("tbody tr")) == [
+    "Feb 25, 2027 Blue door Visit Quay County Fund Unreported",
+    "Feb 20, 2027 Twins Visit Mill County Fund Unreported",
+    "Feb 10, 2027 Twins Visit Mill County Fund Unreported",
+    "Feb 2, 2027 Blue door Food parcel Quay Harbor Trust Unreported",
+    "Jan 20, 2027 Mrs B Food parcel Quay Harbor Trust Unreported",
+    "Jan 5, 2027 Blue door Food parcel Quay Harbor Trust Unreported",
+    "Nov 10, 2026 Blue door Food parcel Quay No grant Not eligible",
+  ]
+}
+
+test "an empty log says so" {
+  expect open_tab("/log").is_visible("Nothing has been logged yet.")
+}
+
+test "correcting an entry's area moves it to a grant that covers it" {
+  tab = open_small("/log")
+  tab.click(mrs_b)
+  tab.type("Area", "Mill")
+  tab.type("Note", "Moved in June")
+  tab.click("Save entry")
+  expect row_of_mrs_b(tab)
+    == ["Jan 20, 2027 Mrs B Moved in June Food parcel Mill County Fund Unreported"]
+}
+
+test "an entry can be placed by hand, and handed back" {
+  tab = open_small("/log")
+  tab.click(mrs_b)
+  tab.type("Where it counts", "Keep it out of every grant")
+  tab.click("Save entry")
+  expect row_of_mrs_b(tab) == ["Jan 20, 2027 Mrs B Food parcel Quay No grant Placed by hand"]
+  tab.click(mrs_b)
+  tab.type("Where it counts", "Wherever it's needed")
+  tab.click("Save entry")
+  expect row_of_mrs_b(tab) == ["Jan 20, 2027 Mrs B Food parcel Quay Harbor Trust Unreported"]
+}
+
+test "an entry can't be placed under a grant that doesn't cover it, and nothing of it is saved" {
+  tab = open_small("/log")
+  tab.click(mrs_b)
+  tab.click(css("dialog button", text: "Visit"))
+  tab.type("Where it counts", "Keep it with Harbor Trust")
+  tab.click("Save entry")
+  expect problems(tab) == ["That grant can't take this entry."]
+  tab.click("Cancel")
+  expect row_of_mrs_b(tab) == ["Jan 20, 2027 Mrs B Food parcel Quay Harbor Trust Unreported"]
+}
+
+test "a deleted entry can be brought back" {
+  tab = open_small("/log")
+  tab.click(mrs_b)
+  tab.click("Delete")
+  expect row_of_mrs_b(tab).is_empty()
+  tab.click("Undo")
+  expect row_of_mrs_b(tab).size == 1
+}
+
+test "a reported entry can only be looked at" {
+  var book = small_book()
+  _ = send(edit book, book.grants_by_deadline()[0], "2027-01-31")
+  tab = open_with(book, "/log")
+  expect row_of_mrs_b(tab) == ["Jan 20, 2027 Mrs B Food parcel Quay Harbor Trust In report 1"]
+  tab.click(mrs_b)
+  expect tab.texts(css("dialog button")) == ["Close"]
+  expect tab.texts(css(".verdicts li")) == ["Harbor Trust Counts here, and adds a new household"]
+}
+
+test "the download has the rows that the search found" {
+  tab = open_small("/log")
+  tab.type(css("input[type=search]"), "twins")
+  wait(1s)
+  tab.click("Download these rows")
+  expect tab.downloads()[0].text().lines()[1..] == [
+    "2027-02-20,Twins,Visit,Mill,County Fund,Unreported,",
+    "2027-02-10,Twins,Visit,Mill,County Fund,Unreported,",
+  ]
+}
