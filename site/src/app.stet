@@ -5,26 +5,22 @@ import router
 import widgets/dialog
 import widgets/toasts
 import ./screens/grants
+import ./screens/households
 import ./screens/log
 import ./screens/today
 import ./store
 
 pub view Layout(children: view()) {
-  live section = router.segments().first() else ""
-
   <div class="shell">
     <header>
       <a class="brand" href="/"><img src="/icon.svg" alt=""/>"Help Log"</a>
       <nav aria-label="Screens">
-        <a href="/" aria-current={if @section == "" { "page" }}>
-          <Icon name={icons.sun}/>"Today"
-        </a>
-        <a href="/log" aria-current={if @section == "log" { "page" }}>
-          <Icon name={icons.notebook_pen}/>"Log"
-        </a>
-        <a href="/grants" aria-current={if @section == "grants" { "page" }}>
-          <Icon name={icons.target}/>"Grants"
-        </a>
+        <NavLink to="/" section=""><Icon name={icons.sun}/>"Today"</NavLink>
+        <NavLink to="/log" section="log"><Icon name={icons.notebook_pen}/>"Log"</NavLink>
+        <NavLink to="/households" section="households">
+          <Icon name={icons.house}/>"Households"
+        </NavLink>
+        <NavLink to="/grants" section="grants"><Icon name={icons.target}/>"Grants"</NavLink>
       </nav>
     </header>
     <main class="flow">
@@ -39,6 +35,12 @@ pub view Layout(children: view()) {
   </div>
   <dialog.ConfirmDialog/>
   <toasts.ToastList/>
+}
+
+view NavLink(to: Href, section: Str, children: view()) {
+  <a href={to} aria-current={if (router.segments().first() else "") == section { "page" }}>
+    children()
+  </a>
 }
 
 view ExampleBanner() {

@@ -1,0 +1,1 @@
+.merge { display: grid; grid-template-columns: minmax(0, 1fr) auto; gap: 0.6rem; align-items: end }

@@ -1,0 +1,95 @@
+// One household: its nicknames, and whether it was helped before the log began.
+import locale
+import widgets/dialog
+import ../rules/help { Name, NicknameId, tidy }
+import ../rules/household { Household }
+import ../store
+
+fn others_by_name(id: NicknameId) -> List<Household> {
+  var others = store.households.values().filter(it => it.id != id)
+  locale.sort_by(edit others, it => it.name)
+  others
+}
+
+// `on.merge` sends another household that's said to be this one.
+pub view HouseholdDialog(household: Household, on.merge: NicknameId, on.close) {
+  var name = household.name
+  var was_helped_before = household.was_helped_before_log
+  var duplicate: Int? = none
+  var problem: Text? = none
+
+  fn save() {
+    new_name = Name.of(tidy(@name)) else {
+      @problem = "Give the household a nickname."
+      return
+    }
+
+    // The other nicknames keep their own answers unless this one is changed.
+    (id, was_helped) = (household.id, @was_helped_before)
+    is_changed = was_helped != household.was_helped_before_log
+    @problem = store.attempt("Saved {new_name}.", book => {
+      book.rename(id, new_name)
+      if is_changed { book.set_helped_before_log(id, was_helped) }
+    })
+
+    if @problem is none { on.close() }
+  }
+
+  fn separate(id: NicknameId, nickname: Str) {
+    @problem =
+      store.attempt("Separated {nickname} from {household.name}.", book => book.separate(id))
+    if @problem is none { on.close() }
+  }
+
+  <dialog.AlertDialog class="roomy" aria-label="Household" on.close={on.close()}>
+    <form on.submit={save()}>
+      <h2>{household.name}</h2>
+      <p class="muted">
+        "{household.visits.with_noun("visit", "visits")} and {household.parcels.with_noun("food parcel", "food parcels")} since {locale.date(household.first_helped)}"
+      </p>
+      <label>"Nickname" <input value={edit @name}/></label>
+      <label>
+        <input type="checkbox" checked={edit @was_helped_before}/>
+        "We helped them before this log began"
+      </label>
+      for id, nickname in store.book.nicknames
+          if nickname.household == household.id and id != household.id
+          key Int(id) {
+        <div class="row">
+          <span>"Also known as " <strong>{nickname.name}</strong></span>
+          <button
+            type="button"
+            class="small end"
+            aria-label="Separate {nickname.name}"
+            on.click={separate(id, nickname.name)}
+          >
+            "Separate"
+          </button>
+        </div>
+      }
+      <div class="merge">
+        <label>
+          "Also logged under another nickname?"
+          <select value={edit @duplicate}>
+            <option value="">"Choose a household"</option>
+            for other in others_by_name(household.id) key Int(other.id) {
+              <option value={Int(other.id)}>"{other.name} ({other.area})"</option>
+            }
+          </select>
+        </label>
+        <button
+          type="button"
+          disabled={@duplicate is none}
+          on.click={on.merge(NicknameId(@duplicate else return))}
+        >
+          "Merge…"
+        </button>
+      </div>
+      if @problem is some(message) { <p class="problem" role="alert">{message}</p> }
+      <footer>
+        <button type="button" on.click={on.close()}>"Cancel"</button>
+        <button class="primary">"Save household"</button>
+      </footer>
+    </form>
+  </dialog.AlertDialog>
+}

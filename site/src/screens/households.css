@@ -1,0 +1,1 @@
+.counted-by { display: grid; font-size: 0.87rem }

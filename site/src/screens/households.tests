@@ -1,0 +1,72 @@
+import test_tabs { BrowserTab, css, open_tab }
+import ../kitchen { log_help, open_small, problems }
+
+with test_tabs
+
+const three_households: List<Text> = [
+  "Blue door Quay Feb 25, 2027 1 3 Harbor Trust returning County Fund returning",
+  "Mrs B Quay Jan 20, 2027 0 1 Harbor Trust new",
+  "Twins Mill Feb 20, 2027 2 0 County Fund new",
+]
+
+fn listed(tab: BrowserTab) -> List<Text> { tab.texts(css("tbody tr")) }
+
+fn begin_merge(tab: BrowserTab) {
+  tab.click("Blue door")
+  tab.type("Also logged under another nickname?", "Mrs B (Quay)")
+  tab.click("Merge…")
+}
+
+test "each household shows its help, and whether each grant counts it as new" {
+  expect listed(open_small("/households")) == three_households
+}
+
+test "with no households, the screen says where they come from" {
+  expect open_tab("/households").is_visible("Households appear here as you log help.")
+}
+
+test "a merge shows its effect first, counts the household once, and can be taken back" {
+  tab = open_small("/households")
+  begin_merge(tab)
+  expect tab.texts(css(".effects li")) == ["Harbor Trust: households 2 → 1, new households 1 → 0"]
+  tab.click("Merge them")
+  expect listed(tab)[0]
+    == "Blue door also Mrs B Quay Feb 25, 2027 1 4 Harbor Trust returning County Fund returning"
+  tab.click("Grants")
+  expect tab.texts(css(".count"))[0] == "1 of 4 2 due by now"
+
+  tab.click("Households")
+  tab.click("Blue door")
+  tab.click("Separate Mrs B")
+  expect listed(tab) == three_households
+}
+
+test "an old nickname still finds its household after a merge" {
+  tab = open_small("/households")
+  begin_merge(tab)
+  tab.click("Merge them")
+  tab.click("Today")
+  log_help(tab, "Mrs B")
+  expect tab.texts(css(".pace .number"))[..2] == ["1 of 4", "4 of 8"]
+}
+
+test "a merge points out help that may have been logged twice" {
+  tab = open_small("/")
+  log_help(tab, "Mrs B")
+  log_help(tab, "Blue door")
+  tab.click("Households")
+  begin_merge(tab)
+  expect tab.has_text(css("dialog .alert"), "Both have a food parcel on Mar 1, 2027.")
+}
+
+test "a household can be renamed, but not to another's nickname" {
+  tab = open_small("/households")
+  tab.click("Twins")
+  tab.type("Nickname", "mrs b")
+  tab.click("Save household")
+  expect problems(tab) == ["That nickname is taken. If it's the same household, merge the two."]
+  tab.type("Nickname", "Triplets")
+  tab.click("We helped them before this log began")
+  tab.click("Save household")
+  expect listed(tab)[2] == "Triplets Mill Feb 20, 2027 2 0 County Fund returning"
+}
