@@ -7,11 +7,18 @@ import time { Date }
 import widgets/toasts
 import ./rules/book { Book, Refusal }
 import ./rules/example { example_book }
+import ./rules/help { NicknameId }
 import ./rules/household { all_households }
+import ./rules/likeness { likely_duplicates }
 import ./rules/sharing { share_out }
 import ./words
 
-data Saved is Json { book: Book, is_example: Bool = false }
+data Saved is Json {
+  book: Book,
+  is_example: Bool = false,
+  // Households that look alike, but that have been said to be different.
+  told_apart: List<(NicknameId, NicknameId)> = [],
+}
 
 // A change that has been saved, with all that it takes to undo it.
 pub data Change { before: Book, after: Book, shifted: Int }
@@ -23,6 +30,10 @@ pub var today = local_today()
 
 pub live book = @slot.value.book
 pub live households = all_households(@book)
+
+pub live likely_pairs = likely_duplicates(@households.values())
+  .filter(pair => not @slot.value.told_apart.has((pair.kept.id, pair.duplicate.id)))
+
 pub live is_example = @slot.value.is_example
 pub live has_save_failed = @slot.has_failed
 
@@ -84,6 +95,10 @@ fn undo(made: Change) {
     if book != made.after { fail Refusal.out_of_date }
     book.replace_with(made.before)
   })
+}
+
+pub fn tell_apart(a: NicknameId, b: NicknameId) {
+  @slot.change(saved => saved.told_apart.extend([(a, b), (b, a)]))
 }
 
 // The example never takes the place of a real log, even one that another tab has just begun.

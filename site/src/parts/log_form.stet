@@ -4,6 +4,7 @@ import time { Date }
 import widgets/dialog
 import ../rules/book { Book }
 import ../rules/help { EntryId }
+import ../rules/likeness { lookalike }
 import ../rules/sharing { share_out }
 import ../store
 import ../words
@@ -84,7 +85,14 @@ pub view LogForm() {
         if @household is some(known) {
           <p class="history">"You last helped {known.name} on {locale.date(known.last_helped)}."</p>
         } else {
-          <p class="history">"This nickname is new to the log."</p>
+          <p class="history">
+            "This nickname is new to the log. "
+            if lookalike(@fields.nickname, store.households.values()) is some(similar) {
+              <button type="button" class="link" on.click={@fields.nickname = similar.name}>
+                "Did you mean {similar.name}?"
+              </button>
+            }
+          </p>
           <label>
             <input type="checkbox" checked={edit @is_old_friend}/>
             "We helped them before this log began"

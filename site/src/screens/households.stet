@@ -4,6 +4,7 @@ import locale
 import time { Date }
 import extra/data_table { DataTable, column }
 import ../app { Layout }
+import ../parts/duplicates { Duplicates }
 import ../parts/grant_name { color_of }
 import ../parts/household_dialog { HouseholdDialog }
 import ../parts/merge_dialog { Merge, MergeDialog }
@@ -67,6 +68,7 @@ view Households() at "/households" in Layout {
       <p>"A household is new to a grant if you hadn't helped it before that grant began."</p>
     </hgroup>
   </header>
+  <Duplicates on.merge={@merging = value}/>
   <div class="card">
     <DataTable table={@table} label="Households" empty="Households appear here as you log help.">
       view cell(row, field) {

@@ -1,0 +1,33 @@
+import test_tabs { css }
+import ../kitchen { log_help, open_small }
+
+with test_tabs
+
+test "a mistyped nickname is caught before it's logged" {
+  tab = open_small("/")
+  tab.type("Household", "Blue dor")
+  tab.click("Did you mean Blue door?")
+  expect tab.value("Household") == "Blue door" and tab.value("Area") == "Quay"
+}
+
+test "likely duplicates are offered for merging, into the older nickname" {
+  tab = open_small("/")
+  log_help(tab, "Blue dor", area: "Quay")
+  log_help(tab, "The twins", area: "Quay")
+  tab.click("Households")
+
+  // The other twins live in Mill.
+  expect tab.texts(css(".duplicates strong")) == ["Blue door and Blue dor"]
+  tab.click("Merge Blue door and Blue dor")
+  tab.click("Merge them")
+  expect tab.is_visible("Merged Blue dor into Blue door.") and tab.count(css(".duplicates")) == 0
+}
+
+test "two households that were told apart aren't suggested again" {
+  tab = open_small("/")
+  log_help(tab, "Blue dor", area: "Quay")
+  tab.click("Households")
+  tab.click("Blue door and Blue dor are different")
+  tab.reload()
+  expect tab.count(css(".duplicates")) == 0 and tab.count(css("tbody tr")) == 4
+}
