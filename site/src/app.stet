@@ -7,6 +7,7 @@ import widgets/toasts
 import ./screens/grants
 import ./screens/households
 import ./screens/log
+import ./screens/report
 import ./screens/today
 import ./store
 

@@ -7,9 +7,10 @@ import time { Date }
 import widgets/toasts
 import ./rules/book { Book, Refusal }
 import ./rules/example { example_book }
-import ./rules/help { NicknameId }
+import ./rules/help { GrantId, NicknameId }
 import ./rules/household { all_households }
 import ./rules/likeness { likely_duplicates }
+import ./rules/report { Report }
 import ./rules/sharing { share_out }
 import ./words
 
@@ -95,6 +96,12 @@ fn undo(made: Change) {
     if book != made.after { fail Refusal.out_of_date }
     book.replace_with(made.before)
   })
+}
+
+// This can't be undone, and nor can any change from before it.
+pub fn send_report(id: GrantId, draft: Report) {
+  _ = change(book => book.send_report(id, draft))
+  announce.stop()
 }
 
 pub fn tell_apart(a: NicknameId, b: NicknameId) {

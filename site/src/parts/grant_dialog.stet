@@ -55,7 +55,7 @@ fn Form.terms(self, book: Book, id: GrantId?) -> Terms {
     fail Mistake { message: "The grant can't end before it starts." }
   }
 
-  kinds = Kind.all.filter(kind => if kind == :visit { @has_visits } else { @has_parcels })
+  kinds = @kinds()
   if kinds.is_empty() {
     fail Mistake { message: "Choose at least one kind of help." }
   }
@@ -70,13 +70,12 @@ fn Form.terms(self, book: Book, id: GrantId?) -> Terms {
   Terms { name, start, end, areas: @area_names(book), kinds, targets, schedule: @schedule }
 }
 
-// A grant can't have a target for help that it doesn't pay for.
-fn Form.can_promise(self, measure: Measure) -> Bool {
-  (measure != :visits or @has_visits) and (measure != :parcels or @has_parcels)
+fn Form.kinds(self) -> List<Kind> {
+  Kind.all.filter(kind => if kind == :visit { @has_visits } else { @has_parcels })
 }
 
 fn Form.target(self, measure: Measure) -> Target {
-  if not @can_promise(measure) { return 0 }
+  if not measure.is_paid_for(@kinds()) { return 0 }
   Target.of(@targets[Int(measure)] else 0)
     else fail Mistake { message: "A target has to be from 0 to {max_target.with_commas()}." }
 }
@@ -186,7 +185,7 @@ view TargetFields(edit fields: Form) {
   <fieldset>
     <legend>"You promised, by the last day"</legend>
     <div class="fields targets">
-      for measure in Measure.all if @fields.can_promise(measure) {
+      for measure in Measure.all if measure.is_paid_for(@fields.kinds()) {
         <label>
           {measure.label}
           <input

@@ -34,7 +34,7 @@ pub fn give_under(edit book: Book, grant: GrantId, day: Str, name: Name, kind: K
 }
 
 // Sends the report that runs through a day, on that day.
-pub fn send(edit book: Book, grant: GrantId, through: Str) -> Report {
+pub fn send_through(edit book: Book, grant: GrantId, through: Str) -> Report {
   draft = book.draft_report(grant, date(through), date(through)) catch _ { panic("no draft") }
   book.send_report(grant, draft) catch _ { panic("the report was refused") }
   draft

@@ -7,6 +7,8 @@ import ./terms { Measure, Terms }
 // A report has its own copy of the terms and the figures, so it reads the same forever.
 pub data Report is Json {
   terms: Terms,
+  // The charity's name, as the funder is to see it.
+  author: Text = "",
   from: Date,
   through: Date,
   sent_on: Date,

@@ -1,5 +1,5 @@
 import ./book { Book }
-import ./fixtures { date, give, give_under, send, year_grant }
+import ./fixtures { date, give, give_under, send_through, year_grant }
 import ./help { GrantId, Help }
 
 // Two households have had three parcels, and the first quarter has been reported.
@@ -9,7 +9,7 @@ fn after_first_report() -> (Book, GrantId) {
   give_under(edit book, grant, "2026-02-01", "Blue door")
   give_under(edit book, grant, "2026-03-01", "Blue door")
   give_under(edit book, grant, "2026-03-31", "Mrs B")
-  _ = send(edit book, grant, "2026-03-31")
+  _ = send_through(edit book, grant, "2026-03-31")
   (book, grant)
 }
 
@@ -18,7 +18,7 @@ test "a household from an earlier report isn't counted again" {
   give_under(edit book, grant, "2026-04-01", "Blue door")
   give_under(edit book, grant, "2026-05-01", "Twins")
   give_under(edit book, grant, "2026-07-01", "Too late for this one")
-  second = send(edit book, grant, "2026-06-30")
+  second = send_through(edit book, grant, "2026-06-30")
   expect second.from == date("2026-04-01")
   expect second.line(:households) == Line { before: 2, correction: 0, added: 1, to_date: 3 }
   expect second.line(:parcels) == Line { before: 3, correction: 0, added: 2, to_date: 5 }
@@ -29,15 +29,15 @@ test "a merge leaves a sent report alone, and is corrected once, in the next" {
   var (book, grant) = after_first_report()
   book.merge(book.nickname_for("Mrs B"), book.nickname_for("Blue door"))
   expect book.grants[grant].reports[0].to_date.households == 2
-  second = send(edit book, grant, "2026-06-30")
+  second = send_through(edit book, grant, "2026-06-30")
   expect second.line(:households) == Line { before: 2, correction: -1, added: 0, to_date: 1 }
-  expect not send(edit book, grant, "2026-09-30").has_correction()
+  expect not send_through(edit book, grant, "2026-09-30").has_correction()
 }
 
 test "help that's logged after its report went is in the next one" {
   var (book, grant) = after_first_report()
   give_under(edit book, grant, "2026-03-15", "Twins", :visit)
-  second = send(edit book, grant, "2026-06-30")
+  second = send_through(edit book, grant, "2026-06-30")
   expect second.late_entries == 1
   expect second.line(:visits) == Line { before: 0, correction: 0, added: 1, to_date: 1 }
 }
@@ -73,13 +73,13 @@ test "a draft isn't sent if the figures have changed, or if it has been sent alr
   stale = book.draft_report(grant, day, day)
   give_under(edit book, grant, "2026-05-01", "Twins")
   expect book.send_report(grant, stale) fails :out_of_date
-  sent = send(edit book, grant, "2026-06-30")
+  sent = send_through(edit book, grant, "2026-06-30")
   expect book.send_report(grant, sent) fails :outside_period
 }
 
 test "a grant takes no more help after its final report, unless it's extended" {
   var (book, grant) = after_first_report()
-  expect send(edit book, grant, "2026-12-31").is_final()
+  expect send_through(edit book, grant, "2026-12-31").is_final()
   late = give(edit book, "2026-12-01", "Twins")
   expect book.pin(late, grant) fails :ineligible
   book.revise_grant(grant, Terms { ..year_grant("Fund"), end: date("2027-03-31") })

@@ -1,4 +1,4 @@
-import ./fixtures { date, give, give_under, send, year_grant }
+import ./fixtures { date, give, give_under, send_through, year_grant }
 import ./help { GrantId }
 import ./terms { Targets, Terms }
 
@@ -77,7 +77,7 @@ test "pinned and reported entries stay, however badly they're needed" {
   first = book.add_grant(year_grant("First"))
   give_parcels(edit book, 3)
   share_out(edit book, midyear)
-  _ = send(edit book, first, "2026-03-31")
+  _ = send_through(edit book, first, "2026-03-31")
   give_under(edit book, first, "2026-04-01", "Blue door")
   book.pin(give(edit book, "2026-04-01", "Blue door"), none)
   second = book.add_grant(year_grant("Second", Targets { parcels: 100 }))

@@ -15,6 +15,11 @@ pub table Measure | label: Str       | noun: Str       | plural: Str {
   parcels         | "Food parcels"   | "food parcel"   | "food parcels"
 }
 
+// A grant has no figure for help that it doesn't pay for.
+pub fn Measure.is_paid_for(self, kinds: [Kind]) -> Bool {
+  (self != :visits or kinds.has(:visit)) and (self != :parcels or kinds.has(:parcel))
+}
+
 pub data Targets is Json {
   households: Target = 0,
   new_households: Target = 0,

@@ -1,6 +1,6 @@
 import test_tabs { BrowserTab, css, open_tab, wait }
 import ../kitchen { open_small, open_with, problems, small_book }
-import ../rules/fixtures { send }
+import ../rules/fixtures { send_through }
 
 with test_tabs
 
@@ -68,7 +68,7 @@ test "a deleted entry can be brought back" {
 
 test "a reported entry can only be looked at" {
   var book = small_book()
-  _ = send(edit book, book.grants_by_deadline()[0], "2027-01-31")
+  _ = send_through(edit book, book.grants_by_deadline()[0], "2027-01-31")
   tab = open_with(book, "/log")
   expect row_of_mrs_b(tab) == ["Jan 20, 2027 Mrs B Food parcel Quay Harbor Trust In report 1"]
   tab.click(mrs_b)

@@ -14,6 +14,10 @@ pub fn Grant.unreported_from(self) -> Date {
   if day > @terms.start { day } else { @terms.start }
 }
 
+pub fn Grant.can_report(self, today: Date) -> Bool {
+  not @is_closed() and @unreported_from() <= today
+}
+
 // The last day that the next report should cover. It's none if the grant is closed.
 pub fn Grant.next_period_end(self) -> Date? {
   if @is_closed() { none } else { @terms.period_end_after(@reported_through()) }
@@ -27,7 +31,13 @@ pub fn Book.recount(self, id: GrantId) -> Figures {
   @tally(@claimed(id, terms.end).filter(entry => entry.is_reported()), terms.start)
 }
 
-pub fn Book.draft_report(self, id: GrantId, through: Date, today: Date) -> Report {
+pub fn Book.draft_report(
+  self,
+  id: GrantId,
+  through: Date,
+  today: Date,
+  author: Str = "",
+) -> Report {
   claim if succeeds {
     @grants.has(id) and result.through == through and result.to_date == @figures(id, through)
   }
@@ -41,6 +51,7 @@ pub fn Book.draft_report(self, id: GrantId, through: Date, today: Date) -> Repor
 
   Report {
     terms: grant.terms,
+    author,
     from,
     through,
     sent_on: today,
@@ -70,7 +81,10 @@ pub fn Book.send_report(edit self, id: GrantId, draft: Report) {
     }
   }
 
-  if @draft_report(id, draft.through, draft.sent_on) != draft { fail Refusal.out_of_date }
+  if @draft_report(id, draft.through, draft.sent_on, author: draft.author) != draft {
+    fail Refusal.out_of_date
+  }
+
   number = @grants[id].reports.size + 1
   for _, edit entry in @entries {
     if entry.grant == id and entry.help.day <= draft.through and not entry.is_reported() {

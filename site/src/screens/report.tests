@@ -1,0 +1,113 @@
+import csv
+import test_tabs { BrowserTab, css, open_tab, role }
+import ../kitchen { log_help, open_small, open_with, problems, small_book }
+import ../rules/fixtures { send_through }
+
+with test_tabs
+
+const harbor_draft = "/reports/1/next"
+
+fn totals(tab: BrowserTab) -> List<Text> { tab.texts(css(".sheet tr")) }
+
+fn lock(tab: BrowserTab) {
+  tab.click("Mark as sent")
+  tab.click("Lock the report")
+}
+
+test "a draft covers the first period, and follows the day that's chosen" {
+  tab = open_small(harbor_draft)
+  expect tab.texts(css(".period")) == ["Jan 1, 2027 to Jan 31, 2027"]
+  expect totals(tab) == [
+    "Measure Added Total so far Target",
+    "Households 2 2 4",
+    "New households 1 1",
+    "Returning households 1 1",
+    "Food parcels 2 2 8",
+  ]
+  tab.type("Include help up to", "2027-02-02")
+  expect totals(tab)[4] == "Food parcels 3 3 8"
+  tab.type("Include help up to", "2027-03-02")
+  expect problems(tab) == ["Choose a day from Jan 1, 2027 to Mar 1, 2027."]
+  expect tab.is_disabled("Mark as sent")
+}
+
+test "a report is locked only after a yes, and can then be copied and downloaded" {
+  tab = open_small(harbor_draft)
+  tab.type("Your charity's name", "Kitchen Table Aid")
+  tab.click("Mark as sent")
+  expect tab.has_text(role(:dialog), "This locks 2 entries to Harbor Trust")
+  tab.click("Cancel")
+  expect tab.is_visible("Draft") and not tab.is_visible("Copy as text")
+
+  lock(tab)
+  expect tab.is_visible("Sent Mar 1, 2027") and not tab.is_visible("Undo")
+  tab.click("Copy as text")
+  expect (tab.copied() else "").lines()[..8] == [
+    "Report 1 to Harbor Trust",
+    "Kitchen Table Aid",
+    "Jan 1, 2027 to Jan 31, 2027",
+    "",
+    "Households: 2 added, 2 so far (target 4)",
+    "New households: 1 added, 1 so far",
+    "Returning households: 1 added, 1 so far",
+    "Food parcels: 2 added, 2 so far (target 8)",
+  ]
+  tab.visit(harbor_draft)
+  expect tab.value("Your charity's name") == "Kitchen Table Aid"
+}
+
+test "after a merge and a late entry, the old report stands and the next one explains" {
+  var book = small_book()
+  _ = send_through(edit book, GrantId(1), "2027-01-31")
+  book.merge(book.nickname_for("Mrs B"), book.nickname_for("Blue door"))
+  tab = open_with(book, "/")
+  tab.type("Day", "2027-01-30")
+  log_help(tab, "Green gate", area: "Quay")
+
+  tab.visit("/reports/1/sent/1")
+  expect totals(tab)[1] == "Households 2 2 4"
+  tab.visit(harbor_draft)
+  expect totals(tab) == [
+    "Measure Reported before Correction Added Total so far Target",
+    "Households 2 -1 1 2 4",
+    "New households 1 -1 1 1",
+    "Returning households 1 0 0 1",
+    "Food parcels 2 0 2 4 8",
+  ]
+  expect tab.has_text(css(".notes"), "1 act of help from before Feb 1, 2027")
+
+  lock(tab)
+  tab.click("Download a spreadsheet")
+  expect csv.rows(tab.downloads()[0].text(), ',')[1]
+    == ["Harbor Trust", "2027-02-01", "2027-02-28", "Households", "2", "-1", "1", "2", "4"]
+  tab.click("Copy as text")
+  expect (tab.copied() else "").contains("Households: 1 added, -1 correction, 2 so far (target 4)")
+}
+
+test "a report isn't locked if another tab changes its figures while the question is open" {
+  tab = open_small(harbor_draft)
+  tab.click("Mark as sent")
+  other = open_tab("/")
+  other.type("Day", "2027-01-30")
+  log_help(other, "Mrs B")
+  tab.click("Lock the report")
+  expect tab.is_visible("The figures have just changed, so look them over again.")
+  expect tab.is_visible("Draft") and totals(tab)[4] == "Food parcels 3 3 8"
+}
+
+test "an Undo from before a report can't take the report back" {
+  tab = open_small("/")
+  log_help(tab, "Mrs B")
+  other = open_tab(harbor_draft)
+  lock(other)
+  tab.click("Undo")
+  expect tab.is_visible("The log has changed since, so that can't be undone.")
+  other.reload()
+  expect other.is_visible("Sent Mar 1, 2027")
+}
+
+test "an address that names no report says so" {
+  expect open_small("/reports/1/sent/1").is_visible("There's no such report.")
+  expect open_small("/reports/99/next")
+    .is_visible("There's nothing to report for this grant just now.")
+}
