@@ -8,6 +8,7 @@ import ./screens/grants
 import ./screens/households
 import ./screens/log
 import ./screens/report
+import ./screens/reports
 import ./screens/today
 import ./store
 
@@ -22,6 +23,7 @@ pub view Layout(children: view()) {
           <Icon name={icons.house}/>"Households"
         </NavLink>
         <NavLink to="/grants" section="grants"><Icon name={icons.target}/>"Grants"</NavLink>
+        <NavLink to="/reports" section="reports"><Icon name={icons.file_text}/>"Reports"</NavLink>
       </nav>
     </header>
     <main class="flow">

@@ -7,6 +7,7 @@ import ../parts/grant_name { CountsToward }
 import ../parts/help_fields { KindIcon }
 import ../parts/log_form { LogForm }
 import ../parts/pace_board { PaceBoard, headline }
+import ../parts/reminders { Reminders }
 import ../parts/welcome { Welcome }
 import ../rules/help { EntryId }
 import ../store
@@ -24,6 +25,7 @@ view Today() at "/" in Layout {
 view Day() {
   <header>
     <hgroup><p>{locale.date(store.today, :full)}</p><h1>{headline()}</h1></hgroup>
+    <Reminders/>
   </header>
   <div class="day">
     <LogForm/>

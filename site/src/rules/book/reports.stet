@@ -23,6 +23,10 @@ pub fn Grant.next_period_end(self) -> Date? {
   if @is_closed() { none } else { @terms.period_end_after(@reported_through()) }
 }
 
+pub fn Grant.is_report_due(self, today: Date) -> Bool {
+  @next_period_end() is some(end) and end < today
+}
+
 // The entries in a grant's sent reports, counted as the households are known today.
 pub fn Book.recount(self, id: GrantId) -> Figures {
   require @grants.has(id)
