@@ -1,5 +1,6 @@
 // The page's state: the book as it's saved in this browser, and today's date. Every change goes
 // through `change`, which shares the entries out again afterward.
+import browser
 import json { Json }
 import locale
 import storage
@@ -14,9 +15,13 @@ import ./rules/report { Report }
 import ./rules/sharing { share_out }
 import ./words
 
-data Saved is Json {
+const storage_key = "help-log"
+
+// A backup holds the same.
+pub data Saved is Json {
   book: Book,
   is_example: Bool = false,
+  backed_up_on: Date? = none,
   // Households that look alike, but that have been said to be different.
   told_apart: List<(NicknameId, NicknameId)> = [],
 }
@@ -25,7 +30,7 @@ data Saved is Json {
 pub data Change { before: Book, after: Book, shifted: Int }
 
 // This area outlasts a browser that crashes.
-live slot = storage.slot("help-log", Saved { book: Book() }, area: :unsent, shows_notice: false)
+live slot = storage.slot(storage_key, Saved { book: Book() }, area: :unsent, shows_notice: false)
 
 pub var today = local_today()
 
@@ -36,6 +41,8 @@ pub live likely_pairs = likely_duplicates(@households.values())
   .filter(pair => not @slot.value.told_apart.has((pair.kept.id, pair.duplicate.id)))
 
 pub live is_example = @slot.value.is_example
+pub live backed_up_on = @slot.value.backed_up_on
+pub live is_unreadable = @slot.is_unreadable
 pub live has_save_failed = @slot.has_failed
 
 fn local_today() -> Date { locale.local_date(Clock.now()) else time.date(Clock.now()) }
@@ -116,4 +123,37 @@ pub fn open_example() {
 
 pub fn close_example() {
   @slot.change(saved => if saved.is_example { saved = Saved { book: Book() } })
+  announce.stop()
+}
+
+pub fn download_backup() {
+  day = @today
+
+  // An unreadable log is left where it is, in case somebody can mend it.
+  if not @is_unreadable { @slot.change(saved => saved.backed_up_on = day) }
+  Files.download(File([json.encode(@slot.value)], "help-log-{day}.json"))
+}
+
+pub fn download_unreadable() {
+  Files.download(File([Storage.get(:unsent, storage_key) else ""], "help-log-unreadable.json"))
+}
+
+pub fn read_backup(text: Str) -> Saved? { json.try_decode<Saved>(text) }
+
+// This is refused if the backup lacks a report that has really been sent.
+pub fn restore(backup: Saved) {
+  day = @today
+  @slot.change(saved => {
+    var restored = if saved.is_example { Book() } else { saved.book }
+    restored.replace_with(backup.book)
+    share_out(edit restored, day)
+    saved = Saved { ..backup, book: restored }
+  })
+
+  announce.stop()
+}
+
+pub fn erase() {
+  @slot.set(Saved { book: Book() })
+  announce.stop()
 }

@@ -1,6 +1,16 @@
 // Things that are waiting to be done, each as a link to where they're done.
 import icons { Icon }
+import time
 import ../store
+
+const days_between_backups = 30
+
+// Until there's been a backup, the days are counted from the first entry.
+fn is_backup_due() -> Bool {
+  first_entry = store.book.entries.values().map(entry => entry.help.day).min() else return false
+  since = store.backed_up_on else first_entry
+  not store.is_example and time.days_between(since, store.today) >= days_between_backups
+}
 
 pub view Reminders() {
   <ul class="reminders" aria-label="To do">
@@ -21,6 +31,9 @@ pub view Reminders() {
           {store.likely_pairs.size.with_noun("possible duplicate", "possible duplicates")}
         </a>
       </li>
+    }
+    if is_backup_due() {
+      <li><a href="/backup"><Icon name={icons.archive}/>"Time for a backup"</a></li>
     }
   </ul>
 }

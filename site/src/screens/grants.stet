@@ -1,7 +1,7 @@
 // Each grant, with its terms and a chart for each promise.
 import icons { Icon }
 import locale
-import ../app { Layout }
+import ../layout { Layout }
 import ../parts/grant_dialog { GrantDialog }
 import ../parts/grant_name { GrantName, color_of }
 import ../parts/pace_chart { PaceChart }

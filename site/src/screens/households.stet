@@ -3,7 +3,7 @@ import fields
 import locale
 import time { Date }
 import extra/data_table { DataTable, column }
-import ../app { Layout }
+import ../layout { Layout }
 import ../parts/duplicates { Duplicates }
 import ../parts/grant_name { color_of }
 import ../parts/household_dialog { HouseholdDialog }

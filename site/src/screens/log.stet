@@ -6,7 +6,7 @@ import icons { Icon }
 import locale
 import time { Date }
 import extra/data_table { DataTable, column }
-import ../app { Layout }
+import ../layout { Layout }
 import ../parts/entry_dialog { EntryDialog }
 import ../parts/grant_name { CountsToward }
 import ../rules/book { Book, Entry }

@@ -6,7 +6,7 @@ import router
 import time { Date }
 import widgets/dialog
 import widgets/toasts
-import ../app { Layout }
+import ../layout { Layout }
 import ../parts/report_sheet { ReportSheet, as_spreadsheet, as_text }
 import ../rules/book { Book, Grant }
 import ../rules/help { GrantId, tidy }

@@ -1,7 +1,7 @@
 // Each grant's sent reports, and the one that's next.
 import icons { Icon }
 import locale
-import ../app { Layout }
+import ../layout { Layout }
 import ../parts/grant_name { GrantName, color_of }
 import ../rules/book { Book, Grant }
 import ../rules/help { GrantId }

@@ -9,7 +9,7 @@ test "a report is due once its period is over, until it's sent" {
   tab = open_small("/")
 
   // County Fund's first quarter ends today, so that isn't due yet.
-  expect tab.texts(css(".reminders li")) == ["Report due to Harbor Trust"]
+  expect tab.texts(css(".reminders li")) == ["Report due to Harbor Trust", "Time for a backup"]
   tab.click("Report due to Harbor Trust")
   tab.type("Include help up to", "2027-02-28")
   tab.click("Mark as sent")
@@ -21,7 +21,7 @@ test "a report is due once its period is over, until it's sent" {
     "Next report Dec 2, 2026 to Mar 1, 2027",
   ]
   tab.click("Today")
-  expect tab.count(css(".reminders li")) == 0
+  expect tab.texts(css(".reminders li")) == ["Time for a backup"]
 }
 
 test "a merge after the final report is pointed out, since no report can correct it" {

@@ -1,6 +1,6 @@
 // The day's page: log help, and see which promises need it.
 import locale
-import ../app { Layout }
+import ../layout { Layout }
 import ../parts/entry_dialog { EntryDialog }
 import ../parts/grant_dialog { GrantDialog }
 import ../parts/grant_name { CountsToward }

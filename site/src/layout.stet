@@ -1,0 +1,69 @@
+// The frame around every screen.
+import icons { Icon }
+import router
+import widgets/dialog
+import widgets/toasts
+import ./store
+
+pub view Layout(children: view()) {
+  <div class="shell">
+    <header>
+      <a class="brand" href="/"><img src="/icon.svg" alt=""/>"Help Log"</a>
+      <nav aria-label="Screens">
+        <NavLink to="/" section=""><Icon name={icons.sun}/>"Today"</NavLink>
+        <NavLink to="/log" section="log"><Icon name={icons.notebook_pen}/>"Log"</NavLink>
+        <NavLink to="/households" section="households">
+          <Icon name={icons.house}/>"Households"
+        </NavLink>
+        <NavLink to="/grants" section="grants"><Icon name={icons.target}/>"Grants"</NavLink>
+        <NavLink to="/reports" section="reports"><Icon name={icons.file_text}/>"Reports"</NavLink>
+      </nav>
+      <a class="button ghost" href="/backup"><Icon name={icons.archive}/>"Backup"</a>
+    </header>
+    <main class="flow">
+      <StorageProblems/>
+      if store.is_example { <ExampleBanner/> }
+      children()
+    </main>
+  </div>
+  <dialog.ConfirmDialog/>
+  <toasts.ToastList/>
+}
+
+view NavLink(to: Href, section: Str, children: view()) {
+  <a href={to} aria-current={if (router.segments().first() else "") == section { "page" }}>
+    children()
+  </a>
+}
+
+view StorageProblems() {
+  if store.has_save_failed {
+    <p class="alert danger" role="alert">
+      "This browser couldn't save your last change. Download a backup before you close the page."
+    </p>
+  }
+  if store.is_unreadable {
+    <p class="alert danger" role="alert">
+      <span>
+        "The log in this browser can't be read. "
+        <button class="link" on.click={store.download_unreadable()}>"Download it as it is"</button>
+        " for safekeeping, and then restore a backup."
+      </span>
+    </p>
+  }
+}
+
+view ExampleBanner() {
+  fn leave() {
+    detail = "Anything that you've added to it goes too."
+    if await dialog.confirm("Clear the example?", detail: detail, accept: "Clear the example") {
+      store.close_example()
+      router.push("/")
+    }
+  }
+
+  <aside class="example">
+    <p><strong>"This is a made-up charity. "</strong>"Try anything you like."</p>
+    <button class="small" on.click={await leave()}>"Start my own log"</button>
+  </aside>
+}

@@ -1,0 +1,99 @@
+import test_tabs { BrowserTab, css, open_tab, wait }
+import ../kitchen { log_help, open_small, problems }
+
+with test_tabs
+
+fn download(tab: BrowserTab) -> Text {
+  tab.visit("/backup")
+  tab.click("Download a backup")
+  tab.downloads().last()?.text() else ""
+}
+
+fn choose_file(tab: BrowserTab, text: Str) {
+  tab.visit("/backup")
+  tab.add_file("backup.json", "application/json", text.bytes)
+  tab.type(css("input[type=file]"), "backup.json")
+}
+
+fn summary(tab: BrowserTab) -> List<Text> { tab.texts(css(".contents")) }
+
+test "a backup brings the whole log to another browser" {
+  backup = download(open_small("/"))
+  other = open_tab("/", browser: "laptop")
+  choose_file(other, backup)
+  expect summary(other) == ["The log has 2 grants, 7 entries, and 0 sent reports."]
+  other.click("Today")
+  expect other.texts(css(".pace .number")) == ["2 of 4", "3 of 8", "1 of 2", "3 of 10"]
+}
+
+test "a backup replaces a log only after a yes" {
+  tab = open_small("/")
+  backup = download(tab)
+  tab.click("Today")
+  log_help(tab, "Mrs B")
+  choose_file(tab, backup)
+  tab.click("Cancel")
+  expect summary(tab) == ["The log has 2 grants, 8 entries, and 0 sent reports."]
+  choose_file(tab, backup)
+  tab.click("Replace it")
+  expect summary(tab) == ["The log has 2 grants, 7 entries, and 0 sent reports."]
+}
+
+test "a backup from before a sent report is refused" {
+  tab = open_small("/")
+  backup = download(tab)
+  tab.visit("/reports/1/next")
+  tab.click("Mark as sent")
+  tab.click("Lock the report")
+  choose_file(tab, backup)
+  tab.click("Replace it")
+  expect tab.has_text(css(".problem"), "That backup lacks a report that you've sent")
+  expect summary(tab) == ["The log has 2 grants, 7 entries, and 1 sent report."]
+}
+
+test "a file that isn't a backup, or that breaks the rules, is refused" {
+  tab = open_small("/")
+  backup = download(tab)
+  for text in [backup.replace("2027-01-20", "2020-01-20"), "\{}", "hello"] {
+    choose_file(tab, text)
+    expect problems(tab) == ["That file isn't a Help Log backup, or it's damaged."]
+  }
+}
+
+test "erasing asks first" {
+  tab = open_small("/backup")
+  tab.click("Erase this log")
+  tab.click("Cancel")
+  expect summary(tab) == ["The log has 2 grants, 7 entries, and 0 sent reports."]
+  tab.click("Erase this log")
+  tab.click("Erase it")
+  expect tab.is_visible("Add my first grant")
+}
+
+test "the day's page asks for a backup when the last is a month old" {
+  tab = open_small("/")
+  _ = download(tab)
+  tab.click("Today")
+  expect not tab.is_visible("Time for a backup")
+  tab.close()
+  wait(30 * 24h)
+  expect open_tab("/").is_visible("Time for a backup")
+}
+
+test "the page says when it can't save, and a backup still has the change" {
+  tab = open_small("/")
+  tab.set_storage_full(true)
+  log_help(tab, "Green gate", area: "Quay")
+  expect tab.has_text(css(".alert"), "This browser couldn't save your last change.")
+  tab.click("Backup")
+  tab.click("Download a backup")
+  expect tab.downloads()[0].text().contains("Green gate")
+}
+
+test "a saved log that can't be read is pointed out, and can be downloaded" {
+  tab = open_tab("/")
+  tab.store(:unsent, "help-log", "\{\"book\": 7")
+  tab.reload()
+  tab.click("Download it as it is")
+  expect tab.downloads()[0].text() == "\{\"book\": 7"
+}
