@@ -76,6 +76,9 @@ pub fn Terms.obstacle(self, help: Help) -> Obstacle? {
   none
 }
 
+// A few days that are left over at a grant's end belong to the report before them.
+const shortest_period = 14
+
 // The last day of the first reporting period that ends after `reported`. Periods are counted from
 // the grant's start, so one early or late report doesn't move the rest.
 pub fn Terms.period_end_after(self, reported: Date?) -> Date {
@@ -85,7 +88,7 @@ pub fn Terms.period_end_after(self, reported: Date?) -> Date {
   var periods = 1
   loop {
     last_day = @start.plus_months(months * periods)?.plus_days(-1) else return @end
-    if last_day >= @end { return @end }
+    if time.days_between(last_day, @end) < shortest_period { return @end }
     if reported is none or reported is some(day) and day < last_day { return last_day }
     periods += 1
   }

@@ -31,3 +31,8 @@ test "a grant that ends on the last day of the calendar has a last period" {
   terms = Terms { name: "Fund", start: date("9999-11-01"), end: date("9999-12-31") }
   expect terms.period_end_after(none) == date("9999-12-31")
 }
+
+test "a day that's left over at the end doesn't get a report of its own" {
+  terms = Terms { name: "Fund", start: date("2026-04-01"), end: date("2026-10-01") }
+  expect terms.period_end_after(date("2026-06-30")) == date("2026-10-01")
+}
