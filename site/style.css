@@ -21,6 +21,7 @@
 h1, h2, .brand { font-family: var(--font-heading); letter-spacing: 0 }
 h1 { font-size: 2rem; line-height: 1.15 }
 h2 { font-size: 1.3rem }
+h2, .grant-name { overflow-wrap: anywhere }
 
 .brand { font-size: 1.25rem }
 .brand img { width: 1.6rem; height: 1.6rem }

@@ -11,5 +11,5 @@
 .example button { flex: none }
 
 @media print {
-  .example button { display: none }
+  .shell > header, .example button { display: none }
 }

@@ -10,7 +10,12 @@ pub view Duplicates(on.merge: Merge) {
       for pair in store.likely_pairs key (Int(pair.kept.id), Int(pair.duplicate.id)) {
         names = "{pair.kept.name} and {pair.duplicate.name}"
         <li>
-          <div><strong>{names}</strong> " " <small>"Both in {pair.kept.area}"</small></div>
+          <div>
+            <strong>{pair.kept.name}</strong>
+            " and "
+            <strong>{pair.duplicate.name}</strong> " "
+            <small>"Both in {pair.kept.area}"</small>
+          </div>
           <span class="row">
             <button
               class="ghost"

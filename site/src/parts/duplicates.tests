@@ -17,7 +17,7 @@ test "likely duplicates are offered for merging, into the older nickname" {
   tab.click("Households")
 
   // The other twins live in Mill.
-  expect tab.texts(css(".duplicates strong")) == ["Blue door and Blue dor"]
+  expect tab.texts(css(".duplicates strong")) == ["Blue door", "Blue dor"]
   tab.click("Merge Blue door and Blue dor")
   tab.click("Merge them")
   expect tab.is_visible("Merged Blue dor into Blue door.") and tab.count(css(".duplicates")) == 0

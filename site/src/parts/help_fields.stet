@@ -51,6 +51,8 @@ fn suggestions(typed: Str) -> List<Household> {
     household.names().any(name => text_search.contains(name, typed.trim()))
   })
 
+  // A list with nothing to add would only cover the next fields.
+  if matches is [only] and only.name == typed { return [] }
   matches.sorted_by(it => -it.last_helped.day_number()).first_items(max_suggestions).list()
 }
 

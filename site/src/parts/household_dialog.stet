@@ -45,7 +45,8 @@ pub view HouseholdDialog(household: Household, on.merge: NicknameId, on.close) {
     <form on.submit={save()}>
       <h2>{household.name}</h2>
       <p class="muted">
-        "{household.visits.with_noun("visit", "visits")} and {household.parcels.with_noun("food parcel", "food parcels")} since {locale.date(household.first_helped)}"
+        "{household.visits.with_noun("visit", "visits")} and {household.parcels.with_noun("food parcel", "food parcels")} since {locale.date(household.first_helped)}. "
+        <a href="/log?search={household.name}">"Find them in the log"</a>
       </p>
       <label>"Nickname" <input value={edit @name}/></label>
       <label>

@@ -9,7 +9,7 @@ test "the form says where an entry will count and why, and then it does" {
   tab.type("Area", "quay")
   expect tab.texts(css(".verdicts li")) == [
     "Harbor Trust Counts here, and adds a new household",
-    "County Fund Could count here instead",
+    "County Fund Could count here, but has no greater need",
   ]
   tab.click("Visit")
   expect tab.texts(css(".verdicts li"))

@@ -22,7 +22,8 @@ h2 { font-size: 1.15rem }
 .short { background: repeating-linear-gradient(120deg, var(--status) 0 2px, transparent 2px 5px) }
 .due { position: absolute; inset-block: -0.25rem; width: 2px; margin-left: -1px; background: var(--foreground) }
 
-.key { font-size: 0.85rem }
+.coverage { margin-top: -0.55rem }
+.coverage, .key { font-size: 0.85rem }
 .shifts { display: grid; gap: 0.3rem; padding-top: 1rem; border-top: 1px solid var(--rule); font-size: 0.92rem }
 .shifts h3 { font: 600 0.92rem var(--font-sans) }
 .shifts :global(.grant-name) { margin-inline-start: 0.2em }
@@ -31,6 +32,7 @@ h2 { font-size: 1.15rem }
   .pace { grid-template: "measure number status" "bar bar bar" / 1fr auto 5.2rem; row-gap: 0.45rem }
   .advice { grid-column: 1 / -1 }
   .grant-pace { gap: 0.9rem }
+  .coverage { margin-top: -0.8rem }
 }
 
 @media (prefers-reduced-motion: no-preference) {

@@ -3,6 +3,7 @@ import ../rules/help { GrantId }
 import ../rules/pace { Pace, promises }
 import ../rules/shifts { recent_shifts }
 import ../store
+import ../words
 import ./grant_name { GrantName, color_of }
 import ./pace_words { StatusBadge, advice, count_of_target, time_left }
 
@@ -21,11 +22,13 @@ pub fn headline() -> Text {
 pub view PaceBoard() {
   <div class="card board">
     for id in open_grants() key Int(id) {
+      terms = store.book.grants[id].terms
       <div class="grant-pace grant-{color_of(id)}">
         <header>
           <h2><GrantName id={id}/></h2>
-          <small class="muted">{time_left(store.book.grants[id].terms, store.today)}</small>
+          <small class="muted">{time_left(terms, store.today)}</small>
         </header>
+        <p class="coverage muted">{words.coverage(terms)}</p>
         for pace in promises(store.book, id, store.today) { <PaceBar pace={pace}/> }
       </div>
     }

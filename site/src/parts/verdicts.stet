@@ -24,7 +24,14 @@ pub fn verdicts(book: Book, id: EntryId) -> List<Verdict> {
 fn reason(book: Book, id: EntryId, grant: GrantId) -> Text {
   (entry, terms) = (book.entries[id], book.grants[grant].terms)
   if entry.grant == grant { return "Counts here, {household_note(book, id, grant)}" }
-  obstacle = book.grants[grant].obstacle(entry.help) else return "Could count here instead"
+  obstacle = book.grants[grant].obstacle(entry.help) else {
+    return if entry.hold == :free {
+      "Could count here, but has no greater need"
+    } else {
+      "Could count here"
+    }
+  }
+
   match obstacle {
     :too_early => "Starts on {locale.date(terms.start)}"
     :too_late => "Ended on {locale.date(terms.end)}"

@@ -8,7 +8,8 @@
 
 h1 { font-size: clamp(2.1rem, 5vw, 3.1rem) }
 .lead { font-size: 1.15rem; line-height: 1.55 }
-.row button { min-height: 2.8rem; padding-inline: 1.2rem; font-size: 1rem }
+.row { max-width: 26rem }
+.row button { flex: auto; min-height: 2.8rem; padding-inline: 1.2rem; font-size: 1rem }
 
 .rules {
   display: grid;

@@ -83,7 +83,7 @@ fn send_due_reports(edit book: Book, day: Date) {
   for id in book.grants.keys() {
     if book.grants[id].next_period_end() != day { continue }
     share_out(edit book, day)
-    book.send_report(id, book.draft_report(id, day, day)) catch _ {
+    book.send_report(id, book.draft_report(id, day, day, author: "Kitchen Table Aid")) catch _ {
       panic("the example's report was refused")
     }
   }

@@ -1,5 +1,7 @@
 .grant { border-top: 4px solid var(--grant) }
-.grant > header { display: flex; align-items: start; justify-content: space-between; gap: 1rem }
+.grant > header > button { flex: none; width: auto }
+.grant > header > hgroup { flex: 1; min-width: 0 }
+.grant > header { display: flex; flex-wrap: nowrap; align-items: start; justify-content: space-between; gap: 1rem }
 
 .grant > header .badge { margin-inline-start: 0.6rem; font-family: var(--font-sans); vertical-align: middle }
 .promises { display: grid; grid-template-columns: repeat(auto-fill, minmax(16rem, 1fr)); gap: 1.5rem 2rem }

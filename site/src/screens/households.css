@@ -1,1 +1,1 @@
-.counted-by { display: grid; font-size: 0.87rem }
+.counted-by { display: grid; padding-block: 0.3rem; font-size: 0.87rem }

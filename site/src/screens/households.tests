@@ -70,3 +70,10 @@ test "a household can be renamed, but not to another's nickname" {
   tab.click("Save household")
   expect listed(tab)[2] == "Triplets Mill Feb 20, 2027 2 0 County Fund returning"
 }
+
+test "a household leads to its entries in the log" {
+  tab = open_small("/households")
+  tab.click("Blue door")
+  tab.click("Find them in the log")
+  expect tab.texts(css("tbody .row-link")) == ["Blue door", "Blue door", "Blue door", "Blue door"]
+}

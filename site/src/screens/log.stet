@@ -5,7 +5,7 @@ import fields
 import icons { Icon }
 import locale
 import time { Date }
-import extra/data_table { DataTable, column }
+import extra/data_table { DataTable, Query, column }
 import ../layout { Layout }
 import ../parts/entry_dialog { EntryDialog }
 import ../parts/grant_name { CountsToward }
@@ -63,7 +63,13 @@ fn spreadsheet(rows: [Row]) -> Text {
   out.take_text()
 }
 
-view LogScreen() at "/log" in Layout {
+view LogScreen(
+  edit search: Text = "",
+  edit filter: Text = "",
+  edit sort: Text = "",
+  edit page: Int = 1,
+  edit page_size: Int = 25,
+) at "/log" in Layout {
   var opened: EntryId? = none
   live columns = [
     column("day", "Day", searchable: false),
@@ -73,7 +79,21 @@ view LogScreen() at "/log" in Layout {
     column("grant", "Counts toward", filter: true),
     column("state", "State", filter: true),
   ]
-  live table = data_table.table(rows(store.book), row => "{row.id}", @columns)
+  live query = Query {
+    search: @search,
+    filter: @filter,
+    sort: @sort,
+    page: @page,
+    page_size: @page_size,
+  }
+
+  live table = data_table.table(
+    rows(store.book),
+    row => "{row.id}",
+    @columns,
+    @query,
+    on.query: (@search, @filter, @sort, @page, @page_size) = value.parts(),
+  )
 
   <title>"Log · Help Log"</title>
   <header>

@@ -7,7 +7,7 @@
 
 .day > :global(.log-form) { grid-area: form }
 .day > :global(.board) { grid-area: board }
-.latest { grid-area: latest }
+.latest { grid-area: latest; --gap: 0.25rem; padding-bottom: 0.6rem }
 .latest li { display: flex; align-items: center; gap: 0.75rem }
 .latest li > :global(svg) { flex: none; color: var(--muted-foreground) }
 .latest li > div { flex: 1; min-width: 0; overflow-wrap: anywhere }
