@@ -71,5 +71,13 @@ pub fn Book.claimed(self, grant: GrantId, through: Date) -> List<Entry> {
 pub fn Book.figures(self, grant: GrantId, through: Date) -> Figures {
   require @grants.has(grant)
 
+  // A funder is never told of more households than there are, so no merged nickname is counted.
+  claim result.new_households <= result.households
+  claim result.households <= @nicknames.keys().count(id => @household_of(id) == id)
+
+  // Only the grant's own entries count, and all of them do.
+  claim result.visits + result.parcels
+    == @entries.values().count(entry => entry.grant == grant and entry.help.day <= through)
+
   @tally(@claimed(grant, through), @grants[grant].terms.start)
 }

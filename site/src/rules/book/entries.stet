@@ -63,6 +63,11 @@ pub fn Book.assign(edit self, id: EntryId, grant: GrantId, today: Date) {
 pub fn Book.pin(edit self, id: EntryId, grant: GrantId?) {
   claim if fails { identical(self, old self) } else { @entries[id].grant == grant }
 
+  // An unreported entry is never refused by an open grant that covers it.
+  claim if (old @entries).get(id) is some(entry) and not entry.is_reported() and grant is some(to) {
+    succeeds == (@grants.get(to) is some(it) and it.terms.covers(entry.help) and not it.is_closed())
+  }
+
   entry = @changeable_entry(id)
   if not @is_allowed(entry.help, grant) { fail Refusal.ineligible }
   @entries[id] = Entry { help: entry.help, grant, hold: :by_hand }

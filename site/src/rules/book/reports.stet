@@ -46,6 +46,11 @@ pub fn Book.draft_report(
     @grants.has(id) and result.through == through and result.to_date == @figures(id, through)
   }
 
+  // It starts from just what the funder was last told.
+  claim if succeeds {
+    result.reported_before == (@grants[id].reports.last()?.to_date else Figures {})
+  }
+
   grant = @grants.get(id) else fail Refusal.gone
   if through > today { fail Refusal.in_the_future }
   from = grant.unreported_from()
