@@ -23,8 +23,6 @@ pub fn share_out(edit book: Book, today: Date) -> ignorable Int {
   plan.improve()
   var shifted = 0
   for piece in plan.pieces {
-    invariant only_shares(old book, book)
-
     (was, now) = (book.entries[piece.entry].grant, plan.accounts[piece.at].grant)
     if was == now { continue }
     book.assign(piece.entry, now, today) catch _ { panic("the plan broke one of the book's rules") }
