@@ -18,6 +18,11 @@ pub table refusal(reason: Refusal) -> Str {
   :out_of_date      => "The figures have just changed, so look them over again."
 }
 
+// The year is left out only if it's this one, so that a slip in it shows.
+pub fn short_date(day: Date, today: Date) -> Text {
+  locale.date(day, if day.year == today.year { :month_and_day } else { :medium })
+}
+
 pub fn dates(from: Date, through: Date) -> Text { "{locale.date(from)} to {locale.date(through)}" }
 
 // Says what a grant covers, as in "Food parcels in Quay or Mill".

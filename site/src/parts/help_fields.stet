@@ -1,6 +1,5 @@
 // The fields for an act of help, which are used both to log one and to correct one.
 import icons { Icon }
-import locale
 import text_search
 import time { Date }
 import widgets/combobox { Combobox }
@@ -75,7 +74,7 @@ pub view HelpFields(id: HtmlName, edit fields: HelpForm) {
         <span>
           "{household.names().join(" / ")} "
           <small class="muted">
-            "{household.area}, {locale.date(household.last_helped, :month_and_day)}"
+            "{household.area}, {words.short_date(household.last_helped, store.today)}"
           </small>
         </span>
       }

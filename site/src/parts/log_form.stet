@@ -104,7 +104,7 @@ pub view LogForm() {
     if @problem is some(message) { <p class="problem" role="alert">{message}</p> }
     <button class="primary">
       if @fields.day is some(day) and day != store.today {
-        "Log it for {locale.date(day, :month_and_day)}"
+        "Log it for {words.short_date(day, store.today)}"
       } else {
         "Log it"
       }

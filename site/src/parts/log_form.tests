@@ -62,7 +62,7 @@ test "a half-filled form says what's missing" {
   tab.click("Log it for Mar 2")
   expect problems(tab) == ["That day hasn't come yet."]
   tab.type("Day", "2026-03-02")
-  tab.click("Log it for Mar 2")
+  tab.click("Log it for Mar 2, 2026")
   expect tab.is_visible("Logged a food parcel for Green gate. No grant covers it.")
   expect problems(tab).is_empty()
 }

@@ -16,7 +16,8 @@ pub fn headline() -> Text {
   behind = paces.count(pace => pace.status().needs_attention)
   if paces.is_empty() { return "There are no promises to keep." }
   if behind == 0 { return "Every promise is on pace." }
-  "{behind} of {paces.size.with_noun("promise", "promises")} {if behind == 1 { "is" } else { "are" }} falling behind."
+  verb = if behind == 1 { "is" } else { "are" }
+  "{behind} of {paces.size.with_noun("promise", "promises")} {verb} falling behind."
 }
 
 pub view PaceBoard() {

@@ -94,3 +94,12 @@ test "a promise can be met, missed or nearly out of time" {
   expect tab.texts(css(".promise .badge"))[..2] == ["Met", "Missed by 5"]
   expect tab.is_visible("Ended Feb 28, 2027")
 }
+
+test "an area that's typed without Enter still limits the grant" {
+  tab = open_tab("/grants")
+  tab.click("Add a grant")
+  tab.type("Funder or grant", "Rotary Club")
+  tab.type("Areas", "Quay")
+  tab.click("Save grant")
+  expect tab.has_text(css(".terms"), "Visits and food parcels in Quay,")
+}

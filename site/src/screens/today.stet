@@ -11,6 +11,7 @@ import ../parts/reminders { Reminders }
 import ../parts/welcome { Welcome }
 import ../rules/help { EntryId }
 import ../store
+import ../words
 
 view Today() at "/" in Layout {
   var is_adding_grant = false
@@ -50,7 +51,9 @@ view Latest() {
               {store.book.household_name(entry.help.nickname)}
             </button>
             " "
-            <small>"{entry.help.kind.label}, {locale.date(entry.help.day, :month_and_day)}"</small>
+            <small>
+              "{entry.help.kind.label}, {words.short_date(entry.help.day, store.today)}"
+            </small>
           </div>
           <small><CountsToward grant={entry.grant}/></small>
         </li>
