@@ -93,3 +93,12 @@ test "a page that's left open overnight logs for the new day" {
   wait(16h)
   expect tab.value("Day") == "2027-03-02"
 }
+
+test "a household that has moved brings its latest area, even after an older entry is logged" {
+  tab = open_small("/")
+  log_help(tab, "Mrs B", area: "Mill")
+  tab.type("Day", "2027-02-01")
+  log_help(tab, "Mrs B", area: "Quay")
+  tab.type("Household", "Mrs B")
+  expect tab.value("Area") == "Mill"
+}

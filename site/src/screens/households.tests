@@ -77,3 +77,13 @@ test "a household leads to its entries in the log" {
   tab.click("Find them in the log")
   expect tab.texts(css("tbody .row-link")) == ["Blue door", "Blue door", "Blue door", "Blue door"]
 }
+
+test "the same help under a household's other nickname is questioned" {
+  tab = open_small("/households")
+  begin_merge(tab)
+  tab.click("Merge them")
+  tab.click("Today")
+  log_help(tab, "Mrs B")
+  log_help(tab, "Blue door")
+  expect tab.is_visible("Log a second food parcel for Blue door?")
+}

@@ -111,3 +111,16 @@ test "an address that names no report says so" {
   expect open_small("/reports/99/next")
     .is_visible("There's nothing to report for this grant just now.")
 }
+
+test "a grant that reports only at its end gets a final report, with a warning that it closes" {
+  tab = open_small("/grants")
+  tab.click("Edit Harbor Trust")
+  tab.type("Last day", "2027-02-28")
+  tab.type(css("dialog select"), "At the end")
+  tab.click("Save grant")
+  tab.visit(harbor_draft)
+  expect tab.texts(css(".sheet h2")) == ["Final report to Harbor Trust"]
+  expect tab.texts(css(".period")) == ["Jan 1, 2027 to Feb 28, 2027"]
+  tab.click("Mark as sent")
+  expect tab.has_text(role(:dialog), "It's the final report, so the grant will take no more.")
+}

@@ -25,6 +25,7 @@ test "a bar is filled to its count, and marked at what's due" {
   tab = open_small("/")
   visits = ".grant-1 .behind"
   expect tab.attribute(css("{visits} .done"), "style") == "width: 30%;"
+  expect tab.attribute(css("{visits} .short"), "style") == "width: 50%;"
   expect tab.attribute(css("{visits} .due"), "style") == "left: 50%;"
 }
 
