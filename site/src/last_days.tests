@@ -1,0 +1,115 @@
+// A grant's last days, as the page shows them. A test's clock starts on March 1, 2027.
+import test_tabs { BrowserTab, css, wait }
+import ./kitchen { open_with }
+import ./rules/book { Book }
+import ./rules/fixtures { date, give }
+import ./rules/sharing { share_out }
+import ./rules/terms { Targets, Terms }
+
+with test_tabs
+
+const parish_draft = "/reports/1/next"
+
+fn homes(count: Int) -> List<Text> { List.filled_by(count, number => "Home {number + 1}") }
+
+// Parish is the only grant, and holds a parcel a day from February 11, one for each of the names.
+fn open_parish(
+  end: Str,
+  names: List<Text> = homes(10),
+  targets: Targets = Targets { parcels: 10 },
+) -> BrowserTab {
+  var book = Book()
+  start = date("2026-09-02")
+  _ = book.add_grant(Terms { name: "Parish", start, end: date(end), targets, schedule: :at_end })
+  for index, name in names { _ = give(edit book, "2027-02-{11 + index}", name) }
+  share_out(edit book, date("2027-03-01"))
+  open_with(book, "/grants")
+}
+
+fn add_grant(tab: BrowserTab, name: Str, start: Str, end: Str, parcels: Int) {
+  tab.click("Add a grant")
+  tab.type("Funder or grant", name)
+  tab.type("First day", start)
+  tab.type("Last day", end)
+  tab.type("Food parcels promised", "{parcels}")
+  tab.type(css("dialog select"), "Monthly")
+  tab.click("Save grant")
+}
+
+fn add_county(tab: BrowserTab) { add_grant(tab, "County", "2027-02-01", "2028-01-31", 52) }
+
+// Each promise's count on the Grants screen, as in "9 of 10", with the first to end first.
+fn counts(tab: BrowserTab) -> List<Text> {
+  tab.texts(css(".count")).map(text => text.words().list()[..3].join(" "))
+}
+
+fn statuses(tab: BrowserTab) -> List<Text> { tab.texts(css(".promise .badge")) }
+
+// Sends the draft that's open, and returns its row for parcels.
+fn send_draft(tab: BrowserTab) -> Text {
+  tab.click("Mark as sent")
+  tab.click("Lock the report")
+  tab.texts(css(".sheet tr", showing: "Food parcels"))[0]
+}
+
+test "a promise that's kept on its last day is in the final report whole" {
+  tab = open_parish("2027-03-01")
+  add_county(tab)
+  expect counts(tab) == ["10 of 10", "0 of 52"] and statuses(tab) == ["Met", "3 behind"]
+  tab.visit(parish_draft)
+  expect send_draft(tab) == "Food parcels 10 10 10"
+  expect tab.texts(css(".sheet h2")) == ["Final report to Parish"]
+}
+
+test "a later grant's report doesn't lock a parcel that a finishing grant needs" {
+  tab = open_parish("2027-03-05")
+  add_county(tab)
+  tab.click("Reports")
+  tab.click("Prepare the report to County")
+  expect tab.texts(css(".period")) == ["Feb 1, 2027 to Feb 28, 2027"]
+  expect send_draft(tab) == "Food parcels 0 0 52"
+  wait(7 * 24h)
+  tab.click("Grants")
+  expect counts(tab)[0] == "10 of 10" and statuses(tab)[0] == "Met"
+}
+
+test "a grant gets its parcels back on the day that it has 28 left, though nothing is logged" {
+  tab = open_parish("2027-03-29")
+  add_county(tab)
+  expect tab.is_visible("29 days left") and counts(tab) == ["8 of 10", "2 of 52"]
+  wait(24h)
+  expect tab.is_visible("28 days left") and counts(tab) == ["10 of 10", "0 of 52"]
+}
+
+test "what a finishing grant doesn't need still shifts" {
+  tab = open_parish("2027-03-05", names: homes(12))
+  add_county(tab)
+  expect counts(tab) == ["10 of 10", "2 of 52"]
+}
+
+test "a parcel that's placed by hand stays put, though a finishing grant needs it" {
+  tab = open_parish("2027-03-05")
+  add_county(tab)
+  tab.click("Log")
+  tab.click("Food parcel for Home 1, Feb 11, 2027")
+  tab.type("Where it counts", "Keep it with County")
+  tab.click("Save entry")
+  tab.click("Grants")
+  expect counts(tab) == ["9 of 10", "1 of 52"]
+}
+
+test "of two finishing grants, the one with the earlier last day comes first" {
+  tab = open_parish("2027-03-05")
+  add_grant(tab, "Rotary", "2026-09-02", "2027-03-20", 20)
+  expect counts(tab) == ["10 of 10", "0 of 20"]
+}
+
+test "a finishing grant keeps one parcel for each new household, and lets a second go" {
+  names: List<Text> = ["Ann", "Ann", "Bo", "Cy"]
+  tab = open_parish("2027-03-05", names: names, targets: Targets { new_households: 3 })
+  add_county(tab)
+  expect counts(tab) == ["3 of 3", "1 of 52"]
+  tab.click("Log")
+  with_county = tab.texts(css("tbody tr", showing: "County"))
+  expect with_county.size == 1 and with_county[0].contains("Ann")
+}
