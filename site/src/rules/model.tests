@@ -13,7 +13,9 @@ type Area = quay | mill
 type Few = Int where 0 <= it <= 5
 
 data Deed { person: Person, kind: Kind, area: Area, days_ago: Few }
-data Deal { start: Few, length: Few, area: Area?, kind: Kind?, targets: [Few; 4] }
+
+// A short grant is finishing from the outset, and a long one may start to as the days pass.
+data Deal { start: Few, length: Few, is_long: Bool, area: Area?, kind: Kind?, targets: [Few; 4] }
 
 type Step =
   | give(Deed)
@@ -35,7 +37,7 @@ fn terms_of(deal: Deal) -> Terms {
   Terms {
     name: "Fund",
     start: day(deal.start),
-    end: day(deal.start + deal.length * 3),
+    end: day(deal.start + deal.length * 3 + if deal.is_long { 30 } else { 0 }),
     areas: if deal.area is some(area) { [area.name] } else { [] },
     kinds: if deal.kind is some(kind) { [kind] } else { [:visit, :parcel] },
     targets: Targets { households, new_households, visits, parcels },
@@ -91,13 +93,17 @@ fn is_open(book: Book, grant: GrantId) -> Bool {
   book.grants[grant].reports.all(report => report.through < book.grants[grant].terms.end)
 }
 
-// How far each promise is from its target.
-fn gaps(book: Book) -> List<Int> {
-  book.grants.keys().flat_map(grant => {
-    figures = plain_figures(book, grant)
-    Measure.all.map(it => max(0, book.grants[grant].terms.targets.of(it) - figures.of(it)))
-  })
+fn is_finishing(book: Book, grant: GrantId, today: Int) -> Bool {
+  is_open(book, grant) and book.grants[grant].terms.end <= day(today + 27)
 }
+
+// How far each of a grant's promises is from its target.
+fn gaps_of(book: Book, grant: GrantId) -> List<Int> {
+  figures = plain_figures(book, grant)
+  Measure.all.map(it => max(0, book.grants[grant].terms.targets.of(it) - figures.of(it)))
+}
+
+fn gaps(book: Book) -> List<Int> { book.grants.keys().flat_map(grant => gaps_of(book, grant)) }
 
 // No entry is left out, or left where a move would help some promise and harm none.
 fn expect_nothing_wasted(book: Book, id: EntryId, entry: Entry) {
@@ -109,6 +115,27 @@ fn expect_nothing_wasted(book: Book, id: EntryId, entry: Entry) {
     (before, after) = (gaps(book), gaps(moved))
     expect before == after or range_of(after).any(i => after[i] > before[i])
   }
+}
+
+// No grant that ends later holds a free entry that would bring this one nearer to a target.
+fn expect_first_call(book: Book, grant: GrantId) {
+  terms = book.grants[grant].terms
+  for id, entry in book.entries {
+    holder = entry.grant else continue
+    if entry.hold != :free or book.grants[holder].terms.end <= terms.end { continue }
+    if not is_eligible(terms, entry.help) { continue }
+    var moved = copy book
+    moved.pin(id, grant) catch _ { panic("an eligible grant refused the entry") }
+    expect gaps_of(moved, grant) == gaps_of(book, grant)
+  }
+}
+
+// Shifting sets none of a grant's promises back, unless another open grant ends as soon.
+fn expect_nothing_lost(was: Book, now: Book, grant: GrantId) {
+  end = now.grants[grant].terms.end
+  if now.grants.any((id, it) => id != grant and is_open(now, id) and it.terms.end <= end) { return }
+  (before, after) = (gaps_of(was, grant), gaps_of(now, grant))
+  expect range_of(after).all(i => after[i] <= before[i])
 }
 
 fn range_of(numbers: [Int]) -> List<Int> { List.filled_by(numbers.size, i => i) }
@@ -139,6 +166,7 @@ test "every history keeps the brief's rules" (
   for step in steps.first_items(25) {
     sent = book.entries.filter((_, entry) => entry.hold is :reported(_))
     take_step(edit book, edit today, step) catch _ {}
+    unshared = copy book
     share_out(edit book, day(today))
 
     for id, entry in sent { expect book.entries.get(id) == entry }
@@ -150,6 +178,10 @@ test "every history keeps the brief's rules" (
     for id, grant in book.grants {
       expect book.figures(id, grant.terms.end) == plain_figures(book, id)
       expect_reports_add_up(book, id)
+      if is_finishing(book, id, today) {
+        expect_first_call(book, id)
+        expect_nothing_lost(unshared, book, id)
+      }
     }
 
     // Sharing out again moves nothing, so entries don't wander between grants.

@@ -100,3 +100,26 @@ test "two grants swap entries if that lets each reach another household" {
     expect (book.figures(grant, midyear).households, parcels(book, grant)) == (2, 2)
   }
 }
+
+fn grant_until(end: Str, targets: Targets) -> Terms {
+  Terms { ..year_grant("Until {end}", targets), end: date(end) }
+}
+
+test "finishing grants with the same last day share a shortfall in proportion" {
+  var book = Book()
+  large = book.add_grant(grant_until("2026-07-10", Targets { parcels: 60 }))
+  small = book.add_grant(grant_until("2026-07-10", Targets { parcels: 20 }))
+  give_parcels(edit book, 20)
+  share_out(edit book, midyear)
+  expect (parcels(book, large), parcels(book, small)) == (15, 5)
+}
+
+test "with the same last day, one promise that's behind comes before two that are on pace" {
+  var book = Book()
+  first = book.add_grant(grant_until("2026-07-10", Targets { households: 1, parcels: 1 }))
+  give_parcels(edit book, 1)
+  share_out(edit book, midyear)
+  second = book.add_grant(grant_until("2026-07-10", Targets { parcels: 5 }))
+  share_out(edit book, midyear)
+  expect (parcels(book, first), parcels(book, second)) == (0, 1)
+}
