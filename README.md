@@ -27,6 +27,20 @@ Add your first grant, or choose **Look around an example**.
   downloaded, so that what the funder gets is what was locked.
 - **Backup** downloads the log or restores it. Clearing the browser's data erases the only other copy.
 
+## A grant's last days
+
+A grant is **finishing** from when it has 28 days or fewer left, counting today, until its final
+report is sent.
+
+- Its whole targets, of all four kinds, come before those of every grant that ends later, however
+  far behind that one is. It keeps the entries that it needs to reach them, and is given any eligible
+  entry that brings it nearer to one.
+- Of two finishing grants, the earlier last day comes first. With the same last day, they share as
+  other grants do.
+- What it doesn't need still shifts, and entries that are reported or placed by hand stay put.
+- **This can't bring back an entry that another report locked earlier.** Until its last 28 days, a
+  grant can still lose entries that put it ahead of its pace.
+
 ## Where the brief was silent
 
 These are my readings, and the first two are worth checking with a funder.
@@ -41,9 +55,9 @@ These are my readings, and the first two are worth checking with a funder.
 - **Eligible** means within the grant's dates, areas and kinds of help. An entry keeps the area that
   it was logged with, even if the household moves.
 - **Pace** is a straight line from the first day to the target, rounded down, and today isn't due yet.
-- **Entries shift** after each change and each new day. They go first to promises that are behind,
-  favoring those that would have to speed up most, and then from targets that are met to those that
-  aren't. They don't shift just to even things out.
+- **Entries shift** after each change and each new day. Once finishing grants have what they need,
+  entries go first to promises that are behind, favoring those that would have to speed up most, and
+  then from targets that are met to those that aren't. They don't shift just to even things out.
 - **Help that's logged late** goes in the next report, which says so. A grant takes nothing more
   after its final report, unless it's extended.
 - **Sending can't be undone.** A backup that lacks a sent report is refused until the log is erased.
@@ -68,6 +82,8 @@ is one `Book`, which can be changed only through its methods.
   those behind Undo and restoring. Erasing the log or clearing the example throws the whole book away.
 - A report's totals are the book's when it's sent, and it starts from the previous report's.
 - Sharing out changes no help, and leaves pinned and reported entries alone.
+- One open grant is ranked before another exactly when it's finishing and ends first. That entries
+  then follow the ranks is only tested.
 - Given its count and its days, a promise is flagged exactly when it's a whole unit below its line,
   and the weekly rate that's worked out for it is enough.
 - No screen sends a report, or uses "Erase this log", without a yes to a question. This rests on
@@ -76,8 +92,10 @@ is one `Book`, which can be changed only through its methods.
 **Only tested**
 
 - That sharing out is any good. On generated histories, no eligible entry is left out, none is left
-  where a move would help one promise and harm none, and a second run moves nothing. It tries single
-  moves and pairs, so it may miss the best arrangement. A move that broke a rule would be refused.
+  where a move would help one promise and harm none, and a second run moves nothing. No finishing
+  grant is short of a target while a later one holds a free entry that would bring it nearer. It
+  tries single moves and pairs, so it may miss the best arrangement. A move that broke one of the
+  proved rules would be refused.
 - How a report splits its change into a correction and additions, and the dates of its periods.
 - Matching typed nicknames and areas, and guessing duplicates.
 - All that's drawn, copied or downloaded, and saving, Undo and two tabs at once. The page tests read

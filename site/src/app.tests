@@ -33,7 +33,7 @@ test "an entry that another tab has just reported can't be saved from a form tha
 
 test "entries shift as the days pass, even if nothing is logged" {
   var book = Book()
-  (start, end) = (date("2027-03-01"), date("2027-03-10"))
+  (start, end) = (date("2027-03-01"), date("2027-04-09"))
   _ = book.add_grant(Terms {
     name: "Slow",
     start,
@@ -43,11 +43,11 @@ test "entries shift as the days pass, even if nothing is logged" {
 
   for name in ["Ann", "Bo", "Cy"] { _ = give(edit book, "2027-03-01", name) }
   share_out(edit book, start)
-  _ = book.add_grant(Terms { name: "Quick", start, end, targets: Targets { parcels: 10 } })
+  _ = book.add_grant(Terms { name: "Quick", start, end, targets: Targets { parcels: 40 } })
   tab = open_with(book, "/")
-  expect tab.texts(css(".pace .number")) == ["0 of 10", "3 of 9"]
+  expect tab.texts(css(".pace .number")) == ["0 of 40", "3 of 9"]
   wait(48h)
-  expect tab.texts(css(".pace .number")) == ["2 of 10", "1 of 9"]
+  expect tab.texts(css(".pace .number")) == ["2 of 40", "1 of 9"]
 }
 
 test "today is the date where the person is" {

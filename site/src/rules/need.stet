@@ -37,5 +37,28 @@ pub fn Need.minus(self, other: Need) -> Need {
   @plus(Need { urgent: -other.urgent, unmet: -other.unmet, pressure: -other.pressure })
 }
 
-// Entries aren't shifted just to even out promises that are all on pace.
-pub fn Need.is_worth_a_shift(self) -> Bool { (@urgent, @unmet) > (0, 0) }
+// The need that a move would meet in each rank of grants, less the need that it would leave. Ranks
+// are compared in order, so no gain in one makes up for a loss in an earlier one.
+pub data Benefit { by_rank: List<Need> }
+
+pub Benefit is Ordered
+
+pub fn Benefit.of_gain(rank_count: Size, rank: Size, gain: Need) -> Benefit {
+  Benefit { by_rank: List.filled_by(rank_count, it => if it == rank { gain } else { Need {} }) }
+}
+
+pub fn Benefit.less(take self, rank: Size, loss: Need) -> Benefit {
+  @by_rank[rank] = @by_rank[rank].minus(loss)
+  self
+}
+
+pub fn Benefit.plus(self, other: Benefit) -> Benefit {
+  Benefit { by_rank: List.filled_by(@by_rank.size, it => @by_rank[it].plus(other.by_rank[it])) }
+}
+
+// The first rank to gain or lose decides. Pressure is left out, since entries aren't shifted just
+// to even out promises that are all on pace.
+pub fn Benefit.is_worth_a_shift(self) -> Bool {
+  need = @by_rank.first_where(it => (it.urgent, it.unmet) != (0, 0)) else return false
+  (need.urgent, need.unmet) > (0, 0)
+}

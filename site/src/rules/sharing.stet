@@ -3,15 +3,17 @@
 import time { Date }
 import ./account { Account, Act, Standing }
 import ./book { Book }
+import ./finishing { rank_among }
 import ./help { EntryId, Kind }
-import ./need { Need }
+import ./need { Benefit }
 
 // An entry that's free to move. `choices` and `at` are positions in the plan's accounts.
 data Piece { entry: EntryId, act: Act, choices: List<Size>, at: Size }
 
 data Move { piece: Size, to: Size }
 
-type Plan { accounts: List<Account>, pieces: List<Piece> = [] }
+// Each account has a rank, at the same position in `ranks`.
+type Plan { accounts: List<Account>, ranks: List<Size>, rank_count: Size, pieces: List<Piece> = [] }
 
 // Gives a grant to each entry that can have one, and shifts entries to where they're needed.
 // Returns how many went from one grant to another.
@@ -45,7 +47,10 @@ spec fn only_shares(was: Book, now: Book) -> Bool {
 fn Plan.of(book: Book, today: Date) -> Plan {
   // Where nothing else decides, an entry goes to the grant that ends first.
   grants = book.grants_by_deadline()
-  var plan = Plan { accounts: grants.map(id => Account.empty(book, id, today)) }
+  all = book.grants.values()
+  ranks = grants.map(id => rank_among(all, book.grants[id], today))
+  accounts = grants.map(id => Account.empty(book, id, today))
+  var plan = Plan { accounts, ranks, rank_count: (ranks.max() else 0) + 1 }
   var unplaced = List<Piece>()
   for id, entry in book.entries {
     act = Act.of(book, entry.help)
@@ -70,7 +75,7 @@ fn Plan.of(book: Book, today: Date) -> Plan {
 
 fn Plan.place(edit self, take piece: Piece) {
   for choice in piece.choices {
-    if @accounts[choice].gain(piece.act) > @accounts[piece.at].gain(piece.act) { piece.at = choice }
+    if @gain(choice, piece.act) > @gain(piece.at, piece.act) { piece.at = choice }
   }
 
   @accounts[piece.at].add(piece.act)
@@ -126,9 +131,13 @@ fn Plan.best_move(self, moves: [Move]) -> Move? {
   moves.filter(move => @benefit(move).is_worth_a_shift()).max_by(move => @benefit(move))
 }
 
-fn Plan.benefit(self, move: Move) -> Need {
+fn Plan.benefit(self, move: Move) -> Benefit {
   piece = @pieces[move.piece]
-  @accounts[move.to].gain(piece.act).minus(@accounts[piece.at].loss(piece.act))
+  @gain(move.to, piece.act).less(@ranks[piece.at], @accounts[piece.at].loss(piece.act))
+}
+
+fn Plan.gain(self, account: Size, act: Act) -> Benefit {
+  Benefit.of_gain(@rank_count, @ranks[account], @accounts[account].gain(act))
 }
 
 // Returns the move that would take this one back.

@@ -1,6 +1,6 @@
 import ./fixtures { date, give, give_under, send_through, year_grant }
 import ./help { GrantId }
-import ./terms { Targets, Terms }
+import ./terms { Measure, Targets, Terms }
 
 // Half of 2026 has gone, so half of each target is due.
 const midyear = date("2026-07-03")
@@ -122,4 +122,37 @@ test "with the same last day, one promise that's behind comes before two that ar
   second = book.add_grant(grant_until("2026-07-10", Targets { parcels: 5 }))
   share_out(edit book, midyear)
   expect (parcels(book, first), parcels(book, second)) == (0, 1)
+}
+
+test "a finishing grant is given its whole target of each kind, before and after its last day" {
+  targets = each(
+    Targets { households: 2 },
+    Targets { new_households: 2 },
+    Targets { visits: 2 },
+    Targets { parcels: 2 },
+  )
+  var book = Book()
+  everything = Targets { households: 99, new_households: 99, visits: 99, parcels: 99 }
+  later = book.add_grant(year_grant("Later", everything))
+  for name in ["Ann", "Bo"] {
+    _ = give(edit book, "2026-03-01", name, :visit)
+    _ = give(edit book, "2026-03-01", name, :parcel)
+  }
+
+  share_out(edit book, midyear)
+  soon = book.add_grant(grant_until(each("2026-03-01", "2026-07-03", "2026-07-30"), targets))
+  share_out(edit book, midyear)
+  expect Measure.all.all(it => book.figures(soon, midyear).of(it) >= targets.of(it))
+  expect book.claimed(later, midyear).size == 2
+}
+
+test "a finishing grant can't have back what another report locked before its last 28 days" {
+  var book = Book()
+  soon = book.add_grant(grant_until("2026-07-31", Targets { parcels: 10 }))
+  later = book.add_grant(year_grant("Later", Targets { parcels: 4 }))
+  give_parcels(edit book, 10)
+  share_out(edit book, midyear)
+  expect send_through(edit book, later, "2026-07-03").to_date.parcels == 2
+  expect share_out(edit book, date("2026-07-04")) == 0
+  expect (parcels(book, soon), parcels(book, later)) == (8, 2)
 }
