@@ -156,3 +156,17 @@ test "a finishing grant can't have back what another report locked before its la
   expect share_out(edit book, date("2026-07-04")) == 0
   expect (parcels(book, soon), parcels(book, later)) == (8, 2)
 }
+
+test "an earlier grant passes on a visit if a later one can repay it with that household's parcel" {
+  var book = Book()
+  first = book.add_grant(grant_until("2026-07-10", Targets { households: 2 }))
+  for name in ["Ann", "Bo"] { _ = give(edit book, "2026-03-01", name, :visit) }
+  share_out(edit book, midyear)
+  later = book.add_grant(year_grant("Later", Targets { parcels: 50 }))
+  _ = give(edit book, "2026-03-01", "Ann", :parcel)
+  share_out(edit book, midyear)
+  second = book.add_grant(grant_until("2026-07-20", Targets { visits: 1 }))
+  share_out(edit book, midyear)
+  expect (book.figures(first, midyear).households, book.figures(second, midyear).visits) == (2, 1)
+  expect parcels(book, later) == 0
+}
