@@ -1,5 +1,6 @@
 // Runs a made-up history, and after each step checks the book against the brief in the plainest
 // way. Nothing here calls the book's own tests of eligibility or its counting.
+import random
 import time { Date }
 import ./book { Book, Entry }
 import ./figures { Figures }
@@ -110,23 +111,43 @@ fn expect_nothing_wasted(book: Book, id: EntryId, entry: Entry) {
   for grant, it in book.grants {
     if not is_open(book, grant) or not is_eligible(it.terms, entry.help) { continue }
     expect entry.grant is not none
-    var moved = copy book
-    moved.pin(id, grant) catch _ { panic("an eligible grant refused the entry") }
-    (before, after) = (gaps(book), gaps(moved))
+    (before, after) = (gaps(book), gaps(with_move(book, id, grant)))
     expect before == after or range_of(after).any(i => after[i] > before[i])
   }
 }
 
-// No grant that ends later holds a free entry that would bring this one nearer to a target.
+// The free entries that a grant could take from another.
+fn on_offer(book: Book, grant: GrantId) -> List<(EntryId, GrantId)> {
+  book.entries.keys().filter_map(id => {
+    entry = book.entries[id]
+    holder = try entry.grant
+    is_offered = entry.hold == :free and is_eligible(book.grants[grant].terms, entry.help)
+    if is_offered and holder != grant { some((id, holder)) } else { none }
+  })
+}
+
+fn with_move(take book: Book, id: EntryId, grant: GrantId) -> Book {
+  book.pin(id, grant) catch _ { panic("an eligible grant refused the entry") }
+  book
+}
+
+fn is_set_back(was: Book, now: Book, grant: GrantId) -> Bool {
+  (before, after) = (gaps_of(was, grant), gaps_of(now, grant))
+  range_of(after).any(i => after[i] > before[i])
+}
+
+// An entry that would bring this grant nearer to a target is never with a grant that ends later,
+// nor with one that a later grant could repay in full.
 fn expect_first_call(book: Book, grant: GrantId) {
-  terms = book.grants[grant].terms
-  for id, entry in book.entries {
-    holder = entry.grant else continue
-    if entry.hold != :free or book.grants[holder].terms.end <= terms.end { continue }
-    if not is_eligible(terms, entry.help) { continue }
-    var moved = copy book
-    moved.pin(id, grant) catch _ { panic("an eligible grant refused the entry") }
-    expect gaps_of(moved, grant) == gaps_of(book, grant)
+  end = book.grants[grant].terms.end
+  for (id, holder) in on_offer(book, grant) {
+    moved = with_move(book, id, grant)
+    if gaps_of(moved, grant) == gaps_of(book, grant) { continue }
+    expect book.grants[holder].terms.end <= end
+    for (repayment, payer) in on_offer(book, holder) {
+      if book.grants[payer].terms.end <= end { continue }
+      expect is_set_back(book, with_move(moved, repayment, holder), holder)
+    }
   }
 }
 
@@ -134,8 +155,7 @@ fn expect_first_call(book: Book, grant: GrantId) {
 fn expect_nothing_lost(was: Book, now: Book, grant: GrantId) {
   end = now.grants[grant].terms.end
   if now.grants.any((id, it) => id != grant and is_open(now, id) and it.terms.end <= end) { return }
-  (before, after) = (gaps_of(was, grant), gaps_of(now, grant))
-  expect range_of(after).all(i => after[i] <= before[i])
+  expect not is_set_back(was, now, grant)
 }
 
 fn range_of(numbers: [Int]) -> List<Int> { List.filled_by(numbers.size, i => i) }
@@ -186,5 +206,45 @@ test "every history keeps the brief's rules" (
 
     // Sharing out again moves nothing, so entries don't wander between grants.
     expect share_out(edit book, day(today)) == 0
+  }
+}
+
+// Three grants compete on day 9 for a few households' entries, none of which has been placed. This
+// needs pairs of moves far more often than a history does.
+fn crowded_book(seed: Int) -> Book {
+  var book = Book(), rng = random.new(seed)
+  for _ in 0..3 {
+    var targets: [Few; 4] = [0; 4]
+    for _ in 0..2 { targets[rng.below(4)] = rng.below(6) }
+    deal = Deal {
+      start: rng.below(6),
+      length: 3 + rng.below(3),
+      is_long: rng.below(3) == 0,
+      area: if rng.below(2) == 0 { some(:quay) } else { none },
+      kind: none,
+      targets,
+    }
+
+    _ = book.add_grant(terms_of(deal))
+  }
+
+  for _ in 0..10 {
+    nickname = book.nickname_for(Person.all[rng.below(4)].name)
+    (kind, area) = (Kind.all[rng.below(2)], Area.all[rng.below(2)].name)
+    help = Help { day: day(rng.below(10)), nickname, kind, area }
+    _ = book.log(help, day(9)) catch _ { panic("the help was refused") }
+  }
+
+  book
+}
+
+test "in a crowded book, finishing grants have first call" {
+  set_time_limit(120s)
+  for seed in 0..3000 {
+    var book = crowded_book(seed)
+    share_out(edit book, day(9))
+    for id in book.grants.keys() {
+      if is_finishing(book, id, 9) { expect_first_call(book, id) }
+    }
   }
 }
