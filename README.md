@@ -93,9 +93,9 @@ is one `Book`, which can be changed only through its methods.
 
 - That sharing out is any good. On generated histories, no eligible entry is left out, none is left
   where a move would help one promise and harm none, and a second run moves nothing. No finishing
-  grant is short of a target while a later one holds a free entry that would bring it nearer. It
-  tries single moves and pairs, so it may miss the best arrangement. A move that broke one of the
-  proved rules would be refused.
+  grant is short of a target while a later one holds a free entry that would bring it nearer, or
+  that would free one from a third grant. Sharing out tries single moves and pairs, so it may miss
+  the best arrangement. A move that broke one of the proved rules would be refused.
 - How a report splits its change into a correction and additions, and the dates of its periods.
 - Matching typed nicknames and areas, and guessing duplicates.
 - All that's drawn, copied or downloaded, and saving, Undo and two tabs at once. The page tests read

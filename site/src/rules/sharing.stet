@@ -4,7 +4,7 @@ import time { Date }
 import ./account { Account, Act, Standing }
 import ./book { Book }
 import ./finishing { rank_among }
-import ./help { EntryId, Kind }
+import ./help { EntryId, Kind, NicknameId }
 import ./need { Benefit }
 
 // An entry that's free to move. `choices` and `at` are positions in the plan's accounts.
@@ -88,7 +88,7 @@ fn Plan.improve(edit self) {
     moves = @distinct_moves()
     if @best_move(moves) is some(move) {
       _ = @make(move)
-    } else if not @make_helpful_pair(moves) {
+    } else if not @make_helpful_pair(moves) and not @pass_on_within_household() {
       return
     }
   }
@@ -98,17 +98,49 @@ fn Plan.improve(edit self) {
 // another household, or one may pass an entry on and be repaid by a third.
 fn Plan.make_helpful_pair(edit self, moves: [Move]) -> Bool {
   for first in moves {
-    benefit = @benefit(first)
-    back = @make(first)
-    second = moves.first_where(move => {
-      move.piece != first.piece and benefit.plus(@benefit(move)).is_worth_a_shift()
-    })
-
-    _ = @make(second else back)
-    if second is not none { return true }
+    if @try_pair(first, moves) { return true }
   }
 
   false
+}
+
+// A grant can pass its only entry for a household to a finishing grant, if one that ends later
+// repays it with another of that household's. `distinct_moves` doesn't tell households apart, so
+// these pairs are looked for here.
+fn Plan.pass_on_within_household(edit self) -> Bool {
+  if @rank_count == 1 { return false }
+  var households = Map<NicknameId, List<Size>>()
+  for index, piece in @pieces {
+    households.get_or_insert(piece.act.household, []).push(index)
+  }
+
+  for _, indexes in households {
+    for index in indexes {
+      Piece { act, choices, at, .. } = copy @pieces[index]
+      if @accounts[at].standing(act, counted: 1) == :repeat { continue }
+      for to in choices {
+        if to == at or @accounts[to].gain(act).unmet == 0 { continue }
+        repayments = indexes
+          .filter(it => @ranks[@pieces[it].at] > @ranks[to] and @pieces[it].choices.has(at))
+          .map(it => Move { piece: it, to: at })
+        if @try_pair(Move { piece: index, to }, repayments) { return true }
+      }
+    }
+  }
+
+  false
+}
+
+// Makes the first move and one of the others, if they're worth it together.
+fn Plan.try_pair(edit self, first: Move, others: [Move]) -> Bool {
+  benefit = @benefit(first)
+  back = @make(first)
+  second = others.first_where(move => {
+    move.piece != first.piece and benefit.plus(@benefit(move)).is_worth_a_shift()
+  })
+
+  _ = @make(second else back)
+  second is not none
 }
 
 // Most moves have the same effect as many others, so this lists only one of each sort. It takes the
