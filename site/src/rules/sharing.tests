@@ -170,3 +170,19 @@ test "an earlier grant passes on a visit if a later one can repay it with that h
   expect (book.figures(first, midyear).households, book.figures(second, midyear).visits) == (2, 1)
   expect parcels(book, later) == 0
 }
+
+test "sharing out leaves no shift for the next time" {
+  var book = Book()
+  _ = book.add_grant(year_grant("Reach", Targets { households: 10, new_households: 10 }))
+  _ = book.add_grant(year_grant("Visits", Targets { visits: 2 }))
+  _ = book.add_grant(Terms {
+    ..year_grant("Food", Targets { parcels: 1 }),
+    start: date("2026-04-01"),
+  })
+
+  _ = give(edit book, "2026-05-01", "Cy", :visit)
+  _ = give(edit book, "2026-03-01", "Bo", :visit)
+  _ = give(edit book, "2026-05-01", "Bo", :parcel)
+  share_out(edit book, midyear)
+  expect share_out(edit book, midyear) == 0
+}
