@@ -238,7 +238,7 @@ fn crowded_book(seed: Int) -> Book {
   book
 }
 
-test "in a crowded book, finishing grants have first call" {
+test "in a crowded book, finishing grants have first call, and one run settles it" {
   set_time_limit(120s)
   for seed in 0..3000 {
     var book = crowded_book(seed)
@@ -246,5 +246,7 @@ test "in a crowded book, finishing grants have first call" {
     for id in book.grants.keys() {
       if is_finishing(book, id, 9) { expect_first_call(book, id) }
     }
+
+    expect share_out(edit book, day(9)) == 0
   }
 }
