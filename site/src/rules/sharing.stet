@@ -7,8 +7,9 @@ import ./finishing { rank_among }
 import ./help { EntryId, Kind, NicknameId }
 import ./need { Benefit }
 
-// An entry that's free to move. `choices` and `at` are positions in the plan's accounts.
-data Piece { entry: EntryId, act: Act, choices: List<Size>, at: Size }
+// An entry that's free to move. `order` follows the book's, and `choices` and `at` are positions in
+// the plan's accounts.
+data Piece { entry: EntryId, order: Size, act: Act, choices: List<Size>, at: Size }
 
 data Move { piece: Size, to: Size }
 
@@ -22,7 +23,7 @@ pub fn share_out(edit book: Book, today: Date) -> ignorable Int {
   claim only_shares(old book, book)
 
   var plan = Plan.of(book, today)
-  plan.improve()
+  plan.settle()
   var shifted = 0
   for piece in plan.pieces {
     (was, now) = (book.entries[piece.entry].grant, plan.accounts[piece.at].grant)
@@ -64,7 +65,8 @@ fn Plan.of(book: Book, today: Date) -> Plan {
     }
 
     first_choice = choices.first() else continue
-    piece = Piece { entry: id, act, choices, at: at else first_choice }
+    order = plan.pieces.size + unplaced.size
+    piece = Piece { entry: id, order, act, choices, at: at else first_choice }
     if at is none { unplaced.push(piece) } else { plan.pieces.push(piece) }
   }
 
@@ -80,6 +82,16 @@ fn Plan.place(edit self, take piece: Piece) {
 
   @accounts[piece.at].add(piece.act)
   @pieces.push(piece)
+}
+
+// Which pairs of moves are tried depends on the order of the pieces. The next plan will have them
+// in the book's order, so this one ends in that order too, and leaves it nothing to find.
+fn Plan.settle(edit self) {
+  @improve()
+  is_in_order = every index, piece in @pieces { piece.order == index }
+  if is_in_order { return }
+  @pieces.sort_by(piece => piece.order)
+  @improve()
 }
 
 // Each round leaves less need than there was, so this ends.
