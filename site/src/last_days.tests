@@ -113,3 +113,34 @@ test "a finishing grant keeps one parcel for each new household, and lets a seco
   with_county = tab.texts(css("tbody tr", showing: "County"))
   expect with_county.size == 1 and with_county[0].contains("Ann")
 }
+
+test "a grant asks for no more once its final report is sent, until it's extended" {
+  targets = Targets { households: 9, parcels: 10 }
+  tab = open_parish("2027-03-01", names: homes(9), targets: targets)
+  expect tab.texts(css(".grant h2 .badge")) == ["1 day left"]
+  expect tab.texts(css(".advice"))[1] == "1 more in 1 day."
+  tab.visit(parish_draft)
+  expect send_draft(tab) == "Food parcels 9 9 10"
+
+  tab.click("Grants")
+  expect tab.texts(css(".grant h2 .badge")) == ["Final report sent"]
+  expect tab.texts(css(".count")) == ["9 of 9", "9 of 10"]
+  expect statuses(tab) == ["Met", "Missed by 1"]
+  expect tab.texts(css(".advice")) == ["You've kept this promise.", "The grant has ended."]
+
+  tab.click("Edit Parish")
+  tab.type("Last day", "2027-03-31")
+  tab.click("Save grant")
+  expect tab.texts(css(".grant h2 .badge")) == ["31 days left"]
+  expect tab.texts(css(".count"))[1] == "9 of 10 8 due by now"
+  expect statuses(tab) == ["Met", "On pace"]
+}
+
+test "a grant that has ended says so until its final report is sent" {
+  tab = open_parish("2027-02-28")
+  expect tab.texts(css(".grant h2 .badge")) == ["Ended Feb 28, 2027"]
+  tab.visit(parish_draft)
+  expect send_draft(tab) == "Food parcels 10 10 10"
+  tab.click("Grants")
+  expect tab.texts(css(".grant h2 .badge")) == ["Final report sent"]
+}
