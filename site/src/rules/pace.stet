@@ -61,6 +61,18 @@ pub fn Pace.tenths_needed_weekly(self) -> Int? {
 
 // A pace for each target that a grant has.
 pub fn promises(book: Book, grant: GrantId, today: Date) -> List<Pace> {
+  // Once its final report is sent, each promise is met or missed, and no rate is asked for.
+  claim if book.grants[grant].is_closed() {
+    every pace in result {
+      pace.status() is :met | :missed and pace.tenths_needed_weekly() is none
+    }
+  }
+
+  // Until then, none is called missed while the grant has a day left.
+  claim if not book.grants[grant].is_closed() and today <= book.grants[grant].terms.end {
+    every pace in result { pace.status() != :missed }
+  }
+
   terms = book.grants[grant].terms
   figures = book.figures(grant, terms.end)
   span = Span.of(terms, today)
