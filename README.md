@@ -41,6 +41,9 @@ report is sent.
 - **This can't bring back an entry that another report locked earlier.** Until its last 28 days, a
   grant can still lose entries that put it ahead of its pace.
 
+Once its final report is sent, a grant reads "Final report sent", and each target is "Met" or "Missed
+by N", with nothing due. Extending the grant brings its pace back.
+
 ## Where the brief was silent
 
 These are my readings, and the first two are worth checking with a funder.
@@ -86,6 +89,8 @@ is one `Book`, which can be changed only through its methods.
   then follow the ranks is only tested.
 - Given its count and its days, a promise is flagged exactly when it's a whole unit below its line,
   and the weekly rate that's worked out for it is enough.
+- Once a grant's final report is sent, each promise is met or missed, and no weekly rate is worked
+  out for it. Before that, none is missed while a day is left. The words for these are only tested.
 - No screen sends a report, or uses "Erase this log", without a yes to a question. This rests on
   Stet's experimental model of a page.
 

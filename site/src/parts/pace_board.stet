@@ -23,13 +23,13 @@ pub fn headline() -> Text {
 pub view PaceBoard() {
   <div class="card board">
     for id in open_grants() key Int(id) {
-      terms = store.book.grants[id].terms
+      grant = store.book.grants[id]
       <div class="grant-pace grant-{color_of(id)}">
         <header>
           <h2><GrantName id={id}/></h2>
-          <small class="muted">{time_left(terms, store.today)}</small>
+          <small class="muted">{time_left(grant, store.today)}</small>
         </header>
-        <p class="coverage muted">{words.coverage(terms)}</p>
+        <p class="coverage muted">{words.coverage(grant.terms)}</p>
         for pace in promises(store.book, id, store.today) { <PaceBar pace={pace}/> }
       </div>
     }

@@ -1,8 +1,8 @@
 // How a promise's pace is put into words.
 import locale
 import time { Date }
+import ../rules/book { Grant }
 import ../rules/pace { Pace, Span }
-import ../rules/terms { Terms }
 
 pub view StatusBadge(pace: Pace) {
   status = pace.status()
@@ -38,8 +38,10 @@ pub fn advice(pace: Pace) -> Text {
 }
 
 // Says where a grant is in its life.
-pub fn time_left(terms: Terms, today: Date) -> Text {
+pub fn time_left(grant: Grant, today: Date) -> Text {
+  if grant.is_closed() { return "Final report sent" }
+  terms = grant.terms
   if today < terms.start { return "Starts {locale.date(terms.start)}" }
-  days = Span.of(terms, today).left()
+  days = Span.of(grant, today).left()
   if days == 0 { "Ended {locale.date(terms.end)}" } else { "{days.with_noun("day", "days")} left" }
 }

@@ -23,7 +23,7 @@ pub type Account {
 
 pub fn Account.empty(book: Book, grant: GrantId, today: Date) -> Account {
   terms = book.grants[grant].terms
-  span = Span.of(terms, today)
+  span = Span.of(book.grants[grant], today)
   Account {
     grant,
     paces: Measure.all.map(measure => Pace {

@@ -1,8 +1,8 @@
 // How a promise is doing, against a straight line from the grant's first day to its target.
 import time { Date }
-import ./book { Book }
+import ./book { Book, Grant }
 import ./help { GrantId }
-import ./terms { Measure, Target, Terms }
+import ./terms { Measure, Target }
 
 // The calendar has fewer days than this.
 type Days = Int where 0 <= it <= 4_000_000
@@ -10,8 +10,11 @@ type Days = Int where 0 <= it <= 4_000_000
 // Today isn't over, so it's one of the days that are left.
 pub data Span { gone: Days, total: Days } where gone <= total and total > 0
 
-pub fn Span.of(terms: Terms, today: Date) -> Span {
+// A closed grant takes nothing more, so it has no days left, whatever the date.
+pub fn Span.of(grant: Grant, today: Date) -> Span {
+  terms = grant.terms
   total = time.days_between(terms.start, terms.end) + 1
+  if grant.is_closed() { return Span { gone: total, total } }
   Span { gone: time.days_between(terms.start, today).clamp(0, total), total }
 }
 
@@ -75,7 +78,7 @@ pub fn promises(book: Book, grant: GrantId, today: Date) -> List<Pace> {
 
   terms = book.grants[grant].terms
   figures = book.figures(grant, terms.end)
-  span = Span.of(terms, today)
+  span = Span.of(book.grants[grant], today)
   Measure.all
     .map(measure => Pace {
       measure,

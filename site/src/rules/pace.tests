@@ -3,7 +3,8 @@ import ./terms { Targets }
 
 // With a target of 730 in 2026, two are due for each day that has gone.
 fn pace_on(today: Str, count: Int) -> Pace {
-  Pace { measure: :parcels, target: 730, count, span: Span.of(year_grant("Fund"), date(today)) }
+  span = Span.of(Grant { terms: year_grant("Fund") }, date(today))
+  Pace { measure: :parcels, target: 730, count, span }
 }
 
 test "nothing is due until the first day is over, and everything is once the last is" {

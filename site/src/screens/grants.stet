@@ -10,7 +10,7 @@ import ../rules/book { Grant }
 import ../rules/help { GrantId }
 import ../rules/pace { Pace, promises }
 import ../rules/progress { progress }
-import ../rules/terms { Targets, Terms }
+import ../rules/terms { Targets }
 import ../store
 import ../words
 
@@ -48,7 +48,7 @@ view GrantCard(id: GrantId, grant: Grant) {
   <article class="card stack grant grant-{color_of(id)}">
     <header>
       <hgroup>
-        <h2><GrantName id={id}/><span class="badge">{time_left(terms, store.today)}</span></h2>
+        <h2><GrantName id={id}/><span class="badge">{time_left(grant, store.today)}</span></h2>
         <p class="terms">"{words.coverage(terms)}, {words.dates(terms.start, terms.end)}"</p>
       </hgroup>
       <button class="ghost" aria-label="Edit {terms.name}" on.click={@is_editing = true}>
@@ -57,7 +57,7 @@ view GrantCard(id: GrantId, grant: Grant) {
     </header>
     <div class="promises">
       for pace in promises(store.book, id, store.today) {
-        <Promise id={id} terms={terms} pace={pace}/>
+        <Promise id={id} grant={grant} pace={pace}/>
       }
     </div>
     if terms.targets == Targets {} {
@@ -67,12 +67,16 @@ view GrantCard(id: GrantId, grant: Grant) {
   if @is_editing { <GrantDialog id={id} on.close={@is_editing = false}/> }
 }
 
-view Promise(id: GrantId, terms: Terms, pace: Pace) {
+view Promise(id: GrantId, grant: Grant, pace: Pace) {
+  terms = grant.terms
+
   <div class="promise {pace.status().name}">
     <header><h3>{pace.measure.label}</h3><StatusBadge pace={pace}/></header>
     <p class="count">
       "{count_of_target(pace)} "
-      <small class="muted">"{pace.due().with_commas()} due by now"</small>
+      if not grant.is_closed() {
+        <small class="muted">"{pace.due().with_commas()} due by now"</small>
+      }
     </p>
     <PaceChart
       pace={pace}
