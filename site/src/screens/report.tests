@@ -124,3 +124,15 @@ test "a grant that reports only at its end gets a final report, with a warning t
   tab.click("Mark as sent")
   expect tab.has_text(role(:dialog), "It's the final report, so the grant will take no more.")
 }
+
+test "on a phone, the button that locks a draft comes below its figures" {
+  tab = open_small(harbor_draft)
+  tab.resize(390, 800)
+  sheet = tab.bounding_box(css(".sheet"))
+  expect tab.bounding_box("Mark as sent").y >= sheet.y + sheet.height
+
+  // A wide window has room for it beside them.
+  tab.resize(1200, 800)
+  button = tab.bounding_box("Mark as sent")
+  expect button.x + button.width <= tab.bounding_box(css(".sheet")).x
+}
