@@ -30,8 +30,8 @@ view Draft(id: GrantId, grant: Grant) {
   live number = grant.reports.size + 1
   live last_day = if store.today < grant.terms.end { store.today } else { grant.terms.end }
 
-  <div class="report">
-    <form class="tools" on.submit={await send(id, @number, @draft else return)}>
+  <form class="report" on.submit={await send(id, @number, @draft else return)}>
+    <div class="tools">
       <a href="/reports">"← All reports"</a>
       <h1>"Check, then lock"</h1>
       <p>
@@ -46,18 +46,20 @@ view Draft(id: GrantId, grant: Grant) {
           </span>
         </p>
       }
-      <button class="primary" disabled={@draft is none}>
-        <Icon name={icons.lock}/>"Mark as sent"
-      </button>
-    </form>
-    if @draft is some(draft) {
-      <ReportSheet report={draft} number={@number} is_draft={true}/>
-    } else {
-      <p class="card problem" role="alert">
-        "Choose a day from {words.dates(grant.unreported_from(), @last_day)}."
-      </p>
-    }
-  </div>
+    </div>
+    <div class="figures">
+      if @draft is some(draft) {
+        <ReportSheet report={draft} number={@number} is_draft={true}/>
+      } else {
+        <p class="card problem" role="alert">
+          "Choose a day from {words.dates(grant.unreported_from(), @last_day)}."
+        </p>
+      }
+    </div>
+    <button class="primary send" disabled={@draft is none}>
+      <Icon name={icons.lock}/>"Mark as sent"
+    </button>
+  </form>
 }
 
 fn latest_author(book: Book) -> Text {

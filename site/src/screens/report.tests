@@ -133,6 +133,7 @@ test "on a phone, the button that locks a draft comes below its figures" {
 
   // A wide window has room for it beside them.
   tab.resize(1200, 800)
-  button = tab.bounding_box("Mark as sent")
-  expect button.x + button.width <= tab.bounding_box(css(".sheet")).x
+  (button, beside) = (tab.bounding_box("Mark as sent"), tab.bounding_box(css(".sheet")))
+  expect button.x + button.width <= beside.x and button.y < beside.y + beside.height
+  expect beside.width > 700.0
 }
