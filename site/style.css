@@ -71,3 +71,6 @@ fieldset .row { --gap: 1.5rem }
 .problem { color: var(--behind); font-weight: 500 }
 dialog.roomy { width: min(36rem, 100vw - 2rem) }
 footer .start { margin-inline-end: auto }
+
+/* A table shows what opens only on hover, which a phone doesn't have. */
+button.row-link { color: var(--primary-text); text-decoration: underline }
