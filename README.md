@@ -39,7 +39,7 @@ report is sent.
   other grants do.
 - What it doesn't need still shifts, and entries that are reported or placed by hand stay put.
 - **This can't bring back an entry that another report locked earlier.** Until its last 28 days, a
-  grant can still lose entries that put it ahead of its pace.
+  grant's unreported entries can still shift to another, and be locked by that one's report.
 
 Once its final report is sent, a grant reads "Final report sent", and each target is "Met" or "Missed
 by N", with nothing due. Extending the grant brings its pace back.
