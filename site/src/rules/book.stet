@@ -68,6 +68,18 @@ pub fn Book.new() -> Book {
 
 pub fn Book.is_empty(self) -> Bool { @grants.is_empty() and @entries.is_empty() }
 
+// The harm that the first of the book's claims is there to prevent, said without its helpers.
+pub proof fn no_funder_pays_for_help_outside_its_terms(book: Book, id: EntryId, grant: GrantId) {
+  require book.entries.get(id)?.grant == grant
+  claim book.grants.has(grant)
+
+  spec help = book.entries[id].help
+  spec terms = book.grants[grant].terms
+  claim terms.start <= help.day and help.day <= terms.end
+  claim terms.areas.size == 0 or any area in terms.areas { area == help.area }
+  claim any kind in terms.kinds { kind == help.kind }
+}
+
 fn is_rightly_claimed(entry: Entry, grants: Map<GrantId, Grant>) -> Bool {
   id = entry.grant else return not entry.is_reported()
   grant = grants.get(id) else return false

@@ -1,4 +1,4 @@
-import ./fixtures { date, give, give_under, help_on, year_grant }
+import ./fixtures { date, give, give_under, help_on, send_through, year_grant }
 
 test "help can't be logged for a day that hasn't come" {
   var book = Book()
@@ -55,6 +55,26 @@ test "a saved book that claims ineligible help isn't loaded" {
   saved = json.encode(book)
   expect json.try_decode<Book>(saved) == book
   expect json.try_decode<Book>(saved.replace("2026-03-01", "2025-03-01")) is none
+}
+
+test "a saved book whose parts don't fit together isn't loaded" {
+  var book = Book()
+  grant = book.add_grant(year_grant("Fund"))
+  give_under(edit book, grant, "2026-03-01", "Blue door")
+  _ = send_through(edit book, grant, "2026-03-31")
+  saved = json.encode(book)
+  expect json.try_decode<Book>(saved) == book
+  (right, wrong) = each(
+    (`"grant":1`, `"grant":9`),
+    (`"grant":1`, `"grant":null`),
+    (`"reported":1`, `"reported":0`),
+    (`"reported":1`, `"reported":2`),
+    (`"nickname":2`, `"nickname":1`),
+    (`"household":2`, `"household":1`),
+    (`"next_id":4`, `"next_id":3`),
+  )
+  expect saved.contains(right)
+  expect json.try_decode<Book>(saved.replace(right, wrong)) is none
 }
 
 const year_end = date("2026-12-31")

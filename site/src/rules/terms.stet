@@ -57,6 +57,12 @@ pub data Terms is Json {
 
 // This is what "eligible" means, wherever the log says it.
 pub fn Terms.covers(self, help: Help) -> Bool {
+  // The book's claims call this too, so they can't catch a slip in it. These can.
+  spec is_outside_dates = help.day < @start or help.day > @end
+  spec is_outside_areas = @areas.size > 0 and every area in @areas { area != help.area }
+  spec is_unpaid_kind = every kind in @kinds { kind != help.kind }
+  claim result == not (is_outside_dates or is_outside_areas or is_unpaid_kind)
+
   @start <= help.day <= @end
     and (@areas.is_empty() or @areas.has(help.area))
     and @kinds.has(help.kind)
@@ -68,6 +74,16 @@ pub type Obstacle = too_early | too_late | wrong_area | wrong_kind | closed
 pub fn Terms.obstacle(self, help: Help) -> Obstacle? {
   // A reason is given exactly when the help is ineligible.
   claim (result is none) == @covers(help)
+
+  // And it's a true one.
+  claim match result {
+    some(:too_early) => help.day < @start
+    some(:too_late) => help.day > @end
+    some(:wrong_area) => @areas.size > 0 and every area in @areas { area != help.area }
+    some(:wrong_kind) => every kind in @kinds { kind != help.kind }
+    some(:closed) => false
+    none => true
+  }
 
   if help.day < @start { return :too_early }
   if help.day > @end { return :too_late }

@@ -6,7 +6,11 @@ pub fn Grant.obstacle(self, help: Help) -> Obstacle? {
   if @is_closed() { :closed } else { none }
 }
 
-pub fn Grant.can_take(self, help: Help) -> Bool { @obstacle(help) is none }
+pub fn Grant.can_take(self, help: Help) -> Bool {
+  claim result == (@terms.covers(help) and not @is_closed())
+
+  @obstacle(help) is none
+}
 
 pub fn Book.add_grant(edit self, terms: Terms) -> GrantId {
   claim not (old @grants).has(result) and @grants.get(result) == Grant { terms }

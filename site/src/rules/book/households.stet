@@ -21,6 +21,8 @@ pub fn Book.nickname_for(edit self, name: Name) -> NicknameId {
 }
 
 pub fn Book.household_of(self, id: NicknameId) -> NicknameId {
+  claim if @nicknames.has(id) { result == @nicknames[id].household }
+
   @nicknames.get(id)?.household else id
 }
 

@@ -6,7 +6,11 @@ pub fn Entry.is_reported(self) -> Bool { @hold is :reported(_) }
 pub fn Grant.reported_through(self) -> Date? { @reports.last()?.through }
 
 // Once its final report has gone, a grant has no way to report more help, so it takes none.
-pub fn Grant.is_closed(self) -> Bool { @reported_through() is some(day) and day >= @terms.end }
+pub fn Grant.is_closed(self) -> Bool {
+  claim result == (@reports.size > 0 and @terms.end <= @reports[@reports.size - 1].through)
+
+  @reported_through() is some(day) and day >= @terms.end
+}
 
 // The first day that no report has covered.
 pub fn Grant.unreported_from(self) -> Date {
@@ -107,6 +111,17 @@ pub fn Book.send_report(edit self, id: GrantId, draft: Report) {
 // Whether `now` still has all that had been sent in `was`: each report word for word, and each
 // reported entry unchanged, under the same grant and in the same report.
 pub fn keeps_what_was_sent(was: Book, now: Book) -> Bool {
+  // `replace_with` and the book's claim both call this, so it needs a claim of its own.
+  spec keeps_entries = every id, entry in was.entries {
+    if entry.hold is :reported(_) { now.entries.has(id) and now.entries[id] == entry }
+  }
+
+  spec keeps_reports = every id, grant in was.grants {
+    every index, report in grant.reports { now.grants.get(id)?.reports.get(index) == report }
+  }
+
+  claim result == (keeps_entries and keeps_reports)
+
   (every id, entry in was.entries { not entry.is_reported() or now.entries.get(id) == entry })
     and (every id, grant in was.grants {
       grant.reports.is_empty()
