@@ -71,6 +71,13 @@ pub fn Book.claimed(self, grant: GrantId, through: Date) -> List<Entry> {
 pub fn Book.figures(self, grant: GrantId, through: Date) -> Figures {
   require @grants.has(grant)
 
+  // Each household adds 1 if the grant has helped it under any nickname, and is new if the charity
+  // hadn't helped it before this grant's first day.
+  spec start = @grants[grant].terms.start
+  claim result.households == @nicknames.keys().count(id => @is_counted(id, grant, through))
+  claim result.new_households == @nicknames.keys()
+    .count(id => @is_counted(id, grant, through) and not @is_returning(id, start))
+
   // A funder is never told of more households than there are, so no merged nickname is counted.
   claim result.new_households <= result.households
   claim result.households <= @nicknames.keys().count(id => @household_of(id) == id)
@@ -78,6 +85,17 @@ pub fn Book.figures(self, grant: GrantId, through: Date) -> Figures {
   // Only the grant's own entries count, and all of them do.
   claim result.visits + result.parcels
     == @entries.values().count(entry => entry.grant == grant and entry.help.day <= through)
+  claim result.visits == @entries.values().count(entry => {
+    entry.grant == grant and entry.help.day <= through and entry.help.kind == :visit
+  })
 
   @tally(@claimed(grant, through), @grants[grant].terms.start)
+}
+
+spec fn Book.is_counted(self, household: NicknameId, grant: GrantId, through: Date) -> Bool {
+  any _, entry in @entries {
+    entry.grant == grant
+      and entry.help.day <= through
+      and @household_of(entry.help.nickname) == household
+  }
 }

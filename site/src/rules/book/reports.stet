@@ -35,8 +35,28 @@ pub fn Grant.is_report_due(self, today: Date) -> Bool {
 pub fn Book.recount(self, id: GrantId) -> Figures {
   require @grants.has(id)
 
-  terms = @grants[id].terms
-  @tally(@claimed(id, terms.end).filter(entry => entry.is_reported()), terms.start)
+  spec start = @grants[id].terms.start
+  claim result.households == @nicknames.keys().count(it => @was_reported(it, id))
+  claim result.new_households
+    == @nicknames.keys().count(it => @was_reported(it, id) and not @is_returning(it, start))
+  claim result.visits == @locked_acts(id, :visit) and result.parcels == @locked_acts(id, :parcel)
+
+  reported = @entries.values().filter(entry => entry.grant == id and entry.is_reported())
+  prove every it: NicknameId { @is_reached(it, reported) == @was_reported(it, id) }
+  @tally(reported, @grants[id].terms.start)
+}
+
+spec fn Book.was_reported(self, household: NicknameId, grant: GrantId) -> Bool {
+  any _, entry in @entries {
+    entry.grant == grant
+      and entry.hold is :reported(_)
+      and @household_of(entry.help.nickname) == household
+  }
+}
+
+spec fn Book.locked_acts(self, grant: GrantId, kind: Kind) -> Int {
+  @entries.values()
+    .count(it => it.grant == grant and it.hold is :reported(_) and it.help.kind == kind)
 }
 
 pub fn Book.draft_report(
