@@ -7,7 +7,13 @@ import ./figures { Figures }
 import ./report { Report }
 import ./terms { Obstacle, Terms }
 
-part book/grants, book/entries, book/households, book/counting, book/reports, book/areas
+part book/grants
+part book/entries
+part book/households
+part book/counting
+part book/reports
+part book/areas
+part book/unchanged
 
 pub data Grant is Json { terms: Terms, reports: List<Report> = [] }
 
@@ -39,6 +45,15 @@ pub type Book {
   claim every _, entry in @entries { is_rightly_claimed(entry, @grants) }
   // Entries in a report already sent are never reassigned.
   claim every method { keeps_what_was_sent(old self, self) }
+  // Which nicknames make up a household, and whether it's new, change only when someone says so.
+  claim every method except [merge, separate, forget_unused_households, replace_with] {
+    every id, was in old @nicknames { @nicknames.get(id)?.household == was.household }
+  }
+  claim every method except [set_helped_before_log, forget_unused_households, replace_with] {
+    every id, was in old @nicknames {
+      @nicknames.get(id)?.was_helped_before_log == was.was_helped_before_log
+    }
+  }
   claim every _, entry in @entries { @nicknames.has(entry.help.nickname) }
   claim every _, nickname in @nicknames {
     @nicknames.get(nickname.household)?.household == nickname.household

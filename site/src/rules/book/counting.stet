@@ -71,12 +71,8 @@ pub fn Book.claimed(self, grant: GrantId, through: Date) -> List<Entry> {
 pub fn Book.figures(self, grant: GrantId, through: Date) -> Figures {
   require @grants.has(grant)
 
-  // Each household adds 1 if the grant has helped it under any nickname, and is new if the charity
-  // hadn't helped it before this grant's first day.
-  spec start = @grants[grant].terms.start
-  claim result.households == @nicknames.keys().count(id => @is_counted(id, grant, through))
-  claim result.new_households == @nicknames.keys()
-    .count(id => @is_counted(id, grant, through) and not @is_returning(id, start))
+  claim result.households == @households_counted(grant, through)
+  claim result.new_households == @new_households_counted(grant, through, @grants[grant].terms.start)
 
   // A funder is never told of more households than there are, so no merged nickname is counted.
   claim result.new_households <= result.households
@@ -90,6 +86,15 @@ pub fn Book.figures(self, grant: GrantId, through: Date) -> Figures {
   })
 
   @tally(@claimed(grant, through), @grants[grant].terms.start)
+}
+
+// Each household adds 1 if the grant has helped it under any nickname.
+spec fn Book.households_counted(self, grant: GrantId, through: Date) -> Int {
+  @nicknames.keys().count(id => @is_counted(id, grant, through))
+}
+
+spec fn Book.new_households_counted(self, grant: GrantId, through: Date, start: Date) -> Int {
+  @nicknames.keys().count(id => @is_counted(id, grant, through) and not @is_returning(id, start))
 }
 
 spec fn Book.is_counted(self, household: NicknameId, grant: GrantId, through: Date) -> Bool {
