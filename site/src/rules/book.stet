@@ -45,6 +45,24 @@ pub type Book {
   claim every _, entry in @entries { is_rightly_claimed(entry, @grants) }
   // Entries in a report already sent are never reassigned.
   claim every method { keeps_what_was_sent(old self, self) }
+  // Only sending a report locks an entry or adds to a grant's reports.
+  claim every method except [send_report, replace_with] {
+    every id, entry in @entries {
+      if entry.hold is :reported(_) { (old @entries).get(id) == entry }
+    }
+  }
+  claim every method except [send_report, replace_with] {
+    every id, grant in @grants {
+      grant.reports.size == ((old @grants).get(id)?.reports.size else 0)
+    }
+  }
+  // An act of help is never entered a second time, lost or rewritten by the way.
+  claim every method except [log, replace_with] {
+    every id, _ in @entries { (old @entries).has(id) }
+  }
+  claim every method except [correct, remove_entry, replace_with] {
+    every id, was in old @entries { @entries.get(id)?.help == was.help }
+  }
   // Which nicknames make up a household, and whether it's new, change only when someone says so.
   claim every method except [merge, separate, forget_unused_households, replace_with] {
     every id, was in old @nicknames { @nicknames.get(id)?.household == was.household }

@@ -12,6 +12,9 @@ pub fn Book.log(edit self, help: Help, today: Date) -> EntryId {
   claim succeeds == (help.day <= today and @nicknames.has(help.nickname))
   claim if fails { identical(self, old self) } else { @entries.get(result) == Entry { help } }
   claim every id, entry in old @entries { @entries.get(id) == entry }
+  claim if succeeds {
+    not (old @entries).has(result) and keeps_other_entries(old self, self, result)
+  }
 
   @check_help(help, today)
   id = EntryId(@next_id)
@@ -23,6 +26,17 @@ pub fn Book.log(edit self, help: Help, today: Date) -> EntryId {
 // The entry keeps its grant if that still covers it.
 pub fn Book.correct(edit self, id: EntryId, help: Help, today: Date) {
   claim if fails { identical(self, old self) } else { @entries.get(id)?.help == help }
+  claim succeeds == (old @is_unreported(id) and help.day <= today and @nicknames.has(help.nickname))
+  claim keeps_other_entries(old self, self, id)
+  claim if succeeds {
+    spec was = old @entries[id]
+    @entries[id]
+      == if was.grant is some(grant) and not @grants[grant].can_take(help) {
+        Entry { help }
+      } else {
+        Entry { ..was, help }
+      }
+  }
 
   var entry = @changeable_entry(id)
   @check_help(help, today)
@@ -33,7 +47,8 @@ pub fn Book.correct(edit self, id: EntryId, help: Help, today: Date) {
 
 pub fn Book.remove_entry(edit self, id: EntryId) {
   claim if fails { identical(self, old self) } else { not @entries.has(id) }
-  claim every other, entry in old @entries { other == id or @entries.get(other) == entry }
+  claim succeeds == old @is_unreported(id)
+  claim keeps_other_entries(old self, self, id)
 
   _ = @changeable_entry(id)
   @entries.swap_remove(id)
@@ -42,12 +57,17 @@ pub fn Book.remove_entry(edit self, id: EntryId) {
 // Puts an entry under a grant, if it's free to move.
 pub fn Book.assign(edit self, id: EntryId, grant: GrantId, today: Date) {
   claim if fails { identical(self, old self) }
+  claim succeeds
+    == ((old @entries).get(id) is some(entry)
+      and entry.hold == :free
+      and @grants.get(grant) is some(it)
+      and it.can_take(entry.help))
   claim if succeeds {
     old @entries[id].hold == :free
       and @entries[id] == Entry { ..old @entries[id], grant, shift: @entries[id].shift }
   }
 
-  claim every other, entry in old @entries { other == id or @entries.get(other) == entry }
+  claim keeps_other_entries(old self, self, id)
 
   entry = @changeable_entry(id)
   if entry.hold != :free { fail Refusal.pinned }
@@ -61,7 +81,14 @@ pub fn Book.assign(edit self, id: EntryId, grant: GrantId, today: Date) {
 
 // Puts an entry under a grant, or under none, until it's handed back.
 pub fn Book.pin(edit self, id: EntryId, grant: GrantId?) {
-  claim if fails { identical(self, old self) } else { @entries[id].grant == grant }
+  claim if fails {
+    identical(self, old self)
+  } else {
+    @entries[id].grant == grant and @entries[id].hold == :by_hand
+  }
+
+  claim keeps_other_entries(old self, self, id)
+  claim if grant is none { succeeds == old @is_unreported(id) }
 
   // An unreported entry is never refused by an open grant that covers it.
   claim if (old @entries).get(id) is some(entry) and not entry.is_reported() and grant is some(to) {
@@ -74,8 +101,21 @@ pub fn Book.pin(edit self, id: EntryId, grant: GrantId?) {
 }
 
 pub fn Book.unpin(edit self, id: EntryId) {
+  claim succeeds == old @is_unreported(id)
+  claim if fails {
+    identical(self, old self)
+  } else {
+    @entries[id] == Entry { ..old @entries[id], hold: :free }
+  }
+
+  claim keeps_other_entries(old self, self, id)
+
   entry = @changeable_entry(id)
   @entries[id] = Entry { ..entry, hold: :free }
+}
+
+spec fn Book.is_unreported(self, id: EntryId) -> Bool {
+  @entries.get(id)?.hold is some(:free | :by_hand)
 }
 
 fn Book.changeable_entry(self, id: EntryId) -> Entry {

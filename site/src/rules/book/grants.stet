@@ -14,6 +14,7 @@ pub fn Grant.can_take(self, help: Help) -> Bool {
 
 pub fn Book.add_grant(edit self, terms: Terms) -> GrantId {
   claim not (old @grants).has(result) and @grants.get(result) == Grant { terms }
+  claim keeps_other_grants(old self, self, result)
 
   id = GrantId(@next_id)
   @next_id += 1
@@ -25,6 +26,26 @@ pub fn Book.add_grant(edit self, terms: Terms) -> GrantId {
 // reported entry can't be let go, so terms that leave one out are refused.
 pub fn Book.revise_grant(edit self, id: GrantId, terms: Terms) {
   claim if fails { identical(self, old self) } else { @grants.get(id)?.terms == terms }
+  claim keeps_other_grants(old self, self, id)
+
+  // It's refused only to protect what has been reported.
+  claim succeeds
+    == ((old @grants).get(id) is some(was)
+      and (was.reports.last() is none
+        or was.reports.last() is some(last) and last.through <= terms.end)
+      and every _, it in old @entries {
+        if it.grant == id and it.hold is :reported(_) { terms.covers(it.help) }
+      })
+
+  // The grant keeps every entry that it can still take.
+  claim if succeeds {
+    every entry_id, was in old @entries {
+      if was.grant == id and was.hold is :free | :by_hand {
+        @entries[entry_id]
+          == if @grants[id].can_take(was.help) { was } else { Entry { help: was.help } }
+      }
+    }
+  }
 
   revised = Grant { ..copy (@grants.get(id) else fail Refusal.gone), terms }
   if revised.reported_through() is some(day) and day > terms.end { fail Refusal.already_reported }
@@ -43,6 +64,8 @@ pub fn Book.revise_grant(edit self, id: GrantId, terms: Terms) {
 
 pub fn Book.remove_grant(edit self, id: GrantId) {
   claim if fails { identical(self, old self) } else { not @grants.has(id) }
+  claim succeeds == ((old @grants).get(id)?.reports.size == 0)
+  claim keeps_other_grants(old self, self, id)
 
   // The help that it paid for stays in the log.
   claim every entry_id, entry in old @entries { @entries.get(entry_id)?.help == entry.help }

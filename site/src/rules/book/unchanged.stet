@@ -1,6 +1,20 @@
 // What a change has to leave alone. Only claims use these.
 part of book
 
+// Nothing differs but the one entry.
+spec fn keeps_other_entries(was: Book, now: Book, changed: EntryId) -> Bool {
+  identical(now.nicknames, was.nicknames)
+    and identical(now.grants, was.grants)
+    and every id: EntryId { id == changed or now.entries.get(id) == was.entries.get(id) }
+}
+
+// Every other grant is as it was, with the entries that it had.
+spec fn keeps_other_grants(was: Book, now: Book, changed: GrantId) -> Bool {
+  identical(now.nicknames, was.nicknames)
+    and (every id: GrantId { id == changed or now.grants.get(id) == was.grants.get(id) })
+    and (every id, entry in was.entries { entry.grant == changed or now.entries.get(id) == entry })
+}
+
 // Nothing differs but the one nickname.
 spec fn keeps_other_nicknames(was: Book, now: Book, changed: NicknameId) -> Bool {
   identical(now.entries, was.entries)
