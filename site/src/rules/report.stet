@@ -26,21 +26,39 @@ pub data Line { before: Int, correction: Int, added: Int, to_date: Int }
 
 pub fn Line.of(before: Int, recounted: Int, to_date: Int) -> Line {
   claim result.before == before and result.to_date == to_date
+  claim result.before + result.correction == recounted
   claim result.before + result.correction + result.added == result.to_date
 
   Line { before, correction: recounted - before, added: to_date - recounted, to_date }
 }
 
 pub fn Report.line(self, measure: Measure) -> Line {
+  claim match measure {
+    :households => @is_shown_by(result, it => it.households)
+    :new_households => @is_shown_by(result, it => it.new_households)
+    :visits => @is_shown_by(result, it => it.visits)
+    :parcels => @is_shown_by(result, it => it.parcels)
+  }
+
   Line.of(@reported_before.of(measure), @recounted.of(measure), @to_date.of(measure))
 }
 
 pub fn Report.returning_line(self) -> Line {
+  claim @is_shown_by(result, it => it.households - it.new_households)
+
   Line.of(
     @reported_before.returning_households(),
     @recounted.returning_households(),
     @to_date.returning_households(),
   )
+}
+
+// Read from left to right, the line's running total goes through the report's three figures.
+spec fn Report.is_shown_by(self, line: Line, figure: fn(Figures) -> Int) -> Bool {
+  line.before == figure(@reported_before)
+    and line.before + line.correction == figure(@recounted)
+    and line.before + line.correction + line.added == figure(@to_date)
+    and line.to_date == figure(@to_date)
 }
 
 pub fn Report.has_correction(self) -> Bool { @recounted != @reported_before }

@@ -99,6 +99,7 @@ const shortest_period = 14
 // the grant's start, so one early or late report doesn't move the rest.
 pub fn Terms.period_end_after(self, reported: Date?) -> Date {
   claim result <= @end
+  claim if reported is some(day) and day < @end { day < result }
 
   months = @schedule.months else return @end
   var periods = 1

@@ -14,6 +14,13 @@ pub fn Grant.is_closed(self) -> Bool {
 
 // The first day that no report has covered.
 pub fn Grant.unreported_from(self) -> Date {
+  claim if not @is_closed() {
+    result.day_number() == max(
+      @terms.start.day_number(),
+      (@reports.last()?.through.day_number() else @terms.start.day_number() - 1) + 1,
+    )
+  }
+
   day = @reported_through()?.plus_days(1) else return @terms.start
   if day > @terms.start { day } else { @terms.start }
 }
@@ -70,9 +77,27 @@ pub fn Book.draft_report(
     @grants.has(id) and result.through == through and result.to_date == @figures(id, through)
   }
 
-  // It starts from just what the funder was last told.
+  // It starts from just what the funder was last told, and corrects that by the recount.
   claim if succeeds {
     result.reported_before == (@grants[id].reports.last()?.to_date else Figures {})
+  }
+
+  claim if succeeds { result.recounted == @recount(id) }
+  claim if succeeds {
+    result.terms == @grants[id].terms and result.author == author and result.sent_on == today
+  }
+
+  // Its period follows on from the last one's, and may end on any day of the grant that has come.
+  claim succeeds
+    == (@grants.get(id) is some(grant)
+      and through <= today
+      and grant.terms.start <= through <= grant.terms.end
+      and (grant.reports.is_empty() or grant.reports[grant.reports.size - 1].through < through))
+  claim if succeeds {
+    result.from == @grants[id].unreported_from()
+      and result.from <= through
+      and result.late_entries == @entries.values()
+        .count(it => it.grant == id and it.hold is :free | :by_hand and it.help.day < result.from)
   }
 
   grant = @grants.get(id) else fail Refusal.gone
@@ -103,11 +128,29 @@ pub fn Book.send_report(edit self, id: GrantId, draft: Report) {
       and draft.to_date == old @figures(id, draft.through)
   }
 
+  // A draft is taken exactly when every part of it is up to date.
+  claim if (old self).draft_report(
+    id,
+    draft.through,
+    draft.sent_on,
+    author: draft.author,
+  ) returns now {
+    succeeds == (now == draft)
+  } else {
+    fails
+  }
+
+  claim keeps_other_grants(old self, self, id)
+  claim if succeeds { @grants[id].terms == old @grants[id].terms }
+
   // Every entry that the report counted is locked where it was, and no other entry is touched.
   claim if succeeds {
     every entry_id, was in old @entries {
       if was.grant == id and was.help.day <= draft.through {
-        @entries[entry_id].is_reported() and @entries[entry_id].grant == id
+        @entries[entry_id].is_reported()
+          and @entries[entry_id].grant == id
+          and (was.hold is :reported(_)
+            or @entries[entry_id].hold == :reported(@grants[id].reports.size))
       } else {
         @entries[entry_id] == was
       }
