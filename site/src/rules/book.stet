@@ -14,6 +14,7 @@ part book/counting
 part book/reports
 part book/areas
 part book/unchanged
+part book/lemmas
 
 pub data Grant is Json { terms: Terms, reports: List<Report> = [] }
 
@@ -72,6 +73,10 @@ pub type Book {
       @nicknames.get(id)?.was_helped_before_log == was.was_helped_before_log
     }
   }
+  // The acts of help that a funder has been told of are just those that are locked to its grant.
+  // allow(slow-guard): it reads the entries twice for each grant, and a charity has few grants.
+  claim every id, grant in @grants { matches_its_locks(grant, id, @entries) }
+  claim every _, entry in @entries { has_a_report(entry, @grants) }
   claim every _, entry in @entries { @nicknames.has(entry.help.nickname) }
   claim every _, nickname in @nicknames {
     @nicknames.get(nickname.household)?.household == nickname.household
@@ -118,4 +123,25 @@ fn is_rightly_claimed(entry: Entry, grants: Map<GrantId, Grant>) -> Bool {
   grant = grants.get(id) else return false
   if entry.hold is :reported(number) and not (1 <= number <= grant.reports.size) { return false }
   grant.terms.covers(entry.help)
+}
+
+fn matches_its_locks(grant: Grant, id: GrantId, entries: Map<EntryId, Entry>) -> Bool {
+  told = grant.reports.last()?.to_date else Figures {}
+  told.visits == locked_acts(entries, id, :visit)
+    and told.parcels == locked_acts(entries, id, :parcel)
+}
+
+fn locked_acts(entries: Map<EntryId, Entry>, grant: GrantId, kind: Kind) -> Int {
+  entries.count((_, it) => it.grant == grant and it.hold is :reported(_) and it.help.kind == kind)
+}
+
+// A locked entry is within what its grant has reported, and any other has a report still to come.
+fn has_a_report(entry: Entry, grants: Map<GrantId, Grant>) -> Bool {
+  grant = grants.get(entry.grant else return true) else return false
+  last = grant.reports.last() else return true
+  if entry.hold is :reported(_) {
+    entry.help.day <= last.through
+  } else {
+    last.through < grant.terms.end
+  }
 }

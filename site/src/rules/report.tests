@@ -1,3 +1,4 @@
+import json
 import ./book { Book }
 import ./fixtures { date, give, give_under, send_through, year_grant }
 import ./help { GrantId, Help }
@@ -84,4 +85,30 @@ test "a grant takes no more help after its final report, unless it's extended" {
   expect book.pin(late, grant) fails :ineligible
   book.revise_grant(grant, Terms { ..year_grant("Fund"), end: date("2027-03-31") })
   book.pin(late, grant)
+}
+
+// Any of these would let the next report claim an act of help a second time, or never.
+test "a saved book whose locks don't match its reports isn't loaded" {
+  var (book, grant) = after_first_report()
+  give_under(edit book, grant, "2026-04-01", "Twins")
+  saved = json.encode(book)
+  (right, wrong) = each(
+    (`"hold":{"reported":1}`, `"hold":"free"`),
+    (`"hold":"by_hand"`, `"hold":{"reported":1}`),
+    (`"day":"2026-03-31"`, `"day":"2026-04-02"`),
+    (`"kind":"parcel"`, `"kind":"visit"`),
+  )
+  expect saved.contains(right) and json.try_decode<Book>(saved) == book
+  expect json.try_decode<Book>(saved.replace(right, wrong)) is none
+}
+
+test "a saved book with help that a closed grant could never report isn't loaded" {
+  var (book, grant) = after_first_report()
+  _ = send_through(edit book, grant, "2026-12-31")
+  _ = give(edit book, "2026-12-01", "Twins")
+  saved = json.encode(book)
+  expect json.try_decode<Book>(saved) == book
+  expect json.try_decode<Book>(
+    saved.replace(`"help":{"day":"2026-12-01"`, `"grant":1,"help":{"day":"2026-12-01"`)
+  ) is none
 }

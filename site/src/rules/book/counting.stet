@@ -85,6 +85,10 @@ pub fn Book.figures(self, grant: GrantId, through: Date) -> Figures {
     entry.grant == grant and entry.help.day <= through and entry.help.kind == :visit
   })
 
+  claim result.parcels == @entries.values().count(entry => {
+    entry.grant == grant and entry.help.day <= through and entry.help.kind == :parcel
+  })
+
   @tally(@claimed(grant, through), @grants[grant].terms.start)
 }
 

@@ -46,7 +46,8 @@ pub fn Book.recount(self, id: GrantId) -> Figures {
   claim result.households == @nicknames.keys().count(it => @was_reported(it, id))
   claim result.new_households
     == @nicknames.keys().count(it => @was_reported(it, id) and not @is_returning(it, start))
-  claim result.visits == @locked_acts(id, :visit) and result.parcels == @locked_acts(id, :parcel)
+  claim result.visits == locked_acts(@entries, id, :visit)
+    and result.parcels == locked_acts(@entries, id, :parcel)
 
   reported = @entries.values().filter(entry => entry.grant == id and entry.is_reported())
   prove every it: NicknameId { @is_reached(it, reported) == @was_reported(it, id) }
@@ -59,11 +60,6 @@ spec fn Book.was_reported(self, household: NicknameId, grant: GrantId) -> Bool {
       and entry.hold is :reported(_)
       and @household_of(entry.help.nickname) == household
   }
-}
-
-spec fn Book.locked_acts(self, grant: GrantId, kind: Kind) -> Int {
-  @entries.values()
-    .count(it => it.grant == grant and it.hold is :reported(_) and it.help.kind == kind)
 }
 
 pub fn Book.draft_report(
@@ -168,7 +164,12 @@ pub fn Book.send_report(edit self, id: GrantId, draft: Report) {
     }
   }
 
+  proof locking_matches_the_report(old @entries, @entries, id, draft.through, number)
+  prove locked_acts(@entries, id, :visit) == draft.to_date.visits
+  prove locked_acts(@entries, id, :parcel) == draft.to_date.parcels
+  prove every other, grant in @grants { other == id or matches_its_locks(grant, other, @entries) }
   @grants[id].reports.push(draft)
+  prove matches_its_locks(@grants[id], id, @entries)
 }
 
 // Whether `now` still has all that had been sent in `was`: each report word for word, and each

@@ -47,65 +47,3 @@ spec fn counts_match(was: Book, now: Book, grant: GrantId, day: Date, start: Dat
     and now.new_households_counted(grant, day, start)
       == was.new_households_counted(grant, day, start)
 }
-
-// No count changes while each household that has entries keeps them, and its history.
-proof fn counts_follow_from_households(was: Book, now: Book) {
-  require identical(now.entries, was.entries)
-  require every _, entry in was.entries {
-    spec household = was.household_of(entry.help.nickname)
-    now.household_of(entry.help.nickname) == household and every day: Date {
-      now.is_returning(household, day) == was.is_returning(household, day)
-    }
-  }
-
-  claim has_same_counts(was, now)
-
-  prove every grant: GrantId {
-    every day: Date {
-      every start: Date { counts_match(was, now, grant, day, start) }
-    }
-  } by {
-    prove every id: NicknameId {
-      was.is_counted(id, grant, day) == now.is_counted(id, grant, day)
-    }
-
-    prove every id: NicknameId {
-      if was.is_counted(id, grant, day) {
-        was.nicknames.has(id)
-          and now.nicknames.has(id)
-          and was.is_returning(id, start) == now.is_returning(id, start)
-      }
-    }
-
-    counts_agree(
-      was.nicknames.keys(),
-      now.nicknames.keys(),
-      id => was.is_counted(id, grant, day),
-      id => now.is_counted(id, grant, day),
-    )
-    counts_agree(
-      was.nicknames.keys(),
-      now.nicknames.keys(),
-      id => was.is_counted(id, grant, day) and not was.is_returning(id, start),
-      id => now.is_counted(id, grant, day) and not now.is_returning(id, start),
-    )
-  }
-}
-
-proof fn counts_agree(
-  a: [NicknameId],
-  b: [NicknameId],
-  in_a: fn(NicknameId) -> Bool,
-  in_b: fn(NicknameId) -> Bool,
-) {
-  require a.all_distinct(id => id) and b.all_distinct(id => id)
-  require every id in a { not in_a(id) or b.has(id) and in_b(id) }
-  require every id in b { not in_b(id) or a.has(id) and in_a(id) }
-  claim a.count(in_a) == b.count(in_b)
-
-  prove a.filter(in_a).all_distinct(id => id)
-  prove b.filter(in_b).all_distinct(id => id)
-
-  pigeonhole(a.filter(in_a), id => id, b.filter(in_b))
-  pigeonhole(b.filter(in_b), id => id, a.filter(in_a))
-}
