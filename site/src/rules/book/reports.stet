@@ -96,6 +96,35 @@ pub fn Book.draft_report(
         .count(it => it.grant == id and it.hold is :free | :by_hand and it.help.day < result.from)
   }
 
+  // A funder who adds up the reports never counts an act of help twice, or a household. No act is
+  // taken back, and a household is added only if no earlier report had any of its nicknames.
+  claim if succeeds {
+    result.recounted.visits == result.reported_before.visits
+      and result.recounted.parcels == result.reported_before.parcels
+  }
+
+  claim if succeeds {
+    result.to_date.visits
+        + result.to_date.parcels
+        - result.recounted.visits
+        - result.recounted.parcels
+      == @entries.values()
+        .count(it => it.grant == id and it.hold is :free | :by_hand and it.help.day <= through)
+  }
+
+  claim if succeeds {
+    result.to_date.households - result.recounted.households
+      == @nicknames.keys().count(it => @is_counted(it, id, through) and not @was_reported(it, id))
+  }
+
+  claim if succeeds {
+    result.to_date.new_households - result.recounted.new_households == @nicknames.keys().count(
+      it => @is_counted(it, id, through)
+        and not @was_reported(it, id)
+        and not @is_returning(it, result.terms.start)
+    )
+  }
+
   grant = @grants.get(id) else fail Refusal.gone
   if through > today { fail Refusal.in_the_future }
   from = grant.unreported_from()
