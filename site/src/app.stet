@@ -2,6 +2,8 @@
 import calls { CallError }
 import widgets/dialog
 import ./layout { Layout }
+import ./rules/book
+import ./rules/example
 import ./screens/backup
 import ./screens/grants
 import ./screens/households
@@ -11,9 +13,14 @@ import ./screens/reports
 import ./screens/today
 import ./store
 
-// Neither of these can be undone, so no screen does one without asking.
+// None of these can be undone, so no screen does one without asking.
 claim before store.send_report(_, _) { dialog.confirm returned true }
 claim before store.erase() { dialog.confirm returned true }
+claim before store.close_example() { dialog.confirm returned true }
+
+// No screen goes around those questions, or around the check that `store.save` makes.
+claim never uses Storage.set except [store.save, store.erase]
+claim never uses book.Book.send_report except [store.send_report, example.example_book]
 
 view NotFound(error: CallError) at else in Layout {
   <title>"Not found · Help Log"</title>

@@ -1,7 +1,7 @@
 // The page's state: the book as it's saved in this browser, and today's date. Every change goes
 // through `change`, which shares the entries out again afterward.
 import browser
-import json { Json }
+import json
 import locale
 import storage
 import time { Date }
@@ -12,19 +12,11 @@ import ./rules/help { GrantId, NicknameId }
 import ./rules/household { all_households }
 import ./rules/likeness { likely_duplicates }
 import ./rules/report { Report }
+import ./rules/saved { Saved }
 import ./rules/sharing { share_out }
 import ./words
 
 const storage_key = "help-log"
-
-// A backup holds the same.
-pub data Saved is Json {
-  book: Book,
-  is_example: Bool = false,
-  backed_up_on: Date? = none,
-  // Households that look alike, but that have been said to be different.
-  told_apart: List<(NicknameId, NicknameId)> = [],
-}
 
 // A change that has been saved, with all that it takes to undo it.
 pub data Change { before: Book, after: Book, shifted: Int }
@@ -64,9 +56,16 @@ task share_out_each_day {
   }
 }
 
+// Nothing else writes to the slot, apart from `erase`. app.stet has the claims that say so.
+fn save<R: Owned>(make_change: pure fn(edit Saved) -> R fails Refusal) -> R {
+  claim if succeeds { Saved.change_safely called }
+
+  @slot.change(saved => saved.change_safely(make_change))
+}
+
 pub fn change(make_change: pure fn(edit Book) fails Refusal) -> Change {
   day = @today
-  @slot.change(saved => {
+  save(saved => {
     before = copy saved.book
     make_change(edit saved.book)
     saved.book.forget_unused_households()
@@ -112,17 +111,16 @@ pub fn send_report(id: GrantId, draft: Report) {
 }
 
 pub fn tell_apart(a: NicknameId, b: NicknameId) {
-  @slot.change(saved => saved.told_apart.extend([(a, b), (b, a)]))
+  save(saved => saved.told_apart.extend([(a, b), (b, a)]))
 }
 
-// The example never takes the place of a real log, even one that another tab has just begun.
 pub fn open_example() {
-  example = Saved { book: example_book(@today), is_example: true }
-  @slot.change(saved => if saved.book.is_empty() { saved = example })
+  example = example_book(@today)
+  save(saved => saved.open_example(example))
 }
 
 pub fn close_example() {
-  @slot.change(saved => if saved.is_example { saved = Saved { book: Book() } })
+  save(saved => saved.close_example())
   announce.stop()
 }
 
@@ -130,7 +128,7 @@ pub fn download_backup() {
   day = @today
 
   // An unreadable log is left where it is, in case somebody can mend it.
-  if not @is_unreadable { @slot.change(saved => saved.backed_up_on = day) }
+  if not @is_unreadable { save(saved => saved.backed_up_on = day) }
   Files.download(File([json.encode(@slot.value)], "help-log-{day}.json"))
 }
 
@@ -140,16 +138,9 @@ pub fn download_unreadable() {
 
 pub fn read_backup(text: Str) -> Saved? { json.try_decode<Saved>(text) }
 
-// This is refused if the backup lacks a report that has really been sent.
 pub fn restore(backup: Saved) {
   day = @today
-  @slot.change(saved => {
-    var restored = if saved.is_example { Book() } else { saved.book }
-    restored.replace_with(backup.book)
-    share_out(edit restored, day)
-    saved = Saved { ..backup, book: restored }
-  })
-
+  save(saved => saved.restore(backup, day))
   announce.stop()
 }
 

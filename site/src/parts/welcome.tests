@@ -1,4 +1,7 @@
+import json
 import test_tabs { css, open_tab }
+import ../kitchen { small_book }
+import ../rules/saved { Saved }
 
 with test_tabs
 
@@ -21,4 +24,17 @@ test "the example says that it's one, and leaves nothing behind" {
   expect tab.is_visible("Add my first grant")
   tab.click("Grants")
   expect tab.count(css(".grant")) == 0
+}
+
+test "clearing the example spares a real log that another tab has just restored" {
+  tab = open_tab("/")
+  tab.click("Look around an example")
+  tab.click("Start my own log")
+  other = open_tab("/backup")
+  other.add_file("backup.json", "application/json", json.encode(Saved { book: small_book() }).bytes)
+  other.type(css("input[type=file]"), "backup.json")
+  other.click("Replace it")
+  tab.click("Clear the example")
+  other.reload()
+  expect other.texts(css(".contents")) == ["The log has 2 grants, 7 entries, and 0 sent reports."]
 }

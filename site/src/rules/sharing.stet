@@ -35,13 +35,16 @@ pub fn share_out(edit book: Book, today: Date) -> ignorable Int {
   shifted
 }
 
-spec fn only_shares(was: Book, now: Book) -> Bool {
-  every id, entry in was.entries {
-    now.entries.get(id) is some(after)
-      and after.help == entry.help
-      and after.hold == entry.hold
-      and (entry.hold == :free or after == entry)
-  }
+pub spec fn only_shares(was: Book, now: Book) -> Bool {
+  identical(now.grants, was.grants)
+    and identical(now.nicknames, was.nicknames)
+    and (every id, _ in now.entries { was.entries.has(id) })
+    and (every id, entry in was.entries {
+      now.entries.get(id) is some(after)
+        and after.help == entry.help
+        and after.hold == entry.hold
+        and (entry.hold == :free or after == entry)
+    })
 }
 
 // Starts from where the entries are, and gives each one that has no grant the neediest that it can.

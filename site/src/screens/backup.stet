@@ -8,7 +8,8 @@ import widgets/dialog
 import widgets/toasts
 import ../layout { Layout }
 import ../rules/book { Book }
-import ../store { Saved }
+import ../rules/saved { Saved }
+import ../store
 
 fn contents(book: Book) -> Text {
   reports = book.grants.values().sum(grant => grant.reports.size)
