@@ -22,6 +22,8 @@ pub type Account {
 }
 
 pub fn Account.empty(book: Book, grant: GrantId, today: Date) -> Account {
+  claim result.grant == grant
+
   terms = book.grants[grant].terms
   span = Span.of(book.grants[grant], today)
   Account {

@@ -2,19 +2,24 @@
 // each part of it goes through `Book.assign`, which keeps the book's rules.
 import time { Date }
 import ./account { Account, Act, Standing }
-import ./book { Book }
+import ./book { Book, Entry }
 import ./finishing { rank_among }
-import ./help { EntryId, Kind, NicknameId }
+import ./help { EntryId, GrantId, Help, Kind, NicknameId }
 import ./need { Benefit }
+
+part sharing/soundness
 
 // An entry that's free to move. `order` follows the book's, and `choices` and `at` are positions in
 // the plan's accounts.
-data Piece { entry: EntryId, order: Size, act: Act, choices: List<Size>, at: Size }
+type Piece { entry: EntryId, order: Size, act: Act, choices: List<Size>, at: Size }
+  claim @choices.has(@at)
 
 data Move { piece: Size, to: Size }
 
 // Each account has a rank, at the same position in `ranks`.
 type Plan { accounts: List<Account>, ranks: List<Size>, rank_count: Size, pieces: List<Piece> = [] }
+  // Looking for a better plan only changes which of its choices each piece is at.
+  claim every method except [place, settle] { has_same_choices(old self, self) }
 
 // Gives a grant to each entry that can have one, and shifts entries to where they're needed.
 // Returns how many went from one grant to another.
@@ -22,10 +27,24 @@ pub fn share_out(edit book: Book, today: Date) -> ignorable Int {
   // It changes nothing about what help was given, and leaves pinned and reported entries alone.
   claim only_shares(old book, book)
 
+  // No help goes unclaimed while an open grant could take it.
+  claim every _, entry in book.entries {
+    if can_be_placed(book, entry) { entry.grant is not none }
+  }
+
+  // The book never has to turn a move down, so the panic below is never reached.
+  claim Book.assign never failed
+
   var plan = Plan.of(book, today)
   plan.settle()
+  prove plan.is_sound(book)
+  prove plan.is_complete(book)
   var shifted = 0
-  for piece in plan.pieces {
+  for index, piece in plan.pieces {
+    invariant only_shares(old book, book)
+    invariant every done in 0..index { book.entries[plan.pieces[done].entry].grant is not none }
+
+    prove is_allowed(piece, plan.grants(), old book)
     (was, now) = (book.entries[piece.entry].grant, plan.accounts[piece.at].grant)
     if was == now { continue }
     book.assign(piece.entry, now, today) catch _ { panic("the plan broke one of the book's rules") }
@@ -49,6 +68,8 @@ pub spec fn only_shares(was: Book, now: Book) -> Bool {
 
 // Starts from where the entries are, and gives each one that has no grant the neediest that it can.
 fn Plan.of(book: Book, today: Date) -> Plan {
+  claim result.is_sound(book) and result.is_complete(book)
+
   // Where nothing else decides, an entry goes to the grant that ends first.
   grants = book.grants_by_deadline()
   all = book.grants.values()
@@ -57,16 +78,22 @@ fn Plan.of(book: Book, today: Date) -> Plan {
   var plan = Plan { accounts, ranks, rank_count: (ranks.max() else 0) + 1 }
   var unplaced = List<Piece>()
   for id, entry in book.entries {
+    invariant plan.accounts.size == grants.size
+      and every index, grant in grants { plan.accounts[index].grant == grant }
+    invariant every piece in plan.pieces { is_allowed(piece, grants, book) }
+    invariant every piece in unplaced { is_allowed(piece, grants, book) }
+    invariant every done, it in book.entries {
+      if not _rest.has(done) and can_be_placed(book, it) {
+        has_piece(plan.pieces, done) or has_piece(unplaced, done)
+      }
+    }
+
     act = Act.of(book, entry.help)
     at = grants.find_where(grant => entry.grant == grant)
     if at is some(account) { plan.accounts[account].add(act) }
     if entry.hold != :free { continue }
 
-    var choices = List<Size>()
-    for account, grant in grants {
-      if book.grants[grant].can_take(entry.help) { choices.push(account) }
-    }
-
+    choices = takers(book, grants, entry.help)
     first_choice = choices.first() else continue
     order = plan.pieces.size + unplaced.size
     piece = Piece { entry: id, order, act, choices, at: at else first_choice }
@@ -74,11 +101,42 @@ fn Plan.of(book: Book, today: Date) -> Plan {
   }
 
   // Entries that have only one choice go first, so that the others can fill in around them.
-  for piece in unplaced.sorted_by(piece => piece.choices.size) { plan.place(piece) }
+  queue = unplaced.sorted_by(piece => piece.choices.size)
+  for next, piece in queue {
+    invariant plan.accounts.size == grants.size
+      and every index, grant in grants { plan.accounts[index].grant == grant }
+    invariant every placed in plan.pieces { is_allowed(placed, grants, book) }
+    invariant every id, entry in book.entries {
+      if can_be_placed(book, entry) { has_piece(plan.pieces, id) or has_piece(queue[next..], id) }
+    }
+
+    plan.place(piece)
+  }
+
+  prove plan.grants() == grants
   plan
 }
 
+// The positions of the grants that can take some help.
+fn takers(book: Book, grants: [GrantId], help: Help) -> List<Size> {
+  proved require every grant in grants { book.grants.has(grant) }
+  claim every at in result { at < grants.size }
+  claim every at, grant in grants { result.has(at) == book.grants[grant].can_take(help) }
+
+  var found = List<Size>()
+  for at, grant in grants {
+    if book.grants[grant].can_take(help) { found.push(at) }
+  }
+
+  found
+}
+
 fn Plan.place(edit self, take piece: Piece) {
+  claim has_same_grants(old self, self)
+  claim @pieces.size == old @pieces.size + 1
+    and identical(@pieces[..old @pieces.size], old @pieces)
+    and is_same_offer(piece, @pieces[@pieces.size - 1])
+
   for choice in piece.choices {
     if @gain(choice, piece.act) > @gain(piece.at, piece.act) { piece.at = choice }
   }
@@ -90,6 +148,15 @@ fn Plan.place(edit self, take piece: Piece) {
 // Which pairs of moves are tried depends on the order of the pieces. The next plan will have them
 // in the book's order, so this one ends in that order too, and leaves it nothing to find.
 fn Plan.settle(edit self) {
+  claim has_same_grants(old self, self)
+  claim every now in @pieces {
+    any was in old @pieces { is_same_offer(was, now) }
+  }
+
+  claim every was in old @pieces {
+    any now in @pieces { is_same_offer(was, now) }
+  }
+
   @improve()
   is_in_order = every index, piece in @pieces { piece.order == index }
   if is_in_order { return }
@@ -112,6 +179,8 @@ fn Plan.improve(edit self) {
 // Two moves can help where neither would alone. Two grants may swap entries so that each reaches
 // another household, or one may pass an entry on and be repaid by a third.
 fn Plan.make_helpful_pair(edit self, moves: [Move]) -> Bool {
+  proved require every move in moves { @offers(move) }
+
   for first in moves {
     if @try_pair(first, moves) { return true }
   }
@@ -148,6 +217,8 @@ fn Plan.pass_on_within_household(edit self) -> Bool {
 
 // Makes the first move and one of the others, if they're worth it together.
 fn Plan.try_pair(edit self, first: Move, others: [Move]) -> Bool {
+  proved require @offers(first) and every move in others { @offers(move) }
+
   benefit = @benefit(first)
   back = @make(first)
   second = others.first_where(move => {
@@ -161,6 +232,8 @@ fn Plan.try_pair(edit self, first: Move, others: [Move]) -> Bool {
 // Most moves have the same effect as many others, so this lists only one of each sort. It takes the
 // latest entry, so that older ones stay put.
 fn Plan.distinct_moves(self) -> List<Move> {
+  claim every move in result { @offers(move) }
+
   var moves = Map<(Size, Size, Kind, Standing, Standing), Move>()
   for index, piece in @pieces {
     for to in piece.choices {
@@ -189,6 +262,9 @@ fn Plan.gain(self, account: Size, act: Act) -> Benefit {
 
 // Returns the move that would take this one back.
 fn Plan.make(edit self, move: Move) -> Move {
+  proved require @offers(move)
+  claim @offers(result)
+
   (act, from) = (@pieces[move.piece].act, @pieces[move.piece].at)
   @accounts[from].remove(act)
   @accounts[move.to].add(act)

@@ -81,5 +81,7 @@ pub fn Book.remove_grant(edit self, id: GrantId) {
 
 // The grant that ends first comes first, and those that are closed come last.
 pub fn Book.grants_by_deadline(self) -> List<GrantId> {
+  claim every id: GrantId { result.has(id) == @grants.has(id) }
+
   @grants.keys().sorted_by(id => (@grants[id].is_closed(), @grants[id].terms.end, Int(id)))
 }
