@@ -19,10 +19,6 @@ proof fn counts_follow_from_households(was: Book, now: Book) {
     }
   } by {
     prove every id: NicknameId {
-      was.is_counted(id, grant, day) == now.is_counted(id, grant, day)
-    }
-
-    prove every id: NicknameId {
       if was.is_counted(id, grant, day) {
         was.nicknames.has(id)
           and now.nicknames.has(id)
