@@ -31,3 +31,15 @@ test "two households that were told apart aren't suggested again" {
   tab.reload()
   expect tab.count(css(".duplicates")) == 0 and tab.count(css("tbody tr")) == 4
 }
+
+test "a nickname that was told apart and then undone doesn't hide the next one's duplicate" {
+  tab = open_small("/")
+  log_help(tab, "Blue dor", area: "Quay")
+  tab.click("Households")
+  tab.click("Blue door and Blue dor are different")
+  tab.click("Undo")
+  tab.click("Today")
+  log_help(tab, "Blue doors", area: "Quay")
+  tab.click("Households")
+  expect tab.texts(css(".duplicates strong")) == ["Blue door", "Blue doors"]
+}

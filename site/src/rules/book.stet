@@ -85,6 +85,7 @@ pub type Book {
   claim every id, _ in @grants { Int(id) < @next_id }
   claim every id, _ in @nicknames { Int(id) < @next_id }
   claim every id, _ in @entries { Int(id) < @next_id }
+  claim every method { @next_id >= old @next_id }
 
 // Reading a book tests the claims too, so a damaged or edited file can't bring in a broken one.
 pub Book is Json
