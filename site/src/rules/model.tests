@@ -1,11 +1,14 @@
 // Runs a made-up history, and after each step checks the book against the brief in the plainest
 // way. Nothing here calls the book's own tests of eligibility or its counting.
+import json
 import random
 import time { Date }
 import ./book { Book, Entry }
 import ./figures { Figures }
 import ./fixtures { date }
 import ./help { EntryId, GrantId, Help, Kind }
+import ./household { all_households }
+import ./progress { progress }
 import ./sharing { share_out }
 import ./terms { Measure, Targets, Terms }
 
@@ -27,6 +30,10 @@ type Step =
   | merge(Person, Person)
   | separate(Person)
   | report(Few)
+  | unpin(Few)
+  | swap_grant(Few, Deal)
+  | rename(Person, Person)
+  | old_friend(Person, Bool)
   | wait
 
 fn day(number: Int) -> Date {
@@ -66,6 +73,15 @@ fn take_step(edit book: Book, edit today: Int, step: Step) {
       through = [day(today), book.grants[grants[n % 3]].terms.end].min() else return
       book.send_report(grants[n % 3], book.draft_report(grants[n % 3], through, day(today)))
     }
+    :unpin(n) => book.unpin(entries.get(n) else return)
+    :swap_grant(n, deal) => {
+      book.remove_grant(grants[n % 3])
+      _ = book.add_grant(terms_of(deal))
+    }
+    :rename(person, name) => book.rename(book.nickname_for(person.name), name.name)
+    :old_friend(person, was_helped) => {
+      book.set_helped_before_log(book.household_of(book.nickname_for(person.name)), was_helped)
+    }
     :wait => today += 2
   }
 }
@@ -75,19 +91,27 @@ fn is_eligible(terms: Terms, help: Help) -> Bool {
   terms.kinds.has(help.kind) and (terms.areas.size == 0 or terms.areas.has(help.area))
 }
 
-fn plain_figures(book: Book, grant: GrantId) -> Figures {
-  entries = book.entries.values()
-  claimed = entries.filter(entry => entry.grant == grant)
-  var homes = claimed.map(entry => Int(book.nicknames[entry.help.nickname].household)).sorted()
+fn homes_of(book: Book, entries: [Entry]) -> List<Int> {
+  var homes = entries.map(entry => Int(book.nicknames[entry.help.nickname].household)).sorted()
   homes.dedup()
-  earlier = entries.filter(entry => entry.help.day < book.grants[grant].terms.start)
-  earlier_homes = earlier.map(entry => Int(book.nicknames[entry.help.nickname].household))
+  homes
+}
+
+fn figures_of(book: Book, claimed: [Entry], start: Date) -> Figures {
+  homes = homes_of(book, claimed)
+  earlier_homes = homes_of(book, book.entries.values().filter(entry => entry.help.day < start))
+    + book.nicknames.values().filter(it => it.was_helped_before_log).map(it => Int(it.household))
   Figures {
     households: homes.size,
     new_households: homes.count(home => not earlier_homes.has(home)),
     visits: claimed.count(entry => entry.help.kind == :visit),
     parcels: claimed.count(entry => entry.help.kind == :parcel),
   }
+}
+
+fn plain_figures(book: Book, grant: GrantId) -> Figures {
+  claimed = book.entries.values().filter(entry => entry.grant == grant)
+  figures_of(book, claimed, book.grants[grant].terms.start)
 }
 
 fn is_open(book: Book, grant: GrantId) -> Bool {
@@ -174,6 +198,36 @@ fn expect_reports_add_up(book: Book, id: GrantId) {
   }
 }
 
+// Charts and sharing out keep running totals of their own, which no claim covers.
+fn expect_charts_agree(book: Book, id: GrantId) {
+  start = book.grants[id].terms.start
+  claimed = book.entries.values().filter(entry => entry.grant == id)
+  for measure in Measure.all {
+    steps = progress(book, id, measure)
+    for entry in claimed {
+      so_far = claimed.filter(it => it.help.day <= entry.help.day)
+      drawn = steps.last_where(step => step.day <= time.days_between(start, entry.help.day) + 1)
+      expect (drawn?.count else 0) == figures_of(book, so_far, start).of(measure)
+    }
+  }
+}
+
+// The Households screen lists each household once, with the help under all of its nicknames.
+fn expect_households_listed(book: Book) {
+  listed = all_households(book)
+  expect listed.keys().map(id => Int(id)).sorted() == homes_of(book, book.entries.values())
+  for id, household in listed {
+    nicknames = book.nicknames.filter((_, it) => it.household == id)
+    own = book.entries.values().filter(it => nicknames.has(it.help.nickname)).map(it => it.help)
+    expect household.names().sorted() == nicknames.map((_, it) => Text(it.name)).sorted()
+    expect household.was_helped_before_log == nicknames.any((_, it) => it.was_helped_before_log)
+    expect household.visits == own.count(help => help.kind == :visit)
+    expect household.parcels == own.count(help => help.kind == :parcel)
+    expect household.first_helped == own.map(help => help.day).min()
+    expect household.last_helped == own.map(help => help.day).max()
+  }
+}
+
 test "every history keeps the brief's rules" (
   deals: [Deal; 3],
   past: [Deed; 6],
@@ -186,6 +240,7 @@ test "every history keeps the brief's rules" (
   for step in steps.first_items(25) {
     sent = book.entries.filter((_, entry) => entry.hold is :reported(_))
     take_step(edit book, edit today, step) catch _ {}
+    book.forget_unused_households()
     unshared = copy book
     share_out(edit book, day(today))
 
@@ -198,11 +253,17 @@ test "every history keeps the brief's rules" (
     for id, grant in book.grants {
       expect book.figures(id, grant.terms.end) == plain_figures(book, id)
       expect_reports_add_up(book, id)
+      expect_charts_agree(book, id)
       if is_finishing(book, id, today) {
         expect_first_call(book, id)
         expect_nothing_lost(unshared, book, id)
       }
     }
+
+    expect_households_listed(book)
+
+    // Reading tests the book's claims, and mustn't turn down a book that the page has saved.
+    expect json.try_decode<Book>(json.encode(book)) == book
 
     // Sharing out again moves nothing, so entries don't wander between grants.
     expect share_out(edit book, day(today)) == 0
