@@ -61,6 +61,11 @@ spec fn Report.is_shown_by(self, line: Line, figure: fn(Figures) -> Int) -> Bool
     and line.to_date == figure(@to_date)
 }
 
-pub fn Report.has_correction(self) -> Bool { @recounted != @reported_before }
+pub fn Report.has_correction(self) -> Bool {
+  // The column of corrections is hidden without this, and the rows would then not add up.
+  claim result == any measure: Measure { @recounted.of(measure) != @reported_before.of(measure) }
+
+  @recounted != @reported_before
+}
 
 pub fn Report.is_final(self) -> Bool { @through >= @terms.end }

@@ -36,3 +36,9 @@ test "a day that's left over at the end doesn't get a report of its own" {
   terms = Terms { name: "Fund", start: date("2026-04-01"), end: date("2026-10-01") }
   expect terms.period_end_after(date("2026-06-30")) == date("2026-10-01")
 }
+
+test "two weeks that are left over do get a report of their own" {
+  terms = Terms { name: "Fund", start: date("2026-04-01"), end: date("2026-07-14") }
+  expect terms.period_end_after(none) == date("2026-06-30")
+  expect Terms { ..terms, end: date("2026-07-13") }.period_end_after(none) == date("2026-07-13")
+}

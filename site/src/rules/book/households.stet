@@ -57,6 +57,9 @@ pub fn Book.rename(edit self, id: NicknameId, name: Name) {
   claim keeps_other_nicknames(old self, self, id)
   claim has_same_counts(old self, self)
 
+  // It never gives two nicknames the same name, which would split a household's later entries.
+  claim if has_distinct_names(old self) { has_distinct_names(self) }
+
   // It's refused only for a nickname that has gone, or for a name that another one has.
   claim if (old @nicknames).has(id) and fails {
     any other, it in @nicknames { other != id and name_key(it.name) == name_key(name) }

@@ -26,6 +26,11 @@ pub fn Grant.unreported_from(self) -> Date {
 }
 
 pub fn Grant.can_report(self, today: Date) -> Bool {
+  claim result
+    == (not @is_closed()
+      and @terms.start <= today
+      and (@reports.is_empty() or @reports[@reports.size - 1].through < today))
+
   not @is_closed() and @unreported_from() <= today
 }
 
@@ -167,6 +172,9 @@ pub fn Book.send_report(edit self, id: GrantId, draft: Report) {
 
   claim keeps_other_grants(old self, self, id)
   claim if succeeds { @grants[id].terms == old @grants[id].terms }
+
+  // A report that calls itself final closes its grant, and no other does.
+  claim if succeeds { @grants[id].is_closed() == draft.is_final() }
 
   // Every entry that the report counted is locked where it was, and no other entry is touched.
   claim if succeeds {

@@ -47,3 +47,9 @@ spec fn counts_match(was: Book, now: Book, grant: GrantId, day: Date, start: Dat
     and now.new_households_counted(grant, day, start)
       == was.new_households_counted(grant, day, start)
 }
+
+spec fn has_distinct_names(book: Book) -> Bool {
+  every a, first in book.nicknames {
+    every b, second in book.nicknames { a == b or name_key(first.name) != name_key(second.name) }
+  }
+}
