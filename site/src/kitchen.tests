@@ -4,6 +4,7 @@ import json
 import test_tabs { BrowserTab, css, open_tab }
 import ./rules/book { Book }
 import ./rules/fixtures { date, give }
+import ./rules/saved { Saved }
 import ./rules/sharing { share_out }
 import ./rules/terms { Targets, Terms }
 
@@ -46,6 +47,10 @@ pub fn open_with(book: Book, address: Str) -> BrowserTab {
 }
 
 pub fn open_small(address: Str) -> BrowserTab { open_with(small_book(), address) }
+
+pub fn saved_book(tab: BrowserTab) -> Book? {
+  json.try_decode<Saved>(try tab.stored(:unsent, "help-log"))?.book
+}
 
 pub fn problems(tab: BrowserTab) -> List<Text> { tab.texts(css(".problem")) }
 

@@ -50,6 +50,15 @@ test "a household from before the log began is returning, and the next one isn't
   expect tab.texts(css(".count"))[2] == "1 of 2 1 due by now"
 }
 
+test "a tick that was meant for a new nickname doesn't make a known household returning" {
+  tab = open_small("/")
+  tab.type("Household", "Twin")
+  tab.click("We helped them before this log began")
+  log_help(tab, "Twins")
+  tab.click("Households")
+  expect tab.texts(css("tbody tr"))[2] == "Twins Mill Mar 1, 2027 2 1 County Fund new"
+}
+
 test "a half-filled form says what's missing" {
   tab = open_small("/")
   tab.click("Log it")

@@ -1,5 +1,5 @@
 import test_tabs { css, open_tab }
-import ../kitchen { open_small, problems }
+import ../kitchen { open_small, problems, saved_book, small_book }
 
 with test_tabs
 
@@ -50,6 +50,23 @@ test "a grant's form opens with its terms, and a canceled edit is forgotten" {
   tab.click("Edit Harbor Trust")
   expect tab.value("Food parcels promised") == "8" and tab.value("New households promised") == ""
   expect tab.value("Last day") == "2027-04-28" and not tab.is_checked("Visits")
+}
+
+test "opening a grant and saving it changes nothing about it" {
+  name = each("Harbor Trust", "County Fund")
+  tab = open_small("/grants")
+  tab.click("Edit {name}")
+  tab.click("Save grant")
+  expect tab.is_visible("Saved {name}.") and saved_book(tab) == small_book()
+}
+
+test "a grant's area is spelled as the log has it, so that the help there is eligible" {
+  tab = open_small("/grants")
+  tab.click("Edit Harbor Trust")
+  tab.type("Areas", " MILL")
+  tab.press("enter")
+  tab.click("Save grant")
+  expect tab.texts(css(".terms"))[0] == "Food parcels in Quay or Mill, Jan 1, 2027 to Apr 28, 2027"
 }
 
 test "removing a grant can be undone" {

@@ -1,5 +1,5 @@
 import test_tabs { BrowserTab, css, open_tab }
-import ../kitchen { log_help, open_small, problems }
+import ../kitchen { log_help, open_small, open_with, problems, saved_book, small_book }
 
 with test_tabs
 
@@ -86,4 +86,27 @@ test "the same help under a household's other nickname is questioned" {
   log_help(tab, "Mrs B")
   log_help(tab, "Blue door")
   expect tab.is_visible("Log a second food parcel for Blue door?")
+}
+
+test "opening a merged household and saving it leaves each nickname its own history" {
+  var book = small_book()
+  (mrs_b, door) = (book.nickname_for("Mrs B"), book.nickname_for("Blue door"))
+  book.set_helped_before_log(mrs_b, true)
+  book.merge(mrs_b, door)
+  tab = open_with(book, "/households")
+  tab.click("Blue door")
+  expect tab.is_checked("We helped them before this log began")
+  tab.click("Save household")
+  expect tab.is_visible("Saved Blue door.") and saved_book(tab)?.nicknames == book.nicknames
+}
+
+test "a nickname is free again once its only entry is deleted" {
+  tab = open_small("/log")
+  tab.click("Food parcel for Mrs B, Jan 20, 2027")
+  tab.click("Delete")
+  tab.click("Households")
+  tab.click("Twins")
+  tab.type("Nickname", "Mrs B")
+  tab.click("Save household")
+  expect listed(tab)[1] == "Mrs B Mill Feb 20, 2027 2 0 County Fund new"
 }

@@ -1,6 +1,7 @@
 import test_tabs { BrowserTab, css, open_tab, wait }
-import ../kitchen { open_small, open_with, problems, small_book }
-import ../rules/fixtures { send_through }
+import ../kitchen { open_small, open_with, problems, saved_book, small_book }
+import ../rules/fixtures { date, send_through }
+import ../rules/help { Help }
 
 with test_tabs
 
@@ -85,4 +86,30 @@ test "the download has the rows that the search found" {
     "2027-02-20,Twins,Visit,Mill,County Fund,Unreported,",
     "2027-02-10,Twins,Visit,Mill,County Fund,Unreported,",
   ]
+}
+
+test "opening an entry and saving it changes nothing about it" {
+  // Each part of this entry differs from what a blank form would fill in for its household.
+  var book = small_book()
+  nickname = book.nickname_for("Mrs B")
+  help = Help {
+    day: date("2027-01-21"),
+    nickname,
+    kind: :visit,
+    area: "Moor",
+    note: "At her son's",
+  }
+
+  book.pin(book.log(help, help.day), none)
+  book.merge(nickname, book.nickname_for("Blue door"))
+  tab = open_with(book, "/log")
+  tab.click("Visit for Blue door, Jan 21, 2027")
+  tab.click("Save entry")
+  expect tab.is_visible("Saved the entry.") and saved_book(tab) == book
+}
+
+test "an entry adds its household to a grant, though another grant has counted it" {
+  tab = open_small("/log")
+  tab.click("Visit for Blue door, Feb 25, 2027")
+  expect tab.texts(css(".counted")) == ["County Fund Counts here, and adds a returning household"]
 }
