@@ -21,6 +21,16 @@ test "two tabs log at once, and each shows the other's entries" {
   }
 }
 
+test "an Undo doesn't erase what another tab has logged since" {
+  first = open_small("/")
+  log_help(first, "Mrs B")
+  second = open_tab("/")
+  log_help(second, "Green gate", area: "Quay")
+  first.click("Undo")
+  expect first.is_visible("The log has changed since, so that can't be undone.")
+  expect first.texts(css(".pace .number"))[..2] == ["3 of 4", "5 of 8"]
+}
+
 test "an entry that another tab has just reported can't be saved from a form that was open" {
   tab = open_small("/log")
   tab.click("Food parcel for Mrs B, Jan 20, 2027")

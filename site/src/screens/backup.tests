@@ -1,5 +1,10 @@
+import json
 import test_tabs { BrowserTab, css, open_tab, wait }
-import ../kitchen { log_help, open_small, problems }
+import ../kitchen { log_help, open_small, open_with, problems, small_book }
+import ../rules/book { Book }
+import ../rules/fixtures { date, year_grant }
+import ../rules/saved { Saved }
+import ../rules/terms { Targets, Terms }
 
 with test_tabs
 
@@ -37,6 +42,30 @@ test "a backup replaces a log only after a yes" {
   choose_file(tab, backup)
   tab.click("Replace it")
   expect summary(tab) == ["The log has 2 grants, 7 entries, and 0 sent reports."]
+}
+
+test "a log that has only a grant so far isn't replaced without asking" {
+  var book = Book()
+  _ = book.add_grant(year_grant("Fund"))
+  tab = open_with(book, "/")
+  choose_file(tab, json.encode(Saved { book: small_book() }))
+  tab.click("Cancel")
+  expect summary(tab) == ["The log has 1 grant, 0 entries, and 0 sent reports."]
+}
+
+test "a restored backup is shared out by what's needed today" {
+  var book = small_book()
+  _ = book.add_grant(Terms {
+    name: "Finishing",
+    start: date("2027-01-01"),
+    end: date("2027-03-10"),
+    targets: Targets { parcels: 3 },
+  })
+
+  tab = open_tab("/")
+  choose_file(tab, json.encode(Saved { book }))
+  tab.click("Today")
+  expect tab.texts(css(".pace .number"))[..3] == ["3 of 3", "0 of 4", "0 of 8"]
 }
 
 test "a backup from before a sent report is refused" {

@@ -56,6 +56,14 @@ test "a report is locked only after a yes, and can then be copied and downloaded
   expect tab.value("Your charity's name") == "Kitchen Table Aid"
 }
 
+test "the question counts just the visits and parcels that this report would lock" {
+  var book = small_book()
+  _ = send_through(edit book, GrantId(2), "2027-02-10")
+  tab = open_with(book, "/reports/2/next")
+  tab.click("Mark as sent")
+  expect tab.has_text(role(:dialog), "This locks 2 entries to County Fund")
+}
+
 test "after a merge and a late entry, the old report stands and the next one explains" {
   var book = small_book()
   _ = send_through(edit book, GrantId(1), "2027-01-31")
