@@ -68,42 +68,74 @@ These are my readings, and the first two are worth checking with a funder.
 ## The rules, and how each is kept
 
 The rules are in site/src/rules, which has no vars or views. All that's saved of the charity's work
-is one `Book`, which can be changed only through its methods.
+is one `Book`, whose contents can be changed only through its methods. A proof is about calls that
+return, and stops where a value reaches a form or a screen.
 
-**Proved**
+**Proved: the brief's rules**
 
-- *No act of help is claimed under two grants.* An entry has room for only one, and a grant's totals
-  count just its own entries. If one act is logged twice, that's two entries. The page questions a
-  repeat on the same day, which is only tested.
-- *No entry is under a grant for which it's ineligible,* after any change to the entry or the grant.
-  A saved log or a backup is checked for this as it's read.
+- *No act of help is claimed under two grants.* An entry has room for only one, a grant's totals
+  count just its own entries, and logging adds just one. Nothing else adds any, though Undo and
+  restoring bring back an earlier book. If one act is logged twice, that's two entries. The page
+  questions a repeat on the same day, which is only tested.
+- *No entry is under a grant for which it's ineligible,* by its day, area or kind, after any change
+  to the entry or the grant. An area that's typed takes a spelling that's in use, if one matches.
 - *A household counts once per grant period,* however many entries and nicknames it has, and counts
-  as new only as defined above. A merge joins every nickname of the two households, and touches no
-  entry or other household.
-- *Entries in a sent report are never reassigned.* Sending locks every entry that the report counted.
-  No method of the book then moves, changes or removes one, or alters the report, and that includes
-  those behind Undo and restoring. Erasing the log or clearing the example throws the whole book away.
-- A report's totals are the book's when it's sent, and it starts from the previous report's.
-- Sharing out changes no help, and leaves pinned and reported entries alone.
+  as new only as defined above, from that grant's own first day. A report adds a household only if
+  the grant's earlier reports had no entry under any of its nicknames.
+- *Entries in a sent report are never reassigned.* Sending locks every entry that the report
+  counted, and no other. No method of the book then moves, changes or removes one, or alters the
+  report, and that includes the one behind Undo. A grant's latest report has just as many visits and
+  parcels as are locked to it, and a closed grant holds nothing unreported.
+- Restoring is refused exactly when it would lose a real report or make it part of the example.
+  Opening the example and clearing it leave a real log alone. Erasing the log throws it all away,
+  and the example's own reports aren't protected.
+
+**Proved: the rest**
+
+- A merge joins every nickname of the two households. Neither it nor separating touches an entry, or
+  changes how any other household counts. Renaming, and forgetting households that have no entries,
+  change no grant's counts. The sharing out that follows a change may then shift entries.
+- A nickname that's in use never starts a second household, and renaming keeps nicknames distinct.
+- A change to one entry leaves the others alone, and a change to one grant leaves other grants and
+  their entries alone. Each goes through whenever it's valid.
+- A report's totals are the book's when it's sent. It starts from the previous report's totals, and
+  from the day after that one's last, or the grant's first day if that's later. Its correction is
+  the difference that recounting the locked entries makes, and is never to visits or parcels. It
+  adds just the acts that it locks, and it's final exactly when it closes the grant.
+- Sharing out changes no help, and leaves pinned and reported entries alone. It gives a grant to
+  every other entry that an open grant could take, and never tries a move that the book refuses.
 - One open grant is ranked before another exactly when it's finishing and ends first. That entries
   then follow the ranks is only tested.
-- Given its count and its days, a promise is flagged exactly when it's a whole unit below its line,
-  and the weekly rate that's worked out for it is enough.
+- Each target has one pace, from the grant's own count and days. It's flagged exactly when it's a
+  whole unit below its line, and the weekly rate that's worked out for it is enough.
 - Once a grant's final report is sent, each promise is met or missed, and no weekly rate is worked
   out for it. Before that, none is missed while a day is left. The words for these are only tested.
-- No screen sends a report, or uses "Erase this log", without a yes to a question. This rests on
-  Stet's experimental model of a page.
+- No screen sends a report, erases the log or clears the example without a yes to a question, and
+  only `store.save` and `store.erase` write to the browser's storage. This rests on Stet's
+  experimental model of a page. That it's the right question is only tested.
+
+**Checked at run time**
+
+- A saved log or a backup is refused as it's read if an entry is ineligible or lacks its grant or
+  nickname, or if the locks don't match the reports. That catches damage, but not a file that's been
+  edited to be consistent. A log that can't be read counts as empty, so any backup can replace it.
+- Each save but erasing is refused if it would lose a real report, or change one or its entries.
+  That covers code that puts another book in the place of this one, which the book's claims don't.
 
 **Only tested**
 
-- That sharing out is any good. On generated histories, no eligible entry is left out, none is left
-  where a move would help one promise and harm none, and a second run moves nothing. No finishing
-  grant is short of a target while a later one holds a free entry that would bring it nearer, or
-  that would free one from a third grant. Sharing out tries single moves and pairs, so it may miss
-  the best arrangement. A move that broke one of the proved rules would be refused.
-- How a report splits its change into a correction and additions, and the dates of its periods.
-- Matching typed nicknames and areas, and guessing duplicates.
-- All that's drawn, copied or downloaded, and saving, Undo and two tabs at once. The page tests read
+- That sharing out is any good, and that it ends. On generated histories, no entry is left where a
+  move would help one promise and harm none, and a second run moves nothing. No finishing grant is
+  short of a target while a later one holds a free entry that would bring it nearer, or that would
+  free one from a third grant. Sharing out tries single moves and pairs, so it may miss the best
+  arrangement.
+- The running totals behind the charts and sharing out, and the list of households. On the same
+  histories, they're compared with plain counts.
+- When a grant's schedule makes a report due.
+- Which spellings count as the same nickname or area, and guessing duplicates.
+- That each form hands the book what was typed, and that Undo and restoring ask or refuse when they
+  should.
+- All that's drawn, copied or downloaded, and saving and two tabs at once. The page tests read
   figures back from a small log that was worked out by hand. One uses a log of 5,400 entries.
 
 **Neither.** The browser has no lock on its storage, so if two tabs save within a few milliseconds,
