@@ -1,5 +1,5 @@
 import test_tabs { BrowserTab, css, open_tab, wait }
-import ../kitchen { open_small, open_with, problems, saved_book, small_book }
+import ../kitchen { log_help, open_small, open_with, problems, saved_book, small_book }
 import ../rules/fixtures { date, send_through }
 import ../rules/help { Help }
 
@@ -112,4 +112,17 @@ test "an entry adds its household to a grant, though another grant has counted i
   tab = open_small("/log")
   tab.click("Visit for Blue door, Feb 25, 2027")
   expect tab.texts(css(".counted")) == ["County Fund Counts here, and adds a returning household"]
+}
+
+test "mending a nickname's spelling doesn't make an old friend new" {
+  tab = open_small("/")
+  tab.type("Household", "Old frend")
+  tab.click("We helped them before this log began")
+  log_help(tab, "Old frend", area: "Mill")
+  tab.click("Log")
+  tab.click("Food parcel for Old frend, Mar 1, 2027")
+  tab.type("Household", "Old friend")
+  tab.click("Save entry")
+  tab.click("Households")
+  expect tab.texts(css("tbody tr"))[2] == "Old friend Mill Mar 1, 2027 0 1 County Fund returning"
 }
