@@ -1,6 +1,6 @@
 import test_tabs { BrowserTab, css, open_tab, wait }
 import ../kitchen { log_help, open_small, open_with, problems, saved_book, small_book }
-import ../rules/fixtures { date, send_through }
+import ../rules/fixtures { date, give, send_through }
 import ../rules/help { Help }
 
 with test_tabs
@@ -125,4 +125,36 @@ test "mending a nickname's spelling doesn't make an old friend new" {
   tab.click("Save entry")
   tab.click("Households")
   expect tab.texts(css("tbody tr"))[2] == "Old friend Mill Mar 1, 2027 0 1 County Fund returning"
+}
+
+test "a household that a correction starts is new only if the form said so" {
+  (was_helped, has_other_entry, is_answer_changed) =
+    (each(false, true), each(false, true), each(false, true))
+  var book = small_book()
+  if has_other_entry { _ = give(edit book, "2027-02-20", "Mrs B") }
+  book.set_helped_before_log(book.nickname_for("Mrs B"), was_helped)
+  tab = open_with(book, "/log")
+  tab.click(mrs_b)
+  tab.type("Household", "Mrs Bee")
+  expect tab.is_checked("We helped them before this log began") == was_helped
+  if is_answer_changed { tab.click("We helped them before this log began") }
+  tab.click("Save entry")
+
+  answers =
+    saved_book(tab)?.nicknames.values().map(it => (Text(it.name), it.was_helped_before_log)) else []
+  expect answers.has(("Mrs Bee", was_helped != is_answer_changed))
+  expect answers.has(("Mrs B", was_helped)) == has_other_entry
+}
+
+test "an entry that's moved to a known household leaves that one's history alone" {
+  var book = small_book()
+  book.set_helped_before_log(book.nickname_for("Mrs B"), true)
+  tab = open_with(book, "/log")
+  tab.click(mrs_b)
+  tab.type("Household", "Twinz")
+  tab.click("Did you mean Twins?")
+  tab.click("Save entry")
+  tab.click("Households")
+  expect tab.texts(css("tbody tr"))[1]
+    == "Twins Mill Feb 20, 2027 2 1 Harbor Trust new County Fund new"
 }
