@@ -6,7 +6,7 @@ import ../rules/book { Book, Entry }
 import ../rules/help { EntryId, GrantId }
 import ../rules/sharing { share_out }
 import ../store
-import ./help_fields { Filled, HelpFields, HelpForm }
+import ./help_fields { Filled, HelpFields, HelpForm, NewNickname }
 import ./verdicts { Verdict, Verdicts, verdicts }
 
 type Placing = automatic | by_hand(GrantId?)
@@ -80,6 +80,8 @@ view Correction(id: EntryId, entry: Entry, on.close) {
     typed_area: entry.help.area,
     day: entry.help.day,
     note: entry.help.note,
+    // A new nickname here is most likely the same household, with its spelling mended.
+    was_helped_before: store.households[store.book.household_of(entry.help.nickname)].was_helped_before_log,
   }
 
   var placing: Placing = if entry.hold == :by_hand { :by_hand(entry.grant) } else { :automatic }
@@ -111,6 +113,7 @@ view Correction(id: EntryId, entry: Entry, on.close) {
   <form on.submit={save()}>
     <h2>"Correct this entry"</h2>
     <HelpFields id="entry-household" fields={edit @fields}/>
+    <NewNickname fields={edit @fields}/>
     <label>
       "Where it counts"
       <select value={@placing.code()} on.change={choose(value)}>

@@ -7,3 +7,5 @@
   background: color-mix(in srgb, var(--primary) 12%, var(--sheet));
   box-shadow: inset 0 0 0 1px var(--primary);
 }
+
+.new-nickname { font-weight: 500 }

@@ -6,6 +6,7 @@ import widgets/combobox { Combobox }
 import ../rules/book { Book }
 import ../rules/help { Help, Kind, Name, tidy }
 import ../rules/household { Household }
+import ../rules/likeness { lookalike }
 import ../store
 import ../words { Mistake }
 
@@ -18,10 +19,12 @@ pub data HelpForm {
   typed_area: Text? = none,
   day: Date?,
   note: Text = "",
+  // This is asked only about a nickname that's new to the log.
+  was_helped_before: Bool = false,
 }
 
 // A form that has been filled in properly.
-pub data Filled { nickname: Name, kind: Kind, area: Name, day: Date, note: Text }
+pub data Filled { nickname: Name, kind: Kind, area: Name, day: Date, note: Text, was_helped_before: Bool }
 
 pub fn HelpForm.household(self) -> Household? {
   store.households.get(store.book.household_of(try store.book.find_nickname(@nickname)))
@@ -36,12 +39,15 @@ pub fn HelpForm.filled(self) -> Filled {
     else fail Mistake { message: "Say which area they live in." }
   day = @day else fail Mistake { message: "Give the day of the help." }
   if day > store.today { fail Mistake { message: words.refusal(:in_the_future) } }
-  Filled { nickname, kind: @kind, area, day, note: @note.trim() }
+  Filled { nickname, kind: @kind, area, day, note: @note.trim(), was_helped_before: @was_helped_before }
 }
 
 // Adds the nickname to the book if it's a new one.
 pub fn Filled.help(self, edit book: Book) -> Help {
-  Help { day: @day, nickname: book.nickname_for(@nickname), kind: @kind, area: @area, note: @note }
+  is_new = book.find_nickname(@nickname) is none
+  nickname = book.nickname_for(@nickname)
+  if is_new and @was_helped_before { book.set_helped_before_log(nickname, true) }
+  Help { day: @day, nickname, kind: @kind, area: @area, note: @note }
 }
 
 // Those who were helped lately come first.
@@ -104,6 +110,23 @@ pub view HelpFields(id: HtmlName, edit fields: HelpForm) {
   </div>
   <label>
     "Note" <input placeholder="Optional, and never in a report" value={edit @fields.note}/>
+  </label>
+}
+
+// What to check before a nickname starts a household.
+pub view NewNickname(edit fields: HelpForm) {
+  if @fields.nickname.is_blank() or @fields.household() is not none { return }
+  <p class="new-nickname">
+    "This nickname is new to the log. "
+    if lookalike(@fields.nickname, store.households.values()) is some(similar) {
+      <button type="button" class="link" on.click={@fields.nickname = similar.name}>
+        "Did you mean {similar.name}?"
+      </button>
+    }
+  </p>
+  <label>
+    <input type="checkbox" checked={edit @fields.was_helped_before}/>
+    "We helped them before this log began"
   </label>
 }
 

@@ -1,29 +1,17 @@
 // The form for logging help, which shows where an entry will count before it's saved.
 import locale
-import time { Date }
 import widgets/dialog
 import ../rules/book { Book }
-import ../rules/help { EntryId }
-import ../rules/likeness { lookalike }
 import ../rules/sharing { share_out }
 import ../store
 import ../words
-import ./help_fields { Filled, HelpFields, HelpForm }
+import ./help_fields { Filled, HelpFields, HelpForm, NewNickname }
 import ./verdicts { Verdict, Verdicts, verdicts }
 
-fn log(edit book: Book, filled: Filled, was_helped_before: Bool, today: Date) -> EntryId {
-  help = filled.help(edit book)
-  if was_helped_before {
-    book.set_helped_before_log(book.household_of(help.nickname), true)
-  }
-
-  book.log(help, today)
-}
-
 // Logs the help in a copy of the book, so the preview can't disagree with what then happens.
-fn preview(fields: HelpForm, was_helped_before: Bool) -> List<Verdict> {
+fn preview(fields: HelpForm) -> List<Verdict> {
   var trial = copy store.book
-  id = log(edit trial, fields.filled(), was_helped_before, store.today) catch _ { return [] }
+  id = trial.log(fields.filled().help(edit trial), store.today) catch _ { return [] }
   share_out(edit trial, store.today)
   verdicts(trial, id)
 }
@@ -45,10 +33,7 @@ fn outcome(book: Book, filled: Filled) -> Text {
 
 pub view LogForm() {
   var fields = HelpForm { day: store.today }
-  var is_old_friend = false
   var problem: Text? = none
-  live household = @fields.household()
-  live was_helped_before = @is_old_friend and @household is none
 
   task move_to_the_new_day {
     restart on store.today
@@ -64,8 +49,8 @@ pub view LogForm() {
     }
 
     if is_logged_already(store.book, filled) and not await confirm_repeat(filled) { return }
-    (was_helped, today) = (@was_helped_before, store.today)
-    made = store.change(book => _ = log(edit book, filled, was_helped, today)) catch refusal {
+    today = store.today
+    made = store.change(book => _ = book.log(filled.help(edit book), today)) catch refusal {
       @problem = words.refusal(refusal)
       return
     }
@@ -73,7 +58,7 @@ pub view LogForm() {
     store.announce(outcome(made.after, filled), made)
 
     // The kind and the day stay, since several households are often logged in one sitting.
-    (@fields, @is_old_friend) = (HelpForm { kind: filled.kind, day: filled.day }, false)
+    @fields = HelpForm { kind: filled.kind, day: filled.day }
     Window.focus("household")
   }
 
@@ -82,23 +67,11 @@ pub view LogForm() {
     <HelpFields id="household" fields={edit @fields}/>
     if not @fields.nickname.is_blank() {
       <div class="preview">
-        if @household is some(known) {
+        if @fields.household() is some(known) {
           <p class="history">"You last helped {known.name} on {locale.date(known.last_helped)}."</p>
-        } else {
-          <p class="history">
-            "This nickname is new to the log. "
-            if lookalike(@fields.nickname, store.households.values()) is some(similar) {
-              <button type="button" class="link" on.click={@fields.nickname = similar.name}>
-                "Did you mean {similar.name}?"
-              </button>
-            }
-          </p>
-          <label>
-            <input type="checkbox" checked={edit @is_old_friend}/>
-            "We helped them before this log began"
-          </label>
         }
-        <Verdicts verdicts={preview(@fields, @was_helped_before)}/>
+        <NewNickname fields={edit @fields}/>
+        <Verdicts verdicts={preview(@fields)}/>
       </div>
     }
     if @problem is some(message) { <p class="problem" role="alert">{message}</p> }
