@@ -2,7 +2,7 @@
 import locale
 import time { Date }
 import widgets/dialog
-import ../rules/book { Book, Entry }
+import ../rules/book { Book, Entry, Refusal }
 import ../rules/help { EntryId, GrantId }
 import ../rules/sharing { share_out }
 import ../store
@@ -29,6 +29,23 @@ fn Placing.code(self) -> Text {
     :by_hand(some(id)) => "{Int(id)}"
     :by_hand(none) => "none"
   }
+}
+
+// What the form starts with.
+fn form_of(book: Book, entry: Entry) -> (HelpForm, Placing) {
+  help = entry.help
+  household = book.household_of(help.nickname)
+  fields = HelpForm {
+    nickname: book.nicknames[help.nickname].name,
+    kind: help.kind,
+    typed_area: help.area,
+    day: help.day,
+    note: help.note,
+    // A new nickname here is most likely the same household, with its spelling mended.
+    was_helped_before: book.was_helped_before_log(household),
+  }
+
+  (fields, if entry.hold == :by_hand { :by_hand(entry.grant) } else { :automatic })
 }
 
 fn correct(edit book: Book, id: EntryId, filled: Filled, placing: Placing, today: Date) {
@@ -74,17 +91,9 @@ view Locked(id: EntryId, entry: Entry, number: Int, on.close) {
 }
 
 view Correction(id: EntryId, entry: Entry, on.close) {
-  var fields = HelpForm {
-    nickname: store.book.nicknames[entry.help.nickname].name,
-    kind: entry.help.kind,
-    typed_area: entry.help.area,
-    day: entry.help.day,
-    note: entry.help.note,
-    // A new nickname here is most likely the same household, with its spelling mended.
-    was_helped_before: store.households[store.book.household_of(entry.help.nickname)].was_helped_before_log,
-  }
-
-  var placing: Placing = if entry.hold == :by_hand { :by_hand(entry.grant) } else { :automatic }
+  var opened = form_of(store.book, entry)
+  var fields = @opened.0
+  var placing = @opened.1
   var problem: Text? = none
   live choices = placings(store.book)
 
@@ -98,9 +107,12 @@ view Correction(id: EntryId, entry: Entry, on.close) {
       return
     }
 
-    (edited, chosen, today) = (id, @placing, store.today)
-    @problem =
-      store.attempt("Saved the entry.", book => correct(edit book, edited, filled, chosen, today))
+    (edited, seen, chosen, today) = (id, @opened, @placing, store.today)
+    @problem = store.attempt("Saved the entry.", book => {
+      if book.entries.get(edited) is some(now) and form_of(book, now) != seen { fail Refusal.overtaken }
+      correct(edit book, edited, filled, chosen, today)
+    })
+
     if @problem is none { on.close() }
   }
 

@@ -3,7 +3,7 @@ import text_search
 import time { Date }
 import widgets/combobox { MultiSelect, Option }
 import widgets/dialog
-import ../rules/book { Book }
+import ../rules/book { Book, Refusal }
 import ../rules/help { GrantId, Kind, Name, name_key, tidy }
 import ../rules/terms { Measure, Schedule, Target, Targets, Terms, max_target }
 import ../store
@@ -90,9 +90,12 @@ fn Form.area_names(self, book: Book) -> List<Text> {
   names
 }
 
+fn terms_of(book: Book, id: GrantId?) -> Terms? { book.grants.get(try id)?.terms }
+
 // With no id, this adds a grant.
 pub view GrantDialog(id: GrantId?, on.close) {
-  var fields = first_fields(id)
+  var opened = terms_of(store.book, id)
+  var fields = @opened.map(terms => Form.of(terms)) else Form.for_a_year(store.today)
   var area_search = ""
   var problem: Text? = none
   live title = if id is none { "Add a grant" } else { "Edit the grant" }
@@ -104,8 +107,9 @@ pub view GrantDialog(id: GrantId?, on.close) {
       return
     }
 
-    edited = id
+    (edited, seen) = (id, @opened)
     @problem = store.attempt("Saved {terms.name}.", book => {
+      if terms_of(book, edited) != seen { fail Refusal.overtaken }
       if edited is some(known) {
         book.revise_grant(known, terms)
       } else {
@@ -171,14 +175,6 @@ pub view GrantDialog(id: GrantId?, on.close) {
       </footer>
     </form>
   </dialog.AlertDialog>
-}
-
-fn first_fields(id: GrantId?) -> Form {
-  if id is some(known) and store.book.grants.get(known) is some(grant) {
-    return Form.of(grant.terms)
-  }
-
-  Form.for_a_year(store.today)
 }
 
 view TargetFields(edit fields: Form) {

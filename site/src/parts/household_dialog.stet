@@ -1,6 +1,7 @@
 // One household: its nicknames, and whether it was helped before the log began.
 import locale
 import widgets/dialog
+import ../rules/book { Book, Refusal }
 import ../rules/help { Name, NicknameId, tidy }
 import ../rules/household { Household }
 import ../store
@@ -11,25 +12,32 @@ fn others_by_name(id: NicknameId) -> List<Household> {
   others
 }
 
+data Form { name: Text, was_helped_before: Bool }
+
+fn Form.of(book: Book, id: NicknameId) -> Form {
+  Form { name: book.household_name(id), was_helped_before: book.was_helped_before_log(id) }
+}
+
 // `on.merge` sends another household that's said to be this one.
 pub view HouseholdDialog(household: Household, on.merge: NicknameId, on.close) {
-  var name = household.name
-  var was_helped_before = household.was_helped_before_log
+  var opened = Form.of(store.book, household.id)
+  var fields = @opened
   var duplicate: Int? = none
   var problem: Text? = none
 
   fn save() {
-    new_name = Name.of(tidy(@name)) else {
+    new_name = Name.of(tidy(@fields.name)) else {
       @problem = "Give the household a nickname."
       return
     }
 
-    // The other nicknames keep their own answers unless this one is changed.
-    (id, was_helped) = (household.id, @was_helped_before)
-    is_changed = was_helped != household.was_helped_before_log
+    (id, seen, was_helped) = (household.id, @opened, @fields.was_helped_before)
     @problem = store.attempt("Saved {new_name}.", book => {
+      if book.nicknames.has(id) and Form.of(book, id) != seen { fail Refusal.overtaken }
       book.rename(id, new_name)
-      if is_changed { book.set_helped_before_log(id, was_helped) }
+
+      // The other nicknames keep their own answers unless this one is changed.
+      if was_helped != seen.was_helped_before { book.set_helped_before_log(id, was_helped) }
     })
 
     if @problem is none { on.close() }
@@ -48,9 +56,9 @@ pub view HouseholdDialog(household: Household, on.merge: NicknameId, on.close) {
         "{household.visits.with_noun("visit", "visits")} and {household.parcels.with_noun("food parcel", "food parcels")} since {locale.date(household.first_helped)}. "
         <a href="/log?search={household.name}">"Find them in the log"</a>
       </p>
-      <label>"Nickname" <input value={edit @name}/></label>
+      <label>"Nickname" <input value={edit @fields.name}/></label>
       <label>
-        <input type="checkbox" checked={edit @was_helped_before}/>
+        <input type="checkbox" checked={edit @fields.was_helped_before}/>
         "We helped them before this log began"
       </label>
       for id, nickname in store.book.nicknames

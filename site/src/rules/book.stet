@@ -100,6 +100,7 @@ pub type Refusal =
   | pinned
   | outside_period
   | out_of_date
+  | overtaken
 
 pub fn Book.new() -> Book {
   Book { grants: Map(), nicknames: Map(), entries: Map(), next_id: 1 }

@@ -71,6 +71,10 @@ pub fn Book.rename(edit self, id: NicknameId, name: Name) {
   proof counts_follow_from_households(old self, self)
 }
 
+pub fn Book.was_helped_before_log(self, household: NicknameId) -> Bool {
+  @nicknames.any((_, it) => it.household == household and it.was_helped_before_log)
+}
+
 // A household that was helped before the log began is never new.
 pub fn Book.set_helped_before_log(edit self, household: NicknameId, was_helped: Bool) {
   claim identical(@entries, old @entries) and identical(@grants, old @grants)
