@@ -126,3 +126,35 @@ test "a saved log that can't be read is pointed out, and can be downloaded" {
   tab.click("Download it as it is")
   expect tab.downloads()[0].text() == "\{\"book\": 7"
 }
+
+// The small log, cut short.
+fn damaged() -> Text { json.encode(Saved { book: small_book() }).first_bytes(900) }
+
+fn open_damaged() -> BrowserTab {
+  tab = open_tab("/")
+  tab.store(:unsent, "help-log", damaged())
+  tab.reload()
+  tab
+}
+
+test "a log that can't be read isn't lost by looking at the example" {
+  tab = open_damaged()
+  tab.click("Look around an example")
+  tab.click("Download it as it is")
+  expect tab.downloads()[0].text() == damaged()
+}
+
+test "a log that can't be read isn't backed up as an empty one" {
+  tab = open_damaged()
+  tab.click("Backup")
+  expect tab.is_disabled("Download a backup")
+}
+
+test "erasing removes a log that couldn't be read" {
+  tab = open_damaged()
+  tab.click("Look around an example")
+  tab.click("Backup")
+  tab.click("Erase this log")
+  tab.click("Erase it")
+  expect tab.stored(:unsent, "help-log.unread") is none
+}
