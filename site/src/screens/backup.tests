@@ -1,5 +1,5 @@
 import json
-import test_tabs { BrowserTab, css, open_tab, wait }
+import test_tabs { BrowserTab, css, open_tab, role, wait }
 import ../kitchen { log_help, open_small, open_with, problems, small_book }
 import ../rules/book { Book }
 import ../rules/fixtures { date, year_grant }
@@ -157,4 +157,59 @@ test "erasing removes a log that couldn't be read" {
   tab.click("Erase this log")
   tab.click("Erase it")
   expect tab.stored(:unsent, "help-log.unread") is none
+}
+
+type Replacement = example | grant | backup
+
+fn replace_log(tab: BrowserTab, how: Replacement) {
+  match how {
+    :example => tab.click("Look around an example")
+    :grant => {
+      tab.click("Add my first grant")
+      tab.type("Funder or grant", "Rotary Club")
+      tab.click("Save grant")
+    }
+    :backup => choose_file(tab, json.encode(Saved { book: small_book() }))
+  }
+}
+
+test "whatever takes an unreadable log's place, it's offered in every tab until it's discarded" {
+  (tab, other) = (open_damaged(), open_tab("/log"))
+  replace_log(tab, each(Replacement.all))
+  replacement = tab.stored(:unsent, "help-log")
+  tab.reload()
+  tab.click("Discard it")
+  tab.click("Cancel")
+  other.click("Download it as it is")
+  expect other.downloads()[0].text() == damaged()
+
+  tab.click("Discard it")
+  tab.click("Discard it for good")
+  expect not tab.is_visible("Download it as it is") and not other.is_visible("Download it as it is")
+  expect tab.stored(:unsent, "help-log") == replacement
+}
+
+test "erasing leaves no nickname under any key" {
+  // The last is from a later version of the page, whose extra field a save would drop.
+  whole = json.encode(Saved { book: small_book() })
+  text = each(whole, damaged(), "\{\"later\":1,{whole[1..]}")
+  tab = open_tab("/grants")
+  tab.store(:unsent, "help-log", text)
+  tab.reload()
+  if each(false, true) {
+    tab.click("Add a grant")
+    tab.type("Funder or grant", "Rotary Club")
+    tab.click("Save grant")
+  }
+
+  expect keys_with(tab, "Blue door").size > 0
+  tab.click("Backup")
+  tab.click("Erase this log")
+  expect tab.texts(role(:dialog))[0].contains("can't be read") == (text == damaged())
+  tab.click("Erase it")
+  expect keys_with(tab, "Blue door").is_empty()
+}
+
+fn keys_with(tab: BrowserTab, text: Str) -> List<Text> {
+  tab.stored_keys(:unsent).filter(key => (tab.stored(:unsent, key) else "").contains(text))
 }
