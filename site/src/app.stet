@@ -16,10 +16,11 @@ import ./store
 // None of these can be undone, so no screen does one without asking.
 claim before store.send_report(_, _) { dialog.confirm returned true }
 claim before store.erase() { dialog.confirm returned true }
+claim before store.discard_set_aside() { dialog.confirm returned true }
 claim before store.close_example() { dialog.confirm returned true }
 
 // No screen goes around those questions, or around the check that `store.save` makes.
-claim never uses Storage.set except [store.save, store.erase]
+claim never uses Storage.set except [store.save, store.erase, store.discard_set_aside]
 claim never uses book.Book.send_report except [store.send_report, example.example_book]
 
 view NotFound(error: CallError) at else in Layout {

@@ -11,5 +11,5 @@
 .example button { flex: none }
 
 @media print {
-  .shell > header, .example button { display: none }
+  .shell > header, .example button, .set-aside { display: none }
 }

@@ -51,6 +51,29 @@ view StorageProblems() {
       </span>
     </p>
   }
+  if store.set_aside is not none { <SetAside/> }
+}
+
+view SetAside() {
+  fn discard() {
+    if await dialog.confirm(
+      "Discard the log that couldn't be read?",
+      detail: "Unless you've downloaded it, nobody will be able to mend it.",
+      accept: "Discard it for good",
+      is_destructive: true,
+    ) {
+      store.discard_set_aside()
+    }
+  }
+
+  <p class="alert warning set-aside">
+    <span>
+      "An earlier log couldn't be read, and may have entries or sent reports that this one lacks. "
+      <button class="link" on.click={store.download_set_aside()}>"Download it as it is"</button>
+      " · "
+      <button class="link" on.click={await discard()}>"Discard it"</button>
+    </span>
+  </p>
 }
 
 view ExampleBanner() {

@@ -18,11 +18,17 @@ import ./words
 
 const storage_key = "help-log"
 
+// Before a slot saves over text that it can't read, or can read only in part, it copies it here.
+const unread_key = "help-log.unread"
+const replaced_key = "help-log.replaced"
+
 // A change that has been saved, with all that it takes to undo it.
 pub data Change { before: Book, after: Book, shifted: Int }
 
 // This area outlasts a browser that crashes.
 live slot = storage.slot(storage_key, Saved { book: Book() }, area: :unsent, shows_notice: false)
+
+live set_aside_slot = storage.slot(unread_key, Text(""), from_text: as_it_is, area: :unsent)
 
 pub var today = local_today()
 
@@ -35,7 +41,11 @@ pub live likely_pairs = likely_duplicates(@households.values())
 pub live is_example = @slot.value.is_example
 pub live backed_up_on = @slot.value.backed_up_on
 pub live is_unreadable = @slot.is_unreadable
+// A log that couldn't be read, and that another has since replaced.
+pub live set_aside = @set_aside_slot.found
 pub live has_save_failed = @slot.has_failed
+
+fn as_it_is(text: Str) -> Text? { text }
 
 fn local_today() -> Date { locale.local_date(Clock.now()) else time.date(Clock.now()) }
 
@@ -56,7 +66,7 @@ task share_out_each_day {
   }
 }
 
-// Nothing else writes to the slot, apart from `erase`. app.stet has the claims that say so.
+// Nothing else writes to the slot, apart from `erase`. app.stet has the claims about that.
 fn save<R: Owned>(make_change: pure fn(edit Saved) -> R fails Refusal) -> R {
   claim if succeeds { Saved.change_safely called }
 
@@ -126,15 +136,19 @@ pub fn close_example() {
 
 pub fn download_backup() {
   day = @today
-
-  // An unreadable log is left where it is, in case somebody can mend it.
-  if not @is_unreadable { save(saved => saved.backed_up_on = day) }
+  save(saved => saved.backed_up_on = day)
   Files.download(File([json.encode(@slot.value)], "help-log-{day}.json"))
 }
 
-pub fn download_unreadable() {
-  Files.download(File([Storage.get(:unsent, storage_key) else ""], "help-log-unreadable.json"))
+pub fn download_unreadable() { download_stored(storage_key) }
+
+pub fn download_set_aside() { download_stored(unread_key) }
+
+fn download_stored(key: Str) {
+  Files.download(File([Storage.get(:unsent, key) else ""], "help-log-unreadable.json"))
 }
+
+pub fn discard_set_aside() { _ = Storage.set(:unsent, unread_key, none) }
 
 pub fn read_backup(text: Str) -> Saved? { json.try_decode<Saved>(text) }
 
@@ -146,5 +160,8 @@ pub fn restore(backup: Saved) {
 
 pub fn erase() {
   @slot.set(Saved { book: Book() })
+
+  // That saves nothing if the log can't be read, since the slot takes it to be empty already.
+  for key in [storage_key, unread_key, replaced_key] { _ = Storage.set(:unsent, key, none) }
   announce.stop()
 }

@@ -21,7 +21,11 @@ fn contents(book: Book) -> Text {
 }
 
 fn ask_to_erase() {
-  detail = "It has {contents(store.book)}. Only a backup can bring them back."
+  var detail = "It has {contents(store.book)}. Only a backup can bring them back."
+  if store.is_unreadable or store.set_aside is not none {
+    detail.add(" The log that can't be read goes too.")
+  }
+
   if await dialog.confirm(
     "Erase this log?",
     detail: detail,
@@ -80,7 +84,7 @@ view Backup() at "/backup" in Layout {
         }
         " The file has your nicknames and notes in it, so keep it somewhere private."
       </p>
-      <button class="primary" on.click={store.download_backup()}>
+      <button class="primary" disabled={store.is_unreadable} on.click={store.download_backup()}>
         <Icon name={icons.download}/>"Download a backup"
       </button>
     </div>

@@ -207,7 +207,7 @@ test "erasing leaves no nickname under any key" {
   tab.click("Erase this log")
   expect tab.texts(role(:dialog))[0].contains("can't be read") == (text == damaged())
   tab.click("Erase it")
-  expect keys_with(tab, "Blue door").is_empty()
+  expect keys_with(tab, "Blue door").is_empty() and tab.count(css(".alert")) == 0
 }
 
 fn keys_with(tab: BrowserTab, text: Str) -> List<Text> {
