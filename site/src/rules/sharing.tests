@@ -186,3 +186,17 @@ test "sharing out leaves no shift for the next time" {
   share_out(edit book, midyear)
   expect share_out(edit book, midyear) == 0
 }
+
+test "a grant that wants only households swaps its visits for their parcels" {
+  var book = Book()
+  reach = book.add_grant(year_grant("Reach", Targets { households: 50 }))
+  calls = book.add_grant(Terms {
+    ..grant_until("2026-11-30", Targets { visits: 2 }),
+    start: date("2026-06-01"),
+  })
+
+  for name in ["Ann", "Bo"] { _ = give(edit book, "2026-06-10", name, :visit) }
+  for name in ["Bo", "Ann"] { _ = give(edit book, "2026-06-20", name, :parcel) }
+  share_out(edit book, midyear)
+  expect (book.figures(reach, midyear).households, book.figures(calls, midyear).visits) == (2, 2)
+}
