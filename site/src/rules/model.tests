@@ -311,3 +311,40 @@ test "in a crowded book, finishing grants have first call, and one run settles i
     expect share_out(edit book, day(9)) == 0
   }
 }
+
+// Each grant wants just one thing, so one often holds what only another can use.
+fn choosy_book(seed: Int) -> Book {
+  var book = Book(), rng = random.new(seed)
+  for _ in 0..2 + rng.below(2) {
+    var targets: [Few; 4] = [0; 4]
+    targets[rng.below(4)] = 1 + rng.below(5)
+    (start, length, is_long) = (rng.below(3), 3 + rng.below(3), rng.below(4) > 0)
+    _ = book.add_grant(terms_of(Deal { start, length, is_long, area: none, kind: none, targets }))
+  }
+
+  for _ in 0..7 {
+    nickname = book.nickname_for(Person.all[rng.below(4)].name)
+    help = Help { day: day(rng.below(10)), nickname, kind: Kind.all[rng.below(2)], area: "quay" }
+    _ = book.log(help, day(9)) catch _ { panic("the help was refused") }
+  }
+
+  book
+}
+
+fn books_one_move_from(book: Book) -> List<Book> {
+  book.grants.keys()
+    .flat_map(grant => on_offer(book, grant).map(it => with_move(book, it.0, grant)))
+}
+
+test "no two moves are left that together would help one promise and harm none" {
+  set_time_limit(120s)
+  for seed in 0..600 {
+    var book = choosy_book(seed)
+    share_out(edit book, day(9))
+    before = gaps(book)
+    for moved in books_one_move_from(book).flat_map(it => books_one_move_from(it)) {
+      after = gaps(moved)
+      expect before == after or range_of(after).any(i => after[i] > before[i])
+    }
+  }
+}
