@@ -188,11 +188,9 @@ fn Plan.make_helpful_pair(edit self, moves: [Move]) -> Bool {
   false
 }
 
-// A grant can pass its only entry for a household to a finishing grant, if one that ends later
-// repays it with another of that household's. `distinct_moves` doesn't tell households apart, so
-// these pairs are looked for here.
+// A grant can pass on its only entry for a household, if it's repaid with another of that
+// household's. `distinct_moves` doesn't tell households apart, so these pairs are looked for here.
 fn Plan.pass_on_within_household(edit self) -> Bool {
-  if @rank_count == 1 { return false }
   var households = Map<NicknameId, List<Size>>()
   for index, piece in @pieces {
     households.get_or_insert(piece.act.household, []).push(index)
@@ -205,7 +203,7 @@ fn Plan.pass_on_within_household(edit self) -> Bool {
       for to in choices {
         if to == at or @accounts[to].gain(act).unmet == 0 { continue }
         repayments = indexes
-          .filter(it => @ranks[@pieces[it].at] > @ranks[to] and @pieces[it].choices.has(at))
+          .filter(it => @pieces[it].at != at and @pieces[it].choices.has(at))
           .map(it => Move { piece: it, to: at })
         if @try_pair(Move { piece: index, to }, repayments) { return true }
       }
