@@ -111,3 +111,11 @@ test "a household that has moved brings its latest area, even after an older ent
   tab.type("Household", "Mrs B")
   expect tab.value("Area") == "Mill"
 }
+
+test "help that's logged late doesn't claim to add a household that's counted already" {
+  tab = open_small("/")
+  tab.type("Day", "2027-01-10")
+  tab.type("Household", "Twins")
+  tab.click("Visit")
+  expect tab.texts(css(".counted")) == ["County Fund Counts here, for a household already counted"]
+}
