@@ -1,7 +1,7 @@
 // Says of each grant whether an entry counts toward it, and if not, why not.
 import icons { Icon }
 import locale
-import ../rules/book { Book }
+import ../rules/book { Book, Entry }
 import ../rules/help { EntryId, GrantId }
 import ./grant_name { GrantName }
 
@@ -41,14 +41,19 @@ fn reason(book: Book, id: EntryId, grant: GrantId) -> Text {
   }
 }
 
+// Entries are counted a report at a time, and otherwise as they were logged, whatever their days.
+fn counting_order(id: EntryId, entry: Entry) -> (Int, Int) {
+  (if entry.hold is :reported(number) { number } else { Int.max_value() }, Int(id))
+}
+
 // A household is counted for the first of its entries that the grant has.
 fn household_note(book: Book, id: EntryId, grant: GrantId) -> Str {
-  help = book.entries[id].help
-  household = book.household_of(help.nickname)
+  entry = book.entries[id]
+  household = book.household_of(entry.help.nickname)
   has_earlier = book.entries.any((other_id, other) => {
     other.grant == grant
       and book.household_of(other.help.nickname) == household
-      and (other.help.day, Int(other_id)) < (help.day, Int(id))
+      and counting_order(other_id, other) < counting_order(id, entry)
   })
 
   if has_earlier { return "for a household already counted" }
