@@ -158,3 +158,14 @@ test "an entry that's moved to a known household leaves that one's history alone
   expect tab.texts(css("tbody tr"))[1]
     == "Twins Mill Feb 20, 2027 2 1 Harbor Trust new County Fund new"
 }
+
+test "a correction that repeats another entry is questioned" {
+  tab = open_small("/log")
+  tab.click(mrs_b)
+  tab.type("Household", "Blue door")
+  tab.type("Day", "2027-01-05")
+  tab.click("Save entry")
+  expect tab.is_visible("This household already has one on Jan 5, 2027.")
+  tab.click(css("dialog:not(.roomy) button", text: "Cancel"))
+  expect saved_book(tab) == small_book()
+}
