@@ -1,7 +1,7 @@
 import test_tabs { BrowserTab, css, open_tab, wait }
 import ../kitchen { log_help, open_small, open_with, problems, saved_book, small_book }
 import ../rules/fixtures { date, give, send_through }
-import ../rules/help { Help }
+import ../rules/help { Help, Kind }
 
 with test_tabs
 
@@ -168,4 +168,28 @@ test "a correction that repeats another entry is questioned" {
   expect tab.is_visible("This household already has one on Jan 5, 2027.")
   tab.click(css("dialog:not(.roomy) button", text: "Cancel"))
   expect saved_book(tab) == small_book()
+}
+
+test "a correction is questioned just when it newly matches another entry's household, day and kind" {
+  // The entry starts out unlike Twins' visit of Feb 10 in one way, or in none.
+  (name, day, kind) = each(
+    ("Cy", "2027-02-10", Kind.visit),
+    ("Twins", "2027-02-11", Kind.visit),
+    ("Twins", "2027-02-10", Kind.parcel),
+    ("Twins", "2027-02-10", Kind.visit),
+  )
+  var book = small_book()
+  id = give(edit book, day, name, kind, "Moor")
+  tab = open_with(book, "/log?search=Moor")
+  tab.click(css("tbody .row-link"))
+  tab.type("Household", "Twins")
+  tab.type("Day", "2027-02-10")
+  tab.type("Note", "Mended")
+  tab.click(css("dialog button", text: "Visit"))
+  tab.click("Save entry")
+
+  was_a_repeat = (name, day, kind) == ("Twins", "2027-02-10", Kind.visit)
+  expect tab.is_visible("Log another") == not was_a_repeat
+  if not was_a_repeat { tab.click("Log another") }
+  expect saved_book(tab)?.entries.get(id)?.help.note == "Mended"
 }
