@@ -107,13 +107,14 @@ view Correction(id: EntryId, entry: Entry, on.close) {
       return
     }
 
+    if not filled.is_same_act(entry.help) and not await filled.confirm_if_repeated() { return }
     (edited, seen, chosen, today) = (id, @opened, @placing, store.today)
     @problem = store.attempt("Saved the entry.", book => {
       if book.entries.get(edited) is some(now) and form_of(book, now) != seen { fail Refusal.overtaken }
       correct(edit book, edited, filled, chosen, today)
     })
 
-    if @problem is none { on.close() }
+    if @problem is none { await on.close() }
   }
 
   fn remove() {
@@ -122,7 +123,7 @@ view Correction(id: EntryId, entry: Entry, on.close) {
     if @problem is none { on.close() }
   }
 
-  <form on.submit={save()}>
+  <form on.submit={await save()}>
     <h2>"Correct this entry"</h2>
     <HelpFields id="entry-household" fields={edit @fields}/>
     <NewNickname fields={edit @fields}/>

@@ -1,8 +1,10 @@
 // The fields for an act of help, which are used both to log one and to correct one.
 import icons { Icon }
+import locale
 import text_search
 import time { Date }
 import widgets/combobox { Combobox }
+import widgets/dialog
 import ../rules/book { Book }
 import ../rules/help { Help, Kind, Name, tidy }
 import ../rules/household { Household }
@@ -48,6 +50,22 @@ pub fn Filled.help(self, edit book: Book) -> Help {
   nickname = book.nickname_for(@nickname)
   if is_new and @was_helped_before { book.set_helped_before_log(nickname, true) }
   Help { day: @day, nickname, kind: @kind, area: @area, note: @note }
+}
+
+pub fn Filled.is_same_act(self, help: Help) -> Bool {
+  (help.day, help.kind) == (@day, @kind)
+    and store.book.find_nickname(@nickname) is some(nickname)
+    and store.book.household_of(nickname) == store.book.household_of(help.nickname)
+}
+
+// One act that's logged twice could end up under two grants. Returns whether to go ahead.
+pub fn Filled.confirm_if_repeated(self) -> Bool {
+  if not store.book.entries.any((_, entry) => @is_same_act(entry.help)) { return true }
+  await dialog.confirm(
+    "Log a second {@kind.noun} for {@nickname}?",
+    detail: "This household already has one on {locale.date(@day)}.",
+    accept: "Log another",
+  )
 }
 
 // Those who were helped lately come first.

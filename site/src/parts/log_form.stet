@@ -1,6 +1,5 @@
 // The form for logging help, which shows where an entry will count before it's saved.
 import locale
-import widgets/dialog
 import ../rules/book { Book }
 import ../rules/sharing { share_out }
 import ../store
@@ -14,14 +13,6 @@ fn preview(fields: HelpForm) -> List<Verdict> {
   id = trial.log(fields.filled().help(edit trial), store.today) catch _ { return [] }
   share_out(edit trial, store.today)
   verdicts(trial, id)
-}
-
-fn is_logged_already(book: Book, filled: Filled) -> Bool {
-  household = book.household_of(book.find_nickname(filled.nickname) else return false)
-  book.entries.any((_, it) => {
-    (it.help.day, it.help.kind, book.household_of(it.help.nickname))
-      == (filled.day, filled.kind, household)
-  })
 }
 
 fn outcome(book: Book, filled: Filled) -> Text {
@@ -48,7 +39,7 @@ pub view LogForm() {
       return
     }
 
-    if is_logged_already(store.book, filled) and not await confirm_repeat(filled) { return }
+    if not await filled.confirm_if_repeated() { return }
     today = store.today
     made = store.change(book => _ = book.log(filled.help(edit book), today)) catch refusal {
       @problem = words.refusal(refusal)
@@ -83,13 +74,4 @@ pub view LogForm() {
       }
     </button>
   </form>
-}
-
-// One act that's logged twice could end up under two grants.
-fn confirm_repeat(filled: Filled) -> Bool {
-  await dialog.confirm(
-    "Log a second {filled.kind.noun} for {filled.nickname}?",
-    detail: "This household already has one on {locale.date(filled.day)}.",
-    accept: "Log another",
-  )
 }
