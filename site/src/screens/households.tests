@@ -110,3 +110,11 @@ test "a nickname is free again once its only entry is deleted" {
   tab.click("Save household")
   expect listed(tab)[1] == "Mrs B Mill Feb 20, 2027 2 0 County Fund new"
 }
+
+test "a tick isn't dropped by going on to merge" {
+  tab = open_small("/households")
+  tab.click("Twins")
+  tab.type("Also logged under another nickname?", "Mrs B (Quay)")
+  tab.click("We helped them before this log began")
+  expect tab.is_disabled("Merge…")
+}
