@@ -118,3 +118,21 @@ test "a tick isn't dropped by going on to merge" {
   tab.click("We helped them before this log began")
   expect tab.is_disabled("Merge…")
 }
+
+test "while a household has unsaved changes, its only buttons are to save or cancel" {
+  var book = small_book()
+  book.merge(book.nickname_for("Mrs B"), book.nickname_for("Blue door"))
+  tab = open_with(book, "/households")
+  tab.click("Blue door")
+  tab.type("Also logged under another nickname?", "Twins (Mill)")
+  usable = css("dialog form button:enabled")
+  expect tab.texts(usable) == ["Separate", "Merge…", "Cancel", "Save household"]
+  if each(false, true) {
+    tab.type("Nickname", "Red door")
+  } else {
+    tab.click("We helped them before this log began")
+  }
+
+  expect tab.texts(usable) == ["Cancel", "Save household"]
+  expect tab.is_visible("Save your changes before you merge or separate.")
+}
