@@ -25,6 +25,9 @@ pub view HouseholdDialog(household: Household, on.merge: NicknameId, on.close) {
   var duplicate: Int? = none
   var problem: Text? = none
 
+  // Merging and separating both close the form.
+  live has_changes = @fields != @opened
+
   fn save() {
     new_name = Name.of(tidy(@fields.name)) else {
       @problem = "Give the household a nickname."
@@ -70,6 +73,7 @@ pub view HouseholdDialog(household: Household, on.merge: NicknameId, on.close) {
             type="button"
             class="small end"
             aria-label="Separate {nickname.name}"
+            disabled={@has_changes}
             on.click={separate(id, nickname.name)}
           >
             "Separate"
@@ -88,12 +92,13 @@ pub view HouseholdDialog(household: Household, on.merge: NicknameId, on.close) {
         </label>
         <button
           type="button"
-          disabled={@duplicate is none}
+          disabled={@duplicate is none or @has_changes}
           on.click={on.merge(NicknameId(@duplicate else return))}
         >
           "Merge…"
         </button>
       </div>
+      if @has_changes { <p class="muted">"Save your changes before you merge or separate."</p> }
       if @problem is some(message) { <p class="problem" role="alert">{message}</p> }
       <footer>
         <button type="button" on.click={on.close()}>"Cancel"</button>
