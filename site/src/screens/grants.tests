@@ -1,5 +1,6 @@
-import test_tabs { css, open_tab }
-import ../kitchen { open_small, problems, saved_book, small_book }
+import test_tabs { BrowserTab, css, open_tab }
+import ../kitchen { open_small, open_with, problems, saved_book, small_book }
+import ../rules/fixtures { give_under, send_through }
 
 with test_tabs
 
@@ -119,4 +120,27 @@ test "an area that's typed without Enter still limits the grant" {
   tab.type("Areas", "Quay")
   tab.click("Save grant")
   expect tab.has_text(css(".terms"), "Visits and food parcels in Quay,")
+}
+
+const harbor = GrantId(1)
+
+// Harbor Trust has had January's report, and a parcel from January has been logged since.
+fn end_harbor_trust_on(day: Str) -> BrowserTab {
+  var book = small_book()
+  _ = send_through(edit book, harbor, "2027-01-31")
+  give_under(edit book, harbor, "2027-01-30", "Green gate")
+  tab = open_with(book, "/grants")
+  tab.click("Edit Harbor Trust")
+  tab.type("Last day", day)
+  tab.click("Save grant")
+  tab
+}
+
+test "ending a grant on its last report's day says that this makes the report final" {
+  tab = end_harbor_trust_on("2027-01-31")
+  expect tab.is_visible(
+    "It already runs to that day, so the grant will close without another report. It will lose 1 entry from its dates that hasn't been reported."
+  )
+  tab.click("Close the grant")
+  expect tab.texts(css(".grant h2 .badge")) == ["89 days left", "Final report sent"]
 }
