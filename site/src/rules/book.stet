@@ -57,6 +57,12 @@ pub type Book {
       grant.reports.size == ((old @grants).get(id)?.reports.size else 0)
     }
   }
+  // Only two things close a grant, and the page asks before each.
+  claim every method except [send_report, revise_grant, replace_with] {
+    every id, grant in @grants {
+      if grant.is_closed() { (old @grants).get(id) == grant }
+    }
+  }
   // An act of help is never entered a second time, lost or rewritten by the way.
   claim every method except [log, replace_with] {
     every id, _ in @entries { (old @entries).has(id) }

@@ -144,3 +144,20 @@ test "ending a grant on its last report's day says that this makes the report fi
   tab.click("Close the grant")
   expect tab.texts(css(".grant h2 .badge")) == ["89 days left", "Final report sent"]
 }
+
+test "no last day closes a grant without a yes, and no other is asked about" {
+  day = each("2027-01-30", "2027-01-31", "2027-02-01", "2027-04-28")
+  tab = end_harbor_trust_on(day)
+  expect saved_book(tab)?.grants.get(harbor)?.is_closed() == false
+  expect tab.is_visible("Close the grant") == (day == "2027-01-31")
+  if day != "2027-01-31" { return }
+  tab.click("Keep it open")
+  expect saved_book(tab)?.grants.get(harbor)?.is_closed() == false
+
+  // Once it's closed, there's nothing more to ask.
+  tab.click("Save grant")
+  tab.click("Close the grant")
+  tab.click("Edit Harbor Trust")
+  tab.click("Save grant")
+  expect tab.count(css("dialog")) == 0
+}
