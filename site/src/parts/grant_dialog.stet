@@ -92,6 +92,27 @@ fn Form.area_names(self, book: Book) -> List<Text> {
 
 fn terms_of(book: Book, id: GrantId?) -> Terms? { book.grants.get(try id)?.terms }
 
+// Terms that end on the latest report's last day close the grant. Returns whether to go ahead.
+fn confirm_if_closing(id: GrantId, take terms: Terms) -> Bool {
+  var trial = copy store.book
+  trial.revise_grant(id, terms) catch _ { return true }
+  if store.book.grants[id].is_closed() or not trial.grants[id].is_closed() { return true }
+
+  late = store.book.claimed(id, terms.end).count(it => not it.is_reported() and terms.covers(it.help))
+  loses = if late == 0 {
+    ""
+  } else {
+    " It will lose {late.with_noun("entry", "entries")} from its dates that {if late == 1 { "hasn't" } else { "haven't" }} been reported."
+  }
+
+  await dialog.confirm(
+    "Treat report {trial.grants[id].reports.size} as the final one?",
+    detail: "It already runs to that day, so the grant will close without another report.{loses}",
+    accept: "Close the grant",
+    decline: "Keep it open",
+  )
+}
+
 // With no id, this adds a grant.
 pub view GrantDialog(id: GrantId?, on.close) {
   var opened = terms_of(store.book, id)
@@ -107,6 +128,7 @@ pub view GrantDialog(id: GrantId?, on.close) {
       return
     }
 
+    if id is some(grant) and not await confirm_if_closing(grant, terms) { return }
     (edited, seen) = (id, @opened)
     @problem = store.attempt("Saved {terms.name}.", book => {
       if terms_of(book, edited) != seen { fail Refusal.overtaken }
@@ -117,7 +139,7 @@ pub view GrantDialog(id: GrantId?, on.close) {
       }
     })
 
-    if @problem is none { on.close() }
+    if @problem is none { await on.close() }
   }
 
   fn remove(grant: GrantId) {
@@ -127,7 +149,7 @@ pub view GrantDialog(id: GrantId?, on.close) {
   }
 
   <dialog.AlertDialog class="roomy" aria-label={@title} on.close={on.close()}>
-    <form on.submit={save()}>
+    <form on.submit={await save()}>
       <h2>{@title}</h2>
       <label>"Funder or grant" <input value={edit @fields.name} autofocus/></label>
       <div class="fields">
