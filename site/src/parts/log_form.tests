@@ -119,3 +119,16 @@ test "help that's logged late doesn't claim to add a household that's counted al
   tab.click("Visit")
   expect tab.texts(css(".counted")) == ["County Fund Counts here, for a household already counted"]
 }
+
+test "deleting somebody else's entry doesn't bring back a household's old area" {
+  tab = open_small("/")
+  log_help(tab, "Mrs B")
+  tab.click("Visit")
+  log_help(tab, "Mrs B", area: "Mill")
+  tab.click("Log")
+  tab.click("Visit for Twins, Feb 10, 2027")
+  tab.click("Delete")
+  tab.click("Today")
+  tab.type("Household", "Mrs B")
+  expect tab.value("Area") == "Mill"
+}
