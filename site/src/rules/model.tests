@@ -225,6 +225,12 @@ fn expect_households_listed(book: Book) {
     expect household.parcels == own.count(help => help.kind == :parcel)
     expect household.first_helped == own.map(help => help.day).min()
     expect household.last_helped == own.map(help => help.day).max()
+
+    last_day = book.entries.filter(
+      (_, it) => nicknames.has(it.help.nickname) and it.help.day == household.last_helped
+    )
+    expect last_day.keys().max_by(it => Int(it)).map(it => Text(last_day[it].help.area))
+      == household.area
   }
 }
 
