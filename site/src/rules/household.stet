@@ -1,7 +1,7 @@
 // What the log knows of each household, gathered from the entries under all of its nicknames.
 import time { Date }
 import ./book { Book }
-import ./help { NicknameId }
+import ./help { Help, NicknameId }
 
 pub data Household {
   id: NicknameId,
@@ -19,15 +19,15 @@ pub data Household {
 // A household with no entries is left out.
 pub fn all_households(book: Book) -> Map<NicknameId, Household> {
   var found = Map<NicknameId, Household>()
-  for _, entry in book.entries {
-    (id, day, area) = (book.household_of(entry.help.nickname), entry.help.day, entry.help.area)
+  for entry in reverse book.entries_newest_first() {
+    Help { nickname, day, area, kind, .. } = book.entries[entry].help
+    id = book.household_of(nickname)
     edit household = found.get_or_insert_by(id, () => {
       Household { id, name: book.nicknames[id].name, area, first_helped: day, last_helped: day }
     })
 
-    if day < household.first_helped { household.first_helped = day }
-    if day >= household.last_helped { (household.last_helped, household.area) = (day, area) }
-    match entry.help.kind {
+    (household.last_helped, household.area) = (day, area)
+    match kind {
       :visit => household.visits += 1
       :parcel => household.parcels += 1
     }
