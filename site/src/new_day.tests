@@ -1,0 +1,31 @@
+// A page that's open when the date changes.
+import test_tabs { BrowserTab, css, wait }
+import ./kitchen { log_help, open_small }
+
+with test_tabs
+
+// As when a laptop wakes, it's March 2 and none of the page's timers has run since March 1.
+fn just_woken() -> BrowserTab {
+  tab = open_small("/")
+  wait(14h + 59m + 10s)
+  tab.reload()
+  tab.focus("Household")
+  wait(55s)
+  expect tab.texts(css("hgroup p")) == ["Monday, March 1, 2027"]
+  tab
+}
+
+test "help that's logged as a laptop wakes has the new day's date" {
+  tab = just_woken()
+  log_help(tab, "Mrs B")
+  expect tab.texts(css(".latest li"))[0] == "Mrs B Food parcel, Mar 2 Harbor Trust"
+}
+
+test "midnight doesn't change the day of an entry that's half filled in" {
+  tab = open_small("/")
+  wait(14h + 55m)
+  tab.type("Day", "2027-02-26")
+  tab.type("Household", "Mrs B")
+  wait(10m)
+  expect tab.value("Day") == "2027-02-26"
+}
