@@ -29,3 +29,27 @@ test "midnight doesn't change the day of an entry that's half filled in" {
   wait(10m)
   expect tab.value("Day") == "2027-02-26"
 }
+
+test "whatever is done first after a sleep, the page knows the date" {
+  tab = just_woken()
+  match each(0..3) {
+    0 => tab.click("Visit")
+    1 => tab.press("m")
+    else => {
+      tab.hide()
+      tab.show()
+    }
+  }
+
+  expect tab.texts(css("hgroup p")) == ["Tuesday, March 2, 2027"]
+  expect tab.value("Day") == "2027-03-02"
+}
+
+test "a new day changes the form's day just if no entry has been begun" {
+  (day, nickname) = (each("2027-02-26", "2027-03-01"), each("", "Mrs B"))
+  tab = open_small("/")
+  tab.type("Day", day)
+  tab.type("Household", nickname)
+  wait(16h)
+  expect tab.value("Day") == if nickname == "" { "2027-03-02" } else { day }
+}
