@@ -57,6 +57,14 @@ task follow_the_date {
   }
 }
 
+// A timer doesn't run while a laptop sleeps, so the date is also read at any sign of life.
+task catch_up_with_the_date {
+  loop {
+    await Window.wait_for(["visibilitychange", "focus", "click", "keydown"])
+    @today = local_today()
+  }
+}
+
 task share_out_each_day {
   restart on @today
 

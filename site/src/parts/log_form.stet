@@ -29,7 +29,8 @@ pub view LogForm() {
   task move_to_the_new_day {
     restart on store.today
 
-    @fields.day = store.today
+    // An entry that has been begun keeps its day, which the button then names.
+    if @fields.nickname.is_blank() { @fields.day = store.today }
   }
 
   fn submit() {
