@@ -1,6 +1,11 @@
 // A page that's open when the date changes.
+import json
 import test_tabs { BrowserTab, css, wait }
-import ./kitchen { log_help, open_small }
+import ./kitchen { log_help, open_small, small_book }
+import ./rules/book { Book }
+import ./rules/fixtures { date }
+import ./rules/saved { Saved }
+import ./rules/terms { Targets, Terms }
 
 with test_tabs
 
@@ -52,4 +57,23 @@ test "a new day changes the form's day just if no entry has been begun" {
   tab.type("Household", nickname)
   wait(16h)
   expect tab.value("Day") == if nickname == "" { "2027-03-02" } else { day }
+}
+
+// Its entries are where they were before a grant began finishing.
+fn stale_book() -> Book {
+  var book = small_book()
+  _ = book.add_grant(Terms {
+    name: "Finishing",
+    start: date("2027-01-01"),
+    end: date("2027-03-10"),
+    targets: Targets { parcels: 3 },
+  })
+
+  book
+}
+
+test "a log that comes back after a crash is shared out before a report is drafted" {
+  tab = open_small("/reports/1/next")
+  tab.store(:unsent, "help-log", json.encode(Saved { book: stale_book() }))
+  expect tab.texts(css(".sheet tr"))[4] == "Food parcels 0 0 8"
 }
