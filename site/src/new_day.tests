@@ -1,10 +1,11 @@
 // A page that's open when the date changes.
 import json
-import test_tabs { BrowserTab, css, wait }
-import ./kitchen { log_help, open_small, small_book }
+import test_tabs { BrowserTab, css, open_tab, wait }
+import ./kitchen { log_help, open_small, saved_book, small_book }
 import ./rules/book { Book }
 import ./rules/fixtures { date }
 import ./rules/saved { Saved }
+import ./rules/sharing { share_out }
 import ./rules/terms { Targets, Terms }
 
 with test_tabs
@@ -76,4 +77,21 @@ test "a log that comes back after a crash is shared out before a report is draft
   tab = open_small("/reports/1/next")
   tab.store(:unsent, "help-log", json.encode(Saved { book: stale_book() }))
   expect tab.texts(css(".sheet tr"))[4] == "Food parcels 0 0 8"
+}
+
+test "however a log arrives, two open tabs leave it shared out for today" {
+  (tab, text) = (just_woken(), json.encode(Saved { book: stale_book() }))
+  other = open_tab("/")
+  match each(0..3) {
+    0 => tab.store(:unsent, "help-log", text)
+    1 => other.store(:unsent, "help-log", text)
+    else => {
+      other.store(:unsent, "help-log", text, is_heard: false)
+      other.reload()
+    }
+  }
+
+  var expected = stale_book()
+  expect share_out(edit expected, date("2027-03-02")) > 0
+  expect saved_book(tab) == expected
 }
