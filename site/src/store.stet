@@ -26,7 +26,13 @@ const replaced_key = "help-log.replaced"
 pub data Change { before: Book, after: Book, shifted: Int }
 
 // This area outlasts a browser that crashes.
-live slot = storage.slot(storage_key, Saved { book: Book() }, area: :unsent, shows_notice: false)
+live slot = storage.slot(
+  storage_key,
+  Saved { book: Book() },
+  area: :unsent,
+  shows_notice: false,
+  on.outside_change: share_out_for_today(),
+)
 
 live set_aside_slot = storage.slot(unread_key, Text(""), from_text: as_it_is, area: :unsent)
 
@@ -41,6 +47,7 @@ pub live likely_pairs = likely_duplicates(@households.values())
 pub live is_example = @slot.value.is_example
 pub live backed_up_on = @slot.value.backed_up_on
 pub live is_unreadable = @slot.is_unreadable
+
 // A log that couldn't be read, and that another has since replaced.
 pub live set_aside = @set_aside_slot.found
 pub live has_save_failed = @slot.has_failed
@@ -68,6 +75,13 @@ task catch_up_with_the_date {
 task share_out_each_day {
   restart on @today
 
+  share_out_for_today()
+}
+
+// A log that comes back after a crash was shared out on an earlier day. The date is read afresh, or
+// two tabs that disagreed about it would keep taking back each other's shifts.
+fn share_out_for_today() {
+  @today = local_today()
   var trial = copy @book
   if share_out(edit trial, @today) > 0 {
     _ = change(_ => {}) catch _ {}
