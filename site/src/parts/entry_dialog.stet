@@ -110,7 +110,10 @@ view Correction(id: EntryId, entry: Entry, on.close) {
     if not filled.is_same_act(entry.help) and not await filled.confirm_if_repeated() { return }
     (edited, seen, chosen, today) = (id, @opened, @placing, store.today)
     @problem = store.attempt("Saved the entry.", book => {
-      if book.entries.get(edited) is some(now) and form_of(book, now) != seen { fail Refusal.overtaken }
+      if book.entries.get(edited) is some(now) and form_of(book, now) != seen {
+        fail Refusal.overtaken
+      }
+
       correct(edit book, edited, filled, chosen, today)
     })
 

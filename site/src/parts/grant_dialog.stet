@@ -98,7 +98,8 @@ fn confirm_if_closing(id: GrantId, take terms: Terms) -> Bool {
   trial.revise_grant(id, terms) catch _ { return true }
   if store.book.grants[id].is_closed() or not trial.grants[id].is_closed() { return true }
 
-  late = store.book.claimed(id, terms.end).count(it => not it.is_reported() and terms.covers(it.help))
+  late =
+    store.book.claimed(id, terms.end).count(it => not it.is_reported() and terms.covers(it.help))
   loses = if late == 0 {
     ""
   } else {

@@ -26,7 +26,14 @@ pub data HelpForm {
 }
 
 // A form that has been filled in properly.
-pub data Filled { nickname: Name, kind: Kind, area: Name, day: Date, note: Text, was_helped_before: Bool }
+pub data Filled {
+  nickname: Name,
+  kind: Kind,
+  area: Name,
+  day: Date,
+  note: Text,
+  was_helped_before: Bool,
+}
 
 pub fn HelpForm.household(self) -> Household? {
   store.households.get(store.book.household_of(try store.book.find_nickname(@nickname)))
@@ -41,7 +48,14 @@ pub fn HelpForm.filled(self) -> Filled {
     else fail Mistake { message: "Say which area they live in." }
   day = @day else fail Mistake { message: "Give the day of the help." }
   if day > store.today { fail Mistake { message: words.refusal(:in_the_future) } }
-  Filled { nickname, kind: @kind, area, day, note: @note.trim(), was_helped_before: @was_helped_before }
+  Filled {
+    nickname,
+    kind: @kind,
+    area,
+    day,
+    note: @note.trim(),
+    was_helped_before: @was_helped_before,
+  }
 }
 
 // Adds the nickname to the book if it's a new one.

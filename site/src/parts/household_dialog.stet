@@ -98,7 +98,9 @@ pub view HouseholdDialog(household: Household, on.merge: NicknameId, on.close) {
           "Merge…"
         </button>
       </div>
-      if @has_changes { <p class="muted">"Save your changes before you merge or separate."</p> }
+      if @has_changes {
+        <p class="muted">"Save your changes before you merge or separate."</p>
+      }
       if @problem is some(message) { <p class="problem" role="alert">{message}</p> }
       <footer>
         <button type="button" on.click={on.close()}>"Cancel"</button>
