@@ -84,7 +84,11 @@ view Backup() at "/backup" in Layout {
         }
         " The file has your nicknames and notes in it, so keep it somewhere private."
       </p>
-      <button class="primary" disabled={store.is_unreadable} on.click={store.download_backup()}>
+      <button
+        class="primary"
+        disabled={store.is_unreadable and store.book.is_empty()}
+        on.click={store.download_backup()}
+      >
         <Icon name={icons.download}/>"Download a backup"
       </button>
     </div>

@@ -213,3 +213,12 @@ test "erasing leaves no nickname under any key" {
 fn keys_with(tab: BrowserTab, text: Str) -> List<Text> {
   tab.stored_keys(:unsent).filter(key => (tab.stored(:unsent, key) else "").contains(text))
 }
+
+test "work that couldn't be saved over an unreadable log can still be backed up" {
+  tab = open_damaged()
+  tab.set_storage_full(true)
+  replace_log(tab, :grant)
+  tab.click("Backup")
+  tab.click("Download a backup")
+  expect tab.downloads()[0].text().contains("Rotary Club")
+}
