@@ -14,6 +14,23 @@ It's written in Stet, whose pages are experimental. It has been tried only in Ch
 
 Serve it at the top of a site, from a host that answers other paths, such as /log, with index.html.
 
+## Questions for the owner
+
+Each of these could give a funder a wrong figure. The brief doesn't settle them.
+
+1. **Should sending a report call for a backup?** The page asks for one only every 30 days. If the
+   browser's data is lost, or the log can't be read, an older backup is restored without the report,
+   and its entries can be claimed again. The page could ask for a backup after each report.
+2. **Should a report be held back when the browser couldn't save it?** The page warns that the save
+   failed, but still offers the report, and a reload then unlocks its entries. It could withhold the
+   report until there's a backup.
+3. **What if the log begins partway through a grant?** "We helped them before this log began" makes
+   a household returning for every grant, even if that first help came after a grant started. For
+   now, log the earlier help with its own day. The form could ask when they were first helped.
+4. **Should "St John's" and "St John’s" be one area?** Only capitals and spaces are ignored, so help
+   in the one isn't eligible for a grant in the other, as the form says. Punctuation and accents
+   could be ignored too.
+
 ## Using it
 
 Add your first grant, or choose **Look around an example**.
@@ -26,6 +43,10 @@ Add your first grant, or choose **Look around an example**.
 - **Reports** drafts each report. Marking one as sent locks it, and only then can it be copied or
   downloaded, so that what the funder gets is what was locked.
 - **Backup** downloads the log or restores it. Clearing the browser's data erases the only other copy.
+
+If the saved log can't be read, the page starts empty and offers the damaged text to download. It goes
+on offering it after another log takes its place, until it's discarded or erased. Only the latest
+such text is kept.
 
 ## A grant's last days
 
@@ -42,7 +63,8 @@ report is sent.
   grant's unreported entries can still shift to another, and be locked by that one's report.
 
 Once its final report is sent, a grant reads "Final report sent", and each target is "Met" or "Missed
-by N", with nothing due. Extending the grant brings its pace back.
+by N", with nothing due. Extending the grant brings its pace back. Moving its last day back to its
+latest report's makes that report the final one, though its title stays. The page asks first.
 
 ## Where the brief was silent
 
@@ -63,6 +85,8 @@ These are my readings, and the first two are worth checking with a funder.
   then from targets that are met to those that aren't. They don't shift just to even things out.
 - **Help that's logged late** goes in the next report, which says so. A grant takes nothing more
   after its final report, unless it's extended.
+- **A form that's left open** isn't saved if another tab has changed what it shows. At midnight, the
+  form for logging moves to the new day, unless an entry has been begun.
 - **Sending can't be undone.** A backup that lacks a sent report is refused until the log is erased.
 
 ## The rules, and how each is kept
@@ -76,19 +100,21 @@ return, and stops where a value reaches a form or a screen.
 - *No act of help is claimed under two grants.* An entry has room for only one, a grant's totals
   count just its own entries, and logging adds just one. Nothing else adds any, though Undo and
   restoring bring back an earlier book. If one act is logged twice, that's two entries. The page
-  questions a repeat on the same day, which is only tested.
+  questions a repeat on the same day, when logging or correcting, which is only tested.
 - *No entry is under a grant for which it's ineligible,* by its day, area or kind, after any change
   to the entry or the grant. An area that's typed takes a spelling that's in use, if one matches.
 - *A household counts once per grant period,* however many entries and nicknames it has, and counts
-  as new only as defined above, from that grant's own first day. A report adds a household only if
-  the grant's earlier reports had no entry under any of its nicknames.
+  as new only if it has no entry before that grant's first day, and isn't marked as helped before
+  the log. A report adds a household only if the grant's earlier reports had no entry under any of
+  its nicknames.
 - *Entries in a sent report are never reassigned.* Sending locks every entry that the report
   counted, and no other. No method of the book then moves, changes or removes one, or alters the
   report, and that includes the one behind Undo. A grant's latest report has just as many visits and
   parcels as are locked to it, and a closed grant holds nothing unreported.
 - Restoring is refused exactly when it would lose a real report or make it part of the example.
-  Opening the example and clearing it leave a real log alone. Erasing the log throws it all away,
-  and the example's own reports aren't protected.
+  Opening the example and clearing it leave a real log alone. Nothing protects a report from
+  erasing, from losing the browser's data or from a save that fails, and the example's aren't
+  protected at all.
 
 **Proved: the rest**
 
@@ -110,9 +136,11 @@ return, and stops where a value reaches a form or a screen.
   whole unit below its line, and the weekly rate that's worked out for it is enough.
 - Once a grant's final report is sent, each promise is met or missed, and no weekly rate is worked
   out for it. Before that, none is missed while a day is left. The words for these are only tested.
-- No screen sends a report, erases the log or clears the example without a yes to a question, and
-  only `store.save` and `store.erase` write to the browser's storage. This rests on Stet's
-  experimental model of a page. That it's the right question is only tested.
+- Only sending a report or changing a grant's terms closes it, apart from Undo and restoring. That
+  the page asks before such a change of terms is only tested.
+- No screen sends a report, erases the log, discards a damaged one or clears the example without a
+  yes to a question. Only `store.save`, erasing and discarding write to the browser's storage. This
+  rests on Stet's experimental model of a page. That it's the right question is only tested.
 
 **Checked at run time**
 
@@ -125,16 +153,18 @@ return, and stops where a value reaches a form or a screen.
 **Only tested**
 
 - That sharing out is any good, and that it ends. On generated histories, no entry is left where a
-  move would help one promise and harm none, and a second run moves nothing. No finishing grant is
-  short of a target while a later one holds a free entry that would bring it nearer, or that would
-  free one from a third grant. Sharing out tries single moves and pairs, so it may miss the best
-  arrangement.
+  move would help one promise and harm none, and a second run moves nothing. On small generated
+  books, no two moves would do so either. No finishing grant is short of a target while a later one
+  holds a free entry that would bring it nearer, or that would free one from a third grant. Sharing
+  out tries single moves and pairs, so it may miss the best arrangement.
 - The running totals behind the charts and sharing out, and the list of households. On the same
   histories, they're compared with plain counts.
+- That an entry is said to add a household just when it does, and that the page keeps up with the
+  date.
 - When a grant's schedule makes a report due.
 - Which spellings count as the same nickname or area, and guessing duplicates.
-- That each form hands the book what was typed, and that Undo and restoring ask or refuse when they
-  should.
+- That each form hands the book what was typed, that Undo and restoring ask or refuse when they
+  should, and that erasing leaves nothing behind.
 - All that's drawn, copied or downloaded, and saving and two tabs at once. The page tests read
   figures back from a small log that was worked out by hand. One uses a log of 5,400 entries.
 
