@@ -60,3 +60,23 @@ pub fn log_help(tab: BrowserTab, nickname: Str, area: Str? = none) {
   if area is some(name) { tab.type("Area", name) }
   tab.click(css(".log-form > button"))
 }
+
+// Marks the draft that's open as sent.
+pub fn lock(tab: BrowserTab) {
+  tab.click("Mark as sent")
+  tab.click("Lock the report")
+}
+
+pub fn download(tab: BrowserTab) -> Text {
+  tab.visit("/backup")
+  tab.click("Download a backup")
+  tab.downloads().last()?.text() else ""
+}
+
+pub fn choose_file(tab: BrowserTab, text: Str) {
+  tab.visit("/backup")
+  tab.add_file("backup.json", "application/json", text.bytes)
+  tab.type(css("input[type=file]"), "backup.json")
+}
+
+pub fn summary(tab: BrowserTab) -> List<Text> { tab.texts(css(".contents")) }

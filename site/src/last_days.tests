@@ -1,42 +1,9 @@
 // A grant's last days, as the page shows them. A test's clock starts on March 1, 2027.
 import test_tabs { BrowserTab, css, wait }
-import ./kitchen { open_with }
-import ./rules/book { Book }
-import ./rules/fixtures { date, give }
-import ./rules/sharing { share_out }
-import ./rules/terms { Targets, Terms }
+import ./parish { add_county, add_grant, homes, open_parish, parish_draft, send_draft }
+import ./rules/terms { Targets }
 
 with test_tabs
-
-const parish_draft = "/reports/1/next"
-
-fn homes(count: Int) -> List<Text> { List.filled_by(count, number => "Home {number + 1}") }
-
-// Parish is the only grant, and holds a parcel a day from February 11, one for each of the names.
-fn open_parish(
-  end: Str,
-  names: List<Text> = homes(10),
-  targets: Targets = Targets { parcels: 10 },
-) -> BrowserTab {
-  var book = Book()
-  start = date("2026-09-02")
-  _ = book.add_grant(Terms { name: "Parish", start, end: date(end), targets, schedule: :at_end })
-  for index, name in names { _ = give(edit book, "2027-02-{11 + index}", name) }
-  share_out(edit book, date("2027-03-01"))
-  open_with(book, "/grants")
-}
-
-fn add_grant(tab: BrowserTab, name: Str, start: Str, end: Str, parcels: Int) {
-  tab.click("Add a grant")
-  tab.type("Funder or grant", name)
-  tab.type("First day", start)
-  tab.type("Last day", end)
-  tab.type("Food parcels promised", "{parcels}")
-  tab.type(css("dialog select"), "Monthly")
-  tab.click("Save grant")
-}
-
-fn add_county(tab: BrowserTab) { add_grant(tab, "County", "2027-02-01", "2028-01-31", 52) }
 
 // Each promise's count on the Grants screen, as in "9 of 10", with the first to end first.
 fn counts(tab: BrowserTab) -> List<Text> {
@@ -44,13 +11,6 @@ fn counts(tab: BrowserTab) -> List<Text> {
 }
 
 fn statuses(tab: BrowserTab) -> List<Text> { tab.texts(css(".promise .badge")) }
-
-// Sends the draft that's open, and returns its row for parcels.
-fn send_draft(tab: BrowserTab) -> Text {
-  tab.click("Mark as sent")
-  tab.click("Lock the report")
-  tab.texts(css(".sheet tr", showing: "Food parcels"))[0]
-}
 
 test "a promise that's kept on its last day is in the final report whole" {
   tab = open_parish("2027-03-01")

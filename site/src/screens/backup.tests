@@ -1,26 +1,14 @@
 import json
 import test_tabs { BrowserTab, css, open_tab, role, wait }
-import ../kitchen { log_help, open_small, open_with, problems, small_book }
+import ../kitchen {
+  choose_file, download, log_help, open_small, open_with, problems, small_book, summary,
+}
 import ../rules/book { Book }
 import ../rules/fixtures { date, year_grant }
 import ../rules/saved { Saved }
 import ../rules/terms { Targets, Terms }
 
 with test_tabs
-
-fn download(tab: BrowserTab) -> Text {
-  tab.visit("/backup")
-  tab.click("Download a backup")
-  tab.downloads().last()?.text() else ""
-}
-
-fn choose_file(tab: BrowserTab, text: Str) {
-  tab.visit("/backup")
-  tab.add_file("backup.json", "application/json", text.bytes)
-  tab.type(css("input[type=file]"), "backup.json")
-}
-
-fn summary(tab: BrowserTab) -> List<Text> { tab.texts(css(".contents")) }
 
 test "a backup brings the whole log to another browser" {
   backup = download(open_small("/"))

@@ -1,6 +1,6 @@
 import csv
 import test_tabs { BrowserTab, css, open_tab, role }
-import ../kitchen { log_help, open_small, open_with, problems, small_book }
+import ../kitchen { lock, log_help, open_small, open_with, problems, small_book }
 import ../rules/fixtures { send_through }
 
 with test_tabs
@@ -8,11 +8,6 @@ with test_tabs
 const harbor_draft = "/reports/1/next"
 
 fn totals(tab: BrowserTab) -> List<Text> { tab.texts(css(".sheet tr")) }
-
-fn lock(tab: BrowserTab) {
-  tab.click("Mark as sent")
-  tab.click("Lock the report")
-}
 
 test "a draft covers the first period, and follows the day that's chosen" {
   tab = open_small(harbor_draft)
