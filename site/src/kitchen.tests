@@ -68,13 +68,13 @@ pub fn lock(tab: BrowserTab) {
 }
 
 pub fn download(tab: BrowserTab) -> Text {
-  tab.visit("/backup")
+  tab.click("Backup")
   tab.click("Download a backup")
   tab.downloads().last()?.text() else ""
 }
 
 pub fn choose_file(tab: BrowserTab, text: Str) {
-  tab.visit("/backup")
+  tab.click("Backup")
   tab.add_file("backup.json", "application/json", text.bytes)
   tab.type(css("input[type=file]"), "backup.json")
 }
