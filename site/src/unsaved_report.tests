@@ -1,7 +1,11 @@
 // Locking a report while the browser can't save.
-import test_tabs { BrowserTab, css }
-import ./kitchen { download, lock }
+import json
+import test_tabs { BrowserTab, css, open_tab, role }
+import ./kitchen { choose_file, download, lock, log_help, open_small, small_book }
 import ./parish { add_county, open_parish, parish_draft }
+import ./rules/fixtures { date }
+import ./rules/help { GrantId }
+import ./rules/saved { Saved }
 
 with test_tabs
 
@@ -47,4 +51,83 @@ test "a report is offered once another try saves it, and then it stays locked" {
   tab.click("Reports")
   tab.click("Prepare the report to County")
   expect tab.texts(css(".sheet tr", showing: "Food parcels")) == ["Food parcels 0 0 52"]
+}
+
+// It has the report that the page would draft first for Harbor Trust.
+fn backup_with_a_report() -> Text {
+  var book = small_book()
+  draft = book.draft_report(GrantId(1), date("2027-01-31"), date("2027-03-01")) catch _ {
+    panic("no draft")
+  }
+
+  book.send_report(GrantId(1), draft) catch _ { panic("the report was refused") }
+  json.encode(Saved { book })
+}
+
+type Deed = lock_harbor | lock_county | restore | try_again | log | back_up | reload
+data Step { deed: Deed, is_full: Bool, is_in_other_tab: Bool }
+
+fn click_if_there(tab: BrowserTab, label: Str) {
+  if tab.count(role(:button, label)) == 1 { tab.click(label) }
+}
+
+fn lock_next(tab: BrowserTab, funder: Str) {
+  tab.click("Reports")
+  if not tab.is_visible("Prepare the report to {funder}") { return }
+  tab.click("Prepare the report to {funder}")
+  lock(tab)
+}
+
+fn carry_out(tab: BrowserTab, deed: Deed) {
+  match deed {
+    :lock_harbor => lock_next(tab, "Harbor Trust")
+    :lock_county => lock_next(tab, "County Fund")
+    :restore => {
+      choose_file(tab, backup_with_a_report())
+      tab.click("Replace it")
+    }
+    :try_again => click_if_there(tab, "Try saving again")
+    :log => {
+      tab.click("Today")
+      log_help(tab, "Mrs B")
+      click_if_there(tab, "Log another")
+    }
+    :back_up => _ = download(tab)
+    :reload => tab.reload()
+  }
+}
+
+// The reports that the tab lists as sent, and the entries that it shows as locked.
+fn shown_as_sent(tab: BrowserTab) -> List<Text> {
+  tab.click("Reports")
+  reports = tab.texts(css(".trail .sent"))
+  tab.click("Log")
+  reports + tab.texts(css("tbody tr", showing: "In report"))
+}
+
+test "whatever fails to be saved, what a tab shows as sent stays sent, there and after a reload" (
+  steps: [Step; 6],
+) {
+  set_time_limit(120s)
+  (tabs, fresh) = ([open_small("/"), open_tab("/")], open_tab("/"))
+  var seen = [List<Text>(), List<Text>()]
+  for step in steps {
+    index = if step.is_in_other_tab { 1 } else { 0 }
+    tabs[index].set_storage_full(step.is_full)
+    carry_out(tabs[index], step.deed)
+    shown = shown_as_sent(tabs[index])
+    expect seen[index].all(it => shown.has(it))
+    seen[index] = shown
+
+    fresh.reload()
+    kept = shown_as_sent(fresh)
+    expect (seen[0] + seen[1]).all(it => kept.has(it))
+  }
+}
+
+test "a backup's reports aren't shown as sent until they're saved here" {
+  tab = open_tab("/")
+  tab.set_storage_full(true)
+  choose_file(tab, backup_with_a_report())
+  expect shown_as_sent(tab).is_empty()
 }
