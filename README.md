@@ -21,13 +21,10 @@ Each of these could give a funder a wrong figure. The brief doesn't settle them.
 1. **Should sending a report call for a backup?** The page asks for one only every 30 days. If the
    browser's data is lost, or the log can't be read, an older backup is restored without the report,
    and its entries can be claimed again. The page could ask for a backup after each report.
-2. **Should a report be held back when the browser couldn't save it?** The page warns that the save
-   failed, but still offers the report, and a reload then unlocks its entries. It could withhold the
-   report until there's a backup.
-3. **What if the log begins partway through a grant?** "We helped them before this log began" makes
+2. **What if the log begins partway through a grant?** "We helped them before this log began" makes
    a household returning for every grant, even if that first help came after a grant started. For
    now, log the earlier help with its own day. The form could ask when they were first helped.
-4. **Should "St John's" and "St John’s" be one area?** Only capitals and spaces are ignored, so help
+3. **Should "St John's" and "St John’s" be one area?** Only capitals and spaces are ignored, so help
    in the one isn't eligible for a grant in the other, as the form says. Punctuation and accents
    could be ignored too.
 
@@ -47,6 +44,14 @@ Add your first grant, or choose **Look around an example**.
 If the saved log can't be read, the page starts empty and offers the damaged text to download. It goes
 on offering it after another log takes its place, until it's discarded or erased. Only the latest
 such text is kept.
+
+## Keeping a sent report locked
+
+**A report is sent only once its lock is saved.** If the browser can't save it, it stays a draft on
+every screen and in any backup. The page says why, and offers to try again until it's reloaded. If
+the figures have changed by then, the draft has to be looked over again. Reports that were saved
+earlier stay available. In the same way, a backup that brings a sent report is restored only if it can
+be saved. The example opens even if it can't be saved, since its reports are made up.
 
 ## A grant's last days
 
@@ -113,8 +118,7 @@ return, and stops where a value reaches a form or a screen.
   parcels as are locked to it, and a closed grant holds nothing unreported.
 - Restoring is refused exactly when it would lose a real report or make it part of the example.
   Opening the example and clearing it leave a real log alone. Nothing protects a report from
-  erasing, from losing the browser's data or from a save that fails, and the example's aren't
-  protected at all.
+  erasing or from losing the browser's data, and the example's aren't protected at all.
 
 **Proved: the rest**
 
@@ -149,6 +153,8 @@ return, and stops where a value reaches a form or a screen.
   edited to be consistent. A log that can't be read counts as empty, so any backup can replace it.
 - Each save but erasing is refused if it would lose a real report, or change one or its entries.
   That covers code that puts another book in the place of this one, which the book's claims don't.
+- A change that brings a sent report is taken back if the browser can't save it. It's proved that no
+  change to a real log can bring one unnoticed. Taking it back is only tested.
 
 **Only tested**
 

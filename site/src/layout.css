@@ -1,3 +1,7 @@
+.notices { display: grid; gap: 0.6rem }
+.notices:empty { display: none }
+.notices > :global(p) { margin: 0 }
+
 .example {
   display: flex;
   align-items: center;
@@ -11,5 +15,5 @@
 .example button { flex: none }
 
 @media print {
-  .shell > header, .example button, .set-aside { display: none }
+  .shell > header, .example button, .notices { display: none }
 }

@@ -3,6 +3,7 @@ import icons { Icon }
 import router
 import widgets/dialog
 import widgets/toasts
+import ./parts/locking { UnsavedReport }
 import ./store
 
 pub view Layout(children: view()) {
@@ -21,7 +22,7 @@ pub view Layout(children: view()) {
       <a class="button ghost" href="/backup"><Icon name={icons.archive}/>"Backup"</a>
     </header>
     <main class="flow">
-      <StorageProblems/>
+      <div class="notices"><UnsavedReport/><StorageProblems/></div>
       if store.is_example { <ExampleBanner/> }
       children()
     </main>
@@ -66,7 +67,7 @@ view SetAside() {
     }
   }
 
-  <p class="alert warning set-aside">
+  <p class="alert warning">
     <span>
       "An earlier log couldn't be read, and may have entries or sent reports that this one lacks. "
       <button class="link" on.click={store.download_set_aside()}>"Download it as it is"</button>

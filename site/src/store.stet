@@ -12,7 +12,7 @@ import ./rules/help { GrantId, NicknameId }
 import ./rules/household { all_households }
 import ./rules/likeness { likely_duplicates }
 import ./rules/report { Report }
-import ./rules/saved { Saved }
+import ./rules/saved { Saved, gains_a_report }
 import ./rules/sharing { share_out }
 import ./words
 
@@ -92,7 +92,19 @@ fn share_out_for_today() {
 fn save<R: Owned>(make_change: pure fn(edit Saved) -> R fails Refusal) -> R {
   claim if succeeds { Saved.change_safely called }
 
-  @slot.change(saved => saved.change_safely(make_change))
+  (was, answer) = @slot.change(saved => {
+    before = copy saved
+    (before, saved.change_safely(make_change))
+  })
+
+  // The slot keeps a change that it couldn't save. That mustn't be a sent report, which a reload
+  // would unlock. This doesn't use `set`, which would write over another tab's work.
+  if @slot.has_failed and gains_a_report(was, @slot.value) {
+    @slot.change(saved => saved = copy was)
+    fail Refusal.not_saved
+  }
+
+  answer
 }
 
 pub fn change(make_change: pure fn(edit Book) fails Refusal) -> Change {

@@ -1,7 +1,8 @@
 // Locking a report while the browser can't save.
 import json
+import random
 import test_tabs { BrowserTab, css, open_tab, role }
-import ./kitchen { choose_file, download, lock, log_help, open_small, small_book }
+import ./kitchen { choose_file, download, lock, log_help, open_small, small_book, summary }
 import ./parish { add_county, open_parish, parish_draft }
 import ./rules/fixtures { date }
 import ./rules/help { GrantId }
@@ -41,6 +42,7 @@ test "a report is offered once another try saves it, and then it stays locked" {
   tab = lock_with_storage_full()
   tab.click("Try saving again")
   expect offered(tab) == 0 and says_unsaved(tab)
+  expect tab.has_text(css("main"), "That try failed too.")
   tab.set_storage_full(false)
   tab.click("Try saving again")
   expect offered(tab) == 3 and not says_unsaved(tab)
@@ -65,7 +67,6 @@ fn backup_with_a_report() -> Text {
 }
 
 type Deed = lock_harbor | lock_county | restore | try_again | log | back_up | reload
-data Step { deed: Deed, is_full: Bool, is_in_other_tab: Bool }
 
 fn click_if_there(tab: BrowserTab, label: Str) {
   if tab.count(role(:button, label)) == 1 { tab.click(label) }
@@ -105,16 +106,15 @@ fn shown_as_sent(tab: BrowserTab) -> List<Text> {
   reports + tab.texts(css("tbody tr", showing: "In report"))
 }
 
-test "whatever fails to be saved, what a tab shows as sent stays sent, there and after a reload" (
-  steps: [Step; 6],
-) {
+test "whatever fails to be saved, what a tab shows as sent stays sent, there and after a reload" {
   set_time_limit(120s)
   (tabs, fresh) = ([open_small("/"), open_tab("/")], open_tab("/"))
   var seen = [List<Text>(), List<Text>()]
-  for step in steps {
-    index = if step.is_in_other_tab { 1 } else { 0 }
-    tabs[index].set_storage_full(step.is_full)
-    carry_out(tabs[index], step.deed)
+  var rng = random.new(each(0..10))
+  for _ in 0..8 {
+    index = rng.below(2)
+    tabs[index].set_storage_full(rng.below(2) == 0)
+    carry_out(tabs[index], Deed.all[rng.below(Deed.all.size)])
     shown = shown_as_sent(tabs[index])
     expect seen[index].all(it => shown.has(it))
     seen[index] = shown
@@ -129,5 +129,74 @@ test "a backup's reports aren't shown as sent until they're saved here" {
   tab = open_tab("/")
   tab.set_storage_full(true)
   choose_file(tab, backup_with_a_report())
+  expect tab.has_text(css(".problem"), "its sent reports couldn't be saved")
   expect shown_as_sent(tab).is_empty()
+  tab.set_storage_full(false)
+  choose_file(tab, backup_with_a_report())
+  tab.reload()
+  expect shown_as_sent(tab).size == 3
+}
+
+test "a report that was saved earlier is still offered while the next can't be saved" {
+  tab = open_small("/")
+  lock_next(tab, "Harbor Trust")
+  tab.set_storage_full(true)
+  lock_next(tab, "Harbor Trust")
+  tab.click("Reports")
+  expect tab.texts(css(".trail .sent")) == ["Report 1 Jan 1, 2027 to Jan 31, 2027"]
+  tab.click("Report 1")
+  expect offered(tab) == 3
+}
+
+test "help that's logged after a failed lock is kept, and the old figures aren't sent" {
+  tab = lock_with_storage_full()
+  tab.click("Today")
+  log_help(tab, "Home 1")
+  tab.set_storage_full(false)
+  tab.click("Try saving again")
+  expect tab.is_visible("The figures have just changed, so look them over again.")
+  expect not says_unsaved(tab)
+  lock_next(tab, "Parish")
+  expect tab.texts(css(".sheet tr", showing: "Food parcels")) == ["Food parcels 11 11 10"]
+}
+
+test "a lock that's given up isn't saved along with a later change" {
+  tab = lock_with_storage_full()
+  tab.click("Leave it as a draft")
+  expect not says_unsaved(tab)
+  tab.set_storage_full(false)
+  tab.click("Today")
+  log_help(tab, "Home 1")
+  tab.reload()
+  tab.click("Backup")
+  expect summary(tab) == ["The log has 1 grant, 11 entries, and 0 sent reports."]
+}
+
+test "an unsaved report is forgotten when its log is erased" {
+  tab = lock_with_storage_full()
+  tab.click("Backup")
+  tab.click("Erase this log")
+  tab.click("Erase it")
+  expect not says_unsaved(tab)
+}
+
+test "taking back an unsaved lock doesn't write over what another tab has saved" {
+  tab = lock_with_storage_full()
+  tab.set_storage_full(false)
+  other = open_tab("/")
+  log_help(other, "Home 1")
+  tab.click("Try saving again")
+  expect offered(tab) == 0
+  other.reload()
+  other.click("Backup")
+  expect summary(other) == ["The log has 1 grant, 11 entries, and 0 sent reports."]
+}
+
+test "a failed restore leaves a log that can't be read as it was" {
+  tab = open_tab("/")
+  tab.store(:unsent, "help-log", "\{\"book\": 7")
+  tab.set_storage_full(true)
+  choose_file(tab, backup_with_a_report())
+  tab.click("Download it as it is")
+  expect tab.downloads()[0].text() == "\{\"book\": 7"
 }

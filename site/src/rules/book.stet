@@ -96,7 +96,7 @@ pub type Book {
 // Reading a book tests the claims too, so a damaged or edited file can't bring in a broken one.
 pub Book is Json
 
-// Why the book turned a change down. It's then left as it was.
+// Why a change was turned down. The book is then left as it was.
 pub type Refusal =
   | gone
   | ineligible
@@ -107,6 +107,7 @@ pub type Refusal =
   | outside_period
   | out_of_date
   | overtaken
+  | not_saved
 
 pub fn Book.new() -> Book {
   Book { grants: Map(), nicknames: Map(), entries: Map(), next_id: 1 }

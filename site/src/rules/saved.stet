@@ -29,6 +29,15 @@ spec fn has_real_reports(saved: Saved) -> Bool {
   not saved.is_example and any _, grant in saved.book.grants { grant.reports.size > 0 }
 }
 
+// Whether `now` has a sent report that `was` lacks, other than those that the example comes with.
+pub fn gains_a_report(was: Saved, now: Saved) -> Bool {
+  // Otherwise, a reload that brings `was` back loses no real report.
+  claim if not result and not was.is_example { keeps_real_reports(now, was) }
+
+  opens_example = now.is_example and not was.is_example
+  not opens_example and not keeps_what_was_sent(now.book, was.book)
+}
+
 // Makes any change at all, and takes it back if it fails or would lose a sent report.
 pub fn Saved.change_safely<R>(edit self, make_change: fn(edit Saved) -> R fails Refusal) -> R {
   claim keeps_real_reports(old self, self)

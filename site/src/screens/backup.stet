@@ -10,6 +10,7 @@ import ../layout { Layout }
 import ../rules/book { Book }
 import ../rules/saved { Saved }
 import ../store
+import ../words
 
 fn contents(book: Book) -> Text {
   reports = book.grants.values().sum(grant => grant.reports.size)
@@ -57,8 +58,13 @@ view Backup() at "/backup" in Layout {
 
   fn restore_chosen() {
     backup = @chosen.take() else return
-    store.restore(backup) catch _ {
-      @problem = "That backup lacks a report that you've sent, so its entries could be claimed again. If you're sure, erase this log first."
+    store.restore(backup) catch refusal {
+      @problem = if refusal == :not_saved {
+        "That backup wasn't restored, because its sent reports couldn't be saved. {words.refusal(refusal)} Free some space or reload the page, and choose it again."
+      } else {
+        "That backup lacks a report that you've sent, so its entries could be claimed again. If you're sure, erase this log first."
+      }
+
       return
     }
 

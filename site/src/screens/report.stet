@@ -2,11 +2,11 @@
 import browser
 import icons { Icon }
 import locale
-import router
 import time { Date }
 import widgets/dialog
 import widgets/toasts
 import ../layout { Layout }
+import ../parts/locking
 import ../parts/report_sheet { ReportSheet, as_spreadsheet, as_text }
 import ../rules/book { Book, Grant }
 import ../rules/help { GrantId, tidy }
@@ -90,12 +90,7 @@ fn send(id: GrantId, number: Int, take draft: Report) {
     return
   }
 
-  store.send_report(id, draft) catch refusal {
-    toasts.show(words.refusal(refusal), kind: :error)
-    return
-  }
-
-  router.replace("/reports/{Int(id)}/sent/{number}")
+  locking.lock(id, number, draft)
 }
 
 view SentScreen(grant: Int, number: Int) at "/reports/{grant}/sent/{number}" in Layout {

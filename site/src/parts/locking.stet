@@ -1,0 +1,52 @@
+// Locking a report, and trying again if the browser can't save that.
+import router
+import widgets/toasts
+import ../rules/help { GrantId }
+import ../rules/report { Report }
+import ../store
+import ../words
+
+// This is who the report is for, while it waits for another try.
+var funder = ""
+var tries = 0
+
+// It goes on until the report is saved, refused or given up, so one yes covers every try.
+pub action lock(id: GrantId, number: Int, draft: Report) {
+  restart if running
+
+  (@funder, @tries) = (draft.terms.name, 0)
+  loop {
+    store.send_report(id, Report { ..draft, sent_on: store.today }) catch refusal {
+      if refusal != :not_saved {
+        toasts.show(words.refusal(refusal), kind: :error)
+        return
+      }
+
+      tried = @tries
+      await until @tries > tried or not is_next(id, number)
+      if is_next(id, number) { continue }
+      return
+    }
+
+    router.replace("/reports/{Int(id)}/sent/{number}")
+    return
+  }
+}
+
+fn is_next(id: GrantId, number: Int) -> Bool {
+  store.book.grants.get(id)?.reports.size == number - 1
+}
+
+pub view UnsavedReport() {
+  if not lock.running { return }
+  <p class="alert danger" role="alert">
+    <span>
+      <strong>"Your report to {@funder} isn't saved. "</strong>
+      "{words.refusal(:not_saved)} It stays a draft until it's saved, so don't send it. "
+      if @tries > 0 { "That try failed too. Free some space, or else reload the page. " }
+      <button class="link" on.click={@tries += 1}>"Try saving again"</button>
+      " · "
+      <button class="link" on.click={lock.stop()}>"Leave it as a draft"</button>
+    </span>
+  </p>
+}
