@@ -1,7 +1,15 @@
 // Asking for a backup after a report, and warning of what a restored one may lack.
+import json
+import random
 import test_tabs { BrowserTab, css, open_tab, wait }
-import ./kitchen { choose_file, download, lock }
+import ./kitchen {
+  choose_file, click_if_there, download, lock, lock_next, log_help, open_small, saved_book,
+  small_book,
+}
 import ./parish { open_parish, parish_draft }
+import ./rules/fixtures { send_through }
+import ./rules/help { GrantId }
+import ./rules/saved { Saved }
 
 with test_tabs
 
@@ -66,4 +74,94 @@ test "restoring says when the backup was made, and warns until that's dismissed"
   choose_file(phone, second)
   expect not today_asks(phone) and not report_asks(phone)
   expect phone.texts(css(".stamp")) == ["Sent Mar 1, 2027"]
+}
+
+type Deed = lock_harbor | lock_county | log | back_up | restore | move_on | reload
+
+// Each report's page asks just if the file lacks that report, and Today just if any page does.
+fn expect_asking_to_follow(tab: BrowserTab, file: Str) {
+  backup = json.try_decode<Saved>(file) else panic("the backup can't be read")
+  book = saved_book(tab) else panic("the log can't be read")
+  var lacks_any = false
+  for id, grant in book.grants {
+    for index, report in grant.reports {
+      lacks = not backup.book.grants[id].reports.has(report)
+      expect report_asks(tab, grant: Int(id), number: index + 1) == lacks
+      lacks_any = lacks_any or lacks
+    }
+  }
+
+  expect today_asks(tab) == lacks_any
+}
+
+test "in any order of events, both tabs ask just when the latest backup lacks a report" {
+  set_time_limit(120s)
+  tabs = [open_small("/"), open_tab("/")]
+  var file = download(tabs[0]), rng = random.new(each(0..8))
+  for _ in 0..8 {
+    tab = tabs[rng.below(2)]
+    match Deed.all[rng.below(Deed.all.size)] {
+      :lock_harbor => lock_next(tab, "Harbor Trust")
+      :lock_county => lock_next(tab, "County Fund")
+      :log => {
+        tab.click("Today")
+        log_help(tab, "Mrs B")
+        click_if_there(tab, "Log another")
+      }
+      :back_up => file = download(tab)
+      :restore => {
+        choose_file(tab, file)
+        tab.click("Replace it")
+      }
+      :move_on => wait(24h)
+      :reload => tab.reload()
+    }
+
+    expect_asking_to_follow(tabs[rng.below(2)], file)
+  }
+}
+
+// A log or a backup from before the page noted which reports a backup has. Harbor Trust's reports
+// were sent on January 31 and February 20.
+fn older_log(backed_up_on: Str?) -> Text {
+  var book = small_book()
+  for day in ["2027-01-31", "2027-02-20"] { _ = send_through(edit book, GrantId(1), day) }
+  day = json.encode(backed_up_on.map(it => Text(it)))
+  "\{\"book\":{json.encode(book)},\"is_example\":false,\"backed_up_on\":{day},\"told_apart\":[]}"
+}
+
+fn open_older(backed_up_on: Str?) -> BrowserTab {
+  tab = open_tab("/")
+  tab.store(:unsent, "help-log", older_log(backed_up_on))
+  tab.reload()
+  tab
+}
+
+test "an older log asks for each report that wasn't sent before the day of its last backup" {
+  (day, first, second) = each<(Text?, Bool, Bool)>(
+    (none, true, true),
+    ("2027-01-31", true, true),
+    ("2027-02-19", false, true),
+    ("2027-02-20", false, true),
+    ("2027-02-21", false, false),
+  )
+  tab = open_older(day)
+  log_help(tab, "Mrs B")
+  expect today_asks(tab) == second
+  expect report_asks(tab, number: 1) == first and report_asks(tab, number: 2) == second
+}
+
+test "an older log asks after a new report, even if its last backup's day is still to come" {
+  tab = open_older("2027-03-02")
+  expect not today_asks(tab)
+  lock_next(tab, "County Fund")
+  expect today_asks(tab) and report_asks(tab, grant: 2)
+}
+
+test "an older backup is restored with its figures, and doesn't ask" {
+  tab = open_tab("/")
+  choose_file(tab, older_log("2027-02-20"))
+  expect tab.has_text(css(".restored"), "made on February 20, 2027")
+  expect not report_asks(tab, number: 2) and not today_asks(tab)
+  expect tab.texts(css(".pace .number")) == ["2 of 4", "3 of 8", "1 of 2", "3 of 10"]
 }

@@ -1,7 +1,7 @@
 // A small log for the page tests, whose figures can be worked out by hand. A test's clock starts on
 // March 1, 2027, when exactly half of each of these grants has gone.
 import json
-import test_tabs { BrowserTab, css, open_tab }
+import test_tabs { BrowserTab, css, open_tab, role }
 import ./rules/book { Book }
 import ./rules/fixtures { date, give }
 import ./rules/saved { Saved }
@@ -65,6 +65,18 @@ pub fn log_help(tab: BrowserTab, nickname: Str, area: Str? = none) {
 pub fn lock(tab: BrowserTab) {
   tab.click("Mark as sent")
   tab.click("Lock the report")
+}
+
+pub fn click_if_there(tab: BrowserTab, label: Str) {
+  if tab.count(role(:button, label)) == 1 { tab.click(label) }
+}
+
+// Sends a funder's next report, if there can be one.
+pub fn lock_next(tab: BrowserTab, funder: Str) {
+  tab.click("Reports")
+  if not tab.is_visible("Prepare the report to {funder}") { return }
+  tab.click("Prepare the report to {funder}")
+  lock(tab)
 }
 
 pub fn download(tab: BrowserTab) -> Text {

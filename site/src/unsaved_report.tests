@@ -1,8 +1,10 @@
 // Locking a report while the browser can't save.
 import json
 import random
-import test_tabs { BrowserTab, css, open_tab, role }
-import ./kitchen { choose_file, download, lock, log_help, open_small, small_book, summary }
+import test_tabs { BrowserTab, css, open_tab }
+import ./kitchen {
+  choose_file, click_if_there, download, lock, lock_next, log_help, open_small, small_book, summary,
+}
 import ./parish { add_county, open_parish, parish_draft }
 import ./rules/fixtures { date }
 import ./rules/help { GrantId }
@@ -67,17 +69,6 @@ fn backup_with_a_report() -> Text {
 }
 
 type Deed = lock_harbor | lock_county | restore | try_again | log | back_up | reload
-
-fn click_if_there(tab: BrowserTab, label: Str) {
-  if tab.count(role(:button, label)) == 1 { tab.click(label) }
-}
-
-fn lock_next(tab: BrowserTab, funder: Str) {
-  tab.click("Reports")
-  if not tab.is_visible("Prepare the report to {funder}") { return }
-  tab.click("Prepare the report to {funder}")
-  lock(tab)
-}
 
 fn carry_out(tab: BrowserTab, deed: Deed) {
   match deed {

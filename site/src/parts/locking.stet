@@ -43,7 +43,9 @@ pub view UnsavedReport() {
     <span>
       <strong>"Your report to {@funder} isn't saved. "</strong>
       "{words.refusal(:not_saved)} It stays a draft until it's saved, so don't send it. "
-      if @tries > 0 { "That try failed too. Free some space, or else reload the page. " }
+      if @tries > 0 {
+        "That try failed too. Free some space, or else reload the page. "
+      }
       <button class="link" on.click={@tries += 1}>"Try saving again"</button>
       " · "
       <button class="link" on.click={lock.stop()}>"Leave it as a draft"</button>
