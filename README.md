@@ -18,13 +18,10 @@ Serve it at the top of a site, from a host that answers other paths, such as /lo
 
 Each of these could give a funder a wrong figure. The brief doesn't settle them.
 
-1. **Should sending a report call for a backup?** The page asks for one only every 30 days. If the
-   browser's data is lost, or the log can't be read, an older backup is restored without the report,
-   and its entries can be claimed again. The page could ask for a backup after each report.
-2. **What if the log begins partway through a grant?** "We helped them before this log began" makes
+1. **What if the log begins partway through a grant?** "We helped them before this log began" makes
    a household returning for every grant, even if that first help came after a grant started. For
    now, log the earlier help with its own day. The form could ask when they were first helped.
-3. **Should "St John's" and "St John’s" be one area?** Only capitals and spaces are ignored, so help
+2. **Should "St John's" and "St John’s" be one area?** Only capitals and spaces are ignored, so help
    in the one isn't eligible for a grant in the other, as the form says. Punctuation and accents
    could be ignored too.
 
@@ -52,6 +49,18 @@ every screen and in any backup. The page says why, and offers to try again until
 the figures have changed by then, the draft has to be looked over again. Reports that were saved
 earlier stay available. In the same way, a backup that brings a sent report is restored only if it can
 be saved. The example opens even if it can't be saved, since its reports are made up.
+
+**A sent report calls for a backup.** Its page and Today ask until one that has it is downloaded,
+which doesn't hold up copying it. The example doesn't ask, and nor do the reports in a backup that's
+been restored. A log from an earlier version of the page asks unless its last backup was on a later
+day than its last report. Apart from that, Today asks when the last backup is 30 days old, even in a
+restored log. The page can't tell whether the browser kept a download.
+
+A tab with a change that it couldn't save doesn't hear of other tabs' work. If its backup lacks a
+report for that reason, that tab says so and asks for another, but other tabs can't be told.
+
+**Restoring says when the backup was made,** and warns that help in any report sent since could be
+claimed again. The warning stays on every screen, even after a reload, until it's dismissed.
 
 ## A grant's last days
 
@@ -136,6 +145,9 @@ return, and stops where a value reaches a form or a screen.
   every other entry that an open grant could take, and never tries a move that the book refuses.
 - One open grant is ranked before another exactly when it's finishing and ends first. That entries
   then follow the ranks is only tested.
+- Once a backup has been noted or restored, a real log wants a backup of just the reports that it
+  lacks, whatever their days. That the note is kept through later changes, that it matches the file,
+  and that the screens ask are only tested, as is the rule for older logs.
 - Each target has one pace, from the grant's own count and days. It's flagged exactly when it's a
   whole unit below its line, and the weekly rate that's worked out for it is enough.
 - Once a grant's final report is sent, each promise is met or missed, and no weekly rate is worked

@@ -165,3 +165,39 @@ test "an older backup is restored with its figures, and doesn't ask" {
   expect not report_asks(tab, number: 2) and not today_asks(tab)
   expect tab.texts(css(".pace .number")) == ["2 of 4", "3 of 8", "1 of 2", "3 of 10"]
 }
+
+test "the example doesn't ask, even after a report is sent in it" {
+  tab = open_tab("/")
+  tab.store(:unsent, "help-log", json.encode(Saved { book: small_book(), is_example: true }))
+  lock_next(tab, "Harbor Trust")
+  expect not today_asks(tab) and not report_asks(tab)
+}
+
+test "a backup that doesn't say when it was made still brings the warning" {
+  tab = open_tab("/")
+  choose_file(tab, older_log(none))
+  expect tab.has_text(css(".restored"), "doesn't say when it was made. Help in any report")
+}
+
+test "a tab that has fallen behind says that its backup lacks another tab's report" {
+  (tab, other) = (open_small("/"), open_tab("/"))
+  lacks = "That backup lacks a report that another tab has sent. Reload, and download another."
+  tab.set_storage_full(true)
+  log_help(tab, "Mrs B")
+  _ = download(tab)
+  expect not tab.is_visible(lacks)
+  tab.set_storage_full(false)
+  lock_next(other, "Harbor Trust")
+  _ = download(tab)
+  expect tab.is_visible(lacks)
+}
+
+test "a printed report has neither the warning nor the request for a backup" {
+  tab = open_tab("/")
+  choose_file(tab, older_log("2027-02-20"))
+  lock_next(tab, "County Fund")
+  expect tab.is_visible(css(".restored")) and tab.is_visible("Download a backup")
+  tab.set_printing(true)
+  expect tab.is_visible("Sent Mar 1, 2027")
+  expect not tab.is_visible(css(".restored")) and not tab.is_visible("Download a backup")
+}

@@ -1,5 +1,6 @@
 // The frame around every screen.
 import icons { Icon }
+import locale
 import router
 import widgets/dialog
 import widgets/toasts
@@ -22,7 +23,7 @@ pub view Layout(children: view()) {
       <a class="button ghost" href="/backup"><Icon name={icons.archive}/>"Backup"</a>
     </header>
     <main class="flow">
-      <div class="notices"><UnsavedReport/><StorageProblems/></div>
+      <div class="notices"><UnsavedReport/><StorageProblems/><RestoredWarning/></div>
       if store.is_example { <ExampleBanner/> }
       children()
     </main>
@@ -73,6 +74,22 @@ view SetAside() {
       <button class="link" on.click={store.download_set_aside()}>"Download it as it is"</button>
       " · "
       <button class="link" on.click={await discard()}>"Discard it"</button>
+    </span>
+  </p>
+}
+
+view RestoredWarning() {
+  restored = store.restored else return
+
+  <p class="alert warning restored" role="alert">
+    <span>
+      if restored.made_on is some(day) {
+        "You restored a backup that was made on {locale.date(day, :long)}. "
+      } else {
+        "You restored a backup that doesn't say when it was made. "
+      }
+      "Help in any report that you've sent since then could be claimed again. "
+      <button class="link" on.click={store.dismiss_restored()}>"Dismiss"</button>
     </span>
   </p>
 }

@@ -12,7 +12,7 @@ import ./rules/help { GrantId, NicknameId }
 import ./rules/household { all_households }
 import ./rules/likeness { likely_duplicates }
 import ./rules/report { Report }
-import ./rules/saved { Saved, gains_a_report }
+import ./rules/saved { Saved, gains_a_report, keeps_real_reports }
 import ./rules/sharing { share_out }
 import ./words
 
@@ -46,6 +46,8 @@ pub live likely_pairs = likely_duplicates(@households.values())
 
 pub live is_example = @slot.value.is_example
 pub live backed_up_on = @slot.value.backed_up_on
+pub live wants_backup = @slot.value.wants_backup()
+pub live restored = @slot.value.restored
 pub live is_unreadable = @slot.is_unreadable
 
 // A log that couldn't be read, and that another has since replaced.
@@ -168,10 +170,23 @@ pub fn close_example() {
   announce.stop()
 }
 
+pub fn wants_backup_of(id: GrantId, number: Int) -> Bool { @slot.value.wants_backup_of(id, number) }
+
 pub fn download_backup() {
   day = @today
-  save(saved => saved.backed_up_on = day)
+  save(saved => saved.note_backup(day))
   Files.download(File([json.encode(@slot.value)], "help-log-{day}.json"))
+
+  // A tab with a change that it couldn't save doesn't hear what other tabs have saved since.
+  if @slot.has_failed
+      and read_backup(Storage.get(:unsent, storage_key) else "") is some(stored)
+      and not keeps_real_reports(stored, @slot.value) {
+    toasts.show(
+      "That backup lacks a report that another tab has sent. Reload, and download another.",
+      kind: :error,
+      duration: 0s,
+    )
+  }
 }
 
 pub fn download_unreadable() { download_stored(storage_key) }
@@ -191,6 +206,8 @@ pub fn restore(backup: Saved) {
   save(saved => saved.restore(backup, day))
   announce.stop()
 }
+
+pub fn dismiss_restored() { save(saved => saved.restored = none) }
 
 pub fn erase() {
   @slot.set(Saved { book: Book() })

@@ -32,7 +32,7 @@ pub view Reminders() {
         </a>
       </li>
     }
-    if is_backup_due() {
+    if store.wants_backup or is_backup_due() {
       <li><a href="/backup"><Icon name={icons.archive}/>"Time for a backup"</a></li>
     }
   </ul>

@@ -34,7 +34,11 @@ test "a backup can't make a sent report part of the example, which could then be
 test "the example's reports don't keep a backup out" {
   var saved = Saved { book: reported(), is_example: true }
   saved.restore(Saved { book: unreported() }, today)
-  expect saved == Saved { book: unreported() }
+  expect saved == Saved {
+    book: unreported(),
+    backed_up_reports: Map.of(unreported().grants.keys(), id => (id, 0)),
+    restored: Restored { made_on: none },
+  }
 }
 
 test "a backup that has every sent report is restored, and shared out" {

@@ -90,6 +90,9 @@ view Backup() at "/backup" in Layout {
         }
         " The file has your nicknames and notes in it, so keep it somewhere private."
       </p>
+      if store.wants_backup {
+        <p class="alert warning">"You've sent a report that needs backing up."</p>
+      }
       <button
         class="primary"
         disabled={store.is_unreadable and store.book.is_empty()}

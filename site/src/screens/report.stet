@@ -102,13 +102,13 @@ view SentScreen(grant: Int, number: Int) at "/reports/{grant}/sent/{number}" in 
 
   <title>"Report {number} · Help Log"</title>
   if @found is some(report) {
-    <Sent report={report} number={number}/>
+    <Sent id={GrantId(grant)} report={report} number={number}/>
   } else {
     <Missing>"There's no such report."</Missing>
   }
 }
 
-view Sent(report: Report, number: Int) {
+view Sent(id: GrantId, report: Report, number: Int) {
   fn copy_text() {
     is_copied = await Clipboard.write(as_text(report, number))
     toasts.show(
@@ -136,6 +136,14 @@ view Sent(report: Report, number: Int) {
       >
         <Icon name={icons.download}/>"Download a spreadsheet"
       </button>
+      if store.wants_backup_of(id, number) {
+        <p class="alert warning">
+          "Back this report up. If you had to restore an older backup, its help could be claimed again."
+        </p>
+        <button on.click={store.download_backup()}>
+          <Icon name={icons.archive}/>"Download a backup"
+        </button>
+      }
     </div>
     <ReportSheet report={report} number={number} is_draft={false}/>
   </div>
