@@ -1,6 +1,6 @@
 // One area, however it's typed.
 import test_tabs { BrowserTab, css }
-import ./kitchen { log_help, open_with, saved_book }
+import ./kitchen { log_help, open_with, problems, saved_book }
 import ./rules/book { Book }
 import ./rules/fixtures { date, give }
 import ./rules/sharing { share_out }
@@ -53,4 +53,64 @@ test "a log that already has two spellings keeps both, and each is had by typing
   expect counted(tab) == ["2 of 10"]
   log_help(tab, "Bo", area: "St John’s")
   expect counted(tab) == ["2 of 10"]
+}
+
+fn add_areas(tab: BrowserTab, areas: [Str]) -> List<Text> {
+  tab.click("Grants")
+  tab.click("Edit Parish")
+  for area in areas {
+    tab.type("Areas", area)
+    tab.press("enter")
+  }
+
+  tab.click("Save grant")
+  saved_book(tab)?.grants.values()[0].terms.areas else []
+}
+
+test "every field for an area suggests the spelling in use, and takes it" {
+  typed = each("St John’s", "st. johns", "ST-JOHNS", "St Jöhns,")
+  tab = open_areas(["Quay"], helped: ["St John's", "Mill"])
+  tab.type("Area", typed)
+  expect tab.texts(css("[role=option]")) == ["St John's"]
+  tab.visit("/log")
+  tab.click("Food parcel for Home 2, Feb 11, 2027")
+  tab.type("Area", typed)
+  tab.press_in("Note", "enter")
+  expect logged_areas(tab) == ["St John's", "St John's"]
+
+  tab.click("Grants")
+  tab.click("Edit Parish")
+  tab.type("Areas", typed)
+  expect tab.texts(css("[role=option]")).has("St John's")
+  tab.reload()
+  expect add_areas(tab, [typed]) == ["Quay", "St John's"]
+}
+
+test "two spellings of an area that's new to the log are one in a grant's form" {
+  expect add_areas(open_areas([]), ["St John's", "st. johns"]) == ["St John's"]
+}
+
+test "a grant can be given both of a log's two spellings, and keeps them" {
+  tab = open_areas(["St John's"], helped: ["St John’s"])
+  expect add_areas(tab, ["St John’s"]) == ["St John's", "St John’s"]
+  expect add_areas(tab, []) == ["St John's", "St John’s"]
+}
+
+test "of a log's two spellings, anything inexact gets the nearer one, or else a grant's" {
+  tab = open_areas(["St John’s"], helped: ["St John's"])
+  log_help(tab, "Ann", area: "ST JOHN'S")
+  log_help(tab, "Bo", area: "st johns")
+  expect logged_areas(tab)[1..] == ["St John's", "St John’s"]
+}
+
+test "a blank area isn't taken for one that's all punctuation" {
+  tab = open_areas([], helped: ["-"])
+  log_help(tab, "Ann", area: " ")
+  expect problems(tab) == ["Say which area they live in."]
+}
+
+test "nicknames that differ in their punctuation are still two" {
+  tab = open_areas([])
+  for name in ["O'Neil", "O’Neil", "ONeil"] { log_help(tab, name, area: "Quay") }
+  expect saved_book(tab)?.nicknames.size == 3
 }
