@@ -21,9 +21,6 @@ Each of these could give a funder a wrong figure. The brief doesn't settle them.
 1. **What if the log begins partway through a grant?** "We helped them before this log began" makes
    a household returning for every grant, even if that first help came after a grant started. For
    now, log the earlier help with its own day. The form could ask when they were first helped.
-2. **Should "St John's" and "St John’s" be one area?** Only capitals and spaces are ignored, so help
-   in the one isn't eligible for a grant in the other, as the form says. Punctuation and accents
-   could be ignored too.
 
 ## Using it
 
@@ -80,6 +77,18 @@ Once its final report is sent, a grant reads "Final report sent", and each targe
 by N", with nothing due. Extending the grant brings its pace back. Moving its last day back to its
 latest report's makes that report the final one, though its title stays. The page asks first.
 
+## Areas
+
+An area that's typed takes the spelling that's in use. Capitals, extra spaces, accents and apostrophes
+(straight or curly) are ignored, and a full stop, comma or hyphen is a space. So "st. johns" is
+"St John's", but "Zone 1-2" isn't "Zone 12". Nicknames and grant names ignore only capitals and extra
+spaces.
+
+**Two spellings that a log already has stay two areas,** since entries and grants keep their
+spellings. Typing either exactly gives that one, and so does a household's next entry if its last had
+it. To count both, give the grant both. Any other spelling gets the one that differs only in capitals
+or spaces, or failing that, one that a grant lists.
+
 ## Where the brief was silent
 
 These are my readings, and the first two are worth checking with a funder.
@@ -116,7 +125,8 @@ return, and stops where a value reaches a form or a screen.
   restoring bring back an earlier book. If one act is logged twice, that's two entries. The page
   questions a repeat on the same day, when logging or correcting, which is only tested.
 - *No entry is under a grant for which it's ineligible,* by its day, area or kind, after any change
-  to the entry or the grant. An area that's typed takes a spelling that's in use, if one matches.
+  to the entry or the grant. An area that's typed takes a spelling that's in use, if one matches,
+  and one that's typed exactly is kept.
 - *A household counts once per grant period,* however many entries and nicknames it has, and counts
   as new only if it has no entry before that grant's first day, and isn't marked as helped before
   the log. A report adds a household only if the grant's earlier reports had no entry under any of

@@ -52,6 +52,7 @@ test "a log that already has two spellings keeps both, and each is had by typing
   log_help(tab, "Ann", area: "St John's")
   expect counted(tab) == ["2 of 10"]
   log_help(tab, "Bo", area: "St John’s")
+  log_help(tab, "Cy", area: "St John’s ")
   expect counted(tab) == ["2 of 10"]
 }
 

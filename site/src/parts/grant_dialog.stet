@@ -1,10 +1,9 @@
 // The form for a grant's terms.
-import text_search
 import time { Date }
 import widgets/combobox { MultiSelect, Option }
 import widgets/dialog
 import ../rules/book { Book, Refusal }
-import ../rules/help { GrantId, Kind, Name, name_key, tidy }
+import ../rules/help { GrantId, Kind, Name, area_key, name_key, tidy }
 import ../rules/terms { Measure, Schedule, Target, Targets, Terms, max_target }
 import ../store
 import ../words { Mistake }
@@ -81,10 +80,19 @@ fn Form.target(self, measure: Measure) -> Target {
 }
 
 fn Form.area_names(self, book: Book) -> List<Text> {
+  in_use = book.areas()
   var names = List<Text>()
   for option in @areas {
     name = book.area_named(option.value) else continue
-    if not names.any(other => name_key(other) == name_key(name)) { names.push(name) }
+
+    // If the log already has two spellings of an area, a grant may need both.
+    is_repeat = if in_use.has(name) {
+      names.has(name)
+    } else {
+      names.any(other => area_key(other) == area_key(name))
+    }
+
+    if not is_repeat { names.push(name) }
   }
 
   names
@@ -121,7 +129,7 @@ pub view GrantDialog(id: GrantId?, on.close) {
   var area_search = ""
   var problem: Text? = none
   live title = if id is none { "Add a grant" } else { "Edit the grant" }
-  live known_areas = store.book.areas().filter(area => text_search.contains(area, @area_search))
+  live known_areas = store.book.areas_containing(@area_search)
 
   fn save() {
     terms = @fields.terms(store.book, id) catch mistake {

@@ -95,7 +95,7 @@ fn suggestions(typed: Str) -> List<Household> {
 
 pub view HelpFields(id: HtmlName, edit fields: HelpForm) {
   live area = @fields.area()
-  live areas = store.book.areas().filter(it => text_search.contains(it, @fields.typed_area else ""))
+  live areas = store.book.areas_containing(@fields.typed_area else "")
 
   <label>
     "Household"

@@ -2,7 +2,7 @@
 // but can only change it through its methods, and each of those has to keep the claims below.
 import json { Json }
 import time { Date }
-import ./help { EntryId, GrantId, Help, Kind, Name, NicknameId, name_key, tidy }
+import ./help { EntryId, GrantId, Help, Kind, Name, NicknameId, area_key, name_key, tidy }
 import ./figures { Figures }
 import ./report { Report }
 import ./terms { Obstacle, Terms }

@@ -1,5 +1,6 @@
 // An act of help, and the names by which the log refers to things.
 import json { Json }
+import text_search
 import time { Date }
 import unicode
 
@@ -14,6 +15,13 @@ pub fn tidy(typed: Str) -> Text { unicode.words(typed).join(" ") }
 
 // Two names that differ only in their capitals or their spaces have the same key.
 pub fn name_key(name: Str) -> Text { unicode.name_key(tidy(name)) }
+
+// An area's key also leaves out accents and apostrophes, and has a space for each full stop, comma
+// or hyphen. Folding has made every apostrophe and hyphen a plain one.
+pub fn area_key(area: Str) -> Text {
+  folded = text_search.fold(name_key(area))
+  tidy(folded.replace("'", "").replace(".", " ").replace(",", " ").replace("-", " "))
+}
 
 pub table Kind | label: Str    | noun: Str     | plural: Str {
   visit        | "Visit"       | "visit"       | "visits"
