@@ -70,6 +70,8 @@ report is sent.
 - Of two finishing grants, the earlier last day comes first. With the same last day, they share as
   other grants do.
 - What it doesn't need still shifts, and entries that are reported or placed by hand stay put.
+- Of a grant that it comes before, an entry that it needs says "Could count here, but Parish is
+  finishing and needs it". One that's placed by hand says just "Could count here".
 - **This can't bring back an entry that another report locked earlier.** Until its last 28 days, a
   grant's unreported entries can still shift to another, and be locked by that one's report.
 
@@ -187,8 +189,8 @@ return, and stops where a value reaches a form or a screen.
   out tries single moves and pairs, so it may miss the best arrangement.
 - The running totals behind the charts and sharing out, and the list of households. On the same
   histories, they're compared with plain counts.
-- That an entry is said to add a household just when it does, and that the page keeps up with the
-  date.
+- That an entry is said to add a household, or to be needed by a finishing grant, just when that's
+  so, and that the page keeps up with the date.
 - When a grant's schedule makes a report due.
 - Which spellings count as the same nickname or area, and guessing duplicates.
 - That each form hands the book what was typed, that Undo and restoring ask or refuse when they

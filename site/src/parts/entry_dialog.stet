@@ -60,7 +60,7 @@ fn preview(id: EntryId, fields: HelpForm, placing: Placing) -> List<Verdict> {
   var trial = copy store.book
   correct(edit trial, id, fields.filled(), placing, store.today) catch _ { return [] }
   share_out(edit trial, store.today)
-  verdicts(trial, id)
+  verdicts(trial, id, store.today)
 }
 
 pub view EntryDialog(id: EntryId, on.close) {
@@ -85,7 +85,7 @@ view Locked(id: EntryId, entry: Entry, number: Int, on.close) {
     <p class="alert">
       "This is in report {number}, which has been sent, so it can't be changed or moved."
     </p>
-    <Verdicts verdicts={verdicts(store.book, id).filter(it => it.is_counted)}/>
+    <Verdicts verdicts={verdicts(store.book, id, store.today).filter(it => it.is_counted)}/>
     <footer><button>"Close"</button></footer>
   </form>
 }

@@ -12,7 +12,7 @@ fn preview(fields: HelpForm) -> List<Verdict> {
   var trial = copy store.book
   id = trial.log(fields.filled().help(edit trial), store.today) catch _ { return [] }
   share_out(edit trial, store.today)
-  verdicts(trial, id)
+  verdicts(trial, id, store.today)
 }
 
 fn outcome(book: Book, filled: Filled) -> Text {

@@ -1,14 +1,16 @@
 // Says of each grant whether an entry counts toward it, and if not, why not.
 import icons { Icon }
 import locale
+import time { Date }
 import ../rules/book { Book, Entry }
+import ../rules/finishing { has_first_call }
 import ../rules/help { EntryId, GrantId }
 import ./grant_name { GrantName }
 
 pub data Verdict { key grant: GrantId, is_counted: Bool, reason: Text }
 
 // The grant that has the entry comes first. Closed grants that never covered it are left out.
-pub fn verdicts(book: Book, id: EntryId) -> List<Verdict> {
+pub fn verdicts(book: Book, id: EntryId, today: Date) -> List<Verdict> {
   book.grants_by_deadline()
     .filter(
       it => not book.grants[it].is_closed() or book.grants[it].terms.covers(book.entries[id].help)
@@ -16,20 +18,21 @@ pub fn verdicts(book: Book, id: EntryId) -> List<Verdict> {
     .map(grant => Verdict {
       grant,
       is_counted: book.entries[id].grant == grant,
-      reason: reason(book, id, grant),
+      reason: reason(book, id, grant, today),
     })
     .sorted_by(verdict => not verdict.is_counted)
 }
 
-fn reason(book: Book, id: EntryId, grant: GrantId) -> Text {
+fn reason(book: Book, id: EntryId, grant: GrantId, today: Date) -> Text {
   (entry, terms) = (book.entries[id], book.grants[grant].terms)
   if entry.grant == grant { return "Counts here, {household_note(book, id, grant)}" }
   obstacle = book.grants[grant].obstacle(entry.help) else {
-    return if entry.hold == :free {
-      "Could count here, but has no greater need"
-    } else {
-      "Could count here"
+    if entry.hold != :free { return "Could count here" }
+    if entry.grant is some(holder) and has_first_call(book, holder, grant, entry.help, today) {
+      return "Could count here, but {book.grants[holder].terms.name} is finishing and needs it"
     }
+
+    return "Could count here, but has no greater need"
   }
 
   match obstacle {

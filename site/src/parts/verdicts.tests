@@ -3,12 +3,14 @@ import ../rules/help { Kind }
 import ../rules/sharing { share_out }
 import ../rules/terms { Measure, Targets, Terms }
 
+const today = date("2026-04-01")
+
 type Person = ann | bo
 type Day = Int where 10 <= it <= 14
 type Step = give(Person, Day) | report(Day)
 
 fn adds_household(book: Book, id: EntryId) -> Bool {
-  verdicts(book, id)[0].reason.contains("and adds a")
+  verdicts(book, id, today)[0].reason.contains("and adds a")
 }
 
 test "an entry is said to add a household just when the grant's figures say so" (
@@ -38,8 +40,6 @@ test "an entry is said to add a household just when the grant's figures say so" 
     }
   }
 }
-
-const today = date("2026-04-01")
 
 // These have ended, and have 1, 28 and 29 days left.
 const last_days = ["2026-03-31", "2026-04-01", "2026-04-28", "2026-04-29"]
@@ -76,7 +76,7 @@ test "a grant is said to be finishing and to need an entry just when it is and d
   for id, entry in book.entries {
     holder = entry.grant else continue
     terms = book.grants[holder].terms
-    for verdict in verdicts(book, id)[1..] {
+    for verdict in verdicts(book, id, today)[1..] {
       comes_first =
         terms.end <= date("2026-04-28") and terms.end < book.grants[verdict.grant].terms.end
       expect verdict.reason

@@ -1,6 +1,8 @@
 // Which grants are in their last days, and so have first call on entries.
 import time { Date }
-import ./book { Grant }
+import ./account { Account, Act }
+import ./book { Book, Grant }
+import ./help { GrantId, Help }
 
 const finishing_days = 28
 
@@ -14,6 +16,28 @@ fn is_finishing(grant: Grant, today: Date) -> Bool {
 // share by need.
 pub fn rank_among(grants: [Grant], grant: Grant, today: Date) -> Size {
   grants.count(other => is_finishing(other, today) and other.terms.end < grant.terms.end)
+}
+
+// Whether the grant that has some help comes before another, and would be further from a target
+// without it.
+pub fn has_first_call(
+  book: Book,
+  holder: GrantId,
+  other: GrantId,
+  help: Help,
+  today: Date,
+) -> Bool {
+  all = book.grants.values()
+  if rank_among(all, book.grants[holder], today) >= rank_among(all, book.grants[other], today) {
+    return false
+  }
+
+  var account = Account.empty(book, holder, today)
+  for _, entry in book.entries {
+    if entry.grant == holder { account.add(Act.of(book, entry.help)) }
+  }
+
+  account.loss(Act.of(book, help)).unmet > 0
 }
 
 // One open grant comes before another exactly when it ends first and has 28 days or fewer left.
