@@ -17,3 +17,13 @@ test "an entry that a finishing grant needs says so, though the other grant is b
   expect county_verdict(tab, "Food parcel for Home 1, Feb 11, 2027")
     == ["County Could count here, but Parish is finishing and needs it"]
 }
+
+test "after a closed grant has missed a promise, only the open ones are said to be on pace" {
+  tab = open_parish("2027-03-01", names: homes(9))
+  tab.visit(parish_draft)
+  lock(tab)
+  tab.click("Grants")
+  add_grant(tab, "County", "2027-03-01", "2028-01-31", 52)
+  tab.click("Today")
+  expect tab.texts(css("h1")) == ["Every open grant is on pace."]
+}
