@@ -27,3 +27,16 @@ test "after a closed grant has missed a promise, only the open ones are said to 
   tab.click("Today")
   expect tab.texts(css("h1")) == ["Every open grant is on pace."]
 }
+
+test "the headline speaks of every promise only while no grant is closed" {
+  (through, is_closed) = each(("2027-02-28", false), ("2027-03-01", true))
+  tab = open_parish("2027-03-01", names: homes(each(9, 10)))
+  tab.visit(parish_draft)
+  tab.type("Include help up to", through)
+  lock(tab)
+  tab.click("Grants")
+  add_grant(tab, "County", "2027-03-01", "2028-01-31", 52)
+  tab.click("Today")
+  expect tab.texts(css("h1"))
+    == [if is_closed { "Every open grant is on pace." } else { "Every promise is on pace." }]
+}
