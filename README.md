@@ -77,7 +77,8 @@ report is sent.
 
 Once its final report is sent, a grant reads "Final report sent", and each target is "Met" or "Missed
 by N", with nothing due. Extending the grant brings its pace back. Moving its last day back to its
-latest report's makes that report the final one, though its title stays. The page asks first.
+latest report's makes that report the final one, though its title stays. The page asks first. Once any
+grant is closed, Today says "Every open grant is on pace." in place of "Every promise is on pace."
 
 ## Areas
 

@@ -15,7 +15,11 @@ pub fn headline() -> Text {
   paces = open_grants().flat_map(id => promises(store.book, id, store.today))
   behind = paces.count(pace => pace.status().needs_attention)
   if paces.is_empty() { return "There are no promises to keep." }
-  if behind == 0 { return "Every promise is on pace." }
+  if behind == 0 {
+    is_any_closed = store.book.grants.any((_, grant) => grant.is_closed())
+    return if is_any_closed { "Every open grant is on pace." } else { "Every promise is on pace." }
+  }
+
   verb = if behind == 1 { "is" } else { "are" }
   "{behind} of {paces.size.with_noun("promise", "promises")} {verb} falling behind."
 }
