@@ -40,3 +40,14 @@ test "the headline speaks of every promise only while no grant is closed" {
   expect tab.texts(css("h1"))
     == [if is_closed { "Every open grant is on pace." } else { "Every promise is on pace." }]
 }
+
+const helped_before = "We helped them before this log began"
+
+const its_cost = "This household will be returning for every grant. If you first helped them after a grant began, untick this and log that help with its own day."
+
+test "ticking that a household was helped before the log says what that costs" {
+  tab = open_small("/")
+  tab.type("Household", "Old friend")
+  tab.click(helped_before)
+  expect tab.is_visible(its_cost)
+}
