@@ -1,6 +1,6 @@
 // Sentences that have to stay true when a grant is finishing or closed, or a household is old.
 import test_tabs { BrowserTab, css }
-import ./kitchen { lock, open_small }
+import ./kitchen { lock, open_small, open_with, small_book }
 import ./parish { add_county, add_grant, homes, open_parish, parish_draft }
 
 with test_tabs
@@ -50,4 +50,30 @@ test "ticking that a household was helped before the log says what that costs" {
   tab.type("Household", "Old friend")
   tab.click(helped_before)
   expect tab.is_visible(its_cost)
+}
+
+type Asker = logging | correcting | household
+
+test "each form that has the box explains it just while it's ticked, even from before" {
+  var book = small_book()
+  was_ticked = each(false, true)
+  book.set_helped_before_log(book.nickname_for("Mrs B"), was_ticked)
+  tab = open_with(book, "/")
+  match each(Asker.all) {
+    :logging => tab.type("Household", "Old friend")
+    :correcting => {
+      tab.click("Log")
+      tab.click("Food parcel for Mrs B, Jan 20, 2027")
+      tab.type("Household", "Old friend")
+    }
+    :household => {
+      tab.click("Households")
+      tab.click("Mrs B")
+    }
+  }
+
+  for _ in 0..2 {
+    expect tab.is_visible(its_cost) == tab.is_checked(helped_before)
+    tab.click(helped_before)
+  }
 }
