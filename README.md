@@ -14,14 +14,6 @@ It's written in Stet, whose pages are experimental. It has been tried only in Ch
 
 Serve it at the top of a site, from a host that answers other paths, such as /log, with index.html.
 
-## Questions for the owner
-
-Each of these could give a funder a wrong figure. The brief doesn't settle them.
-
-1. **What if the log begins partway through a grant?** "We helped them before this log began" makes
-   a household returning for every grant, even if that first help came after a grant started. For
-   now, log the earlier help with its own day. The form could ask when they were first helped.
-
 ## Using it
 
 Add your first grant, or choose **Look around an example**.
@@ -91,6 +83,12 @@ spaces.
 spellings. Typing either exactly gives that one, and so does a household's next entry if its last had
 it. To count both, give the grant both. Any other spelling gets the one that differs only in capitals
 or spaces, or failing that, one that a grant lists.
+
+## Help from before the log
+
+"We helped them before this log began" makes a household returning for every grant, and asks for no
+date. Wherever it's ticked, the page says so, and that if the first help came after a grant began, the
+box should be unticked and that help logged with its own day.
 
 ## Where the brief was silent
 

@@ -156,10 +156,19 @@ pub view NewNickname(edit fields: HelpForm) {
       </button>
     }
   </p>
+  <HelpedBefore is_ticked={edit @fields.was_helped_before}/>
+}
+
+pub view HelpedBefore(edit is_ticked: Bool) {
   <label>
-    <input type="checkbox" checked={edit @fields.was_helped_before}/>
+    <input type="checkbox" checked={edit @is_ticked}/>
     "We helped them before this log began"
   </label>
+  if @is_ticked {
+    <p class="muted" role="status">
+      "This household will be returning for every grant. If you first helped them after a grant began, untick this and log that help with its own day."
+    </p>
+  }
 }
 
 pub view KindIcon(kind: Kind) {

@@ -5,6 +5,7 @@ import ../rules/book { Book, Refusal }
 import ../rules/help { Name, NicknameId, tidy }
 import ../rules/household { Household }
 import ../store
+import ./help_fields { HelpedBefore }
 
 fn others_by_name(id: NicknameId) -> List<Household> {
   var others = store.households.values().filter(it => it.id != id)
@@ -60,10 +61,7 @@ pub view HouseholdDialog(household: Household, on.merge: NicknameId, on.close) {
         <a href="/log?search={household.name}">"Find them in the log"</a>
       </p>
       <label>"Nickname" <input value={edit @fields.name}/></label>
-      <label>
-        <input type="checkbox" checked={edit @fields.was_helped_before}/>
-        "We helped them before this log began"
-      </label>
+      <HelpedBefore is_ticked={edit @fields.was_helped_before}/>
       for id, nickname in store.book.nicknames
           if nickname.household == household.id and id != household.id
           key Int(id) {
