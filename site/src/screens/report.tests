@@ -1,7 +1,9 @@
 import csv
 import test_tabs { BrowserTab, css, open_tab, role }
 import ../kitchen { lock, log_help, open_small, open_with, problems, small_book }
-import ../rules/fixtures { send_through }
+import ../rules/book { Book }
+import ../rules/fixtures { date, give_under, send_through }
+import ../rules/terms { Terms }
 
 with test_tabs
 
@@ -85,6 +87,23 @@ test "after a merge and a late entry, the old report stands and the next one exp
     == ["Harbor Trust", "2027-02-01", "2027-02-28", "Households", "2", "-1", "1", "2", "4"]
   tab.click("Copy as text")
   expect (tab.copied() else "").contains("Households: 1 added, -1 correction, 2 so far (target 4)")
+}
+
+test "a spreadsheet's total has the whole of a correction of more than one" {
+  var book = Book()
+  (start, end) = (date("2027-01-01"), date("2027-04-28"))
+  fund = book.add_grant(Terms { name: "Fund", start, end, schedule: :monthly })
+  for name in ["Ann", "Bo", "Cy", "Dot"] { give_under(edit book, fund, "2027-01-10", name) }
+  _ = send_through(edit book, fund, "2027-01-31")
+  book.merge(book.nickname_for("Bo"), book.nickname_for("Ann"))
+  book.merge(book.nickname_for("Dot"), book.nickname_for("Cy"))
+  give_under(edit book, fund, "2027-02-10", "Eve")
+
+  tab = open_with(book, "/reports/1/next")
+  lock(tab)
+  tab.click("Download a spreadsheet")
+  expect csv.rows(tab.downloads()[0].text(), ',')[1]
+    == ["Fund", "2027-02-01", "2027-02-28", "Households", "4", "-2", "1", "3", ""]
 }
 
 test "a report isn't locked if another tab changes its figures while the question is open" {
