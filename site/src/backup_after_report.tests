@@ -3,8 +3,8 @@ import json
 import random
 import test_tabs { BrowserTab, css, open_tab, wait }
 import ./kitchen {
-  choose_file, click_if_there, download, lock, lock_next, log_help, open_small, saved_book,
-  small_book,
+  choose_file, click_if_there, download, is_in_sight, lock, lock_next, log_help, open_small,
+  saved_book, small_book,
 }
 import ./parish { open_parish, parish_draft }
 import ./rules/fixtures { send_through }
@@ -30,7 +30,7 @@ fn lock_parish(tab: BrowserTab) {
   lock(tab)
 }
 
-fn warnings(tab: BrowserTab) -> List<Text> { tab.texts(css(".restored")) }
+fn warnings(tab: BrowserTab) -> List<Text> { tab.texts(css("#restored")) }
 
 const march_warning = "You restored a backup that was made on March 1, 2027. Help in any report that you've sent since then could be claimed again. Dismiss"
 
@@ -66,7 +66,7 @@ test "restoring says when the backup was made, and warns until that's dismissed"
   laptop.reload()
   laptop.click("Today")
   expect warnings(laptop) == [march_warning]
-  laptop.click(css(".restored button"))
+  laptop.click(css("#restored button"))
   laptop.reload()
   expect warnings(laptop).is_empty()
 
@@ -161,7 +161,7 @@ test "an older log asks after a new report, even if its last backup's day is sti
 test "an older backup is restored with its figures, and doesn't ask" {
   tab = open_tab("/")
   choose_file(tab, older_log("2027-02-20"))
-  expect tab.has_text(css(".restored"), "made on February 20, 2027")
+  expect tab.has_text(css("#restored"), "made on February 20, 2027")
   expect not report_asks(tab, number: 2) and not today_asks(tab)
   expect tab.texts(css(".pace .number")) == ["2 of 4", "3 of 8", "1 of 2", "3 of 10"]
 }
@@ -176,7 +176,7 @@ test "the example doesn't ask, even after a report is sent in it" {
 test "a backup that doesn't say when it was made still brings the warning" {
   tab = open_tab("/")
   choose_file(tab, older_log(none))
-  expect tab.has_text(css(".restored"), "doesn't say when it was made. Help in any report")
+  expect tab.has_text(css("#restored"), "doesn't say when it was made. Help in any report")
 }
 
 test "a tab that has fallen behind says that its backup lacks another tab's report" {
@@ -196,8 +196,18 @@ test "a printed report has neither the warning nor the request for a backup" {
   tab = open_tab("/")
   choose_file(tab, older_log("2027-02-20"))
   lock_next(tab, "County Fund")
-  expect tab.is_visible(css(".restored")) and tab.is_visible("Download a backup")
+  expect tab.is_visible(css("#restored")) and tab.is_visible("Download a backup")
   tab.set_printing(true)
   expect tab.is_visible("Sent Mar 1, 2027")
-  expect not tab.is_visible(css(".restored")) and not tab.is_visible("Download a backup")
+  expect not tab.is_visible(css("#restored")) and not tab.is_visible("Download a backup")
+}
+
+test "on a phone, the warning comes into sight" {
+  tab = open_small("/backup")
+  tab.resize(390, 600)
+  tab.add_file("backup.json", "application/json", older_log("2027-02-20").bytes)
+  tab.focus("Erase this log")
+  tab.type(css("input[type=file]"), "backup.json")
+  tab.click("Replace it")
+  expect is_in_sight(tab, css("#restored"))
 }

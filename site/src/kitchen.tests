@@ -92,3 +92,9 @@ pub fn choose_file(tab: BrowserTab, text: Str) {
 }
 
 pub fn summary(tab: BrowserTab) -> List<Text> { tab.texts(css(".contents")) }
+
+// Whether an element is all between the bars at the top and the bottom of a phone's screen.
+pub fn is_in_sight(tab: BrowserTab, target: Str) -> Bool {
+  (box, top) = (tab.bounding_box(target), tab.bounding_box(css(".shell > header")))
+  top.y + top.height <= box.y and box.y + box.height <= tab.bounding_box(css(".shell nav")).y
+}

@@ -1,7 +1,3 @@
-.notices { display: grid; gap: 0.6rem }
-.notices:empty { display: none }
-.notices > :global(p) { margin: 0 }
-
 .example {
   display: flex;
   align-items: center;
@@ -15,5 +11,5 @@
 .example button { flex: none }
 
 @media print {
-  .shell > header, .example button, .notices { display: none }
+  .shell > header, .example button, main > :global(.alert) { display: none }
 }

@@ -23,7 +23,9 @@ pub view Layout(children: view()) {
       <a class="button ghost" href="/backup"><Icon name={icons.archive}/>"Backup"</a>
     </header>
     <main class="flow">
-      <div class="notices"><UnsavedReport/><StorageProblems/><RestoredWarning/></div>
+      <UnsavedReport/>
+      <StorageProblems/>
+      <RestoredWarning/>
       if store.is_example { <ExampleBanner/> }
       children()
     </main>
@@ -81,7 +83,7 @@ view SetAside() {
 view RestoredWarning() {
   restored = store.restored else return
 
-  <p class="alert warning restored" role="alert">
+  <p id="restored" class="alert warning" role="alert">
     <span>
       if restored.made_on is some(day) {
         "You restored a backup that was made on {locale.date(day, :long)}. "

@@ -3,7 +3,8 @@ import json
 import random
 import test_tabs { BrowserTab, css, open_tab }
 import ./kitchen {
-  choose_file, click_if_there, download, lock, lock_next, log_help, open_small, small_book, summary,
+  choose_file, click_if_there, download, is_in_sight, lock, lock_next, log_help, open_small,
+  small_book, summary,
 }
 import ./parish { add_county, open_parish, parish_draft }
 import ./rules/fixtures { date }
@@ -190,4 +191,20 @@ test "a failed restore leaves a log that can't be read as it was" {
   choose_file(tab, backup_with_a_report())
   tab.click("Download it as it is")
   expect tab.downloads()[0].text() == "\{\"book\": 7"
+}
+
+test "on a phone, a failed lock's notice comes into sight" {
+  tab = open_parish()
+  tab.resize(390, 600)
+  tab.visit(parish_draft)
+  tab.set_storage_full(true)
+  lock(tab)
+  expect is_in_sight(tab, css(".alert", showing: "isn't saved"))
+}
+
+test "another try isn't offered for a draft that has since been changed on the screen" {
+  tab = lock_with_storage_full()
+  expect tab.has_text(css("main"), "It covers Sep 2, 2026 to Mar 1, 2027")
+  tab.type("Include help up to", "2027-02-15")
+  expect not tab.is_visible("Try saving again")
 }

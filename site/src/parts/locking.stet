@@ -6,15 +6,15 @@ import ../rules/report { Report }
 import ../store
 import ../words
 
-// This is who the report is for, while it waits for another try.
-var funder = ""
+// The draft that `lock` was last given.
+var latest: Report? = none
 var tries = 0
 
 // It goes on until the report is saved, refused or given up, so one yes covers every try.
 pub action lock(id: GrantId, number: Int, draft: Report) {
   restart if running
 
-  (@funder, @tries) = (draft.terms.name, 0)
+  (@latest, @tries) = (draft, 0)
   loop {
     store.send_report(id, Report { ..draft, sent_on: store.today }) catch refusal {
       if refusal != :not_saved {
@@ -22,6 +22,7 @@ pub action lock(id: GrantId, number: Int, draft: Report) {
         return
       }
 
+      Window.scroll_to("unsaved-report")
       tried = @tries
       await until @tries > tried or not is_next(id, number)
       if is_next(id, number) { continue }
@@ -39,10 +40,14 @@ fn is_next(id: GrantId, number: Int) -> Bool {
 
 pub view UnsavedReport() {
   if not lock.running { return }
-  <p class="alert danger" role="alert">
+
+  draft = @latest else return
+
+  <p id="unsaved-report" class="alert danger" role="alert">
     <span>
-      <strong>"Your report to {@funder} isn't saved. "</strong>
-      "{words.refusal(:not_saved)} It stays a draft until it's saved, so don't send it. "
+      <strong>"Your report to {draft.terms.name} isn't saved. "</strong>
+      "{words.refusal(:not_saved)} "
+      "It covers {words.dates(draft.from, draft.through)}, and stays a draft until it's saved. "
       if @tries > 0 {
         "That try failed too. Free some space, or else reload the page. "
       }

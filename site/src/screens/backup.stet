@@ -69,6 +69,7 @@ view Backup() at "/backup" in Layout {
     }
 
     toasts.show("Restored {contents(backup.book)}.", kind: :success)
+    Window.scroll_to("restored")
   }
 
   <title>"Backup · Help Log"</title>

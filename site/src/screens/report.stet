@@ -30,7 +30,13 @@ view Draft(id: GrantId, grant: Grant) {
   live number = grant.reports.size + 1
   live last_day = if store.today < grant.terms.end { store.today } else { grant.terms.end }
 
-  <form class="report" on.submit={await send(id, @number, @draft else return)}>
+  // Another try would lock the draft as it was, so it's no longer offered once the draft is
+  // changed.
+  <form
+    class="report"
+    on.input={locking.lock.stop()}
+    on.submit={await send(id, @number, @draft else return)}
+  >
     <div class="tools">
       <a href="/reports">"← All reports"</a>
       <h1>"Check, then lock"</h1>
