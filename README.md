@@ -34,10 +34,11 @@ such text is kept.
 ## Keeping a sent report locked
 
 **A report is sent only once its lock is saved.** If the browser can't save it, it stays a draft on
-every screen and in any backup. The page says why, and offers to try again until it's reloaded. If
-the figures have changed by then, the draft has to be looked over again. Reports that were saved
-earlier stay available. In the same way, a backup that brings a sent report is restored only if it can
-be saved. The example opens even if it can't be saved, since its reports are made up.
+every screen and in any backup. The page says why, and offers to try again until it's reloaded or
+the draft is edited. If the figures have changed by then, the draft has to be looked over again.
+Reports that were saved earlier stay available. In the same way, a backup that brings a sent report
+is restored only if it can be saved. The example opens even if it can't be saved, since its reports
+are made up.
 
 **A sent report calls for a backup.** Its page and Today ask until one that has it is downloaded,
 which doesn't hold up copying it. The example doesn't ask, and nor do the reports in a backup that's
@@ -62,7 +63,7 @@ report is sent.
 - Of two finishing grants, the earlier last day comes first. With the same last day, they share as
   other grants do.
 - What it doesn't need still shifts, and entries that are reported or placed by hand stay put.
-- Of a grant that it comes before, an entry that it needs says "Could count here, but Parish is
+- An entry that it needs says of each grant that comes after it, "Could count here, but Parish is
   finishing and needs it". One that's placed by hand says just "Could count here".
 - **This can't bring back an entry that another report locked earlier.** Until its last 28 days, a
   grant's unreported entries can still shift to another, and be locked by that one's report.
@@ -80,9 +81,9 @@ An area that's typed takes the spelling that's in use. Capitals, extra spaces, a
 spaces.
 
 **Two spellings that a log already has stay two areas,** since entries and grants keep their
-spellings. Typing either exactly gives that one, and so does a household's next entry if its last had
-it. To count both, give the grant both. Any other spelling gets the one that differs only in capitals
-or spaces, or failing that, one that a grant lists.
+spellings. Typing either exactly gives that one, and a household goes on bringing the one that it
+last had. To count both, list both in the grant. Any other spelling gets the one that differs only
+in capitals or spaces, or failing that, one that a grant lists.
 
 ## Help from before the log
 
@@ -136,9 +137,10 @@ return, and stops where a value reaches a form or a screen.
   counted, and no other. No method of the book then moves, changes or removes one, or alters the
   report, and that includes the one behind Undo. A grant's latest report has just as many visits and
   parcels as are locked to it, and a closed grant holds nothing unreported.
-- Restoring is refused exactly when it would lose a real report or make it part of the example.
-  Opening the example and clearing it leave a real log alone. Nothing protects a report from
-  erasing or from losing the browser's data, and the example's aren't protected at all.
+- Unless it can't be saved, a restore is refused exactly when it would lose a real report or make it
+  part of the example. Opening the example and clearing it leave a real log alone. Nothing protects
+  a report from erasing or from losing the browser's data, and the example's aren't protected at
+  all.
 
 **Proved: the rest**
 
@@ -176,8 +178,9 @@ return, and stops where a value reaches a form or a screen.
   edited to be consistent. A log that can't be read counts as empty, so any backup can replace it.
 - Each save but erasing is refused if it would lose a real report, or change one or its entries.
   That covers code that puts another book in the place of this one, which the book's claims don't.
-- A change that brings a sent report is taken back if the browser can't save it. It's proved that no
-  change to a real log can bring one unnoticed. Taking it back is only tested.
+- A change that brings a sent report is taken back if the browser can't save it. The test for that
+  is proved to miss no real report that a real log gains. That the page then takes the change back
+  is only tested.
 
 **Only tested**
 

@@ -30,8 +30,7 @@ view Draft(id: GrantId, grant: Grant) {
   live number = grant.reports.size + 1
   live last_day = if store.today < grant.terms.end { store.today } else { grant.terms.end }
 
-  // Another try would lock the draft as it was, so it's no longer offered once the draft is
-  // changed.
+  // Another try would lock the draft as it was, so editing it withdraws that offer.
   <form
     class="report"
     on.input={locking.lock.stop()}
