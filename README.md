@@ -20,7 +20,8 @@ Add your first grant, or choose **Look around an example**.
 
 - **Today** logs help. It says where an entry will count before you save it, and shows each promise
   against its pace.
-- **Log** has every entry. Open one to correct it, or to keep it with a grant of your choice.
+- **Log** has every entry. Open one to correct it, or to keep it with a grant of your choice. It's
+  also where a spreadsheet of past help is brought in.
 - **Households** renames, merges and separates nicknames, and suggests likely duplicates.
 - **Grants** holds each grant's dates, areas and targets, with a chart for each target.
 - **Reports** drafts each report. Marking one as sent locks it, and only then can it be copied or
@@ -30,6 +31,60 @@ Add your first grant, or choose **Look around an example**.
 If the saved log can't be read, the page starts empty and offers the damaged text to download. It goes
 on offering it after another log takes its place, until it's discarded or erased. Only the latest
 such text is kept.
+
+## Bringing in a spreadsheet
+
+Add the grants first, and then choose **Bring in a spreadsheet** on Log, which offers a template. A
+file comes in whole or not at all, and bringing it straight in again changes nothing.
+
+**The file** is CSV, with commas or semicolons, in UTF-8 or Windows-1252. Its first row names the
+columns, in any order and capitals: Day, Household, Help and Area, and optionally Note and Reported
+to. Other columns aren't kept, and blank rows are skipped.
+
+- A day is 2027-02-03, or has slashes and a four-digit year. For slashes, the page asks once a file
+  whether the day or the month comes first, even if only one would fit. 2027/02/03 is read only
+  with the month first.
+- Help is "visit", "parcel" or "food parcel". Nicknames, areas and grant names match as if typed,
+  and a new one keeps its first row's spelling.
+- Reported to is blank, or names the grant whose funder already has that act.
+- The Log's own download works too. A row whose State is "In report N" is reported to its Counts
+  toward. It's no backup: a grant's reports become one, and merges, placing by hand and "helped
+  before this log began" don't come with it.
+
+**A row with the same household, day and kind as an entry is that entry,** which keeps its area and
+note. So it's the entry's area that a grant has to cover. Each entry matches one row at most, and
+leftover rows are new acts. Where there's a choice, rows are matched so that none is refused if that
+can be done, with a reported row going first to an entry that's locked to its grant. After that, a
+row prefers an entry with its area, then its very nickname, then its note, then its grant.
+
+**A row no longer matches once you've changed that entry's nickname, day or kind,** and would come
+in again as a new act. That includes renaming the household, but not merging it.
+
+**Rows that were reported are locked** in one report for each grant, marked "Sent outside this log".
+The page asks for the last day that your reports covered. It's that grant's next report, with the
+usual rules for its dates, for being final, for saving and for backups, and it can't be undone.
+
+- It has those rows and no others. A matching entry that's unreported moves to that grant, even if
+  it was placed by hand.
+- Other rows are shared out as usual, and may go in a later report as late help. If the report is
+  the final one, the grant lets go of everything that isn't in a report, even if placed by hand.
+- Its visits and parcels come from its rows. Its Households and New households can be changed to
+  what the funder was really told, with New no higher than Households, and the next report corrects
+  the difference. As in any report, those are totals so far, which take in earlier reports.
+
+**Nothing changes until you say yes** to a summary of what would come in. If the log has changed by
+then, you look again. Undo takes back a file that locked nothing. If the browser can't save such a
+file, it stays in that tab with the usual warning, but one with a report isn't brought in.
+
+**The whole file is refused** if a column is missing or named twice, or if any row has a problem.
+Each such row is listed by its number in the spreadsheet, with the reason:
+
+- A required cell is blank or unreadable, or its day is after today. A row is also unreadable if it
+  runs past the heading's last column, or names two grants. A quotation mark that's never closed
+  hides the rows after it.
+- Its grant is unknown, doesn't cover it, or is closed and lacks it.
+- It's to be locked, but is after the last day that you gave.
+- It names one grant, but its entry is in another's report.
 
 ## Keeping a sent report locked
 
