@@ -7,6 +7,8 @@ import ./rules/terms { Terms }
 // Something that's wrong in a form.
 pub data Mistake { message: Text }
 
+pub const sent_outside = "Sent outside this log"
+
 pub table refusal(reason: Refusal) -> Str {
   :gone             => "That has been removed, perhaps in another tab."
   :ineligible       => "That grant can't take this entry."

@@ -63,6 +63,7 @@ pub fn as_text(report: Report, number: Int) -> Text {
     title(report, number),
     report.author,
     words.dates(report.from, report.through),
+    if report.is_outside { words.sent_outside } else { "" },
   ]
   figures = rows(report).map(row => {
     correction = if row.correction == 0 { "" } else { ", {signed(row.correction)} correction" }
@@ -112,7 +113,13 @@ pub view ReportSheet(report: Report, number: Int, is_draft: Bool) {
         <p class="period">{words.dates(report.from, report.through)}</p>
       </div>
       <p class="stamp" class.draft={is_draft}>
-        if is_draft { "Draft" } else { "Sent {locale.date(report.sent_on)}" }
+        if is_draft {
+          "Draft"
+        } else if report.is_outside {
+          {words.sent_outside}
+        } else {
+          "Sent {locale.date(report.sent_on)}"
+        }
       </p>
     </header>
     <data_table.Table table={@table} label="Totals">

@@ -4,7 +4,7 @@ import json { Json }
 import time { Date }
 import ./help { EntryId, GrantId, Help, Kind, Name, NicknameId, area_key, name_key, tidy }
 import ./figures { Figures }
-import ./report { Report }
+import ./report { Report, Told }
 import ./terms { Obstacle, Terms }
 
 part book/grants
@@ -12,6 +12,7 @@ part book/entries
 part book/households
 part book/counting
 part book/reports
+part book/outside
 part book/areas
 part book/unchanged
 part book/lemmas
@@ -46,19 +47,19 @@ pub type Book {
   claim every _, entry in @entries { is_rightly_claimed(entry, @grants) }
   // Entries in a report already sent are never reassigned.
   claim every method { keeps_what_was_sent(old self, self) }
-  // Only sending a report locks an entry or adds to a grant's reports.
-  claim every method except [send_report, replace_with] {
+  // Only sending a report, or recording one that was sent, locks an entry or adds to the reports.
+  claim every method except [send_report, record_outside_report, replace_with] {
     every id, entry in @entries {
       if entry.hold is :reported(_) { (old @entries).get(id) == entry }
     }
   }
-  claim every method except [send_report, replace_with] {
+  claim every method except [send_report, record_outside_report, replace_with] {
     every id, grant in @grants {
       grant.reports.size == ((old @grants).get(id)?.reports.size else 0)
     }
   }
-  // Only two things close a grant, and the page asks before each.
-  claim every method except [send_report, revise_grant, replace_with] {
+  // Only a report or a change of terms closes a grant, and the page asks before each.
+  claim every method except [send_report, record_outside_report, revise_grant, replace_with] {
     every id, grant in @grants {
       if grant.is_closed() { (old @grants).get(id) == grant }
     }

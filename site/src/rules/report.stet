@@ -19,7 +19,13 @@ pub data Report is Json {
   to_date: Figures,
   // How many of its entries are dated before `from`, because they missed an earlier report.
   late_entries: Int,
+  // The funder had it before this log did, so `sent_on` is just the day that it was locked.
+  is_outside: Bool = false,
 }
+
+// What a funder was told outside this log. Its visits and parcels are counted from the entries.
+pub data Told { through: Date, households: Int, new_households: Int }
+  where 0 <= new_households <= households
 
 // One row of a report. The funder can add it up: before + correction + added = to date.
 pub data Line { before: Int, correction: Int, added: Int, to_date: Int }

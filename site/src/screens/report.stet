@@ -68,7 +68,7 @@ view Draft(id: GrantId, grant: Grant) {
 }
 
 fn latest_author(book: Book) -> Text {
-  reports = book.grants.values().flat_map(grant => grant.reports)
+  reports = book.grants.values().flat_map(grant => grant.reports).filter(it => not it.is_outside)
   reports.max_by(report => report.sent_on)?.author else ""
 }
 
@@ -128,7 +128,7 @@ view Sent(id: GrantId, report: Report, number: Int) {
   <div class="report">
     <div class="tools">
       <a href="/reports">"← All reports"</a>
-      <h1>"Ready for the funder"</h1>
+      <h1>if report.is_outside { "Already with the funder" } else { "Ready for the funder" }</h1>
       <p>
         "This report was locked on {locale.date(report.sent_on)}, and will always read as it does now."
       </p>

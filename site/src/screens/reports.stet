@@ -53,6 +53,7 @@ view Funder(id: GrantId, grant: Grant) {
             </a>
             " "
             <small>{words.dates(report.from, report.through)}</small>
+            if report.is_outside { " " <small>{words.sent_outside}</small> }
           </div>
         </li>
       }

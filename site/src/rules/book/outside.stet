@@ -1,0 +1,105 @@
+// Recording a report that a funder was sent before its help was in this book.
+part of book
+
+// The grant's next report, if it added just these entries, wherever they are now.
+pub fn Book.draft_outside_report(
+  self,
+  id: GrantId,
+  acts: Set<EntryId>,
+  through: Date,
+  today: Date,
+) -> Report {
+  // Its dates follow the usual rules, and it takes only unreported help that the grant covers.
+  claim succeeds
+    == (@draft_report(id, through, today) returns _ and every act in acts {
+      @entries.get(act) is some(entry)
+        and entry.hold is not :reported(_)
+        and @grants[id].terms.covers(entry.help)
+        and entry.help.day <= through
+    })
+
+  // It follows on from the last report just as a usual one would.
+  claim if succeeds {
+    @draft_report(id, through, today) returns usual and result == Report {
+      ..usual,
+      to_date: result.to_date,
+      late_entries: result.late_entries,
+      is_outside: true,
+    }
+  }
+
+  usual = @draft_report(id, through, today)
+  for act in acts {
+    help = @changeable_entry(act).help
+    if not usual.terms.covers(help) { fail Refusal.ineligible }
+    if help.day > through { fail Refusal.outside_period }
+  }
+
+  added = @entries.filter((key, _) => acts.has(key)).values()
+  earlier = @entries.values().filter(entry => entry.grant == id and entry.is_reported())
+  Report {
+    ..usual,
+    to_date: @tally(earlier + added, usual.terms.start),
+    late_entries: added.count(entry => entry.help.day < usual.from),
+    is_outside: true,
+  }
+}
+
+// Moves some entries to a grant, and locks them in its next report.
+pub fn Book.record_outside_report(
+  edit self,
+  id: GrantId,
+  acts: Set<EntryId>,
+  told: Told,
+  today: Date,
+) {
+  claim if fails { identical(self, old self) }
+  claim succeeds == ((old self).draft_outside_report(id, acts, told.through, today) returns _)
+  claim identical(@nicknames, old @nicknames) and identical(@entries.keys(), (old @entries).keys())
+  claim every other: GrantId { other == id or @grants.get(other) == (old @grants).get(other) }
+
+  // The grant gains one report, with the households that the funder was told of.
+  claim if succeeds {
+    @grants[id].terms == old @grants[id].terms
+      and @grants[id].reports.last() is some(report)
+      and @grants[id].reports == old @grants[id].reports + [report]
+      and report.is_outside
+      and report.through == told.through
+      and report.to_date.households == told.households
+      and report.to_date.new_households == told.new_households
+      and @grants[id].is_closed() == report.is_final()
+  }
+
+  // Those entries are locked, and no others. The rest stay put, unless their grant has now closed.
+  claim if succeeds {
+    every key, was in old @entries {
+      @entries.get(key)
+        == if acts.has(key) {
+          Entry { help: was.help, grant: id, hold: :reported(@grants[id].reports.size) }
+        } else if was.grant == id and was.hold is not :reported(_) and @grants[id].is_closed() {
+          Entry { help: was.help }
+        } else {
+          was
+        }
+    }
+  }
+
+  draft = @draft_outside_report(id, acts, told.through, today)
+  number = @grants[id].reports.size + 1
+  for key, edit entry in @entries {
+    if acts.has(key) {
+      entry = Entry { help: entry.help, grant: id, hold: :reported(number) }
+    } else if entry.grant == id and not entry.is_reported() and draft.is_final() {
+      entry.release()
+    }
+  }
+
+  to_date = Figures {
+    households: told.households,
+    new_households: told.new_households,
+    visits: locked_acts(@entries, id, :visit),
+    parcels: locked_acts(@entries, id, :parcel),
+  }
+
+  @grants[id].reports.push(Report { ..draft, to_date })
+}
