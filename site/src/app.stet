@@ -5,6 +5,7 @@ import ./layout { Layout }
 import ./rules/book
 import ./rules/example
 import ./screens/backup
+import ./screens/bring_in
 import ./screens/grants
 import ./screens/households
 import ./screens/log

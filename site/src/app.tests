@@ -8,7 +8,7 @@ import ./rules/terms { Targets, Terms }
 
 with test_tabs
 
-const screens = ["/", "/log", "/households", "/grants", "/reports", "/reports/1/next", "/backup"]
+const screens = ["/", "/log", "/households", "/grants", "/reports", "/reports/1/next", "/backup", "/log/bring-in"]
 
 test "two tabs log at once, and each shows the other's entries" {
   first = open_small("/")
@@ -93,7 +93,7 @@ test "a printed report has nothing of the page around it" {
 
 test "clicking and typing at random breaks nothing" {
   set_time_limit(120s)
-  open_small(screens[each(0..7)]).run_random_steps(30)
+  open_small(screens[each(0..8)]).run_random_steps(30)
 }
 
 // Five entries a day for three years, among 600 households, and none of them reported yet.

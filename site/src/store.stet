@@ -10,8 +10,9 @@ import ./rules/book { Book, Refusal }
 import ./rules/example { example_book }
 import ./rules/help { GrantId, NicknameId }
 import ./rules/household { all_households }
+import ./rules/intake { Reading }
 import ./rules/likeness { likely_duplicates }
-import ./rules/report { Report }
+import ./rules/report { Report, Told }
 import ./rules/saved { Saved, gains_a_report, keeps_real_reports }
 import ./rules/sharing { share_out }
 import ./words
@@ -154,6 +155,15 @@ fn undo(made: Change) {
 pub fn send_report(id: GrantId, draft: Report) {
   _ = change(book => book.send_report(id, draft))
   announce.stop()
+}
+
+// `seen` is the book that the file was looked over with.
+pub fn bring_in(seen: Book, reading: Reading, told: Map<GrantId, Told>) -> Change {
+  day = @today
+  change(book => {
+    if book != seen { fail Refusal.out_of_date }
+    intake.bring_in(edit book, reading, told, day)
+  })
 }
 
 pub fn tell_apart(a: NicknameId, b: NicknameId) {

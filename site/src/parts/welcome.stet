@@ -13,6 +13,11 @@ pub view Welcome(on.begin) {
         <button class="primary" on.click={on.begin()}>"Add my first grant"</button>
         <button on.click={store.open_example()}>"Look around an example"</button>
       </div>
+      <p>
+        "Starting partway through? Add your grants, then "
+        <a href="/log/bring-in">"bring in a spreadsheet of past help"</a>
+        " from Log."
+      </p>
       <p class="muted">"There's no account, and your log never leaves this browser."</p>
     </div>
     <Jars/>

@@ -101,9 +101,14 @@ view LogScreen(
       <h1>"The log"</h1>
       <p>"Open an entry to see why it counts where it does, or to correct it."</p>
     </hgroup>
-    <button on.click={Files.download(File([spreadsheet(@table.matching_rows())], "help-log.csv"))}>
-      <Icon name={icons.download}/>"Download these rows"
-    </button>
+    <div class="row">
+      <a class="button" href="/log/bring-in"><Icon name={icons.upload}/>"Bring in a spreadsheet"</a>
+      <button
+        on.click={Files.download(File([spreadsheet(@table.matching_rows())], "help-log.csv"))}
+      >
+        <Icon name={icons.download}/>"Download these rows"
+      </button>
+    </div>
   </header>
   <div class="card">
     <DataTable table={@table} label="Entries" empty="Nothing has been logged yet.">

@@ -1,0 +1,3 @@
+.page { max-width: 44rem }
+.file-name { overflow-wrap: anywhere }
+.format ul { margin: 0 }
