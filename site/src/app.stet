@@ -16,6 +16,7 @@ import ./store
 
 // None of these can be undone, so no screen does one without asking.
 claim before store.send_report(_, _) { dialog.confirm returned true }
+claim before store.bring_in(_, _, told) { told.is_empty() or dialog.confirm returned true }
 claim before store.erase() { dialog.confirm returned true }
 claim before store.discard_set_aside() { dialog.confirm returned true }
 claim before store.close_example() { dialog.confirm returned true }
@@ -23,6 +24,7 @@ claim before store.close_example() { dialog.confirm returned true }
 // No screen goes around those questions, or around the check that `store.save` makes.
 claim never uses Storage.set except [store.save, store.erase, store.discard_set_aside]
 claim never uses book.Book.send_report except [store.send_report, example.example_book]
+claim never uses book.Book.record_outside_report except [store.bring_in]
 
 view NotFound(error: CallError) at else in Layout {
   <title>"Not found · Help Log"</title>

@@ -157,13 +157,17 @@ pub fn send_report(id: GrantId, draft: Report) {
   announce.stop()
 }
 
-// `seen` is the book that the file was looked over with.
+// `seen` is the book that the file was looked over with. A file that brings a report can't be
+// undone, and nor can any change from before it.
 pub fn bring_in(seen: Book, reading: Reading, told: Map<GrantId, Told>) -> Change {
   day = @today
-  change(book => {
+  made = change(book => {
     if book != seen { fail Refusal.out_of_date }
     intake.bring_in(edit book, reading, told, day)
   })
+
+  announce.stop()
+  made
 }
 
 pub fn tell_apart(a: NicknameId, b: NicknameId) {

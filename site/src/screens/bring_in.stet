@@ -3,10 +3,16 @@ import browser
 import icons { Icon }
 import locale
 import router
+import time { Date }
 import uploads { FileButton }
+import widgets/dialog
+import widgets/toasts
 import ../layout { Layout }
 import ../parts/file_summary { FileSummary, Preview, Problems }
-import ../rules/intake { Reading }
+import ../parts/told_fields { ToldFields, ToldForm }
+import ../rules/help { GrantId }
+import ../rules/intake { Problem, Reading }
+import ../rules/report { Told }
 import ../rules/sheet { BadHeading, DayOrder, Sheet, template }
 import ../store
 import ../words
@@ -89,26 +95,88 @@ view Format() {
   </div>
 }
 
+// The grants that have rows to lock.
+fn funders(preview: Preview) -> List<GrantId> {
+  preview.book.grants_by_deadline()
+    .filter(id => not preview.intake.to_lock(preview.book, id).is_empty())
+}
+
+fn problems_in(preview: Preview, forms: Map<GrantId, ToldForm>) -> List<Problem> {
+  var last_days = Map<GrantId, Date>()
+  for id in funders(preview) {
+    last_days[id] = forms[id].valid_day(preview, id) else continue
+  }
+
+  preview.intake.problems_given(preview.book, last_days)
+}
+
+// This is none until every report's questions have been answered properly.
+fn reports_in(preview: Preview, forms: Map<GrantId, ToldForm>) -> Map<GrantId, Told>? {
+  var told = Map<GrantId, Told>()
+  for id in funders(preview) {
+    told[id] = forms[id].told(try forms[id].draft(preview, id)) catch _ { return none }
+  }
+
+  told
+}
+
+fn what_it_locks(preview: Preview, told: Map<GrantId, Told>) -> Text {
+  locks = told.map((id, it) => {
+    terms = preview.book.grants[id].terms
+    entries = preview.intake.to_lock(preview.book, id).size.with_noun("entry", "entries")
+    "{entries} to {terms.name}{if it.through == terms.end { " in its final report" } else { "" }}"
+  })
+
+  locale.list(locks)
+}
+
 view Review(sheet: Sheet) {
   var seen = store.book
   var order: DayOrder? = none
+  var forms = Map.of(@seen.grants.keys(), id => (id, ToldForm {}))
   var problem: Text? = none
   live slashed_day = sheet.day_with_slashes()
   live reading = Reading.of(sheet, @order)
   live preview = Preview.of(@seen, @reading, store.today)
-  live problems = @preview.intake.problems_given(@preview.book, Map())
+  live problems = problems_in(@preview, @forms)
+  live reports = reports_in(@preview, @forms)
   live is_stale = store.book != @seen
 
-  fn look_again() { (@seen, @problem) = (store.book, none) }
+  fn look_again() {
+    (@seen, @problem) = (store.book, none)
+    @forms = Map.of(@seen.grants.keys(), id => (id, @forms.get(id) else ToldForm {}))
+  }
 
-  fn say_yes() {
-    made = store.bring_in(@seen, @reading, Map()) catch refusal {
-      @problem = "The file wasn't brought in. {words.refusal(refusal)}"
+  fn say_yes(take told: Map<GrantId, Told>) {
+    @problem = none
+    locks = what_it_locks(@preview, told)
+    if not told.is_empty()
+        and not await dialog.confirm(
+          "Bring it in for good?",
+          detail: "This locks {locks}. A file with a report can't be undone.",
+          accept: "Bring it in and lock it",
+        ) {
+      return
+    }
+
+    made = store.bring_in(@seen, @reading, told) catch refusal {
+      @problem = if refusal == :not_saved {
+        "The file wasn't brought in, because its reports couldn't be saved. {words.refusal(refusal)} Free some space or reload the page, and try again."
+      } else {
+        "The file wasn't brought in. {words.refusal(refusal)}"
+      }
+
       return
     }
 
     added = made.after.entries.size - made.before.entries.size
-    store.announce("Brought in {added.with_noun("entry", "entries")}.", made)
+    done = "Brought in {added.with_noun("new entry", "new entries")}"
+    if told.is_empty() {
+      store.announce("{done}.", made)
+    } else {
+      toasts.show("{done}, and locked {locks}.", kind: :success)
+    }
+
     router.push("/log")
   }
 
@@ -124,21 +192,35 @@ view Review(sheet: Sheet) {
     return
   }
 
-  <form class="stack" on.submit={say_yes()}>
+  <div class="stack">
     if @problems.is_empty() {
       <FileSummary preview={@preview} ignored={sheet.ignored()}/>
     } else {
       <Problems book={@preview.book} problems={@problems}/>
     }
+    for id in funders(@preview) key Int(id) {
+      <ToldFields
+        preview={@preview}
+        id={id}
+        shows_totals={@problems.is_empty()}
+        fields={edit @forms[id]}
+      />
+    }
     if @problem is some(message) { <p class="problem" role="alert">{message}</p> }
     if @problems.is_empty() {
-      if @preview.intake.taken.any(it => it.is_new) {
-        <button class="primary">"Yes, bring it in"</button>
+      if @preview.intake.taken.any(it => it.is_new) or not funders(@preview).is_empty() {
+        <button
+          class="primary"
+          disabled={@reports is none}
+          on.click={await say_yes(copy @reports else return)}
+        >
+          "Yes, bring it in"
+        </button>
       } else {
         <p>"There's nothing to bring in."</p>
       }
     }
-  </form>
+  </div>
 }
 
 view OrderQuestion(day: Str, edit order: DayOrder?) {

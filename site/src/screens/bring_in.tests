@@ -1,8 +1,9 @@
 // The ticket's cases are numbered. A test's clock starts on March 1, 2027.
 import test_tabs { BrowserTab, css, open_tab }
-import ../kitchen { download, log_help, open_with, problems, saved_book }
+import ../kitchen { download, lock_next, log_help, open_with, problems, saved_book }
 import ../rules/book { Book }
-import ../rules/fixtures { date, give }
+import ../rules/fixtures { date, give, give_under, send_through }
+import ../rules/help { GrantId }
 import ../rules/terms { Targets, Terms }
 
 with test_tabs
@@ -125,4 +126,283 @@ test "if another tab changes the log, the file has to be looked over again" {
   expect shown(tab) == ["1 row is already logged and 1 is new.", "1 new nickname: Dot"]
   tab.click(yes)
   expect entry_count(tab) == 2
+}
+
+const file_a = """
+  Day,Household,Help,Area,Reported to
+  2026-08-20,Ann,Visit,Quay,
+  2026-10-05,Ann,parcel,Quay,Parish
+  2027-01-12,Bo,Food parcel,quay,parish
+  2027-01-19,bo,parcel,Quay,Parish
+  2026-12-10,Cy,parcel,Quay,
+  2027-01-20,Dot,parcel,Mill,
+  """
+
+const last_day = "Last day reported to Parish"
+
+fn open_with_a(book: Book = two_grants()) -> BrowserTab {
+  tab = open_with(book, "/")
+  choose(tab, file_a)
+  tab.type(last_day, "2027-01-31")
+  tab
+}
+
+fn say_yes_and_lock(tab: BrowserTab) {
+  tab.click(yes)
+  tab.click("Bring it in and lock it")
+}
+
+fn figures(tab: BrowserTab) -> List<Text> { tab.texts(css(".sheet tbody tr")) }
+
+fn expect_case_1(tab: BrowserTab) {
+  expect entry_count(tab) == 6
+  tab.click("Households")
+  expect tab.count(css("tbody tr")) == 4
+  tab.click("Today")
+  expect tab.texts(css(".pace .number")) == ["4 of 10", "1 of 52"]
+
+  tab.visit("/reports/1/sent/1")
+  expect tab.texts(css(".period, .stamp"))
+    == ["Sep 2, 2026 to Jan 31, 2027", "Sent outside this log"]
+  expect figures(tab) == [
+    "Households 2 2",
+    "New households 1 1",
+    "Returning households 1 1",
+    "Visits 0 0",
+    "Food parcels 3 3 10",
+  ]
+
+  tab.visit("/reports/2/next")
+  expect tab.texts(css(".period")) == ["Jan 1, 2027 to Jan 31, 2027"]
+  expect figures(tab)[4] == "Food parcels 1 1 52"
+
+  tab.visit("/reports/1/next")
+  expect tab.texts(css(".period")) == ["Feb 1, 2027 to Mar 1, 2027"]
+  expect figures(tab)[4] == "Food parcels 3 1 4 10"
+  expect tab.has_text(css(".notes"), "include 1 act of help from before Feb 1, 2027")
+}
+
+fn download_rows(tab: BrowserTab) -> Text {
+  tab.click("Log")
+  tab.click("Download these rows")
+  tab.downloads().last()?.text() else ""
+}
+
+test "case 1: reported rows are locked in one report, after a summary and a warning" {
+  tab = open_with(two_grants(), "/")
+  choose(tab, file_a)
+  expect shown(tab) == [
+    "0 rows are already logged and 6 are new.",
+    "4 new nicknames: Ann, Bo, Cy, Dot",
+    "1 new area: Mill",
+  ]
+
+  expect tab.count(css(".told")) == 1 and tab.value(last_day) == "" and tab.is_disabled(yes)
+  tab.type(last_day, "2027-01-31")
+  expect tab.texts(css(".totals")) == ["Sep 2, 2026 to Jan 31, 2027: 0 visits and 3 food parcels."]
+  expect tab.value("Households reported to Parish") == "2"
+  expect tab.value("New households reported to Parish") == "1"
+  tab.click(yes)
+  expect tab.is_visible("This locks 3 entries to Parish. A file with a report can't be undone.")
+  tab.click("Cancel")
+  expect entry_count(tab) == 0
+  say_yes_and_lock(tab)
+  expect_case_1(tab)
+}
+
+test "case 2: after a merge, neither the file nor the Log's download has anything to bring in" {
+  tab = open_with_a()
+  say_yes_and_lock(tab)
+  tab.click("Households")
+  tab.click("Dot")
+  tab.type(css("dialog select"), "Bo (Quay)")
+  tab.click("Merge…")
+  tab.click("Merge them")
+  merged = saved_book(tab)
+  for file in [Text(file_a), download_rows(tab)] {
+    choose(tab, file)
+    expect shown(tab) == ["All 6 rows are already logged."]
+    expect tab.count(css(".told")) == 0 and not tab.is_visible(yes) and saved_book(tab) == merged
+  }
+}
+
+test "case 2: the Log's download gives another log the same figures" {
+  first = open_with_a()
+  say_yes_and_lock(first)
+  file = download_rows(first)
+  first.close()
+  tab = open_with(two_grants(), "/")
+  choose(tab, file)
+  tab.type(last_day, "2027-01-31")
+  say_yes_and_lock(tab)
+  expect_case_1(tab)
+}
+
+fn with_bo_under_county() -> Book {
+  var book = two_grants()
+  give_under(edit book, GrantId(2), "2027-01-12", "Bo")
+  book
+}
+
+test "case 3: an entry that was placed by hand moves to the grant that it was reported to" {
+  tab = open_with_a(with_bo_under_county())
+  expect shown(tab)[0] == "1 row is already logged and 5 are new."
+  say_yes_and_lock(tab)
+  expect tab.texts(css("tbody tr", showing: "Jan 12"))
+    == ["Jan 12, 2027 Bo Food parcel Quay Parish In report 1"]
+  expect_case_1(tab)
+}
+
+test "case 3: an entry that's in another grant's report refuses the file" {
+  var book = with_bo_under_county()
+  _ = send_through(edit book, GrantId(2), "2027-01-31")
+  tab = open_with_a(book)
+  expect refused_rows(tab) == ["Row 4: It names Parish, but its entry is in a report to County."]
+  expect not tab.is_visible(yes) and entry_count(tab) == 1
+}
+
+test "case 4: each row with a problem is listed with its reason" {
+  tab = open_with_a()
+  tab.type(last_day, "2027-01-15")
+  expect refused_rows(tab)
+    == ["Row 5: It's after Jan 15, 2027, the last day that you gave for Parish."]
+  expect not tab.is_visible(yes)
+
+  more = """
+    2027-02-30,Ann,parcel,Quay,
+    2027-03-02,Ann,parcel,Quay,
+    2027-01-05,Ann,soup,Quay,
+    2027-01-05,Dot,parcel,Mill,Parish
+    2027-01-06,Dot,parcel,Mill,Rotary
+    """
+  choose(tab, "{file_a}\n{more}")
+  tab.type(last_day, "2027-01-31")
+  expect refused_rows(tab) == [
+    "Row 8: “2027-02-30” can't be read as a day. Write it like 2027-02-03.",
+    "Row 9: Its day is after today.",
+    "Row 10: “soup” isn't visit, parcel or food parcel.",
+    "Row 11: Parish doesn't cover its area.",
+    "Row 12: There's no grant named “Rotary”.",
+  ]
+
+  expect not tab.is_visible(yes) and entry_count(tab) == 0
+}
+
+test "case 5: the next report corrects the households that the funder was really told of" {
+  tab = open_with_a()
+  tab.type("Households reported to Parish", "3")
+  for wrong in ["4", "", "-1", "two"] {
+    tab.type("New households reported to Parish", wrong)
+    expect problems(tab).size == 1 and tab.is_disabled(yes)
+  }
+
+  tab.type("New households reported to Parish", "2")
+  say_yes_and_lock(tab)
+  tab.visit("/reports/1/next")
+  expect figures(tab)[..2] == ["Households 3 -1 1 3", "New households 2 -1 1 2"]
+}
+
+test "case 8: a file with a report has to be saved, has no Undo and calls for a backup" {
+  tab = open_with_a()
+  tab.set_storage_full(true)
+  say_yes_and_lock(tab)
+  expect problems(tab)[0].starts_with(
+    "The file wasn't brought in, because its reports couldn't be saved. This browser's storage is full"
+  )
+
+  for _ in 0..2 {
+    tab.click("Backup")
+    expect tab.is_visible("The log has 2 grants, 0 entries, and 0 sent reports.")
+    tab.reload()
+  }
+
+  tab.set_storage_full(false)
+  choose(tab, file_a)
+  tab.type(last_day, "2027-01-31")
+  say_yes_and_lock(tab)
+  expect not tab.is_visible("Undo")
+  tab.click("Today")
+  expect tab.is_visible("Time for a backup")
+  tab.reload()
+  expect_case_1(tab)
+  tab.visit("/reports/1/sent/1")
+  expect tab.is_visible("Download a backup")
+}
+
+test "a file that couldn't be saved can be tried again as it stands" {
+  tab = open_with_a()
+  tab.set_storage_full(true)
+  say_yes_and_lock(tab)
+  tab.set_storage_full(false)
+  say_yes_and_lock(tab)
+  tab.reload()
+  expect_case_1(tab)
+}
+
+test "a change in another tab during the warning keeps the file out, and the answers stay" {
+  tab = open_with_a()
+  tab.click(yes)
+  log_help(open_tab("/"), "Eve", area: "Mill")
+  tab.click("Bring it in and lock it")
+  expect entry_count(tab) == 1
+  tab.click("Look again")
+  say_yes_and_lock(tab)
+  expect entry_count(tab) == 7
+}
+
+test "two tabs that say yes to the same file lock it once" {
+  (first, second) = (open_with_a(), open_with_a())
+  first.click(yes)
+  second.click(yes)
+  for tab in [first, second] { tab.click("Bring it in and lock it") }
+  second.click("Look again")
+  expect shown(second) == ["All 6 rows are already logged."]
+  expect_case_1(second)
+}
+
+test "each grant is asked for its own last day, which has to follow its last report" {
+  var book = with_bo_under_county()
+  _ = send_through(edit book, GrantId(2), "2027-01-31")
+  tab = open_with(book, "/")
+  choose(tab, "{heading}2027-01-05,Cy,parcel,Quay,Parish\n2027-01-06,Bo,visit,Quay,County")
+  tab.type(last_day, "2027-01-05")
+  for wrong in ["2027-01-31", "2027-03-02"] {
+    tab.type("Last day reported to County", wrong)
+    expect problems(tab) == ["Choose a day from Feb 1, 2027 to Mar 1, 2027."]
+      and tab.is_disabled(yes)
+  }
+
+  tab.type("Last day reported to County", "2027-02-28")
+  expect tab.texts(css(".totals"))[1]
+    == "Feb 1, 2027 to Feb 28, 2027: 1 visit and 0 food parcels. With your earlier reports, that makes 1 visit and 1 food parcel. The totals below take those reports in too."
+  expect tab.value("Households reported to County") == "1"
+  say_yes_and_lock(tab)
+  tab.click("Reports")
+  expect tab.texts(css(".trail .sent")) == [
+    "Report 1 Sep 2, 2026 to Jan 5, 2027 Sent outside this log",
+    "Report 1 Jan 1, 2027 to Jan 31, 2027",
+    "Report 2 Feb 1, 2027 to Feb 28, 2027 Sent outside this log",
+  ]
+}
+
+test "a grant that has reported through today has to wait for its next report" {
+  tab = open_with(two_grants(), "/")
+  lock_next(tab, "Parish")
+  choose(tab, file_a)
+  expect problems(tab) == ["Its next report can't end before Mar 2, 2027, so wait until then."]
+  expect tab.is_disabled(yes)
+}
+
+test "a report to a grant's last day is its final one, and the page says so first" {
+  var book = two_grants()
+  book.revise_grant(GrantId(1), Terms { ..book.grants[GrantId(1)].terms, end: date("2027-01-31") })
+  tab = open_with_a(book)
+  expect tab.has_text(css(".told"), "This is the final report")
+  tab.click(yes)
+  expect tab.has_text(css("dialog"), "This locks 3 entries to Parish in its final report.")
+  tab.click("Bring it in and lock it")
+  expect tab.texts(css("tbody tr", showing: "Cy"))
+    == ["Dec 10, 2026 Cy Food parcel Quay No grant Not eligible"]
+  tab.click("Grants")
+  expect tab.is_visible("Final report sent")
 }
