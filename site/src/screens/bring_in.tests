@@ -406,3 +406,25 @@ test "a report to a grant's last day is its final one, and the page says so firs
   tab.click("Grants")
   expect tab.is_visible("Final report sent")
 }
+
+test "a summary and a refusal fit a phone, however long the file's words are" {
+  long = "Long".repeat(30)
+  tab = open_with(two_grants(), "/")
+  tab.resize(360, 740)
+  rows = "\n20/01/2027,{long},parcel,{long},".repeat(2)
+  choose(tab, file_a.replace("Reported to", "Reported to,{long}") + rows)
+  tab.click("The day")
+  tab.type(last_day, "2027-01-31")
+  expect shown(tab).size == 6 and not tab.overflows_horizontally(css("html"))
+  choose(tab, "{file_a}\n2027-01-20,Dot,{long},Mill,")
+  expect refused_rows(tab).size == 1 and not tab.overflows_horizontally(css("html"))
+}
+
+test "the largest total that can be typed is saved and corrected" {
+  tab = open_with_a()
+  tab.type("Households reported to Parish", "{Int.max_value()}")
+  say_yes_and_lock(tab)
+  tab.reload()
+  tab.visit("/reports/1/next")
+  expect tab.texts(css(".sheet tbody strong"))[..3] == ["3", "2", "1"]
+}
