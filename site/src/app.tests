@@ -8,7 +8,9 @@ import ./rules/terms { Targets, Terms }
 
 with test_tabs
 
-const screens = ["/", "/log", "/households", "/grants", "/reports", "/reports/1/next", "/backup", "/log/bring-in"]
+const screens = [
+  "/", "/log", "/households", "/grants", "/reports", "/reports/1/next", "/backup", "/log/bring-in",
+]
 
 test "two tabs log at once, and each shows the other's entries" {
   first = open_small("/")

@@ -15,7 +15,12 @@ pub fn Preview.of(was: Book, reading: Reading, today: Date) -> Preview {
   intake = take_in(edit book, reading, today)
   new_nicknames = book.nicknames.filter((id, _) => not was.nicknames.has(id)).values()
   new_areas = Set.of(book.areas()).difference(Set.of(was.areas())).into_list()
-  Preview { book, intake, new_nicknames: new_nicknames.map(it => Text(it.name)).sorted(), new_areas }
+  Preview {
+    book,
+    intake,
+    new_nicknames: new_nicknames.map(it => Text(it.name)).sorted(),
+    new_areas,
+  }
 }
 
 fn row_counts(intake: Intake) -> Text {
@@ -90,7 +95,8 @@ fn why_unread(bad: BadRow) -> Text {
     :unreadable(_, cell) => "“{cell}” isn't visit, parcel or food parcel."
     :too_many_cells => "It has more cells than the heading."
     :two_grants => "Reported to and Counts toward name different grants."
-    :garbled => "A quotation mark or a line break is out of place, so nothing from here on can be read."
+    :garbled =>
+      "A quotation mark or a line break is out of place, so nothing from here on can be read."
   }
 }
 

@@ -72,7 +72,9 @@ pub view ToldFields(preview: Preview, id: GrantId, shows_totals: Bool, edit fiel
     } else if @draft is some(draft) {
       if shows_totals { <Totals draft={draft} fields={edit @fields}/> }
     } else {
-      <p class="problem" role="alert">"The file has rows after that day, which are listed above."</p>
+      <p class="problem" role="alert">
+        "The file has rows after that day, which are listed above."
+      </p>
     }
   </div>
 }

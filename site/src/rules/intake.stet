@@ -6,6 +6,8 @@ import ./matching { Clash, Item, Occasion, match_rows }
 import ./report { Told }
 import ./sheet { BadRow, DayOrder, Row, Sheet }
 
+part intake/agreement
+
 pub type Fault =
   | bad_row(BadRow)
   | in_the_future
@@ -39,6 +41,15 @@ pub data Intake { taken: List<Taken> = [], problems: List<Problem> }
 
 // Logs the rows that are new and have no problem, but locks nothing. It's for a copy of the book.
 pub fn take_in(edit book: Book, reading: Reading, today: Date) -> Intake {
+  claim identical(book.grants, old book.grants)
+  claim every id, entry in old book.entries { book.entries.get(id) == entry }
+  claim every id, entry in book.entries { (old book.entries).has(id) or entry.hold == :free }
+  claim if result.problems.is_empty() {
+    reading.problems.is_empty()
+      and result.taken.size == reading.rows.size
+      and every at, row in reading.rows { is_taken_as(book, row, result.taken[at]) }
+  }
+
   var intake = Intake { problems: reading.problems }
   items = look_up(edit book, reading.rows)
   matches = match_rows(book, items)
@@ -68,8 +79,16 @@ pub fn take_in(edit book: Book, reading: Reading, today: Date) -> Intake {
 
 // Adds any nicknames that are new. Each lookup is slow and names recur, so the answers are kept.
 fn look_up(edit book: Book, rows: [Row]) -> List<Item> {
+  claim identical(book.grants, old book.grants) and identical(book.entries, old book.entries)
+  claim result.size == rows.size
+  claim every at, row in rows { is_looked_up_as(book, row, result[at]) }
+
   var nicknames = Map<Text, NicknameId>(), areas = Map<Text, Name>(), items = List<Item>()
-  for row in rows {
+  for at, row in rows {
+    invariant identical(book.grants, old book.grants) and identical(book.entries, old book.entries)
+    invariant every name, id in nicknames { is_nickname(book, id, name) }
+    invariant items.size == at and every done, it in items { is_looked_up_as(book, rows[done], it) }
+
     if not nicknames.has(row.nickname) { nicknames[row.nickname] = book.nickname_for(row.nickname) }
     if not areas.has(row.area) { areas[row.area] = book.area_named(row.area) else row.area }
     help = Help {
@@ -88,6 +107,8 @@ fn look_up(edit book: Book, rows: [Row]) -> List<Item> {
 }
 
 fn grant_named(book: Book, name: Str) -> GrantId? {
+  claim if result is some(id) { is_grant_named(book, id, name) }
+
   wanted = name_key(name)
   book.grants.keys().first_where(id => name_key(book.grants[id].terms.name) == wanted)
 }
@@ -106,6 +127,10 @@ fn Taken.is_to_lock(self, book: Book, grant: GrantId) -> Bool {
 
 // The entries that the file says were reported to a grant, and that aren't locked to it yet.
 pub fn Intake.to_lock(self, book: Book, grant: GrantId) -> Set<EntryId> {
+  claim every id: EntryId {
+    result.has(id) == any it in @taken { it.entry == id and it.is_to_lock(book, grant) }
+  }
+
   Set.of(@taken.filter(it => it.is_to_lock(book, grant)).map(it => it.entry))
 }
 
@@ -124,14 +149,99 @@ pub fn Intake.problems_given(self, book: Book, last_days: Map<GrantId, Date>) ->
 // `told` has a report for each grant with rows to lock. The page has already shown any problem, so
 // one here means that what it showed is out of date.
 pub fn bring_in(edit book: Book, reading: Reading, told: Map<GrantId, Told>, today: Date) {
+  // A file comes in whole or not at all.
+  claim if fails { identical(book, old book) } else { reading.problems.is_empty() }
+
+  // Each row is then an entry, which is locked to the grant that the row was reported to.
+  claim if succeeds {
+    every row in reading.rows {
+      any _, entry in book.entries {
+        is_same_act(book, row, entry.help)
+          and if row.reported_to is some(name) {
+            entry.hold is :reported(_)
+              and entry.grant is some(to)
+              and is_grant_named(book, to, name)
+          }
+      }
+    }
+  }
+
+  // Nothing else is locked.
+  claim every id, entry in book.entries {
+    if entry.hold is :reported(_) and (old book.entries).get(id) != entry {
+      any row in reading.rows {
+        is_same_act(book, row, entry.help)
+          and row.reported_to is some(name)
+          and entry.grant is some(to)
+          and is_grant_named(book, to, name)
+      }
+    }
+  }
+
+  // No entry is lost or rewritten, and none that was reported is claimed again.
+  claim every id, was in old book.entries {
+    book.entries.get(id)?.help == was.help
+      and if was.hold is :reported(_) { book.entries.get(id) == was }
+  }
+
   var trial = copy book
   intake = take_in(edit trial, reading, today)
   if not intake.problems.is_empty() { fail Refusal.out_of_date }
-  for id in trial.grants.keys() {
-    acts = intake.to_lock(trial, id)
-    if acts.is_empty() { continue }
-    trial.record_outside_report(id, acts, told.get(id) else fail Refusal.out_of_date, today)
+  spec logged = trial
+  intake.lock(edit trial, told, today)
+  prove every at, row in reading.rows {
+    is_taken_as(trial, row, intake.taken[at])
+      and is_same_act(trial, row, trial.entries[intake.taken[at].entry].help)
+  } by {
+    prove is_taken_as(logged, row, intake.taken[at])
+    prove is_nickname(trial, intake.taken[at].item.help.nickname, row.nickname)
   }
 
   book = trial
+}
+
+fn Intake.lock(self, edit book: Book, told: Map<GrantId, Told>, today: Date) {
+  proved require every it in @taken {
+    book.entries.has(it.entry) and if it.item.grant is some(id) { book.grants.has(id) }
+  }
+
+  claim only_locks(old book, book, @taken)
+  claim if succeeds {
+    every it in @taken {
+      if it.item.grant is some(id) { is_locked_to(book, it.entry, id) }
+    }
+  }
+
+  grants = book.grants.keys()
+  for at, id in grants {
+    invariant only_locks(old book, book, @taken)
+    invariant every it in @taken {
+      if it.item.grant is some(done) and grants[..at].has(done) {
+        is_locked_to(book, it.entry, done)
+      }
+    }
+
+    acts = @to_lock(book, id)
+    prove every it in @taken {
+      if it.item.grant == id { acts.has(it.entry) or is_locked_to(book, it.entry, id) }
+    }
+
+    if acts.is_empty() { continue }
+    spec before = book
+    book.record_outside_report(id, acts, told.get(id) else fail Refusal.out_of_date, today)
+    prove every act in acts { is_locked_to(book, act, id) }
+    prove every key, entry in book.entries {
+      if entry.hold is :reported(_) and not acts.has(key) { before.entries.get(key) == entry }
+    }
+
+    prove every act in acts {
+      any it in @taken { it.entry == act and it.item.grant == id }
+    }
+
+    prove every key, entry in book.entries {
+      if entry.hold is :reported(_) and (old book).entries.get(key) != entry {
+        any it in @taken { it.entry == key and it.item.grant == entry.grant }
+      }
+    }
+  }
 }

@@ -54,23 +54,51 @@ fn Item.agreement(self, entry: Entry?) -> Int {
 
 // Gives each row's entry, or none for a new act.
 pub fn match_rows(book: Book, items: [Item]) -> List<EntryId?> {
+  claim are_matches(book, items, result)
+
   var logged = Map<Occasion, List<EntryId>>(), listed = Map<Occasion, List<Size>>()
   for id, entry in book.entries {
+    invariant every occasion, ids in logged {
+      every it in ids { is_entry_for(book, it, occasion) }
+    }
+
     logged.get_or_insert(Occasion.of(book, entry.help), []).push(id)
   }
 
   for at, item in items {
+    invariant every occasion, positions in listed {
+      every it in positions {
+        it < items.size and Occasion.of(book, items[it].help) == occasion
+      }
+    }
+
     listed.get_or_insert(Occasion.of(book, item.help), []).push(at)
   }
 
   var matches = List<EntryId?>.filled(items.size, none)
   for occasion, positions in listed {
+    invariant are_matches(book, items, matches)
+
     ids = logged.get(occasion) else continue
     seats = seat(book, positions.map(at => items[at]), ids.map(id => book.entries[id]))
-    for row, at in positions { matches[at] = ids.get(seats[row]) }
+    for row, at in positions {
+      invariant are_matches(book, items, matches)
+
+      matches[at] = ids.get(seats[row])
+    }
   }
 
   matches
+}
+
+spec fn are_matches(book: Book, items: [Item], matches: [EntryId?]) -> Bool {
+  matches.size == items.size and every at, item in items {
+    if matches[at] is some(id) { is_entry_for(book, id, Occasion.of(book, item.help)) }
+  }
+}
+
+spec fn is_entry_for(book: Book, id: EntryId, occasion: Occasion) -> Bool {
+  book.entries.get(id) is some(entry) and Occasion.of(book, entry.help) == occasion
 }
 
 // One occasion's rows. There's a place for each of its entries, and then one for each row that's

@@ -128,7 +128,9 @@ view Sent(id: GrantId, report: Report, number: Int) {
   <div class="report">
     <div class="tools">
       <a href="/reports">"← All reports"</a>
-      <h1>if report.is_outside { "Already with the funder" } else { "Ready for the funder" }</h1>
+      <h1>
+        if report.is_outside { "Already with the funder" } else { "Ready for the funder" }
+      </h1>
       <p>
         "This report was locked on {locale.date(report.sent_on)}, and will always read as it does now."
       </p>

@@ -124,3 +124,44 @@ spec fn locked(entry: Entry, id: GrantId, through: Date, number: Int) -> Entry {
     entry
   }
 }
+
+spec fn recorded(entry: Entry, is_act: Bool, id: GrantId, number: Int, is_final: Bool) -> Entry {
+  if is_act {
+    return Entry { help: entry.help, grant: id, hold: :reported(number) }
+  }
+
+  is_let_go = is_final and entry.grant == id and entry.hold is not :reported(_)
+  if is_let_go { Entry { help: entry.help } } else { entry }
+}
+
+// Other grants have as many locked entries as they had, if each lock that's new is to this one.
+proof fn recording_leaves_other_locks(
+  was: Map<EntryId, Entry>,
+  now: Map<EntryId, Entry>,
+  id: GrantId,
+) {
+  require identical(now.keys(), was.keys())
+  require every key, it in was {
+    now[key] == it
+      or it.hold is not :reported(_) and (now[key].hold is not :reported(_) or now[key].grant == id)
+  }
+
+  claim every other: GrantId {
+    every kind: Kind {
+      other == id or locked_acts(now, other, kind) == locked_acts(was, other, kind)
+    }
+  }
+
+  prove every other: GrantId {
+    every kind: Kind {
+      other == id or locked_acts(now, other, kind) == locked_acts(was, other, kind)
+    }
+  } by {
+    prove locked_acts(now, other, kind) == was.keys().count(key => is_locked(now[key], other, kind))
+    prove locked_acts(was, other, kind) == was.keys().count(key => is_locked(was[key], other, kind))
+  }
+}
+
+spec fn is_locked(entry: Entry, grant: GrantId, kind: Kind) -> Bool {
+  entry.grant == grant and entry.hold is :reported(_) and entry.help.kind == kind
+}

@@ -20,12 +20,13 @@ pub fn Book.draft_outside_report(
 
   // It follows on from the last report just as a usual one would.
   claim if succeeds {
-    @draft_report(id, through, today) returns usual and result == Report {
-      ..usual,
-      to_date: result.to_date,
-      late_entries: result.late_entries,
-      is_outside: true,
-    }
+    @draft_report(id, through, today) returns usual
+      and result == Report {
+        ..usual,
+        to_date: result.to_date,
+        late_entries: result.late_entries,
+        is_outside: true,
+      }
   }
 
   usual = @draft_report(id, through, today)
@@ -56,7 +57,9 @@ pub fn Book.record_outside_report(
   claim if fails { identical(self, old self) }
   claim succeeds == ((old self).draft_outside_report(id, acts, told.through, today) returns _)
   claim identical(@nicknames, old @nicknames) and identical(@entries.keys(), (old @entries).keys())
-  claim every other: GrantId { other == id or @grants.get(other) == (old @grants).get(other) }
+  claim every other: GrantId {
+    other == id or @grants.get(other) == (old @grants).get(other)
+  }
 
   // The grant gains one report, with the households that the funder was told of.
   claim if succeeds {
@@ -86,14 +89,35 @@ pub fn Book.record_outside_report(
 
   draft = @draft_outside_report(id, acts, told.through, today)
   number = @grants[id].reports.size + 1
+  is_final = draft.is_final()
+  prove every key, it in @entries {
+    if acts.has(key) {
+      it.hold is not :reported(_)
+        and @grants[id].terms.covers(it.help)
+        and it.help.day <= draft.through
+    }
+  }
+
   for key, edit entry in @entries {
+    invariant every it, was in old @entries {
+      @entries.get(it)
+        == if _rest.has(it) { was } else { recorded(was, acts.has(it), id, number, is_final) }
+    }
+
     if acts.has(key) {
       entry = Entry { help: entry.help, grant: id, hold: :reported(number) }
-    } else if entry.grant == id and not entry.is_reported() and draft.is_final() {
+    } else if is_final and entry.grant == id and not entry.is_reported() {
       entry.release()
     }
   }
 
+  prove identical(@entries.keys(), (old @entries).keys())
+  prove every key, was in old @entries {
+    @entries.get(key) == recorded(was, acts.has(key), id, number, is_final)
+  }
+
+  proof recording_leaves_other_locks(old @entries, @entries, id)
+  prove every other, grant in @grants { other == id or matches_its_locks(grant, other, @entries) }
   to_date = Figures {
     households: told.households,
     new_households: told.new_households,
@@ -102,4 +126,20 @@ pub fn Book.record_outside_report(
   }
 
   @grants[id].reports.push(Report { ..draft, to_date })
+  prove matches_its_locks(@grants[id], id, @entries)
+  prove @grants[id].is_closed() == is_final and @grants[id].reports.size == number
+  prove @grants[id].terms == old @grants[id].terms
+  prove every key, entry in @entries { is_rightly_claimed(entry, @grants) } by {
+    spec was = (old @entries)[key]
+    prove entry == recorded(was, acts.has(key), id, number, is_final)
+    prove is_rightly_claimed(was, old @grants)
+    prove is_rightly_claimed(was, @grants)
+    prove if acts.has(key) { @grants[id].terms.covers(entry.help) }
+  }
+
+  prove every key, entry in @entries { has_a_report(entry, @grants) } by {
+    spec was = (old @entries)[key]
+    prove entry == recorded(was, acts.has(key), id, number, is_final)
+    prove has_a_report(was, old @grants) and is_rightly_claimed(was, old @grants)
+  }
 }
