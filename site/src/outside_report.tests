@@ -1,4 +1,5 @@
 // Reports that were sent outside this log.
+import json
 import test_tabs { css }
 import ./kitchen { open_with }
 import ./rules/book { Book, Entry }
@@ -50,6 +51,12 @@ test "an outside report locks just its entries, wherever they were, and is corre
   next = send_through(edit book, fund, "2026-09-30")
   expect next.line(:households) == Line { before: 5, correction: -3, added: 1, to_date: 3 }
   expect next.line(:parcels) == Line { before: 2, correction: 0, added: 1, to_date: 3 }
+}
+
+test "a report that was saved before the mark existed is a usual one" {
+  saved = json.encode(partly_reported())
+  older = saved.replace(`,"is_outside":false`, "")
+  expect older != saved and json.try_decode<Book>(older) == partly_reported()
 }
 
 test "a draft counts a household from an earlier report once" {

@@ -9,6 +9,7 @@ import ./fixtures { date }
 import ./help { EntryId, GrantId, Help, Kind }
 import ./household { all_households }
 import ./progress { progress }
+import ./report { Told }
 import ./sharing { share_out }
 import ./terms { Measure, Targets, Terms }
 
@@ -30,6 +31,7 @@ type Step =
   | merge(Person, Person)
   | separate(Person)
   | report(Few)
+  | outside_report(Few, left_out: Few, households: Few)
   | unpin(Few)
   | swap_grant(Few, Deal)
   | rename(Person, Person)
@@ -72,6 +74,17 @@ fn take_step(edit book: Book, edit today: Int, step: Step) {
     :report(n) => {
       through = [day(today), book.grants[grants[n % 3]].terms.end].min() else return
       book.send_report(grants[n % 3], book.draft_report(grants[n % 3], through, day(today)))
+    }
+    :outside_report(n, left_out, households) => {
+      terms = copy book.grants[grants[n % 3]].terms
+      through = [day(today), terms.end].min() else return
+      acts = entries.filter(id => {
+        not book.entries[id].is_reported() and is_eligible(terms, book.entries[id].help)
+      })
+
+      told = Told { through, households, new_households: households / 2 }
+      locked = Set.of(acts[min(left_out, acts.size)..])
+      book.record_outside_report(grants[n % 3], locked, told, day(today))
     }
     :unpin(n) => book.unpin(entries.get(n) else return)
     :swap_grant(n, deal) => {

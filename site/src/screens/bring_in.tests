@@ -339,6 +339,25 @@ test "a file that couldn't be saved can be tried again as it stands" {
   expect_case_1(tab)
 }
 
+test "a file with no report stays in its tab if it can't be saved, with the usual warning" {
+  tab = open_with(two_grants(), "/")
+  choose(tab, heading + dots_parcel)
+  tab.set_storage_full(true)
+  tab.click(yes)
+  expect tab.is_visible("Food parcel for Dot, Jan 20, 2027") and entry_count(tab) == 0
+  expect tab.has_text(css("main"), "This browser couldn't save your last change.")
+}
+
+test "a file with a report takes away the Undo of the change before it" {
+  tab = open_with(two_grants(), "/")
+  log_help(tab, "Eve", area: "Mill")
+  choose(tab, file_a)
+  tab.type(last_day, "2027-01-31")
+  expect tab.is_visible("Undo")
+  say_yes_and_lock(tab)
+  expect not tab.is_visible("Undo")
+}
+
 test "a change in another tab during the warning keeps the file out, and the answers stay" {
   tab = open_with_a()
   tab.click(yes)
