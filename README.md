@@ -8,7 +8,7 @@ browser.
 It's written in Stet, whose pages are experimental. It has been tried only in Chromium.
 
     stet run --watch    # serves it at http://127.0.0.1:8080 (needs Node 22.15 or later)
-    stet test           # runs the tests
+    stet test           # runs the tests, and with --scripts times a large spreadsheet in Chromium
     stet prove          # proves the claims
     stet release        # writes the site to site/dist
 
@@ -187,7 +187,8 @@ return, and stops where a value reaches a form or a screen.
 - *A household counts once per grant period,* however many entries and nicknames it has, and counts
   as new only if it has no entry before that grant's first day, and isn't marked as helped before
   the log. A report adds a household only if the grant's earlier reports had no entry under any of
-  its nicknames.
+  its nicknames. The households of a report that was sent outside this log are whatever you say
+  the funder was told.
 - *Entries in a sent report are never reassigned.* Sending locks every entry that the report
   counted, and no other. No method of the book then moves, changes or removes one, or alters the
   report, and that includes the one behind Undo. A grant's latest report has just as many visits and
@@ -205,10 +206,17 @@ return, and stops where a value reaches a form or a screen.
 - A nickname that's in use never starts a second household, and renaming keeps nicknames distinct.
 - A change to one entry leaves the others alone, and a change to one grant leaves other grants and
   their entries alone. Each goes through whenever it's valid.
-- A report's totals are the book's when it's sent. It starts from the previous report's totals, and
+- A report that's sent from here has the book's totals at that time. It starts from the previous report's totals, and
   from the day after that one's last, or the grant's first day if that's later. Its correction is
   the difference that recounting the locked entries makes, and is never to visits or parcels. It
   adds just the acts that it locks, and it's final exactly when it closes the grant.
+- A report that was sent outside this log follows the same rules for its dates, for the totals that
+  it starts from and for being final. It locks just the entries that it's given, moves no others
+  unless it closes their grant, and has the households that it's given.
+- Once a file's rows have been read, they come in whole or leave the book as it was. Each row is then
+  an entry with its household, day and kind, and one that names a grant is an entry that's locked to
+  a grant of that name. Nothing else is locked, no entry's help is lost or rewritten, and nothing
+  that was locked changes. That two rows are never the same entry is only tested.
 - Sharing out changes no help, and leaves pinned and reported entries alone. It gives a grant to
   every other entry that an open grant could take, and never tries a move that the book refuses.
 - One open grant is ranked before another exactly when it's finishing and ends first. That entries
@@ -220,11 +228,12 @@ return, and stops where a value reaches a form or a screen.
   whole unit below its line, and the weekly rate that's worked out for it is enough.
 - Once a grant's final report is sent, each promise is met or missed, and no weekly rate is worked
   out for it. Before that, none is missed while a day is left. The words for these are only tested.
-- Only sending a report or changing a grant's terms closes it, apart from Undo and restoring. That
-  the page asks before such a change of terms is only tested.
-- No screen sends a report, erases the log, discards a damaged one or clears the example without a
-  yes to a question. Only `store.save`, erasing and discarding write to the browser's storage. This
-  rests on Stet's experimental model of a page. That it's the right question is only tested.
+- Only a report, sent from here or outside, or a change to a grant's terms closes it, apart from Undo
+  and restoring. That the page asks before such a change of terms is only tested.
+- No screen sends a report, brings in a file with one, erases the log, discards a damaged one or
+  clears the example without a yes to a question. Only `store.save`, erasing and discarding write to
+  the browser's storage. This rests on Stet's experimental model of a page. That it's the right
+  question is only tested.
 
 **Checked at run time**
 
@@ -233,6 +242,7 @@ return, and stops where a value reaches a form or a screen.
   edited to be consistent. A log that can't be read counts as empty, so any backup can replace it.
 - Each save but erasing is refused if it would lose a real report, or change one or its entries.
   That covers code that puts another book in the place of this one, which the book's claims don't.
+- A file is refused if the log differs from the one that it was looked over with.
 - A change that brings a sent report is taken back if the browser can't save it. The test for that
   is proved to miss no real report that a real log gains. That the page then takes the change back
   is only tested.
@@ -248,6 +258,10 @@ return, and stops where a value reaches a form or a screen.
   histories, they're compared with plain counts.
 - That an entry is said to add a household, or to be needed by a finishing grant, just when that's
   so, and that the page keeps up with the date.
+- Reading a spreadsheet, the reasons for refusing one, and that a good one isn't refused.
+- Which entry a row is, and that bringing a file straight in again changes nothing. Matching is
+  compared with trying every way on 3,000 small cases, and bringing in with plain counts on 2,000.
+- That 5,000 rows are shown within 10 seconds, and come in within 10 more.
 - When a grant's schedule makes a report due.
 - Which spellings count as the same nickname or area, and guessing duplicates.
 - That each form hands the book what was typed, that Undo and restoring ask or refuse when they
@@ -262,4 +276,5 @@ one change may be lost.
 
 It uses the look, icons, data_table, dialog, toasts, combobox and uploads. It leaves out extra/undo,
 which replaces a value outright and so could take back a sent report, and widgets/tabs, since each
-screen has its own address. There's no part for charts, so those are plain SVG.
+screen has its own address. There's no part for charts, so those are plain SVG. A file's refused
+and repeated rows are a sentence each, so they're plain lists and not data tables.
