@@ -7,14 +7,14 @@ import { tmpdir } from "node:os"
 import { extname, join } from "node:path"
 
 const limitMs = 10_000
-const { SITE, PORT, SKIP_FILE } = process.env
+const { SITE, SKIP_FILE } = process.env
 const types = { ".js": "text/javascript", ".css": "text/css", ".svg": "image/svg+xml" }
 const server = createServer((request, response) => {
   const path = new URL(request.url, "http://localhost").pathname
   const file = extname(path) && existsSync(join(SITE, path)) ? path : "index.html"
   response.setHeader("content-type", types[extname(file)] ?? "text/html")
   response.end(readFileSync(join(SITE, file)))
-}).listen(PORT, "127.0.0.1")
+}).listen(0, "127.0.0.1")
 
 // It opens only this site, and Chromium has no sandbox for root.
 const profile = mkdtempSync(join(tmpdir(), "help-log-"))
@@ -52,7 +52,7 @@ async function call(method, params, sessionId) {
   return reply.result
 }
 
-const { targetId } = await call("Target.createTarget", { url: `http://127.0.0.1:${PORT}/backup` })
+const { targetId } = await call("Target.createTarget", { url: "about:blank" })
 const { sessionId } = await call("Target.attachToTarget", { targetId, flatten: true })
 
 // Runs a function in the page.
@@ -116,6 +116,7 @@ function spreadsheet(funder) {
 }
 
 try {
+  await call("Page.navigate", { url: `http://127.0.0.1:${server.address().port}/backup` }, sessionId)
   await see("Choose a backup")
   await choose(JSON.stringify({ book: { grants, nicknames: [], entries: [], next_id: 3 } }))
   await see("Restored 2 grants")
