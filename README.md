@@ -206,10 +206,10 @@ return, and stops where a value reaches a form or a screen.
 - A nickname that's in use never starts a second household, and renaming keeps nicknames distinct.
 - A change to one entry leaves the others alone, and a change to one grant leaves other grants and
   their entries alone. Each goes through whenever it's valid.
-- A report that's sent from here has the book's totals at that time. It starts from the previous report's totals, and
-  from the day after that one's last, or the grant's first day if that's later. Its correction is
-  the difference that recounting the locked entries makes, and is never to visits or parcels. It
-  adds just the acts that it locks, and it's final exactly when it closes the grant.
+- A report that's sent from here has the book's totals at that time. It starts from the previous
+  report's totals, and from the day after that one's last, or the grant's first day if that's later.
+  Its correction is the difference that recounting the locked entries makes, and is never to visits
+  or parcels. It adds just the acts that it locks, and it's final exactly when it closes the grant.
 - A report that was sent outside this log follows the same rules for its dates, for the totals that
   it starts from and for being final. It locks just the entries that it's given, moves no others
   unless it closes their grant, and has the households that it's given.
@@ -228,8 +228,8 @@ return, and stops where a value reaches a form or a screen.
   whole unit below its line, and the weekly rate that's worked out for it is enough.
 - Once a grant's final report is sent, each promise is met or missed, and no weekly rate is worked
   out for it. Before that, none is missed while a day is left. The words for these are only tested.
-- Only a report, sent from here or outside, or a change to a grant's terms closes it, apart from Undo
-  and restoring. That the page asks before such a change of terms is only tested.
+- Only a report, sent from here or outside, or a change to a grant's terms closes it, apart from
+  Undo and restoring. That the page asks before such a change of terms is only tested.
 - No screen sends a report, brings in a file with one, erases the log, discards a damaged one or
   clears the example without a yes to a question. Only `store.save`, erasing and discarding write to
   the browser's storage. This rests on Stet's experimental model of a page. That it's the right
