@@ -1,5 +1,4 @@
 // Reads a spreadsheet of past help. Nothing here knows what's in the book.
-import charset
 import csv
 import time { Date }
 import ./help { Kind, Name, name_key, tidy }
@@ -51,7 +50,7 @@ pub fn Sheet.read(bytes: [u8]) -> Sheet {
   text = if bytes.utf8() is some(valid) {
     Text(valid.strip_prefix("\u{feff}") else valid)
   } else {
-    charset.table_for(:windows_1252).decode_lossy(bytes)
+    from_windows_1252(bytes)
   }
 
   // Any cell may have commas or semicolons in it, so the heading decides which is the separator.
@@ -68,6 +67,19 @@ pub fn Sheet.read(bytes: [u8]) -> Sheet {
   missing = Column.all.filter(it => it.is_required and not columns.has(it))
   if not missing.is_empty() { fail BadHeading.missing(missing) }
   Sheet { heading, columns, rows }
+}
+
+// Windows-1252 is Latin-1, except that it has these from 0x80 on. Five of those bytes are unused.
+const windows_extras = "€\u{fffd}‚ƒ„…†‡ˆ‰Š‹Œ\u{fffd}Ž\u{fffd}\u{fffd}‘’“”•–—˜™š›œ\u{fffd}žŸ"
+
+fn from_windows_1252(bytes: [u8]) -> Text {
+  var extras = List<Char>(), text = ""
+  for char in windows_extras.chars { extras.push(char) }
+  for byte in bytes {
+    text.push_char(if byte is 0x80..=0x9f { extras[byte - 0x80] } else { Char(byte) })
+  }
+
+  text
 }
 
 // The rows that aren't blank.

@@ -24,6 +24,7 @@ test "columns come in any order and capitals, with either separator and any line
 test "a file that isn't UTF-8 is read as Windows-1252" {
   bytes = concat(["{heading}\n2027-02-03,Zo", [u8(0xeb), 0x92], "s,visit,Mill"])
   expect rows_of(bytes) == [visit(2, "Zoë’s")]
+  expect from_windows_1252([0x7e, 0x80, 0x8a, 0x8c, 0x96, 0x9c, 0x9f, 0xa3, 0xff]) == "~€ŠŒ–œŸ£ÿ"
 }
 
 test "commas in the cells don't hide that semicolons separate them" {
