@@ -22,7 +22,8 @@ Add your first grant, or choose **Look around an example**.
   against its pace.
 - **Log** has every entry. Open one to correct it, or to keep it with a grant of your choice. It's
   also where a spreadsheet of past help is brought in.
-- **Households** renames, merges and separates nicknames, and suggests likely duplicates.
+- **Households** renames, merges and separates nicknames, and suggests likely duplicates. Open a
+  household to say that it has moved.
 - **Grants** holds each grant's dates, areas and targets, with a chart for each target.
 - **Reports** drafts each report. Marking one as sent locks it, and only then can it be copied or
   downloaded, so that what the funder gets is what was locked.
@@ -140,6 +141,29 @@ spellings. Typing either exactly gives that one, and a household goes on bringin
 last had. To count both, list both in the grant. Any other spelling gets the one that differs only
 in capitals or spaces, or failing that, one that a grant lists.
 
+## When a household moves
+
+Open it on Households and choose **They've moved…**. Give the new area, which is typed and suggested
+as when logging, and its first day there, which can't be after today.
+
+**Its entries from that day on take the new area,** under all of its nicknames, whatever area they
+had. Their day, kind, nickname and note stay. Help from before that day and other households' help
+keep their areas, and no entry is added or lost. Entries are then shared out as after any
+correction, and one Undo takes back the whole move.
+
+- **An entry that's in a sent report keeps its area and its grant,** since a sent report never
+  changes. The others still move. The page says how many are left behind, and names any funder that
+  has one and doesn't cover the new area, since you may need to tell them.
+- An entry that's placed by hand stays put if its grant covers the new area. Otherwise it's shared
+  out again, and the page says so first. One that's kept out of every grant stays out.
+- **Nothing changes until you say yes** to how many entries will change, which leaves out any that
+  already have that area. If another tab has changed those entries or what you were told, the yes
+  moves nothing, and you look again.
+- If no entry would change, the page says why, and that you can type the new area with their next
+  help. Nothing is remembered for later.
+- Households and the form for logging go by the latest entry's area, even if that's one that a sent
+  report has kept in the old area. The page says when that will be so.
+
 ## Help from before the log
 
 "We helped them before this log began" makes a household returning for every grant, and asks for no
@@ -158,7 +182,8 @@ These are my readings, and the first two are worth checking with a funder.
   a final report, the Reports screen says what to tell the funder.
 - **A grant period** is the grant's first day to its last. A renewal is another grant.
 - **Eligible** means within the grant's dates, areas and kinds of help. An entry keeps the area that
-  it was logged with, even if the household moves.
+  it was logged with, unless you correct it, or say that its household had moved by that day. One
+  that's in a sent report always keeps it.
 - **Pace** is a straight line from the first day to the target, rounded down, and today isn't due yet.
 - **Entries shift** after each change and each new day. Once finishing grants have what they need,
   entries go first to promises that are behind, favoring those that would have to speed up most, and
