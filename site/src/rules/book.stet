@@ -10,6 +10,7 @@ import ./terms { Obstacle, Terms }
 part book/grants
 part book/entries
 part book/households
+part book/moving
 part book/counting
 part book/reports
 part book/outside
@@ -68,7 +69,7 @@ pub type Book {
   claim every method except [log, replace_with] {
     every id, _ in @entries { (old @entries).has(id) }
   }
-  claim every method except [correct, remove_entry, replace_with] {
+  claim every method except [correct, move_household, remove_entry, replace_with] {
     every id, was in old @entries { @entries.get(id)?.help == was.help }
   }
   // Which nicknames make up a household, and whether it's new, change only when someone says so.

@@ -3,7 +3,7 @@
 import json
 import random
 import time { Date }
-import ./book { Book, Entry }
+import ./book { Book, Entry, Move }
 import ./figures { Figures }
 import ./fixtures { date }
 import ./help { EntryId, GrantId, Help, Kind }
@@ -36,6 +36,7 @@ type Step =
   | swap_grant(Few, Deal)
   | rename(Person, Person)
   | old_friend(Person, Bool)
+  | move_house(Person, Area, days_ago: Few)
   | wait
 
 fn day(number: Int) -> Date {
@@ -95,8 +96,27 @@ fn take_step(edit book: Book, edit today: Int, step: Step) {
     :old_friend(person, was_helped) => {
       book.set_helped_before_log(book.household_of(book.nickname_for(person.name)), was_helped)
     }
+    :move_house(person, area, days_ago) => {
+      household = book.household_of(book.nickname_for(person.name))
+      move_house(edit book, Move { household, area: area.name, from: day(today - days_ago) }, today)
+    }
     :wait => today += 2
   }
+}
+
+// A move comes to the same as opening each entry from that day on, and correcting it if it can be.
+fn move_house(edit book: Book, move: Move, today: Int) {
+  var by_hand = copy book
+  for id, entry in book.entries {
+    if book.nicknames[entry.help.nickname].household != move.household { continue }
+    if entry.help.day < move.from { continue }
+    by_hand.correct(id, Help { ..entry.help, area: move.area }, day(today)) catch _ {}
+  }
+
+  differing = book.entries.keys().filter(id => by_hand.entries[id] != book.entries[id])
+  expect book.entries_to_move(move) == Set.of(differing)
+  book.move_household(move, day(today)) catch _ { panic("the move was refused") }
+  expect book == by_hand
 }
 
 fn is_eligible(terms: Terms, help: Help) -> Bool {
