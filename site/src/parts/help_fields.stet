@@ -94,9 +94,6 @@ fn suggestions(typed: Str) -> List<Household> {
 }
 
 pub view HelpFields(id: HtmlName, edit fields: HelpForm) {
-  live area = @fields.area()
-  live areas = store.book.areas_containing(@fields.typed_area else "")
-
   <label>
     "Household"
     <Combobox
@@ -126,22 +123,34 @@ pub view HelpFields(id: HtmlName, edit fields: HelpForm) {
     }
   </div>
   <div class="fields">
-    <label>
-      "Area"
-      <Combobox
-        no_options=""
-        text={@area}
-        options={@areas}
-        on.input={@fields.typed_area = value}
-        on.pick={@fields.typed_area = value}
-      >
-        view row(name) { {name} }
-      </Combobox>
-    </label>
+    <AreaField
+      label="Area"
+      typed={@fields.typed_area}
+      usual={@fields.household()?.area else ""}
+      on.input={@fields.typed_area = value}
+    />
     <label>"Day" <input type="date" value={edit @fields.day}/></label>
   </div>
   <label>
     "Note" <input placeholder="Optional, and never in a report" value={edit @fields.note}/>
+  </label>
+}
+
+// `usual` shows until something is typed, and doesn't narrow the suggestions.
+pub view AreaField(label: Str, typed: Text?, usual: Str = "", on.input: Text) {
+  live areas = store.book.areas_containing(typed else "")
+
+  <label>
+    {label}
+    <Combobox
+      no_options=""
+      text={typed else usual}
+      options={@areas}
+      on.input={on.input(value)}
+      on.pick={on.input(value)}
+    >
+      view row(name) { {name} }
+    </Combobox>
   </label>
 }
 

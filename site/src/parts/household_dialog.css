@@ -1,1 +1,2 @@
-.merge { display: grid; grid-template-columns: minmax(0, 1fr) auto; gap: 0.6rem; align-items: end }
+.merge, .moved { display: grid; grid-template-columns: minmax(0, 1fr) auto; gap: 0.6rem; align-items: end }
+.moved { align-items: center; overflow-wrap: anywhere }

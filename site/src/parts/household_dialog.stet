@@ -20,13 +20,13 @@ fn Form.of(book: Book, id: NicknameId) -> Form {
 }
 
 // `on.merge` sends another household that's said to be this one.
-pub view HouseholdDialog(household: Household, on.merge: NicknameId, on.close) {
+pub view HouseholdDialog(household: Household, on.merge: NicknameId, on.move, on.close) {
   var opened = Form.of(store.book, household.id)
   var fields = @opened
   var duplicate: Int? = none
   var problem: Text? = none
 
-  // Merging and separating both close the form.
+  // Moving, merging and separating all close the form.
   live has_changes = @fields != @opened
 
   fn save() {
@@ -62,6 +62,10 @@ pub view HouseholdDialog(household: Household, on.merge: NicknameId, on.close) {
       </p>
       <label>"Nickname" <input value={edit @fields.name}/></label>
       <HelpedBefore is_ticked={edit @fields.was_helped_before}/>
+      <div class="moved">
+        <span>"Last helped in " <strong>{household.area}</strong></span>
+        <button type="button" disabled={@has_changes} on.click={on.move()}>"They've moved…"</button>
+      </div>
       for id, nickname in store.book.nicknames
           if nickname.household == household.id and id != household.id
           key Int(id) {
@@ -97,7 +101,9 @@ pub view HouseholdDialog(household: Household, on.merge: NicknameId, on.close) {
         </button>
       </div>
       if @has_changes {
-        <p class="muted">"Save your changes before you merge or separate."</p>
+        <p class="muted">
+          "Save your changes before you merge, separate or say that they've moved."
+        </p>
       }
       if @problem is some(message) { <p class="problem" role="alert">{message}</p> }
       <footer>

@@ -8,6 +8,7 @@ import ../parts/duplicates { Duplicates }
 import ../parts/grant_name { color_of }
 import ../parts/household_dialog { HouseholdDialog }
 import ../parts/merge_dialog { Merge, MergeDialog }
+import ../parts/move_dialog { MoveDialog }
 import ../rules/book { Book }
 import ../rules/help { GrantId, NicknameId }
 import ../store
@@ -50,6 +51,7 @@ fn reach_of_open_grants(book: Book) -> List<Reach> {
 view Households() at "/households" in Layout {
   var opened: NicknameId? = none
   var merging: Merge? = none
+  var moving: NicknameId? = none
   live reaches = reach_of_open_grants(store.book)
   live columns = [
     column("name", "Household", cell_class: "wrap", also_shows: ["other_names"]),
@@ -93,10 +95,14 @@ view Households() at "/households" in Layout {
       key={Int(id)}
       household={household}
       on.merge={(@merging, @opened) = (Merge { duplicate: value, kept: id }, none)}
+      on.move={(@moving, @opened) = (id, none)}
       on.close={@opened = none}
     />
   }
   if @merging is some(merge) { <MergeDialog merge={merge} on.close={@merging = none}/> }
+  if @moving is some(id) {
+    <MoveDialog key={Int(id)} id={id} on.close={@moving = none}/>
+  }
 }
 
 view CountedBy(household: NicknameId, reaches: [Reach]) {

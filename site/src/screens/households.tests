@@ -126,7 +126,7 @@ test "while a household has unsaved changes, its only buttons are to save or can
   tab.click("Blue door")
   tab.type("Also logged under another nickname?", "Twins (Mill)")
   usable = css("dialog form button:enabled")
-  expect tab.texts(usable) == ["Separate", "Merge…", "Cancel", "Save household"]
+  expect tab.texts(usable) == ["They've moved…", "Separate", "Merge…", "Cancel", "Save household"]
   if each(false, true) {
     tab.type("Nickname", "Red door")
   } else {
@@ -134,5 +134,5 @@ test "while a household has unsaved changes, its only buttons are to save or can
   }
 
   expect tab.texts(usable) == ["Cancel", "Save household"]
-  expect tab.is_visible("Save your changes before you merge or separate.")
+  expect tab.is_visible("Save your changes before you merge, separate or say that they've moved.")
 }

@@ -6,7 +6,9 @@ pub data Move { household: NicknameId, area: Name, from: Date }
 
 // Whether help went to the household after its move, and yet has some other area.
 pub fn Book.is_misplaced(self, help: Help, move: Move) -> Bool {
-  @household_of(help.nickname) == move.household and help.day >= move.from and help.area != move.area
+  @household_of(help.nickname) == move.household
+    and help.day >= move.from
+    and help.area != move.area
 }
 
 // The entries that a move would change. One that's in a sent report never changes.
