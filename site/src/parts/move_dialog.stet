@@ -3,7 +3,7 @@ import locale
 import time { Date }
 import widgets/dialog
 import ../rules/book { Book, Move, Refusal }
-import ../rules/help { EntryId, NicknameId }
+import ../rules/help { EntryId, Help, NicknameId }
 import ../rules/household { Household, all_households }
 import ../store
 import ../words { Mistake }
@@ -25,7 +25,7 @@ fn Form.question(self, book: Book, today: Date) -> Question {
   move = Move { household: household.id, area, from }
   entries = book.entries_to_move(move)
   if entries.is_empty() {
-    reason = why_nothing(household, move)
+    reason = why_nothing(book, household, move)
     fail Mistake {
       message: "There's nothing to change. {reason} You can type the new area with their next help.",
     }
@@ -33,18 +33,59 @@ fn Form.question(self, book: Book, today: Date) -> Question {
 
   count = entries.size.with_noun("entry", "entries")
   old_areas = Set.of(entries.map(id => Text(book.entries[id].help.area))).into_list().sorted()
+  change = "{count} will change from {locale.list(old_areas, :disjunction)} to {area}."
   Question {
     move,
     entries,
     title: "{household.name} moved to {area} on {locale.date(from)}?",
-    detail: "{count} will change from {locale.list(old_areas, :disjunction)} to {area}.",
+    detail: ([change] + cautions(book, household, move)).join(" "),
   }
 }
 
-fn why_nothing(household: Household, move: Move) -> Text {
+fn why_nothing(book: Book, household: Household, move: Move) -> Text {
+  if left_behind(book, move) is some(reason) { return reason }
   day = locale.date(move.from)
   if household.last_helped < move.from { return "They have no entries from {day} on." }
   "Their entries from {day} on are already in {move.area}."
+}
+
+// What else a move would do, or leave undone.
+fn cautions(book: Book, household: Household, move: Move) -> List<Text> {
+  var lines = List<Text>()
+  var moved = copy book
+  moved.move_household(move, move.from) catch _ { panic("a move is refused only for its day") }
+  let_go = book.entries.count((id, it) => it.hold == :by_hand and moved.entries[id].hold == :free)
+  if let_go > 0 {
+    lines.push(
+      "{let_go.with_noun("entry that you placed by hand leaves its grant", "entries that you placed by hand leave their grants")}, as {move.area} isn't covered."
+    )
+  }
+
+  if left_behind(book, move) is some(line) { lines.push(line) }
+  if all_households(moved)[household.id].area != move.area {
+    lines.push(
+      "Their latest entry stays in {household.area}, so type {move.area} with their next help."
+    )
+  }
+
+  lines
+}
+
+// Says which entries a sent report keeps from moving, if any.
+fn left_behind(book: Book, move: Move) -> Text? {
+  locked = book.entries.values().filter(it => it.is_reported() and book.is_misplaced(it.help, move))
+  if locked.is_empty() { return none }
+  stay = locked.size.with_noun(
+    "entry from that day on has been reported, so it keeps its area and grant.",
+    "entries from that day on have been reported, so they keep their areas and grants.",
+  )
+  funders = book.grants.filter((id, grant) => {
+    locked.any(it => it.grant == id and not grant.terms.covers(Help { ..it.help, area: move.area }))
+  })
+
+  if funders.is_empty() { return stay }
+  names = locale.list(funders.map((_, grant) => Text(grant.terms.name)))
+  "{stay} {move.area} isn't covered by {names}, so you may need to tell them."
 }
 
 pub view MoveDialog(id: NicknameId, on.close) {

@@ -1,6 +1,6 @@
 // The ticket's cases are numbered. A test's clock starts on March 1, 2027.
 import test_tabs { BrowserTab, css, open_tab, role }
-import ../kitchen { open_with, problems, saved_book }
+import ../kitchen { lock, open_small, open_with, problems, saved_book }
 import ../rules/book { Book }
 import ../rules/fixtures { date }
 import ../rules/terms { Targets, Terms }
@@ -110,6 +110,19 @@ fn merge(tab: BrowserTab, kept: Str, duplicate: Str) {
   tab.type("Also logged under another nickname?", duplicate)
   tab.click("Merge…")
   tab.click("Merge them")
+}
+
+fn report_to_parish(tab: BrowserTab, through: Str) {
+  tab.visit("/reports/1/next")
+  tab.type(css("input[type=date]"), through)
+  lock(tab)
+}
+
+fn place(tab: BrowserTab, entry: Str, placing: Str) {
+  tab.click("Log")
+  tab.click(entry)
+  tab.type("Where it counts", placing)
+  tab.click("Save entry")
 }
 
 test "cases 1 and 7: entries from the first day on move, and the file doesn't bring them back" {
@@ -243,7 +256,13 @@ test "case 8: a yes to 3 entries doesn't move the 4 that there are by then" {
   expect parcels(tab) == ["3 of 10", "3 of 52"]
 }
 
-type Meanwhile = swaps_an_entry | merges_them | spells_the_area | moves_them
+type Meanwhile =
+  | swaps_an_entry
+  | merges_them
+  | spells_the_area
+  | moves_them
+  | sends_a_report
+  | places_by_hand
 
 test "a yes moves nothing if another tab has changed what it was given to" {
   (tab, other) = (open_charity(), open_tab("/log"))
@@ -260,6 +279,8 @@ test "a yes moves nothing if another tab has changed what it was given to" {
       begin_move(other, "Ann", "hill-top", "2027-01-05")
       other.click(yes)
     }
+    :sends_a_report => report_to_parish(other, "2027-01-10")
+    :places_by_hand => place(other, "Visit for Ann, Jan 19, 2027", "Keep it with Parish")
   }
 
   theirs = saved_book(other)
@@ -292,4 +313,64 @@ test "the new area is suggested as when logging" {
   expect tab.texts(css("dialog [role=option]")) == ["Mill"]
   tab.click(role(:option, "Mill"))
   expect tab.value("New area") == "Mill"
+}
+
+const tell_parish = "Mill isn't covered by Parish, so you may need to tell them."
+
+test "reported entries stay as they were sent, and the rest move" {
+  tab = open_charity()
+  report_to_parish(tab, "2027-01-10")
+  sent = saved_book(tab)
+  begin_move(tab, "Ann", "Mill", "2026-12-15")
+  expect question(tab)[1]
+    == "2 entries will change from Quay to Mill. 2 entries from that day on have been reported, so they keep their areas and grants. {tell_parish}"
+  tab.click(yes)
+  expect areas(tab) == "Quay, Quay, Quay, Mill, Mill, Mill, Mill, Quay"
+  expect parcels(tab) == ["4 of 10", "1 of 52"] and saved_book(tab)?.grants == sent?.grants
+  tab.click("Undo")
+  expect saved_book(tab) == sent
+}
+
+test "if all that would change has been reported, the page says so" {
+  tab = open_charity()
+  report_to_parish(tab, "2027-02-28")
+  begin_move(tab, "Ann", "Mill", "2027-02-01")
+  expect problems(tab) == [
+    "There's nothing to change. 1 entry from that day on has been reported, so it keeps its area and grant. {tell_parish} {next_help}",
+  ]
+}
+
+test "the page says when a reported entry will keep the household in its old area" {
+  tab = open_charity()
+  place(tab, "Visit for Ann, Jan 19, 2027", "Keep it out of every grant")
+  report_to_parish(tab, "2027-02-28")
+  begin_move(tab, "Ann", "Mill", "2027-01-19")
+  expect question(tab)[1]
+    == "1 entry will change from Quay to Mill. 1 entry from that day on has been reported, so it keeps its area and grant. {tell_parish} Their latest entry stays in Quay, so type Mill with their next help."
+  tab.click(yes)
+  expect log_rows(tab)[1] == "Jan 19, 2027 Ann Visit Mill No grant Placed by hand"
+  expect area_for_logging(tab, "Ann") == "Quay"
+}
+
+test "a funder that covers the new area needn't be told" {
+  tab = open_small("/reports/2/next")
+  lock(tab)
+  begin_move(tab, "Twins", "Quay", "2027-02-01")
+  expect problems(tab) == [
+    "There's nothing to change. 2 entries from that day on have been reported, so they keep their areas and grants. {next_help}",
+  ]
+}
+
+test "the page warns before a move takes an entry from where it was placed by hand" {
+  tab = open_charity()
+  place(tab, "Food parcel for Ann, Jan 5, 2027", "Keep it with Parish")
+  place(tab, "Food parcel for Ann, Dec 15, 2026", "Keep it with Parish")
+  begin_move(tab, "Ann", "Mill", "2027-01-05")
+  expect question(tab)[1]
+    == "3 entries will change from Quay to Mill. 1 entry that you placed by hand leaves its grant, as Mill isn't covered."
+  tab.click(yes)
+  expect log_rows(tab)[3..5] == [
+    "Jan 5, 2027 Ann Food parcel Mill County Unreported",
+    "Dec 15, 2026 Ann Food parcel Quay Parish Placed by hand",
+  ]
 }
