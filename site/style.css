@@ -70,6 +70,8 @@ fieldset .row { --gap: 1.5rem }
 .field { display: grid; gap: 0.35rem }
 .problem { color: var(--behind); font-weight: 500 }
 dialog.roomy { width: min(36rem, 100vw - 2rem) }
+dialog.confirm p { white-space: pre-line }
+dialog p, .toast { overflow-wrap: anywhere }
 footer .start { margin-inline-end: auto }
 
 /* A table shows what opens only on hover, which a phone doesn't have. */

@@ -38,7 +38,7 @@ fn Form.question(self, book: Book, today: Date) -> Question {
     move,
     entries,
     title: "{household.name} moved to {area} on {locale.date(from)}?",
-    detail: ([change] + cautions(book, household, move)).join(" "),
+    detail: ([change] + cautions(book, household, move)).join("\n\n"),
   }
 }
 
@@ -120,7 +120,7 @@ pub view MoveDialog(id: NicknameId, on.close) {
     }
 
     count = asked.entries.size.with_noun("entry", "entries")
-    store.announce("Changed {count} for {@name} to {asked.move.area}.", made)
+    store.announce("Changed the area of {count} for {@name}.", made)
     await on.close()
   }
 
@@ -135,7 +135,7 @@ pub view MoveDialog(id: NicknameId, on.close) {
       if @problem is some(message) { <p class="problem" role="alert">{message}</p> }
       <footer>
         <button type="button" on.click={on.close()}>"Cancel"</button>
-        <button class="primary">"See what would change"</button>
+        <button class="primary">"See what changes"</button>
       </footer>
     </form>
   </dialog.AlertDialog>

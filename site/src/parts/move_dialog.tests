@@ -1,13 +1,15 @@
 // The ticket's cases are numbered. A test's clock starts on March 1, 2027.
+import json
 import test_tabs { BrowserTab, css, open_tab, role }
 import ../kitchen { lock, open_small, open_with, problems, saved_book }
 import ../rules/book { Book }
-import ../rules/fixtures { date }
+import ../rules/fixtures { date, give }
+import ../rules/sharing { share_out }
 import ../rules/terms { Targets, Terms }
 
 with test_tabs
 
-const look = "See what would change"
+const look = "See what changes"
 const yes = "Yes, they moved"
 const next_help = "You can type the new area with their next help."
 
@@ -96,13 +98,9 @@ fn begin_move(tab: BrowserTab, name: Str, area: Str, day: Str) {
   ask(tab, area, day)
 }
 
-fn question(tab: BrowserTab) -> List<Text> {
-  tab.texts(css("dialog:not([aria-label=Move]) :is(h2, p)"))
-}
+fn question(tab: BrowserTab) -> List<Text> { tab.texts(css("dialog.confirm :is(h2, p)")) }
 
-fn decline(tab: BrowserTab) {
-  tab.click(css("dialog:not([aria-label=Move]) button", text: "Cancel"))
-}
+fn decline(tab: BrowserTab) { tab.click(css("dialog.confirm button", text: "Cancel")) }
 
 fn merge(tab: BrowserTab, kept: Str, duplicate: Str) {
   tab.click("Households")
@@ -131,7 +129,7 @@ test "cases 1 and 7: entries from the first day on move, and the file doesn't br
   expect question(tab)
     == ["Ann moved to Mill on Jan 5, 2027?", "3 entries will change from Quay to Mill."]
   tab.click(yes)
-  expect tab.is_visible("Changed 3 entries for Ann to Mill.") and tab.count(css("dialog")) == 0
+  expect tab.is_visible("Changed the area of 3 entries for Ann.") and tab.count(css("dialog")) == 0
   for _ in 0..2 {
     expect log_rows(tab) == [
       "Feb 2, 2027 Ann Food parcel Mill County Unreported",
@@ -256,6 +254,19 @@ test "case 8: a yes to 3 entries doesn't move the 4 that there are by then" {
   expect parcels(tab) == ["3 of 10", "3 of 52"]
 }
 
+test "case 8 holds even if this tab hasn't yet heard of the other's entry" {
+  tab = open_charity()
+  var theirs = saved_book(tab) else panic("the file was saved")
+  _ = give(edit theirs, "2027-02-20", "Ann")
+  share_out(edit theirs, date("2027-03-01"))
+  begin_move(tab, "Ann", "Mill", "2027-01-05")
+  tab.store(:unsent, "help-log", "\{\"book\":{json.encode(theirs)}}", is_heard: false)
+  tab.click(yes)
+  expect problems(tab) == [overtaken] and saved_book(tab) == theirs
+  tab.click(look)
+  expect question(tab)[1] == "4 entries will change from Quay to Mill."
+}
+
 type Meanwhile =
   | swaps_an_entry
   | merges_them
@@ -373,4 +384,31 @@ test "the page warns before a move takes an entry from where it was placed by ha
     "Jan 5, 2027 Ann Food parcel Mill County Unreported",
     "Dec 15, 2026 Ann Food parcel Quay Parish Placed by hand",
   ]
+}
+
+test "a move fits a phone, however long the area's name is" {
+  long = "Long".repeat(30)
+  tab = open_charity()
+  tab.resize(360, 740)
+  begin_move(tab, "Ann", long, "2027-01-05")
+  expect not tab.overflows_horizontally(css("dialog.confirm"))
+  tab.click(yes)
+  undo = tab.bounding_box("Undo")
+  expect undo.x + undo.width <= 360.0 and not tab.overflows_horizontally(css("html"))
+  tab.click("Ann")
+  expect not tab.overflows_horizontally(css("dialog"))
+  tab.click("They've moved…")
+  ask(tab, long, "2027-01-05")
+  expect problems(tab).size == 1 and not tab.overflows_horizontally(css("dialog"))
+}
+
+test "a long nickname doesn't push Undo off a phone" {
+  long = "Long".repeat(30)
+  tab = open_charity()
+  tab.resize(360, 740)
+  log_on(open_tab("/"), long, "Quay", "2027-02-20")
+  begin_move(tab, long, "Mill", "2027-01-05")
+  tab.click(yes)
+  undo = tab.bounding_box("Undo")
+  expect undo.x + undo.width <= 360.0
 }
