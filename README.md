@@ -75,7 +75,8 @@ usual rules for its dates, for being final, for saving and for backups, and it c
 
 **Nothing changes until you say yes** to a summary of what would come in. If the log has changed by
 then, you look again. Undo takes back a file that locked nothing. If the browser can't save such a
-file, it stays in that tab with the usual warning, but one with a report isn't brought in.
+file, it stays in that tab with the usual warning, but one with a report isn't brought in. A list
+of up to ten repeated or refused rows shows whole, and a longer one says that it scrolls.
 
 **The whole file is refused** if a column is missing or named twice, or if any row has a problem.
 Each such row is listed by its number in the spreadsheet, with the reason:

@@ -7,6 +7,8 @@ import ../rules/intake { Fault, Intake, Problem, Reading, take_in }
 import ../rules/matching { Clash }
 import ../rules/sheet { BadRow }
 
+const max_rows_shown_whole = 10
+
 // `book` is a copy with the new rows logged, so the preview can't disagree with what then happens.
 pub data Preview { book: Book, intake: Intake, new_nicknames: List<Text>, new_areas: List<Text> }
 
@@ -43,7 +45,13 @@ pub view FileSummary(preview: Preview, ignored: List<Text>) {
       <p class="alert warning">
         "{@repeats.size.with_noun("new row repeats", "new rows repeat")} a household's day and kind. Each will count as another act, so take out any that's a slip."
       </p>
-      <ul class="scrolling repeats" tabindex="0" aria-label="Rows that repeat">
+      <ScrollHint rows={@repeats.size}/>
+      <ul
+        class="repeats"
+        class.scrolling={@repeats.size > max_rows_shown_whole}
+        tabindex="0"
+        aria-label="Rows that repeat"
+      >
         for item in @repeats key item.number {
           <li>
             <strong>"Row {item.number}: "</strong>
@@ -53,6 +61,13 @@ pub view FileSummary(preview: Preview, ignored: List<Text>) {
       </ul>
     }
   </div>
+}
+
+// A phone draws no scroll bar until a list is moving.
+view ScrollHint(rows: Int) {
+  if rows > max_rows_shown_whole {
+    <p class="muted">"Scroll the list to see all {rows.with_commas()}."</p>
+  }
 }
 
 view Names(one: Str, many: Str, names: List<Text>) {
@@ -68,7 +83,13 @@ pub view Problems(book: Book, problems: List<Problem>) {
     <p>
       "{problems.size.with_noun("row has", "rows have")} a problem, so nothing has changed. Mend the file, and choose it again."
     </p>
-    <ul class="scrolling problems" tabindex="0" aria-label="Rows with a problem">
+    <ScrollHint rows={problems.size}/>
+    <ul
+      class="problems"
+      class.scrolling={problems.size > max_rows_shown_whole}
+      tabindex="0"
+      aria-label="Rows with a problem"
+    >
       for problem in problems {
         <li><strong>"Row {problem.row}: "</strong>{reason(book, problem.fault)}</li>
       }

@@ -439,6 +439,19 @@ test "a summary and a refusal fit a phone, however long the file's words are" {
   expect refused_rows(tab).size == 1 and not tab.overflows_horizontally(css("html"))
 }
 
+test "on a phone, a list of rows shows whole, or else says that it scrolls" {
+  (count, row) = (each(5, 10, 11), each(dots_parcel, "2027-01-20,Dot,soup,Mill,\n"))
+  tab = open_with(two_grants(), "/")
+  tab.resize(360, 740)
+  choose(tab, heading + dots_parcel + row.repeat(count))
+  list = tab.bounding_box(css(".repeats, .problems"))
+  rows = tab.bounding_boxes(css(":is(.repeats, .problems) li"))
+  expect rows.size == count
+  is_cut_off = rows.any(it => it.y + it.height > list.y + list.height + 1.0)
+  expect tab.is_visible("Scroll the list to see all {count}.") == (count > 10)
+  expect count > 10 or not is_cut_off
+}
+
 test "the largest total that can be typed is saved and corrected" {
   tab = open_with_a()
   tab.type("Households reported to Parish", "{Int.max_value()}")
