@@ -8,7 +8,7 @@ browser.
 It's written in Stet, whose pages are experimental. It has been tried only in Chromium.
 
     stet run --watch    # serves it at http://127.0.0.1:8080 (needs Node 22.15 or later)
-    stet test           # runs the tests, and with --scripts times a large spreadsheet in Chromium
+    stet test           # runs the tests, and with --scripts times a large file and move in Chromium
     stet prove          # proves the claims
     stet release        # writes the site to site/dist
 
@@ -232,6 +232,12 @@ return, and stops where a value reaches a form or a screen.
 - A nickname that's in use never starts a second household, and renaming keeps nicknames distinct.
 - A change to one entry leaves the others alone, and a change to one grant leaves other grants and
   their entries alone. Each goes through whenever it's valid.
+- A move never touches help from before its first day, or another household's, and adds no entry and
+  loses none. It changes just the entries that were counted for it, which are the household's
+  unreported ones from that day on that have another area, and of their help only the area. Each
+  keeps its grant just if that still covers it, until the sharing out that follows. The book refuses
+  a move only if its day is after today. That the page shows that count, and waits for a yes, is
+  only tested.
 - A report that's sent from here has the book's totals at that time. It starts from the previous
   report's totals, and from the day after that one's last, or the grant's first day if that's later.
   Its correction is the difference that recounting the locked entries makes, and is never to visits
@@ -269,6 +275,7 @@ return, and stops where a value reaches a form or a screen.
 - Each save but erasing is refused if it would lose a real report, or change one or its entries.
   That covers code that puts another book in the place of this one, which the book's claims don't.
 - A file is refused if the log differs from the one that it was looked over with.
+- A move is refused if its entries or the question about it differ from those that got the yes.
 - A change that brings a sent report is taken back if the browser can't save it. The test for that
   is proved to miss no real report that a real log gains. That the page then takes the change back
   is only tested.
@@ -288,6 +295,8 @@ return, and stops where a value reaches a form or a screen.
 - Which entry a row is, and that bringing a file straight in again changes nothing. Matching is
   compared with trying every way on 3,000 small cases, and bringing in with plain counts on 2,000.
 - That 5,000 rows are shown within 10 seconds, and come in within 10 more.
+- That a move comes to the same as correcting each entry, on the generated histories, and all that
+  the page says of one. A move of 5,000 entries is counted within 10 seconds, and made within 10 more.
 - When a grant's schedule makes a report due.
 - Which spellings count as the same nickname or area, and guessing duplicates.
 - That each form hands the book what was typed, that Undo and restoring ask or refuse when they

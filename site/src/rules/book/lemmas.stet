@@ -162,6 +162,24 @@ proof fn recording_leaves_other_locks(
   }
 }
 
+// Every grant has as many locked entries as it had, if only unreported ones have changed.
+proof fn unreported_changes_leave_locks(was: Map<EntryId, Entry>, now: Map<EntryId, Entry>) {
+  require identical(now.keys(), was.keys())
+  require every key, it in was {
+    now[key] == it or it.hold is not :reported(_) and now[key].hold is not :reported(_)
+  }
+
+  claim every grant: GrantId {
+    every kind: Kind {
+      locked_acts(now, grant, kind) == locked_acts(was, grant, kind)
+    }
+  }
+
+  // Each of these speaks of all grants but one.
+  recording_leaves_other_locks(was, now, GrantId(0))
+  recording_leaves_other_locks(was, now, GrantId(1))
+}
+
 spec fn is_locked(entry: Entry, grant: GrantId, kind: Kind) -> Bool {
   entry.grant == grant and entry.hold is :reported(_) and entry.help.kind == kind
 }

@@ -14,12 +14,7 @@ pub fn Book.is_misplaced(self, help: Help, move: Move) -> Bool {
 // The entries that a move would change. One that's in a sent report never changes.
 pub fn Book.entries_to_move(self, move: Move) -> Set<EntryId> {
   claim every id: EntryId {
-    result.has(id)
-      == (@entries.get(id) is some(entry)
-        and @nicknames[entry.help.nickname].household == move.household
-        and move.from <= entry.help.day
-        and entry.help.area != move.area
-        and entry.hold is :free | :by_hand)
+    result.has(id) == (@entries.get(id) is some(entry) and @is_changed_by(entry, move))
   }
 
   Set.of(@entries.keys().filter(id => {
@@ -27,24 +22,35 @@ pub fn Book.entries_to_move(self, move: Move) -> Set<EntryId> {
   }))
 }
 
-// As with any correction, an entry keeps its grant if that still covers it.
+spec fn Book.is_changed_by(self, entry: Entry, move: Move) -> Bool {
+  @nicknames.get(entry.help.nickname)?.household == move.household
+    and move.from <= entry.help.day
+    and entry.help.area != move.area
+    and entry.hold is :free | :by_hand
+}
+
 pub fn Book.move_household(edit self, move: Move, today: Date) {
   claim succeeds == (move.from <= today)
   claim if fails { identical(self, old self) }
   claim identical(@nicknames, old @nicknames) and identical(@grants, old @grants)
 
-  // It changes just the entries that it said it would, and of their help, only the area.
+  // It changes just the entries that `entries_to_move` gives, and of their help, only the area.
+  claim every id, was in old @entries { old @is_changed_by(was, move) or @entries.get(id) == was }
   claim if succeeds {
     every id, was in old @entries {
-      spec help = Help { ..was.help, area: move.area }
-      @entries.get(id)
-        == if not (old self).entries_to_move(move).has(id) {
-          was
-        } else if was.grant is some(grant) and not @grants[grant].can_take(help) {
-          Entry { help }
-        } else {
-          Entry { ..was, help }
-        }
+      if old @is_changed_by(was, move) { @entries[id].help == Help { ..was.help, area: move.area } }
+    }
+  }
+
+  // As with any correction, an entry keeps its grant just if that still covers it.
+  claim every id, was in old @entries {
+    spec help = @entries[id].help
+    if old @is_changed_by(was, move) {
+      if was.grant is some(grant) and not @grants[grant].can_take(help) {
+        @entries[id] == Entry { help }
+      } else {
+        @entries[id] == Entry { ..was, help }
+      }
     }
   }
 
@@ -59,9 +65,20 @@ pub fn Book.move_household(edit self, move: Move, today: Date) {
   claim identical(@entries.keys(), old @entries.keys())
 
   if move.from > today { fail Refusal.in_the_future }
-  for id in @entries_to_move(move) {
-    help = Help { ..@entries[id].help, area: move.area }
-    if not @is_allowed(help, @entries[id].grant) { @entries[id].release() }
-    @entries[id].help = help
+  moving = @entries_to_move(move)
+  for id, edit entry in @entries {
+    if moving.has(id) { entry = entry.in_area(move.area, @grants) }
   }
+
+  prove every id, was in old @entries {
+    @entries[id] == if moving.has(id) { was.in_area(move.area, @grants) } else { was }
+  }
+
+  proof unreported_changes_leave_locks(old @entries, @entries)
+}
+
+fn Entry.in_area(self, area: Name, grants: Map<GrantId, Grant>) -> Entry {
+  help = Help { ..@help, area }
+  if @grant is some(id) and not grants[id].can_take(help) { return Entry { help } }
+  Entry { ..self, help }
 }
