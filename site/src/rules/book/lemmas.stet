@@ -174,10 +174,6 @@ proof fn unreported_changes_leave_locks(was: Map<EntryId, Entry>, now: Map<Entry
       locked_acts(now, grant, kind) == locked_acts(was, grant, kind)
     }
   }
-
-  // Each of these speaks of all grants but one.
-  recording_leaves_other_locks(was, now, GrantId(0))
-  recording_leaves_other_locks(was, now, GrantId(1))
 }
 
 spec fn is_locked(entry: Entry, grant: GrantId, kind: Kind) -> Bool {
