@@ -1,5 +1,5 @@
 #!/usr/bin/env node
-// Times the ticket's largest spreadsheet in the built site. A page test's clock can't do that.
+// Times a large spreadsheet and a large move in the built site. A page test's clock can't do that.
 import { spawn } from "node:child_process"
 import { existsSync, mkdtempSync, readFileSync, rmSync, writeFileSync } from "node:fs"
 import { createServer } from "node:http"
@@ -84,6 +84,12 @@ const choose = content => run(text => {
   input.dispatchEvent(new Event("change", { bubbles: true }))
 }, content)
 
+const type = (selector, typed) => run((field, text) => {
+  const input = document.querySelector(field)
+  input.value = text
+  input.dispatchEvent(new Event("input", { bubbles: true }))
+}, selector, typed)
+
 async function time(what, step, outcome) {
   const start = Date.now()
   await step()
@@ -126,17 +132,27 @@ try {
   await see("Brought in 5,000 new entries")
 
   await show("Showing them as reported", spreadsheet("Parish"), "2,500 rows will be locked")
-  await run(text => {
-    const input = document.querySelector("input[type=date]")
-    input.value = text
-    input.dispatchEvent(new Event("input", { bubbles: true }))
-  }, day(2))
+  await type("input[type=date]", day(2))
   await see("The log counts 200 households")
   await click("Yes, bring it in")
   await time("Locking them", () => click("Bring it in and lock it"), "Open an entry to see why")
   await see("locked 2,500 entries to Parish")
 
   await show("Showing them again", spreadsheet("Parish"), "There's nothing to bring in")
+
+  const rows = Array.from({ length: 5000 }, (_, n) => `\n${day(2 + (n % 181))},Ann,parcel,Quay`)
+  await show("Showing one household's 5,000", `Day,Household,Help,Area${rows.join("")}`, "5,000 are new")
+  await click("Yes, bring it in")
+  await see("Open an entry to see why")
+  await click("Households")
+  await see("A household is new to a grant")
+  await click("Ann")
+  await click("They've moved…")
+  await see("First day there")
+  await type("dialog [role=combobox]", "Mill")
+  await type("dialog input[type=date]", day(200))
+  await time("Counting its move", () => click("See what changes"), "5,000 entries will change")
+  await time("Moving it", () => click("Yes, they moved"), "Changed the area of 5,000 entries")
 } finally {
   chromium.kill()
 }
