@@ -232,12 +232,12 @@ return, and stops where a value reaches a form or a screen.
 - A nickname that's in use never starts a second household, and renaming keeps nicknames distinct.
 - A change to one entry leaves the others alone, and a change to one grant leaves other grants and
   their entries alone. Each goes through whenever it's valid.
-- A move never touches help from before its first day, or another household's, and adds no entry and
-  loses none. It changes just the entries that were counted for it, which are the household's
-  unreported ones from that day on that have another area, and of their help only the area. Each
-  keeps its grant just if that still covers it, until the sharing out that follows. The book refuses
-  a move only if its day is after today. That the page shows that count, and waits for a yes, is
-  only tested.
+- A move never changes the area of help from before its first day, or of another household's, and
+  adds no entry and loses none. It changes just the entries that were counted for it, which are the
+  household's unreported ones from that day on that have another area, and of their help only the
+  area. Each keeps its grant just if that still covers it, though the sharing out that follows may
+  shift entries. The book refuses a move only if its day is after today. That the page hands it the
+  right household, shows that count and waits for a yes is only tested.
 - A report that's sent from here has the book's totals at that time. It starts from the previous
   report's totals, and from the day after that one's last, or the grant's first day if that's later.
   Its correction is the difference that recounting the locked entries makes, and is never to visits
