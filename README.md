@@ -197,75 +197,81 @@ These are my readings, and the first two are worth checking with a funder.
 
 ## The rules, and how each is kept
 
-The rules are in site/src/rules, which has no vars or views. All that's saved of the charity's work
-is one `Book`, whose contents can be changed only through its methods. A proof is about calls that
-return, and stops where a value reaches a form or a screen.
+The rules are in site/src/rules, and apply to the saved log, which the code calls a `Book`. The
+proofs share these limits:
+
+- **They cover the log, and not the forms and screens.** That a form hands over what you typed, and
+  that a screen shows the right figures, are only tested. REVIEWS.md has a case where a grant's form
+  hands over the wrong area.
+- **They take the log at its word.** One act that's entered twice is two entries, and two nicknames
+  are two households until you merge them. An entry's area is the one that's written on it.
+- **Each is about one change.** Entries are shared out afterward, which may shift any that aren't
+  reported or placed by hand. That a change finishes at all is only tested.
 
 **Proved: the brief's rules**
 
-- *No act of help is claimed under two grants.* An entry has room for only one, a grant's totals
-  count just its own entries, and logging adds just one. Nothing else adds any, though Undo and
-  restoring bring back an earlier book. If one act is logged twice, that's two entries. The page
-  questions a repeat on the same day, when logging or correcting, which is only tested.
+- *No act of help is claimed under two grants.* An entry has at most one grant, and a grant's totals
+  count just its own entries. Logging adds just one entry, and the only other ways to gain any are a
+  spreadsheet, Undo and restoring. Noticing that an act is already in the log is only tested, and
+  REVIEWS.md has two cases where a spreadsheet brings one in again.
 - *No entry is under a grant for which it's ineligible,* by its day, area or kind, after any change
-  to the entry or the grant. An area that's typed takes a spelling that's in use, if one matches,
-  and one that's typed exactly is kept.
-- *A household counts once per grant period,* however many entries and nicknames it has, and counts
-  as new only if it has no entry before that grant's first day, and isn't marked as helped before
-  the log. A report adds a household only if the grant's earlier reports had no entry under any of
-  its nicknames. The households of a report that was sent outside this log are whatever you say
-  the funder was told.
+  to the entry or the grant. Looking up an area gives a spelling that's in use, if one matches, and
+  an exact match comes first.
+- *A household counts once per grant period,* however many entries and nicknames it has. It's new
+  only if it has no entry before the grant's first day, and isn't marked as helped before the log.
+  A report adds a household only if the grant's earlier reports had none of its entries. The
+  exception is a report that was sent outside this log, whose households are whatever you say.
 - *Entries in a sent report are never reassigned.* Sending locks every entry that the report
-  counted, and no other. No method of the book then moves, changes or removes one, or alters the
-  report, and that includes the one behind Undo. A grant's latest report has just as many visits and
-  parcels as are locked to it, and a closed grant holds nothing unreported.
-- Unless it can't be saved, a restore is refused exactly when it would lose a real report or make it
-  part of the example. Opening the example and clearing it leave a real log alone. Nothing protects
-  a report from erasing or from losing the browser's data, and the example's aren't protected at
-  all.
+  counted, and no other. After that, no change to the log moves, edits or removes one, or alters the
+  report, and nor does Undo. A grant's latest report has just as many visits and parcels as are
+  locked to it, and a closed grant holds nothing unreported.
+- A backup that can be read and saved is refused exactly when restoring it would lose a real report,
+  or make one part of the example. Opening the example and clearing it leave a real log alone.
+  Nothing protects a report from erasing or from losing the browser's data, and nothing in the
+  example is protected, even if you added it.
 
 **Proved: the rest**
 
-- A merge joins every nickname of the two households. Neither it nor separating touches an entry, or
-  changes how any other household counts. Renaming, and forgetting households that have no entries,
-  change no grant's counts. The sharing out that follows a change may then shift entries.
+- A merge joins every nickname of the two households. Merging and separating touch no entry, and
+  don't change how any other household counts. Renaming, and forgetting households that have no
+  entries, change no grant's counts.
 - A nickname that's in use never starts a second household, and renaming keeps nicknames distinct.
 - A change to one entry leaves the others alone, and a change to one grant leaves other grants and
   their entries alone. Each goes through whenever it's valid.
-- A move never changes the area of help from before its first day, or of another household's, and
-  adds no entry and loses none. It changes just the entries that were counted for it, which are the
-  household's unreported ones from that day on that have another area, and of their help only the
-  area. Each keeps its grant just if that still covers it, though the sharing out that follows may
-  shift entries. The book refuses a move only if its day is after today. That the page hands it the
-  right household, shows that count and waits for a yes is only tested.
-- A report that's sent from here has the book's totals at that time. It starts from the previous
+- A move gives the new area to the household's unreported entries from its first day there on. It
+  never changes earlier help or another household's, and adds no entry and loses none. Days, kinds,
+  nicknames and notes stay, and an entry keeps its grant just if that covers the new area. It
+  changes just the entries that it counted. That the page waits for your yes is only tested.
+- A report that's sent from here has the log's totals at that time. It starts from the previous
   report's totals, and from the day after that one's last, or the grant's first day if that's later.
-  Its correction is the difference that recounting the locked entries makes, and is never to visits
-  or parcels. It adds just the acts that it locks, and it's final exactly when it closes the grant.
-- A report that was sent outside this log follows the same rules for its dates, for the totals that
-  it starts from and for being final. It locks just the entries that it's given, moves no others
-  unless it closes their grant, and has the households that it's given.
-- Once a file's rows have been read, they come in whole or leave the book as it was. Each row is then
-  an entry with its household, day and kind, and one that names a grant is an entry that's locked to
-  a grant of that name. Nothing else is locked, no entry's help is lost or rewritten, and nothing
-  that was locked changes. That two rows are never the same entry is only tested.
-- Sharing out changes no help, and leaves pinned and reported entries alone. It gives a grant to
-  every other entry that an open grant could take, and never tries a move that the book refuses.
-- One open grant is ranked before another exactly when it's finishing and ends first. That entries
-  then follow the ranks is only tested.
-- Once a backup has been noted or restored, a real log wants a backup of just the reports that it
-  lacks, whatever their days. That the note is kept through later changes, that it matches the file,
-  and that the screens ask are only tested, as is the rule for older logs.
-- Each target has one pace, from the grant's own count and days. It's flagged exactly when it's a
-  whole unit below its line, and the weekly rate that's worked out for it is enough.
-- Once a grant's final report is sent, each promise is met or missed, and no weekly rate is worked
-  out for it. Before that, none is missed while a day is left. The words for these are only tested.
-- Only a report, sent from here or outside, or a change to a grant's terms closes it, apart from
-  Undo and restoring. That the page asks before such a change of terms is only tested.
+  Its correction comes from counting the locked entries again, and is never to visits or parcels.
+  It adds just the acts that it locks, and it's final exactly when it closes the grant.
+- A report that was sent outside this log locks just the entries that it's given, and moves no
+  others unless it closes their grant. It has the last day and the households that it's given, and
+  it's final exactly when it closes the grant. That it starts from the previous report's totals and
+  last day is proved of its preview, and only tested of the report that's saved.
+- Once a spreadsheet's rows have been read, they all come in or none does. Each row then has an
+  entry with its household, day and kind, which is locked to the row's grant if it names one.
+  Nothing else is locked, no entry is lost or has its help rewritten, and nothing that was locked
+  changes. It's only tested that a new entry has its row's area and note, that two rows never share
+  an entry, and that no extra entry is added.
+- Sharing out changes only which grant an entry counts toward, and leaves alone any that's reported
+  or placed by hand. Every other entry gets a grant, if an open one covers it.
+- One open grant comes before another exactly when it's finishing and ends first. That entries are
+  then shared out in that order is only tested.
+- After a backup is made or restored, the log wants another just when it has a report that the
+  backup lacks. It's only tested that the log remembers this through later changes, that the file
+  really has those reports, and that the screens ask. So is the rule for older logs.
+- Each target's pace comes from its own grant's count and days. It's flagged exactly when it's at
+  least one below what's due, and keeping to the weekly rate that's given would reach it.
+- Once a grant's final report is sent, each promise is met or missed, and has no weekly rate. Before
+  that, none is missed while a day is left.
+- Only a report or a change to a grant's terms closes it, apart from Undo and restoring. That the
+  page asks before such a change of terms is only tested.
 - No screen sends a report, brings in a file with one, erases the log, discards a damaged one or
-  clears the example without a yes to a question. Only `store.save`, erasing and discarding write to
-  the browser's storage. This rests on Stet's experimental model of a page. That it's the right
-  question is only tested.
+  clears the example without a yes to a question. That it's the right question is only tested. Apart
+  from erasing and discarding, every save goes through the check on sent reports, below. Unlike the
+  rest, these proofs are about the screens, and rest on Stet's experimental model of a page.
 
 **Checked at run time**
 
