@@ -74,3 +74,62 @@ README.md or the ticket allows each of these, or is silent. I saw each one, and 
    logged in "Mill, East" isn't eligible.
 8. **Separating doesn't always take back a merge.** Merge Cy into Bo and Bo into Ann, and then
    separate Bo. Cy stays with Ann, though nobody said that they're one household.
+
+## January 9, 2027, of b56b68a (second review)
+
+The code is as it was for the review above, so its findings stand, and I looked elsewhere. I read
+the code and drove the built site in Chromium, with the clock at March 1, 2027. I tried two tabs
+saving at once, a frozen tab, going Back to a stale page, and killing the browser after a report and
+reopening it on a later day, in up to three tabs. I also tried losing the host midway, double
+clicks, odd addresses, ten files with stray quotes or odd characters, each download but the
+template and the damaged log, what erasing leaves, and the example on seven dates. Files of 5,000
+rows with 5,000 households, 1,500 areas or a single occasion each came in within 12 seconds, summary
+included. Nothing panicked, and every crash gave the report back. I didn't try another browser.
+
+### Bug
+
+**1. A slow change in one tab wipes out what another saves meanwhile, even a sent report.**
+
+- Input: add Parish, for any area in 2027, with no targets. Bring in 5,000 parcels, where row `i` is
+  for `Home {i % 400}` in Mill, `i % 59` days after January 1. Open Parish's draft report in a second
+  tab. In the first, add County, for any area from January 1, 2027, with 5,000 parcels promised.
+  **Save grant** takes about 2 seconds. During those, go to the second tab and lock Parish's report.
+  Then send County's.
+- Right answer: either Parish's report stands and County has no parcels, or it's refused as out of
+  date. SPEC.md says that entries in a sent report are never reassigned. README.md says that a save
+  is refused if it would lose a report, and allows a loss only "if two tabs save within a few
+  milliseconds". These saves were about half a second apart.
+- What it did: the second tab showed "Ready for the funder", with 5,000 parcels. Then the first said
+  "5,000 unreported entries shifted to another grant", and the second "There's no such report."
+  Neither warned. County's report claimed the same 5,000 parcels. That happened in all four tries.
+- With 10,000 parcels, and as many promised, saving takes 8 seconds. I locked Parish's report after
+  5, and had downloaded it before it vanished.
+- Logging is lost in the same way, though its tab goes on saying "Logged a food parcel for Zed". The
+  slow change can also be a spreadsheet: 5,000 rows for 5,000 households took 6 seconds after the
+  yes, and wiped out a parcel that was logged 2 seconds in.
+
+### For the owner to decide
+
+README.md allows each of these, or is silent. I saw each one.
+
+1. **Correcting an entry to the right household keeps the wrong one's area.** Ann lives in Quay and
+   Bo in Mill. Log a parcel for Ann by mistake, so that the form brings Quay, and then correct its
+   household to Bo. It stays in Quay and counts toward a grant for Quay alone. The form then brings
+   Quay for Bo's next help too. Should it point out that his area differs?
+2. **A move can hide a likely duplicate.** Ginger cat and Ginger kat are both in Quay, and a draft
+   warns of duplicates. Say that Ginger cat moved to Mill. The suggestion and the warning both go,
+   and the draft counts 2 households. Should households that once shared an area be compared?
+3. **A merge can show that one act was claimed twice, and nothing says to tell a funder.** Ann's
+   parcel of January 5 is reported to Parish, and Mrs B's of that day to County. Merging them says
+   "delete the extra entry", though both are locked. Reports then shows nothing amiss.
+4. **The example's backup can replace a real log that has no report.** Its file is named like any
+   other, and "Replace this log?" gives only counts. That it's the example, and when it was made,
+   show only afterward, when there's no Undo. Should the question give both?
+5. **"We helped them before this log began" outlasts a wrong merge.** Merge Bo into Ann, tick it for
+   Ann, and separate Bo. Bo is now returning too, and nothing says so.
+6. **Ditto marks in a hand-typed file can drop a row.** If two rows running each have a bare `"` as
+   their Note, the second row becomes the first one's note. That's valid CSV, and the only sign is
+   the summary's count. Should a note that reads like a row be questioned?
+7. **The downloaded spreadsheets have no byte-order mark.** `stet doc csv.Writer.for_people` says
+   that Excel then garbles letters like those in Fondation Léa or St John’s, and the report's goes
+   to a funder. I saw the bytes, but had no Excel to try.
