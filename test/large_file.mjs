@@ -1,94 +1,9 @@
 #!/usr/bin/env node
 // Times a large spreadsheet and a large move in the built site. A page test's clock can't do that.
-import { spawn } from "node:child_process"
-import { existsSync, mkdtempSync, readFileSync, rmSync, writeFileSync } from "node:fs"
-import { createServer } from "node:http"
-import { tmpdir } from "node:os"
-import { extname, join } from "node:path"
+import { openTab, quit } from "./chromium.mjs"
 
 const limitMs = 10_000
-const { SITE, SKIP_FILE } = process.env
-const types = { ".js": "text/javascript", ".css": "text/css", ".svg": "image/svg+xml" }
-const server = createServer((request, response) => {
-  const path = new URL(request.url, "http://localhost").pathname
-  const file = extname(path) && existsSync(join(SITE, path)) ? path : "index.html"
-  response.setHeader("content-type", types[extname(file)] ?? "text/html")
-  response.end(readFileSync(join(SITE, file)))
-}).listen(0, "127.0.0.1")
-
-// It opens only this site, and Chromium has no sandbox for root.
-const profile = mkdtempSync(join(tmpdir(), "help-log-"))
-const flags = ["--headless", "--remote-debugging-pipe", `--user-data-dir=${profile}`]
-if (process.getuid() === 0) flags.push("--no-sandbox")
-const chromium = spawn(process.env.CHROME_PATH ?? "chromium", flags, {
-  stdio: ["ignore", "ignore", "ignore", "pipe", "pipe"],
-})
-chromium.on("error", () => {
-  writeFileSync(SKIP_FILE, "Chromium couldn't be started.")
-  process.exit(0)
-})
-const watchdog = setTimeout(() => chromium.kill(), 120_000)
-chromium.on("exit", () => {
-  clearTimeout(watchdog)
-  server.close()
-  rmSync(profile, { recursive: true, force: true, maxRetries: 10 })
-})
-
-const waiting = []
-let unread = ""
-chromium.stdio[4].setEncoding("utf8").on("data", text => {
-  const messages = (unread + text).split("\0")
-  unread = messages.pop()
-  for (const message of messages.map(it => JSON.parse(it))) waiting[message.id]?.(message)
-})
-
-async function call(method, params, sessionId) {
-  const reply = await new Promise(resolve => {
-    const id = waiting.push(resolve) - 1
-    chromium.stdio[3].write(JSON.stringify({ id, method, params, sessionId }) + "\0")
-  })
-  const failure = reply.error ?? reply.result.exceptionDetails
-  if (failure) throw new Error(JSON.stringify(failure))
-  return reply.result
-}
-
-const { targetId } = await call("Target.createTarget", { url: "about:blank" })
-const { sessionId } = await call("Target.attachToTarget", { targetId, flatten: true })
-
-// Runs a function in the page.
-async function run(code, ...values) {
-  const expression = `(${code})(...${JSON.stringify(values)})`
-  return (await call("Runtime.evaluate", { expression }, sessionId)).result.value
-}
-
-async function see(text) {
-  const deadline = Date.now() + 60_000
-  while (!(await run(it => document.body?.innerText.includes(it), text))) {
-    if (Date.now() > deadline) throw new Error(`The page never showed "${text}".`)
-    await new Promise(resolve => setTimeout(resolve, 20))
-  }
-}
-
-async function click(label) {
-  await see(label)
-  await run(text => {
-    const controls = [...document.querySelectorAll("a, button")]
-    controls.find(it => it.innerText.trim() === text).click()
-  }, label)
-}
-
-const choose = content => run(text => {
-  const [input, transfer] = [document.querySelector("input[type=file]"), new DataTransfer()]
-  transfer.items.add(new File([text], "file"))
-  input.files = transfer.files
-  input.dispatchEvent(new Event("change", { bubbles: true }))
-}, content)
-
-const type = (selector, typed) => run((field, text) => {
-  const input = document.querySelector(field)
-  input.value = text
-  input.dispatchEvent(new Event("input", { bubbles: true }))
-}, selector, typed)
+const { see, visit, click, choose, type } = await openTab()
 
 async function time(what, step, outcome) {
   const start = Date.now()
@@ -122,7 +37,7 @@ function spreadsheet(funder) {
 }
 
 try {
-  await call("Page.navigate", { url: `http://127.0.0.1:${server.address().port}/backup` }, sessionId)
+  await visit("/backup")
   await see("Choose a backup")
   await choose(JSON.stringify({ book: { grants, nicknames: [], entries: [], next_id: 3 } }))
   await see("Restored 2 grants")
@@ -154,5 +69,5 @@ try {
   await time("Counting its move", () => click("See what changes"), "5,000 entries will change")
   await time("Moving it", () => click("Yes, they moved"), "Changed the area of 5,000 entries")
 } finally {
-  chromium.kill()
+  quit()
 }
