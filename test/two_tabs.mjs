@@ -1,0 +1,124 @@
+#!/usr/bin/env node
+// Saves in several tabs at once, in the built site. A page test's tabs share one thread and one
+// storage, so only a real browser has a tab that's too busy to hear of another's save.
+import assert from "node:assert/strict"
+import { openTab, quit, sleep } from "./chromium.mjs"
+
+// Sets the clock to March 1, 2027, and notes all the text that's ever drawn, however briefly.
+function setUp() {
+  const [now, ahead] = [Date.now, new Date(2027, 2, 1, 12) - Date.now()]
+  Date.now = () => now() + ahead
+  window.drawn = ""
+  new MutationObserver(changes => {
+    for (const node of changes.flatMap(it => [...it.addedNodes])) window.drawn += node.textContent
+  }).observe(document, { childList: true, subtree: true })
+}
+
+const everShowed = (tab, text) => tab.run(it => window.drawn.includes(it), text)
+const [first, second] = [await openTab(setUp), await openTab(setUp)]
+
+const parcels = Array.from({ length: 5000 }, (_, i) => {
+  const day = new Date(Date.UTC(2027, 0, 1 + (i % 59))).toISOString().slice(0, 10)
+  return `\n${day},Home ${i % 400},parcel,Mill`
+})
+
+async function fillInGrant(tab, name, promised) {
+  await tab.visit("/grants")
+  await tab.click("Add a grant")
+  await tab.see("Funder or grant")
+  await tab.type("dialog input", name)
+  await tab.type("dialog label:nth-child(1) > input[type=date]", "2027-01-01")
+  await tab.type("dialog label:nth-child(2) > input[type=date]", "2027-12-31")
+  await tab.type("[aria-label='Food parcels promised']", promised)
+}
+
+async function showFile(tab, rows) {
+  await tab.visit("/log/bring-in")
+  await tab.see("Choose a spreadsheet")
+  await tab.choose(`Day,Household,Help,Area${rows.join("")}`)
+  await tab.see("Yes, bring it in")
+}
+
+async function fillInHelp(tab, nickname) {
+  await tab.see("Who did you help?")
+  await tab.type("#household", nickname)
+  await tab.type(".log-form .fields [role=combobox]", "Mill")
+}
+
+async function erase() {
+  await first.visit("/backup")
+  await first.click("Erase this log")
+  await first.click("Erase it")
+  await first.see("Add my first grant")
+}
+
+// Parish promises nothing, and has 5,000 parcels.
+async function startOver() {
+  await erase()
+  await fillInGrant(first, "Parish", "")
+  await first.click("Save grant")
+  await first.see("Saved Parish.")
+  await showFile(first, parcels)
+  await first.click("Yes, bring it in")
+  await first.see("Brought in 5,000")
+}
+
+async function contentsAfterReload(tab) {
+  await tab.visit("/backup")
+  await tab.see("The log has")
+  return tab.run(() => document.querySelector(".contents").innerText)
+}
+
+async function askToLock(tab) {
+  await tab.visit("/reports/1/next")
+  await tab.click("Mark as sent")
+  await tab.see("Lock the report")
+}
+
+async function whileCountyIsSaved(step) {
+  await fillInGrant(first, "County", "5000")
+  await Promise.all([first.click("Save grant"), sleep(500).then(step)])
+  await first.see("Saved County.")
+}
+
+const tests = {
+  async "a report that's locked during a slow save stands, or is never shown as sent"() {
+    await startOver()
+    await askToLock(second)
+    await whileCountyIsSaved(() => second.click("Lock the report"))
+    await second.see("Ready for the funder", "look them over again", "There's no such report")
+    const sent = (await everShowed(second, "Ready for the funder")) ? "1 sent report" : "0 sent reports"
+    assert.equal(await contentsAfterReload(second), `The log has 2 grants, 5,000 entries, and ${sent}.`)
+  },
+
+  async "help that's logged during a slow save is kept"() {
+    await startOver()
+    await second.visit("/")
+    await fillInHelp(second, "Zed")
+    await whileCountyIsSaved(() => second.click("Log it"))
+    await second.see("Logged a food parcel for Zed")
+    assert.equal(await contentsAfterReload(second), "The log has 2 grants, 5,001 entries, and 0 sent reports.")
+  },
+
+  async "a lock that works never says that it isn't saved"() {
+    await startOver()
+    await askToLock(first)
+    await first.click("Lock the report")
+    await first.see("Ready for the funder")
+    assert.equal(await everShowed(first, "isn't saved"), false)
+  },
+}
+
+try {
+  for (const [title, test] of Object.entries(tests)) {
+    await test().then(
+      () => console.log(`passed: ${title}`),
+      error => {
+        console.log(`FAILED: ${title}\n${error.message}`)
+        process.exitCode = 1
+      },
+    )
+  }
+} finally {
+  quit()
+}
