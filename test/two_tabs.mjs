@@ -15,7 +15,8 @@ function setUp() {
 }
 
 const everShowed = (tab, text) => tab.run(it => window.drawn.includes(it), text)
-const [first, second] = [await openTab(setUp), await openTab(setUp)]
+const tabs = [await openTab(setUp), await openTab(setUp), await openTab(setUp)]
+const [first, second] = tabs
 
 const parcels = Array.from({ length: 5000 }, (_, i) => {
   const day = new Date(Date.UTC(2027, 0, 1 + (i % 59))).toISOString().slice(0, 10)
@@ -52,15 +53,15 @@ async function erase() {
   await first.see("Add my first grant")
 }
 
-// Parish promises nothing, and has 5,000 parcels.
-async function startOver() {
+// Parish promises nothing, and has all the parcels.
+async function startOver(count = 5000) {
   await erase()
   await fillInGrant(first, "Parish", "")
   await first.click("Save grant")
   await first.see("Saved Parish.")
-  await showFile(first, parcels)
+  await showFile(first, parcels.slice(0, count))
   await first.click("Yes, bring it in")
-  await first.see("Brought in 5,000")
+  await first.see("Brought in")
 }
 
 async function contentsAfterReload(tab) {
@@ -81,7 +82,30 @@ async function whileCountyIsSaved(step) {
   await first.see("Saved County.")
 }
 
+// Every tab logs as fast as it can, and is deaf for a while before some of its saves.
+async function logInEveryTab(logged, rounds) {
+  await startOver(logged)
+  for (const tab of tabs) await tab.visit("/")
+  await Promise.all(tabs.map(async (tab, number) => {
+    for (let round = 0; round < rounds; round++) {
+      await fillInHelp(tab, `Tab ${number} flat ${round}`)
+      await tab.run(ms => {
+        for (const start = performance.now(); performance.now() < start + ms; );
+        document.querySelector(".log-form > button").click()
+      }, ((round + number) % 4) * 20)
+      await tab.see(`Logged a food parcel for Tab ${number} flat ${round},`)
+    }
+  }))
+
+  const entries = (logged + rounds * tabs.length).toLocaleString("en-US")
+  assert.equal(await contentsAfterReload(first), `The log has 1 grant, ${entries} entries, and 0 sent reports.`)
+  for (const tab of tabs) await tab.visit("/backup")
+}
+
 const tests = {
+  "every save that's announced stands, when saves are quick": () => logInEveryTab(1, 40),
+  "every save that's announced stands, when saves are slow": () => logInEveryTab(5000, 4),
+
   async "a report that's locked during a slow save stands, or is never shown as sent"() {
     await startOver()
     await askToLock(second)
