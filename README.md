@@ -8,11 +8,12 @@ browser.
 It's written in Stet, whose pages are experimental. It has been tried only in Chromium.
 
     stet run --watch    # serves it at http://127.0.0.1:8080 (needs Node 22.15 or later)
-    stet test           # runs the tests, and with --scripts times a large file and move in Chromium
+    stet test           # runs the tests, and with --scripts tries large logs and tabs in Chromium
     stet prove          # proves the claims
     stet release        # writes the site to site/dist
 
-Serve it at the top of a site, from a host that answers other paths, such as /log, with index.html.
+Serve it at the top of a site, by https, from a host that answers other paths, such as /log, with
+index.html.
 
 ## Using it
 
@@ -108,6 +109,18 @@ report for that reason, that tab says so and asks for another, but other tabs ca
 
 **Restoring says when the backup was made,** and warns that help in any report sent since could be
 claimed again. The warning stays on every screen, even after a reload, until it's dismissed.
+
+## Several tabs
+
+**Tabs take turns to save.** However slow one tab's change is, another's waits for it, and is then
+made to the log as it stands. If it no longer fits, it's refused with a reason, and its form keeps
+what you typed. So a report whose figures have changed meanwhile has to be looked over again, and a
+backup has to be chosen again. A change that's still waiting when its tab is closed isn't made.
+
+Turns go by the browser's own locks, so there's no gap in which two saves can cross. A browser has
+those only for https, or for a site on its own machine. Anywhere else, a slow save can still wipe
+out another tab's, and every screen says to keep to one tab. Nor does a tab take turns if it was
+opened with an earlier version of the page, so reload any that's still open.
 
 ## A grant's last days
 
@@ -270,8 +283,9 @@ proofs share these limits:
   page asks before such a change of terms is only tested.
 - No screen sends a report, brings in a file with one, erases the log, discards a damaged one or
   clears the example without a yes to a question. That it's the right question is only tested. Apart
-  from erasing and discarding, every save goes through the check on sent reports, below. Unlike the
-  rest, these proofs are about the screens, and rest on Stet's experimental model of a page.
+  from erasing and discarding, every save goes through the check on sent reports, below. No code
+  saves without first waiting for a turn, though that turns keep tabs apart is only tested. Unlike
+  the rest, these proofs are about the screens, and rest on Stet's experimental model of a page.
 
 **Checked at run time**
 
@@ -309,9 +323,8 @@ proofs share these limits:
   should, and that erasing leaves nothing behind.
 - All that's drawn, copied or downloaded, and saving and two tabs at once. The page tests read
   figures back from a small log that was worked out by hand. One uses a log of 5,400 entries.
-
-**Neither.** The browser has no lock on its storage, so if two tabs save within a few milliseconds,
-one change may be lost.
+- That no save is lost to another tab's. In Chromium, three tabs log as fast as they can, and one
+  locks a report, logs help or restores a backup while another saves a grant of 5,000 parcels.
 
 ## Stet's parts
 

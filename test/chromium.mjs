@@ -25,7 +25,7 @@ chromium.on("error", () => {
   writeFileSync(SKIP_FILE, "Chromium couldn't be started.")
   process.exit(0)
 })
-const watchdog = setTimeout(() => chromium.kill(), 120_000)
+const watchdog = setTimeout(() => chromium.kill(), 300_000)
 chromium.on("exit", () => {
   clearTimeout(watchdog)
   server.close()

@@ -10,8 +10,9 @@ function setUp() {
   Date.now = () => now() + ahead
   window.drawn = ""
   new MutationObserver(changes => {
-    for (const node of changes.flatMap(it => [...it.addedNodes])) window.drawn += node.textContent
-  }).observe(document, { childList: true, subtree: true })
+    const nodes = changes.flatMap(it => (it.type === "childList" ? [...it.addedNodes] : [it.target]))
+    for (const node of nodes) window.drawn += node.textContent
+  }).observe(document, { childList: true, characterData: true, subtree: true })
 }
 
 const everShowed = (tab, text) => tab.run(it => window.drawn.includes(it), text)
@@ -122,6 +123,32 @@ const tests = {
     await whileCountyIsSaved(() => second.click("Log it"))
     await second.see("Logged a food parcel for Zed")
     assert.equal(await contentsAfterReload(second), "The log has 2 grants, 5,001 entries, and 0 sent reports.")
+  },
+
+  async "a backup that's restored during a slow save doesn't take its place unseen"() {
+    await startOver()
+    await second.visit("/backup")
+    await second.see("Choose a backup")
+    await second.choose(JSON.stringify({ book: { grants: [], nicknames: [], entries: [], next_id: 1 } }))
+    await second.see("Replace this log?")
+    await whileCountyIsSaved(() => second.click("Replace it"))
+    const isRestored = (await second.see("Restored 0", "another tab has just changed")) === "Restored 0"
+
+    // On a quick machine, County may be saved and shown before the yes.
+    if (isRestored) assert.ok(await everShowed(second, "This log has 2 grants"))
+    const kept = isRestored ? "0 grants, 0 entries" : "2 grants, 5,000 entries"
+    assert.equal(await contentsAfterReload(second), `The log has ${kept}, and 0 sent reports.`)
+  },
+
+  async "a browser with no locks still saves, and says to keep to one tab"() {
+    await startOver(1)
+    assert.equal(await first.shows("just one tab"), false)
+    const tab = await openTab(() => delete Navigator.prototype.locks)
+    await fillInGrant(tab, "County", "")
+    await tab.click("Save grant")
+    await tab.see("Saved County.")
+    assert.equal(await tab.shows("just one tab"), true)
+    await tab.close()
   },
 
   async "a lock that works never says that it isn't saved"() {

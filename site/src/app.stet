@@ -13,6 +13,7 @@ import ./screens/report
 import ./screens/reports
 import ./screens/today
 import ./store
+import ./turns
 
 // None of these can be undone, so no screen does one without asking.
 claim before store.send_report(_, _) { dialog.confirm returned true }
@@ -25,6 +26,9 @@ claim before store.close_example() { dialog.confirm returned true }
 claim never uses Storage.set except [store.save, store.erase, store.discard_set_aside]
 claim never uses book.Book.send_report except [store.send_report, example.example_book]
 claim never uses book.Book.record_outside_report except [store.bring_in]
+
+// Nor does any write without waiting for its turn, which could undo another tab's save.
+claim before Storage.set(_, _, _) { turns.wait_for_turn returned _ }
 
 view NotFound(error: CallError) at else in Layout {
   <title>"Not found · Help Log"</title>

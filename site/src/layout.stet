@@ -6,6 +6,7 @@ import widgets/dialog
 import widgets/toasts
 import ./parts/locking { UnsavedReport }
 import ./store
+import ./turns
 
 pub view Layout(children: view()) {
   <div class="shell">
@@ -46,6 +47,11 @@ view StorageProblems() {
       "This browser couldn't save your last change. Download a backup before you close the page."
     </p>
   }
+  if not turns.has_locks {
+    <p class="alert warning">
+      "Keep the log open in just one tab. This browser can't stop two from saving over each other, which it can do only for a site that uses https."
+    </p>
+  }
   if store.is_unreadable {
     <p class="alert danger" role="alert">
       <span>
@@ -66,7 +72,7 @@ view SetAside() {
       accept: "Discard it for good",
       is_destructive: true,
     ) {
-      store.discard_set_aside()
+      await store.discard_set_aside()
     }
   }
 
@@ -91,7 +97,7 @@ view RestoredWarning() {
         "You restored a backup that doesn't say when it was made. "
       }
       "Help in any report that you've sent since then could be claimed again. "
-      <button class="link" on.click={store.dismiss_restored()}>"Dismiss"</button>
+      <button class="link" on.click={await store.dismiss_restored()}>"Dismiss"</button>
     </span>
   </p>
 }
@@ -100,7 +106,7 @@ view ExampleBanner() {
   fn leave() {
     detail = "Anything that you've added to it goes too."
     if await dialog.confirm("Clear the example?", detail: detail, accept: "Clear the example") {
-      store.close_example()
+      await store.close_example()
       router.push("/")
     }
   }

@@ -15,6 +15,7 @@ import ./rules/likeness { likely_duplicates }
 import ./rules/report { Report, Told }
 import ./rules/saved { Saved, gains_a_report, keeps_real_reports }
 import ./rules/sharing { share_out }
+import ./turns
 import ./words
 
 const storage_key = "help-log"
@@ -83,11 +84,13 @@ task share_out_each_day {
 
 // A log that comes back after a crash was shared out on an earlier day. The date is read afresh, or
 // two tabs that disagreed about it would keep taking back each other's shifts.
-fn share_out_for_today() {
+action share_out_for_today() {
+  restart if running
+
   @today = local_today()
   var trial = copy @book
   if share_out(edit trial, @today) > 0 {
-    _ = change(_ => {}) catch _ {}
+    _ = await change(_ => {}) catch _ {}
   }
 }
 
@@ -95,6 +98,7 @@ fn share_out_for_today() {
 fn save<R: Owned>(make_change: pure fn(edit Saved) -> R fails Refusal) -> R {
   claim if succeeds { Saved.change_safely called }
 
+  await turns.wait_for_turn()
   (was, answer) = @slot.change(saved => {
     before = copy saved
     (before, saved.change_safely(make_change))
@@ -102,17 +106,16 @@ fn save<R: Owned>(make_change: pure fn(edit Saved) -> R fails Refusal) -> R {
 
   // The slot keeps a change that it couldn't save. That mustn't be a sent report, which a reload
   // would unlock. This doesn't use `set`, which would write over another tab's work.
-  if @slot.has_failed and gains_a_report(was, @slot.value) {
-    @slot.change(saved => saved = copy was)
-    fail Refusal.not_saved
-  }
-
+  is_taken_back = @slot.has_failed and gains_a_report(was, @slot.value)
+  if is_taken_back { @slot.change(saved => saved = copy was) }
+  turns.pass_on()
+  if is_taken_back { fail Refusal.not_saved }
   answer
 }
 
 pub fn change(make_change: pure fn(edit Book) fails Refusal) -> Change {
   day = @today
-  save(saved => {
+  await save(saved => {
     before = copy saved.book
     make_change(edit saved.book)
     saved.book.forget_unused_households()
@@ -123,7 +126,7 @@ pub fn change(make_change: pure fn(edit Book) fails Refusal) -> Change {
 
 // Makes a change and announces it. If the book refuses, this returns why.
 pub fn attempt(done: Str, make_change: pure fn(edit Book) fails Refusal) -> Text? {
-  made = change(make_change) catch refusal { return words.refusal(refusal) }
+  made = await change(make_change) catch refusal { return words.refusal(refusal) }
   announce(done, made)
   none
 }
@@ -133,7 +136,7 @@ pub action announce(done: Text, made: Change) {
   restart if running
 
   if await toasts.show_with_button("{done}{shift_note(made.shifted)}", "Undo", kind: :success) {
-    undo(made) catch _ {
+    await undo(made) catch _ {
       toasts.show("The log has changed since, so that can't be undone.")
     }
   }
@@ -145,7 +148,7 @@ fn shift_note(shifted: Int) -> Text {
 }
 
 fn undo(made: Change) {
-  _ = change(book => {
+  _ = await change(book => {
     if book != made.after { fail Refusal.out_of_date }
     book.replace_with(made.before)
   })
@@ -153,7 +156,7 @@ fn undo(made: Change) {
 
 // This can't be undone, and nor can any change from before it.
 pub fn send_report(id: GrantId, draft: Report) {
-  _ = change(book => book.send_report(id, draft))
+  _ = await change(book => book.send_report(id, draft))
   announce.stop()
 }
 
@@ -161,7 +164,7 @@ pub fn send_report(id: GrantId, draft: Report) {
 // undone, and nor can any change from before it.
 pub fn bring_in(seen: Book, reading: Reading, told: Map<GrantId, Told>) -> Change {
   day = @today
-  made = change(book => {
+  made = await change(book => {
     if book != seen { fail Refusal.out_of_date }
     intake.bring_in(edit book, reading, told, day)
   })
@@ -171,16 +174,16 @@ pub fn bring_in(seen: Book, reading: Reading, told: Map<GrantId, Told>) -> Chang
 }
 
 pub fn tell_apart(a: NicknameId, b: NicknameId) {
-  save(saved => saved.told_apart.extend([(a, b), (b, a)]))
+  await save(saved => saved.told_apart.extend([(a, b), (b, a)]))
 }
 
 pub fn open_example() {
   example = example_book(@today)
-  save(saved => saved.open_example(example))
+  await save(saved => saved.open_example(example))
 }
 
 pub fn close_example() {
-  save(saved => saved.close_example())
+  await save(saved => saved.close_example())
   announce.stop()
 }
 
@@ -188,7 +191,7 @@ pub fn wants_backup_of(id: GrantId, number: Int) -> Bool { @slot.value.wants_bac
 
 pub fn download_backup() {
   day = @today
-  save(saved => saved.note_backup(day))
+  await save(saved => saved.note_backup(day))
   Files.download(File([json.encode(@slot.value)], "help-log-{day}.json"))
 
   // A tab with a change that it couldn't save doesn't hear what other tabs have saved since.
@@ -211,22 +214,33 @@ fn download_stored(key: Str) {
   Files.download(File([Storage.get(:unsent, key) else ""], "help-log-unreadable.json"))
 }
 
-pub fn discard_set_aside() { _ = Storage.set(:unsent, unread_key, none) }
+pub fn discard_set_aside() {
+  await turns.wait_for_turn()
+  _ = Storage.set(:unsent, unread_key, none)
+  turns.pass_on()
+}
 
 pub fn read_backup(text: Str) -> Saved? { json.try_decode<Saved>(text) }
 
+// It takes the place of the book that's showing, and not of one that another tab saves meanwhile.
 pub fn restore(backup: Saved) {
-  day = @today
-  save(saved => saved.restore(backup, day))
+  (day, seen) = (@today, @book)
+  await save(saved => {
+    if saved.book != seen { fail Refusal.out_of_date }
+    saved.restore(backup, day)
+  })
+
   announce.stop()
 }
 
-pub fn dismiss_restored() { save(saved => saved.restored = none) }
+pub fn dismiss_restored() { await save(saved => saved.restored = none) }
 
 pub fn erase() {
+  await turns.wait_for_turn()
   @slot.set(Saved { book: Book() })
 
   // That saves nothing if the log can't be read, since the slot takes it to be empty already.
   for key in [storage_key, unread_key, replaced_key] { _ = Storage.set(:unsent, key, none) }
+  turns.pass_on()
   announce.stop()
 }

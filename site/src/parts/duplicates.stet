@@ -20,7 +20,7 @@ pub view Duplicates(on.merge: Merge) {
             <button
               class="ghost"
               aria-label="{names} are different"
-              on.click={store.tell_apart(pair.kept.id, pair.duplicate.id)}
+              on.click={await store.tell_apart(pair.kept.id, pair.duplicate.id)}
             >
               "They're different"
             </button>

@@ -109,7 +109,7 @@ view Correction(id: EntryId, entry: Entry, on.close) {
 
     if not filled.is_same_act(entry.help) and not await filled.confirm_if_repeated() { return }
     (edited, seen, chosen, today) = (id, @opened, @placing, store.today)
-    @problem = store.attempt("Saved the entry.", book => {
+    @problem = await store.attempt("Saved the entry.", book => {
       if book.entries.get(edited) is some(now) and form_of(book, now) != seen {
         fail Refusal.overtaken
       }
@@ -122,8 +122,8 @@ view Correction(id: EntryId, entry: Entry, on.close) {
 
   fn remove() {
     removed = id
-    @problem = store.attempt("Deleted the entry.", book => book.remove_entry(removed))
-    if @problem is none { on.close() }
+    @problem = await store.attempt("Deleted the entry.", book => book.remove_entry(removed))
+    if @problem is none { await on.close() }
   }
 
   <form on.submit={await save()}>
@@ -141,7 +141,7 @@ view Correction(id: EntryId, entry: Entry, on.close) {
     <Verdicts verdicts={preview(id, @fields, @placing)}/>
     if @problem is some(message) { <p class="problem" role="alert">{message}</p> }
     <footer>
-      <button type="button" class="ghost danger start" on.click={remove()}>"Delete"</button>
+      <button type="button" class="ghost danger start" on.click={await remove()}>"Delete"</button>
       <button type="button" on.click={on.close()}>"Cancel"</button>
       <button class="primary">"Save entry"</button>
     </footer>

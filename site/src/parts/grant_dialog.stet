@@ -139,7 +139,7 @@ pub view GrantDialog(id: GrantId?, on.close) {
 
     if id is some(grant) and not await confirm_if_closing(grant, terms) { return }
     (edited, seen) = (id, @opened)
-    @problem = store.attempt("Saved {terms.name}.", book => {
+    @problem = await store.attempt("Saved {terms.name}.", book => {
       if terms_of(book, edited) != seen { fail Refusal.overtaken }
       if edited is some(known) {
         book.revise_grant(known, terms)
@@ -153,8 +153,8 @@ pub view GrantDialog(id: GrantId?, on.close) {
 
   fn remove(grant: GrantId) {
     done = "Removed the grant. Its entries are still in the log."
-    @problem = store.attempt(done, book => book.remove_grant(grant))
-    if @problem is none { on.close() }
+    @problem = await store.attempt(done, book => book.remove_grant(grant))
+    if @problem is none { await on.close() }
   }
 
   <dialog.AlertDialog class="roomy" aria-label={@title} on.close={on.close()}>
@@ -197,7 +197,7 @@ pub view GrantDialog(id: GrantId?, on.close) {
       if @problem is some(message) { <p class="problem" role="alert">{message}</p> }
       <footer>
         if id is some(grant) and store.book.grants.get(grant)?.reports.is_empty() == true {
-          <button type="button" class="ghost danger start" on.click={remove(grant)}>
+          <button type="button" class="ghost danger start" on.click={await remove(grant)}>
             "Remove"
           </button>
         }

@@ -36,7 +36,7 @@ pub view HouseholdDialog(household: Household, on.merge: NicknameId, on.move, on
     }
 
     (id, seen, was_helped) = (household.id, @opened, @fields.was_helped_before)
-    @problem = store.attempt("Saved {new_name}.", book => {
+    @problem = await store.attempt("Saved {new_name}.", book => {
       if book.nicknames.has(id) and Form.of(book, id) != seen { fail Refusal.overtaken }
       book.rename(id, new_name)
 
@@ -44,17 +44,17 @@ pub view HouseholdDialog(household: Household, on.merge: NicknameId, on.move, on
       if was_helped != seen.was_helped_before { book.set_helped_before_log(id, was_helped) }
     })
 
-    if @problem is none { on.close() }
+    if @problem is none { await on.close() }
   }
 
   fn separate(id: NicknameId, nickname: Str) {
     @problem =
-      store.attempt("Separated {nickname} from {household.name}.", book => book.separate(id))
-    if @problem is none { on.close() }
+      await store.attempt("Separated {nickname} from {household.name}.", book => book.separate(id))
+    if @problem is none { await on.close() }
   }
 
   <dialog.AlertDialog class="roomy" aria-label="Household" on.close={on.close()}>
-    <form on.submit={save()}>
+    <form on.submit={await save()}>
       <h2>{household.name}</h2>
       <p class="muted">
         "{household.visits.with_noun("visit", "visits")} and {household.parcels.with_noun("food parcel", "food parcels")} since {locale.date(household.first_helped)}. "
@@ -76,7 +76,7 @@ pub view HouseholdDialog(household: Household, on.merge: NicknameId, on.move, on
             class="small end"
             aria-label="Separate {nickname.name}"
             disabled={@has_changes}
-            on.click={separate(id, nickname.name)}
+            on.click={await separate(id, nickname.name)}
           >
             "Separate"
           </button>

@@ -16,7 +16,7 @@ pub action lock(id: GrantId, number: Int, draft: Report) {
 
   (@latest, @tries) = (draft, 0)
   loop {
-    store.send_report(id, Report { ..draft, sent_on: store.today }) catch refusal {
+    await store.send_report(id, Report { ..draft, sent_on: store.today }) catch refusal {
       if refusal != :not_saved {
         toasts.show(words.refusal(refusal), kind: :error)
         return

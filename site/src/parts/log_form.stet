@@ -41,13 +41,16 @@ pub view LogForm() {
     }
 
     if not await filled.confirm_if_repeated() { return }
-    today = store.today
-    made = store.change(book => _ = book.log(filled.help(edit book), today)) catch refusal {
+    (submitted, today) = (@fields, store.today)
+    made = await store.change(book => _ = book.log(filled.help(edit book), today)) catch refusal {
       @problem = words.refusal(refusal)
       return
     }
 
     store.announce(outcome(made.after, filled), made)
+
+    // The next entry may have been begun while this one waited for another tab.
+    if @fields != submitted { return }
 
     // The kind and the day stay, since several households are often logged in one sitting.
     @fields = HelpForm { kind: filled.kind, day: filled.day }

@@ -47,12 +47,13 @@ pub view MergeDialog(merge: Merge, on.close) {
 
   fn submit() {
     (from, into) = (merge.duplicate, merge.kept)
-    @problem = store.attempt("Merged {@duplicate} into {@kept}.", book => book.merge(from, into))
-    if @problem is none { on.close() }
+    @problem =
+      await store.attempt("Merged {@duplicate} into {@kept}.", book => book.merge(from, into))
+    if @problem is none { await on.close() }
   }
 
   <dialog.Dialog class="roomy" aria-label="Merge households" on.close={on.close()}>
-    <form on.submit={submit()}>
+    <form on.submit={await submit()}>
       <h2>"Merge {@duplicate} into {@kept}?"</h2>
       if @changes.is_empty() {
         <p class="effects">"No grant's totals would change."</p>

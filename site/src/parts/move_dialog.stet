@@ -105,7 +105,7 @@ pub view MoveDialog(id: NicknameId, on.close) {
       return
     }
 
-    made = store.change(book => {
+    made = await store.change(book => {
       now = filled.question(book, today) catch _ { fail Refusal.out_of_date }
       if now != asked { fail Refusal.out_of_date }
       book.move_household(asked.move, today)

@@ -11,7 +11,7 @@ pub view Welcome(on.begin) {
       </p>
       <div class="row">
         <button class="primary" on.click={on.begin()}>"Add my first grant"</button>
-        <button on.click={store.open_example()}>"Look around an example"</button>
+        <button on.click={await store.open_example()}>"Look around an example"</button>
       </div>
       <p>
         "Starting partway through? Add your grants, then "

@@ -33,7 +33,7 @@ fn ask_to_erase() {
     accept: "Erase it",
     is_destructive: true,
   ) {
-    store.erase()
+    await store.erase()
     router.push("/")
   }
 }
@@ -53,14 +53,16 @@ view Backup() at "/backup" in Layout {
       none
     }
 
-    if store.book.is_empty() { restore_chosen() }
+    if store.book.is_empty() { await restore_chosen() }
   }
 
   fn restore_chosen() {
     backup = @chosen.take() else return
-    store.restore(backup) catch refusal {
+    await store.restore(backup) catch refusal {
       @problem = if refusal == :not_saved {
         "That backup wasn't restored, because its sent reports couldn't be saved. {words.refusal(refusal)} Free some space or reload the page, and choose it again."
+      } else if refusal == :out_of_date {
+        "That backup wasn't restored, because another tab has just changed the log. Choose it again."
       } else {
         "That backup lacks a report that you've sent, so its entries could be claimed again. If you're sure, erase this log first."
       }
@@ -97,7 +99,7 @@ view Backup() at "/backup" in Layout {
       <button
         class="primary"
         disabled={store.is_unreadable and store.book.is_empty()}
-        on.click={store.download_backup()}
+        on.click={await store.download_backup()}
       >
         <Icon name={icons.download}/>"Download a backup"
       </button>
@@ -120,7 +122,7 @@ view Backup() at "/backup" in Layout {
   </div>
   if @chosen is some(backup) {
     <dialog.AlertDialog aria-label="Replace this log?" on.close={@chosen = none}>
-      <form on.submit={restore_chosen()}>
+      <form on.submit={await restore_chosen()}>
         <h2>"Replace this log?"</h2>
         <p>"The backup has {contents(backup.book)}. This log has {contents(store.book)}."</p>
         <footer>

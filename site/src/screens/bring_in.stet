@@ -159,7 +159,7 @@ view Review(sheet: Sheet) {
       return
     }
 
-    made = store.bring_in(@seen, @reading, told) catch refusal {
+    made = await store.bring_in(@seen, @reading, told) catch refusal {
       @problem = if refusal == :not_saved {
         "The file wasn't brought in, because its reports couldn't be saved. {words.refusal(refusal)} Free some space or reload the page, and try again."
       } else {

@@ -147,7 +147,7 @@ view Sent(id: GrantId, report: Report, number: Int) {
         <p class="alert warning">
           "Back this report up. If you had to restore an older backup, its help could be claimed again."
         </p>
-        <button on.click={store.download_backup()}>
+        <button on.click={await store.download_backup()}>
           <Icon name={icons.archive}/>"Download a backup"
         </button>
       }
