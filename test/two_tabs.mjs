@@ -77,6 +77,12 @@ async function askToLock(tab) {
   await tab.see("Lock the report")
 }
 
+const setStorageFull = (tab, isFull) => tab.run(refuses => {
+  window.setItem ??= Storage.prototype.setItem
+  const refuse = () => { throw new DOMException("It's full.", "QuotaExceededError") }
+  Storage.prototype.setItem = refuses ? refuse : window.setItem
+}, isFull)
+
 async function whileCountyIsSaved(step) {
   await fillInGrant(first, "County", "5000")
   await Promise.all([first.click("Save grant"), sleep(500).then(step)])
@@ -151,12 +157,20 @@ const tests = {
     await tab.close()
   },
 
-  async "a lock that works never says that it isn't saved"() {
-    await startOver()
-    await askToLock(first)
-    await first.click("Lock the report")
-    await first.see("Ready for the funder")
-    assert.equal(await everShowed(first, "isn't saved"), false)
+  async "a lock never says, even for a moment, that a try failed unless it did"() {
+    for (const failures of [0, 1, 2]) {
+      await startOver(failures === 0 ? 5000 : 1)
+      await askToLock(first)
+      const notices = ["isn't saved", "That try failed too"]
+      for (let tried = 0; tried <= failures; tried++) {
+        await setStorageFull(first, tried < failures)
+        await first.click(tried === 0 ? "Lock the report" : "Try saving again")
+        await first.see(tried < failures ? notices[tried] : "Ready for the funder")
+      }
+      for (const [at, notice] of notices.entries()) {
+        assert.equal(await everShowed(first, notice), at < failures, `"${notice}" after ${failures} failures`)
+      }
+    }
   },
 }
 
