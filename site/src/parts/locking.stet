@@ -8,13 +8,14 @@ import ../words
 
 // The draft that `lock` was last given.
 var latest: Report? = none
-var tries = 0
+var failures = 0
+var is_retry_wanted = false
 
 // It goes on until the report is saved, refused or given up, so one yes covers every try.
 pub action lock(id: GrantId, number: Int, draft: Report) {
   restart if running
 
-  (@latest, @tries) = (draft, 0)
+  (@latest, @failures) = (draft, 0)
   loop {
     await store.send_report(id, Report { ..draft, sent_on: store.today }) catch refusal {
       if refusal != :not_saved {
@@ -22,9 +23,9 @@ pub action lock(id: GrantId, number: Int, draft: Report) {
         return
       }
 
+      (@failures, @is_retry_wanted) = (@failures + 1, false)
       Window.scroll_to("unsaved-report")
-      tried = @tries
-      await until @tries > tried or not is_next(id, number)
+      await until @is_retry_wanted or not is_next(id, number)
       if is_next(id, number) { continue }
       return
     }
@@ -39,7 +40,7 @@ fn is_next(id: GrantId, number: Int) -> Bool {
 }
 
 pub view UnsavedReport() {
-  if not lock.running { return }
+  if not lock.running or @failures == 0 { return }
 
   draft = @latest else return
 
@@ -48,10 +49,10 @@ pub view UnsavedReport() {
       <strong>"Your report to {draft.terms.name} isn't saved. "</strong>
       "{words.refusal(:not_saved)} "
       "It covers {words.dates(draft.from, draft.through)}, and stays a draft until it's saved. "
-      if @tries > 0 {
+      if @failures > 1 {
         "That try failed too. Free some space, or else reload the page. "
       }
-      <button class="link" on.click={@tries += 1}>"Try saving again"</button>
+      <button class="link" on.click={@is_retry_wanted = true}>"Try saving again"</button>
       " · "
       <button class="link" on.click={lock.stop()}>"Leave it as a draft"</button>
     </span>
