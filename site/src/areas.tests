@@ -5,6 +5,7 @@ import ./rules/book { Book }
 import ./rules/fixtures { date, give }
 import ./rules/sharing { share_out }
 import ./rules/terms { Targets, Terms }
+import ./three_homes { add_county_for, open_three, parcels_counted }
 
 with test_tabs
 
@@ -114,4 +115,37 @@ test "nicknames that differ in their punctuation are still two" {
   tab = open_areas([])
   for name in ["O'Neil", "O’Neil", "ONeil"] { log_help(tab, name, area: "Quay") }
   expect saved_book(tab)?.nicknames.size == 3
+}
+
+fn areas_of_county(tab: BrowserTab) -> List<Text> {
+  saved_book(tab)?.grants.values()[1].terms.areas else []
+}
+
+test "a grant gets the area that's typed, and a suggestion only if it's picked" {
+  tab = open_three()
+  log_help(tab, "Dot", area: "East Mill")
+  log_help(tab, "Eve", area: "Zone 12")
+  add_county_for(tab, ["Mill", "Zone 1"])
+  expect areas_of_county(tab) == ["Mill", "Zone 1"]
+  expect parcels_counted(tab) == ["2 of 10", "1 of 52"]
+
+  tab.click("Grants")
+  tab.click("Edit County")
+  tab.type("Areas", "east-mill")
+  tab.press("enter")
+  tab.type("Areas", "Zone")
+  tab.click(css("[role=option]", text: "Zone 12"))
+  tab.click("Save grant")
+  expect areas_of_county(tab) == ["Mill", "Zone 1", "East Mill", "Zone 12"]
+  expect parcels_counted(tab) == ["2 of 10", "3 of 52"]
+}
+
+test "a comma doesn't split a grant's area" {
+  tab = open_three()
+  add_county_for(tab, ["Mill Road, North"])
+  expect areas_of_county(tab) == ["Mill Road, North"]
+  expect parcels_counted(tab) == ["2 of 10", "0 of 52"]
+  log_help(tab, "Fay", area: "mill road north")
+  expect logged_areas(tab)[3] == "Mill Road, North"
+  expect parcels_counted(tab) == ["2 of 10", "1 of 52"]
 }
