@@ -1,4 +1,5 @@
 // One area, however it's typed.
+import random
 import test_tabs { BrowserTab, css }
 import ./kitchen { log_help, open_with, problems, saved_book }
 import ./rules/book { Book }
@@ -148,4 +149,56 @@ test "a comma doesn't split a grant's area" {
   log_help(tab, "Fay", area: "mill road north")
   expect logged_areas(tab)[3] == "Mill Road, North"
   expect parcels_counted(tab) == ["2 of 10", "1 of 52"]
+}
+
+const areas_in_use = ["East Mill", "Mill", "Mill Road, North", "Millbrook", "Zone 12"]
+
+// What's typed, and the area that it is. Most are part of another, or have a mark that ends a tag.
+const typings = [
+  ("Mill", "Mill"),
+  (" MILL ", "Mill"),
+  ("Mil", "Mil"),
+  ("east-mill", "East Mill"),
+  ("Zone 1", "Zone 1"),
+  ("mill road north", "Mill Road, North"),
+  ("Mill, East", "Mill, East"),
+  ("Zone 3; Zone 4", "Zone 3; Zone 4"),
+  ("The \"Mill\"", "The \"Mill\""),
+]
+
+type AreaStep = enter | tab_away | pick | remove
+
+test "a grant covers just the areas that were typed or picked, however they went in" {
+  set_time_limit(120s)
+  var rng = random.new(each(0..6)), wanted: List<Text> = ["Quay"]
+  tab = open_areas(wanted, helped: areas_in_use)
+  tab.click("Grants")
+  tab.click("Edit Parish")
+  for _ in 0..8 {
+    (typed, meant) = typings[rng.below(typings.size)]
+    step = AreaStep.all[rng.below(AreaStep.all.size)]
+    if step == :remove {
+      if not wanted.is_empty() { tab.click("Remove: {wanted.remove(rng.below(wanted.size))}") }
+      continue
+    }
+
+    tab.type("Areas", typed)
+    suggestion = tab.texts(css("[role=option]")).last()
+    area = if step == :pick and suggestion is some(picked) {
+      tab.click(css("[role=option]", text: picked))
+      Text(picked)
+    } else {
+      tab.press(if step == :tab_away { "tab" } else { "enter" })
+      Text(meant)
+    }
+
+    if not wanted.has(area) { wanted.push(area) }
+  }
+
+  // What's still in the field counts too.
+  (typed, meant) = typings[rng.below(typings.size)]
+  tab.type("Areas", typed)
+  if not wanted.has(meant) { wanted.push(meant) }
+  tab.click("Save grant")
+  expect saved_book(tab)?.grants.values()[0].terms.areas == wanted
 }
