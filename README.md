@@ -150,6 +150,10 @@ An area that's typed takes the spelling that's in use. Capitals, extra spaces, a
 "St John's", but "Zone 1-2" isn't "Zone 12". Nicknames and grant names ignore only capitals and extra
 spaces.
 
+**A grant's areas go in one at a time.** All that you type before Enter or Tab is one area, commas
+included, and so is anything that's left in the field when you save. A suggestion is taken only if
+you pick it. A grant that was saved earlier keeps the areas that it has, so check its card.
+
 **Two spellings that a log already has stay two areas,** since entries and grants keep their
 spellings. Typing either exactly gives that one, and a household goes on bringing the one that it
 last had. To count both, list both in the grant. Any other spelling gets the one that differs only
@@ -214,8 +218,7 @@ The rules are in site/src/rules, and apply to the saved log, which the code call
 proofs share these limits:
 
 - **They cover the log, and not the forms and screens.** That a form hands over what you typed, and
-  that a screen shows the right figures, are only tested. REVIEWS.md has a case where a grant's form
-  hands over the wrong area.
+  that a screen shows the right figures, are only tested.
 - **They take the log at its word.** One act that's entered twice is two entries, and two nicknames
   are two households until you merge them. An entry's area is the one that's written on it.
 - **Each is about one change.** Entries are shared out afterward, which may shift any that aren't
@@ -330,5 +333,7 @@ proofs share these limits:
 
 It uses the look, icons, data_table, dialog, toasts, combobox and uploads. It leaves out extra/undo,
 which replaces a value outright and so could take back a sent report, and widgets/tabs, since each
-screen has its own address. There's no part for charts, so those are plain SVG. A file's refused
-and repeated rows are a sentence each, so they're plain lists and not data tables.
+screen has its own address. A grant's areas use a plain combobox, since MultiSelect ends what's typed
+at a comma, and takes its first suggestion on Enter. There's no part for charts, so those are plain
+SVG. A file's refused and repeated rows are a sentence each, so they're plain lists and not data
+tables.

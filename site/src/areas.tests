@@ -202,3 +202,17 @@ test "a grant covers just the areas that were typed or picked, however they went
   tab.click("Save grant")
   expect saved_book(tab)?.grants.values()[0].terms.areas == wanted
 }
+
+test "in a grant's form, the keys pick an area, take one back, and save once the field is empty" {
+  tab = open_areas(["Quay"], helped: areas_in_use)
+  tab.click("Grants")
+  tab.click("Edit Parish")
+  expect tab.has_text(css("dialog"), "Add one area at a time")
+  tab.type("Areas", "Mill")
+  for key in ["down", "enter"] { tab.press(key) }
+  expect tab.texts(css(".chip")) == ["Quay", "East Mill"] and tab.value("Areas") == ""
+  tab.press("backspace")
+  expect tab.texts(css(".chip")) == ["Quay"] and tab.value("Areas") == "East Mill"
+  for _ in 0..2 { tab.press("enter") }
+  expect saved_book(tab)?.grants.values()[0].terms.areas == ["Quay", "East Mill"]
+}

@@ -1,19 +1,19 @@
 // The form for a grant's terms.
 import time { Date }
-import widgets/combobox { MultiSelect, Option }
 import widgets/dialog
 import ../rules/book { Book, Refusal }
-import ../rules/help { GrantId, Kind, Name, area_key, name_key, tidy }
+import ../rules/help { GrantId, Kind, Name, name_key, tidy }
 import ../rules/terms { Measure, Schedule, Target, Targets, Terms, max_target }
 import ../store
 import ../words { Mistake }
+import ./areas_field { AreasField, AreasForm }
 
 // The fields as they stand, which may not make valid terms yet.
 data Form {
   name: Text = "",
   start: Date?,
   end: Date?,
-  areas: List<Option> = [],
+  areas: AreasForm = AreasForm {},
   has_visits: Bool = true,
   has_parcels: Bool = true,
   // These are in the order of `Measure.all`.
@@ -31,7 +31,7 @@ fn Form.of(terms: Terms) -> Form {
     name: terms.name,
     start: terms.start,
     end: terms.end,
-    areas: terms.areas.map(area => Option { value: area, label: area }),
+    areas: AreasForm { entered: terms.areas },
     has_visits: terms.kinds.has(:visit),
     has_parcels: terms.kinds.has(:parcel),
     targets: Measure.all.map(it => if terms.targets.of(it) > 0 {
@@ -66,7 +66,7 @@ fn Form.terms(self, book: Book, id: GrantId?) -> Terms {
     parcels: @target(:parcels),
   }
 
-  Terms { name, start, end, areas: @area_names(book), kinds, targets, schedule: @schedule }
+  Terms { name, start, end, areas: @areas.names(book), kinds, targets, schedule: @schedule }
 }
 
 fn Form.kinds(self) -> List<Kind> {
@@ -77,25 +77,6 @@ fn Form.target(self, measure: Measure) -> Target {
   if not measure.is_paid_for(@kinds()) { return 0 }
   Target.of(@targets[Int(measure)] else 0)
     else fail Mistake { message: "A target has to be from 0 to {max_target.with_commas()}." }
-}
-
-fn Form.area_names(self, book: Book) -> List<Text> {
-  in_use = book.areas()
-  var names = List<Text>()
-  for option in @areas {
-    name = book.area_named(option.value) else continue
-
-    // If the log already has two spellings of an area, a grant may need both.
-    is_repeat = if in_use.has(name) {
-      names.has(name)
-    } else {
-      names.any(other => area_key(other) == area_key(name))
-    }
-
-    if not is_repeat { names.push(name) }
-  }
-
-  names
 }
 
 fn terms_of(book: Book, id: GrantId?) -> Terms? { book.grants.get(try id)?.terms }
@@ -126,10 +107,8 @@ fn confirm_if_closing(id: GrantId, take terms: Terms) -> Bool {
 pub view GrantDialog(id: GrantId?, on.close) {
   var opened = terms_of(store.book, id)
   var fields = @opened.map(terms => Form.of(terms)) else Form.for_a_year(store.today)
-  var area_search = ""
   var problem: Text? = none
   live title = if id is none { "Add a grant" } else { "Edit the grant" }
-  live known_areas = store.book.areas_containing(@area_search)
 
   fn save() {
     terms = @fields.terms(store.book, id) catch mistake {
@@ -171,21 +150,7 @@ pub view GrantDialog(id: GrantId?, on.close) {
           </select>
         </label>
       </div>
-      <div class="field">
-        <label for="areas">"Areas"</label>
-        <MultiSelect
-          id="areas"
-          allows_custom={true}
-          no_options=""
-          chosen={@fields.areas}
-          options={@known_areas.map(area => Option { value: area, label: area })}
-          on.search={@area_search = value}
-          on.change={@fields.areas = value}
-        />
-        <small class="muted">
-          "Press Enter after each one. Leave it empty if any area counts."
-        </small>
-      </div>
+      <AreasField fields={edit @fields.areas}/>
       <fieldset>
         <legend>"It pays for"</legend>
         <div class="row">
