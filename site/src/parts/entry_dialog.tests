@@ -1,0 +1,61 @@
+// Correcting an entry to another household, whose area may not be the entry's.
+import test_tabs { BrowserTab, css }
+import ../kitchen { log_help, open_with, problems, saved_book }
+import ../rules/fixtures { give }
+import ../three_homes { open_three, parcels_counted, three_homes }
+
+with test_tabs
+
+// Logs a parcel for Ann on February 1, and begins to correct it to another nickname.
+fn correcting_to(nickname: Str) -> BrowserTab {
+  tab = open_three()
+  tab.type("Day", "2027-02-01")
+  log_help(tab, "Ann")
+  expect parcels_counted(tab) == ["3 of 10"]
+  tab.click("Log")
+  tab.click("Food parcel for Ann, Feb 1, 2027")
+  tab.type("Household", nickname)
+  tab
+}
+
+fn question(tab: BrowserTab) -> List<Text> { tab.texts(css(".which-area :is(h2, button)")) }
+
+fn answer(tab: BrowserTab, label: Str) { tab.click(css(".which-area button", text: label)) }
+
+fn corrected_row(tab: BrowserTab) -> List<Text> { tab.texts(css("tbody tr", showing: "Feb 1,")) }
+
+test "an entry that goes to a household in another area asks which area is right" {
+  tab = correcting_to("Bo")
+  before = saved_book(tab)
+  tab.click("Save entry")
+  expect question(tab) == ["Was this food parcel in Quay or Mill?", "Cancel", "Quay", "Mill"]
+  answer(tab, "Cancel")
+  expect saved_book(tab) == before and tab.value("Household") == "Bo"
+
+  tab.click("Save entry")
+  answer(tab, "Mill")
+  expect corrected_row(tab) == ["Feb 1, 2027 Bo Food parcel Mill No grant Not eligible"]
+  expect parcels_counted(tab) == ["2 of 10"]
+  tab.type("Household", "Bo")
+  expect tab.value("Area") == "Mill"
+}
+
+test "the entry keeps its area if that's the answer" {
+  tab = correcting_to("Bo")
+  tab.click("Save entry")
+  answer(tab, "Quay")
+  expect corrected_row(tab) == ["Feb 1, 2027 Bo Food parcel Quay Parish Unreported"]
+  expect parcels_counted(tab) == ["3 of 10"]
+}
+
+test "there's no question for a neighbor, a new nickname or an area that's typed" {
+  (nickname, typed, row) = each(
+    ("Cy", "", "Cy Food parcel Quay Parish Unreported"),
+    ("Anna", "", "Anna Food parcel Quay Parish Unreported"),
+    ("Bo", "Hill Top", "Bo Food parcel Hill Top No grant Not eligible"),
+  )
+  tab = correcting_to(nickname)
+  if typed != "" { tab.type("Area", typed) }
+  tab.click("Save entry")
+  expect question(tab).is_empty() and corrected_row(tab) == ["Feb 1, 2027 {row}"]
+}
