@@ -59,3 +59,38 @@ test "there's no question for a neighbor, a new nickname or an area that's typed
   tab.click("Save entry")
   expect question(tab).is_empty() and corrected_row(tab) == ["Feb 1, 2027 {row}"]
 }
+
+test "an area that wasn't typed never goes unquestioned to a household that lives elsewhere" {
+  // The entry is in Moor, where its own household no longer is. Days are logged out of order.
+  var book = three_homes()
+  id = give(edit book, "2027-02-01", "Ann", area: "Moor")
+  _ = give(edit book, "2027-02-20", "Cy", area: "Moor")
+  _ = give(edit book, "2027-02-10", "Cy", area: "Mill")
+  _ = give(edit book, "2027-01-02", "Bobby", area: "Moor")
+  _ = give(edit book, "2027-02-15", "Mrs A", area: "Quay")
+  book.merge(book.nickname_for("Bobby"), book.nickname_for("Bo"))
+  book.merge(book.nickname_for("Mrs A"), book.nickname_for("Ann"))
+  (nickname, lives_elsewhere) = each(
+    ("ann", false),
+    ("Mrs A", false),
+    ("Anna", false),
+    ("Cy", false),
+    (" BO", true),
+    ("Bobby", true),
+  )
+  is_area_typed = each(false, true)
+
+  tab = open_with(book, "/log")
+  tab.click("Food parcel for Ann, Feb 1, 2027")
+  if is_area_typed {
+    for text in ["Mo", "Moor"] { tab.type("Area", text) }
+  }
+
+  tab.type("Household", nickname)
+  tab.click("Save entry")
+  is_asked = lives_elsewhere and not is_area_typed
+  expect question(tab).is_empty() != is_asked
+  if is_asked { answer(tab, "Mill") }
+  expect tab.is_visible("Saved the entry.")
+  expect saved_book(tab)?.entries[id].help.area == if is_asked { "Mill" } else { "Moor" }
+}
