@@ -159,6 +159,11 @@ spellings. Typing either exactly gives that one, and a household goes on bringin
 last had. To count both, list both in the grant. Any other spelling gets the one that differs only
 in capitals or spaces, or failing that, one that a grant lists.
 
+**Correcting an entry to another household asks which area is right,** if that household is in the
+log, its latest area differs from the entry's, and you haven't typed in Area. Cancel goes back to
+the form with nothing saved. A new nickname isn't asked about, and nor is another of the same
+household's.
+
 ## When a household moves
 
 Open it on Households and choose **They've moved…**. Give the new area, which is typed and suggested

@@ -3,7 +3,8 @@ import locale
 import time { Date }
 import widgets/dialog
 import ../rules/book { Book, Entry, Refusal }
-import ../rules/help { EntryId, GrantId }
+import ../rules/help { EntryId, GrantId, Help }
+import ../rules/household { Household }
 import ../rules/sharing { share_out }
 import ../store
 import ./help_fields { Filled, HelpFields, HelpForm, NewNickname }
@@ -38,7 +39,7 @@ fn form_of(book: Book, entry: Entry) -> (HelpForm, Placing) {
   fields = HelpForm {
     nickname: book.nicknames[help.nickname].name,
     kind: help.kind,
-    typed_area: help.area,
+    logged_area: help.area,
     day: help.day,
     note: help.note,
     // A new nickname here is most likely the same household, with its spelling mended.
@@ -46,6 +47,14 @@ fn form_of(book: Book, entry: Entry) -> (HelpForm, Placing) {
   }
 
   (fields, if entry.hold == :by_hand { :by_hand(entry.grant) } else { :automatic })
+}
+
+// The household that the form gives the help to, if it lives elsewhere and no area has been typed.
+fn household_elsewhere(fields: HelpForm, help: Help) -> Household? {
+  if fields.typed_area is not none { return none }
+  household = try fields.household()
+  is_another = household.id != store.book.household_of(help.nickname)
+  if is_another and household.area != help.area { household } else { none }
 }
 
 fn correct(edit book: Book, id: EntryId, filled: Filled, placing: Placing, today: Date) {
@@ -95,18 +104,27 @@ view Correction(id: EntryId, entry: Entry, on.close) {
   var fields = @opened.0
   var placing = @opened.1
   var problem: Text? = none
+  var asking_about: Household? = none
   live choices = placings(store.book)
 
   fn choose(code: Str) {
     @placing = (@choices.first_where(it => it.0.code() == code) else return).0
   }
 
-  fn save() {
-    filled = @fields.filled() catch mistake {
+  // `answer` is the area that's said to be right. It holds only for this try at saving.
+  fn save(answer: Text? = none) {
+    answered = HelpForm {
+      ..@fields,
+      typed_area: if answer is none { @fields.typed_area } else { answer },
+    }
+
+    filled = answered.filled() catch mistake {
       @problem = mistake.message
       return
     }
 
+    @asking_about = household_elsewhere(answered, entry.help)
+    if @asking_about is not none { return }
     if not filled.is_same_act(entry.help) and not await filled.confirm_if_repeated() { return }
     (edited, seen, chosen, today) = (id, @opened, @placing, store.today)
     @problem = await store.attempt("Saved the entry.", book => {
@@ -146,4 +164,30 @@ view Correction(id: EntryId, entry: Entry, on.close) {
       <button class="primary">"Save entry"</button>
     </footer>
   </form>
+  if @asking_about is some(household) {
+    <WhichArea
+      help={Help { ..entry.help, kind: @fields.kind }}
+      household={household}
+      on.answer={await save(answer: value)}
+      on.close={@asking_about = none}
+    />
+  }
+}
+
+view WhichArea(help: Help, household: Household, on.answer: Text, on.close) {
+  live title = "Was this {help.kind.noun} in {help.area} or {household.area}?"
+
+  <dialog.AlertDialog class="which-area" aria-label={@title} on.close={on.close()}>
+    <form>
+      <h2>{@title}</h2>
+      <p>
+        "It was logged in {help.area}, but {household.name} was last helped in {household.area}."
+      </p>
+      <footer>
+        <button type="button" on.click={on.close()}>"Cancel"</button>
+        <button type="button" on.click={on.answer(help.area)}>{help.area}</button>
+        <button type="button" on.click={on.answer(household.area)}>{household.area}</button>
+      </footer>
+    </form>
+  </dialog.AlertDialog>
 }

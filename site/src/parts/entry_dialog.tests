@@ -18,7 +18,7 @@ fn correcting_to(nickname: Str) -> BrowserTab {
   tab
 }
 
-fn question(tab: BrowserTab) -> List<Text> { tab.texts(css(".which-area :is(h2, button)")) }
+fn question(tab: BrowserTab) -> List<Text> { tab.texts(css(".which-area form :is(h2, button)")) }
 
 fn answer(tab: BrowserTab, label: Str) { tab.click(css(".which-area button", text: label)) }
 

@@ -17,8 +17,9 @@ const max_suggestions = 8
 pub data HelpForm {
   nickname: Text = "",
   kind: Kind = :parcel,
-  // Until an area is typed, the household's usual one stands in.
+  // Until an area is typed, the entry's own stands in, or for new help the household's latest.
   typed_area: Text? = none,
+  logged_area: Text? = none,
   day: Date?,
   note: Text = "",
   // This is asked only about a nickname that's new to the log.
@@ -39,12 +40,12 @@ pub fn HelpForm.household(self) -> Household? {
   store.households.get(store.book.household_of(try store.book.find_nickname(@nickname)))
 }
 
-fn HelpForm.area(self) -> Text { @typed_area else @household()?.area else "" }
+fn HelpForm.usual_area(self) -> Text { @logged_area else @household()?.area else "" }
 
 pub fn HelpForm.filled(self) -> Filled {
   nickname = Name.of(tidy(@nickname))
     else fail Mistake { message: "Give the household a nickname." }
-  area = store.book.area_named(@area())
+  area = store.book.area_named(@typed_area else @usual_area())
     else fail Mistake { message: "Say which area they live in." }
   day = @day else fail Mistake { message: "Give the day of the help." }
   if day > store.today { fail Mistake { message: words.refusal(:in_the_future) } }
@@ -126,7 +127,7 @@ pub view HelpFields(id: HtmlName, edit fields: HelpForm) {
     <AreaField
       label="Area"
       typed={@fields.typed_area}
-      usual={@fields.household()?.area else ""}
+      usual={@fields.usual_area()}
       on.input={@fields.typed_area = value}
     />
     <label>"Day" <input type="date" value={edit @fields.day}/></label>

@@ -154,6 +154,7 @@ test "an entry that's moved to a known household leaves that one's history alone
   tab.type("Household", "Twinz")
   tab.click("Did you mean Twins?")
   tab.click("Save entry")
+  tab.click(css(".which-area button", text: "Quay"))
   tab.click("Households")
   expect tab.texts(css("tbody tr"))[1]
     == "Twins Mill Feb 20, 2027 2 1 Harbor Trust new County Fund new"
@@ -187,6 +188,7 @@ test "a correction is questioned just when it newly matches another entry's hous
   tab.type("Note", "Mended")
   tab.click(css("dialog button", text: "Visit"))
   tab.click("Save entry")
+  if name == "Cy" { tab.click(css(".which-area button", text: "Moor")) }
 
   was_a_repeat = (name, day, kind) == ("Twins", "2027-02-10", Kind.visit)
   expect tab.is_visible("Log another") == not was_a_repeat
