@@ -5,6 +5,7 @@ import ../rules/book { Book }
 import ../rules/fixtures { date, give, give_under, send_through }
 import ../rules/help { GrantId }
 import ../rules/terms { Targets, Terms }
+import ../three_homes { add_county_for, open_three, parcels_counted }
 
 with test_tabs
 
@@ -459,4 +460,22 @@ test "the largest total that can be typed is saved and corrected" {
   tab.reload()
   tab.visit("/reports/1/next")
   expect tab.texts(css(".sheet tbody strong"))[..3] == ["3", "2", "1"]
+}
+
+test "a download from while two households were merged still matches once they're separated" {
+  tab = open_three()
+  tab.click("Households")
+  tab.click("Ann")
+  tab.type(css("dialog select"), "Cy (Quay)")
+  tab.click("Merge…")
+  tab.click("Merge them")
+  file = download_rows(tab)
+  tab.click("Households")
+  tab.click("Ann")
+  tab.click("Separate Cy")
+  lock_next(tab, "Parish")
+  add_county_for(tab, [])
+  choose(tab, file)
+  expect shown(tab) == ["All 3 rows are already logged."] and not tab.is_visible(yes)
+  expect parcels_counted(tab) == ["2 of 10", "1 of 52"]
 }
