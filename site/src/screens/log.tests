@@ -1,7 +1,11 @@
+import random
 import test_tabs { BrowserTab, css, open_tab, wait }
 import ../kitchen { log_help, open_small, open_with, problems, saved_book, small_book }
+import ../parts/file_summary { Preview }
 import ../rules/fixtures { date, give, send_through }
 import ../rules/help { Help, Kind }
+import ../rules/intake { Reading }
+import ../rules/sheet { Sheet }
 
 with test_tabs
 
@@ -194,4 +198,37 @@ test "a correction is questioned just when it newly matches another entry's hous
   expect tab.is_visible("Log another") == not was_a_repeat
   if not was_a_repeat { tab.click("Log another") }
   expect saved_book(tab)?.entries.get(id)?.help.note == "Mended"
+}
+
+type Step = log | merge | separate
+
+const nicknames = ["Ann", "Bo", "Cy", "Di"]
+
+// Each entry has a day of its own, so that no row can pass for another's.
+fn take_step(edit book: Book, edit rng: random.Rng) {
+  (name, ids) = (nicknames[rng.below(nicknames.size)], book.nicknames.keys())
+  (first, second) = (ids[rng.below(ids.size)], ids[rng.below(ids.size)])
+  match Step.all[rng.below(Step.all.size)] {
+    :log => _ = give(edit book, "2027-01-{(book.entries.size + 1).zero_pad(2)}", name)
+    :merge => book.merge(first, second)
+    :separate => book.separate(first)
+  }
+
+  book.forget_unused_households()
+}
+
+test "no download brings an act in again, whatever has been merged or separated since" {
+  set_time_limit(120s)
+  for seed in 0..300 {
+    var rng = random.new(seed), book = Book(), downloads = List<Reading>()
+    _ = give(edit book, "2027-01-01", "Ann")
+    for _ in 0..12 {
+      take_step(edit book, edit rng)
+      downloads.push(Reading.of(Sheet.read(spreadsheet(rows(book))), none))
+      for download in downloads {
+        preview = Preview.of(book, download, date("2027-03-01"))
+        expect preview.intake.problems.is_empty() and preview.book == book
+      }
+    }
+  }
 }
