@@ -52,6 +52,10 @@ to. Other columns aren't kept, and blank rows are skipped.
 - The Log's own download works too. A row whose State is "In report N" is reported to its Counts
   toward. It's no backup: a grant's reports become one, and merges, placing by hand and "helped
   before this log began" don't come with it.
+- A download gives each entry the nickname that it was logged under, so it still matches whatever
+  you merge or separate. **One from before the page's update of January 2027** gives a merged entry
+  its household's nickname. If the two have been separated since, that row comes in as a new act,
+  with no warning, so don't bring such a file in.
 
 **A row with the same household, day and kind as an entry is that entry,** which keeps its area and
 note. So it's the entry's area that a grant has to cover. Each entry matches one row at most, and
@@ -233,8 +237,7 @@ proofs share these limits:
 
 - *No act of help is claimed under two grants.* An entry has at most one grant, and a grant's totals
   count just its own entries. Logging adds just one entry, and the only other ways to gain any are a
-  spreadsheet, Undo and restoring. Noticing that an act is already in the log is only tested, and
-  REVIEWS.md has two cases where a spreadsheet brings one in again.
+  spreadsheet, Undo and restoring. Noticing that an act is already in the log is only tested.
 - *No entry is under a grant for which it's ineligible,* by its day, area or kind, after any change
   to the entry or the grant. Looking up an area gives a spelling that's in use, if one matches, and
   an exact match comes first.

@@ -53,11 +53,12 @@ fn state_of(entry: Entry) -> Text {
   }
 }
 
+// A row names its entry's own nickname, which still leads to it after any merge or separation.
 fn spreadsheet(rows: [Row]) -> Text {
   var out = csv.Writer.for_people(',')
   out.write_row(["Day", "Household", "Help", "Area", "Counts toward", "State", "Note"])
   for row in rows {
-    out.write_row(["{row.day}", row.household, row.kind, row.area, row.grant, row.state, row.note])
+    out.write_row(["{row.day}", row.logged_as, row.kind, row.area, row.grant, row.state, row.note])
   }
 
   out.take_text()
