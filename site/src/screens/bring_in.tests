@@ -1,6 +1,6 @@
 // The ticket's cases are numbered. A test's clock starts on March 1, 2027.
 import test_tabs { BrowserTab, css, open_tab }
-import ../kitchen { download, lock_next, log_help, open_with, problems, saved_book }
+import ../kitchen { choose_file, download, lock_next, log_help, open_with, problems, saved_book }
 import ../rules/book { Book }
 import ../rules/fixtures { date, give, give_under, send_through }
 import ../rules/help { GrantId }
@@ -478,4 +478,68 @@ test "a download from while two households were merged still matches once they'r
   choose(tab, file)
   expect shown(tab) == ["All 3 rows are already logged."] and not tab.is_visible(yes)
   expect parcels_counted(tab) == ["2 of 10", "1 of 52"]
+}
+
+const three_rows = """
+  Day,Household,Help,Area
+  2027-01-05,Ann,parcel,Quay
+  2027-01-06,Bo,parcel,Mill
+  2027-01-12,Cy,parcel,Quay
+  """
+
+fn rename(tab: BrowserTab, from: Str, to: Str) {
+  tab.click("Households")
+  tab.click(from)
+  tab.type("Nickname", to)
+  tab.click("Save household")
+}
+
+fn households(tab: BrowserTab) -> List<Text> {
+  tab.click("Households")
+  tab.texts(css("tbody .row-link"))
+}
+
+test "in a file, a nickname that's been renamed still means its household, even after a restore" {
+  var tab = open_three()
+  lock_next(tab, "Parish")
+  rename(tab, "Ann", "Annie")
+  tab.reload()
+  if each(false, true) {
+    backup = download(tab)
+    tab = open_tab("/", browser: "another")
+    choose_file(tab, backup)
+  }
+
+  choose(tab, "{three_rows}\n2027-02-10,ann,parcel,Quay")
+  expect shown(tab)
+    == ["3 rows are already logged and 1 is new.", "1 old nickname: Ann is now Annie"]
+  tab.click(yes)
+  expect entry_count(tab) == 4 and households(tab) == ["Annie", "Bo", "Cy"]
+  expect tab.texts(css("tbody tr", showing: "Annie")) == ["Annie Quay Feb 10, 2027 0 2 Parish new"]
+}
+
+test "a row goes to the household that has its nickname now, with a warning of who had it before" {
+  tab = open_three()
+  rename(tab, "Ann", "Annie")
+  tab.click("Today")
+  tab.type("Day", "2027-02-20")
+  log_help(tab, "Ann", area: "Hill Top")
+  expect households(tab) == ["Ann", "Annie", "Bo", "Cy"]
+  choose(tab, three_rows)
+  expect shown(tab) == [
+    "2 rows are already logged and 1 is new.",
+    "Annie was once called Ann, but this file's rows for Ann go to the household that's now Ann. Any that was Annie's could be counted twice.",
+  ]
+
+  tab.click(yes)
+  expect tab.is_visible("Food parcel for Ann, Jan 5, 2027") and entry_count(tab) == 5
+}
+
+test "a download still matches after the rename before it is undone" {
+  tab = open_three()
+  rename(tab, "Ann", "Annie")
+  file = download_rows(tab)
+  tab.click("Undo")
+  choose(tab, file)
+  expect shown(tab) == ["All 3 rows are already logged.", "1 old nickname: Annie is now Ann"]
 }
