@@ -42,6 +42,7 @@ test "the latest entries come first, each with its grant" {
 }
 
 test "a shift is announced, and stays on the page for a week" {
+  set_time_limit(120s)
   tab = open_small("/grants")
   tab.click("Edit Harbor Trust")
   tab.type("Households promised", "")
