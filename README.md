@@ -64,7 +64,17 @@ can be done, with a reported row going first to an entry that's locked to its gr
 row prefers an entry with its area, then its very nickname, then its note, then its grant.
 
 **A row no longer matches once you've changed that entry's nickname, day or kind,** and would come
-in again as a new act. That includes renaming the household, but not merging it.
+in again as a new act. Renaming, merging or separating its household isn't such a change.
+
+**In a file, a nickname that you've renamed still means that household,** and the summary says so.
+Backups keep old nicknames, and typing one when logging still starts a new household.
+
+- If several households have had it, it means the last, and if one has it now, the row is theirs.
+  The summary then warns you of each other household that had it, whose help could come in again.
+- A rename that you undo counts too, since you may have made a download in between.
+- **Renames from before the page's update of January 2027 can't be known,** and nor can those made
+  since a backup that you've restored. Such a name comes in as a new nickname with new acts, unless
+  you change it in the file first.
 
 **Rows that were reported are locked** in one report for each grant, marked "Sent outside this log".
 The page asks for the last day that your reports covered. It's that grant's next report, with the
@@ -260,6 +270,9 @@ proofs share these limits:
   don't change how any other household counts. Renaming, and forgetting households that have no
   entries, change no grant's counts.
 - A nickname that's in use never starts a second household, and renaming keeps nicknames distinct.
+- Renaming keeps the name that's given up, and only Undo, restoring or forgetting a household with
+  no entries can lose one. A name in a file means the nickname that has it now, or else the last to
+  have had it, and then starts no household. What the summary says of old names is only tested.
 - A change to one entry leaves the others alone, and a change to one grant leaves other grants and
   their entries alone. Each goes through whenever it's valid.
 - A move gives the new area to the household's unreported entries from its first day there on. It
@@ -325,6 +338,10 @@ proofs share these limits:
 - Reading a spreadsheet, the reasons for refusing one, and that a good one isn't refused.
 - Which entry a row is, and that bringing a file straight in again changes nothing. Matching is
   compared with trying every way on 3,000 small cases, and bringing in with plain counts on 2,000.
+- That the Log's download brings no act in again without a warning. On 300 drawn histories of merges,
+  separations, renames and Undo, each download is tried against every later log.
+- That a grant covers just the areas that were typed or picked, and that correcting an entry's
+  household asks about its area just when it should.
 - That 5,000 rows are shown within 10 seconds, and come in within 10 more.
 - That a move comes to the same as correcting each entry, on the generated histories, and all that
   the page says of one. A move of 5,000 entries is counted within 10 seconds, and made within 10 more.

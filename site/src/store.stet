@@ -6,7 +6,7 @@ import locale
 import storage
 import time { Date }
 import widgets/toasts
-import ./rules/book { Book, Refusal }
+import ./rules/book { Book, Refusal, go_back }
 import ./rules/example { example_book }
 import ./rules/help { GrantId, NicknameId }
 import ./rules/household { all_households }
@@ -150,7 +150,7 @@ fn shift_note(shifted: Int) -> Text {
 fn undo(made: Change) {
   _ = await change(book => {
     if book != made.after { fail Refusal.out_of_date }
-    book.replace_with(made.before)
+    go_back(edit book, made.before)
   })
 }
 

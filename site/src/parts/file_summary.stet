@@ -3,25 +3,46 @@ import locale
 import time { Date }
 import ../rules/book { Book }
 import ../rules/help { GrantId }
-import ../rules/intake { Fault, Intake, Problem, Reading, take_in }
+import ../rules/intake { Fault, Intake, Problem, Reading, old_names_in, take_in }
 import ../rules/matching { Clash }
 import ../rules/sheet { BadRow }
 
 const max_rows_shown_whole = 10
 
 // `book` is a copy with the new rows logged, so the preview can't disagree with what then happens.
-pub data Preview { book: Book, intake: Intake, new_nicknames: List<Text>, new_areas: List<Text> }
+pub data Preview {
+  book: Book,
+  intake: Intake,
+  new_nicknames: List<Text>,
+  new_areas: List<Text>,
+  renames: List<Text>,
+  name_warnings: List<Text>,
+}
 
 pub fn Preview.of(was: Book, reading: Reading, today: Date) -> Preview {
   var book = copy was
   intake = take_in(edit book, reading, today)
   new_nicknames = book.nicknames.filter((id, _) => not was.nicknames.has(id)).values()
   new_areas = Set.of(book.areas()).difference(Set.of(was.areas())).into_list()
+  var renames = List<Text>(), name_warnings = List<Text>()
+  for it in old_names_in(was, reading.rows) {
+    (had_it, means) = (was.nicknames[it.had_it], was.nicknames[it.means])
+    if it.had_it == it.means {
+      renames.push("{it.name} is now {means.name}")
+    } else if had_it.household != means.household {
+      name_warnings.push(
+        "{had_it.name} was once called {it.name}, but this file's rows for {it.name} go to the household that's now {means.name}. Any that was {had_it.name}'s could be counted twice."
+      )
+    }
+  }
+
   Preview {
     book,
     intake,
     new_nicknames: new_nicknames.map(it => Text(it.name)).sorted(),
     new_areas,
+    renames,
+    name_warnings,
   }
 }
 
@@ -39,8 +60,10 @@ pub view FileSummary(preview: Preview, ignored: List<Text>) {
   <div class="card stack summary">
     <h2>{row_counts(preview.intake)}</h2>
     <Names one="new nickname" many="new nicknames" names={preview.new_nicknames}/>
+    <Names one="old nickname" many="old nicknames" names={preview.renames}/>
     <Names one="new area" many="new areas" names={preview.new_areas}/>
     <Names one="column is ignored" many="columns are ignored" names={ignored}/>
+    for warning in preview.name_warnings { <p class="alert warning">{warning}</p> }
     if not @repeats.is_empty() {
       <p class="alert warning">
         "{@repeats.size.with_noun("new row repeats", "new rows repeat")} a household's day and kind. Each will count as another act, so take out any that's a slip."

@@ -10,6 +10,7 @@ import ./terms { Obstacle, Terms }
 part book/grants
 part book/entries
 part book/households
+part book/old_names
 part book/moving
 part book/counting
 part book/reports
@@ -36,7 +37,12 @@ pub data Entry is Json {
 
 // A household is known by the id of its main nickname. Merging two only changes where their
 // nicknames point, so it touches no entry and can always be taken back.
-pub data Nickname is Json { name: Name, household: NicknameId, was_helped_before_log: Bool = false }
+pub data Nickname is Json {
+  name: Name,
+  household: NicknameId,
+  was_helped_before_log: Bool = false,
+  old_names: List<OldName> = [],
+}
 
 pub type Book {
   pub readonly grants: Map<GrantId, Grant>,
@@ -79,6 +85,12 @@ pub type Book {
   claim every method except [set_helped_before_log, forget_unused_households, replace_with] {
     every id, was in old @nicknames {
       @nicknames.get(id)?.was_helped_before_log == was.was_helped_before_log
+    }
+  }
+  // No name that a spreadsheet may use is lost by the way.
+  claim every method except [rename, forget_unused_households, replace_with] {
+    every id, was in old @nicknames {
+      @nicknames.get(id) is some(now) and now.name == was.name and now.old_names == was.old_names
     }
   }
   // The acts of help that a funder has been told of are just those that are locked to its grant.

@@ -1,6 +1,6 @@
 // Brings a spreadsheet's rows into the book.
 import time { Date }
-import ./book { Book, Refusal }
+import ./book { Book, Nickname, Refusal }
 import ./help { EntryId, GrantId, Help, Name, NicknameId, area_key, name_key }
 import ./matching { Clash, Item, Occasion, match_rows }
 import ./report { Told }
@@ -89,7 +89,10 @@ fn look_up(edit book: Book, rows: [Row]) -> List<Item> {
     invariant every name, id in nicknames { is_nickname(book, id, name) }
     invariant items.size == at and every done, it in items { is_looked_up_as(book, rows[done], it) }
 
-    if not nicknames.has(row.nickname) { nicknames[row.nickname] = book.nickname_for(row.nickname) }
+    if not nicknames.has(row.nickname) {
+      nicknames[row.nickname] = nickname_in_file(edit book, row.nickname)
+    }
+
     if not areas.has(row.area) { areas[row.area] = book.area_named(row.area) else row.area }
     help = Help {
       day: row.day,
@@ -104,6 +107,64 @@ fn look_up(edit book: Book, rows: [Row]) -> List<Item> {
   }
 
   items
+}
+
+// A name means whoever has it now, or else whoever had it last. Any other starts a household.
+fn nickname_in_file(edit book: Book, name: Name) -> NicknameId {
+  claim is_nickname(book, result, name)
+  claim if is_unused(old book.nicknames, name) and old book.last_called(name) is some(last) {
+    result == last
+  }
+
+  claim identical(book.grants, old book.grants) and identical(book.entries, old book.entries)
+  claim if any _, it in old book.nicknames {
+    name_key(it.name) == name_key(name) or it.was_called(name)
+  } {
+    identical(book, old book)
+  }
+
+  claim every id: NicknameId {
+    every other: Text {
+      not is_nickname(old book, id, other) or is_nickname(book, id, other)
+    }
+  }
+
+  if book.last_called(name) is some(last) { return book.find_nickname(name) else last }
+  found = book.nickname_for(name)
+
+  // Nobody has had this name, so adding it takes no old name from anyone.
+  prove every _, it in old book.nicknames {
+    every other: Text {
+      if it.was_called(other) { name_key(other) != name_key(name) }
+    }
+  }
+
+  prove every other: Text {
+    if name_key(other) != name_key(name) and is_unused(old book.nicknames, other) {
+      is_unused(book.nicknames, other)
+    }
+  }
+
+  prove every id, it in old book.nicknames { book.nicknames.get(id) == it }
+  found
+}
+
+// A name in a file that `had_it` has given up. Its rows go to `means`, which may be the same one.
+pub data OldNameUse { name: Text, had_it: NicknameId, means: NicknameId }
+
+pub fn old_names_in(book: Book, rows: [Row]) -> List<OldNameUse> {
+  in_file = Set.of(rows.map(row => name_key(row.nickname)))
+  var uses = Map<(Text, NicknameId), OldNameUse>()
+  for id, nickname in book.nicknames {
+    for it in nickname.old_names {
+      key = name_key(it.name)
+      if not in_file.has(key) or key == name_key(nickname.name) { continue }
+      means = book.find_nickname(it.name) else book.last_called(it.name) else panic("it had one")
+      uses[(key, id)] = OldNameUse { name: it.name, had_it: id, means }
+    }
+  }
+
+  uses.values()
 }
 
 fn grant_named(book: Book, name: Str) -> GrantId? {

@@ -2,6 +2,7 @@ import random
 import test_tabs { BrowserTab, css, open_tab, wait }
 import ../kitchen { log_help, open_small, open_with, problems, saved_book, small_book }
 import ../parts/file_summary { Preview }
+import ../rules/book { go_back }
 import ../rules/fixtures { date, give, send_through }
 import ../rules/help { Help, Kind, NicknameId }
 import ../rules/intake { Reading }
@@ -232,10 +233,11 @@ fn History.expect_no_act_twice(self, book: Book, download: Reading) {
     meant = book.household_of(@holders[row.nickname].last() else panic("nobody had that name"))
     expect book.household_of(preview.book.entries[taken.entry].help.nickname) == meant
 
-    // A row comes in again only if its name has since gone to another household.
+    // A row comes in again only if its name has since gone to another household, and then it warns.
     act = book.entries.values().first_where(it => it.help.day == row.day) else panic("it's lost")
     expect taken.is_new == (book.household_of(act.help.nickname) != meant)
-    expect @holders[row.nickname].has(act.help.nickname)
+    warning = "{book.nicknames[act.help.nickname].name} was once called {row.nickname},"
+    expect not taken.is_new or preview.name_warnings.any(it => it.starts_with(warning))
   }
 }
 
@@ -250,7 +252,7 @@ test "no download brings an act in again unawares, whatever is merged, separated
       take_step(edit book, edit rng, step)
       history.note(book)
       if step != :log and rng.below(4) == 0 {
-        book.replace_with(before)
+        go_back(edit book, before)
         history.note(book)
       }
 

@@ -51,7 +51,19 @@ pub fn Book.rename(edit self, id: NicknameId, name: Name) {
   claim if fails {
     identical(self, old self)
   } else {
-    @nicknames[id] == Nickname { ..old @nicknames[id], name }
+    @nicknames[id] == Nickname { ..old @nicknames[id], name, old_names: @nicknames[id].old_names }
+  }
+
+  // It forgets no name that the nickname has had, and is the last to have given its name up.
+  claim if succeeds {
+    spec was = old @nicknames[id]
+    spec given_up = OldName { name: was.name, order: old @next_order() }
+    @nicknames[id].old_names
+      == if name_key(was.name) == name_key(name) {
+        was.old_names
+      } else {
+        was.old_names + [given_up]
+      }
   }
 
   claim keeps_other_nicknames(old self, self, id)
@@ -67,7 +79,12 @@ pub fn Book.rename(edit self, id: NicknameId, name: Name) {
 
   nickname = @nicknames.get(id) else fail Refusal.gone
   if @find_nickname(name) is some(owner) and owner != id { fail Refusal.name_taken }
-  @nicknames[id] = Nickname { ..nickname, name }
+  var renamed = Nickname { ..copy nickname, name }
+  if name_key(name) != name_key(nickname.name) {
+    renamed.old_names.push(OldName { name: nickname.name, order: @next_order() })
+  }
+
+  @nicknames[id] = renamed
   proof counts_follow_from_households(old self, self)
 }
 
@@ -140,7 +157,7 @@ pub fn Book.separate(edit self, id: NicknameId) {
   }
 
   nickname = @nicknames.get(id) else fail Refusal.gone
-  @nicknames[id] = Nickname { ..nickname, household: id }
+  @nicknames[id] = Nickname { ..copy nickname, household: id }
 }
 
 // Forgets the households that have no entries, such as one that was only ever a typing mistake.

@@ -1,0 +1,76 @@
+// The names that nicknames had before they were renamed, which a spreadsheet may still use.
+part of book
+
+// Of two names, the one that was given up later has the higher `order`.
+pub data OldName is Json { name: Name, order: Int }
+
+pub spec fn Nickname.was_called(self, name: Str) -> Bool {
+  any it in @old_names { name_key(it.name) == name_key(name) }
+}
+
+// Of the nicknames that have given a name up, the last to do so.
+pub fn Book.last_called(self, name: Str) -> NicknameId? {
+  claim if result is some(id) {
+    @nicknames.has(id) and @nicknames[id].was_called(name)
+  } else {
+    every _, it in @nicknames { not it.was_called(name) }
+  }
+
+  claim if result is some(id) {
+    any it in @nicknames[id].old_names {
+      name_key(it.name) == name_key(name)
+        and every _, other in @nicknames { none_later(other.old_names, name, it) }
+    }
+  }
+
+  wanted = name_key(name)
+  var last: (NicknameId, OldName)? = none
+  for id, nickname in @nicknames {
+    invariant if last is some((found, it)) {
+      @nicknames.has(found) and @nicknames[found].old_names.has(it) and name_key(it.name) == wanted
+    }
+
+    invariant every done, other in @nicknames {
+      _rest.has(done) or none_later(other.old_names, name, last?.1)
+    }
+
+    spec before = last
+    for at, it in nickname.old_names {
+      invariant if before is some((_, was)) { last is some((_, now)) and was.order <= now.order }
+      invariant none_later(nickname.old_names[..at], name, last?.1)
+
+      if name_key(it.name) != wanted { continue }
+      if last is some((_, latest)) and latest.order >= it.order { continue }
+      last = (id, it)
+    }
+  }
+
+  last?.0
+}
+
+// None of these is that name, given up after `latest`, or at all if there's no `latest`.
+spec fn none_later(old_names: [OldName], name: Str, latest: OldName?) -> Bool {
+  every it in old_names {
+    if name_key(it.name) == name_key(name) { latest is some(last) and it.order <= last.order }
+  }
+}
+
+fn Book.next_order(self) -> Int {
+  claim every _, nickname in @nicknames {
+    every it in nickname.old_names { it.order < result }
+  }
+
+  (@nicknames.values().flat_map(nickname => nickname.old_names).map(it => it.order).max() else 0)
+    + 1
+}
+
+// Undo. Taking back a rename is a rename too, since a download may have been made in between.
+pub fn go_back(edit book: Book, earlier: Book) {
+  undone =
+    book.nicknames.filter((id, it) => (earlier.nicknames.get(id)?.name else it.name) != it.name)
+  book.replace_with(earlier)
+  for id, nickname in undone {
+    book.rename(id, nickname.name)
+    book.rename(id, earlier.nicknames[id].name)
+  }
+}
