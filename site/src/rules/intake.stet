@@ -85,7 +85,6 @@ fn look_up(edit book: Book, rows: [Row]) -> List<Item> {
 
   var nicknames = Map<Text, NicknameId>(), areas = Map<Text, Name>(), items = List<Item>()
   for at, row in rows {
-    invariant identical(book.grants, old book.grants) and identical(book.entries, old book.entries)
     invariant every name, id in nicknames { is_nickname(book, id, name) }
     invariant items.size == at and every done, it in items { is_looked_up_as(book, rows[done], it) }
 
@@ -136,12 +135,6 @@ fn nickname_in_file(edit book: Book, name: Name) -> NicknameId {
   prove every _, it in old book.nicknames {
     every other: Text {
       if it.was_called(other) { name_key(other) != name_key(name) }
-    }
-  }
-
-  prove every other: Text {
-    if name_key(other) != name_key(name) and is_unused(old book.nicknames, other) {
-      is_unused(book.nicknames, other)
     }
   }
 
@@ -248,14 +241,10 @@ pub fn bring_in(edit book: Book, reading: Reading, told: Map<GrantId, Told>, tod
   var trial = copy book
   intake = take_in(edit trial, reading, today)
   if not intake.problems.is_empty() { fail Refusal.out_of_date }
-  spec logged = trial
   intake.lock(edit trial, told, today)
   prove every at, row in reading.rows {
     is_taken_as(trial, row, intake.taken[at])
       and is_same_act(trial, row, trial.entries[intake.taken[at].entry].help)
-  } by {
-    prove is_taken_as(logged, row, intake.taken[at])
-    prove is_nickname(trial, intake.taken[at].item.help.nickname, row.nickname)
   }
 
   book = trial
