@@ -76,3 +76,7 @@ footer .start { margin-inline-end: auto }
 
 /* A table shows what opens only on hover, which a phone doesn't have. */
 button.row-link { color: var(--primary-text); text-decoration: underline }
+
+/* This dialog is the last thing in another, whose last child otherwise loses its margin. */
+dialog.which-area { margin-block: auto; overflow-wrap: anywhere }
+dialog.which-area footer button { height: auto; max-width: 100%; white-space: normal }
