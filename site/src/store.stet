@@ -60,10 +60,16 @@ fn as_it_is(text: Str) -> Text? { text }
 
 fn local_today() -> Date { locale.local_date(Clock.now()) else time.date(Clock.now()) }
 
+// Setting it even to the same day would have all that depends on it worked out again.
+fn read_the_date() {
+  day = local_today()
+  if day != @today { @today = day }
+}
+
 // The page may be left open overnight, and what each promise needs changes with the date.
 task follow_the_date {
   loop {
-    @today = local_today()
+    read_the_date()
     await sleep(1m)
   }
 }
@@ -72,7 +78,7 @@ task follow_the_date {
 task catch_up_with_the_date {
   loop {
     await Window.wait_for(["visibilitychange", "focus", "click", "keydown"])
-    @today = local_today()
+    read_the_date()
   }
 }
 
@@ -87,7 +93,7 @@ task share_out_each_day {
 action share_out_for_today() {
   restart if running
 
-  @today = local_today()
+  read_the_date()
   var trial = copy @book
   if share_out(edit trial, @today) > 0 {
     _ = await change(_ => {}) catch _ {}
