@@ -129,7 +129,8 @@ claimed again. The warning stays on every screen, even after a reload, until it'
 **Tabs take turns to save.** However slow one tab's change is, another's waits for it, and is then
 made to the log as it stands. If it no longer fits, it's refused with a reason, and its form keeps
 what you typed. So a report whose figures have changed meanwhile has to be looked over again, and a
-backup has to be chosen again. A change that's still waiting when its tab is closed isn't made.
+backup has to be chosen again. A change that's still waiting when its tab is closed isn't made. A
+form's questions, such as whether an act repeats another, go by the log as it was before the wait.
 
 Turns go by the browser's own locks, so there's no gap in which two saves can cross. A browser has
 those only for https, or for a site on its own machine. Anywhere else, a slow save can still wipe
@@ -270,9 +271,10 @@ proofs share these limits:
   don't change how any other household counts. Renaming, and forgetting households that have no
   entries, change no grant's counts.
 - A nickname that's in use never starts a second household, and renaming keeps nicknames distinct.
-- Renaming keeps the name that's given up, and only Undo, restoring or forgetting a household with
-  no entries can lose one. A name in a file means the nickname that has it now, or else the last to
-  have had it, and then starts no household. What the summary says of old names is only tested.
+- Renaming keeps the name that's given up, and only Undo, restoring, erasing or forgetting a
+  household with no entries can lose one. A name in a file means the nickname that has it now, or
+  else the last to have had it, and then starts no household. That Undo keeps the name that it takes
+  away is only tested, and so is what the summary says of old names.
 - A change to one entry leaves the others alone, and a change to one grant leaves other grants and
   their entries alone. Each goes through whenever it's valid.
 - A move gives the new area to the household's unreported entries from its first day there on. It
@@ -338,8 +340,8 @@ proofs share these limits:
 - Reading a spreadsheet, the reasons for refusing one, and that a good one isn't refused.
 - Which entry a row is, and that bringing a file straight in again changes nothing. Matching is
   compared with trying every way on 3,000 small cases, and bringing in with plain counts on 2,000.
-- That the Log's download brings no act in again without a warning. On 300 drawn histories of merges,
-  separations, renames and Undo, each download is tried against every later log.
+- That the Log's download brings no act in again without a warning. On 300 drawn histories of
+  merges, separations, renames and Undo, each download is tried against every later log.
 - That a grant covers just the areas that were typed or picked, and that correcting an entry's
   household asks about its area just when it should.
 - That 5,000 rows are shown within 10 seconds, and come in within 10 more.
@@ -358,7 +360,7 @@ proofs share these limits:
 
 It uses the look, icons, data_table, dialog, toasts, combobox and uploads. It leaves out extra/undo,
 which replaces a value outright and so could take back a sent report, and widgets/tabs, since each
-screen has its own address. A grant's areas use a plain combobox, since MultiSelect ends what's typed
-at a comma, and takes its first suggestion on Enter. There's no part for charts, so those are plain
-SVG. A file's refused and repeated rows are a sentence each, so they're plain lists and not data
-tables.
+screen has its own address. A grant's areas use a plain combobox, since MultiSelect ends what's
+typed at a comma, and takes its first suggestion on Enter. There's no part for charts, so those are
+plain SVG. A file's refused and repeated rows are a sentence each, so they're plain lists and not
+data tables.

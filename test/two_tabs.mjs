@@ -122,12 +122,17 @@ const tests = {
     assert.equal(await contentsAfterReload(second), `The log has 2 grants, 5,000 entries, and ${sent}.`)
   },
 
-  async "help that's logged during a slow save is kept"() {
+  async "help that's logged during a slow save is kept, and so is what's typed while it waits"() {
     await startOver()
     await second.visit("/")
     await fillInHelp(second, "Zed")
-    await whileCountyIsSaved(() => second.click("Log it"))
+    await whileCountyIsSaved(async () => {
+      await second.click("Log it")
+      await sleep(100)
+      await second.type("#household", "Next door")
+    })
     await second.see("Logged a food parcel for Zed")
+    assert.equal(await second.run(() => document.querySelector("#household").value), "Next door")
     assert.equal(await contentsAfterReload(second), "The log has 2 grants, 5,001 entries, and 0 sent reports.")
   },
 

@@ -9,7 +9,6 @@
   padding-inline-start: 0.5rem;
   border-radius: 6px;
   background: var(--rule);
-  color: var(--text);
   overflow-wrap: anywhere;
 }
 

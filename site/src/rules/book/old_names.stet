@@ -70,6 +70,7 @@ pub fn go_back(edit book: Book, earlier: Book) {
     book.nicknames.filter((id, it) => (earlier.nicknames.get(id)?.name else it.name) != it.name)
   book.replace_with(earlier)
   for id, nickname in undone {
+    // There and back, so that the name that's taken away is kept as an old one.
     book.rename(id, nickname.name)
     book.rename(id, earlier.nicknames[id].name)
   }
