@@ -26,10 +26,19 @@ chromium.on("error", () => {
   process.exit(0)
 })
 const watchdog = setTimeout(() => chromium.kill(), 300_000)
-chromium.on("exit", () => {
+chromium.on("exit", async () => {
   clearTimeout(watchdog)
   server.close()
-  rmSync(profile, { recursive: true, force: true, maxRetries: 10 })
+
+  // Chromium's helpers outlive it by a moment, and may still be adding files.
+  for (let triesLeft = 50; ; triesLeft--) {
+    try {
+      return rmSync(profile, { recursive: true, force: true })
+    } catch (error) {
+      if (error.code !== "ENOTEMPTY" || triesLeft === 0) throw error
+      await sleep(100)
+    }
+  }
 })
 
 const waiting = []
