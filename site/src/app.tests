@@ -1,10 +1,11 @@
 import test_tabs { css, open_blank_tab, open_tab, wait }
-import ./kitchen { log_help, open_small, open_with }
 import ./rules/book { Book }
 import ./rules/fixtures { date, give }
 import ./rules/help { Help, Kind }
 import ./rules/sharing { share_out }
 import ./rules/terms { Targets, Terms }
+import ./testing/logs { open_small, open_with }
+import ./testing/steps { log_help }
 
 with test_tabs
 

@@ -1,12 +1,13 @@
 // One area, however it's typed.
 import random
 import test_tabs { BrowserTab, css }
-import ./kitchen { log_help, open_with, problems, saved_book }
 import ./rules/book { Book }
 import ./rules/fixtures { date, give }
 import ./rules/sharing { share_out }
 import ./rules/terms { Targets, Terms }
-import ./three_homes { add_county_for, open_three, parcels_counted }
+import ./testing/logs { open_three, open_with }
+import ./testing/shown { parcels_counted, problems, saved_book }
+import ./testing/steps { add_county_for, log_help }
 
 with test_tabs
 

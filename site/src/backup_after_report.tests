@@ -2,14 +2,12 @@
 import json
 import random
 import test_tabs { BrowserTab, css, open_tab, wait }
-import ./kitchen {
-  choose_file, click_if_there, download, is_in_sight, lock, lock_next, log_help, open_small,
-  saved_book, small_book,
-}
-import ./parish { open_parish, parish_draft }
 import ./rules/fixtures { send_through }
 import ./rules/help { GrantId }
 import ./rules/saved { Saved }
+import ./testing/logs { open_parish, open_small, parish_draft, small_book }
+import ./testing/shown { is_in_sight, saved_book }
+import ./testing/steps { choose_file, click_if_there, download, lock, lock_next, log_help }
 
 with test_tabs
 

@@ -1,7 +1,8 @@
 // A grant's last days, as the page shows them. A test's clock starts on March 1, 2027.
 import test_tabs { BrowserTab, css, wait }
-import ./parish { add_county, add_grant, homes, open_parish, parish_draft, send_draft }
 import ./rules/terms { Targets }
+import ./testing/logs { homes, open_parish, parish_draft }
+import ./testing/steps { add_county, add_grant, send_draft }
 
 with test_tabs
 

@@ -1,12 +1,14 @@
 // A page that's open when the date changes.
 import json
 import test_tabs { BrowserTab, css, open_tab, wait }
-import ./kitchen { log_help, open_small, saved_book, small_book }
 import ./rules/book { Book }
 import ./rules/fixtures { date }
 import ./rules/saved { Saved }
 import ./rules/sharing { share_out }
 import ./rules/terms { Targets, Terms }
+import ./testing/logs { open_small, small_book }
+import ./testing/shown { saved_book }
+import ./testing/steps { log_help }
 
 with test_tabs
 

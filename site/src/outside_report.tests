@@ -1,13 +1,13 @@
 // Reports that were sent outside this log.
 import json
 import test_tabs { css }
-import ./kitchen { open_with }
 import ./rules/book { Book, Entry }
 import ./rules/figures { Figures }
 import ./rules/fixtures { date, give, give_under, send_through, year_grant }
 import ./rules/help { EntryId, GrantId }
 import ./rules/report { Line, Told }
 import ./rules/terms { Terms }
+import ./testing/logs { open_with }
 
 const today = date("2027-03-01")
 const fund = GrantId(1)

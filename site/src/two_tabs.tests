@@ -1,6 +1,7 @@
 // A form that's open in one tab, while another tab changes the log.
 import test_tabs { BrowserTab, css, open_tab }
-import ./kitchen { open_small, problems, saved_book }
+import ./testing/logs { open_small }
+import ./testing/shown { problems, saved_book }
 
 with test_tabs
 

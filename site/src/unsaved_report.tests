@@ -2,14 +2,14 @@
 import json
 import random
 import test_tabs { BrowserTab, css, open_tab }
-import ./kitchen {
-  choose_file, click_if_there, download, is_in_sight, lock, lock_next, log_help, open_small,
-  small_book, summary,
-}
-import ./parish { add_county, open_parish, parish_draft }
 import ./rules/fixtures { date }
 import ./rules/help { GrantId }
 import ./rules/saved { Saved }
+import ./testing/logs { open_parish, open_small, parish_draft, small_book }
+import ./testing/shown { is_in_sight, summary }
+import ./testing/steps {
+  add_county, choose_file, click_if_there, download, lock, lock_next, log_help,
+}
 
 with test_tabs
 

@@ -1,7 +1,7 @@
 // Sentences that have to stay true when a grant is finishing or closed, or a household is old.
 import test_tabs { BrowserTab, css }
-import ./kitchen { lock, open_small, open_with, small_book }
-import ./parish { add_county, add_grant, homes, open_parish, parish_draft }
+import ./testing/logs { homes, open_parish, open_small, open_with, parish_draft, small_book }
+import ./testing/steps { add_county, add_grant, lock }
 
 with test_tabs
 

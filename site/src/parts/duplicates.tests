@@ -1,5 +1,6 @@
 import test_tabs { css }
-import ../kitchen { log_help, open_small }
+import ../testing/logs { open_small }
+import ../testing/steps { log_help }
 
 with test_tabs
 

@@ -1,8 +1,9 @@
 // Correcting an entry to another household, whose area may not be the entry's.
 import test_tabs { BrowserTab, css }
-import ../kitchen { log_help, open_with, problems, saved_book }
 import ../rules/fixtures { give }
-import ../three_homes { open_three, parcels_counted, three_homes }
+import ../testing/logs { open_three, open_with, three_homes }
+import ../testing/shown { parcels_counted, saved_book }
+import ../testing/steps { log_help }
 
 with test_tabs
 

@@ -1,5 +1,7 @@
 import test_tabs { css, role, wait }
-import ../kitchen { log_help, open_small, problems }
+import ../testing/logs { open_small }
+import ../testing/shown { problems }
+import ../testing/steps { log_help }
 
 with test_tabs
 

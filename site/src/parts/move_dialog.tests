@@ -1,11 +1,12 @@
 // The ticket's cases are numbered. A test's clock starts on March 1, 2027.
 import json
 import test_tabs { BrowserTab, css, open_tab, role }
-import ../kitchen { lock, open_small, open_with, problems, saved_book }
-import ../rules/book { Book }
 import ../rules/fixtures { date, give }
 import ../rules/sharing { share_out }
 import ../rules/terms { Targets, Terms }
+import ../testing/logs { open_small, open_with }
+import ../testing/shown { problems, saved_book }
+import ../testing/steps { lock }
 
 with test_tabs
 

@@ -1,7 +1,7 @@
 import json
 import test_tabs { css, open_tab }
-import ../kitchen { small_book }
 import ../rules/saved { Saved }
+import ../testing/logs { small_book }
 
 with test_tabs
 

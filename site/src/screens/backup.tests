@@ -1,12 +1,10 @@
 import json
 import test_tabs { BrowserTab, css, open_tab, role, wait }
-import ../kitchen {
-  choose_file, download, log_help, open_small, open_with, problems, small_book, summary,
-}
-import ../rules/book { Book }
 import ../rules/fixtures { date, year_grant }
-import ../rules/saved { Saved }
 import ../rules/terms { Targets, Terms }
+import ../testing/logs { open_small, open_with, small_book }
+import ../testing/shown { problems, summary }
+import ../testing/steps { choose_file, download, log_help }
 
 with test_tabs
 

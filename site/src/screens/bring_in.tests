@@ -1,11 +1,11 @@
 // The ticket's cases are numbered. A test's clock starts on March 1, 2027.
 import test_tabs { BrowserTab, css, open_tab }
-import ../kitchen { choose_file, download, lock_next, log_help, open_with, problems, saved_book }
 import ../rules/book { Book }
 import ../rules/fixtures { date, give, give_under, send_through }
-import ../rules/help { GrantId }
 import ../rules/terms { Targets, Terms }
-import ../three_homes { add_county_for, open_three, parcels_counted }
+import ../testing/logs { open_three, open_with }
+import ../testing/shown { parcels_counted, problems, saved_book }
+import ../testing/steps { add_county_for, choose_file, download, lock_next, log_help }
 
 with test_tabs
 

@@ -1,6 +1,7 @@
 import test_tabs { BrowserTab, css, open_tab }
-import ../kitchen { open_small, open_with, problems, saved_book, small_book }
 import ../rules/fixtures { give_under, send_through }
+import ../testing/logs { open_small, open_with, small_book }
+import ../testing/shown { problems, saved_book }
 
 with test_tabs
 

@@ -1,5 +1,7 @@
 import test_tabs { BrowserTab, css, open_tab }
-import ../kitchen { log_help, open_small, open_with, problems, saved_book, small_book }
+import ../testing/logs { open_small, open_with, small_book }
+import ../testing/shown { problems, saved_book }
+import ../testing/steps { log_help }
 
 with test_tabs
 

@@ -1,12 +1,14 @@
 import random
 import test_tabs { BrowserTab, css, open_tab, wait }
-import ../kitchen { log_help, open_small, open_with, problems, saved_book, small_book }
 import ../parts/file_summary { Preview }
 import ../rules/book { go_back }
 import ../rules/fixtures { date, give, send_through }
 import ../rules/help { Help, Kind, NicknameId }
 import ../rules/intake { Reading }
 import ../rules/sheet { Sheet }
+import ../testing/logs { open_small, open_with, small_book }
+import ../testing/shown { problems, saved_book }
+import ../testing/steps { log_help }
 
 with test_tabs
 

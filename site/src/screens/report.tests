@@ -1,9 +1,10 @@
 import csv
 import test_tabs { BrowserTab, css, open_tab, role }
-import ../kitchen { lock, log_help, open_small, open_with, problems, small_book }
-import ../rules/book { Book }
 import ../rules/fixtures { date, give_under, send_through }
 import ../rules/terms { Terms }
+import ../testing/logs { open_small, open_with, small_book }
+import ../testing/shown { problems }
+import ../testing/steps { lock, log_help }
 
 with test_tabs
 

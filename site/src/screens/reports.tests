@@ -1,7 +1,7 @@
 import test_tabs { css, open_tab }
-import ../kitchen { open_small, open_with, small_book }
 import ../rules/fixtures { date, send_through }
 import ../rules/terms { Terms }
+import ../testing/logs { open_small, open_with, small_book }
 
 with test_tabs
 

@@ -1,0 +1,82 @@
+// The logs that page tests start from, whose figures can be worked out by hand. A test's clock
+// starts on March 1, 2027. steps.tests has what a person does next, and shown.tests what they see.
+import json
+import test_tabs { BrowserTab, open_tab }
+import ../rules/book { Book }
+import ../rules/fixtures { date, give }
+import ../rules/sharing { share_out }
+import ../rules/terms { Targets, Terms }
+
+pub fn open_with(book: Book, address: Str) -> BrowserTab {
+  tab = open_tab(address)
+  tab.store(:unsent, "help-log", "\{\"book\":{json.encode(book)}}")
+  tab.reload()
+  tab
+}
+
+// Exactly half of each grant has gone. Harbor Trust gets the three parcels of 2027, and County Fund
+// gets the three visits.
+pub fn small_book() -> Book {
+  var book = Book()
+  _ = book.add_grant(Terms {
+    name: "Harbor Trust",
+    start: date("2027-01-01"),
+    end: date("2027-04-28"),
+    areas: ["Quay"],
+    kinds: [:parcel],
+    targets: Targets { households: 4, parcels: 8 },
+    schedule: :monthly,
+  })
+
+  _ = book.add_grant(Terms {
+    name: "County Fund",
+    start: date("2026-12-02"),
+    end: date("2027-05-28"),
+    targets: Targets { new_households: 2, visits: 10 },
+  })
+
+  _ = give(edit book, "2026-11-10", "Blue door")
+  _ = give(edit book, "2027-01-05", "Blue door")
+  _ = give(edit book, "2027-01-20", "Mrs B")
+  _ = give(edit book, "2027-02-02", "Blue door")
+  _ = give(edit book, "2027-02-10", "Twins", :visit, "Mill")
+  _ = give(edit book, "2027-02-20", "Twins", :visit, "Mill")
+  _ = give(edit book, "2027-02-25", "Blue door", :visit)
+  share_out(edit book, date("2027-03-01"))
+  book
+}
+
+pub fn open_small(address: Str) -> BrowserTab { open_with(small_book(), address) }
+
+// Parish covers Quay, and is at 2 of 10. Ann and Cy have a parcel each there, and Bo one in Mill.
+pub fn three_homes() -> Book {
+  var book = Book()
+  (start, end) = (date("2027-01-01"), date("2027-12-31"))
+  targets = Targets { parcels: 10 }
+  _ = book.add_grant(Terms { name: "Parish", start, end, areas: ["Quay"], targets })
+  _ = give(edit book, "2027-01-05", "Ann")
+  _ = give(edit book, "2027-01-06", "Bo", area: "Mill")
+  _ = give(edit book, "2027-01-12", "Cy")
+  share_out(edit book, date("2027-03-01"))
+  book
+}
+
+pub fn open_three() -> BrowserTab { open_with(three_homes(), "/") }
+
+pub const parish_draft = "/reports/1/next"
+
+pub fn homes(count: Int) -> List<Text> { List.filled_by(count, number => "Home {number + 1}") }
+
+// Parish is the only grant, and holds a parcel a day from February 11, one for each of the names.
+pub fn open_parish(
+  end: Str = "2027-03-29",
+  names: List<Text> = homes(10),
+  targets: Targets = Targets { parcels: 10 },
+) -> BrowserTab {
+  var book = Book()
+  start = date("2026-09-02")
+  _ = book.add_grant(Terms { name: "Parish", start, end: date(end), targets, schedule: :at_end })
+  for index, name in names { _ = give(edit book, "2027-02-{11 + index}", name) }
+  share_out(edit book, date("2027-03-01"))
+  open_with(book, "/grants")
+}
