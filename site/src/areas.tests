@@ -5,9 +5,9 @@ import ./rules/book { Book }
 import ./rules/fixtures { date, give }
 import ./rules/sharing { share_out }
 import ./rules/terms { Targets, Terms }
-import ./testing/logs { open_three, open_with }
-import ./testing/shown { parcels_counted, problems, saved_book }
-import ./testing/steps { add_county_for, log_help }
+import ./testing/logs { county_for, open_three, open_with }
+import ./testing/shown { counts_on_today, problems, saved_book }
+import ./testing/steps { add_grant, enter_areas, log_help }
 
 with test_tabs
 
@@ -35,8 +35,6 @@ fn logged_areas(tab: BrowserTab) -> List<Text> {
   saved_book(tab)?.entries.values().map(entry => Text(entry.help.area)) else []
 }
 
-fn counted(tab: BrowserTab) -> List<Text> { tab.texts(css(".pace .number")) }
-
 test "an area takes the spelling in use, whatever its accents and punctuation" {
   tab = open_areas(["St John's", "Zoë Park", "Zone 12"])
   for index, area in ["St John’s", "st. johns", "ST-JOHNS", "Zoe Park"] {
@@ -44,29 +42,25 @@ test "an area takes the spelling in use, whatever its accents and punctuation" {
   }
 
   expect logged_areas(tab) == ["St John's", "St John's", "St John's", "Zoë Park"]
-  expect counted(tab) == ["4 of 10"]
+  expect counts_on_today(tab) == ["4 of 10"]
   log_help(tab, "Twins", area: "Zone 1-2")
-  expect logged_areas(tab)[4] == "Zone 1-2" and counted(tab) == ["4 of 10"]
+  expect logged_areas(tab)[4] == "Zone 1-2" and counts_on_today(tab) == ["4 of 10"]
 }
 
 test "a log that already has two spellings keeps both, and each is had by typing it exactly" {
   tab = open_areas(["St John's"], helped: ["St John's", "St John’s"])
-  expect counted(tab) == ["1 of 10"]
+  expect counts_on_today(tab) == ["1 of 10"]
   log_help(tab, "Ann", area: "St John's")
-  expect counted(tab) == ["2 of 10"]
+  expect counts_on_today(tab) == ["2 of 10"]
   log_help(tab, "Bo", area: "St John’s")
   log_help(tab, "Cy", area: "St John’s ")
-  expect counted(tab) == ["2 of 10"]
+  expect counts_on_today(tab) == ["2 of 10"]
 }
 
-fn add_areas(tab: BrowserTab, areas: [Str]) -> List<Text> {
+fn add_areas(tab: BrowserTab, areas: [Text]) -> List<Text> {
   tab.click("Grants")
   tab.click("Edit Parish")
-  for area in areas {
-    tab.type("Areas", area)
-    tab.press("enter")
-  }
-
+  enter_areas(tab, areas)
   tab.click("Save grant")
   saved_book(tab)?.grants.values()[0].terms.areas else []
 }
@@ -127,9 +121,9 @@ test "a grant gets the area that's typed, and a suggestion only if it's picked" 
   tab = open_three()
   log_help(tab, "Dot", area: "East Mill")
   log_help(tab, "Eve", area: "Zone 12")
-  add_county_for(tab, ["Mill", "Zone 1"])
+  add_grant(tab, county_for(["Mill", "Zone 1"]))
   expect areas_of_county(tab) == ["Mill", "Zone 1"]
-  expect parcels_counted(tab) == ["2 of 10", "1 of 52"]
+  expect counts_on_today(tab) == ["2 of 10", "1 of 52"]
 
   tab.click("Grants")
   tab.click("Edit County")
@@ -139,17 +133,17 @@ test "a grant gets the area that's typed, and a suggestion only if it's picked" 
   tab.click(css("[role=option]", text: "Zone 12"))
   tab.click("Save grant")
   expect areas_of_county(tab) == ["Mill", "Zone 1", "East Mill", "Zone 12"]
-  expect parcels_counted(tab) == ["2 of 10", "3 of 52"]
+  expect counts_on_today(tab) == ["2 of 10", "3 of 52"]
 }
 
 test "a comma doesn't split a grant's area" {
   tab = open_three()
-  add_county_for(tab, ["Mill Road, North"])
+  add_grant(tab, county_for(["Mill Road, North"]))
   expect areas_of_county(tab) == ["Mill Road, North"]
-  expect parcels_counted(tab) == ["2 of 10", "0 of 52"]
+  expect counts_on_today(tab) == ["2 of 10", "0 of 52"]
   log_help(tab, "Fay", area: "mill road north")
   expect logged_areas(tab)[3] == "Mill Road, North"
-  expect parcels_counted(tab) == ["2 of 10", "1 of 52"]
+  expect counts_on_today(tab) == ["2 of 10", "1 of 52"]
 }
 
 const areas_in_use = ["East Mill", "Mill", "Mill Road, North", "Millbrook", "Zone 12"]

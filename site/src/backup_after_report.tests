@@ -5,9 +5,11 @@ import test_tabs { BrowserTab, css, open_tab, wait }
 import ./rules/fixtures { send_through }
 import ./rules/help { GrantId }
 import ./rules/saved { Saved }
-import ./testing/logs { open_parish, open_small, parish_draft, small_book }
+import ./testing/logs { open_parish, open_small, small_book }
 import ./testing/shown { is_in_sight, saved_book }
-import ./testing/steps { choose_file, click_if_there, download, lock, lock_next, log_help }
+import ./testing/steps {
+  choose_backup, click_if_there, download_backup, log_help, send_report, send_report_if_any,
+}
 
 with test_tabs
 
@@ -23,20 +25,15 @@ fn report_asks(tab: BrowserTab, grant: Int = 1, number: Int = 1) -> Bool {
   tab.is_visible("Download a backup")
 }
 
-fn lock_parish(tab: BrowserTab) {
-  tab.visit(parish_draft)
-  lock(tab)
-}
-
 fn warnings(tab: BrowserTab) -> List<Text> { tab.texts(css("#restored")) }
 
 const march_warning = "You restored a backup that was made on March 1, 2027. Help in any report that you've sent since then could be claimed again. Dismiss"
 
 test "a sent report asks for a backup until one has it, though there was one earlier that day" {
   tab = open_parish()
-  _ = download(tab)
+  _ = download_backup(tab)
   expect not today_asks(tab)
-  lock_parish(tab)
+  send_report(tab, "Parish")
   tab.click("Copy as text")
   expect (tab.copied() else "").contains("Food parcels: 10 added")
   expect today_asks(tab) and report_asks(tab)
@@ -50,17 +47,17 @@ test "a sent report asks for a backup until one has it, though there was one ear
 
 test "restoring says when the backup was made, and warns until that's dismissed" {
   tab = open_parish()
-  first = download(tab)
-  lock_parish(tab)
-  second = download(tab)
+  first = download_backup(tab)
+  send_report(tab, "Parish")
+  second = download_backup(tab)
   tab.close()
   wait(7 * 24h)
 
   laptop = open_tab("/", browser: "laptop")
-  choose_file(laptop, first)
+  choose_backup(laptop, first)
   expect warnings(laptop) == [march_warning]
   wait(1m)
-  _ = download(laptop)
+  _ = download_backup(laptop)
   laptop.reload()
   laptop.click("Today")
   expect warnings(laptop) == [march_warning]
@@ -69,7 +66,7 @@ test "restoring says when the backup was made, and warns until that's dismissed"
   expect warnings(laptop).is_empty()
 
   phone = open_tab("/", browser: "phone")
-  choose_file(phone, second)
+  choose_backup(phone, second)
   expect not today_asks(phone) and not report_asks(phone)
   expect phone.texts(css(".stamp")) == ["Sent Mar 1, 2027"]
 }
@@ -95,20 +92,20 @@ fn expect_asking_to_follow(tab: BrowserTab, file: Str) {
 test "in any order of events, both tabs ask just when the latest backup lacks a report" {
   set_time_limit(120s)
   tabs = [open_small("/"), open_tab("/")]
-  var file = download(tabs[0]), rng = random.new(each(0..8))
+  var file = download_backup(tabs[0]), rng = random.new(each(0..8))
   for _ in 0..8 {
     tab = tabs[rng.below(2)]
     match Deed.all[rng.below(Deed.all.size)] {
-      :lock_harbor => lock_next(tab, "Harbor Trust")
-      :lock_county => lock_next(tab, "County Fund")
+      :lock_harbor => send_report_if_any(tab, "Harbor Trust")
+      :lock_county => send_report_if_any(tab, "County Fund")
       :log => {
         tab.click("Today")
         log_help(tab, "Mrs B")
         click_if_there(tab, "Log another")
       }
-      :back_up => file = download(tab)
+      :back_up => file = download_backup(tab)
       :restore => {
-        choose_file(tab, file)
+        choose_backup(tab, file)
         tab.click("Replace it")
       }
       :move_on => wait(24h)
@@ -152,13 +149,13 @@ test "an older log asks for each report that wasn't sent before the day of its l
 test "an older log asks after a new report, even if its last backup's day is still to come" {
   tab = open_older("2027-03-02")
   expect not today_asks(tab)
-  lock_next(tab, "County Fund")
+  send_report(tab, "County Fund")
   expect today_asks(tab) and report_asks(tab, grant: 2)
 }
 
 test "an older backup is restored with its figures, and doesn't ask" {
   tab = open_tab("/")
-  choose_file(tab, older_log("2027-02-20"))
+  choose_backup(tab, older_log("2027-02-20"))
   expect tab.has_text(css("#restored"), "made on February 20, 2027")
   expect not report_asks(tab, number: 2) and not today_asks(tab)
   expect tab.texts(css(".pace .number")) == ["2 of 4", "3 of 8", "1 of 2", "3 of 10"]
@@ -167,13 +164,13 @@ test "an older backup is restored with its figures, and doesn't ask" {
 test "the example doesn't ask, even after a report is sent in it" {
   tab = open_tab("/")
   tab.store(:unsent, "help-log", json.encode(Saved { book: small_book(), is_example: true }))
-  lock_next(tab, "Harbor Trust")
+  send_report(tab, "Harbor Trust")
   expect not today_asks(tab) and not report_asks(tab)
 }
 
 test "a backup that doesn't say when it was made still brings the warning" {
   tab = open_tab("/")
-  choose_file(tab, older_log(none))
+  choose_backup(tab, older_log(none))
   expect tab.has_text(css("#restored"), "doesn't say when it was made. Help in any report")
 }
 
@@ -182,18 +179,18 @@ test "a tab that has fallen behind says that its backup lacks another tab's repo
   lacks = "That backup lacks a report that another tab has sent. Reload, and download another."
   tab.set_storage_full(true)
   log_help(tab, "Mrs B")
-  _ = download(tab)
+  _ = download_backup(tab)
   expect not tab.is_visible(lacks)
   tab.set_storage_full(false)
-  lock_next(other, "Harbor Trust")
-  _ = download(tab)
+  send_report(other, "Harbor Trust")
+  _ = download_backup(tab)
   expect tab.is_visible(lacks)
 }
 
 test "a printed report has neither the warning nor the request for a backup" {
   tab = open_tab("/")
-  choose_file(tab, older_log("2027-02-20"))
-  lock_next(tab, "County Fund")
+  choose_backup(tab, older_log("2027-02-20"))
+  send_report(tab, "County Fund")
   expect tab.is_visible(css("#restored")) and tab.is_visible("Download a backup")
   tab.set_printing(true)
   expect tab.is_visible("Sent Mar 1, 2027")

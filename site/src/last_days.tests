@@ -1,8 +1,10 @@
 // A grant's last days, as the page shows them. A test's clock starts on March 1, 2027.
 import test_tabs { BrowserTab, css, wait }
-import ./rules/terms { Targets }
-import ./testing/logs { homes, open_parish, parish_draft }
-import ./testing/steps { add_county, add_grant, send_draft }
+import ./rules/fixtures { date }
+import ./rules/terms { Targets, Terms }
+import ./testing/logs { county, homes, open_parish }
+import ./testing/shown { parcels_in_report }
+import ./testing/steps { add_grant, lock_draft, open_draft, send_report }
 
 with test_tabs
 
@@ -15,20 +17,20 @@ fn statuses(tab: BrowserTab) -> List<Text> { tab.texts(css(".promise .badge")) }
 
 test "a promise that's kept on its last day is in the final report whole" {
   tab = open_parish("2027-03-01")
-  add_county(tab)
+  add_grant(tab, county)
   expect counts(tab) == ["10 of 10", "0 of 52"] and statuses(tab) == ["Met", "3 behind"]
-  tab.visit(parish_draft)
-  expect send_draft(tab) == "Food parcels 10 10 10"
+  send_report(tab, "Parish")
+  expect parcels_in_report(tab) == ["Food parcels 10 10 10"]
   expect tab.texts(css(".sheet h2")) == ["Final report to Parish"]
 }
 
 test "a later grant's report doesn't lock a parcel that a finishing grant needs" {
   tab = open_parish("2027-03-05")
-  add_county(tab)
-  tab.click("Reports")
-  tab.click("Prepare the report to County")
+  add_grant(tab, county)
+  open_draft(tab, "County")
   expect tab.texts(css(".period")) == ["Feb 1, 2027 to Feb 28, 2027"]
-  expect send_draft(tab) == "Food parcels 0 0 52"
+  lock_draft(tab)
+  expect parcels_in_report(tab) == ["Food parcels 0 0 52"]
   wait(7 * 24h)
   tab.click("Grants")
   expect counts(tab)[0] == "10 of 10" and statuses(tab)[0] == "Met"
@@ -36,7 +38,7 @@ test "a later grant's report doesn't lock a parcel that a finishing grant needs"
 
 test "a grant gets its parcels back on the day that it has 28 left, though nothing is logged" {
   tab = open_parish("2027-03-29")
-  add_county(tab)
+  add_grant(tab, county)
   expect tab.is_visible("29 days left") and counts(tab) == ["8 of 10", "2 of 52"]
   wait(24h)
   expect tab.is_visible("28 days left") and counts(tab) == ["10 of 10", "0 of 52"]
@@ -44,13 +46,13 @@ test "a grant gets its parcels back on the day that it has 28 left, though nothi
 
 test "what a finishing grant doesn't need still shifts" {
   tab = open_parish("2027-03-05", names: homes(12))
-  add_county(tab)
+  add_grant(tab, county)
   expect counts(tab) == ["10 of 10", "2 of 52"]
 }
 
 test "a parcel that's placed by hand stays put, though a finishing grant needs it" {
   tab = open_parish("2027-03-05")
-  add_county(tab)
+  add_grant(tab, county)
   tab.click("Log")
   tab.click("Food parcel for Home 1, Feb 11, 2027")
   tab.type("Where it counts", "Keep it with County")
@@ -61,14 +63,15 @@ test "a parcel that's placed by hand stays put, though a finishing grant needs i
 
 test "of two finishing grants, the one with the earlier last day comes first" {
   tab = open_parish("2027-03-05")
-  add_grant(tab, "Rotary", "2026-09-02", "2027-03-20", 20)
+  (start, end, targets) = (date("2026-09-02"), date("2027-03-20"), Targets { parcels: 20 })
+  add_grant(tab, Terms { name: "Rotary", start, end, targets, schedule: :monthly })
   expect counts(tab) == ["10 of 10", "0 of 20"]
 }
 
 test "a finishing grant keeps one parcel for each new household, and lets a second go" {
   names: List<Text> = ["Ann", "Ann", "Bo", "Cy"]
   tab = open_parish("2027-03-05", names: names, targets: Targets { new_households: 3 })
-  add_county(tab)
+  add_grant(tab, county)
   expect counts(tab) == ["3 of 3", "1 of 52"]
   tab.click("Log")
   with_county = tab.texts(css("tbody tr", showing: "County"))
@@ -80,8 +83,8 @@ test "a grant asks for no more once its final report is sent, until it's extende
   tab = open_parish("2027-03-01", names: homes(9), targets: targets)
   expect tab.texts(css(".grant h2 .badge")) == ["1 day left"]
   expect tab.texts(css(".advice"))[1] == "1 more in 1 day."
-  tab.visit(parish_draft)
-  expect send_draft(tab) == "Food parcels 9 9 10"
+  send_report(tab, "Parish")
+  expect parcels_in_report(tab) == ["Food parcels 9 9 10"]
 
   tab.click("Grants")
   expect tab.texts(css(".grant h2 .badge")) == ["Final report sent"]
@@ -100,8 +103,8 @@ test "a grant asks for no more once its final report is sent, until it's extende
 test "a grant that has ended says so until its final report is sent" {
   tab = open_parish("2027-02-28")
   expect tab.texts(css(".grant h2 .badge")) == ["Ended Feb 28, 2027"]
-  tab.visit(parish_draft)
-  expect send_draft(tab) == "Food parcels 10 10 10"
+  send_report(tab, "Parish")
+  expect parcels_in_report(tab) == ["Food parcels 10 10 10"]
   tab.click("Grants")
   expect tab.texts(css(".grant h2 .badge")) == ["Final report sent"]
 }

@@ -5,10 +5,11 @@ import test_tabs { BrowserTab, css, open_tab }
 import ./rules/fixtures { date }
 import ./rules/help { GrantId }
 import ./rules/saved { Saved }
-import ./testing/logs { open_parish, open_small, parish_draft, small_book }
-import ./testing/shown { is_in_sight, summary }
+import ./testing/logs { county, open_parish, open_small, small_book }
+import ./testing/shown { is_in_sight, log_contents, parcels_in_report }
 import ./testing/steps {
-  add_county, choose_file, click_if_there, download, lock, lock_next, log_help,
+  add_grant, choose_backup, click_if_there, download_backup, log_help, open_draft, send_report,
+  send_report_if_any,
 }
 
 with test_tabs
@@ -23,9 +24,8 @@ fn says_unsaved(tab: BrowserTab) -> Bool {
 
 fn lock_with_storage_full() -> BrowserTab {
   tab = open_parish()
-  tab.visit(parish_draft)
   tab.set_storage_full(true)
-  lock(tab)
+  send_report(tab, "Parish")
   tab
 }
 
@@ -33,7 +33,7 @@ test "a report whose lock wasn't saved isn't offered, even after a backup" {
   tab = lock_with_storage_full()
   expect offered(tab) == 0 and tab.texts(css(".stamp")) == ["Draft"]
   expect says_unsaved(tab)
-  _ = download(tab)
+  _ = download_backup(tab)
   tab.back()
   expect offered(tab) == 0 and says_unsaved(tab)
   tab.reload()
@@ -49,13 +49,11 @@ test "a report is offered once another try saves it, and then it stays locked" {
   tab.set_storage_full(false)
   tab.click("Try saving again")
   expect offered(tab) == 3 and not says_unsaved(tab)
-  expect tab.texts(css(".sheet tr", showing: "Food parcels")) == ["Food parcels 10 10 10"]
+  expect parcels_in_report(tab) == ["Food parcels 10 10 10"]
   tab.reload()
-  tab.click("Grants")
-  add_county(tab)
-  tab.click("Reports")
-  tab.click("Prepare the report to County")
-  expect tab.texts(css(".sheet tr", showing: "Food parcels")) == ["Food parcels 0 0 52"]
+  add_grant(tab, county)
+  open_draft(tab, "County")
+  expect parcels_in_report(tab) == ["Food parcels 0 0 52"]
 }
 
 // It has the report that the page would draft first for Harbor Trust.
@@ -73,10 +71,10 @@ type Deed = lock_harbor | lock_county | restore | try_again | log | back_up | re
 
 fn carry_out(tab: BrowserTab, deed: Deed) {
   match deed {
-    :lock_harbor => lock_next(tab, "Harbor Trust")
-    :lock_county => lock_next(tab, "County Fund")
+    :lock_harbor => send_report_if_any(tab, "Harbor Trust")
+    :lock_county => send_report_if_any(tab, "County Fund")
     :restore => {
-      choose_file(tab, backup_with_a_report())
+      choose_backup(tab, backup_with_a_report())
       tab.click("Replace it")
     }
     :try_again => click_if_there(tab, "Try saving again")
@@ -85,7 +83,7 @@ fn carry_out(tab: BrowserTab, deed: Deed) {
       log_help(tab, "Mrs B")
       click_if_there(tab, "Log another")
     }
-    :back_up => _ = download(tab)
+    :back_up => _ = download_backup(tab)
     :reload => tab.reload()
   }
 }
@@ -120,20 +118,20 @@ test "whatever fails to be saved, what a tab shows as sent stays sent, there and
 test "a backup's reports aren't shown as sent until they're saved here" {
   tab = open_tab("/")
   tab.set_storage_full(true)
-  choose_file(tab, backup_with_a_report())
+  choose_backup(tab, backup_with_a_report())
   expect tab.has_text(css(".problem"), "its sent reports couldn't be saved")
   expect shown_as_sent(tab).is_empty()
   tab.set_storage_full(false)
-  choose_file(tab, backup_with_a_report())
+  choose_backup(tab, backup_with_a_report())
   tab.reload()
   expect shown_as_sent(tab).size == 3
 }
 
 test "a report that was saved earlier is still offered while the next can't be saved" {
   tab = open_small("/")
-  lock_next(tab, "Harbor Trust")
+  send_report(tab, "Harbor Trust")
   tab.set_storage_full(true)
-  lock_next(tab, "Harbor Trust")
+  send_report(tab, "Harbor Trust")
   tab.click("Reports")
   expect tab.texts(css(".trail .sent")) == ["Report 1 Jan 1, 2027 to Jan 31, 2027"]
   tab.click("Report 1")
@@ -148,8 +146,8 @@ test "help that's logged after a failed lock is kept, and the old figures aren't
   tab.click("Try saving again")
   expect tab.is_visible("The figures have just changed, so look them over again.")
   expect not says_unsaved(tab)
-  lock_next(tab, "Parish")
-  expect tab.texts(css(".sheet tr", showing: "Food parcels")) == ["Food parcels 11 11 10"]
+  send_report(tab, "Parish")
+  expect parcels_in_report(tab) == ["Food parcels 11 11 10"]
 }
 
 test "a lock that's given up isn't saved along with a later change" {
@@ -161,7 +159,7 @@ test "a lock that's given up isn't saved along with a later change" {
   log_help(tab, "Home 1")
   tab.reload()
   tab.click("Backup")
-  expect summary(tab) == ["The log has 1 grant, 11 entries, and 0 sent reports."]
+  expect log_contents(tab) == ["The log has 1 grant, 11 entries, and 0 sent reports."]
 }
 
 test "an unsaved report is forgotten when its log is erased" {
@@ -181,14 +179,14 @@ test "taking back an unsaved lock doesn't write over what another tab has saved"
   expect offered(tab) == 0
   other.reload()
   other.click("Backup")
-  expect summary(other) == ["The log has 1 grant, 11 entries, and 0 sent reports."]
+  expect log_contents(other) == ["The log has 1 grant, 11 entries, and 0 sent reports."]
 }
 
 test "a failed restore leaves a log that can't be read as it was" {
   tab = open_tab("/")
   tab.store(:unsent, "help-log", "\{\"book\": 7")
   tab.set_storage_full(true)
-  choose_file(tab, backup_with_a_report())
+  choose_backup(tab, backup_with_a_report())
   tab.click("Download it as it is")
   expect tab.downloads()[0].text() == "\{\"book\": 7"
 }
@@ -196,9 +194,8 @@ test "a failed restore leaves a log that can't be read as it was" {
 test "on a phone, a failed lock's notice comes into sight" {
   tab = open_parish()
   tab.resize(390, 600)
-  tab.visit(parish_draft)
   tab.set_storage_full(true)
-  lock(tab)
+  send_report(tab, "Parish")
   expect is_in_sight(tab, css(".alert", showing: "isn't saved"))
 }
 

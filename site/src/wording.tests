@@ -1,7 +1,9 @@
 // Sentences that have to stay true when a grant is finishing or closed, or a household is old.
 import test_tabs { BrowserTab, css }
-import ./testing/logs { homes, open_parish, open_small, open_with, parish_draft, small_book }
-import ./testing/steps { add_county, add_grant, lock }
+import ./rules/fixtures { date }
+import ./rules/terms { Terms }
+import ./testing/logs { county, homes, open_parish, open_small, open_with, small_book }
+import ./testing/steps { add_grant, send_report }
 
 with test_tabs
 
@@ -13,17 +15,15 @@ fn county_verdict(tab: BrowserTab, entry: Str) -> List<Text> {
 
 test "an entry that a finishing grant needs says so, though the other grant is behind" {
   tab = open_parish("2027-03-05")
-  add_county(tab)
+  add_grant(tab, county)
   expect county_verdict(tab, "Food parcel for Home 1, Feb 11, 2027")
     == ["County Could count here, but Parish is finishing and needs it"]
 }
 
 test "after a closed grant has missed a promise, only the open ones are said to be on pace" {
   tab = open_parish("2027-03-01", names: homes(9))
-  tab.visit(parish_draft)
-  lock(tab)
-  tab.click("Grants")
-  add_grant(tab, "County", "2027-03-01", "2028-01-31", 52)
+  send_report(tab, "Parish")
+  add_grant(tab, Terms { ..county, start: date("2027-03-01") })
   tab.click("Today")
   expect tab.texts(css("h1")) == ["Every open grant is on pace."]
 }
@@ -31,11 +31,8 @@ test "after a closed grant has missed a promise, only the open ones are said to 
 test "the headline speaks of every promise only while no grant is closed" {
   (through, is_closed) = each(("2027-02-28", false), ("2027-03-01", true))
   tab = open_parish("2027-03-01", names: homes(each(9, 10)))
-  tab.visit(parish_draft)
-  tab.type("Include help up to", through)
-  lock(tab)
-  tab.click("Grants")
-  add_grant(tab, "County", "2027-03-01", "2028-01-31", 52)
+  send_report(tab, "Parish", through: through)
+  add_grant(tab, Terms { ..county, start: date("2027-03-01") })
   tab.click("Today")
   expect tab.texts(css("h1"))
     == [if is_closed { "Every open grant is on pace." } else { "Every promise is on pace." }]

@@ -2,7 +2,7 @@
 import test_tabs { BrowserTab, css }
 import ../rules/fixtures { give }
 import ../testing/logs { open_three, open_with, three_homes }
-import ../testing/shown { parcels_counted, saved_book }
+import ../testing/shown { counts_on_today, saved_book }
 import ../testing/steps { log_help }
 
 with test_tabs
@@ -12,7 +12,7 @@ fn correcting_to(nickname: Str) -> BrowserTab {
   tab = open_three()
   tab.type("Day", "2027-02-01")
   log_help(tab, "Ann")
-  expect parcels_counted(tab) == ["3 of 10"]
+  expect counts_on_today(tab) == ["3 of 10"]
   tab.click("Log")
   tab.click("Food parcel for Ann, Feb 1, 2027")
   tab.type("Household", nickname)
@@ -36,7 +36,7 @@ test "an entry that goes to a household in another area asks which area is right
   tab.click("Save entry")
   answer(tab, "Mill")
   expect corrected_row(tab) == ["Feb 1, 2027 Bo Food parcel Mill No grant Not eligible"]
-  expect parcels_counted(tab) == ["2 of 10"]
+  expect counts_on_today(tab) == ["2 of 10"]
   tab.type("Household", "Bo")
   expect tab.value("Area") == "Mill"
 }
@@ -46,7 +46,7 @@ test "the entry keeps its area if that's the answer" {
   tab.click("Save entry")
   answer(tab, "Quay")
   expect corrected_row(tab) == ["Feb 1, 2027 Bo Food parcel Quay Parish Unreported"]
-  expect parcels_counted(tab) == ["3 of 10"]
+  expect counts_on_today(tab) == ["3 of 10"]
 }
 
 test "there's no question for a neighbor, a new nickname or an area that's typed" {

@@ -5,8 +5,8 @@ import ../rules/fixtures { date, give }
 import ../rules/sharing { share_out }
 import ../rules/terms { Targets, Terms }
 import ../testing/logs { open_small, open_with }
-import ../testing/shown { problems, saved_book }
-import ../testing/steps { lock }
+import ../testing/shown { counts_on_today, problems, saved_book }
+import ../testing/steps { choose_spreadsheet, lock_draft, log_help, send_report }
 
 with test_tabs
 
@@ -29,13 +29,6 @@ const file = """
   2027-01-12,Cy,parcel,Quay
   """
 
-fn choose_the_file(tab: BrowserTab) {
-  tab.click("Log")
-  tab.click("Bring in a spreadsheet")
-  tab.add_file("help.csv", "text/csv", file.bytes)
-  tab.type(css("input[type=file]"), "help.csv")
-}
-
 fn open_charity() -> BrowserTab {
   var book = Book()
   _ = book.add_grant(Terms {
@@ -55,15 +48,10 @@ fn open_charity() -> BrowserTab {
   })
 
   tab = open_with(book, "/")
-  choose_the_file(tab)
+  choose_spreadsheet(tab, file)
   tab.click("Yes, bring it in")
-  expect parcels(tab) == ["5 of 10", "0 of 52"]
+  expect counts_on_today(tab) == ["5 of 10", "0 of 52"]
   tab
-}
-
-fn parcels(tab: BrowserTab) -> List<Text> {
-  tab.click("Today")
-  tab.texts(css(".pace .number"))
 }
 
 // The area of each entry, in the file's order.
@@ -111,12 +99,6 @@ fn merge(tab: BrowserTab, kept: Str, duplicate: Str) {
   tab.click("Merge them")
 }
 
-fn report_to_parish(tab: BrowserTab, through: Str) {
-  tab.visit("/reports/1/next")
-  tab.type(css("input[type=date]"), through)
-  lock(tab)
-}
-
 fn place(tab: BrowserTab, entry: Str, placing: Str) {
   tab.click("Log")
   tab.click(entry)
@@ -150,11 +132,11 @@ test "cases 1 and 7: entries from the first day on move, and the file doesn't br
       "Cy Quay Jan 12, 2027 0 1 Parish new",
     ]
 
-    expect parcels(tab) == ["3 of 10", "2 of 52"] and area_for_logging(tab, "Ann") == "Mill"
+    expect counts_on_today(tab) == ["3 of 10", "2 of 52"] and area_for_logging(tab, "Ann") == "Mill"
     tab.reload()
   }
 
-  choose_the_file(tab)
+  choose_spreadsheet(tab, file)
   expect tab.is_visible("All 8 rows are already logged.")
   expect areas(tab) == "Quay, Quay, Mill, Mill, Mill, Mill, Mill, Quay"
 }
@@ -170,10 +152,10 @@ test "case 2: cancelling changes nothing, and one Undo takes back the whole move
 
   begin_move(tab, "Ann", "Mill", "2026-12-15")
   tab.click(yes)
-  expect parcels(tab) == ["2 of 10", "2 of 52"]
+  expect counts_on_today(tab) == ["2 of 10", "2 of 52"]
   expect log_rows(tab)[4] == "Dec 15, 2026 Ann Food parcel Mill No grant Not eligible"
   tab.click("Undo")
-  expect saved_book(tab) == before and parcels(tab) == ["5 of 10", "0 of 52"]
+  expect saved_book(tab) == before and counts_on_today(tab) == ["5 of 10", "0 of 52"]
 }
 
 test "case 3: help that had no grant finds one in the new area" {
@@ -181,7 +163,7 @@ test "case 3: help that had no grant finds one in the new area" {
   begin_move(tab, "Bo", "Quay", "2026-11-01")
   expect question(tab)[1] == "2 entries will change from Mill to Quay."
   tab.click(yes)
-  expect parcels(tab) == ["7 of 10", "0 of 52"]
+  expect counts_on_today(tab) == ["7 of 10", "0 of 52"]
 }
 
 test "case 4: a move reaches every nickname, and outlasts separating them" {
@@ -190,7 +172,7 @@ test "case 4: a move reaches every nickname, and outlasts separating them" {
   begin_move(tab, "Ann", "Mill", "2027-01-10")
   tab.click(yes)
   expect areas(tab) == "Quay, Quay, Quay, Mill, Mill, Mill, Mill, Mill"
-  expect parcels(tab) == ["3 of 10", "2 of 52"]
+  expect counts_on_today(tab) == ["3 of 10", "2 of 52"]
   tab.click("Households")
   tab.click("Ann")
   tab.click("Separate Cy")
@@ -202,7 +184,7 @@ test "case 5: a new area keeps its spelling, and entries that have it aren't cou
   begin_move(tab, "Ann", "Hill Top", "2027-02-01")
   expect question(tab)[1] == "1 entry will change from Quay to Hill Top."
   tab.click(yes)
-  expect parcels(tab) == ["4 of 10", "0 of 52"]
+  expect counts_on_today(tab) == ["4 of 10", "0 of 52"]
   begin_move(tab, "Ann", "hill-top", "2027-01-19")
   expect question(tab)[1] == "1 entry will change from Quay to Hill Top."
   tab.click(yes)
@@ -234,25 +216,17 @@ test "case 6: blanks, tomorrow and a move that changes nothing are refused, and 
   expect saved_book(tab) == before and area_for_logging(tab, "Ann") == "Quay"
 }
 
-fn log_on(tab: BrowserTab, nickname: Str, area: Str, day: Str) {
-  tab.click("Today")
-  tab.type("Household", nickname)
-  tab.type("Area", area)
-  tab.type("Day", day)
-  tab.click(css(".log-form > button"))
-}
-
 test "case 8: a yes to 3 entries doesn't move the 4 that there are by then" {
   tab = open_charity()
   begin_move(tab, "Ann", "Mill", "2027-01-05")
-  log_on(open_tab("/"), "Ann", "Quay", "2027-02-20")
+  log_help(open_tab("/"), "Ann", area: "Quay", day: "2027-02-20")
   tab.click(yes)
   expect problems(tab) == [overtaken]
   tab.click(look)
   expect question(tab)[1] == "4 entries will change from Quay to Mill."
   expect areas(tab) == "Quay, Quay, Quay, Quay, Quay, Mill, Mill, Quay, Quay"
   tab.click(yes)
-  expect parcels(tab) == ["3 of 10", "3 of 52"]
+  expect counts_on_today(tab) == ["3 of 10", "3 of 52"]
 }
 
 test "case 8 holds even if this tab hasn't yet heard of the other's entry" {
@@ -283,15 +257,15 @@ test "a yes moves nothing if another tab has changed what it was given to" {
     :swaps_an_entry => {
       other.click("Visit for Ann, Jan 19, 2027")
       other.click("Delete")
-      log_on(other, "Ann", "Quay", "2027-02-20")
+      log_help(other, "Ann", area: "Quay", day: "2027-02-20")
     }
     :merges_them => merge(other, "Bo", "Ann (Quay)")
-    :spells_the_area => log_on(other, "Bo", "Hill Top", "2027-02-20")
+    :spells_the_area => log_help(other, "Bo", area: "Hill Top", day: "2027-02-20")
     :moves_them => {
       begin_move(other, "Ann", "hill-top", "2027-01-05")
       other.click(yes)
     }
-    :sends_a_report => report_to_parish(other, "2027-01-10")
+    :sends_a_report => send_report(other, "Parish", through: "2027-01-10")
     :places_by_hand => place(other, "Visit for Ann, Jan 19, 2027", "Keep it with Parish")
   }
 
@@ -303,8 +277,8 @@ test "a yes moves nothing if another tab has changed what it was given to" {
 test "a move goes ahead after another tab logs help that it doesn't reach" {
   (tab, other) = (open_charity(), open_tab("/"))
   begin_move(tab, "Ann", "Mill", "2027-01-05")
-  log_on(other, "Cy", "Quay", "2027-02-20")
-  log_on(other, "Ann", "Quay", "2027-01-04")
+  log_help(other, "Cy", area: "Quay", day: "2027-02-20")
+  log_help(other, "Ann", area: "Quay", day: "2027-01-04")
   tab.click(yes)
   expect areas(tab) == "Quay, Quay, Mill, Mill, Mill, Mill, Mill, Quay, Quay, Quay"
 }
@@ -331,21 +305,21 @@ const tell_parish = "Mill isn't covered by Parish, so you may need to tell them.
 
 test "reported entries stay as they were sent, and the rest move" {
   tab = open_charity()
-  report_to_parish(tab, "2027-01-10")
+  send_report(tab, "Parish", through: "2027-01-10")
   sent = saved_book(tab)
   begin_move(tab, "Ann", "Mill", "2026-12-15")
   expect question(tab)[1]
     == "2 entries will change from Quay to Mill. 2 entries from that day on have been reported, so they keep their areas and grants. {tell_parish}"
   tab.click(yes)
   expect areas(tab) == "Quay, Quay, Quay, Mill, Mill, Mill, Mill, Quay"
-  expect parcels(tab) == ["4 of 10", "1 of 52"] and saved_book(tab)?.grants == sent?.grants
+  expect counts_on_today(tab) == ["4 of 10", "1 of 52"] and saved_book(tab)?.grants == sent?.grants
   tab.click("Undo")
   expect saved_book(tab) == sent
 }
 
 test "if all that would change has been reported, the page says so" {
   tab = open_charity()
-  report_to_parish(tab, "2027-02-28")
+  send_report(tab, "Parish", through: "2027-02-28")
   begin_move(tab, "Ann", "Mill", "2027-02-01")
   expect problems(tab) == [
     "There's nothing to change. 1 entry from that day on has been reported, so it keeps its area and grant. {tell_parish} {next_help}",
@@ -355,7 +329,7 @@ test "if all that would change has been reported, the page says so" {
 test "the page says when a reported entry will keep the household in its old area" {
   tab = open_charity()
   place(tab, "Visit for Ann, Jan 19, 2027", "Keep it out of every grant")
-  report_to_parish(tab, "2027-02-28")
+  send_report(tab, "Parish", through: "2027-02-28")
   begin_move(tab, "Ann", "Mill", "2027-01-19")
   expect question(tab)[1]
     == "1 entry will change from Quay to Mill. 1 entry from that day on has been reported, so it keeps its area and grant. {tell_parish} Their latest entry stays in Quay, so type Mill with their next help."
@@ -366,7 +340,7 @@ test "the page says when a reported entry will keep the household in its old are
 
 test "a funder that covers the new area needn't be told" {
   tab = open_small("/reports/2/next")
-  lock(tab)
+  lock_draft(tab)
   begin_move(tab, "Twins", "Quay", "2027-02-01")
   expect problems(tab) == [
     "There's nothing to change. 2 entries from that day on have been reported, so they keep their areas and grants. {next_help}",
@@ -407,7 +381,7 @@ test "a long nickname doesn't push Undo off a phone" {
   long = "Long".repeat(30)
   tab = open_charity()
   tab.resize(360, 740)
-  log_on(open_tab("/"), long, "Quay", "2027-02-20")
+  log_help(open_tab("/"), long, area: "Quay", day: "2027-02-20")
   begin_move(tab, long, "Mill", "2027-01-05")
   tab.click(yes)
   undo = tab.bounding_box("Undo")

@@ -3,40 +3,40 @@ import test_tabs { BrowserTab, css, open_tab, role, wait }
 import ../rules/fixtures { date, year_grant }
 import ../rules/terms { Targets, Terms }
 import ../testing/logs { open_small, open_with, small_book }
-import ../testing/shown { problems, summary }
-import ../testing/steps { choose_file, download, log_help }
+import ../testing/shown { log_contents, problems }
+import ../testing/steps { choose_backup, download_backup, log_help }
 
 with test_tabs
 
 test "a backup brings the whole log to another browser" {
-  backup = download(open_small("/"))
+  backup = download_backup(open_small("/"))
   other = open_tab("/", browser: "laptop")
-  choose_file(other, backup)
-  expect summary(other) == ["The log has 2 grants, 7 entries, and 0 sent reports."]
+  choose_backup(other, backup)
+  expect log_contents(other) == ["The log has 2 grants, 7 entries, and 0 sent reports."]
   other.click("Today")
   expect other.texts(css(".pace .number")) == ["2 of 4", "3 of 8", "1 of 2", "3 of 10"]
 }
 
 test "a backup replaces a log only after a yes" {
   tab = open_small("/")
-  backup = download(tab)
+  backup = download_backup(tab)
   tab.click("Today")
   log_help(tab, "Mrs B")
-  choose_file(tab, backup)
+  choose_backup(tab, backup)
   tab.click("Cancel")
-  expect summary(tab) == ["The log has 2 grants, 8 entries, and 0 sent reports."]
-  choose_file(tab, backup)
+  expect log_contents(tab) == ["The log has 2 grants, 8 entries, and 0 sent reports."]
+  choose_backup(tab, backup)
   tab.click("Replace it")
-  expect summary(tab) == ["The log has 2 grants, 7 entries, and 0 sent reports."]
+  expect log_contents(tab) == ["The log has 2 grants, 7 entries, and 0 sent reports."]
 }
 
 test "a log that has only a grant so far isn't replaced without asking" {
   var book = Book()
   _ = book.add_grant(year_grant("Fund"))
   tab = open_with(book, "/")
-  choose_file(tab, json.encode(Saved { book: small_book() }))
+  choose_backup(tab, json.encode(Saved { book: small_book() }))
   tab.click("Cancel")
-  expect summary(tab) == ["The log has 1 grant, 0 entries, and 0 sent reports."]
+  expect log_contents(tab) == ["The log has 1 grant, 0 entries, and 0 sent reports."]
 }
 
 test "a restored backup is shared out by what's needed today" {
@@ -49,28 +49,28 @@ test "a restored backup is shared out by what's needed today" {
   })
 
   tab = open_tab("/")
-  choose_file(tab, json.encode(Saved { book }))
+  choose_backup(tab, json.encode(Saved { book }))
   tab.click("Today")
   expect tab.texts(css(".pace .number"))[..3] == ["3 of 3", "0 of 4", "0 of 8"]
 }
 
 test "a backup from before a sent report is refused" {
   tab = open_small("/")
-  backup = download(tab)
+  backup = download_backup(tab)
   tab.visit("/reports/1/next")
   tab.click("Mark as sent")
   tab.click("Lock the report")
-  choose_file(tab, backup)
+  choose_backup(tab, backup)
   tab.click("Replace it")
   expect tab.has_text(css(".problem"), "That backup lacks a report that you've sent")
-  expect summary(tab) == ["The log has 2 grants, 7 entries, and 1 sent report."]
+  expect log_contents(tab) == ["The log has 2 grants, 7 entries, and 1 sent report."]
 }
 
 test "a file that isn't a backup, or that breaks the rules, is refused" {
   tab = open_small("/")
-  backup = download(tab)
+  backup = download_backup(tab)
   for text in [backup.replace("2027-01-20", "2020-01-20"), "\{}", "hello"] {
-    choose_file(tab, text)
+    choose_backup(tab, text)
     expect problems(tab) == ["That file isn't a Help Log backup, or it's damaged."]
   }
 }
@@ -79,7 +79,7 @@ test "erasing asks first" {
   tab = open_small("/backup")
   tab.click("Erase this log")
   tab.click("Cancel")
-  expect summary(tab) == ["The log has 2 grants, 7 entries, and 0 sent reports."]
+  expect log_contents(tab) == ["The log has 2 grants, 7 entries, and 0 sent reports."]
   tab.click("Erase this log")
   tab.click("Erase it")
   expect tab.is_visible("Add my first grant")
@@ -87,7 +87,7 @@ test "erasing asks first" {
 
 test "the day's page asks for a backup when the last is a month old" {
   tab = open_small("/")
-  _ = download(tab)
+  _ = download_backup(tab)
   tab.click("Today")
   expect not tab.is_visible("Time for a backup")
   tab.close()
@@ -155,7 +155,7 @@ fn replace_log(tab: BrowserTab, how: Replacement) {
       tab.type("Funder or grant", "Rotary Club")
       tab.click("Save grant")
     }
-    :backup => choose_file(tab, json.encode(Saved { book: small_book() }))
+    :backup => choose_backup(tab, json.encode(Saved { book: small_book() }))
   }
 }
 

@@ -3,9 +3,11 @@ import test_tabs { BrowserTab, css, open_tab }
 import ../rules/book { Book }
 import ../rules/fixtures { date, give, give_under, send_through }
 import ../rules/terms { Targets, Terms }
-import ../testing/logs { open_three, open_with }
-import ../testing/shown { parcels_counted, problems, saved_book }
-import ../testing/steps { add_county_for, choose_file, download, lock_next, log_help }
+import ../testing/logs { county_for, open_three, open_with }
+import ../testing/shown { counts_on_today, problems, saved_book }
+import ../testing/steps {
+  add_grant, choose_backup, choose_spreadsheet, download_backup, log_help, send_report,
+}
 
 with test_tabs
 
@@ -35,13 +37,6 @@ fn two_grants() -> Book {
   book
 }
 
-fn choose(tab: BrowserTab, bytes: [u8]) {
-  tab.click("Log")
-  tab.click("Bring in a spreadsheet")
-  tab.add_file("help.csv", "text/csv", bytes)
-  tab.type(css("input[type=file]"), "help.csv")
-}
-
 fn shown(tab: BrowserTab) -> List<Text> { tab.texts(css(".summary > :not(ul), .summary li")) }
 
 fn refused_rows(tab: BrowserTab) -> List<Text> { tab.texts(css(".problems li")) }
@@ -54,13 +49,13 @@ test "the welcome screen leads to a template, which has the right heading and no
   tab.click("Download a template")
   file = tab.downloads()[0].text()
   expect file.lines() == ["Day,Household,Help,Area,Note,Reported to"]
-  choose(tab, file)
+  choose_spreadsheet(tab, file)
   expect shown(tab) == ["This file has no rows under its heading."] and not tab.is_visible(yes)
 }
 
 test "a file that lacks a column is refused, and takes the last one's place" {
   tab = open_with(two_grants(), "/")
-  choose(tab, heading + dots_parcel)
+  choose_spreadsheet(tab, heading + dots_parcel)
   expect tab.is_visible(yes)
   tab.add_file("other.csv", "text/csv", "Day,Help\n2027-01-20,parcel".bytes)
   tab.type(css("input[type=file]"), "other.csv")
@@ -72,7 +67,7 @@ test "case 6: slashes are asked about, other columns aren't kept, and Undo leave
   tab = open_with(two_grants(), "/")
   file =
     concat(["household;Phone;Area;Help;Day\r\nZo", [u8(0xeb)], ";555-0100;Mill;visit;03/02/2027"])
-  choose(tab, file)
+  choose_spreadsheet(tab, file)
   expect tab.is_visible("In 03/02/2027, which comes first?")
   expect shown(tab).is_empty() and refused_rows(tab).is_empty() and not tab.is_visible(yes)
   tab.click("The month")
@@ -91,10 +86,10 @@ test "case 6: slashes are asked about, other columns aren't kept, and Undo leave
   tab.click("Undo")
   expect entry_count(tab) == 0 and saved_book(tab)?.nicknames.size == 0
 
-  choose(tab, file)
+  choose_spreadsheet(tab, file)
   tab.click("The day")
   tab.click(yes)
-  backup = download(tab)
+  backup = download_backup(tab)
   expect backup.contains("Zoë") and not backup.contains("555")
 }
 
@@ -103,7 +98,7 @@ test "case 7: an entry matches one row, and the rest are pointed out as repeats"
   _ = give(edit book, "2027-01-20", "Dot", area: "Mill")
   tab = open_with(book, "/")
   file = heading + dots_parcel.repeat(3)
-  choose(tab, file)
+  choose_spreadsheet(tab, file)
   expect shown(tab) == [
     "1 row is already logged and 2 are new.",
     "2 new rows repeat a household's day and kind. Each will count as another act, so take out any that's a slip.",
@@ -113,14 +108,14 @@ test "case 7: an entry matches one row, and the rest are pointed out as repeats"
 
   tab.click(yes)
   expect entry_count(tab) == 3
-  choose(tab, file)
+  choose_spreadsheet(tab, file)
   expect shown(tab) == ["All 3 rows are already logged."] and not tab.is_visible(yes)
   expect entry_count(tab) == 3
 }
 
 test "if another tab changes the log, the file has to be looked over again" {
   tab = open_with(two_grants(), "/")
-  choose(tab, heading + dots_parcel + "2027-03-01,Eve,parcel,Mill,")
+  choose_spreadsheet(tab, heading + dots_parcel + "2027-03-01,Eve,parcel,Mill,")
   log_help(open_tab("/"), "Eve", area: "Mill")
   expect not tab.is_visible(yes)
   tab.click("Look again")
@@ -143,7 +138,7 @@ const last_day = "Last day reported to Parish"
 
 fn open_with_a(book: Book = two_grants()) -> BrowserTab {
   tab = open_with(book, "/")
-  choose(tab, file_a)
+  choose_spreadsheet(tab, file_a)
   tab.type(last_day, "2027-01-31")
   tab
 }
@@ -191,7 +186,7 @@ fn download_rows(tab: BrowserTab) -> Text {
 
 test "case 1: reported rows are locked in one report, after a summary and a warning" {
   tab = open_with(two_grants(), "/")
-  choose(tab, file_a)
+  choose_spreadsheet(tab, file_a)
   expect shown(tab) == [
     "0 rows are already logged and 6 are new.",
     "4 new nicknames: Ann, Bo, Cy, Dot",
@@ -221,7 +216,7 @@ test "case 2: after a merge, neither the file nor the Log's download has anythin
   tab.click("Merge them")
   merged = saved_book(tab)
   for file in [Text(file_a), download_rows(tab)] {
-    choose(tab, file)
+    choose_spreadsheet(tab, file)
     expect shown(tab) == ["All 6 rows are already logged."]
     expect tab.count(css(".told")) == 0 and not tab.is_visible(yes) and saved_book(tab) == merged
   }
@@ -233,7 +228,7 @@ test "case 2: the Log's download gives another log the same figures" {
   file = download_rows(first)
   first.close()
   tab = open_with(two_grants(), "/")
-  choose(tab, file)
+  choose_spreadsheet(tab, file)
   tab.type(last_day, "2027-01-31")
   say_yes_and_lock(tab)
   expect_case_1(tab)
@@ -276,7 +271,7 @@ test "case 4: each row with a problem is listed with its reason" {
     2027-01-05,Dot,parcel,Mill,Parish
     2027-01-06,Dot,parcel,Mill,Rotary
     """
-  choose(tab, "{file_a}\n{more}")
+  choose_spreadsheet(tab, "{file_a}\n{more}")
   tab.type(last_day, "2027-01-31")
   expect refused_rows(tab) == [
     "Row 8: “2027-02-30” can't be read as a day. Write it like 2027-02-03.",
@@ -318,7 +313,7 @@ test "case 8: a file with a report has to be saved, has no Undo and calls for a 
   }
 
   tab.set_storage_full(false)
-  choose(tab, file_a)
+  choose_spreadsheet(tab, file_a)
   tab.type(last_day, "2027-01-31")
   say_yes_and_lock(tab)
   expect not tab.is_visible("Undo")
@@ -342,7 +337,7 @@ test "a file that couldn't be saved can be tried again as it stands" {
 
 test "a file with no report stays in its tab if it can't be saved, with the usual warning" {
   tab = open_with(two_grants(), "/")
-  choose(tab, heading + dots_parcel)
+  choose_spreadsheet(tab, heading + dots_parcel)
   tab.set_storage_full(true)
   tab.click(yes)
   expect tab.is_visible("Food parcel for Dot, Jan 20, 2027") and entry_count(tab) == 0
@@ -352,7 +347,7 @@ test "a file with no report stays in its tab if it can't be saved, with the usua
 test "a file with a report takes away the Undo of the change before it" {
   tab = open_with(two_grants(), "/")
   log_help(tab, "Eve", area: "Mill")
-  choose(tab, file_a)
+  choose_spreadsheet(tab, file_a)
   tab.type(last_day, "2027-01-31")
   expect tab.is_visible("Undo")
   say_yes_and_lock(tab)
@@ -384,7 +379,10 @@ test "each grant is asked for its own last day, which has to follow its last rep
   var book = with_bo_under_county()
   _ = send_through(edit book, GrantId(2), "2027-01-31")
   tab = open_with(book, "/")
-  choose(tab, "{heading}2027-01-05,Cy,parcel,Quay,Parish\n2027-01-06,Bo,visit,Quay,County")
+  choose_spreadsheet(
+    tab,
+    "{heading}2027-01-05,Cy,parcel,Quay,Parish\n2027-01-06,Bo,visit,Quay,County",
+  )
   tab.type(last_day, "2027-01-05")
   for wrong in ["2027-01-31", "2027-03-02"] {
     tab.type("Last day reported to County", wrong)
@@ -407,8 +405,8 @@ test "each grant is asked for its own last day, which has to follow its last rep
 
 test "a grant that has reported through today has to wait for its next report" {
   tab = open_with(two_grants(), "/")
-  lock_next(tab, "Parish")
-  choose(tab, file_a)
+  send_report(tab, "Parish")
+  choose_spreadsheet(tab, file_a)
   expect problems(tab) == ["Its next report can't end before Mar 2, 2027, so wait until then."]
   expect tab.is_disabled(yes)
 }
@@ -432,11 +430,11 @@ test "a summary and a refusal fit a phone, however long the file's words are" {
   tab = open_with(two_grants(), "/")
   tab.resize(360, 740)
   rows = "\n20/01/2027,{long},parcel,{long},".repeat(2)
-  choose(tab, file_a.replace("Reported to", "Reported to,{long}") + rows)
+  choose_spreadsheet(tab, file_a.replace("Reported to", "Reported to,{long}") + rows)
   tab.click("The day")
   tab.type(last_day, "2027-01-31")
   expect shown(tab).size == 6 and not tab.overflows_horizontally(css("html"))
-  choose(tab, "{file_a}\n2027-01-20,Dot,{long},Mill,")
+  choose_spreadsheet(tab, "{file_a}\n2027-01-20,Dot,{long},Mill,")
   expect refused_rows(tab).size == 1 and not tab.overflows_horizontally(css("html"))
 }
 
@@ -444,7 +442,7 @@ test "on a phone, a list of rows shows whole, or else says that it scrolls" {
   (count, row) = (each(5, 10, 11), each(dots_parcel, "2027-01-20,Dot,soup,Mill,\n"))
   tab = open_with(two_grants(), "/")
   tab.resize(360, 740)
-  choose(tab, heading + dots_parcel + row.repeat(count))
+  choose_spreadsheet(tab, heading + dots_parcel + row.repeat(count))
   list = tab.bounding_box(css(".repeats, .problems"))
   rows = tab.bounding_boxes(css(":is(.repeats, .problems) li"))
   expect rows.size == count
@@ -473,11 +471,11 @@ test "a download from while two households were merged still matches once they'r
   tab.click("Households")
   tab.click("Ann")
   tab.click("Separate Cy")
-  lock_next(tab, "Parish")
-  add_county_for(tab, [])
-  choose(tab, file)
+  send_report(tab, "Parish")
+  add_grant(tab, county_for([]))
+  choose_spreadsheet(tab, file)
   expect shown(tab) == ["All 3 rows are already logged."] and not tab.is_visible(yes)
-  expect parcels_counted(tab) == ["2 of 10", "1 of 52"]
+  expect counts_on_today(tab) == ["2 of 10", "1 of 52"]
 }
 
 const three_rows = """
@@ -501,16 +499,16 @@ fn households(tab: BrowserTab) -> List<Text> {
 
 test "in a file, a nickname that's been renamed still means its household, even after a restore" {
   var tab = open_three()
-  lock_next(tab, "Parish")
+  send_report(tab, "Parish")
   rename(tab, "Ann", "Annie")
   tab.reload()
   if each(false, true) {
-    backup = download(tab)
+    backup = download_backup(tab)
     tab = open_tab("/", browser: "another")
-    choose_file(tab, backup)
+    choose_backup(tab, backup)
   }
 
-  choose(tab, "{three_rows}\n2027-02-10,ann,parcel,Quay")
+  choose_spreadsheet(tab, "{three_rows}\n2027-02-10,ann,parcel,Quay")
   expect shown(tab)
     == ["3 rows are already logged and 1 is new.", "1 old nickname: Ann is now Annie"]
   tab.click(yes)
@@ -525,7 +523,7 @@ test "a row goes to the household that has its nickname now, with a warning of w
   tab.type("Day", "2027-02-20")
   log_help(tab, "Ann", area: "Hill Top")
   expect households(tab) == ["Ann", "Annie", "Bo", "Cy"]
-  choose(tab, three_rows)
+  choose_spreadsheet(tab, three_rows)
   expect shown(tab) == [
     "2 rows are already logged and 1 is new.",
     "Annie was once called Ann, but this file's rows for Ann go to the household that's now Ann. Any that was Annie's could be counted twice.",
@@ -540,6 +538,6 @@ test "a download still matches after the rename before it is undone" {
   rename(tab, "Ann", "Annie")
   file = download_rows(tab)
   tab.click("Undo")
-  choose(tab, file)
+  choose_spreadsheet(tab, file)
   expect shown(tab) == ["All 3 rows are already logged.", "1 old nickname: Annie is now Ann"]
 }

@@ -2,6 +2,7 @@ import test_tabs { BrowserTab, css, open_tab }
 import ../rules/fixtures { give_under, send_through }
 import ../testing/logs { open_small, open_with, small_book }
 import ../testing/shown { problems, saved_book }
+import ../testing/steps { enter_areas }
 
 with test_tabs
 
@@ -9,11 +10,7 @@ test "a grant is added with its terms, and is still there after a reload" {
   tab = open_tab("/grants")
   tab.click("Add a grant")
   tab.type("Funder or grant", " Rotary  Club")
-  for area in ["Quay", "quay ", "Mill"] {
-    tab.type("Areas", area)
-    tab.press("enter")
-  }
-
+  enter_areas(tab, ["Quay", "quay ", "Mill"])
   tab.click("Visits")
   tab.click("Save grant")
   tab.reload()

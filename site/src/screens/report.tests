@@ -4,7 +4,7 @@ import ../rules/fixtures { date, give_under, send_through }
 import ../rules/terms { Terms }
 import ../testing/logs { open_small, open_with, small_book }
 import ../testing/shown { problems }
-import ../testing/steps { lock, log_help }
+import ../testing/steps { lock_draft, log_help }
 
 with test_tabs
 
@@ -37,7 +37,7 @@ test "a report is locked only after a yes, and can then be copied and downloaded
   tab.click("Cancel")
   expect tab.is_visible("Draft") and not tab.is_visible("Copy as text")
 
-  lock(tab)
+  lock_draft(tab)
   expect tab.is_visible("Sent Mar 1, 2027") and not tab.is_visible("Undo")
   tab.click("Copy as text")
   expect (tab.copied() else "").lines()[..8] == [
@@ -82,7 +82,7 @@ test "after a merge and a late entry, the old report stands and the next one exp
   ]
   expect tab.has_text(css(".notes"), "1 act of help from before Feb 1, 2027")
 
-  lock(tab)
+  lock_draft(tab)
   tab.click("Download a spreadsheet")
   expect csv.rows(tab.downloads()[0].text(), ',')[1]
     == ["Harbor Trust", "2027-02-01", "2027-02-28", "Households", "2", "-1", "1", "2", "4"]
@@ -101,7 +101,7 @@ test "a spreadsheet's total has the whole of a correction of more than one" {
   give_under(edit book, fund, "2027-02-10", "Eve")
 
   tab = open_with(book, "/reports/1/next")
-  lock(tab)
+  lock_draft(tab)
   tab.click("Download a spreadsheet")
   expect csv.rows(tab.downloads()[0].text(), ',')[1]
     == ["Fund", "2027-02-01", "2027-02-28", "Households", "4", "-2", "1", "3", ""]
@@ -122,7 +122,7 @@ test "an Undo from before a report can't take the report back" {
   tab = open_small("/")
   log_help(tab, "Mrs B")
   other = open_tab(harbor_draft)
-  lock(other)
+  lock_draft(other)
   tab.click("Undo")
   expect tab.is_visible("The log has changed since, so that can't be undone.")
   other.reload()

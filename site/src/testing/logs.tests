@@ -63,7 +63,11 @@ pub fn three_homes() -> Book {
 
 pub fn open_three() -> BrowserTab { open_with(three_homes(), "/") }
 
-pub const parish_draft = "/reports/1/next"
+// A second grant for those three homes.
+pub fn county_for(areas: List<Text>) -> Terms {
+  (start, end) = (date("2027-01-01"), date("2027-12-31"))
+  Terms { name: "County", start, end, areas, targets: Targets { parcels: 52 } }
+}
 
 pub fn homes(count: Int) -> List<Text> { List.filled_by(count, number => "Home {number + 1}") }
 
@@ -79,4 +83,13 @@ pub fn open_parish(
   for index, name in names { _ = give(edit book, "2027-02-{11 + index}", name) }
   share_out(edit book, date("2027-03-01"))
   open_with(book, "/grants")
+}
+
+// A second grant for `open_parish`. It's 3 parcels behind until it gets some of Parish's.
+pub const county = Terms {
+  name: "County",
+  start: date("2027-02-01"),
+  end: date("2028-01-31"),
+  targets: Targets { parcels: 52 },
+  schedule: :monthly,
 }

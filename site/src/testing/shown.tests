@@ -3,6 +3,7 @@ import json
 import test_tabs { BrowserTab, css }
 import ../rules/book { Book }
 import ../rules/saved { Saved }
+import ./steps { go_to_today }
 
 pub fn saved_book(tab: BrowserTab) -> Book? {
   json.try_decode<Saved>(try tab.stored(:unsent, "help-log"))?.book
@@ -10,7 +11,8 @@ pub fn saved_book(tab: BrowserTab) -> Book? {
 
 pub fn problems(tab: BrowserTab) -> List<Text> { tab.texts(css(".problem")) }
 
-pub fn summary(tab: BrowserTab) -> List<Text> { tab.texts(css(".contents")) }
+// The sentence on Backup that counts grants, entries and sent reports.
+pub fn log_contents(tab: BrowserTab) -> List<Text> { tab.texts(css(".contents")) }
 
 // Whether an element is all between the bars at the top and the bottom of a phone's screen.
 pub fn is_in_sight(tab: BrowserTab, target: Str) -> Bool {
@@ -18,8 +20,13 @@ pub fn is_in_sight(tab: BrowserTab, target: Str) -> Bool {
   top.y + top.height <= box.y and box.y + box.height <= tab.bounding_box(css(".shell nav")).y
 }
 
-// Parish's parcels, and then County's.
-pub fn parcels_counted(tab: BrowserTab) -> List<Text> {
-  tab.click("Today")
+// Each promise's count, as in "2 of 10", with the grant that ends first coming first.
+pub fn counts_on_today(tab: BrowserTab) -> List<Text> {
+  go_to_today(tab)
   tab.texts(css(".pace .number"))
+}
+
+// The row for parcels in the report that's open.
+pub fn parcels_in_report(tab: BrowserTab) -> List<Text> {
+  tab.texts(css(".sheet tr", showing: "Food parcels"))
 }

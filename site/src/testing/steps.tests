@@ -1,72 +1,90 @@
-// What a person does on the page, for any page test to use.
+// What a person does on the page, for any page test to use. A step finds its own way from any
+// screen, unless its comment says what has to be open.
 import test_tabs { BrowserTab, css, role }
+import ../rules/terms { Measure, Terms }
+
+// It doesn't click if Today is showing, since a click would tell the page the date.
+pub fn go_to_today(tab: BrowserTab) {
+  if tab.address() != "/" { tab.click("Today") }
+}
 
 pub fn click_if_there(tab: BrowserTab, label: Str) {
   if tab.count(role(:button, label)) == 1 { tab.click(label) }
 }
 
-// Logs a food parcel on the day's page. A household that the log knows needs no area.
-pub fn log_help(tab: BrowserTab, nickname: Str, area: Str? = none) {
+// Logs a food parcel, unless the form is set to a visit. A household that the log knows needs no
+// area.
+pub fn log_help(tab: BrowserTab, nickname: Str, area: Str? = none, day: Str? = none) {
+  go_to_today(tab)
+  if day is some(typed) { tab.type("Day", typed) }
   tab.type("Household", nickname)
   if area is some(name) { tab.type("Area", name) }
   tab.click(css(".log-form > button"))
 }
 
-pub fn add_grant(tab: BrowserTab, name: Str, start: Str, end: Str, parcels: Int) {
+// The grant pays for both kinds of help.
+pub fn add_grant(tab: BrowserTab, terms: Terms) {
+  tab.click("Grants")
   tab.click("Add a grant")
-  tab.type("Funder or grant", name)
-  tab.type("First day", start)
-  tab.type("Last day", end)
-  tab.type("Food parcels promised", "{parcels}")
-  tab.type(css("dialog select"), "Monthly")
+  tab.type("Funder or grant", terms.name)
+  tab.type("First day", "{terms.start}")
+  tab.type("Last day", "{terms.end}")
+  tab.type(css("dialog select"), terms.schedule.label)
+  for measure in Measure.all {
+    target = terms.targets.of(measure)
+    if target > 0 { tab.type("{measure.label} promised", "{target}") }
+  }
+
+  enter_areas(tab, terms.areas)
   tab.click("Save grant")
 }
 
-pub fn add_county(tab: BrowserTab) { add_grant(tab, "County", "2027-02-01", "2028-01-31", 52) }
-
-// County runs through 2027, and promises 52 parcels.
-pub fn add_county_for(tab: BrowserTab, areas: [Str]) {
-  tab.click("Grants")
-  tab.click("Add a grant")
-  tab.type("Funder or grant", "County")
-  tab.type("First day", "2027-01-01")
-  tab.type("Last day", "2027-12-31")
-  tab.type("Food parcels promised", "52")
+// A grant's form has to be open.
+pub fn enter_areas(tab: BrowserTab, areas: [Text]) {
   for area in areas {
     tab.type("Areas", area)
     tab.press("enter")
   }
-
-  tab.click("Save grant")
 }
 
-// Marks the draft that's open as sent.
-pub fn lock(tab: BrowserTab) {
+pub fn open_draft(tab: BrowserTab, funder: Str) {
+  tab.click("Reports")
+  tab.click("Prepare the report to {funder}")
+}
+
+// A draft has to be open.
+pub fn lock_draft(tab: BrowserTab) {
   tab.click("Mark as sent")
   tab.click("Lock the report")
 }
 
-// Sends a funder's next report, if there can be one.
-pub fn lock_next(tab: BrowserTab, funder: Str) {
+pub fn send_report(tab: BrowserTab, funder: Str, through: Str? = none) {
+  open_draft(tab, funder)
+  if through is some(day) { tab.type("Include help up to", day) }
+  lock_draft(tab)
+}
+
+// This is for drawn histories, in which a funder may have nothing left to be told.
+pub fn send_report_if_any(tab: BrowserTab, funder: Str) {
   tab.click("Reports")
-  if not tab.is_visible("Prepare the report to {funder}") { return }
-  tab.click("Prepare the report to {funder}")
-  lock(tab)
+  if tab.is_visible("Prepare the report to {funder}") { send_report(tab, funder) }
 }
 
-// Sends the draft that's open, and returns its row for parcels.
-pub fn send_draft(tab: BrowserTab) -> Text {
-  lock(tab)
-  tab.texts(css(".sheet tr", showing: "Food parcels"))[0]
+pub fn choose_spreadsheet(tab: BrowserTab, bytes: [u8]) {
+  tab.click("Log")
+  tab.click("Bring in a spreadsheet")
+  tab.add_file("help.csv", "text/csv", bytes)
+  tab.type(css("input[type=file]"), "help.csv")
 }
 
-pub fn download(tab: BrowserTab) -> Text {
+pub fn download_backup(tab: BrowserTab) -> Text {
   tab.click("Backup")
   tab.click("Download a backup")
   tab.downloads().last()?.text() else ""
 }
 
-pub fn choose_file(tab: BrowserTab, text: Str) {
+// An empty log is replaced at once. Any other waits for "Replace it".
+pub fn choose_backup(tab: BrowserTab, text: Str) {
   tab.click("Backup")
   tab.add_file("backup.json", "application/json", text.bytes)
   tab.type(css("input[type=file]"), "backup.json")
