@@ -5,7 +5,8 @@ import ./rules/help { Help, Kind }
 import ./rules/sharing { share_out }
 import ./rules/terms { Targets, Terms }
 import ./testing/logs { open_small, open_with }
-import ./testing/steps { log_help }
+import ./testing/shown { counts_on_today, log_contents }
+import ./testing/steps { lock_draft, log_help }
 
 with test_tabs
 
@@ -19,9 +20,7 @@ test "two tabs log at once, and each shows the other's entries" {
   first.type("Household", "Mrs B")
   log_help(second, "Green gate", area: "Quay")
   first.click("Log it")
-  for tab in [first, second] {
-    expect tab.texts(css(".pace .number"))[..2] == ["3 of 4", "5 of 8"]
-  }
+  for tab in [first, second] { expect counts_on_today(tab)[..2] == ["3 of 4", "5 of 8"] }
 }
 
 test "an Undo doesn't erase what another tab has logged since" {
@@ -31,7 +30,7 @@ test "an Undo doesn't erase what another tab has logged since" {
   log_help(second, "Green gate", area: "Quay")
   first.click("Undo")
   expect first.is_visible("The log has changed since, so that can't be undone.")
-  expect first.texts(css(".pace .number"))[..2] == ["3 of 4", "5 of 8"]
+  expect counts_on_today(first)[..2] == ["3 of 4", "5 of 8"]
 }
 
 test "an entry that another tab has just reported can't be saved from a form that was open" {
@@ -39,8 +38,7 @@ test "an entry that another tab has just reported can't be saved from a form tha
   tab.click("Food parcel for Mrs B, Jan 20, 2027")
   tab.type("Area", "Mill")
   other = open_tab("/reports/1/next")
-  other.click("Mark as sent")
-  other.click("Lock the report")
+  lock_draft(other)
   expect tab.texts(css("dialog button")) == ["Close"]
 }
 
@@ -58,9 +56,9 @@ test "entries shift as the days pass, even if nothing is logged" {
   share_out(edit book, start)
   _ = book.add_grant(Terms { name: "Quick", start, end, targets: Targets { parcels: 40 } })
   tab = open_with(book, "/")
-  expect tab.texts(css(".pace .number")) == ["0 of 40", "3 of 9"]
+  expect counts_on_today(tab) == ["0 of 40", "3 of 9"]
   wait(48h)
-  expect tab.texts(css(".pace .number")) == ["2 of 40", "1 of 9"]
+  expect counts_on_today(tab) == ["2 of 40", "1 of 9"]
 }
 
 test "today is the date where the person is" {
@@ -131,5 +129,5 @@ test "a log of three busy years can be added to and shared out again" {
   tab.type("Visits promised", "1200")
   tab.click("Save grant")
   tab.click("Backup")
-  expect tab.texts(css(".contents")) == ["The log has 4 grants, 5,401 entries, and 0 sent reports."]
+  expect log_contents(tab) == ["The log has 4 grants, 5,401 entries, and 0 sent reports."]
 }

@@ -5,10 +5,11 @@ import test_tabs { BrowserTab, css, open_tab, wait }
 import ./rules/fixtures { send_through }
 import ./rules/help { GrantId }
 import ./rules/saved { Saved }
-import ./testing/logs { open_parish, open_small, small_book }
-import ./testing/shown { is_in_sight, saved_book }
+import ./testing/logs { open_parish, open_small, open_stored, small_book }
+import ./testing/shown { counts_on_today, is_in_sight, saved_book }
 import ./testing/steps {
-  choose_backup, click_if_there, download_backup, log_help, send_report, send_report_if_any,
+  choose_backup, choose_file, click_if_there, download_backup, log_help, send_report,
+  send_report_if_any,
 }
 
 with test_tabs
@@ -99,7 +100,6 @@ test "in any order of events, both tabs ask just when the latest backup lacks a 
       :lock_harbor => send_report_if_any(tab, "Harbor Trust")
       :lock_county => send_report_if_any(tab, "County Fund")
       :log => {
-        tab.click("Today")
         log_help(tab, "Mrs B")
         click_if_there(tab, "Log another")
       }
@@ -125,13 +125,6 @@ fn older_log(backed_up_on: Str?) -> Text {
   "\{\"book\":{json.encode(book)},\"is_example\":false,\"backed_up_on\":{day},\"told_apart\":[]}"
 }
 
-fn open_older(backed_up_on: Str?) -> BrowserTab {
-  tab = open_tab("/")
-  tab.store(:unsent, "help-log", older_log(backed_up_on))
-  tab.reload()
-  tab
-}
-
 test "an older log asks for each report that wasn't sent before the day of its last backup" {
   (day, first, second) = each<(Text?, Bool, Bool)>(
     (none, true, true),
@@ -140,14 +133,14 @@ test "an older log asks for each report that wasn't sent before the day of its l
     ("2027-02-20", false, true),
     ("2027-02-21", false, false),
   )
-  tab = open_older(day)
+  tab = open_stored(older_log(day))
   log_help(tab, "Mrs B")
   expect today_asks(tab) == second
   expect report_asks(tab, number: 1) == first and report_asks(tab, number: 2) == second
 }
 
 test "an older log asks after a new report, even if its last backup's day is still to come" {
-  tab = open_older("2027-03-02")
+  tab = open_stored(older_log("2027-03-02"))
   expect not today_asks(tab)
   send_report(tab, "County Fund")
   expect today_asks(tab) and report_asks(tab, grant: 2)
@@ -158,7 +151,7 @@ test "an older backup is restored with its figures, and doesn't ask" {
   choose_backup(tab, older_log("2027-02-20"))
   expect tab.has_text(css("#restored"), "made on February 20, 2027")
   expect not report_asks(tab, number: 2) and not today_asks(tab)
-  expect tab.texts(css(".pace .number")) == ["2 of 4", "3 of 8", "1 of 2", "3 of 10"]
+  expect counts_on_today(tab) == ["2 of 4", "3 of 8", "1 of 2", "3 of 10"]
 }
 
 test "the example doesn't ask, even after a report is sent in it" {
@@ -200,9 +193,8 @@ test "a printed report has neither the warning nor the request for a backup" {
 test "on a phone, the warning comes into sight" {
   tab = open_small("/backup")
   tab.resize(390, 600)
-  tab.add_file("backup.json", "application/json", older_log("2027-02-20").bytes)
   tab.focus("Erase this log")
-  tab.type(css("input[type=file]"), "backup.json")
+  choose_file(tab, "backup.json", older_log("2027-02-20"))
   tab.click("Replace it")
   expect is_in_sight(tab, css("#restored"))
 }

@@ -4,7 +4,7 @@ import ./rules/fixtures { date }
 import ./rules/terms { Targets, Terms }
 import ./testing/logs { county, homes, open_parish }
 import ./testing/shown { parcels_in_report }
-import ./testing/steps { add_grant, lock_draft, open_draft, send_report }
+import ./testing/steps { add_grant, lock_draft, open_draft, place, send_report }
 
 with test_tabs
 
@@ -53,10 +53,7 @@ test "what a finishing grant doesn't need still shifts" {
 test "a parcel that's placed by hand stays put, though a finishing grant needs it" {
   tab = open_parish("2027-03-05")
   add_grant(tab, county)
-  tab.click("Log")
-  tab.click("Food parcel for Home 1, Feb 11, 2027")
-  tab.type("Where it counts", "Keep it with County")
-  tab.click("Save entry")
+  place(tab, "Food parcel for Home 1, Feb 11, 2027", "Keep it with County")
   tab.click("Grants")
   expect counts(tab) == ["9 of 10", "1 of 52"]
 }

@@ -1,12 +1,10 @@
 // A page that's open when the date changes.
 import json
 import test_tabs { BrowserTab, css, open_tab, wait }
-import ./rules/book { Book }
 import ./rules/fixtures { date }
 import ./rules/saved { Saved }
 import ./rules/sharing { share_out }
-import ./rules/terms { Targets, Terms }
-import ./testing/logs { open_small, small_book }
+import ./testing/logs { open_small, stale_book }
 import ./testing/shown { saved_book }
 import ./testing/steps { log_help }
 
@@ -60,19 +58,6 @@ test "a new day changes the form's day just if no entry has been begun" {
   tab.type("Household", nickname)
   wait(16h)
   expect tab.value("Day") == if nickname == "" { "2027-03-02" } else { day }
-}
-
-// Its entries are where they were before a grant began finishing.
-fn stale_book() -> Book {
-  var book = small_book()
-  _ = book.add_grant(Terms {
-    name: "Finishing",
-    start: date("2027-01-01"),
-    end: date("2027-03-10"),
-    targets: Targets { parcels: 3 },
-  })
-
-  book
 }
 
 test "a log that comes back after a crash is shared out before a report is drafted" {

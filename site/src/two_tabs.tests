@@ -2,6 +2,7 @@
 import test_tabs { BrowserTab, css, open_tab }
 import ./testing/logs { open_small }
 import ./testing/shown { problems, saved_book }
+import ./testing/steps { rename }
 
 with test_tabs
 
@@ -9,9 +10,7 @@ test "saving an entry doesn't split a household that another tab has just rename
   tab = open_small("/log")
   tab.click("Food parcel for Blue door, Jan 5, 2027")
   other = open_tab("/households")
-  other.click("Blue door")
-  other.type("Nickname", "Red door")
-  other.click("Save household")
+  rename(other, "Blue door", "Red door")
   tab.type("Note", "Left with a neighbor")
   tab.click("Save entry")
   expect other.texts(css("tbody .row-link")) == ["Mrs B", "Red door", "Twins"]

@@ -8,8 +8,8 @@ import ./rules/saved { Saved }
 import ./testing/logs { county, open_parish, open_small, small_book }
 import ./testing/shown { is_in_sight, log_contents, parcels_in_report }
 import ./testing/steps {
-  add_grant, choose_backup, click_if_there, download_backup, log_help, open_draft, send_report,
-  send_report_if_any,
+  add_grant, choose_backup, click_if_there, download_backup, erase, log_help, open_draft,
+  send_report, send_report_if_any,
 }
 
 with test_tabs
@@ -79,7 +79,6 @@ fn carry_out(tab: BrowserTab, deed: Deed) {
     }
     :try_again => click_if_there(tab, "Try saving again")
     :log => {
-      tab.click("Today")
       log_help(tab, "Mrs B")
       click_if_there(tab, "Log another")
     }
@@ -140,7 +139,6 @@ test "a report that was saved earlier is still offered while the next can't be s
 
 test "help that's logged after a failed lock is kept, and the old figures aren't sent" {
   tab = lock_with_storage_full()
-  tab.click("Today")
   log_help(tab, "Home 1")
   tab.set_storage_full(false)
   tab.click("Try saving again")
@@ -155,7 +153,6 @@ test "a lock that's given up isn't saved along with a later change" {
   tab.click("Leave it as a draft")
   expect not says_unsaved(tab)
   tab.set_storage_full(false)
-  tab.click("Today")
   log_help(tab, "Home 1")
   tab.reload()
   tab.click("Backup")
@@ -164,9 +161,7 @@ test "a lock that's given up isn't saved along with a later change" {
 
 test "an unsaved report is forgotten when its log is erased" {
   tab = lock_with_storage_full()
-  tab.click("Backup")
-  tab.click("Erase this log")
-  tab.click("Erase it")
+  erase(tab)
   expect not says_unsaved(tab)
 }
 

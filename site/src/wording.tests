@@ -3,7 +3,7 @@ import test_tabs { BrowserTab, css }
 import ./rules/fixtures { date }
 import ./rules/terms { Terms }
 import ./testing/logs { county, homes, open_parish, open_small, open_with, small_book }
-import ./testing/steps { add_grant, send_report }
+import ./testing/steps { add_grant, open_household, send_report }
 
 with test_tabs
 
@@ -63,10 +63,7 @@ test "each form that has the box explains it just while it's ticked, even from b
       tab.click("Food parcel for Mrs B, Jan 20, 2027")
       tab.type("Household", "Old friend")
     }
-    :household => {
-      tab.click("Households")
-      tab.click("Mrs B")
-    }
+    :household => open_household(tab, "Mrs B")
   }
 
   for _ in 0..2 {

@@ -39,7 +39,6 @@ test "a nickname that was told apart and then undone doesn't hide the next one's
   tab.click("Households")
   tab.click("Blue door and Blue dor are different")
   tab.click("Undo")
-  tab.click("Today")
   log_help(tab, "Blue doors", area: "Quay")
   tab.click("Households")
   expect tab.texts(css(".duplicates strong")) == ["Blue door", "Blue doors"]

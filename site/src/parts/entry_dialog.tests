@@ -10,8 +10,7 @@ with test_tabs
 // Logs a parcel for Ann on February 1, and begins to correct it to another nickname.
 fn correcting_to(nickname: Str) -> BrowserTab {
   tab = open_three()
-  tab.type("Day", "2027-02-01")
-  log_help(tab, "Ann")
+  log_help(tab, "Ann", day: "2027-02-01")
   expect counts_on_today(tab) == ["3 of 10"]
   tab.click("Log")
   tab.click("Food parcel for Ann, Feb 1, 2027")

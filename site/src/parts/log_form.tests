@@ -108,8 +108,7 @@ test "a page that's left open overnight logs for the new day" {
 test "a household that has moved brings its latest area, even after an older entry is logged" {
   tab = open_small("/")
   log_help(tab, "Mrs B", area: "Mill")
-  tab.type("Day", "2027-02-01")
-  log_help(tab, "Mrs B", area: "Quay")
+  log_help(tab, "Mrs B", area: "Quay", day: "2027-02-01")
   tab.type("Household", "Mrs B")
   expect tab.value("Area") == "Mill"
 }

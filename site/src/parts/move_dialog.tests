@@ -6,7 +6,9 @@ import ../rules/sharing { share_out }
 import ../rules/terms { Targets, Terms }
 import ../testing/logs { open_small, open_with }
 import ../testing/shown { counts_on_today, problems, saved_book }
-import ../testing/steps { choose_spreadsheet, lock_draft, log_help, send_report }
+import ../testing/steps {
+  choose_spreadsheet, lock_draft, log_help, merge, open_household, place, send_report, separate,
+}
 
 with test_tabs
 
@@ -71,8 +73,7 @@ fn area_for_logging(tab: BrowserTab, nickname: Str) -> Text {
 }
 
 fn open_move(tab: BrowserTab, name: Str) {
-  tab.click("Households")
-  tab.click(name)
+  open_household(tab, name)
   tab.click("They've moved…")
 }
 
@@ -90,21 +91,6 @@ fn begin_move(tab: BrowserTab, name: Str, area: Str, day: Str) {
 fn question(tab: BrowserTab) -> List<Text> { tab.texts(css("dialog.confirm :is(h2, p)")) }
 
 fn decline(tab: BrowserTab) { tab.click(css("dialog.confirm button", text: "Cancel")) }
-
-fn merge(tab: BrowserTab, kept: Str, duplicate: Str) {
-  tab.click("Households")
-  tab.click(kept)
-  tab.type("Also logged under another nickname?", duplicate)
-  tab.click("Merge…")
-  tab.click("Merge them")
-}
-
-fn place(tab: BrowserTab, entry: Str, placing: Str) {
-  tab.click("Log")
-  tab.click(entry)
-  tab.type("Where it counts", placing)
-  tab.click("Save entry")
-}
 
 test "cases 1 and 7: entries from the first day on move, and the file doesn't bring them back" {
   tab = open_charity()
@@ -173,9 +159,7 @@ test "case 4: a move reaches every nickname, and outlasts separating them" {
   tab.click(yes)
   expect areas(tab) == "Quay, Quay, Quay, Mill, Mill, Mill, Mill, Mill"
   expect counts_on_today(tab) == ["3 of 10", "2 of 52"]
-  tab.click("Households")
-  tab.click("Ann")
-  tab.click("Separate Cy")
+  separate(tab, "Ann", "Cy")
   expect log_rows(tab)[2] == "Jan 12, 2027 Cy Food parcel Mill County Unreported"
 }
 

@@ -2,6 +2,8 @@ import json
 import test_tabs { css, open_tab }
 import ../rules/saved { Saved }
 import ../testing/logs { small_book }
+import ../testing/shown { log_contents }
+import ../testing/steps { choose_backup }
 
 with test_tabs
 
@@ -31,10 +33,9 @@ test "clearing the example spares a real log that another tab has just restored"
   tab.click("Look around an example")
   tab.click("Start my own log")
   other = open_tab("/backup")
-  other.add_file("backup.json", "application/json", json.encode(Saved { book: small_book() }).bytes)
-  other.type(css("input[type=file]"), "backup.json")
+  choose_backup(other, json.encode(Saved { book: small_book() }))
   other.click("Replace it")
   tab.click("Clear the example")
   other.reload()
-  expect other.texts(css(".contents")) == ["The log has 2 grants, 7 entries, and 0 sent reports."]
+  expect log_contents(other) == ["The log has 2 grants, 7 entries, and 0 sent reports."]
 }

@@ -1,10 +1,9 @@
 import json
 import test_tabs { BrowserTab, css, open_tab, role, wait }
-import ../rules/fixtures { date, year_grant }
-import ../rules/terms { Targets, Terms }
-import ../testing/logs { open_small, open_with, small_book }
-import ../testing/shown { log_contents, problems }
-import ../testing/steps { choose_backup, download_backup, log_help }
+import ../rules/fixtures { year_grant }
+import ../testing/logs { open_small, open_stored, open_with, small_book, stale_book }
+import ../testing/shown { counts_on_today, log_contents, problems }
+import ../testing/steps { choose_backup, download_backup, erase, log_help, send_report }
 
 with test_tabs
 
@@ -13,14 +12,12 @@ test "a backup brings the whole log to another browser" {
   other = open_tab("/", browser: "laptop")
   choose_backup(other, backup)
   expect log_contents(other) == ["The log has 2 grants, 7 entries, and 0 sent reports."]
-  other.click("Today")
-  expect other.texts(css(".pace .number")) == ["2 of 4", "3 of 8", "1 of 2", "3 of 10"]
+  expect counts_on_today(other) == ["2 of 4", "3 of 8", "1 of 2", "3 of 10"]
 }
 
 test "a backup replaces a log only after a yes" {
   tab = open_small("/")
   backup = download_backup(tab)
-  tab.click("Today")
   log_help(tab, "Mrs B")
   choose_backup(tab, backup)
   tab.click("Cancel")
@@ -40,26 +37,15 @@ test "a log that has only a grant so far isn't replaced without asking" {
 }
 
 test "a restored backup is shared out by what's needed today" {
-  var book = small_book()
-  _ = book.add_grant(Terms {
-    name: "Finishing",
-    start: date("2027-01-01"),
-    end: date("2027-03-10"),
-    targets: Targets { parcels: 3 },
-  })
-
   tab = open_tab("/")
-  choose_backup(tab, json.encode(Saved { book }))
-  tab.click("Today")
-  expect tab.texts(css(".pace .number"))[..3] == ["3 of 3", "0 of 4", "0 of 8"]
+  choose_backup(tab, json.encode(Saved { book: stale_book() }))
+  expect counts_on_today(tab)[..3] == ["3 of 3", "0 of 4", "0 of 8"]
 }
 
 test "a backup from before a sent report is refused" {
   tab = open_small("/")
   backup = download_backup(tab)
-  tab.visit("/reports/1/next")
-  tab.click("Mark as sent")
-  tab.click("Lock the report")
+  send_report(tab, "Harbor Trust")
   choose_backup(tab, backup)
   tab.click("Replace it")
   expect tab.has_text(css(".problem"), "That backup lacks a report that you've sent")
@@ -100,15 +86,11 @@ test "the page says when it can't save, and a backup still has the change" {
   tab.set_storage_full(true)
   log_help(tab, "Green gate", area: "Quay")
   expect tab.has_text(css(".alert"), "This browser couldn't save your last change.")
-  tab.click("Backup")
-  tab.click("Download a backup")
-  expect tab.downloads()[0].text().contains("Green gate")
+  expect download_backup(tab).contains("Green gate")
 }
 
 test "a saved log that can't be read is pointed out, and can be downloaded" {
-  tab = open_tab("/")
-  tab.store(:unsent, "help-log", "\{\"book\": 7")
-  tab.reload()
+  tab = open_stored("\{\"book\": 7")
   tab.click("Download it as it is")
   expect tab.downloads()[0].text() == "\{\"book\": 7"
 }
@@ -116,32 +98,23 @@ test "a saved log that can't be read is pointed out, and can be downloaded" {
 // The small log, cut short.
 fn damaged() -> Text { json.encode(Saved { book: small_book() }).first_bytes(900) }
 
-fn open_damaged() -> BrowserTab {
-  tab = open_tab("/")
-  tab.store(:unsent, "help-log", damaged())
-  tab.reload()
-  tab
-}
-
 test "a log that can't be read isn't lost by looking at the example" {
-  tab = open_damaged()
+  tab = open_stored(damaged())
   tab.click("Look around an example")
   tab.click("Download it as it is")
   expect tab.downloads()[0].text() == damaged()
 }
 
 test "a log that can't be read isn't backed up as an empty one" {
-  tab = open_damaged()
+  tab = open_stored(damaged())
   tab.click("Backup")
   expect tab.is_disabled("Download a backup")
 }
 
 test "erasing removes a log that couldn't be read" {
-  tab = open_damaged()
+  tab = open_stored(damaged())
   tab.click("Look around an example")
-  tab.click("Backup")
-  tab.click("Erase this log")
-  tab.click("Erase it")
+  erase(tab)
   expect tab.stored(:unsent, "help-log.unread") is none
 }
 
@@ -160,7 +133,7 @@ fn replace_log(tab: BrowserTab, how: Replacement) {
 }
 
 test "whatever takes an unreadable log's place, it's offered in every tab until it's discarded" {
-  (tab, other) = (open_damaged(), open_tab("/log"))
+  (tab, other) = (open_stored(damaged()), open_tab("/log"))
   replace_log(tab, each(Replacement.all))
   replacement = tab.stored(:unsent, "help-log")
   tab.reload()
@@ -179,9 +152,7 @@ test "erasing leaves no nickname under any key" {
   // The last is from a later version of the page, whose extra field a save would drop.
   whole = json.encode(Saved { book: small_book() })
   text = each(whole, damaged(), "\{\"later\":1,{whole[1..]}")
-  tab = open_tab("/grants")
-  tab.store(:unsent, "help-log", text)
-  tab.reload()
+  tab = open_stored(text, address: "/grants")
   if each(false, true) {
     tab.click("Add a grant")
     tab.type("Funder or grant", "Rotary Club")
@@ -201,10 +172,8 @@ fn keys_with(tab: BrowserTab, text: Str) -> List<Text> {
 }
 
 test "work that couldn't be saved over an unreadable log can still be backed up" {
-  tab = open_damaged()
+  tab = open_stored(damaged())
   tab.set_storage_full(true)
   replace_log(tab, :grant)
-  tab.click("Backup")
-  tab.click("Download a backup")
-  expect tab.downloads()[0].text().contains("Rotary Club")
+  expect download_backup(tab).contains("Rotary Club")
 }

@@ -6,7 +6,8 @@ import ../rules/terms { Targets, Terms }
 import ../testing/logs { county_for, open_three, open_with }
 import ../testing/shown { counts_on_today, problems, saved_book }
 import ../testing/steps {
-  add_grant, choose_backup, choose_spreadsheet, download_backup, log_help, send_report,
+  add_grant, choose_backup, choose_file, choose_spreadsheet, download_backup, download_rows,
+  log_help, merge, rename, send_report, separate,
 }
 
 with test_tabs
@@ -57,8 +58,7 @@ test "a file that lacks a column is refused, and takes the last one's place" {
   tab = open_with(two_grants(), "/")
   choose_spreadsheet(tab, heading + dots_parcel)
   expect tab.is_visible(yes)
-  tab.add_file("other.csv", "text/csv", "Day,Help\n2027-01-20,parcel".bytes)
-  tab.type(css("input[type=file]"), "other.csv")
+  choose_file(tab, "other.csv", "Day,Help\n2027-01-20,parcel")
   expect problems(tab)[0].contains("Its first row has no column for Household or Area.")
   expect not tab.is_visible(yes)
 }
@@ -154,8 +154,7 @@ fn expect_case_1(tab: BrowserTab) {
   expect entry_count(tab) == 6
   tab.click("Households")
   expect tab.count(css("tbody tr")) == 4
-  tab.click("Today")
-  expect tab.texts(css(".pace .number")) == ["4 of 10", "1 of 52"]
+  expect counts_on_today(tab) == ["4 of 10", "1 of 52"]
 
   tab.visit("/reports/1/sent/1")
   expect tab.texts(css(".period, .stamp"))
@@ -176,12 +175,6 @@ fn expect_case_1(tab: BrowserTab) {
   expect tab.texts(css(".period")) == ["Feb 1, 2027 to Mar 1, 2027"]
   expect figures(tab)[4] == "Food parcels 3 1 4 10"
   expect tab.has_text(css(".notes"), "include 1 act of help from before Feb 1, 2027")
-}
-
-fn download_rows(tab: BrowserTab) -> Text {
-  tab.click("Log")
-  tab.click("Download these rows")
-  tab.downloads().last()?.text() else ""
 }
 
 test "case 1: reported rows are locked in one report, after a summary and a warning" {
@@ -209,11 +202,7 @@ test "case 1: reported rows are locked in one report, after a summary and a warn
 test "case 2: after a merge, neither the file nor the Log's download has anything to bring in" {
   tab = open_with_a()
   say_yes_and_lock(tab)
-  tab.click("Households")
-  tab.click("Dot")
-  tab.type(css("dialog select"), "Bo (Quay)")
-  tab.click("Merge…")
-  tab.click("Merge them")
+  merge(tab, "Dot", "Bo (Quay)")
   merged = saved_book(tab)
   for file in [Text(file_a), download_rows(tab)] {
     choose_spreadsheet(tab, file)
@@ -462,15 +451,9 @@ test "the largest total that can be typed is saved and corrected" {
 
 test "a download from while two households were merged still matches once they're separated" {
   tab = open_three()
-  tab.click("Households")
-  tab.click("Ann")
-  tab.type(css("dialog select"), "Cy (Quay)")
-  tab.click("Merge…")
-  tab.click("Merge them")
+  merge(tab, "Ann", "Cy (Quay)")
   file = download_rows(tab)
-  tab.click("Households")
-  tab.click("Ann")
-  tab.click("Separate Cy")
+  separate(tab, "Ann", "Cy")
   send_report(tab, "Parish")
   add_grant(tab, county_for([]))
   choose_spreadsheet(tab, file)
@@ -484,13 +467,6 @@ const three_rows = """
   2027-01-06,Bo,parcel,Mill
   2027-01-12,Cy,parcel,Quay
   """
-
-fn rename(tab: BrowserTab, from: Str, to: Str) {
-  tab.click("Households")
-  tab.click(from)
-  tab.type("Nickname", to)
-  tab.click("Save household")
-}
 
 fn households(tab: BrowserTab) -> List<Text> {
   tab.click("Households")
@@ -519,9 +495,7 @@ test "in a file, a nickname that's been renamed still means its household, even 
 test "a row goes to the household that has its nickname now, with a warning of who had it before" {
   tab = open_three()
   rename(tab, "Ann", "Annie")
-  tab.click("Today")
-  tab.type("Day", "2027-02-20")
-  log_help(tab, "Ann", area: "Hill Top")
+  log_help(tab, "Ann", area: "Hill Top", day: "2027-02-20")
   expect households(tab) == ["Ann", "Annie", "Bo", "Cy"]
   choose_spreadsheet(tab, three_rows)
   expect shown(tab) == [

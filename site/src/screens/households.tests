@@ -1,7 +1,7 @@
 import test_tabs { BrowserTab, css, open_tab }
 import ../testing/logs { open_small, open_with, small_book }
-import ../testing/shown { problems, saved_book }
-import ../testing/steps { log_help }
+import ../testing/shown { counts_on_today, problems, saved_book }
+import ../testing/steps { begin_merge, log_help, merge, rename, separate }
 
 with test_tabs
 
@@ -13,12 +13,6 @@ const three_households: List<Text> = [
 
 fn listed(tab: BrowserTab) -> List<Text> { tab.texts(css("tbody tr")) }
 
-fn begin_merge(tab: BrowserTab) {
-  tab.click("Blue door")
-  tab.type("Also logged under another nickname?", "Mrs B (Quay)")
-  tab.click("Merge…")
-}
-
 test "each household shows its help, and whether each grant counts it as new" {
   expect listed(open_small("/households")) == three_households
 }
@@ -29,7 +23,7 @@ test "with no households, the screen says where they come from" {
 
 test "a merge shows its effect first, counts the household once, and can be taken back" {
   tab = open_small("/households")
-  begin_merge(tab)
+  begin_merge(tab, "Blue door", "Mrs B (Quay)")
   expect tab.texts(css(".effects li")) == ["Harbor Trust: households 2 → 1, new households 1 → 0"]
   tab.click("Merge them")
   expect listed(tab)[0]
@@ -37,35 +31,28 @@ test "a merge shows its effect first, counts the household once, and can be take
   tab.click("Grants")
   expect tab.texts(css(".count"))[0] == "1 of 4 2 due by now"
 
-  tab.click("Households")
-  tab.click("Blue door")
-  tab.click("Separate Mrs B")
+  separate(tab, "Blue door", "Mrs B")
   expect listed(tab) == three_households
 }
 
 test "an old nickname still finds its household after a merge" {
   tab = open_small("/households")
-  begin_merge(tab)
-  tab.click("Merge them")
-  tab.click("Today")
+  merge(tab, "Blue door", "Mrs B (Quay)")
   log_help(tab, "Mrs B")
-  expect tab.texts(css(".pace .number"))[..2] == ["1 of 4", "4 of 8"]
+  expect counts_on_today(tab)[..2] == ["1 of 4", "4 of 8"]
 }
 
 test "a merge points out help that may have been logged twice" {
   tab = open_small("/")
   log_help(tab, "Mrs B")
   log_help(tab, "Blue door")
-  tab.click("Households")
-  begin_merge(tab)
+  begin_merge(tab, "Blue door", "Mrs B (Quay)")
   expect tab.has_text(css("dialog .alert"), "Both have a food parcel on Mar 1, 2027.")
 }
 
 test "a household can be renamed, but not to another's nickname" {
   tab = open_small("/households")
-  tab.click("Twins")
-  tab.type("Nickname", "mrs b")
-  tab.click("Save household")
+  rename(tab, "Twins", "mrs b")
   expect problems(tab) == ["That nickname is taken. If it's the same household, merge the two."]
   tab.type("Nickname", "Triplets")
   tab.click("We helped them before this log began")
@@ -82,9 +69,7 @@ test "a household leads to its entries in the log" {
 
 test "the same help under a household's other nickname is questioned" {
   tab = open_small("/households")
-  begin_merge(tab)
-  tab.click("Merge them")
-  tab.click("Today")
+  merge(tab, "Blue door", "Mrs B (Quay)")
   log_help(tab, "Mrs B")
   log_help(tab, "Blue door")
   expect tab.is_visible("Log a second food parcel for Blue door?")
@@ -106,10 +91,7 @@ test "a nickname is free again once its only entry is deleted" {
   tab = open_small("/log")
   tab.click("Food parcel for Mrs B, Jan 20, 2027")
   tab.click("Delete")
-  tab.click("Households")
-  tab.click("Twins")
-  tab.type("Nickname", "Mrs B")
-  tab.click("Save household")
+  rename(tab, "Twins", "Mrs B")
   expect listed(tab)[1] == "Mrs B Mill Feb 20, 2027 2 0 County Fund new"
 }
 

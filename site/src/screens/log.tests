@@ -8,7 +8,7 @@ import ../rules/intake { Reading }
 import ../rules/sheet { Sheet }
 import ../testing/logs { open_small, open_with, small_book }
 import ../testing/shown { problems, saved_book }
-import ../testing/steps { log_help }
+import ../testing/steps { log_help, place }
 
 with test_tabs
 
@@ -44,13 +44,9 @@ test "correcting an entry's area moves it to a grant that covers it" {
 
 test "an entry can be placed by hand, and handed back" {
   tab = open_small("/log")
-  tab.click(mrs_b)
-  tab.type("Where it counts", "Keep it out of every grant")
-  tab.click("Save entry")
+  place(tab, mrs_b, "Keep it out of every grant")
   expect row_of_mrs_b(tab) == ["Jan 20, 2027 Mrs B Food parcel Quay No grant Placed by hand"]
-  tab.click(mrs_b)
-  tab.type("Where it counts", "Wherever it's needed")
-  tab.click("Save entry")
+  place(tab, mrs_b, "Wherever it's needed")
   expect row_of_mrs_b(tab) == ["Jan 20, 2027 Mrs B Food parcel Quay Harbor Trust Unreported"]
 }
 
@@ -89,7 +85,8 @@ test "the download has the rows that the search found" {
   tab.type(css("input[type=search]"), "twins")
   wait(1s)
   tab.click("Download these rows")
-  expect tab.downloads()[0].text().lines()[1..] == [
+  expect tab.downloads()[0].text().lines() == [
+    "Day,Household,Help,Area,Counts toward,State,Note",
     "2027-02-20,Twins,Visit,Mill,County Fund,Unreported,",
     "2027-02-10,Twins,Visit,Mill,County Fund,Unreported,",
   ]

@@ -67,8 +67,7 @@ test "after a merge and a late entry, the old report stands and the next one exp
   _ = send_through(edit book, GrantId(1), "2027-01-31")
   book.merge(book.nickname_for("Mrs B"), book.nickname_for("Blue door"))
   tab = open_with(book, "/")
-  tab.type("Day", "2027-01-30")
-  log_help(tab, "Green gate", area: "Quay")
+  log_help(tab, "Green gate", area: "Quay", day: "2027-01-30")
 
   tab.visit("/reports/1/sent/1")
   expect totals(tab)[1] == "Households 2 2 4"
@@ -111,8 +110,7 @@ test "a report isn't locked if another tab changes its figures while the questio
   tab = open_small(harbor_draft)
   tab.click("Mark as sent")
   other = open_tab("/")
-  other.type("Day", "2027-01-30")
-  log_help(other, "Mrs B")
+  log_help(other, "Mrs B", day: "2027-01-30")
   tab.click("Lock the report")
   expect tab.is_visible("The figures have just changed, so look them over again.")
   expect tab.is_visible("Draft") and totals(tab)[4] == "Food parcels 3 3 8"

@@ -2,6 +2,7 @@ import test_tabs { css, open_tab }
 import ../rules/fixtures { date, send_through }
 import ../rules/terms { Terms }
 import ../testing/logs { open_small, open_with, small_book }
+import ../testing/steps { lock_draft }
 
 with test_tabs
 
@@ -12,8 +13,7 @@ test "a report is due once its period is over, until it's sent" {
   expect tab.texts(css(".reminders li")) == ["Report due to Harbor Trust", "Time for a backup"]
   tab.click("Report due to Harbor Trust")
   tab.type("Include help up to", "2027-02-28")
-  tab.click("Mark as sent")
-  tab.click("Lock the report")
+  lock_draft(tab)
   tab.click("Reports")
   expect tab.texts(css(".trail li")) == [
     "Report 1 Jan 1, 2027 to Feb 28, 2027",

@@ -32,8 +32,7 @@ test "a bar is filled to its count, and marked at what's due" {
 
 test "the latest entries come first, each with its grant" {
   tab = open_small("/")
-  tab.type("Day", "2027-02-22")
-  log_help(tab, "Mrs B")
+  log_help(tab, "Mrs B", day: "2027-02-22")
   expect tab.texts(css(".latest li")) == [
     "Blue door Visit, Feb 25 County Fund",
     "Mrs B Food parcel, Feb 22 Harbor Trust",

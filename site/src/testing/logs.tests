@@ -7,11 +7,16 @@ import ../rules/fixtures { date, give }
 import ../rules/sharing { share_out }
 import ../rules/terms { Targets, Terms }
 
-pub fn open_with(book: Book, address: Str) -> BrowserTab {
+// The browser has this text as its saved log, whether or not it can be read.
+pub fn open_stored(text: Str, address: Str = "/") -> BrowserTab {
   tab = open_tab(address)
-  tab.store(:unsent, "help-log", "\{\"book\":{json.encode(book)}}")
+  tab.store(:unsent, "help-log", text)
   tab.reload()
   tab
+}
+
+pub fn open_with(book: Book, address: Str) -> BrowserTab {
+  open_stored("\{\"book\":{json.encode(book)}}", address: address)
 }
 
 // Exactly half of each grant has gone. Harbor Trust gets the three parcels of 2027, and County Fund
@@ -47,6 +52,19 @@ pub fn small_book() -> Book {
 }
 
 pub fn open_small(address: Str) -> BrowserTab { open_with(small_book(), address) }
+
+// The small log, with its entries where they were before a grant began finishing.
+pub fn stale_book() -> Book {
+  var book = small_book()
+  _ = book.add_grant(Terms {
+    name: "Finishing",
+    start: date("2027-01-01"),
+    end: date("2027-03-10"),
+    targets: Targets { parcels: 3 },
+  })
+
+  book
+}
 
 // Parish covers Quay, and is at 2 of 10. Ann and Cy have a parcel each there, and Bo one in Mill.
 pub fn three_homes() -> Book {

@@ -22,6 +22,42 @@ pub fn log_help(tab: BrowserTab, nickname: Str, area: Str? = none, day: Str? = n
   tab.click(css(".log-form > button"))
 }
 
+// `entry` is as in "Visit for Ann, Jan 19, 2027", and `placing` as in "Keep it with Parish".
+pub fn place(tab: BrowserTab, entry: Str, placing: Str) {
+  tab.click("Log")
+  tab.click(entry)
+  tab.type("Where it counts", placing)
+  tab.click("Save entry")
+}
+
+pub fn open_household(tab: BrowserTab, name: Str) {
+  tab.click("Households")
+  tab.click(name)
+}
+
+pub fn rename(tab: BrowserTab, from: Str, to: Str) {
+  open_household(tab, from)
+  tab.type("Nickname", to)
+  tab.click("Save household")
+}
+
+// `duplicate` has its area, as in "Cy (Quay)". This stops before the yes.
+pub fn begin_merge(tab: BrowserTab, kept: Str, duplicate: Str) {
+  open_household(tab, kept)
+  tab.type("Also logged under another nickname?", duplicate)
+  tab.click("Merge…")
+}
+
+pub fn merge(tab: BrowserTab, kept: Str, duplicate: Str) {
+  begin_merge(tab, kept, duplicate)
+  tab.click("Merge them")
+}
+
+pub fn separate(tab: BrowserTab, household: Str, nickname: Str) {
+  open_household(tab, household)
+  tab.click("Separate {nickname}")
+}
+
 // The grant pays for both kinds of help.
 pub fn add_grant(tab: BrowserTab, terms: Terms) {
   tab.click("Grants")
@@ -70,11 +106,22 @@ pub fn send_report_if_any(tab: BrowserTab, funder: Str) {
   if tab.is_visible("Prepare the report to {funder}") { send_report(tab, funder) }
 }
 
+pub fn download_rows(tab: BrowserTab) -> Text {
+  tab.click("Log")
+  tab.click("Download these rows")
+  tab.downloads().last()?.text() else ""
+}
+
+// The screen that takes the file has to be open.
+pub fn choose_file(tab: BrowserTab, name: Str, bytes: [u8]) {
+  tab.add_file(name, if name.ends_with(".csv") { "text/csv" } else { "application/json" }, bytes)
+  tab.type(css("input[type=file]"), name)
+}
+
 pub fn choose_spreadsheet(tab: BrowserTab, bytes: [u8]) {
   tab.click("Log")
   tab.click("Bring in a spreadsheet")
-  tab.add_file("help.csv", "text/csv", bytes)
-  tab.type(css("input[type=file]"), "help.csv")
+  choose_file(tab, "help.csv", bytes)
 }
 
 pub fn download_backup(tab: BrowserTab) -> Text {
@@ -86,6 +133,11 @@ pub fn download_backup(tab: BrowserTab) -> Text {
 // An empty log is replaced at once. Any other waits for "Replace it".
 pub fn choose_backup(tab: BrowserTab, text: Str) {
   tab.click("Backup")
-  tab.add_file("backup.json", "application/json", text.bytes)
-  tab.type(css("input[type=file]"), "backup.json")
+  choose_file(tab, "backup.json", text)
+}
+
+pub fn erase(tab: BrowserTab) {
+  tab.click("Backup")
+  tab.click("Erase this log")
+  tab.click("Erase it")
 }
