@@ -1,4 +1,4 @@
-// The ticket's cases are numbered. A test's clock starts on March 1, 2027.
+// Saying that a household has moved. A test's clock starts on March 1, 2027.
 import json
 import test_tabs { BrowserTab, css, open_tab, role }
 import ../rules/fixtures { date, give }
@@ -92,7 +92,7 @@ fn question(tab: BrowserTab) -> List<Text> { tab.texts(css("dialog.confirm :is(h
 
 fn decline(tab: BrowserTab) { tab.click(css("dialog.confirm button", text: "Cancel")) }
 
-test "cases 1 and 7: entries from the first day on move, and the file doesn't bring them back" {
+test "entries from the first day on move, and the file doesn't bring them back" {
   tab = open_charity()
   begin_move(tab, "Ann", " mill ", "2027-01-05")
   expect question(tab)
@@ -127,7 +127,7 @@ test "cases 1 and 7: entries from the first day on move, and the file doesn't br
   expect areas(tab) == "Quay, Quay, Mill, Mill, Mill, Mill, Mill, Quay"
 }
 
-test "case 2: cancelling changes nothing, and one Undo takes back the whole move" {
+test "cancelling changes nothing, and one Undo takes back the whole move" {
   tab = open_charity()
   before = saved_book(tab)
   begin_move(tab, "Ann", "Mill", "2026-12-15")
@@ -144,7 +144,7 @@ test "case 2: cancelling changes nothing, and one Undo takes back the whole move
   expect saved_book(tab) == before and counts_on_today(tab) == ["5 of 10", "0 of 52"]
 }
 
-test "case 3: help that had no grant finds one in the new area" {
+test "help that had no grant finds one in the new area" {
   tab = open_charity()
   begin_move(tab, "Bo", "Quay", "2026-11-01")
   expect question(tab)[1] == "2 entries will change from Mill to Quay."
@@ -152,7 +152,7 @@ test "case 3: help that had no grant finds one in the new area" {
   expect counts_on_today(tab) == ["7 of 10", "0 of 52"]
 }
 
-test "case 4: a move reaches every nickname, and outlasts separating them" {
+test "a move reaches every nickname, and outlasts separating them" {
   tab = open_charity()
   merge(tab, "Ann", "Cy (Quay)")
   begin_move(tab, "Ann", "Mill", "2027-01-10")
@@ -163,7 +163,7 @@ test "case 4: a move reaches every nickname, and outlasts separating them" {
   expect log_rows(tab)[2] == "Jan 12, 2027 Cy Food parcel Mill County Unreported"
 }
 
-test "case 5: a new area keeps its spelling, and entries that have it aren't counted" {
+test "a new area keeps its spelling, and entries that have it aren't counted" {
   tab = open_charity()
   begin_move(tab, "Ann", "Hill Top", "2027-02-01")
   expect question(tab)[1] == "1 entry will change from Quay to Hill Top."
@@ -178,7 +178,7 @@ test "case 5: a new area keeps its spelling, and entries that have it aren't cou
   expect question(tab)[1] == "3 entries will change from Hill Top or Quay to Mill."
 }
 
-test "case 6: blanks, tomorrow and a move that changes nothing are refused, and not remembered" {
+test "blanks, tomorrow and a move that changes nothing are refused, and not remembered" {
   tab = open_charity()
   before = saved_book(tab)
   nothing = "There's nothing to change."
@@ -200,7 +200,7 @@ test "case 6: blanks, tomorrow and a move that changes nothing are refused, and 
   expect saved_book(tab) == before and area_for_logging(tab, "Ann") == "Quay"
 }
 
-test "case 8: a yes to 3 entries doesn't move the 4 that there are by then" {
+test "a yes to 3 entries doesn't move the 4 that there are by then" {
   tab = open_charity()
   begin_move(tab, "Ann", "Mill", "2027-01-05")
   log_help(open_tab("/"), "Ann", area: "Quay", day: "2027-02-20")
@@ -213,7 +213,7 @@ test "case 8: a yes to 3 entries doesn't move the 4 that there are by then" {
   expect counts_on_today(tab) == ["3 of 10", "3 of 52"]
 }
 
-test "case 8 holds even if this tab hasn't yet heard of the other's entry" {
+test "a yes moves nothing after another tab's entry, even one that this tab hasn't yet heard of" {
   tab = open_charity()
   var theirs = saved_book(tab) else panic("the file was saved")
   _ = give(edit theirs, "2027-02-20", "Ann")

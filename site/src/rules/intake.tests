@@ -72,7 +72,7 @@ test "a file whose second report is refused leaves no trace of its first" {
   expect book == with_grants()
 }
 
-// The rest checks drawn logs and files against the ticket's words, by counting.
+// The rest checks drawn logs and files against README.md's rules, by counting.
 data Deed { day: Str, name: Str, kind: Kind, area: Str, grant: GrantId? }
 
 fn draw_deed(edit rng: random.Rng) -> Deed {

@@ -71,7 +71,7 @@ test "a row gives up the entry that it prefers, if another row can have no other
   expect match_rows(book, rows) == [mill, quay]
 }
 
-// Whether the ticket lets a row be this entry, or a new act. It's worked out without `clash`.
+// Whether the rules let a row be this entry, or a new act. It's worked out without `clash`.
 fn agrees(book: Book, item: Item, id: EntryId?) -> Bool {
   grant = item.grant else return true
   entry = if id is some(it) { book.entries[it] } else { Entry { help: item.help } }

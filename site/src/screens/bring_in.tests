@@ -1,4 +1,4 @@
-// The ticket's cases are numbered. A test's clock starts on March 1, 2027.
+// Bringing in a spreadsheet. A test's clock starts on March 1, 2027.
 import test_tabs { BrowserTab, css, open_tab }
 import ../rules/book { Book }
 import ../rules/fixtures { date, give, give_under, send_through }
@@ -63,7 +63,7 @@ test "a file that lacks a column is refused, and takes the last one's place" {
   expect not tab.is_visible(yes)
 }
 
-test "case 6: slashes are asked about, other columns aren't kept, and Undo leaves nothing" {
+test "slashes are asked about, other columns aren't kept, and Undo leaves nothing" {
   tab = open_with(two_grants(), "/")
   file =
     concat(["household;Phone;Area;Help;Day\r\nZo", [u8(0xeb)], ";555-0100;Mill;visit;03/02/2027"])
@@ -93,7 +93,7 @@ test "case 6: slashes are asked about, other columns aren't kept, and Undo leave
   expect backup.contains("Zoë") and not backup.contains("555")
 }
 
-test "case 7: an entry matches one row, and the rest are pointed out as repeats" {
+test "an entry matches one row, and the rest are pointed out as repeats" {
   var book = two_grants()
   _ = give(edit book, "2027-01-20", "Dot", area: "Mill")
   tab = open_with(book, "/")
@@ -124,7 +124,8 @@ test "if another tab changes the log, the file has to be looked over again" {
   expect entry_count(tab) == 2
 }
 
-const file_a = """
+// Three of its six rows have been reported to Parish.
+const past_help = """
   Day,Household,Help,Area,Reported to
   2026-08-20,Ann,Visit,Quay,
   2026-10-05,Ann,parcel,Quay,Parish
@@ -136,9 +137,10 @@ const file_a = """
 
 const last_day = "Last day reported to Parish"
 
-fn open_with_a(book: Book = two_grants()) -> BrowserTab {
+// Chooses that file and gives Parish's last day, which leaves only the yes.
+fn review_past_help(book: Book = two_grants()) -> BrowserTab {
   tab = open_with(book, "/")
-  choose_spreadsheet(tab, file_a)
+  choose_spreadsheet(tab, past_help)
   tab.type(last_day, "2027-01-31")
   tab
 }
@@ -150,7 +152,8 @@ fn say_yes_and_lock(tab: BrowserTab) {
 
 fn figures(tab: BrowserTab) -> List<Text> { tab.texts(css(".sheet tbody tr")) }
 
-fn expect_case_1(tab: BrowserTab) {
+// The log has the six rows, with Parish's three locked and the rest shared out.
+fn expect_past_help_is_in(tab: BrowserTab) {
   expect entry_count(tab) == 6
   tab.click("Households")
   expect tab.count(css("tbody tr")) == 4
@@ -177,9 +180,9 @@ fn expect_case_1(tab: BrowserTab) {
   expect tab.has_text(css(".notes"), "include 1 act of help from before Feb 1, 2027")
 }
 
-test "case 1: reported rows are locked in one report, after a summary and a warning" {
+test "reported rows are locked in one report, after a summary and a warning" {
   tab = open_with(two_grants(), "/")
-  choose_spreadsheet(tab, file_a)
+  choose_spreadsheet(tab, past_help)
   expect shown(tab) == [
     "0 rows are already logged and 6 are new.",
     "4 new nicknames: Ann, Bo, Cy, Dot",
@@ -196,23 +199,23 @@ test "case 1: reported rows are locked in one report, after a summary and a warn
   tab.click("Cancel")
   expect entry_count(tab) == 0
   say_yes_and_lock(tab)
-  expect_case_1(tab)
+  expect_past_help_is_in(tab)
 }
 
-test "case 2: after a merge, neither the file nor the Log's download has anything to bring in" {
-  tab = open_with_a()
+test "after a merge, neither the file nor the Log's download has anything to bring in" {
+  tab = review_past_help()
   say_yes_and_lock(tab)
   merge(tab, "Dot", "Bo (Quay)")
   merged = saved_book(tab)
-  for file in [Text(file_a), download_rows(tab)] {
+  for file in [Text(past_help), download_rows(tab)] {
     choose_spreadsheet(tab, file)
     expect shown(tab) == ["All 6 rows are already logged."]
     expect tab.count(css(".told")) == 0 and not tab.is_visible(yes) and saved_book(tab) == merged
   }
 }
 
-test "case 2: the Log's download gives another log the same figures" {
-  first = open_with_a()
+test "the Log's download gives another log the same figures" {
+  first = review_past_help()
   say_yes_and_lock(first)
   file = download_rows(first)
   first.close()
@@ -220,7 +223,7 @@ test "case 2: the Log's download gives another log the same figures" {
   choose_spreadsheet(tab, file)
   tab.type(last_day, "2027-01-31")
   say_yes_and_lock(tab)
-  expect_case_1(tab)
+  expect_past_help_is_in(tab)
 }
 
 fn with_bo_under_county() -> Book {
@@ -229,25 +232,25 @@ fn with_bo_under_county() -> Book {
   book
 }
 
-test "case 3: an entry that was placed by hand moves to the grant that it was reported to" {
-  tab = open_with_a(with_bo_under_county())
+test "an entry that was placed by hand moves to the grant that it was reported to" {
+  tab = review_past_help(with_bo_under_county())
   expect shown(tab)[0] == "1 row is already logged and 5 are new."
   say_yes_and_lock(tab)
   expect tab.texts(css("tbody tr", showing: "Jan 12"))
     == ["Jan 12, 2027 Bo Food parcel Quay Parish In report 1"]
-  expect_case_1(tab)
+  expect_past_help_is_in(tab)
 }
 
-test "case 3: an entry that's in another grant's report refuses the file" {
+test "an entry that's in another grant's report refuses the file" {
   var book = with_bo_under_county()
   _ = send_through(edit book, GrantId(2), "2027-01-31")
-  tab = open_with_a(book)
+  tab = review_past_help(book)
   expect refused_rows(tab) == ["Row 4: It names Parish, but its entry is in a report to County."]
   expect not tab.is_visible(yes) and entry_count(tab) == 1
 }
 
-test "case 4: each row with a problem is listed with its reason" {
-  tab = open_with_a()
+test "each row with a problem is listed with its reason" {
+  tab = review_past_help()
   tab.type(last_day, "2027-01-15")
   expect refused_rows(tab)
     == ["Row 5: It's after Jan 15, 2027, the last day that you gave for Parish."]
@@ -260,7 +263,7 @@ test "case 4: each row with a problem is listed with its reason" {
     2027-01-05,Dot,parcel,Mill,Parish
     2027-01-06,Dot,parcel,Mill,Rotary
     """
-  choose_spreadsheet(tab, "{file_a}\n{more}")
+  choose_spreadsheet(tab, "{past_help}\n{more}")
   tab.type(last_day, "2027-01-31")
   expect refused_rows(tab) == [
     "Row 8: “2027-02-30” can't be read as a day. Write it like 2027-02-03.",
@@ -273,8 +276,8 @@ test "case 4: each row with a problem is listed with its reason" {
   expect not tab.is_visible(yes) and entry_count(tab) == 0
 }
 
-test "case 5: the next report corrects the households that the funder was really told of" {
-  tab = open_with_a()
+test "the next report corrects the households that the funder was really told of" {
+  tab = review_past_help()
   tab.type("Households reported to Parish", "3")
   for wrong in ["4", "", "-1", "two"] {
     tab.type("New households reported to Parish", wrong)
@@ -287,8 +290,8 @@ test "case 5: the next report corrects the households that the funder was really
   expect figures(tab)[..2] == ["Households 3 -1 1 3", "New households 2 -1 1 2"]
 }
 
-test "case 8: a file with a report has to be saved, has no Undo and calls for a backup" {
-  tab = open_with_a()
+test "a file with a report has to be saved, has no Undo and calls for a backup" {
+  tab = review_past_help()
   tab.set_storage_full(true)
   say_yes_and_lock(tab)
   expect problems(tab)[0].starts_with(
@@ -302,26 +305,26 @@ test "case 8: a file with a report has to be saved, has no Undo and calls for a 
   }
 
   tab.set_storage_full(false)
-  choose_spreadsheet(tab, file_a)
+  choose_spreadsheet(tab, past_help)
   tab.type(last_day, "2027-01-31")
   say_yes_and_lock(tab)
   expect not tab.is_visible("Undo")
   tab.click("Today")
   expect tab.is_visible("Time for a backup")
   tab.reload()
-  expect_case_1(tab)
+  expect_past_help_is_in(tab)
   tab.visit("/reports/1/sent/1")
   expect tab.is_visible("Download a backup")
 }
 
 test "a file that couldn't be saved can be tried again as it stands" {
-  tab = open_with_a()
+  tab = review_past_help()
   tab.set_storage_full(true)
   say_yes_and_lock(tab)
   tab.set_storage_full(false)
   say_yes_and_lock(tab)
   tab.reload()
-  expect_case_1(tab)
+  expect_past_help_is_in(tab)
 }
 
 test "a file with no report stays in its tab if it can't be saved, with the usual warning" {
@@ -336,7 +339,7 @@ test "a file with no report stays in its tab if it can't be saved, with the usua
 test "a file with a report takes away the Undo of the change before it" {
   tab = open_with(two_grants(), "/")
   log_help(tab, "Eve", area: "Mill")
-  choose_spreadsheet(tab, file_a)
+  choose_spreadsheet(tab, past_help)
   tab.type(last_day, "2027-01-31")
   expect tab.is_visible("Undo")
   say_yes_and_lock(tab)
@@ -344,7 +347,7 @@ test "a file with a report takes away the Undo of the change before it" {
 }
 
 test "a change in another tab during the warning keeps the file out, and the answers stay" {
-  tab = open_with_a()
+  tab = review_past_help()
   tab.click(yes)
   log_help(open_tab("/"), "Eve", area: "Mill")
   tab.click("Bring it in and lock it")
@@ -355,13 +358,13 @@ test "a change in another tab during the warning keeps the file out, and the ans
 }
 
 test "two tabs that say yes to the same file lock it once" {
-  (first, second) = (open_with_a(), open_with_a())
+  (first, second) = (review_past_help(), review_past_help())
   first.click(yes)
   second.click(yes)
   for tab in [first, second] { tab.click("Bring it in and lock it") }
   second.click("Look again")
   expect shown(second) == ["All 6 rows are already logged."]
-  expect_case_1(second)
+  expect_past_help_is_in(second)
 }
 
 test "each grant is asked for its own last day, which has to follow its last report" {
@@ -395,7 +398,7 @@ test "each grant is asked for its own last day, which has to follow its last rep
 test "a grant that has reported through today has to wait for its next report" {
   tab = open_with(two_grants(), "/")
   send_report(tab, "Parish")
-  choose_spreadsheet(tab, file_a)
+  choose_spreadsheet(tab, past_help)
   expect problems(tab) == ["Its next report can't end before Mar 2, 2027, so wait until then."]
   expect tab.is_disabled(yes)
 }
@@ -403,7 +406,7 @@ test "a grant that has reported through today has to wait for its next report" {
 test "a report to a grant's last day is its final one, and the page says so first" {
   var book = two_grants()
   book.revise_grant(GrantId(1), Terms { ..book.grants[GrantId(1)].terms, end: date("2027-01-31") })
-  tab = open_with_a(book)
+  tab = review_past_help(book)
   expect tab.has_text(css(".told"), "This is the final report")
   tab.click(yes)
   expect tab.has_text(css("dialog"), "This locks 3 entries to Parish in its final report.")
@@ -419,11 +422,11 @@ test "a summary and a refusal fit a phone, however long the file's words are" {
   tab = open_with(two_grants(), "/")
   tab.resize(360, 740)
   rows = "\n20/01/2027,{long},parcel,{long},".repeat(2)
-  choose_spreadsheet(tab, file_a.replace("Reported to", "Reported to,{long}") + rows)
+  choose_spreadsheet(tab, past_help.replace("Reported to", "Reported to,{long}") + rows)
   tab.click("The day")
   tab.type(last_day, "2027-01-31")
   expect shown(tab).size == 6 and not tab.overflows_horizontally(css("html"))
-  choose_spreadsheet(tab, "{file_a}\n2027-01-20,Dot,{long},Mill,")
+  choose_spreadsheet(tab, "{past_help}\n2027-01-20,Dot,{long},Mill,")
   expect refused_rows(tab).size == 1 and not tab.overflows_horizontally(css("html"))
 }
 
@@ -441,7 +444,7 @@ test "on a phone, a list of rows shows whole, or else says that it scrolls" {
 }
 
 test "the largest total that can be typed is saved and corrected" {
-  tab = open_with_a()
+  tab = review_past_help()
   tab.type("Households reported to Parish", "{Int.max_value()}")
   say_yes_and_lock(tab)
   tab.reload()
