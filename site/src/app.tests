@@ -1,75 +1,19 @@
-import test_tabs { css, open_blank_tab, open_tab, wait }
+// The page as a whole: on a phone, on paper, used at random, and with a large log.
+import test_tabs { css, open_tab }
 import ./rules/book { Book }
-import ./rules/fixtures { date, give }
+import ./rules/fixtures { date }
 import ./rules/help { Help, Kind }
 import ./rules/sharing { share_out }
 import ./rules/terms { Targets, Terms }
 import ./testing/logs { open_small, open_with }
-import ./testing/shown { counts_on_today, log_contents }
-import ./testing/steps { lock_draft, log_help }
+import ./testing/shown { log_contents }
+import ./testing/steps { log_help }
 
 with test_tabs
 
 const screens = [
   "/", "/log", "/households", "/grants", "/reports", "/reports/1/next", "/backup", "/log/bring-in",
 ]
-
-test "two tabs log at once, and each shows the other's entries" {
-  first = open_small("/")
-  second = open_tab("/")
-  first.type("Household", "Mrs B")
-  log_help(second, "Green gate", area: "Quay")
-  first.click("Log it")
-  for tab in [first, second] { expect counts_on_today(tab)[..2] == ["3 of 4", "5 of 8"] }
-}
-
-test "an Undo doesn't erase what another tab has logged since" {
-  first = open_small("/")
-  log_help(first, "Mrs B")
-  second = open_tab("/")
-  log_help(second, "Green gate", area: "Quay")
-  first.click("Undo")
-  expect first.is_visible("The log has changed since, so that can't be undone.")
-  expect counts_on_today(first)[..2] == ["3 of 4", "5 of 8"]
-}
-
-test "an entry that another tab has just reported can't be saved from a form that was open" {
-  tab = open_small("/log")
-  tab.click("Food parcel for Mrs B, Jan 20, 2027")
-  tab.type("Area", "Mill")
-  other = open_tab("/reports/1/next")
-  lock_draft(other)
-  expect tab.texts(css("dialog button")) == ["Close"]
-}
-
-test "entries shift as the days pass, even if nothing is logged" {
-  var book = Book()
-  (start, end) = (date("2027-03-01"), date("2027-04-09"))
-  _ = book.add_grant(Terms {
-    name: "Slow",
-    start,
-    end: date("2027-12-31"),
-    targets: Targets { parcels: 9 },
-  })
-
-  for name in ["Ann", "Bo", "Cy"] { _ = give(edit book, "2027-03-01", name) }
-  share_out(edit book, start)
-  _ = book.add_grant(Terms { name: "Quick", start, end, targets: Targets { parcels: 40 } })
-  tab = open_with(book, "/")
-  expect counts_on_today(tab) == ["0 of 40", "3 of 9"]
-  wait(48h)
-  expect counts_on_today(tab) == ["2 of 40", "1 of 9"]
-}
-
-test "today is the date where the person is" {
-  tab = open_blank_tab()
-  tab.set_time_zone("Pacific/Honolulu")
-  tab.visit("/grants")
-  tab.click("Add a grant")
-
-  // It's still February 28 there.
-  expect tab.value("First day") == "2027-02-01"
-}
 
 test "every screen of the example fits a phone" {
   set_time_limit(120s)

@@ -7,7 +7,10 @@ import ./rules/help { GrantId }
 import ./rules/saved { Saved }
 import ./testing/logs { open_parish, open_small, open_stored, small_book }
 import ./testing/shown { counts_on_today, is_in_sight, saved_book }
-import ./testing/steps { choose_backup, choose_file, click_if_there, download_backup, log_help, send_report, send_report_if_any }
+import ./testing/steps {
+  choose_backup, choose_file, click_if_there, download_backup, log_help, send_report,
+  send_report_if_any,
+}
 
 with test_tabs
 

@@ -105,3 +105,16 @@ test "a grant that has ended says so until its final report is sent" {
   tab.click("Grants")
   expect tab.texts(css(".grant h2 .badge")) == ["Final report sent"]
 }
+
+fn county_verdict(tab: BrowserTab, entry: Str) -> List<Text> {
+  tab.click("Log")
+  tab.click(entry)
+  tab.texts(css(".verdicts li", showing: "County"))
+}
+
+test "an entry that a finishing grant needs says so, though the other grant is behind" {
+  tab = open_parish("2027-03-05")
+  add_grant(tab, county)
+  expect county_verdict(tab, "Food parcel for Home 1, Feb 11, 2027")
+    == ["County Could count here, but Parish is finishing and needs it"]
+}

@@ -1,14 +1,51 @@
-// A page that's open when the date changes.
+// Which day it is, and a page that's open when that changes.
 import json
-import test_tabs { BrowserTab, css, open_tab, wait }
-import ./rules/fixtures { date }
+import test_tabs { BrowserTab, css, open_blank_tab, open_tab, wait }
+import ./rules/book { Book }
+import ./rules/fixtures { date, give }
 import ./rules/saved { Saved }
 import ./rules/sharing { share_out }
-import ./testing/logs { open_small, stale_book }
-import ./testing/shown { saved_book }
+import ./rules/terms { Targets, Terms }
+import ./testing/logs { open_small, open_with, stale_book }
+import ./testing/shown { counts_on_today, saved_book }
 import ./testing/steps { log_help }
 
 with test_tabs
+
+test "today is the date where the person is" {
+  tab = open_blank_tab()
+  tab.set_time_zone("Pacific/Honolulu")
+  tab.visit("/grants")
+  tab.click("Add a grant")
+
+  // It's still February 28 there.
+  expect tab.value("First day") == "2027-02-01"
+}
+
+test "entries shift as the days pass, even if nothing is logged" {
+  var book = Book()
+  (start, end) = (date("2027-03-01"), date("2027-04-09"))
+  _ = book.add_grant(Terms {
+    name: "Slow",
+    start,
+    end: date("2027-12-31"),
+    targets: Targets { parcels: 9 },
+  })
+
+  for name in ["Ann", "Bo", "Cy"] { _ = give(edit book, "2027-03-01", name) }
+  share_out(edit book, start)
+  _ = book.add_grant(Terms { name: "Quick", start, end, targets: Targets { parcels: 40 } })
+  tab = open_with(book, "/")
+  expect counts_on_today(tab) == ["0 of 40", "3 of 9"]
+  wait(48h)
+  expect counts_on_today(tab) == ["2 of 40", "1 of 9"]
+}
+
+test "a page that's left open overnight logs for the new day" {
+  tab = open_small("/")
+  wait(16h)
+  expect tab.value("Day") == "2027-03-02"
+}
 
 // As when a laptop wakes, it's March 2 and none of the page's timers has run since March 1.
 fn just_woken() -> BrowserTab {

@@ -1,10 +1,38 @@
-// A form that's open in one tab, while another tab changes the log.
+// One tab changes the log while another has it open. test/two_tabs.mjs has them save at once.
 import test_tabs { BrowserTab, css, open_tab }
 import ./testing/logs { open_small }
-import ./testing/shown { problems, saved_book }
-import ./testing/steps { rename }
+import ./testing/shown { counts_on_today, problems, saved_book }
+import ./testing/steps { lock_draft, log_help, rename }
 
 with test_tabs
+
+test "two tabs log at once, and each shows the other's entries" {
+  first = open_small("/")
+  second = open_tab("/")
+  first.type("Household", "Mrs B")
+  log_help(second, "Green gate", area: "Quay")
+  first.click("Log it")
+  for tab in [first, second] { expect counts_on_today(tab)[..2] == ["3 of 4", "5 of 8"] }
+}
+
+test "an Undo doesn't erase what another tab has logged since" {
+  first = open_small("/")
+  log_help(first, "Mrs B")
+  second = open_tab("/")
+  log_help(second, "Green gate", area: "Quay")
+  first.click("Undo")
+  expect first.is_visible("The log has changed since, so that can't be undone.")
+  expect counts_on_today(first)[..2] == ["3 of 4", "5 of 8"]
+}
+
+test "an entry that another tab has just reported can't be saved from a form that was open" {
+  tab = open_small("/log")
+  tab.click("Food parcel for Mrs B, Jan 20, 2027")
+  tab.type("Area", "Mill")
+  other = open_tab("/reports/1/next")
+  lock_draft(other)
+  expect tab.texts(css("dialog button")) == ["Close"]
+}
 
 test "saving an entry doesn't split a household that another tab has just renamed" {
   tab = open_small("/log")

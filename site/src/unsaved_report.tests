@@ -7,7 +7,10 @@ import ./rules/help { GrantId }
 import ./rules/saved { Saved }
 import ./testing/logs { county, open_parish, open_small, small_book }
 import ./testing/shown { is_in_sight, log_contents, parcels_in_report }
-import ./testing/steps { add_grant, choose_backup, click_if_there, download_backup, erase, log_help, open_draft, send_report, send_report_if_any }
+import ./testing/steps {
+  add_grant, choose_backup, click_if_there, download_backup, erase, log_help, open_draft,
+  send_report, send_report_if_any,
+}
 
 with test_tabs
 

@@ -1,4 +1,4 @@
-import test_tabs { css, role, wait }
+import test_tabs { css, role }
 import ../testing/logs { open_small }
 import ../testing/shown { problems }
 import ../testing/steps { log_help }
@@ -97,12 +97,6 @@ test "Undo takes back only the latest entry" {
   tab.click("Undo")
   tab.click("Grants")
   expect tab.texts(css(".count"))[1] == "4 of 8 4 due by now"
-}
-
-test "a page that's left open overnight logs for the new day" {
-  tab = open_small("/")
-  wait(16h)
-  expect tab.value("Day") == "2027-03-02"
 }
 
 test "a household that has moved brings its latest area, even after an older entry is logged" {

@@ -6,7 +6,9 @@ import ../rules/sharing { share_out }
 import ../rules/terms { Targets, Terms }
 import ../testing/logs { open_small, open_with }
 import ../testing/shown { counts_on_today, problems, saved_book }
-import ../testing/steps { choose_spreadsheet, lock_draft, log_help, merge, open_household, place, send_report, separate }
+import ../testing/steps {
+  choose_spreadsheet, lock_draft, log_help, merge, open_household, place, send_report, separate,
+}
 
 with test_tabs
 

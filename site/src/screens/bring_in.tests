@@ -5,7 +5,10 @@ import ../rules/fixtures { date, give, give_under, send_through }
 import ../rules/terms { Targets, Terms }
 import ../testing/logs { county_for, open_three, open_with }
 import ../testing/shown { counts_on_today, problems, saved_book }
-import ../testing/steps { add_grant, choose_backup, choose_file, choose_spreadsheet, download_backup, download_rows, log_help, merge, rename, send_report, separate }
+import ../testing/steps {
+  add_grant, choose_backup, choose_file, choose_spreadsheet, download_backup, download_rows,
+  log_help, merge, rename, send_report, separate,
+}
 
 with test_tabs
 

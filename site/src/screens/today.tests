@@ -1,6 +1,8 @@
 import test_tabs { css, wait }
-import ../testing/logs { open_small }
-import ../testing/steps { log_help }
+import ../rules/fixtures { date }
+import ../rules/terms { Terms }
+import ../testing/logs { county, homes, open_parish, open_small }
+import ../testing/steps { add_grant, log_help, send_report }
 
 with test_tabs
 
@@ -57,4 +59,22 @@ test "a shift is announced, and stays on the page for a week" {
   expect tab.count(css(".shifts p")) == 1
   wait(24h)
   expect tab.count(css(".shifts p")) == 0
+}
+
+test "after a closed grant has missed a promise, only the open ones are said to be on pace" {
+  tab = open_parish("2027-03-01", names: homes(9))
+  send_report(tab, "Parish")
+  add_grant(tab, Terms { ..county, start: date("2027-03-01") })
+  tab.click("Today")
+  expect tab.texts(css("h1")) == ["Every open grant is on pace."]
+}
+
+test "the headline speaks of every promise only while no grant is closed" {
+  (through, is_closed) = each(("2027-02-28", false), ("2027-03-01", true))
+  tab = open_parish("2027-03-01", names: homes(each(9, 10)))
+  send_report(tab, "Parish", through: through)
+  add_grant(tab, Terms { ..county, start: date("2027-03-01") })
+  tab.click("Today")
+  expect tab.texts(css("h1"))
+    == [if is_closed { "Every open grant is on pace." } else { "Every promise is on pace." }]
 }
