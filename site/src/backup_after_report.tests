@@ -5,7 +5,7 @@ import test_tabs { BrowserTab, css, open_tab, wait }
 import ./rules/fixtures { send_through }
 import ./rules/help { GrantId }
 import ./rules/saved { Saved }
-import ./testing/logs { open_parish, open_small, open_stored, small_book }
+import ./testing/logs { open_parish, open_small, open_stored, open_three, small_book }
 import ./testing/shown { counts_on_today, is_in_sight, saved_book }
 import ./testing/steps {
   choose_backup, choose_file, click_if_there, download_backup, log_help, send_report,
@@ -44,6 +44,17 @@ test "a sent report asks for a backup until one has it, though there was one ear
   expect not today_asks(tab) and not report_asks(tab)
   tab.reload()
   expect not today_asks(tab) and not report_asks(tab)
+}
+
+test "Backup says when the last one was, and warns while it lacks a report" {
+  warning = "You've sent a report that needs backing up."
+  tab = open_three()
+  send_report(tab, "Parish")
+  tab.click("Backup")
+  expect tab.has_text(css("main"), "You haven't made a backup yet.") and tab.is_visible(warning)
+  _ = download_backup(tab)
+  expect tab.has_text(css("main"), "Your last backup was on Mar 1, 2027.")
+  expect not tab.is_visible(warning)
 }
 
 test "restoring says when the backup was made, and warns until that's dismissed" {

@@ -2,9 +2,11 @@
 import test_tabs { BrowserTab, css, wait }
 import ./rules/fixtures { date }
 import ./rules/terms { Targets, Terms }
-import ./testing/logs { county, homes, open_parish }
-import ./testing/shown { parcels_in_report }
-import ./testing/steps { add_grant, lock_draft, open_draft, place, send_report }
+import ./testing/logs { county, homes, open_parish, open_three }
+import ./testing/shown { parcels_in_report, refused_rows }
+import ./testing/steps {
+  add_grant, choose_spreadsheet, end_grant_on, lock_draft, open_draft, place, send_report,
+}
 
 with test_tabs
 
@@ -89,9 +91,7 @@ test "a grant asks for no more once its final report is sent, until it's extende
   expect statuses(tab) == ["Met", "Missed by 1"]
   expect tab.texts(css(".advice")) == ["You've kept this promise.", "The grant has ended."]
 
-  tab.click("Edit Parish")
-  tab.type("Last day", "2027-03-31")
-  tab.click("Save grant")
+  end_grant_on(tab, "Parish", "2027-03-31")
   expect tab.texts(css(".grant h2 .badge")) == ["31 days left"]
   expect tab.texts(css(".count"))[1] == "9 of 10 8 due by now"
   expect statuses(tab) == ["Met", "On pace"]
@@ -117,4 +117,28 @@ test "an entry that a finishing grant needs says so, though the other grant is b
   add_grant(tab, county)
   expect county_verdict(tab, "Food parcel for Home 1, Feb 11, 2027")
     == ["County Could count here, but Parish is finishing and needs it"]
+}
+
+test "once the only grant is closed, Today has no promises, and no form or file can add to it" {
+  tab = open_three()
+  end_grant_on(tab, "Parish", "2027-02-15")
+  send_report(tab, "Parish")
+  expect tab.texts(css(".sheet h2")) == ["Final report to Parish"]
+  tab.click("Reports")
+  expect tab.texts(css(".trail li")) == ["Final report Jan 1, 2027 to Feb 15, 2027"]
+
+  tab.click("Today")
+  expect tab.texts(css("h1")) == ["There are no promises to keep."]
+  expect tab.texts(css(".board .empty")) == ["No grant is open. Add one to follow its pace."]
+  tab.type("Day", "2027-02-01")
+  tab.type("Household", "Ann")
+  expect tab.texts(css(".verdicts li")) == ["Parish Its final report has been sent"]
+
+  file = """
+    Day,Household,Help,Area,Reported to
+    2027-01-05,Ann,parcel,Quay,Parish
+    2027-02-01,Ann,parcel,Quay,Parish
+    """
+  choose_spreadsheet(tab, file)
+  expect refused_rows(tab) == ["Row 3: Parish is closed, and its reports don't have this."]
 }

@@ -1,6 +1,6 @@
 import test_tabs { css }
-import ../testing/logs { open_small }
-import ../testing/steps { log_help }
+import ../testing/logs { open_small, open_three }
+import ../testing/steps { log_help, open_draft }
 
 with test_tabs
 
@@ -22,6 +22,24 @@ test "likely duplicates are offered for merging, into the older nickname" {
   tab.click("Merge Blue door and Blue dor")
   tab.click("Merge them")
   expect tab.is_visible("Merged Blue dor into Blue door.") and tab.count(css(".duplicates")) == 0
+}
+
+test "Today and a draft both point out a likely duplicate, until the two are told apart" {
+  warning = "Some households may be duplicates. Check them first."
+  tab = open_three()
+  log_help(tab, "Mrs Ann", area: "Quay", day: "2027-02-01")
+  expect tab.is_visible("1 possible duplicate")
+  open_draft(tab, "Parish")
+  expect tab.texts(css(".sheet tbody tr"))[0] == "Households 3 3"
+  expect tab.texts(css(".report .alert")) == [warning]
+
+  tab.click("Check them first.")
+  tab.click("Ann and Mrs Ann are different")
+  tab.click("Today")
+  expect not tab.is_visible("1 possible duplicate")
+  open_draft(tab, "Parish")
+  expect tab.texts(css(".sheet tbody tr"))[0] == "Households 3 3"
+  expect tab.texts(css(".report .alert")).is_empty()
 }
 
 test "two households that were told apart aren't suggested again" {

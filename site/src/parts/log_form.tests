@@ -1,7 +1,7 @@
 import test_tabs { css, role }
-import ../testing/logs { open_small }
+import ../testing/logs { open_small, open_three }
 import ../testing/shown { problems }
-import ../testing/steps { log_help }
+import ../testing/steps { end_grant_on, log_help }
 
 with test_tabs
 
@@ -21,6 +21,21 @@ test "the form says where an entry will count and why, and then it does" {
   expect tab.value("Household") == "" and tab.value("Area") == "" and tab.is_focused("Household")
   tab.click("Grants")
   expect tab.texts(css(".count"))[2..] == ["2 of 2 1 due by now", "4 of 10 5 due by now"]
+}
+
+test "the form says when a day is before a grant's first or after its last" {
+  tab = open_three()
+  end_grant_on(tab, "Parish", "2027-02-15")
+  tab.click("Today")
+  tab.type("Household", "Ann")
+  for (day, verdict) in [
+    ("2026-12-31", "Starts on Jan 1, 2027"),
+    ("2027-02-16", "Ended on Feb 15, 2027"),
+    ("2027-02-15", "Counts here, for a household already counted"),
+  ] {
+    tab.type("Day", day)
+    expect tab.texts(css(".verdicts li")) == ["Parish {verdict}"]
+  }
 }
 
 test "a known household brings its area, and isn't counted twice" {

@@ -4,10 +4,10 @@ import ../rules/book { Book }
 import ../rules/fixtures { date, give, give_under, send_through }
 import ../rules/terms { Targets, Terms }
 import ../testing/logs { county_for, open_three, open_with }
-import ../testing/shown { counts_on_today, problems, saved_book }
+import ../testing/shown { counts_on_today, entry_count, problems, refused_rows, saved_book }
 import ../testing/steps {
   add_grant, choose_backup, choose_file, choose_spreadsheet, download_backup, download_rows,
-  log_help, merge, rename, send_report, separate,
+  end_grant_on, log_help, merge, rename, send_report, separate,
 }
 
 with test_tabs
@@ -40,10 +40,6 @@ fn two_grants() -> Book {
 
 fn shown(tab: BrowserTab) -> List<Text> { tab.texts(css(".summary > :not(ul), .summary li")) }
 
-fn refused_rows(tab: BrowserTab) -> List<Text> { tab.texts(css(".problems li")) }
-
-fn entry_count(tab: BrowserTab) -> Int? { saved_book(tab)?.entries.size }
-
 test "the welcome screen leads to a template, which has the right heading and nothing to bring in" {
   tab = open_tab("/")
   tab.click("bring in a spreadsheet of past help")
@@ -61,6 +57,12 @@ test "a file that lacks a column is refused, and takes the last one's place" {
   choose_file(tab, "other.csv", "Day,Help\n2027-01-20,parcel")
   expect problems(tab)[0].contains("Its first row has no column for Household or Area.")
   expect not tab.is_visible(yes)
+}
+
+test "a file that names a column twice is refused" {
+  tab = open_three()
+  choose_spreadsheet(tab, "Day,Household,Help,Area,day")
+  expect problems(tab) == ["This file can't be brought in. Its first row names Day twice."]
 }
 
 test "slashes are asked about, other columns aren't kept, and Undo leaves nothing" {
@@ -274,6 +276,31 @@ test "each row with a problem is listed with its reason" {
   ]
 
   expect not tab.is_visible(yes) and entry_count(tab) == 0
+}
+
+test "a row is refused for a grant's dates or kinds, an extra cell or an open quotation mark" {
+  tab = open_three()
+  end_grant_on(tab, "Parish", "2027-02-15")
+  tab.click("Edit Parish")
+  tab.click("Visits")
+  tab.click("Save grant")
+  rows = """
+    2026-12-31,Ann,parcel,Quay,Parish
+    2027-02-16,Ann,parcel,Quay,Parish
+    2027-01-20,Ann,visit,Quay,Parish
+    2027-01-21,Ann,parcel,Quay,,extra
+    2027-01-22,"Ann,parcel,Quay,
+    """
+  choose_spreadsheet(tab, heading + rows)
+  expect refused_rows(tab) == [
+    "Row 2: Parish doesn't cover days before Jan 1, 2027.",
+    "Row 3: Parish doesn't cover days after Feb 15, 2027.",
+    "Row 4: Parish doesn't pay for that kind of help.",
+    "Row 5: It has more cells than the heading.",
+    "Row 6: A quotation mark or a line break is out of place, so nothing from here on can be read.",
+  ]
+
+  expect not tab.is_visible(yes) and entry_count(tab) == 3
 }
 
 test "the next report corrects the households that the funder was really told of" {

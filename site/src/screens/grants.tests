@@ -2,7 +2,7 @@ import test_tabs { BrowserTab, css, open_tab }
 import ../rules/fixtures { give_under, send_through }
 import ../testing/logs { open_small, open_with, small_book }
 import ../testing/shown { problems, saved_book }
-import ../testing/steps { enter_areas }
+import ../testing/steps { end_grant_on, enter_areas }
 
 with test_tabs
 
@@ -104,9 +104,7 @@ test "a promise can be met, missed or nearly out of time" {
   tab.type("Households promised", "2")
   tab.click("Save grant")
   expect tab.texts(css(".advice"))[..2] == ["You've kept this promise.", "5 more in 3 days."]
-  tab.click("Edit Harbor Trust")
-  tab.type("Last day", "2027-02-28")
-  tab.click("Save grant")
+  end_grant_on(tab, "Harbor Trust", "2027-02-28")
   expect tab.texts(css(".promise .badge"))[..2] == ["Met", "Missed by 5"]
   expect tab.is_visible("Ended Feb 28, 2027")
 }
@@ -128,9 +126,7 @@ fn end_harbor_trust_on(day: Str) -> BrowserTab {
   _ = send_through(edit book, harbor, "2027-01-31")
   give_under(edit book, harbor, "2027-01-30", "Green gate")
   tab = open_with(book, "/grants")
-  tab.click("Edit Harbor Trust")
-  tab.type("Last day", day)
-  tab.click("Save grant")
+  end_grant_on(tab, "Harbor Trust", day)
   tab
 }
 

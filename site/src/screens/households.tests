@@ -1,5 +1,5 @@
 import test_tabs { BrowserTab, css, open_tab }
-import ../testing/logs { open_small, open_with, small_book }
+import ../testing/logs { open_small, open_three, open_with, small_book }
 import ../testing/shown { counts_on_today, problems, saved_book }
 import ../testing/steps { begin_merge, log_help, merge, rename, separate }
 
@@ -35,7 +35,16 @@ test "a merge shows its effect first, counts the household once, and can be take
   expect listed(tab) == three_households
 }
 
-test "an old nickname still finds its household after a merge" {
+test "a merge that changes no total says so, and the household takes its latest entry's area" {
+  tab = open_three()
+  begin_merge(tab, "Ann", "Bo (Mill)")
+  expect tab.texts(css(".effects")) == ["No grant's totals would change."]
+  tab.click("Merge them")
+  expect listed(tab)[0] == "Ann also Bo Mill Jan 6, 2027 0 2 Parish new"
+  expect counts_on_today(tab) == ["2 of 10"]
+}
+
+test "a merged nickname still finds its household" {
   tab = open_small("/households")
   merge(tab, "Blue door", "Mrs B (Quay)")
   log_help(tab, "Mrs B")

@@ -1,8 +1,8 @@
 import test_tabs { css, open_tab }
 import ../rules/fixtures { date, send_through }
 import ../rules/terms { Terms }
-import ../testing/logs { open_small, open_with, small_book }
-import ../testing/steps { lock_draft }
+import ../testing/logs { open_small, open_three, open_with, small_book }
+import ../testing/steps { lock_draft, merge, send_report, separate }
 
 with test_tabs
 
@@ -22,6 +22,19 @@ test "a report is due once its period is over, until it's sent" {
   ]
   tab.click("Today")
   expect tab.texts(css(".reminders li")) == ["Time for a backup"]
+}
+
+test "a merge after a report is pointed out, until the two are separated" {
+  tab = open_three()
+  send_report(tab, "Parish")
+  merge(tab, "Ann", "Cy (Quay)")
+  tab.click("Reports")
+  expect tab.texts(css(".funder .alert")) == [
+    "What you've reported now comes to 1 household (you said 2) and 1 new household (you said 2). The next report will say so.",
+  ]
+  separate(tab, "Ann", "Cy")
+  tab.click("Reports")
+  expect tab.texts(css(".funder .alert")).is_empty()
 }
 
 test "a merge after the final report is pointed out, since no report can correct it" {

@@ -9,6 +9,8 @@ pub fn saved_book(tab: BrowserTab) -> Book? {
   json.try_decode<Saved>(try tab.stored(:unsent, "help-log"))?.book
 }
 
+pub fn entry_count(tab: BrowserTab) -> Int? { saved_book(tab)?.entries.size }
+
 pub fn problems(tab: BrowserTab) -> List<Text> { tab.texts(css(".problem")) }
 
 // The sentence on Backup that counts grants, entries and sent reports.
@@ -30,3 +32,6 @@ pub fn counts_on_today(tab: BrowserTab) -> List<Text> {
 pub fn parcels_in_report(tab: BrowserTab) -> List<Text> {
   tab.texts(css(".sheet tr", showing: "Food parcels"))
 }
+
+// The rows that keep the chosen spreadsheet out, each with its reason.
+pub fn refused_rows(tab: BrowserTab) -> List<Text> { tab.texts(css(".problems li")) }

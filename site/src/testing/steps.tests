@@ -75,6 +75,13 @@ pub fn add_grant(tab: BrowserTab, terms: Terms) {
   tab.click("Save grant")
 }
 
+pub fn end_grant_on(tab: BrowserTab, name: Str, last_day: Str) {
+  tab.click("Grants")
+  tab.click("Edit {name}")
+  tab.type("Last day", last_day)
+  tab.click("Save grant")
+}
+
 // A grant's form has to be open.
 pub fn enter_areas(tab: BrowserTab, areas: [Text]) {
   for area in areas {
