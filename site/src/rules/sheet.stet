@@ -15,7 +15,14 @@ pub table Column | label: Str      | is_required: Bool {
   state          | "State"         | false
 }
 
-pub const template = "Day,Household,Help,Area,Note,Reported to\r\n"
+const template_columns: List<Column> = [:day, :household, :help, :area, :note, :reported_to]
+
+pub const template = "{template_columns.map(it => Text(it.label)).join(",")}\r\n"
+
+// In the Log's download, a reported entry's State is this and then its report's number.
+pub const in_report = "In report"
+
+const in_report_prefix = "{name_key(in_report)} "
 
 // Why none of a file's rows can be read.
 pub type BadHeading = missing(List<Column>) | repeated(Column)
@@ -168,7 +175,7 @@ pub fn Sheet.read_row(self, row: Cells, order: DayOrder?) -> Row {
 fn Sheet.reported_to(self, row: Cells) -> Name? {
   named = Name.of(tidy(@cell(row, :reported_to)))
   state = name_key(@cell(row, :state))
-  if state.strip_prefix("in report ")?.bytes.parse_digits(10) is none { return named }
+  if state.strip_prefix(in_report_prefix)?.bytes.parse_digits(10) is none { return named }
   grant = named else return @required(row, :counts_toward)
   counted = @cell(row, :counts_toward)
   if is_filled(counted) and name_key(counted) != name_key(grant) { fail BadRow.two_grants }

@@ -1,7 +1,7 @@
 import random
 import test_tabs { css, open_tab, wait }
 import ../parts/file_summary { Preview }
-import ../rules/book { go_back }
+import ../rules/book { Book, go_back }
 import ../rules/fixtures { date, give }
 import ../rules/help { NicknameId }
 import ../rules/intake { Reading }
