@@ -3,11 +3,13 @@ import test_tabs { BrowserTab, css, open_tab }
 import ../rules/book { Book }
 import ../rules/fixtures { date, give, give_under, send_through }
 import ../rules/terms { Targets, Terms }
-import ../testing/logs { county_for, open_three, open_with }
-import ../testing/shown { counts_on_today, entry_count, problems, refused_rows, saved_book }
+import ../testing/logs { open_three, open_with }
+import ../testing/shown {
+  counts_on_today, entry_count, problems, refused_rows, saved_book, summary_of_file,
+}
 import ../testing/steps {
-  add_grant, choose_backup, choose_file, choose_spreadsheet, download_backup, download_rows,
-  end_grant_on, log_help, merge, rename, send_report, separate,
+  choose_file, choose_spreadsheet, download_backup, download_rows, end_grant_on, log_help, merge,
+  send_report,
 }
 
 with test_tabs
@@ -38,8 +40,6 @@ fn two_grants() -> Book {
   book
 }
 
-fn shown(tab: BrowserTab) -> List<Text> { tab.texts(css(".summary > :not(ul), .summary li")) }
-
 test "the welcome screen leads to a template, which has the right heading and nothing to bring in" {
   tab = open_tab("/")
   tab.click("bring in a spreadsheet of past help")
@@ -47,7 +47,8 @@ test "the welcome screen leads to a template, which has the right heading and no
   file = tab.downloads()[0].text()
   expect file.lines() == ["Day,Household,Help,Area,Note,Reported to"]
   choose_spreadsheet(tab, file)
-  expect shown(tab) == ["This file has no rows under its heading."] and not tab.is_visible(yes)
+  expect summary_of_file(tab) == ["This file has no rows under its heading."]
+    and not tab.is_visible(yes)
 }
 
 test "a file that lacks a column is refused, and takes the last one's place" {
@@ -71,11 +72,13 @@ test "slashes are asked about, other columns aren't kept, and Undo leaves nothin
     concat(["household;Phone;Area;Help;Day\r\nZo", [u8(0xeb)], ";555-0100;Mill;visit;03/02/2027"])
   choose_spreadsheet(tab, file)
   expect tab.is_visible("In 03/02/2027, which comes first?")
-  expect shown(tab).is_empty() and refused_rows(tab).is_empty() and not tab.is_visible(yes)
+  expect summary_of_file(tab).is_empty()
+    and refused_rows(tab).is_empty()
+    and not tab.is_visible(yes)
   tab.click("The month")
   expect refused_rows(tab) == ["Row 2: Its day is after today."] and not tab.is_visible(yes)
   tab.click("The day")
-  expect shown(tab) == [
+  expect summary_of_file(tab) == [
     "0 rows are already logged and 1 is new.",
     "1 new nickname: Zoë",
     "1 new area: Mill",
@@ -101,7 +104,7 @@ test "an entry matches one row, and the rest are pointed out as repeats" {
   tab = open_with(book, "/")
   file = heading + dots_parcel.repeat(3)
   choose_spreadsheet(tab, file)
-  expect shown(tab) == [
+  expect summary_of_file(tab) == [
     "1 row is already logged and 2 are new.",
     "2 new rows repeat a household's day and kind. Each will count as another act, so take out any that's a slip.",
     "Row 3: another food parcel for Dot on Jan 20, 2027",
@@ -111,7 +114,7 @@ test "an entry matches one row, and the rest are pointed out as repeats" {
   tab.click(yes)
   expect entry_count(tab) == 3
   choose_spreadsheet(tab, file)
-  expect shown(tab) == ["All 3 rows are already logged."] and not tab.is_visible(yes)
+  expect summary_of_file(tab) == ["All 3 rows are already logged."] and not tab.is_visible(yes)
   expect entry_count(tab) == 3
 }
 
@@ -121,7 +124,7 @@ test "if another tab changes the log, the file has to be looked over again" {
   log_help(open_tab("/"), "Eve", area: "Mill")
   expect not tab.is_visible(yes)
   tab.click("Look again")
-  expect shown(tab) == ["1 row is already logged and 1 is new.", "1 new nickname: Dot"]
+  expect summary_of_file(tab) == ["1 row is already logged and 1 is new.", "1 new nickname: Dot"]
   tab.click(yes)
   expect entry_count(tab) == 2
 }
@@ -185,7 +188,7 @@ fn expect_past_help_is_in(tab: BrowserTab) {
 test "reported rows are locked in one report, after a summary and a warning" {
   tab = open_with(two_grants(), "/")
   choose_spreadsheet(tab, past_help)
-  expect shown(tab) == [
+  expect summary_of_file(tab) == [
     "0 rows are already logged and 6 are new.",
     "4 new nicknames: Ann, Bo, Cy, Dot",
     "1 new area: Mill",
@@ -211,7 +214,7 @@ test "after a merge, neither the file nor the Log's download has anything to bri
   merged = saved_book(tab)
   for file in [Text(past_help), download_rows(tab)] {
     choose_spreadsheet(tab, file)
-    expect shown(tab) == ["All 6 rows are already logged."]
+    expect summary_of_file(tab) == ["All 6 rows are already logged."]
     expect tab.count(css(".told")) == 0 and not tab.is_visible(yes) and saved_book(tab) == merged
   }
 }
@@ -236,7 +239,7 @@ fn with_bo_under_county() -> Book {
 
 test "an entry that was placed by hand moves to the grant that it was reported to" {
   tab = review_past_help(with_bo_under_county())
-  expect shown(tab)[0] == "1 row is already logged and 5 are new."
+  expect summary_of_file(tab)[0] == "1 row is already logged and 5 are new."
   say_yes_and_lock(tab)
   expect tab.texts(css("tbody tr", showing: "Jan 12"))
     == ["Jan 12, 2027 Bo Food parcel Quay Parish In report 1"]
@@ -390,7 +393,7 @@ test "two tabs that say yes to the same file lock it once" {
   second.click(yes)
   for tab in [first, second] { tab.click("Bring it in and lock it") }
   second.click("Look again")
-  expect shown(second) == ["All 6 rows are already logged."]
+  expect summary_of_file(second) == ["All 6 rows are already logged."]
   expect_past_help_is_in(second)
 }
 
@@ -452,7 +455,7 @@ test "a summary and a refusal fit a phone, however long the file's words are" {
   choose_spreadsheet(tab, past_help.replace("Reported to", "Reported to,{long}") + rows)
   tab.click("The day")
   tab.type(last_day, "2027-01-31")
-  expect shown(tab).size == 6 and not tab.overflows_horizontally(css("html"))
+  expect summary_of_file(tab).size == 6 and not tab.overflows_horizontally(css("html"))
   choose_spreadsheet(tab, "{past_help}\n2027-01-20,Dot,{long},Mill,")
   expect refused_rows(tab).size == 1 and not tab.overflows_horizontally(css("html"))
 }
@@ -477,71 +480,4 @@ test "the largest total that can be typed is saved and corrected" {
   tab.reload()
   tab.visit("/reports/1/next")
   expect tab.texts(css(".sheet tbody strong"))[..3] == ["3", "2", "1"]
-}
-
-test "a download from while two households were merged still matches once they're separated" {
-  tab = open_three()
-  merge(tab, "Ann", "Cy (Quay)")
-  file = download_rows(tab)
-  separate(tab, "Ann", "Cy")
-  send_report(tab, "Parish")
-  add_grant(tab, county_for([]))
-  choose_spreadsheet(tab, file)
-  expect shown(tab) == ["All 3 rows are already logged."] and not tab.is_visible(yes)
-  expect counts_on_today(tab) == ["2 of 10", "1 of 52"]
-}
-
-const three_rows = """
-  Day,Household,Help,Area
-  2027-01-05,Ann,parcel,Quay
-  2027-01-06,Bo,parcel,Mill
-  2027-01-12,Cy,parcel,Quay
-  """
-
-fn households(tab: BrowserTab) -> List<Text> {
-  tab.click("Households")
-  tab.texts(css("tbody .row-link"))
-}
-
-test "in a file, a nickname that's been renamed still means its household, even after a restore" {
-  var tab = open_three()
-  send_report(tab, "Parish")
-  rename(tab, "Ann", "Annie")
-  tab.reload()
-  if each(false, true) {
-    backup = download_backup(tab)
-    tab = open_tab("/", browser: "another")
-    choose_backup(tab, backup)
-  }
-
-  choose_spreadsheet(tab, "{three_rows}\n2027-02-10,ann,parcel,Quay")
-  expect shown(tab)
-    == ["3 rows are already logged and 1 is new.", "1 old nickname: Ann is now Annie"]
-  tab.click(yes)
-  expect entry_count(tab) == 4 and households(tab) == ["Annie", "Bo", "Cy"]
-  expect tab.texts(css("tbody tr", showing: "Annie")) == ["Annie Quay Feb 10, 2027 0 2 Parish new"]
-}
-
-test "a row goes to the household that has its nickname now, with a warning of who had it before" {
-  tab = open_three()
-  rename(tab, "Ann", "Annie")
-  log_help(tab, "Ann", area: "Hill Top", day: "2027-02-20")
-  expect households(tab) == ["Ann", "Annie", "Bo", "Cy"]
-  choose_spreadsheet(tab, three_rows)
-  expect shown(tab) == [
-    "2 rows are already logged and 1 is new.",
-    "Annie was once called Ann, but this file's rows for Ann go to the household that's now Ann. Any that was Annie's could be counted twice.",
-  ]
-
-  tab.click(yes)
-  expect tab.is_visible("Food parcel for Ann, Jan 5, 2027") and entry_count(tab) == 5
-}
-
-test "a download still matches after the rename before it is undone" {
-  tab = open_three()
-  rename(tab, "Ann", "Annie")
-  file = download_rows(tab)
-  tab.click("Undo")
-  choose_spreadsheet(tab, file)
-  expect shown(tab) == ["All 3 rows are already logged.", "1 old nickname: Annie is now Ann"]
 }

@@ -33,5 +33,10 @@ pub fn parcels_in_report(tab: BrowserTab) -> List<Text> {
   tab.texts(css(".sheet tr", showing: "Food parcels"))
 }
 
+// What the chosen spreadsheet would bring in.
+pub fn summary_of_file(tab: BrowserTab) -> List<Text> {
+  tab.texts(css(".summary > :not(ul), .summary li"))
+}
+
 // The rows that keep the chosen spreadsheet out, each with its reason.
 pub fn refused_rows(tab: BrowserTab) -> List<Text> { tab.texts(css(".problems li")) }
