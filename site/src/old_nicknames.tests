@@ -1,12 +1,12 @@
 // A file that names a household as it was called before a rename, a merge or a separation.
 import random
 import test_tabs { BrowserTab, css, open_tab }
-import ./parts/file_summary { Preview }
 import ./rules/book { Book, go_back }
 import ./rules/fixtures { date, give }
 import ./rules/help { NicknameId }
 import ./rules/intake { Reading }
 import ./rules/log_rows { rows, spreadsheet }
+import ./rules/preview { Preview }
 import ./rules/sheet { Sheet }
 import ./testing/logs { county_for, open_three }
 import ./testing/shown { counts_on_today, entry_count, summary_of_file }
@@ -122,8 +122,10 @@ fn History.expect_no_act_twice(self, book: Book, download: Reading) {
     // A row comes in again only if its name has since gone to another household, and then it warns.
     act = book.entries.values().first_where(it => it.help.day == row.day) else panic("it's lost")
     expect taken.is_new == (book.household_of(act.help.nickname) != meant)
-    warning = "{book.nicknames[act.help.nickname].name} was once called {row.nickname},"
-    expect not taken.is_new or preview.name_warnings.any(it => it.starts_with(warning))
+    expect not taken.is_new
+      or preview.old_names.warnings.any(
+        it => it.had_it == act.help.nickname and it.name == row.nickname
+      )
   }
 }
 

@@ -1,50 +1,13 @@
 // What a spreadsheet would bring in, or why it can't be brought in.
 import locale
-import time { Date }
-import ../rules/book { Book }
+import ../rules/book { Book, OldNameUse }
 import ../rules/help { GrantId }
-import ../rules/intake { Fault, Intake, Problem, Reading, old_names_in, take_in }
+import ../rules/intake { Fault, Intake, Problem }
 import ../rules/matching { Clash }
+import ../rules/preview { Preview }
 import ../rules/sheet { BadRow }
 
 const max_rows_shown_whole = 10
-
-// `book` is a copy with the new rows logged, so the preview can't disagree with what then happens.
-pub data Preview {
-  book: Book,
-  intake: Intake,
-  new_nicknames: List<Text>,
-  new_areas: List<Text>,
-  renames: List<Text>,
-  name_warnings: List<Text>,
-}
-
-pub fn Preview.of(was: Book, reading: Reading, today: Date) -> Preview {
-  var book = copy was
-  intake = take_in(edit book, reading, today)
-  new_nicknames = book.nicknames.filter((id, _) => not was.nicknames.has(id)).values()
-  new_areas = Set.of(book.areas()).difference(Set.of(was.areas())).into_list()
-  var renames = List<Text>(), name_warnings = List<Text>()
-  for it in old_names_in(was, reading.rows) {
-    (had_it, means) = (was.nicknames[it.had_it], was.nicknames[it.means])
-    if it.had_it == it.means {
-      renames.push("{it.name} is now {means.name}")
-    } else if had_it.household != means.household {
-      name_warnings.push(
-        "{had_it.name} was once called {it.name}, but this file's rows for {it.name} go to the household that's now {means.name}. Any that was {had_it.name}'s could be counted twice."
-      )
-    }
-  }
-
-  Preview {
-    book,
-    intake,
-    new_nicknames: new_nicknames.map(it => Text(it.name)).sorted(),
-    new_areas,
-    renames,
-    name_warnings,
-  }
-}
 
 fn row_counts(intake: Intake) -> Text {
   added = intake.taken.count(it => it.is_new)
@@ -54,16 +17,27 @@ fn row_counts(intake: Intake) -> Text {
   "{logged.with_noun("row is", "rows are")} already logged and {added.with_noun("is", "are")} new."
 }
 
+fn rename_note(book: Book, old_name: OldNameUse) -> Text {
+  "{old_name.name} is now {book.nicknames[old_name.means].name}"
+}
+
+fn name_warning(book: Book, old_name: OldNameUse) -> Text {
+  (had_it, means) = (book.nicknames[old_name.had_it].name, book.nicknames[old_name.means].name)
+  "{had_it} was once called {old_name.name}, but this file's rows for {old_name.name} go to the household that's now {means}. Any that was {had_it}'s could be counted twice."
+}
+
 pub view FileSummary(preview: Preview, ignored: List<Text>) {
   live repeats = preview.intake.taken.filter(it => it.is_repeat).map(it => it.item)
+  live renames = preview.old_names.renames.map(it => rename_note(preview.book, it))
+  live warnings = preview.old_names.warnings.map(it => name_warning(preview.book, it))
 
   <div class="card stack summary">
     <h2>{row_counts(preview.intake)}</h2>
     <Names one="new nickname" many="new nicknames" names={preview.new_nicknames}/>
-    <Names one="old nickname" many="old nicknames" names={preview.renames}/>
+    <Names one="old nickname" many="old nicknames" names={@renames}/>
     <Names one="new area" many="new areas" names={preview.new_areas}/>
     <Names one="column is ignored" many="columns are ignored" names={ignored}/>
-    for warning in preview.name_warnings { <p class="alert warning">{warning}</p> }
+    for warning in @warnings { <p class="alert warning">{warning}</p> }
     if not @repeats.is_empty() {
       <p class="alert warning">
         "{@repeats.size.with_noun("new row repeats", "new rows repeat")} a household's day and kind. Each will count as another act, so take out any that's a slip."

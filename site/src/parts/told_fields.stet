@@ -3,10 +3,10 @@ import locale
 import time { Date }
 import ../rules/figures { Figures }
 import ../rules/help { GrantId }
+import ../rules/preview { Preview }
 import ../rules/report { Report, Told }
 import ../store
 import ../words { Mistake }
-import ./file_summary { Preview }
 import ./grant_name { GrantName }
 
 // Until a total is typed, the one that was counted stands in.

@@ -108,7 +108,7 @@ fn look_up(edit book: Book, rows: [Row]) -> List<Item> {
   items
 }
 
-// A name means whoever has it now, or else whoever had it last. Any other starts a household.
+// A name that means nobody starts a household.
 fn nickname_in_file(edit book: Book, name: Name) -> NicknameId {
   claim is_nickname(book, result, name)
   claim if is_unused(old book.nicknames, name) and old book.last_called(name) is some(last) {
@@ -128,8 +128,8 @@ fn nickname_in_file(edit book: Book, name: Name) -> NicknameId {
     }
   }
 
-  if book.last_called(name) is some(last) { return book.find_nickname(name) else last }
-  found = book.nickname_for(name)
+  if book.meant_by(name) is some(known) { return known }
+  found = book.add_nickname(name)
 
   // Nobody has had this name, so adding it takes no old name from anyone.
   prove every _, it in old book.nicknames {
@@ -140,24 +140,6 @@ fn nickname_in_file(edit book: Book, name: Name) -> NicknameId {
 
   prove every id, it in old book.nicknames { book.nicknames.get(id) == it }
   found
-}
-
-// A name in a file that `had_it` has given up. Its rows go to `means`, which may be the same one.
-pub data OldNameUse { name: Text, had_it: NicknameId, means: NicknameId }
-
-pub fn old_names_in(book: Book, rows: [Row]) -> List<OldNameUse> {
-  in_file = Set.of(rows.map(row => name_key(row.nickname)))
-  var uses = Map<(Text, NicknameId), OldNameUse>()
-  for id, nickname in book.nicknames {
-    for it in nickname.old_names {
-      key = name_key(it.name)
-      if not in_file.has(key) or key == name_key(nickname.name) { continue }
-      means = book.find_nickname(it.name) else book.last_called(it.name) else panic("it had one")
-      uses[(key, id)] = OldNameUse { name: it.name, had_it: id, means }
-    }
-  }
-
-  uses.values()
 }
 
 fn grant_named(book: Book, name: Str) -> GrantId? {

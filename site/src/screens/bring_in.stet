@@ -8,10 +8,11 @@ import uploads { FileButton }
 import widgets/dialog
 import widgets/toasts
 import ../layout { Layout }
-import ../parts/file_summary { FileSummary, Preview, Problems }
+import ../parts/file_summary { FileSummary, Problems }
 import ../parts/told_fields { ToldFields, ToldForm }
 import ../rules/help { GrantId }
 import ../rules/intake { Problem, Reading }
+import ../rules/preview { Preview }
 import ../rules/report { Told }
 import ../rules/sheet { BadHeading, DayOrder, Sheet, template }
 import ../store

@@ -32,7 +32,16 @@ pub fn Book.nickname_for(edit self, name: Name) -> NicknameId {
 
   claim keeps_other_nicknames(old self, self, result)
 
-  if @find_nickname(name) is some(known) { return known }
+  @find_nickname(name) else @add_nickname(name)
+}
+
+// This is for a caller that has just looked the name up, which is slow in a large book.
+pub fn Book.add_nickname(edit self, name: Name) -> NicknameId {
+  proved require every _, it in @nicknames { name_key(it.name) != name_key(name) }
+  claim not (old @nicknames).has(result)
+    and @nicknames.get(result) == Nickname { name, household: result }
+  claim keeps_other_nicknames(old self, self, result)
+
   id = NicknameId(@next_id)
   @next_id += 1
   @nicknames[id] = Nickname { name, household: id }

@@ -8,6 +8,41 @@ pub spec fn Nickname.was_called(self, name: Str) -> Bool {
   any it in @old_names { name_key(it.name) == name_key(name) }
 }
 
+// In a file, a name means whoever has it now, or else whoever had it last.
+pub fn Book.meant_by(self, name: Str) -> NicknameId? {
+  if @find_nickname(name) is some(now) { now } else { @last_called(name) }
+}
+
+// A name in a file that `had_it` has given up. Its rows go to `means`, which may be the same one.
+pub data OldNameUse { name: Text, had_it: NicknameId, means: NicknameId }
+
+// What someone should know of the old names in a file, before it's brought in.
+pub data OldNameUses {
+  // Each still means the nickname that gave it up.
+  renames: List<OldNameUse>,
+  // Each has gone to another household, so the first one's help could come in again.
+  warnings: List<OldNameUse>,
+}
+
+pub fn Book.old_names_among(self, names: [Name]) -> OldNameUses {
+  in_file = Set.of(names.map(name => name_key(name)))
+  var found = Map<(Text, NicknameId), OldNameUse>()
+  for id, nickname in @nicknames {
+    for it in nickname.old_names {
+      key = name_key(it.name)
+      if not in_file.has(key) or key == name_key(nickname.name) { continue }
+      means = @meant_by(it.name) else panic("this nickname had it")
+      found[(key, id)] = OldNameUse { name: it.name, had_it: id, means }
+    }
+  }
+
+  uses = found.values()
+  OldNameUses {
+    renames: uses.filter(it => it.had_it == it.means),
+    warnings: uses.filter(it => @household_of(it.had_it) != @household_of(it.means)),
+  }
+}
+
 // Of the nicknames that have given a name up, the last to do so.
 pub fn Book.last_called(self, name: Str) -> NicknameId? {
   claim if result is some(id) {
