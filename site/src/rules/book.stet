@@ -16,6 +16,7 @@ part book/counting
 part book/reports
 part book/outside
 part book/areas
+part book/undo
 part book/unchanged
 part book/lemmas
 

@@ -98,15 +98,3 @@ fn Book.next_order(self) -> Int {
   (@nicknames.values().flat_map(nickname => nickname.old_names).map(it => it.order).max() else 0)
     + 1
 }
-
-// Undo. Taking back a rename is a rename too, since a download may have been made in between.
-pub fn go_back(edit book: Book, earlier: Book) {
-  undone =
-    book.nicknames.filter((id, it) => (earlier.nicknames.get(id)?.name else it.name) != it.name)
-  book.replace_with(earlier)
-  for id, nickname in undone {
-    // There and back, so that the name that's taken away is kept as an old one.
-    book.rename(id, nickname.name)
-    book.rename(id, earlier.nicknames[id].name)
-  }
-}

@@ -229,19 +229,3 @@ pub fn keeps_what_was_sent(was: Book, now: Book) -> Bool {
         or now.grants.get(id) is some(kept) and kept.reports.starts_with(grant.reports)
     })
 }
-
-// Goes back to an earlier version of the book, for Undo. The ids that were given out since aren't
-// used again, because a screen or a pair that was told apart may still have one.
-pub fn Book.replace_with(edit self, other: Book) {
-  claim succeeds == keeps_what_was_sent(old self, other)
-  claim if fails {
-    identical(self, old self)
-  } else {
-    identical(@grants, other.grants)
-      and identical(@nicknames, other.nicknames)
-      and identical(@entries, other.entries)
-  }
-
-  if not keeps_what_was_sent(self, other) { fail Refusal.already_reported }
-  self = Book { ..other, next_id: max(@next_id, other.next_id) }
-}
