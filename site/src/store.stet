@@ -1,11 +1,9 @@
-// The page's state: the book as it's saved in this browser, and today's date. Every change goes
-// through `change`, which shares the entries out again afterward.
+// The book as it's saved in this browser, and each way of changing it.
 import browser
 import json
-import locale
 import storage
-import time { Date }
 import widgets/toasts
+import ./calendar
 import ./rules/book { Book, Refusal, go_back }
 import ./rules/example { example_book }
 import ./rules/help { GrantId, NicknameId }
@@ -38,8 +36,6 @@ live slot = storage.slot(
 
 live set_aside_slot = storage.slot(unread_key, Text(""), from_text: as_it_is, area: :unsent)
 
-pub var today = local_today()
-
 pub live book = @slot.value.book
 pub live households = all_households(@book)
 
@@ -58,32 +54,8 @@ pub live has_save_failed = @slot.has_failed
 
 fn as_it_is(text: Str) -> Text? { text }
 
-fn local_today() -> Date { locale.local_date(Clock.now()) else time.date(Clock.now()) }
-
-// Setting it even to the same day would have all that depends on it worked out again.
-fn read_the_date() {
-  day = local_today()
-  if day != @today { @today = day }
-}
-
-// The page may be left open overnight, and what each promise needs changes with the date.
-task follow_the_date {
-  loop {
-    read_the_date()
-    await sleep(1m)
-  }
-}
-
-// A timer doesn't run while a laptop sleeps, so the date is also read at any sign of life.
-task catch_up_with_the_date {
-  loop {
-    await Window.wait_for(["visibilitychange", "focus", "click", "keydown"])
-    read_the_date()
-  }
-}
-
 task share_out_each_day {
-  restart on @today
+  restart on calendar.today
 
   share_out_for_today()
 }
@@ -93,9 +65,9 @@ task share_out_each_day {
 action share_out_for_today() {
   restart if running
 
-  read_the_date()
+  calendar.read_the_date()
   var trial = copy @book
-  if share_out(edit trial, @today) > 0 {
+  if share_out(edit trial, calendar.today) > 0 {
     _ = await change(_ => {}) catch _ {}
   }
 }
@@ -120,7 +92,7 @@ fn save<R: Owned>(make_change: pure fn(edit Saved) -> R fails Refusal) -> R {
 }
 
 pub fn change(make_change: pure fn(edit Book) fails Refusal) -> Change {
-  day = @today
+  day = calendar.today
   await save(saved => {
     before = copy saved.book
     make_change(edit saved.book)
@@ -169,7 +141,7 @@ pub fn send_report(id: GrantId, draft: Report) {
 // `seen` is the book that the file was looked over with. A file that brings a report can't be
 // undone, and nor can any change from before it.
 pub fn bring_in(seen: Book, reading: Reading, told: Map<GrantId, Told>) -> Change {
-  day = @today
+  day = calendar.today
   made = await change(book => {
     if book != seen { fail Refusal.out_of_date }
     intake.bring_in(edit book, reading, told, day)
@@ -184,7 +156,7 @@ pub fn tell_apart(a: NicknameId, b: NicknameId) {
 }
 
 pub fn open_example() {
-  example = example_book(@today)
+  example = example_book(calendar.today)
   await save(saved => saved.open_example(example))
 }
 
@@ -196,7 +168,7 @@ pub fn close_example() {
 pub fn wants_backup_of(id: GrantId, number: Int) -> Bool { @slot.value.wants_backup_of(id, number) }
 
 pub fn download_backup() {
-  day = @today
+  day = calendar.today
   await save(saved => saved.note_backup(day))
   Files.download(File([json.encode(@slot.value)], "help-log-{day}.json"))
 
@@ -230,7 +202,7 @@ pub fn read_backup(text: Str) -> Saved? { json.try_decode<Saved>(text) }
 
 // It takes the place of the book that's showing, and not of one that another tab saves meanwhile.
 pub fn restore(backup: Saved) {
-  (day, seen) = (@today, @book)
+  (day, seen) = (calendar.today, @book)
   await save(saved => {
     if saved.book != seen { fail Refusal.out_of_date }
     saved.restore(backup, day)

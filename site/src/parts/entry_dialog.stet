@@ -2,6 +2,7 @@
 import locale
 import time { Date }
 import widgets/dialog
+import ../calendar
 import ../rules/book { Book, Entry, Refusal }
 import ../rules/help { EntryId, GrantId, Help }
 import ../rules/household { Household }
@@ -67,9 +68,9 @@ fn correct(edit book: Book, id: EntryId, filled: Filled, placing: Placing, today
 
 fn preview(id: EntryId, fields: HelpForm, placing: Placing) -> List<Verdict> {
   var trial = copy store.book
-  correct(edit trial, id, fields.filled(), placing, store.today) catch _ { return [] }
-  share_out(edit trial, store.today)
-  verdicts(trial, id, store.today)
+  correct(edit trial, id, fields.filled(), placing, calendar.today) catch _ { return [] }
+  share_out(edit trial, calendar.today)
+  verdicts(trial, id, calendar.today)
 }
 
 pub view EntryDialog(id: EntryId, on.close) {
@@ -94,7 +95,7 @@ view Locked(id: EntryId, entry: Entry, number: Int, on.close) {
     <p class="alert">
       "This is in report {number}, which has been sent, so it can't be changed or moved."
     </p>
-    <Verdicts verdicts={verdicts(store.book, id, store.today).filter(it => it.is_counted)}/>
+    <Verdicts verdicts={verdicts(store.book, id, calendar.today).filter(it => it.is_counted)}/>
     <footer><button>"Close"</button></footer>
   </form>
 }
@@ -126,7 +127,7 @@ view Correction(id: EntryId, entry: Entry, on.close) {
     @asking_about = household_elsewhere(answered, entry.help)
     if @asking_about is not none { return }
     if not filled.is_same_act(entry.help) and not await filled.confirm_if_repeated() { return }
-    (edited, seen, chosen, today) = (id, @opened, @placing, store.today)
+    (edited, seen, chosen, today) = (id, @opened, @placing, calendar.today)
     @problem = await store.attempt("Saved the entry.", book => {
       if book.entries.get(edited) is some(now) and form_of(book, now) != seen {
         fail Refusal.overtaken

@@ -1,6 +1,7 @@
 // The form for a grant's terms.
 import time { Date }
 import widgets/dialog
+import ../calendar
 import ../rules/book { Book, Refusal }
 import ../rules/help { GrantId, Kind, Name, name_key, tidy }
 import ../rules/terms { Measure, Schedule, Target, Targets, Terms, max_target }
@@ -106,7 +107,7 @@ fn confirm_if_closing(id: GrantId, take terms: Terms) -> Bool {
 // With no id, this adds a grant.
 pub view GrantDialog(id: GrantId?, on.close) {
   var opened = terms_of(store.book, id)
-  var fields = @opened.map(terms => Form.of(terms)) else Form.for_a_year(store.today)
+  var fields = @opened.map(terms => Form.of(terms)) else Form.for_a_year(calendar.today)
   var problem: Text? = none
   live title = if id is none { "Add a grant" } else { "Edit the grant" }
 

@@ -5,6 +5,7 @@ import text_search
 import time { Date }
 import widgets/combobox { Combobox }
 import widgets/dialog
+import ../calendar
 import ../rules/book { Book }
 import ../rules/help { Help, Kind, Name, tidy }
 import ../rules/household { Household }
@@ -48,7 +49,7 @@ pub fn HelpForm.filled(self) -> Filled {
   area = store.book.area_named(@typed_area else @usual_area())
     else fail Mistake { message: "Say which area they live in." }
   day = @day else fail Mistake { message: "Give the day of the help." }
-  if day > store.today { fail Mistake { message: words.refusal(:in_the_future) } }
+  if day > calendar.today { fail Mistake { message: words.refusal(:in_the_future) } }
   Filled {
     nickname,
     kind: @kind,
@@ -110,7 +111,7 @@ pub view HelpFields(id: HtmlName, edit fields: HelpForm) {
         <span>
           "{household.names().join(" / ")} "
           <small class="muted">
-            "{household.area}, {words.short_date(household.last_helped, store.today)}"
+            "{household.area}, {words.short_date(household.last_helped, calendar.today)}"
           </small>
         </span>
       }

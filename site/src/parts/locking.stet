@@ -1,6 +1,7 @@
 // Locking a report, and trying again if the browser can't save that.
 import router
 import widgets/toasts
+import ../calendar
 import ../rules/help { GrantId }
 import ../rules/report { Report }
 import ../store
@@ -17,7 +18,7 @@ pub action lock(id: GrantId, number: Int, draft: Report) {
 
   (@latest, @failures) = (draft, 0)
   loop {
-    await store.send_report(id, Report { ..draft, sent_on: store.today }) catch refusal {
+    await store.send_report(id, Report { ..draft, sent_on: calendar.today }) catch refusal {
       if refusal != :not_saved {
         toasts.show(words.refusal(refusal), kind: :error)
         return

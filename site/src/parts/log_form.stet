@@ -1,5 +1,6 @@
 // The form for logging help, which shows where an entry will count before it's saved.
 import locale
+import ../calendar
 import ../rules/book { Book }
 import ../rules/sharing { share_out }
 import ../store
@@ -10,9 +11,9 @@ import ./verdicts { Verdict, Verdicts, verdicts }
 // Logs the help in a copy of the book, so the preview can't disagree with what then happens.
 fn preview(fields: HelpForm) -> List<Verdict> {
   var trial = copy store.book
-  id = trial.log(fields.filled().help(edit trial), store.today) catch _ { return [] }
-  share_out(edit trial, store.today)
-  verdicts(trial, id, store.today)
+  id = trial.log(fields.filled().help(edit trial), calendar.today) catch _ { return [] }
+  share_out(edit trial, calendar.today)
+  verdicts(trial, id, calendar.today)
 }
 
 fn outcome(book: Book, filled: Filled) -> Text {
@@ -23,14 +24,14 @@ fn outcome(book: Book, filled: Filled) -> Text {
 }
 
 pub view LogForm() {
-  var fields = HelpForm { day: store.today }
+  var fields = HelpForm { day: calendar.today }
   var problem: Text? = none
 
   task move_to_the_new_day {
-    restart on store.today
+    restart on calendar.today
 
     // An entry that has been begun keeps its day, which the button then names.
-    if @fields.nickname.is_blank() { @fields.day = store.today }
+    if @fields.nickname.is_blank() { @fields.day = calendar.today }
   }
 
   fn submit() {
@@ -41,7 +42,7 @@ pub view LogForm() {
     }
 
     if not await filled.confirm_if_repeated() { return }
-    (submitted, today) = (@fields, store.today)
+    (submitted, today) = (@fields, calendar.today)
     made = await store.change(book => _ = book.log(filled.help(edit book), today)) catch refusal {
       @problem = words.refusal(refusal)
       return
@@ -71,8 +72,8 @@ pub view LogForm() {
     }
     if @problem is some(message) { <p class="problem" role="alert">{message}</p> }
     <button class="primary">
-      if @fields.day is some(day) and day != store.today {
-        "Log it for {words.short_date(day, store.today)}"
+      if @fields.day is some(day) and day != calendar.today {
+        "Log it for {words.short_date(day, calendar.today)}"
       } else {
         "Log it"
       }

@@ -2,6 +2,7 @@
 import locale
 import time { Date }
 import widgets/dialog
+import ../calendar
 import ../rules/book { Book }
 import ../rules/help { Kind, NicknameId }
 import ../rules/sharing { share_out }
@@ -42,7 +43,7 @@ pub view MergeDialog(merge: Merge, on.close) {
   var problem: Text? = none
   live duplicate = store.households.get(merge.duplicate)?.name else ""
   live kept = store.households.get(merge.kept)?.name else ""
-  live changes = effects(store.book, merge, store.today)
+  live changes = effects(store.book, merge, calendar.today)
   live doubled = doubles(store.book, merge)
 
   fn submit() {

@@ -2,6 +2,7 @@
 import locale
 import time { Date }
 import widgets/dialog
+import ../calendar
 import ../rules/book { Book, Move, Refusal }
 import ../rules/help { EntryId, Help, NicknameId }
 import ../rules/household { Household, all_households }
@@ -95,7 +96,7 @@ pub view MoveDialog(id: NicknameId, on.close) {
 
   fn submit() {
     @problem = none
-    (filled, today) = (@fields, store.today)
+    (filled, today) = (@fields, calendar.today)
     asked = filled.question(store.book, today) catch mistake {
       @problem = mistake.message
       return

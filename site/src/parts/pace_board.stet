@@ -1,4 +1,5 @@
 // Every open grant's promises at a glance, as bars with a mark at what's due.
+import ../calendar
 import ../rules/help { GrantId }
 import ../rules/pace { Pace, promises }
 import ../rules/shifts { recent_shifts }
@@ -12,7 +13,7 @@ fn open_grants() -> List<GrantId> {
 }
 
 pub fn headline() -> Text {
-  paces = open_grants().flat_map(id => promises(store.book, id, store.today))
+  paces = open_grants().flat_map(id => promises(store.book, id, calendar.today))
   behind = paces.count(pace => pace.status().needs_attention)
   if paces.is_empty() { return "There are no promises to keep." }
   if behind == 0 {
@@ -31,10 +32,10 @@ pub view PaceBoard() {
       <div class="grant-pace grant-{color_of(id)}">
         <header>
           <h2><GrantName id={id}/></h2>
-          <small class="muted">{time_left(grant, store.today)}</small>
+          <small class="muted">{time_left(grant, calendar.today)}</small>
         </header>
         <p class="coverage muted">{words.coverage(grant.terms)}</p>
-        for pace in promises(store.book, id, store.today) { <PaceBar pace={pace}/> }
+        for pace in promises(store.book, id, calendar.today) { <PaceBar pace={pace}/> }
       </div>
     }
     if open_grants().is_empty() {
@@ -67,7 +68,7 @@ fn percent(count: Int, pace: Pace) -> F64 {
 }
 
 view Shifts() {
-  live flows = recent_shifts(store.book, store.today)
+  live flows = recent_shifts(store.book, calendar.today)
 
   if @flows.is_empty() { return }
   <div class="shifts">

@@ -1,6 +1,7 @@
 // Things that are waiting to be done, each as a link to where they're done.
 import icons { Icon }
 import time
+import ../calendar
 import ../store
 
 const days_between_backups = 30
@@ -9,14 +10,14 @@ const days_between_backups = 30
 fn is_backup_due() -> Bool {
   first_entry = store.book.entries.values().map(entry => entry.help.day).min() else return false
   since = store.backed_up_on else first_entry
-  not store.is_example and time.days_between(since, store.today) >= days_between_backups
+  not store.is_example and time.days_between(since, calendar.today) >= days_between_backups
 }
 
 pub view Reminders() {
   <ul class="reminders" aria-label="To do">
     for id in store.book.grants_by_deadline() key Int(id) {
       grant = store.book.grants[id]
-      if grant.is_report_due(store.today) {
+      if grant.is_report_due(calendar.today) {
         <li>
           <a href="/reports/{Int(id)}/next">
             <Icon name={icons.send}/>"Report due to {grant.terms.name}"

@@ -1,11 +1,11 @@
 // Asks what a funder was told outside this log, and shows the report that would be locked.
 import locale
 import time { Date }
+import ../calendar
 import ../rules/figures { Figures }
 import ../rules/help { GrantId }
 import ../rules/preview { Preview }
 import ../rules/report { Report, Told }
-import ../store
 import ../words { Mistake }
 import ./grant_name { GrantName }
 
@@ -14,12 +14,12 @@ pub data ToldForm { last_day: Date? = none, households: Text? = none, new_househ
 
 // This is none until the day is one on which the grant's next report could end.
 pub fn ToldForm.valid_day(self, preview: Preview, id: GrantId) -> Date? {
-  preview.book.draft_report(id, try @last_day, store.today).through catch _ { none }
+  preview.book.draft_report(id, try @last_day, calendar.today).through catch _ { none }
 }
 
 pub fn ToldForm.draft(self, preview: Preview, id: GrantId) -> Report? {
   acts = preview.intake.to_lock(preview.book, id)
-  preview.book.draft_outside_report(id, acts, try @last_day, store.today) catch _ { none }
+  preview.book.draft_outside_report(id, acts, try @last_day, calendar.today) catch _ { none }
 }
 
 pub fn ToldForm.told(self, draft: Report) -> Told {
@@ -48,7 +48,7 @@ pub view ToldFields(preview: Preview, id: GrantId, shows_totals: Bool, edit fiel
   live rows = preview.intake.to_lock(preview.book, id).size
 
   grant = preview.book.grants[id]
-  latest = if store.today < grant.terms.end { store.today } else { grant.terms.end }
+  latest = if calendar.today < grant.terms.end { calendar.today } else { grant.terms.end }
 
   <div class="card stack told">
     <h2>"Already reported to " <GrantName id={id}/></h2>
@@ -59,7 +59,7 @@ pub view ToldFields(preview: Preview, id: GrantId, shows_totals: Bool, edit fiel
       "Last day reported to {grant.terms.name}"
       <input type="date" value={edit @fields.last_day}/>
     </label>
-    if not grant.can_report(store.today) {
+    if not grant.can_report(calendar.today) {
       <p class="problem" role="alert">
         "Its next report can't end before {locale.date(grant.unreported_from())}, so wait until then."
       </p>

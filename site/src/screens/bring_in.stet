@@ -7,6 +7,7 @@ import time { Date }
 import uploads { FileButton }
 import widgets/dialog
 import widgets/toasts
+import ../calendar
 import ../layout { Layout }
 import ../parts/file_summary { FileSummary, Problems }
 import ../parts/told_fields { ToldFields, ToldForm }
@@ -138,7 +139,7 @@ view Review(sheet: Sheet) {
   var problem: Text? = none
   live slashed_day = sheet.day_with_slashes()
   live reading = Reading.of(sheet, @order)
-  live preview = Preview.of(@seen, @reading, store.today)
+  live preview = Preview.of(@seen, @reading, calendar.today)
   live problems = problems_in(@preview, @forms)
   live reports = reports_in(@preview, @forms)
   live is_stale = store.book != @seen

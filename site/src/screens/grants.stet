@@ -1,6 +1,7 @@
 // Each grant, with its terms and a chart for each promise.
 import icons { Icon }
 import locale
+import ../calendar
 import ../layout { Layout }
 import ../parts/grant_dialog { GrantDialog }
 import ../parts/grant_name { GrantName, color_of }
@@ -48,7 +49,7 @@ view GrantCard(id: GrantId, grant: Grant) {
   <article class="card stack grant grant-{color_of(id)}">
     <header>
       <hgroup>
-        <h2><GrantName id={id}/><span class="badge">{time_left(grant, store.today)}</span></h2>
+        <h2><GrantName id={id}/><span class="badge">{time_left(grant, calendar.today)}</span></h2>
         <p class="terms">"{words.coverage(terms)}, {words.dates(terms.start, terms.end)}"</p>
       </hgroup>
       <button class="ghost" aria-label="Edit {terms.name}" on.click={@is_editing = true}>
@@ -56,7 +57,7 @@ view GrantCard(id: GrantId, grant: Grant) {
       </button>
     </header>
     <div class="promises">
-      for pace in promises(store.book, id, store.today) {
+      for pace in promises(store.book, id, calendar.today) {
         <Promise id={id} grant={grant} pace={pace}/>
       }
     </div>

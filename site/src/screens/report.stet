@@ -5,6 +5,7 @@ import locale
 import time { Date }
 import widgets/dialog
 import widgets/toasts
+import ../calendar
 import ../layout { Layout }
 import ../parts/locking
 import ../parts/report_sheet { ReportSheet, as_spreadsheet, as_text }
@@ -16,7 +17,7 @@ import ../words
 
 view DraftScreen(grant: Int) at "/reports/{grant}/next" in Layout {
   <title>"Draft report · Help Log"</title>
-  if store.book.grants.get(GrantId(grant)) is some(found) and found.can_report(store.today) {
+  if store.book.grants.get(GrantId(grant)) is some(found) and found.can_report(calendar.today) {
     <Draft key={found.reports.size} id={GrantId(grant)} grant={found}/>
   } else {
     <Missing>"There's nothing to report for this grant just now."</Missing>
@@ -24,11 +25,11 @@ view DraftScreen(grant: Int) at "/reports/{grant}/next" in Layout {
 }
 
 view Draft(id: GrantId, grant: Grant) {
-  var through: Date? = [grant.next_period_end() else store.today, store.today].min()
+  var through: Date? = [grant.next_period_end() else calendar.today, calendar.today].min()
   var author = latest_author(store.book)
   live draft = draft_of(id, @through, @author)
   live number = grant.reports.size + 1
-  live last_day = if store.today < grant.terms.end { store.today } else { grant.terms.end }
+  live last_day = if calendar.today < grant.terms.end { calendar.today } else { grant.terms.end }
 
   // Another try would lock the draft as it was, so editing it withdraws that offer.
   <form
@@ -73,7 +74,7 @@ fn latest_author(book: Book) -> Text {
 }
 
 fn draft_of(id: GrantId, through: Date?, author: Str) -> Report? {
-  store.book.draft_report(id, try through, store.today, author: tidy(author)) catch _ { none }
+  store.book.draft_report(id, try through, calendar.today, author: tidy(author)) catch _ { none }
 }
 
 // The draft is the one that was on the screen, which the book refuses if it has gone stale.

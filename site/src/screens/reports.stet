@@ -1,6 +1,7 @@
 // Each grant's sent reports, and the one that's next.
 import icons { Icon }
 import locale
+import ../calendar
 import ../layout { Layout }
 import ../parts/grant_name { GrantName, color_of }
 import ../rules/book { Book, Grant }
@@ -62,7 +63,7 @@ view Funder(id: GrantId, grant: Grant) {
           <Icon name={icons.pencil}/>
           <div>
             <strong>"Next report "</strong>
-            if grant.is_report_due(store.today) { <span class="badge warning">"Due"</span> }
+            if grant.is_report_due(calendar.today) { <span class="badge warning">"Due"</span> }
             " "
             <small>{words.dates(grant.unreported_from(), end)}</small>
           </div>
@@ -79,10 +80,10 @@ view Funder(id: GrantId, grant: Grant) {
         }
       </p>
     }
-    if grant.can_report(store.today) {
+    if grant.can_report(calendar.today) {
       <a
         class="button"
-        class.primary={grant.is_report_due(store.today)}
+        class.primary={grant.is_report_due(calendar.today)}
         href="/reports/{Int(id)}/next"
         aria-label="Prepare the report to {grant.terms.name}"
       >

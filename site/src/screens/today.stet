@@ -1,5 +1,6 @@
 // The day's page: log help, and see which promises need it.
 import locale
+import ../calendar
 import ../layout { Layout }
 import ../parts/entry_dialog { EntryDialog }
 import ../parts/grant_dialog { GrantDialog }
@@ -25,7 +26,7 @@ view Today() at "/" in Layout {
 
 view Day() {
   <header>
-    <hgroup><p>{locale.date(store.today, :full)}</p><h1>{headline()}</h1></hgroup>
+    <hgroup><p>{locale.date(calendar.today, :full)}</p><h1>{headline()}</h1></hgroup>
     <Reminders/>
   </header>
   <div class="day">
@@ -52,7 +53,7 @@ view Latest() {
             </button>
             " "
             <small>
-              "{entry.help.kind.label}, {words.short_date(entry.help.day, store.today)}"
+              "{entry.help.kind.label}, {words.short_date(entry.help.day, calendar.today)}"
             </small>
           </div>
           <small><CountsToward grant={entry.grant}/></small>
