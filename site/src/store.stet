@@ -13,7 +13,7 @@ import ./rules/likeness { likely_duplicates }
 import ./rules/report { Report, Told }
 import ./rules/saved { Saved, gains_a_report, keeps_real_reports }
 import ./rules/sharing { share_out }
-import ./turns
+import ./turns { take_turn }
 import ./words
 
 const storage_key = "help-log"
@@ -76,19 +76,27 @@ action share_out_for_today() {
 fn save<R: Owned>(make_change: pure fn(edit Saved) -> R fails Refusal) -> R {
   claim if succeeds { Saved.change_safely called }
 
-  await turns.wait_for_turn()
-  (was, answer) = @slot.change(saved => {
-    before = copy saved
-    (before, saved.change_safely(make_change))
+  (answer, is_taken_back) = await take_turn(() => {
+    (was, answer) = @slot.change(saved => {
+      before = copy saved
+      (before, saved.change_safely(make_change))
+    })
+
+    (answer, take_back_unsaved_report(was))
   })
 
-  // The slot keeps a change that it couldn't save. That mustn't be a sent report, which a reload
-  // would unlock. This doesn't use `set`, which would write over another tab's work.
-  is_taken_back = @slot.has_failed and gains_a_report(was, @slot.value)
-  if is_taken_back { @slot.change(saved => saved = copy was) }
-  turns.pass_on()
   if is_taken_back { fail Refusal.not_saved }
   answer
+}
+
+// The slot keeps a change that it couldn't save. That mustn't be a sent report, which a reload
+// would unlock. Returns whether there was one to take back.
+fn take_back_unsaved_report(was: Saved) -> Bool {
+  if not @slot.has_failed or not gains_a_report(was, @slot.value) { return false }
+
+  // This doesn't use `set`, which would write over another tab's work.
+  @slot.change(saved => saved = copy was)
+  true
 }
 
 pub fn change(make_change: pure fn(edit Book) fails Refusal) -> Change {
@@ -193,9 +201,7 @@ fn download_stored(key: Str) {
 }
 
 pub fn discard_set_aside() {
-  await turns.wait_for_turn()
-  _ = Storage.set(:unsent, unread_key, none)
-  turns.pass_on()
+  await take_turn(() => _ = Storage.set(:unsent, unread_key, none))
 }
 
 pub fn read_backup(text: Str) -> Saved? { json.try_decode<Saved>(text) }
@@ -214,11 +220,12 @@ pub fn restore(backup: Saved) {
 pub fn dismiss_restored() { await save(saved => saved.restored = none) }
 
 pub fn erase() {
-  await turns.wait_for_turn()
-  @slot.set(Saved { book: Book() })
+  await take_turn(() => {
+    @slot.set(Saved { book: Book() })
 
-  // That saves nothing if the log can't be read, since the slot takes it to be empty already.
-  for key in [storage_key, unread_key, replaced_key] { _ = Storage.set(:unsent, key, none) }
-  turns.pass_on()
+    // That saves nothing if the log can't be read, since the slot takes it to be empty already.
+    for key in [storage_key, unread_key, replaced_key] { _ = Storage.set(:unsent, key, none) }
+  })
+
   announce.stop()
 }
