@@ -210,6 +210,23 @@ test "the entry keeps its area if that's the answer" {
   expect counts_on_today(tab) == ["3 of 10"]
 }
 
+test "the question has the form's kind of help, and its answer holds only for that try" {
+  tab = open_small("/log")
+  tab.click(mrs_b)
+  tab.type("Household", "Twins")
+  tab.type("Day", "2027-02-10")
+  tab.click(css("dialog button", text: "Visit"))
+  for _ in 0..2 {
+    tab.click("Save entry")
+    expect question(tab) == ["Was this visit in Quay or Mill?", "Cancel", "Quay", "Mill"]
+    expect tab.is_visible("It was logged in Quay, but Twins was last helped in Mill.")
+    answer(tab, "Mill")
+    expect tab.is_visible("Log a second visit for Twins?") and question(tab).is_empty()
+    tab.click(css("dialog.confirm button", text: "Cancel"))
+    expect tab.value("Area") == "Quay" and saved_book(tab) == small_book()
+  }
+}
+
 test "there's no question for a neighbor, a new nickname or an area that's typed" {
   (nickname, typed, row) = each(
     ("Cy", "", "Cy Food parcel Quay Parish Unreported"),

@@ -1,8 +1,8 @@
 import json
 import test_tabs { BrowserTab, css, open_tab, role, wait }
 import ../rules/fixtures { year_grant }
-import ../testing/logs { open_small, open_stored, open_with, small_book, stale_book }
-import ../testing/shown { counts_on_today, log_contents, problems }
+import ../testing/logs { open_small, open_stored, open_with, small_book, stale_book, three_homes }
+import ../testing/shown { counts_on_today, log_contents, problems, saved_book }
 import ../testing/steps { choose_backup, download_backup, erase, log_help, send_report }
 
 with test_tabs
@@ -50,6 +50,17 @@ test "a backup from before a sent report is refused" {
   tab.click("Replace it")
   expect tab.has_text(css(".problem"), "That backup lacks a report that you've sent")
   expect log_contents(tab) == ["The log has 2 grants, 7 entries, and 1 sent report."]
+}
+
+test "a backup isn't restored over a change that this tab hasn't yet heard of" {
+  tab = open_small("/")
+  choose_backup(tab, download_backup(tab))
+  tab.store(:unsent, "help-log", json.encode(Saved { book: three_homes() }), is_heard: false)
+  tab.click("Replace it")
+  expect problems(tab) == [
+    "That backup wasn't restored, because another tab has just changed the log. Choose it again.",
+  ]
+  expect saved_book(tab) == three_homes()
 }
 
 test "a file that isn't a backup, or that breaks the rules, is refused" {

@@ -387,6 +387,19 @@ test "a change in another tab during the warning keeps the file out, and the ans
   expect entry_count(tab) == 7
 }
 
+test "a file that another tab's change kept out still says so once that change is undone" {
+  tab = review_past_help()
+  tab.click(yes)
+  other = open_tab("/grants")
+  other.click("Edit County")
+  other.click("Remove")
+  tab.click("Bring it in and lock it")
+  other.click("Undo")
+  expect problems(tab)
+    == ["The file wasn't brought in. The figures have just changed, so look them over again."]
+  expect entry_count(tab) == 0
+}
+
 test "two tabs that say yes to the same file lock it once" {
   (first, second) = (review_past_help(), review_past_help())
   first.click(yes)
