@@ -13,8 +13,8 @@ import ./rules/likeness { likely_duplicates }
 import ./rules/report { Report, Told }
 import ./rules/saved { Saved, gains_a_report, keeps_real_reports }
 import ./rules/sharing { share_out }
+import ./setback { Setback }
 import ./turns { take_turn }
-import ./words
 
 const storage_key = "help-log"
 
@@ -73,7 +73,7 @@ action share_out_for_today() {
 }
 
 // Nothing else writes to the slot, apart from `erase`. app.stet has the claims about that.
-fn save<R: Owned>(make_change: pure fn(edit Saved) -> R fails Refusal) -> R {
+fn save<R: Owned>(make_change: pure fn(edit Saved) -> R fails Refusal | Setback) -> R {
   claim if succeeds { Saved.change_safely called }
 
   (answer, is_taken_back) = await take_turn(() => {
@@ -83,9 +83,11 @@ fn save<R: Owned>(make_change: pure fn(edit Saved) -> R fails Refusal) -> R {
     })
 
     (answer, take_back_unsaved_report(was))
-  })
+  }) catch Refusal(reason) {
+    fail Setback.refused(reason)
+  }
 
-  if is_taken_back { fail Refusal.not_saved }
+  if is_taken_back { fail Setback.not_saved }
   answer
 }
 
@@ -99,7 +101,7 @@ fn take_back_unsaved_report(was: Saved) -> Bool {
   true
 }
 
-pub fn change(make_change: pure fn(edit Book) fails Refusal) -> Change {
+pub fn change(make_change: pure fn(edit Book) fails Refusal | Setback) -> Change {
   day = calendar.today
   await save(saved => {
     before = copy saved.book
@@ -110,9 +112,9 @@ pub fn change(make_change: pure fn(edit Book) fails Refusal) -> Change {
   })
 }
 
-// Makes a change and announces it. If the book refuses, this returns why.
-pub fn attempt(done: Str, make_change: pure fn(edit Book) fails Refusal) -> Text? {
-  made = await change(make_change) catch refusal { return words.refusal(refusal) }
+// Makes a change and announces it. If it isn't made, this returns why.
+pub fn attempt(done: Str, make_change: pure fn(edit Book) fails Refusal | Setback) -> Text? {
+  made = await change(make_change) catch setback { return setback.message() }
   announce(done, made)
   none
 }
@@ -122,9 +124,7 @@ pub action announce(done: Text, made: Change) {
   restart if running
 
   if await toasts.show_with_button("{done}{shift_note(made.shifted)}", "Undo", kind: :success) {
-    await undo(made) catch _ {
-      toasts.show("The log has changed since, so that can't be undone.")
-    }
+    await undo(made) catch _ { toasts.show(Setback.overtaken(:undo).message()) }
   }
 }
 
@@ -135,7 +135,7 @@ fn shift_note(shifted: Int) -> Text {
 
 fn undo(made: Change) {
   _ = await change(book => {
-    if book != made.after { fail Refusal.out_of_date }
+    if book != made.after { fail Setback.overtaken(:undo) }
     go_back(edit book, made.before)
   })
 }
@@ -151,7 +151,7 @@ pub fn send_report(id: GrantId, draft: Report) {
 pub fn bring_in(seen: Book, reading: Reading, told: Map<GrantId, Told>) -> Change {
   day = calendar.today
   made = await change(book => {
-    if book != seen { fail Refusal.out_of_date }
+    if book != seen { fail Setback.overtaken(:file) }
     intake.bring_in(edit book, reading, told, day)
   })
 
@@ -210,7 +210,7 @@ pub fn read_backup(text: Str) -> Saved? { json.try_decode<Saved>(text) }
 pub fn restore(backup: Saved) {
   (day, seen) = (calendar.today, @book)
   await save(saved => {
-    if saved.book != seen { fail Refusal.out_of_date }
+    if saved.book != seen { fail Setback.overtaken(:restore) }
     saved.restore(backup, day)
   })
 

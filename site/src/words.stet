@@ -18,8 +18,6 @@ pub table refusal(reason: Refusal) -> Str {
   :pinned           => "That entry has been placed by hand."
   :outside_period   => "That day is outside the grant's unreported period."
   :out_of_date      => "The figures have just changed, so look them over again."
-  :overtaken        => "This has changed since you opened it. Cancel, and open it again."
-  :not_saved        => "This browser's storage is full or blocked, or another tab has changed the log."
 }
 
 // The year is left out only if it's this one, so that a slip in it shows.

@@ -3,10 +3,11 @@ import locale
 import time { Date }
 import widgets/dialog
 import ../calendar
-import ../rules/book { Book, Entry, Refusal }
+import ../rules/book { Book, Entry }
 import ../rules/help { EntryId, GrantId, Help }
 import ../rules/household { Household }
 import ../rules/sharing { share_out }
+import ../setback { Setback }
 import ../store
 import ./help_fields { Filled, HelpFields, HelpForm, NewNickname }
 import ./verdicts { Verdict, Verdicts, verdicts }
@@ -130,7 +131,7 @@ view Correction(id: EntryId, entry: Entry, on.close) {
     (edited, seen, chosen, today) = (id, @opened, @placing, calendar.today)
     @problem = await store.attempt("Saved the entry.", book => {
       if book.entries.get(edited) is some(now) and form_of(book, now) != seen {
-        fail Refusal.overtaken
+        fail Setback.overtaken(:form)
       }
 
       correct(edit book, edited, filled, chosen, today)

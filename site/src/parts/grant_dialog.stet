@@ -2,9 +2,10 @@
 import time { Date }
 import widgets/dialog
 import ../calendar
-import ../rules/book { Book, Refusal }
+import ../rules/book { Book }
 import ../rules/help { GrantId, Kind, Name, name_key, tidy }
 import ../rules/terms { Measure, Schedule, Target, Targets, Terms, max_target }
+import ../setback { Setback }
 import ../store
 import ../words { Mistake }
 import ./areas_field { AreasField, AreasForm }
@@ -120,7 +121,7 @@ pub view GrantDialog(id: GrantId?, on.close) {
     if id is some(grant) and not await confirm_if_closing(grant, terms) { return }
     (edited, seen) = (id, @opened)
     @problem = await store.attempt("Saved {terms.name}.", book => {
-      if terms_of(book, edited) != seen { fail Refusal.overtaken }
+      if terms_of(book, edited) != seen { fail Setback.overtaken(:form) }
       if edited is some(known) {
         book.revise_grant(known, terms)
       } else {

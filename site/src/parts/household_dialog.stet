@@ -1,9 +1,10 @@
 // One household: its nicknames, and whether it was helped before the log began.
 import locale
 import widgets/dialog
-import ../rules/book { Book, Refusal }
+import ../rules/book { Book }
 import ../rules/help { Name, NicknameId, tidy }
 import ../rules/household { Household }
+import ../setback { Setback }
 import ../store
 import ./help_fields { HelpedBefore }
 
@@ -37,7 +38,7 @@ pub view HouseholdDialog(household: Household, on.merge: NicknameId, on.move, on
 
     (id, seen, was_helped) = (household.id, @opened, @fields.was_helped_before)
     @problem = await store.attempt("Saved {new_name}.", book => {
-      if book.nicknames.has(id) and Form.of(book, id) != seen { fail Refusal.overtaken }
+      if book.nicknames.has(id) and Form.of(book, id) != seen { fail Setback.overtaken(:form) }
       book.rename(id, new_name)
 
       // The other nicknames keep their own answers unless this one is changed.

@@ -4,6 +4,7 @@ import widgets/toasts
 import ../calendar
 import ../rules/help { GrantId }
 import ../rules/report { Report }
+import ../setback { Setback }
 import ../store
 import ../words
 
@@ -18,9 +19,9 @@ pub action lock(id: GrantId, number: Int, draft: Report) {
 
   (@latest, @failures) = (draft, 0)
   loop {
-    await store.send_report(id, Report { ..draft, sent_on: calendar.today }) catch refusal {
-      if refusal != :not_saved {
-        toasts.show(words.refusal(refusal), kind: :error)
+    await store.send_report(id, Report { ..draft, sent_on: calendar.today }) catch setback {
+      if setback != :not_saved {
+        toasts.show(setback.message(), kind: :error)
         return
       }
 
@@ -48,7 +49,7 @@ pub view UnsavedReport() {
   <p id="unsaved-report" class="alert danger" role="alert">
     <span>
       <strong>"Your report to {draft.terms.name} isn't saved. "</strong>
-      "{words.refusal(:not_saved)} "
+      "{Setback.not_saved.message()} "
       "It covers {words.dates(draft.from, draft.through)}, and stays a draft until it's saved. "
       if @failures > 1 {
         "That try failed too. Free some space, or else reload the page. "

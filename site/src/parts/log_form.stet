@@ -43,8 +43,8 @@ pub view LogForm() {
 
     if not await filled.confirm_if_repeated() { return }
     (submitted, today) = (@fields, calendar.today)
-    made = await store.change(book => _ = book.log(filled.help(edit book), today)) catch refusal {
-      @problem = words.refusal(refusal)
+    made = await store.change(book => _ = book.log(filled.help(edit book), today)) catch setback {
+      @problem = setback.message()
       return
     }
 

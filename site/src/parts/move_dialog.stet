@@ -3,9 +3,10 @@ import locale
 import time { Date }
 import widgets/dialog
 import ../calendar
-import ../rules/book { Book, Move, Refusal }
+import ../rules/book { Book, Move }
 import ../rules/help { EntryId, Help, NicknameId }
 import ../rules/household { Household, all_households }
+import ../setback { Setback }
 import ../store
 import ../words { Mistake }
 import ./help_fields { AreaField }
@@ -107,16 +108,11 @@ pub view MoveDialog(id: NicknameId, on.close) {
     }
 
     made = await store.change(book => {
-      now = filled.question(book, today) catch _ { fail Refusal.out_of_date }
-      if now != asked { fail Refusal.out_of_date }
+      now = filled.question(book, today) catch _ { fail Setback.overtaken(:move) }
+      if now != asked { fail Setback.overtaken(:move) }
       book.move_household(asked.move, today)
-    }) catch refusal {
-      @problem = if refusal == :out_of_date {
-        "The log has changed since you looked, so nothing has moved. Look again at what would change."
-      } else {
-        words.refusal(refusal)
-      }
-
+    }) catch setback {
+      @problem = setback.message()
       return
     }
 

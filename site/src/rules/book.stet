@@ -121,8 +121,6 @@ pub type Refusal =
   | pinned
   | outside_period
   | out_of_date
-  | overtaken
-  | not_saved
 
 pub fn Book.new() -> Book {
   Book { grants: Map(), nicknames: Map(), entries: Map(), next_id: 1 }

@@ -96,7 +96,8 @@ pub proof fn asks_for_what_the_backup_lacks(saved: Saved, backup: Book) {
 }
 
 // Makes any change at all, and takes it back if it fails or would lose a sent report.
-pub fn Saved.change_safely<R>(edit self, make_change: fn(edit Saved) -> R fails Refusal) -> R {
+pub fn Saved.change_safely<R, E>(edit self, make_change: fn(edit Saved) -> R fails Refusal | E) -> R
+    fails Refusal | E {
   claim keeps_real_reports(old self, self)
   claim if fails { identical(self, old self) }
 

@@ -9,8 +9,8 @@ import widgets/toasts
 import ../layout { Layout }
 import ../rules/book { Book }
 import ../rules/saved { Saved }
+import ../setback { Setback }
 import ../store
-import ../words
 
 fn contents(book: Book) -> Text {
   reports = book.grants.values().sum(grant => grant.reports.size)
@@ -19,6 +19,14 @@ fn contents(book: Book) -> Text {
     book.entries.size.with_noun("entry", "entries"),
     reports.with_noun("sent report", "sent reports"),
   ])
+}
+
+fn why_not_restored(setback: Setback) -> Text {
+  match setback {
+    :refused(_) => "That backup lacks a report that you've sent, so its entries could be claimed again. If you're sure, erase this log first."
+    :overtaken(_) => setback.message()
+    :not_saved => "That backup wasn't restored, because its sent reports couldn't be saved. {setback.message()} Free some space or reload the page, and choose it again."
+  }
 }
 
 fn ask_to_erase() {
@@ -58,15 +66,8 @@ view Backup() at "/backup" in Layout {
 
   fn restore_chosen() {
     backup = @chosen.take() else return
-    await store.restore(backup) catch refusal {
-      @problem = if refusal == :not_saved {
-        "That backup wasn't restored, because its sent reports couldn't be saved. {words.refusal(refusal)} Free some space or reload the page, and choose it again."
-      } else if refusal == :out_of_date {
-        "That backup wasn't restored, because another tab has just changed the log. Choose it again."
-      } else {
-        "That backup lacks a report that you've sent, so its entries could be claimed again. If you're sure, erase this log first."
-      }
-
+    await store.restore(backup) catch setback {
+      @problem = why_not_restored(setback)
       return
     }
 

@@ -17,7 +17,6 @@ import ../rules/preview { Preview }
 import ../rules/report { Told }
 import ../rules/sheet { BadHeading, DayOrder, Sheet, template }
 import ../store
-import ../words
 
 fn why_refused(bad: BadHeading) -> Text {
   match bad {
@@ -161,11 +160,11 @@ view Review(sheet: Sheet) {
       return
     }
 
-    made = await store.bring_in(@seen, @reading, told) catch refusal {
-      @problem = if refusal == :not_saved {
-        "The file wasn't brought in, because its reports couldn't be saved. {words.refusal(refusal)} Free some space or reload the page, and try again."
+    made = await store.bring_in(@seen, @reading, told) catch setback {
+      @problem = if setback == :not_saved {
+        "The file wasn't brought in, because its reports couldn't be saved. {setback.message()} Free some space or reload the page, and try again."
       } else {
-        "The file wasn't brought in. {words.refusal(refusal)}"
+        "The file wasn't brought in. {setback.message()}"
       }
 
       return
