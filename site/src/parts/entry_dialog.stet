@@ -14,15 +14,17 @@ import ./verdicts { Verdict, Verdicts, verdicts }
 
 type Placing = automatic | by_hand(GrantId?)
 
-// The choices, with what the list calls each.
-fn placings(book: Book) -> List<(Placing, Text)> {
+data Choice { placing: Placing, label: Text }
+
+fn placings(book: Book) -> List<Choice> {
   open = book.grants_by_deadline().filter(id => not book.grants[id].is_closed())
-  var choices: List<(Placing, Text)> = [(:automatic, "Wherever it's needed")]
+  var choices: List<Choice> = [Choice { placing: :automatic, label: "Wherever it's needed" }]
   for id in open {
-    choices.push((:by_hand(id), "Keep it with {book.grants[id].terms.name}"))
+    name = book.grants[id].terms.name
+    choices.push(Choice { placing: :by_hand(id), label: "Keep it with {name}" })
   }
 
-  choices.push((:by_hand(none), "Keep it out of every grant"))
+  choices.push(Choice { placing: :by_hand(none), label: "Keep it out of every grant" })
   choices
 }
 
@@ -34,8 +36,9 @@ fn Placing.code(self) -> Text {
   }
 }
 
-// What the form starts with.
-fn form_of(book: Book, entry: Entry) -> (HelpForm, Placing) {
+data Form { fields: HelpForm, placing: Placing }
+
+fn Form.of(book: Book, entry: Entry) -> Form {
   help = entry.help
   household = book.household_of(help.nickname)
   fields = HelpForm {
@@ -48,8 +51,11 @@ fn form_of(book: Book, entry: Entry) -> (HelpForm, Placing) {
     was_helped_before: book.was_helped_before_log(household),
   }
 
-  (fields, if entry.hold == :by_hand { :by_hand(entry.grant) } else { :automatic })
+  Form { fields, placing: if entry.hold == :by_hand { :by_hand(entry.grant) } else { :automatic } }
 }
+
+// A correction that's held back until someone says which area is right.
+data AreaQuestion { filled: Filled, household: Household }
 
 // The household that the form gives the help to, if it lives elsewhere and no area has been typed.
 fn household_elsewhere(fields: HelpForm, help: Help) -> Household? {
@@ -67,9 +73,9 @@ fn correct(edit book: Book, id: EntryId, filled: Filled, placing: Placing, today
   }
 }
 
-fn preview(id: EntryId, fields: HelpForm, placing: Placing) -> List<Verdict> {
+fn preview(id: EntryId, form: Form) -> List<Verdict> {
   var trial = copy store.book
-  correct(edit trial, id, fields.filled(), placing, calendar.today) catch _ { return [] }
+  correct(edit trial, id, form.fields.filled(), form.placing, calendar.today) catch _ { return [] }
   share_out(edit trial, calendar.today)
   verdicts(trial, id, calendar.today)
 }
@@ -102,35 +108,40 @@ view Locked(id: EntryId, entry: Entry, number: Int, on.close) {
 }
 
 view Correction(id: EntryId, entry: Entry, on.close) {
-  var opened = form_of(store.book, entry)
-  var fields = @opened.0
-  var placing = @opened.1
+  var opened = Form.of(store.book, entry)
+  var form = @opened
   var problem: Text? = none
-  var asking_about: Household? = none
+  var question: AreaQuestion? = none
   live choices = placings(store.book)
 
   fn choose(code: Str) {
-    @placing = (@choices.first_where(it => it.0.code() == code) else return).0
+    @form.placing = @choices.first_where(it => it.placing.code() == code)?.placing else return
   }
 
-  // `answer` is the area that's said to be right. It holds only for this try at saving.
-  fn save(answer: Text? = none) {
-    answered = HelpForm {
-      ..@fields,
-      typed_area: if answer is none { @fields.typed_area } else { answer },
-    }
-
-    filled = answered.filled() catch mistake {
+  fn submit() {
+    filled = @form.fields.filled() catch mistake {
       @problem = mistake.message
       return
     }
 
-    @asking_about = household_elsewhere(answered, entry.help)
-    if @asking_about is not none { return }
+    if household_elsewhere(@form.fields, entry.help) is some(household) {
+      @question = AreaQuestion { filled, household }
+    } else {
+      await save(filled)
+    }
+  }
+
+  // The answer doesn't go into the form, so the next try asks again if this one isn't saved.
+  fn answer(area: Str) {
+    asked = @question.take() else return
+    await save(Filled { ..asked.filled, area: store.book.area_named(area) else area })
+  }
+
+  fn save(take filled: Filled) {
     if not filled.is_same_act(entry.help) and not await filled.confirm_if_repeated() { return }
-    (edited, seen, chosen, today) = (id, @opened, @placing, calendar.today)
+    (edited, seen, chosen, today) = (id, @opened, @form.placing, calendar.today)
     @problem = await store.attempt("Saved the entry.", book => {
-      if book.entries.get(edited) is some(now) and form_of(book, now) != seen {
+      if book.entries.get(edited) is some(now) and Form.of(book, now) != seen {
         fail Setback.overtaken(:form)
       }
 
@@ -146,19 +157,19 @@ view Correction(id: EntryId, entry: Entry, on.close) {
     if @problem is none { await on.close() }
   }
 
-  <form on.submit={await save()}>
+  <form on.submit={await submit()}>
     <h2>"Correct this entry"</h2>
-    <HelpFields id="entry-household" fields={edit @fields}/>
-    <NewNickname fields={edit @fields}/>
+    <HelpFields id="entry-household" fields={edit @form.fields}/>
+    <NewNickname fields={edit @form.fields}/>
     <label>
       "Where it counts"
-      <select value={@placing.code()} on.change={choose(value)}>
-        for (choice, label) in @choices key choice.code() {
-          <option value={choice.code()}>{label}</option>
+      <select value={@form.placing.code()} on.change={choose(value)}>
+        for choice in @choices key choice.placing.code() {
+          <option value={choice.placing.code()}>{choice.label}</option>
         }
       </select>
     </label>
-    <Verdicts verdicts={preview(id, @fields, @placing)}/>
+    <Verdicts verdicts={preview(id, @form)}/>
     if @problem is some(message) { <p class="problem" role="alert">{message}</p> }
     <footer>
       <button type="button" class="ghost danger start" on.click={await remove()}>"Delete"</button>
@@ -166,28 +177,29 @@ view Correction(id: EntryId, entry: Entry, on.close) {
       <button class="primary">"Save entry"</button>
     </footer>
   </form>
-  if @asking_about is some(household) {
+  if @question is some(question) {
     <WhichArea
-      help={Help { ..entry.help, kind: @fields.kind }}
-      household={household}
-      on.answer={await save(answer: value)}
-      on.close={@asking_about = none}
+      question={question}
+      logged_in={entry.help.area}
+      on.answer={await answer(value)}
+      on.close={@question = none}
     />
   }
 }
 
-view WhichArea(help: Help, household: Household, on.answer: Text, on.close) {
-  live title = "Was this {help.kind.noun} in {help.area} or {household.area}?"
+view WhichArea(question: AreaQuestion, logged_in: Str, on.answer: Text, on.close) {
+  household = question.household
+  title = "Was this {question.filled.kind.noun} in {logged_in} or {household.area}?"
 
-  <dialog.AlertDialog class="which-area" aria-label={@title} on.close={on.close()}>
+  <dialog.AlertDialog class="which-area" aria-label={title} on.close={on.close()}>
     <form>
-      <h2>{@title}</h2>
+      <h2>{title}</h2>
       <p>
-        "It was logged in {help.area}, but {household.name} was last helped in {household.area}."
+        "It was logged in {logged_in}, but {household.name} was last helped in {household.area}."
       </p>
       <footer>
         <button type="button" on.click={on.close()}>"Cancel"</button>
-        <button type="button" on.click={on.answer(help.area)}>{help.area}</button>
+        <button type="button" on.click={on.answer(logged_in)}>{logged_in}</button>
         <button type="button" on.click={on.answer(household.area)}>{household.area}</button>
       </footer>
     </form>
