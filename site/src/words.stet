@@ -1,7 +1,8 @@
 // Sentences that more than one screen uses.
 import locale
 import time { Date }
-import ./rules/book { Refusal }
+import ./rules/book { Grant, Refusal }
+import ./rules/report { Report }
 import ./rules/terms { Terms }
 
 // Something that's wrong in a form.
@@ -26,6 +27,15 @@ pub fn short_date(day: Date, today: Date) -> Text {
 }
 
 pub fn dates(from: Date, through: Date) -> Text { "{locale.date(from)} to {locale.date(through)}" }
+
+// Asks for a day on which the grant's next report could end.
+pub fn choose_a_day(grant: Grant, today: Date) -> Text {
+  "Choose a day from {dates(grant.unreported_from(), grant.last_day_to_report(today))}."
+}
+
+pub fn report_name(report: Report, number: Int) -> Text {
+  if report.is_final() { "Final report" } else { "Report {number}" }
+}
 
 // Says what a grant covers, as in "Food parcels in Quay or Mill".
 pub fn coverage(terms: Terms) -> Text {

@@ -17,9 +17,8 @@ type Placing = automatic | by_hand(GrantId?)
 data Choice { placing: Placing, label: Text }
 
 fn placings(book: Book) -> List<Choice> {
-  open = book.grants_by_deadline().filter(id => not book.grants[id].is_closed())
   var choices: List<Choice> = [Choice { placing: :automatic, label: "Wherever it's needed" }]
-  for id in open {
+  for id in book.open_grants() {
     name = book.grants[id].terms.name
     choices.push(Choice { placing: :by_hand(id), label: "Keep it with {name}" })
   }

@@ -1,6 +1,5 @@
 // Every open grant's promises at a glance, as bars with a mark at what's due.
 import ../calendar
-import ../rules/help { GrantId }
 import ../rules/pace { Pace, promises }
 import ../rules/shifts { recent_shifts }
 import ../store
@@ -8,12 +7,8 @@ import ../words
 import ./grant_name { GrantName, color_of }
 import ./pace_words { StatusBadge, advice, count_of_target, time_left }
 
-fn open_grants() -> List<GrantId> {
-  store.book.grants_by_deadline().filter(id => not store.book.grants[id].is_closed())
-}
-
 pub fn headline() -> Text {
-  paces = open_grants().flat_map(id => promises(store.book, id, calendar.today))
+  paces = store.book.open_grants().flat_map(id => promises(store.book, id, calendar.today))
   behind = paces.count(pace => pace.status().needs_attention)
   if paces.is_empty() { return "There are no promises to keep." }
   if behind == 0 {
@@ -27,7 +22,7 @@ pub fn headline() -> Text {
 
 pub view PaceBoard() {
   <div class="card board">
-    for id in open_grants() key Int(id) {
+    for id in store.book.open_grants() key Int(id) {
       grant = store.book.grants[id]
       <div class="grant-pace grant-{color_of(id)}">
         <header>
@@ -38,7 +33,7 @@ pub view PaceBoard() {
         for pace in promises(store.book, id, calendar.today) { <PaceBar pace={pace}/> }
       </div>
     }
-    if open_grants().is_empty() {
+    if store.book.open_grants().is_empty() {
       <p class="empty">
         <span>"No grant is open. " <a href="/grants">"Add one"</a> " to follow its pace."</span>
       </p>

@@ -31,7 +31,7 @@ fn rows(report: Report) -> List<Row> {
 }
 
 fn title(report: Report, number: Int) -> Text {
-  "{if report.is_final() { "Final report" } else { "Report {number}" }} to {report.terms.name}"
+  "{words.report_name(report, number)} to {report.terms.name}"
 }
 
 fn notes(report: Report) -> List<Text> {

@@ -48,7 +48,6 @@ pub view ToldFields(preview: Preview, id: GrantId, shows_totals: Bool, edit fiel
   live rows = preview.intake.to_lock(preview.book, id).size
 
   grant = preview.book.grants[id]
-  latest = if calendar.today < grant.terms.end { calendar.today } else { grant.terms.end }
 
   <div class="card stack told">
     <h2>"Already reported to " <GrantName id={id}/></h2>
@@ -66,9 +65,7 @@ pub view ToldFields(preview: Preview, id: GrantId, shows_totals: Bool, edit fiel
     } else if @fields.last_day is none {
       <p class="muted">"Give the last day that your reports covered, to see the totals."</p>
     } else if @fields.valid_day(preview, id) is none {
-      <p class="problem" role="alert">
-        "Choose a day from {words.dates(grant.unreported_from(), latest)}."
-      </p>
+      <p class="problem" role="alert">{words.choose_a_day(grant, calendar.today)}</p>
     } else if @draft is some(draft) {
       if shows_totals { <Totals draft={draft} fields={edit @fields}/> }
     } else {

@@ -41,7 +41,7 @@ fn rows() -> List<Row> {
 data Reach { key grant: GrantId, name: Text, counted: Set<NicknameId>, returning: Set<NicknameId> }
 
 fn reach_of_open_grants(book: Book) -> List<Reach> {
-  book.grants_by_deadline().filter(id => not book.grants[id].is_closed()).map(grant => {
+  book.open_grants().map(grant => {
     terms = book.grants[grant].terms
     counted = book.households_in(book.claimed(grant, terms.end))
     Reach { grant, name: terms.name, counted, returning: book.returning_households(terms.start) }

@@ -29,7 +29,6 @@ view Draft(id: GrantId, grant: Grant) {
   var author = latest_author(store.book)
   live draft = draft_of(id, @through, @author)
   live number = grant.reports.size + 1
-  live last_day = if calendar.today < grant.terms.end { calendar.today } else { grant.terms.end }
 
   // Another try would lock the draft as it was, so editing it withdraws that offer.
   <form
@@ -57,9 +56,7 @@ view Draft(id: GrantId, grant: Grant) {
       if @draft is some(draft) {
         <ReportSheet report={draft} number={@number} is_draft={true}/>
       } else {
-        <p class="card problem" role="alert">
-          "Choose a day from {words.dates(grant.unreported_from(), @last_day)}."
-        </p>
+        <p class="card problem" role="alert">{words.choose_a_day(grant, calendar.today)}</p>
       }
     </div>
     <button class="primary send" disabled={@draft is none}>

@@ -49,9 +49,7 @@ view Funder(id: GrantId, grant: Grant) {
         <li class="sent">
           <Icon name={icons.lock}/>
           <div>
-            <a href="/reports/{Int(id)}/sent/{index + 1}">
-              if report.is_final() { "Final report" } else { "Report {index + 1}" }
-            </a>
+            <a href="/reports/{Int(id)}/sent/{index + 1}">{words.report_name(report, index + 1)}</a>
             " "
             <small>{words.dates(report.from, report.through)}</small>
             if report.is_outside { " " <small>{words.sent_outside}</small> }

@@ -85,3 +85,8 @@ pub fn Book.grants_by_deadline(self) -> List<GrantId> {
 
   @grants.keys().sorted_by(id => (@grants[id].is_closed(), @grants[id].terms.end, Int(id)))
 }
+
+// Those that aren't closed, with the one that ends first coming first.
+pub fn Book.open_grants(self) -> List<GrantId> {
+  @grants_by_deadline().filter(id => not @grants[id].is_closed())
+}

@@ -25,6 +25,11 @@ pub fn Grant.unreported_from(self) -> Date {
   if day > @terms.start { day } else { @terms.start }
 }
 
+// The last day that a report can run to.
+pub fn Grant.last_day_to_report(self, today: Date) -> Date {
+  if today < @terms.end { today } else { @terms.end }
+}
+
 pub fn Grant.can_report(self, today: Date) -> Bool {
   claim result
     == (not @is_closed()
