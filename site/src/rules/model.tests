@@ -163,12 +163,12 @@ fn gaps_of(book: Book, grant: GrantId) -> List<Int> {
 
 fn gaps(book: Book) -> List<Int> { book.grants.keys().flat_map(grant => gaps_of(book, grant)) }
 
-// No entry is left out, or left where a move would help some promise and harm none.
+// No entry is left out, or left where a transfer would help some promise and harm none.
 fn expect_nothing_wasted(book: Book, id: EntryId, entry: Entry) {
   for grant, it in book.grants {
     if not is_open(book, grant) or not is_eligible(it.terms, entry.help) { continue }
     expect entry.grant is not none
-    (before, after) = (gaps(book), gaps(with_move(book, id, grant)))
+    (before, after) = (gaps(book), gaps(with_transfer(book, id, grant)))
     expect before == after or range_of(after).any(i => after[i] > before[i])
   }
 }
@@ -183,7 +183,7 @@ fn on_offer(book: Book, grant: GrantId) -> List<(EntryId, GrantId)> {
   })
 }
 
-fn with_move(take book: Book, id: EntryId, grant: GrantId) -> Book {
+fn with_transfer(take book: Book, id: EntryId, grant: GrantId) -> Book {
   book.pin(id, grant) catch _ { panic("an eligible grant refused the entry") }
   book
 }
@@ -198,12 +198,12 @@ fn is_set_back(was: Book, now: Book, grant: GrantId) -> Bool {
 fn expect_first_call(book: Book, grant: GrantId) {
   end = book.grants[grant].terms.end
   for (id, holder) in on_offer(book, grant) {
-    moved = with_move(book, id, grant)
+    moved = with_transfer(book, id, grant)
     if gaps_of(moved, grant) == gaps_of(book, grant) { continue }
     expect book.grants[holder].terms.end <= end
     for (repayment, payer) in on_offer(book, holder) {
       if book.grants[payer].terms.end <= end { continue }
-      expect is_set_back(book, with_move(moved, repayment, holder), holder)
+      expect is_set_back(book, with_transfer(moved, repayment, holder), holder)
     }
   }
 }
@@ -310,7 +310,7 @@ test "every history keeps the brief's rules" (
 }
 
 // Three grants compete on day 9 for a few households' entries, none of which has been placed. This
-// needs pairs of moves far more often than a history does.
+// needs pairs of transfers far more often than a history does.
 fn crowded_book(seed: Int) -> Book {
   var book = Book(), rng = random.new(seed)
   for _ in 0..3 {
@@ -370,18 +370,18 @@ fn choosy_book(seed: Int) -> Book {
   book
 }
 
-fn books_one_move_from(book: Book) -> List<Book> {
+fn books_one_transfer_from(book: Book) -> List<Book> {
   book.grants.keys()
-    .flat_map(grant => on_offer(book, grant).map(it => with_move(book, it.0, grant)))
+    .flat_map(grant => on_offer(book, grant).map(it => with_transfer(book, it.0, grant)))
 }
 
-test "no two moves are left that together would help one promise and harm none" {
+test "no two transfers are left that together would help one promise and harm none" {
   set_time_limit(120s)
   for seed in 0..600 {
     var book = choosy_book(seed)
     share_out(edit book, day(9))
     before = gaps(book)
-    for moved in books_one_move_from(book).flat_map(it => books_one_move_from(it)) {
+    for moved in books_one_transfer_from(book).flat_map(it => books_one_transfer_from(it)) {
       after = gaps(moved)
       expect before == after or range_of(after).any(i => after[i] > before[i])
     }

@@ -37,8 +37,8 @@ pub fn Need.minus(self, other: Need) -> Need {
   @plus(Need { urgent: -other.urgent, unmet: -other.unmet, pressure: -other.pressure })
 }
 
-// The need that a move would meet in each rank of grants, less the need that it would leave. Ranks
-// are compared in order, so no gain in one makes up for a loss in an earlier one.
+// The need that a transfer would meet in each rank of grants, less the need that it would leave.
+// Ranks are compared in order, so no gain in one makes up for a loss in an earlier one.
 pub data Benefit { by_rank: List<Need> }
 
 pub Benefit is Ordered

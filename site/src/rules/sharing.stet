@@ -14,7 +14,8 @@ part sharing/soundness
 type Piece { entry: EntryId, order: Size, act: Act, choices: List<Size>, at: Size }
   claim @choices.has(@at)
 
-data Move { piece: Size, to: Size }
+// Giving a piece to another of its choices. One that the plan ends up keeping becomes a shift.
+data Transfer { piece: Size, to: Size }
 
 // Each account has a rank, at the same position in `ranks`.
 type Plan { accounts: List<Account>, ranks: List<Size>, rank_count: Size, pieces: List<Piece> = [] }
@@ -32,7 +33,7 @@ pub fn share_out(edit book: Book, today: Date) -> ignorable Int {
     if can_be_placed(book, entry) { entry.grant is not none }
   }
 
-  // The book never has to turn a move down, so the panic below is never reached.
+  // The book never has to turn a transfer down, so the panic below is never reached.
   claim Book.assign never failed
 
   var plan = Plan.of(book, today)
@@ -145,8 +146,8 @@ fn Plan.place(edit self, take piece: Piece) {
   @pieces.push(piece)
 }
 
-// Which pairs of moves are tried depends on the order of the pieces. The next plan will have them
-// in the book's order, so this one ends in that order too, and leaves it nothing to find.
+// Which pairs of transfers are tried depends on the order of the pieces. The next plan will have
+// them in the book's order, so this one ends in that order too, and leaves it nothing to find.
 fn Plan.settle(edit self) {
   claim has_same_grants(old self, self)
   claim every now in @pieces {
@@ -167,29 +168,30 @@ fn Plan.settle(edit self) {
 // Each round leaves less need than there was, so this ends.
 fn Plan.improve(edit self) {
   loop {
-    moves = @distinct_moves()
-    if @best_move(moves) is some(move) {
-      _ = @make(move)
-    } else if not @make_helpful_pair(moves) and not @pass_on_within_household() {
+    transfers = @distinct_transfers()
+    if @best_transfer(transfers) is some(transfer) {
+      _ = @make(transfer)
+    } else if not @make_helpful_pair(transfers) and not @pass_on_within_household() {
       return
     }
   }
 }
 
-// Two moves can help where neither would alone. Two grants may swap entries so that each reaches
-// another household, or one may pass an entry on and be repaid by a third.
-fn Plan.make_helpful_pair(edit self, moves: [Move]) -> Bool {
-  proved require every move in moves { @offers(move) }
+// Two transfers can help where neither would alone. Two grants may swap entries so that each
+// reaches another household, or one may pass an entry on and be repaid by a third.
+fn Plan.make_helpful_pair(edit self, transfers: [Transfer]) -> Bool {
+  proved require every transfer in transfers { @offers(transfer) }
 
-  for first in moves {
-    if @try_pair(first, moves) { return true }
+  for first in transfers {
+    if @try_pair(first, transfers) { return true }
   }
 
   false
 }
 
 // A grant can pass on its only entry for a household, if it's repaid with another of that
-// household's. `distinct_moves` doesn't tell households apart, so these pairs are looked for here.
+// household's. `distinct_transfers` doesn't tell households apart, so these pairs are looked for
+// here.
 fn Plan.pass_on_within_household(edit self) -> Bool {
   var households = Map<NicknameId, List<Size>>()
   for index, piece in @pieces {
@@ -204,8 +206,8 @@ fn Plan.pass_on_within_household(edit self) -> Bool {
         if to == at or @accounts[to].gain(act).unmet == 0 { continue }
         repayments = indexes
           .filter(it => @pieces[it].at != at and @pieces[it].choices.has(at))
-          .map(it => Move { piece: it, to: at })
-        if @try_pair(Move { piece: index, to }, repayments) { return true }
+          .map(it => Transfer { piece: it, to: at })
+        if @try_pair(Transfer { piece: index, to }, repayments) { return true }
       }
     }
   }
@@ -213,59 +215,61 @@ fn Plan.pass_on_within_household(edit self) -> Bool {
   false
 }
 
-// Makes the first move and one of the others, if they're worth it together.
-fn Plan.try_pair(edit self, first: Move, others: [Move]) -> Bool {
-  proved require @offers(first) and every move in others { @offers(move) }
+// Makes the first transfer and one of the others, if they're worth it together.
+fn Plan.try_pair(edit self, first: Transfer, others: [Transfer]) -> Bool {
+  proved require @offers(first) and every transfer in others { @offers(transfer) }
 
   benefit = @benefit(first)
   back = @make(first)
-  second = others.first_where(move => {
-    move.piece != first.piece and benefit.plus(@benefit(move)).is_worth_a_shift()
+  second = others.first_where(transfer => {
+    transfer.piece != first.piece and benefit.plus(@benefit(transfer)).is_worth_a_shift()
   })
 
   _ = @make(second else back)
   second is not none
 }
 
-// Most moves have the same effect as many others, so this lists only one of each sort. It takes the
-// latest entry, so that older ones stay put.
-fn Plan.distinct_moves(self) -> List<Move> {
-  claim every move in result { @offers(move) }
+// Most transfers have the same effect as many others, so this lists only one of each sort. It takes
+// the latest entry, so that older ones stay put.
+fn Plan.distinct_transfers(self) -> List<Transfer> {
+  claim every transfer in result { @offers(transfer) }
 
-  var moves = Map<(Size, Size, Kind, Standing, Standing), Move>()
+  var transfers = Map<(Size, Size, Kind, Standing, Standing), Transfer>()
   for index, piece in @pieces {
     for to in piece.choices {
       if to == piece.at { continue }
       leaving = @accounts[piece.at].standing(piece.act, counted: 1)
       arriving = @accounts[to].standing(piece.act, counted: 0)
-      moves[(piece.at, to, piece.act.kind, leaving, arriving)] = Move { piece: index, to }
+      transfers[(piece.at, to, piece.act.kind, leaving, arriving)] = Transfer { piece: index, to }
     }
   }
 
-  moves.values()
+  transfers.values()
 }
 
-fn Plan.best_move(self, moves: [Move]) -> Move? {
-  moves.filter(move => @benefit(move).is_worth_a_shift()).max_by(move => @benefit(move))
+fn Plan.best_transfer(self, transfers: [Transfer]) -> Transfer? {
+  transfers
+    .filter(transfer => @benefit(transfer).is_worth_a_shift())
+    .max_by(transfer => @benefit(transfer))
 }
 
-fn Plan.benefit(self, move: Move) -> Benefit {
-  piece = @pieces[move.piece]
-  @gain(move.to, piece.act).less(@ranks[piece.at], @accounts[piece.at].loss(piece.act))
+fn Plan.benefit(self, transfer: Transfer) -> Benefit {
+  piece = @pieces[transfer.piece]
+  @gain(transfer.to, piece.act).less(@ranks[piece.at], @accounts[piece.at].loss(piece.act))
 }
 
 fn Plan.gain(self, account: Size, act: Act) -> Benefit {
   Benefit.of_gain(@rank_count, @ranks[account], @accounts[account].gain(act))
 }
 
-// Returns the move that would take this one back.
-fn Plan.make(edit self, move: Move) -> Move {
-  proved require @offers(move)
+// Returns the transfer that would take this one back.
+fn Plan.make(edit self, transfer: Transfer) -> Transfer {
+  proved require @offers(transfer)
   claim @offers(result)
 
-  (act, from) = (@pieces[move.piece].act, @pieces[move.piece].at)
+  (act, from) = (@pieces[transfer.piece].act, @pieces[transfer.piece].at)
   @accounts[from].remove(act)
-  @accounts[move.to].add(act)
-  @pieces[move.piece].at = move.to
-  Move { ..move, to: from }
+  @accounts[transfer.to].add(act)
+  @pieces[transfer.piece].at = transfer.to
+  Transfer { ..transfer, to: from }
 }

@@ -47,6 +47,6 @@ spec fn has_same_choices(was: Plan, now: Plan) -> Bool {
     and every index, piece in was.pieces { is_same_offer(piece, now.pieces[index]) }
 }
 
-spec fn Plan.offers(self, move: Move) -> Bool {
-  move.piece < @pieces.size and @pieces[move.piece].choices.has(move.to)
+spec fn Plan.offers(self, transfer: Transfer) -> Bool {
+  transfer.piece < @pieces.size and @pieces[transfer.piece].choices.has(transfer.to)
 }
