@@ -133,7 +133,8 @@ view Correction(id: EntryId, entry: Entry, on.close) {
   // The answer doesn't go into the form, so the next try asks again if this one isn't saved.
   fn answer(area: Str) {
     asked = @question.take() else return
-    await save(Filled { ..asked.filled, area: store.book.area_named(area) else area })
+    chosen = store.book.area_named(area) else panic("an entry's area is never blank")
+    await save(Filled { ..asked.filled, area: chosen })
   }
 
   fn save(take filled: Filled) {
