@@ -1,6 +1,6 @@
 // Brings a spreadsheet's rows into the book.
 import time { Date }
-import ./book { Book, Nickname, Refusal }
+import ./book { Book, Refusal, is_nickname, nickname_in_file }
 import ./help { EntryId, GrantId, Help, Name, NicknameId, area_key, name_key }
 import ./matching { Clash, Item, Occasion, match_rows }
 import ./report { Told }
@@ -106,40 +106,6 @@ fn look_up(edit book: Book, rows: [Row]) -> List<Item> {
   }
 
   items
-}
-
-// A name that means nobody starts a household.
-fn nickname_in_file(edit book: Book, name: Name) -> NicknameId {
-  claim is_nickname(book, result, name)
-  claim if is_unused(old book.nicknames, name) and old book.last_called(name) is some(last) {
-    result == last
-  }
-
-  claim identical(book.grants, old book.grants) and identical(book.entries, old book.entries)
-  claim if any _, it in old book.nicknames {
-    name_key(it.name) == name_key(name) or it.was_called(name)
-  } {
-    identical(book, old book)
-  }
-
-  claim every id: NicknameId {
-    every other: Text {
-      not is_nickname(old book, id, other) or is_nickname(book, id, other)
-    }
-  }
-
-  if book.meant_by(name) is some(known) { return known }
-  found = book.add_nickname(name)
-
-  // Nobody has had this name, so adding it takes no old name from anyone.
-  prove every _, it in old book.nicknames {
-    every other: Text {
-      if it.was_called(other) { name_key(other) != name_key(name) }
-    }
-  }
-
-  prove every id, it in old book.nicknames { book.nicknames.get(id) == it }
-  found
 }
 
 fn grant_named(book: Book, name: Str) -> GrantId? {

@@ -35,9 +35,8 @@ pub fn Book.nickname_for(edit self, name: Name) -> NicknameId {
   @find_nickname(name) else @add_nickname(name)
 }
 
-// This is for a caller that has just looked the name up, which is slow in a large book.
-pub fn Book.add_nickname(edit self, name: Name) -> NicknameId {
-  proved require every _, it in @nicknames { name_key(it.name) != name_key(name) }
+// The caller has just looked the name up, which is too slow in a large book to do twice.
+fn Book.add_nickname(edit self, name: Name) -> NicknameId {
   claim not (old @nicknames).has(result)
     and @nicknames.get(result) == Nickname { name, household: result }
   claim keeps_other_nicknames(old self, self, result)

@@ -4,13 +4,62 @@ part of book
 // Of two names, the one that was given up later has the higher `order`.
 pub data OldName is Json { name: Name, order: Int }
 
-pub spec fn Nickname.was_called(self, name: Str) -> Bool {
+spec fn Nickname.was_called(self, name: Str) -> Bool {
   any it in @old_names { name_key(it.name) == name_key(name) }
 }
 
 // In a file, a name means whoever has it now, or else whoever had it last.
-pub fn Book.meant_by(self, name: Str) -> NicknameId? {
+fn Book.meant_by(self, name: Str) -> NicknameId? {
   if @find_nickname(name) is some(now) { now } else { @last_called(name) }
+}
+
+// A name that means nobody starts a household.
+pub fn nickname_in_file(edit book: Book, name: Name) -> NicknameId {
+  claim is_nickname(book, result, name)
+  claim if is_unused(old book.nicknames, name) and old book.last_called(name) is some(last) {
+    result == last
+  }
+
+  claim identical(book.grants, old book.grants) and identical(book.entries, old book.entries)
+  claim if any _, it in old book.nicknames {
+    name_key(it.name) == name_key(name) or it.was_called(name)
+  } {
+    identical(book, old book)
+  }
+
+  claim every id: NicknameId {
+    every other: Text {
+      not is_nickname(old book, id, other) or is_nickname(book, id, other)
+    }
+  }
+
+  if book.meant_by(name) is some(known) { return known }
+  found = book.add_nickname(name)
+
+  // Nobody has had this name, so adding it takes no old name from anyone.
+  prove every _, it in old book.nicknames {
+    every other: Text {
+      if it.was_called(other) { name_key(other) != name_key(name) }
+    }
+  }
+
+  prove every id, it in old book.nicknames { book.nicknames.get(id) == it }
+  found
+}
+
+pub spec fn is_nickname(book: Book, id: NicknameId, name: Str) -> Bool {
+  book.nicknames.has(id) and answers_to(book.nicknames, id, name)
+}
+
+// It has that name, or else had it and nobody has it now.
+spec fn answers_to(nicknames: Map<NicknameId, Nickname>, id: NicknameId, name: Str) -> Bool {
+  opaque
+  nicknames.get(id) is some(it)
+    and (name_key(it.name) == name_key(name) or it.was_called(name) and is_unused(nicknames, name))
+}
+
+spec fn is_unused(nicknames: Map<NicknameId, Nickname>, name: Str) -> Bool {
+  every _, it in nicknames { name_key(it.name) != name_key(name) }
 }
 
 // A name in a file that `had_it` has given up. Its rows go to `means`, which may be the same one.
@@ -44,7 +93,7 @@ pub fn Book.old_names_among(self, names: [Name]) -> OldNameUses {
 }
 
 // Of the nicknames that have given a name up, the last to do so.
-pub fn Book.last_called(self, name: Str) -> NicknameId? {
+fn Book.last_called(self, name: Str) -> NicknameId? {
   claim if result is some(id) {
     @nicknames.has(id) and @nicknames[id].was_called(name)
   } else {

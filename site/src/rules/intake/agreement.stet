@@ -9,21 +9,6 @@ spec fn is_same_act(book: Book, row: Row, help: Help) -> Bool {
   }
 }
 
-spec fn is_nickname(book: Book, id: NicknameId, name: Str) -> Bool {
-  book.nicknames.has(id) and answers_to(book.nicknames, id, name)
-}
-
-// It has that name, or else had it and nobody has it now.
-spec fn answers_to(nicknames: Map<NicknameId, Nickname>, id: NicknameId, name: Str) -> Bool {
-  opaque
-  nicknames.get(id) is some(it)
-    and (name_key(it.name) == name_key(name) or it.was_called(name) and is_unused(nicknames, name))
-}
-
-spec fn is_unused(nicknames: Map<NicknameId, Nickname>, name: Str) -> Bool {
-  every _, it in nicknames { name_key(it.name) != name_key(name) }
-}
-
 spec fn is_grant_named(book: Book, id: GrantId, name: Str) -> Bool {
   book.grants.get(id) is some(it) and name_key(it.terms.name) == name_key(name)
 }
